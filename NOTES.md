@@ -1,0 +1,24 @@
+# Notes
+
+## Open questions
+- **How much may someone work out?** The brief shows which gifts are affordable and what you pay, and both depend on the others' limits. In a group of two, the price less your share is the other's share. Someone who keeps changing their limit or a price can find the total of the limits, and by doing that before and after a person answers, that person's limit. We show no total, no shortfall and no sum collected, and we warn a small group. Closing the gap would mean hiding what's affordable until limits are locked, which the brief rules out.
+- **Does the organizer see the money arrive?** The app moves no money, and a bank transfer shows its amount. We suggest an envelope or a box when the organizer says how to pay.
+- **May a limit be lowered after the choice?** We say no, since that would change what others owe after they may have paid. The organizer can undo the choice first.
+
+## Who may do what
+- **A visitor** can create an account, sign in, and read how the split works.
+- **Anyone signed in** can start a collection, and is then its organizer. With a collection's link they can see who it's for and join it. Without the link they can't tell that it exists.
+- **A contributor** sees the gifts, which are affordable, who has joined and who has answered. They set their own limit, see their own share and mark it as paid.
+- **The organizer** is a contributor too. They also edit the details and the gifts, hand out the link, remove people, choose the gift and see who has paid. They see nobody else's limit or share.
+- **Staff and admins** look after accounts. That gives them no way into a collection.
+
+## Rules that always hold
+1. Nobody is asked for more than their limit.
+2. People who are below their limits pay within a cent of each other, and nobody pays over a cent more than they do.
+3. The shares add up to the price exactly.
+4. A gift is chosen only if the limits cover its price at that moment, whatever the organizer's screen showed.
+5. No screen, reply or email lists another person's limit or share.
+6. Only you can set your limit, and only you can mark or unmark your share as paid.
+7. While a gift is chosen, its price and the limits stay as they were, so nobody's share changes.
+8. A choice isn't undone, and its collection isn't deleted, while anyone's share is marked as paid.
+9. Only the organizer changes a collection, its gifts or its choice. Its currency never changes.
