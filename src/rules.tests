@@ -1,0 +1,47 @@
+// These tests break each rule on purpose. The mutations never do, so nothing else would notice if
+// one were weakened.
+import ./state { Collection, Details }
+
+// Ann organizes the collection "c".
+fn gathering() -> State {
+  var db = State {}
+  details = Details { recipient: "Priya" }
+  db.collections.insert("c", Collection { organizer_id: "ann", currency: :usd, details })
+  db
+}
+
+// Returns the name of the rule that stops `user_id` from making this edit, if any does.
+fn broken_rule(before: State, user_id: Str, role: Int = 0, make_edit: fn(edit State)) -> Text? {
+  var after = copy before, tx = saved_state.fake_tx(user_id, Moment.epoch(), role)
+  make_edit(edit after)
+  saved_state.run_rules(before, after, edit tx)
+  tx.broken_rule.map(rule => "{rule.text()}")
+}
+
+fn change(edit db: State, make_edit: fn(edit Collection)) {
+  _ = db.collections.update("c", make_edit)
+}
+
+test "only staff can set someone else's name" {
+  expect broken_rule(gathering(), "ann", db => db.names.put("ann", "Ann")) is none
+  expect broken_rule(gathering(), "bo", Role.staff.rank(), db => db.names.put("ann", "Ann")) is none
+  expect broken_rule(gathering(), "bo", db => db.names.put("ann", "Ann")) is not none
+}
+
+test "only its organizer changes a collection" {
+  rule = "only its organizer changes a collection"
+  expect broken_rule(gathering(), "ann", db => change(edit db, it => it.details.note = "Hi"))
+    is none
+  expect broken_rule(gathering(), "bo", db => change(edit db, it => it.details.note = "Hi")) == rule
+  expect broken_rule(
+    gathering(),
+    each("ann", "bo"),
+    db => change(edit db, it => it.organizer_id = "bo"),
+  ) == rule
+  expect broken_rule(gathering(), "bo", db => db.collections.remove("c")) == rule
+}
+
+test "a collection's currency never changes" {
+  expect broken_rule(gathering(), "ann", db => change(edit db, it => it.currency = :eur))
+    == "a collection's currency never changes"
+}
