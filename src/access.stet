@@ -1,7 +1,8 @@
 // Who may see and do what. Queries and mutations get a collection from here, and don't test the
 // user themselves.
+import calls
 import server/backend { User }
-import ./state { Collection, State }
+import ./state { Collection, Seat, State }
 
 // Someone who belongs to a collection. Only this module can make one, so no export can skip the
 // check or ask as someone else.
@@ -11,11 +12,50 @@ pub check Viewer {
   pub readonly collection: Collection,
 }
 
+pub fn Viewer.seat(self) -> Seat { (@collection_id, @user_id) }
+
+pub type Action = see | leave | edit_details | invite | remove_people | delete
+
+// Says why someone may not do something, or none if they may. The first row that matches wins.
+table refusal(action: Action, is_organizer: Bool) -> Str? {
+  :see   | _     => none
+  :leave | true  => "The organizer can't leave, but can delete the collection."
+  :leave | false => none
+  _      | false => "Only the organizer can do that."
+  _      | true  => none
+}
+
+fn Viewer.refusal_of(self, action: Action) -> Text? {
+  refusal(action, is_organizer: @collection.organizer_id == @user_id)
+}
+
+// The page is sent these answers too, so it offers only what the server would allow.
+pub fn Viewer.may(self, action: Action) -> Bool { @refusal_of(action) is none }
+
+// Fails unless the user belongs to the collection and may do `action` in it. A stranger gets the
+// same answer whether or not it exists.
+pub fn viewer(db: State, user: User, id: Str, action: Action) -> Viewer {
+  claim if succeeds { db.contributors.row((id, user.id)) is not none }
+
+  found = find_viewer(db, user, id)
+    else fail calls.not_found("This collection has been deleted, or you aren't part of it.")
+  if found.refusal_of(action) is some(reason) { fail calls.forbidden(reason) }
+  found
+}
+
 // The user's collections, newest first.
 pub fn all_viewers(db: State, user: User) -> List<Viewer> {
-  db.collections.all()
-    .reversed()
-    .to_list()
-    .filter(((_, collection)) => collection.organizer_id == user.id)
-    .map(((id, collection)) => Viewer { user_id: user.id, collection_id: id, collection })
+  seats = db.contributors.all_with_key(it => it.user, user.id).reversed().keys()
+  seats.filter_map(((id, _)) => find_viewer(db, user, id))
+}
+
+fn find_viewer(db: State, user: User, id: Str) -> Viewer? {
+  if not db.contributors.has((id, user.id)) { return none }
+  Viewer { user_id: user.id, collection_id: id, collection: try db.collections.get(id) }
+}
+
+// The collection that a link is for, and its id.
+pub fn invited_to(db: State, code: Str) -> (Text, Collection) {
+  db.collections.find(it => it.invite_code, code)
+    else fail calls.not_found("This link no longer works. Ask the organizer for a new one.")
 }

@@ -1,8 +1,11 @@
 import server/access_test { Customer }
-import server/scenarios { anonymous }
+import server/scenarios { TestClient, anonymous }
 import server/two_worlds
 import ./account { joined, signed_in }
+import ./collections { Details }
+import ./group
 import ./main { play }
+import ./office
 import ./people { invited }
 
 // This fails if a user can see or change what's another's, or use what's only for staff. It finds
@@ -12,6 +15,8 @@ test "each route keeps users apart" with scenarios {
   access_test.run(play, set_up_users, [
     :shared("/_calls/account/join"),
     :shared("/_calls/reset/*"),
+    // A link works for whoever has it.
+    :shared_input("/_calls/group/invitation /_calls/group/join", "code"),
   ])
 }
 
@@ -44,11 +49,21 @@ fn set_up_users(name: Str) -> Customer {
   expect signed_out.post("/_calls/sign_out", "").status() == 204
   ((clerk, _), (leaver, leaver_id)) =
     (invited("clerk-{name}", :staff), invited("left-{name}", :staff))
+  colleague = use_a_collection(user, name)
   Customer {
-    people: [user],
+    people: [user, colleague],
     staff: [copy admin, copy clerk],  // They may see every user's data.
     staff_only: ["/_calls/people/*"],
     refused: [(signed_out, "/_calls/account/my_name"), (clerk, only_for_admins)],
     leavers: [(leaver, admin.new_call(Server.people.set_disabled(leaver_id, true)))],
   }
+}
+
+// Sends the calls that only work after others have, and returns a colleague who has joined.
+fn use_a_collection(user: TestClient, name: Str) -> TestClient {
+  id = user.send(Server.collections.start(Details { recipient: "friend of {name}" }, :usd))
+  colleague = office.newcomer(user, id, "colleague-{name}")
+  colleague.send(Server.group.leave(id))
+  _ = colleague.send(Server.group.join(office.invite_code(user, id)))
+  colleague
 }

@@ -1,11 +1,11 @@
-// Starting a collection, and listing one's own.
-import calls
+// Starting a collection, looking at it, editing it and deleting it.
+import calls { Edit }
 import time
 import server/backend { Tx, User }
 import ../share/money { Currency }
-import ./access
+import ./access { Action }
 import ./account
-import ./state { Collection, State }
+import ./state { Collection, Contributor, State }
 
 pub type Details = state.Details
 
@@ -19,6 +19,25 @@ export query mine(user: User, db: State) -> List<Summary> {
   })
 }
 
+pub data Overview {
+  id: Text,
+  details: Details,
+  currency: Currency,
+  organizer: Text,
+  allowed: List<Action>,
+}
+
+export query overview(user: User, db: State, id: Text) -> Overview {
+  viewer = access.viewer(db, user, id, :see)
+  Overview {
+    id,
+    details: viewer.collection.details,
+    currency: viewer.collection.currency,
+    organizer: account.name_of(db, viewer.collection.organizer_id),
+    allowed: Action.all.filter(action => viewer.may(action)),
+  }
+}
+
 export mutation start(
   user: User,
   edit db: State,
@@ -28,8 +47,35 @@ export mutation start(
 ) -> Text {
   check_not_past(details.day, tx.now)
   id = tx.new_id()
-  db.collections.insert(id, Collection { organizer_id: user.id, currency, details })
+  db.collections.insert(id, Collection {
+    organizer_id: user.id,
+    currency,
+    details,
+    invite_code: tx.new_id(),
+  })
+
+  db.contributors.insert((id, user.id), Contributor { joined: tx.now })
   id
+}
+
+export mutation update(
+  user: User,
+  edit db: State,
+  edit tx: Tx,
+  id: Text,
+  change: Edit<Details>,
+) -> Details {
+  saved = access.viewer(db, user, id, :edit_details).collection
+  details = change.over(saved.details)
+  if details.day != saved.details.day { check_not_past(details.day, tx.now) }
+  db.collections.put(id, Collection { ..saved, details })
+  details
+}
+
+export mutation delete(user: User, edit db: State, id: Text) {
+  _ = access.viewer(db, user, id, :delete)
+  _ = db.contributors.remove_range(:under(id))
+  db.collections.remove(id)
 }
 
 // A day has passed only once it's over everywhere, which is twelve hours after it is in UTC.

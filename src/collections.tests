@@ -2,6 +2,7 @@ import test_tabs { css }
 import server/scenarios { wait }
 import ./account { joined }
 import ./main { play }
+import ./office { Office }
 
 test "an organizer's collections are listed, newest first" with scenarios, test_tabs {
   play(() => {
@@ -23,5 +24,33 @@ test "a day is refused once it has passed in every time zone" with scenarios {
     wait(3h)
     expect ann.send(Server.collections.start(details, :usd)) fails e
       and e.message == "That day has already passed."
+  })
+}
+
+test "only the organizer edits or deletes a collection" with scenarios {
+  play(() => {
+    Office { id, ann, bo, .. } = office.gathered()
+    was = bo.send(Server.collections.overview(id)).details
+    renaming = Server.collections.update(id, Edit.of(was, Details { ..was, recipient: "Omar" }))
+    expect bo.send(renaming) fails e and e.message == "Only the organizer can do that."
+    expect bo.send(Server.collections.delete(id)) fails e and e.kind is :forbidden
+
+    _ = ann.send(renaming)
+    expect bo.send(Server.collections.overview(id)).details.recipient == "Omar"
+    ann.send(Server.collections.delete(id))
+    expect bo.send(Server.collections.mine()).is_empty()
+  })
+}
+
+test "a collection whose day has gone by can still be edited" with scenarios {
+  play(() => {
+    ann = joined("ann")
+    was = Details { recipient: "Priya", day: time.Date.parse("2027-03-01") }
+    id = ann.send(Server.collections.start(was, :usd))
+    wait(72h)
+    moved = Details { ..was, day: time.Date.parse("2027-03-02") }
+    expect ann.send(Server.collections.update(id, Edit.of(was, moved))) fails e
+      and e.kind is :invalid
+    _ = ann.send(Server.collections.update(id, Edit.of(was, Details { ..was, note: "Late!" })))
   })
 }

@@ -26,12 +26,34 @@ pub data Details {
   how_to_pay: Note = "",
 }
 
-pub data Collection { organizer_id: Text, currency: Currency, details: Details }
+// Whoever has `invite_code` may join.
+pub data Collection { organizer_id: Text, currency: Currency, details: Details, invite_code: Text }
+
+pub data CollectionIndexes { invite_code: store.Index<Text> }
+
+pub CollectionIndexes is store.Indexes<Text, Collection> {
+  fn add_keys(edit self, _id: Text, collection: Collection) {
+    @invite_code.add_unique(collection.invite_code)
+  }
+}
+
+// One person's place in one collection, as its id and then theirs.
+pub type Seat = (Text, Text)
+
+pub data Contributor { joined: Moment }
+
+pub data ContributorIndexes { user: store.Index<Text> }
+
+pub ContributorIndexes is store.Indexes<Seat, Contributor> {
+  fn add_keys(edit self, seat: Seat, _contributor: Contributor) { @user.add(seat.1) }
+}
 
 pub type State {
   // By user id. Show these to others, and not email addresses.
   pub names: store.Table<Text, UserName> = store.Table(),
-  pub collections: store.Table<Text, Collection> = store.Table(),
+  pub collections: store.Table<Text, Collection, store.InMemory, CollectionIndexes> = store.Table(),
+  pub contributors: store.Table<Seat, Contributor, store.InMemory, ContributorIndexes> =
+    store.Table(),
 }
 
 pub State is store.Tables
@@ -54,13 +76,41 @@ pub State is saved_state.Stored {
   keeps_jobs = true
   staff_role = Role.staff.rank()  // The lowest rank for an export that takes `Staff`.
 
-  // This runs after every change, whichever mutation, job or sign-up made it. If a rule is broken,
-  // nothing is saved.
+  // This runs after every change, and nothing is saved if a rule is broken. Each `proved require`
+  // also has `stet prove` show that no mutation can break that rule.
   fn rules(before: State, after: State, edit tx: saved_state.Tx) {
     // A new table won't compile until it's listed here, as a reminder to give it rules.
-    State { names: _, collections: _ } = after
+    State { names, collections: _, contributors: _ } = after
+    actor = tx.user_id
 
-    rules.for_names(before, after, edit tx)
-    rules.for_collections(before, after, edit tx)
+    own_name = names.all_changes(before.names, (user_id, _, _) => user_id == actor)
+    tx.guard_rule(
+      "only staff can set someone else's name",
+      own_name or tx.role >= Role.staff.rank(),
+    )
+
+    organizer_edits = tx.keeps_rule(
+      "only its organizer changes a collection",
+      rules.only_organizer_edits(before, after, actor),
+    )
+    proved require organizer_edits
+
+    same_currency =
+      tx.keeps_rule("a collection's currency never changes", rules.currency_is_fixed(before, after))
+    proved require same_currency
+
+    own_seat = tx.keeps_rule(
+      "people speak for themselves, though the organizer may remove them",
+      rules.contributors_are_own(before, after, actor),
+    )
+    proved require own_seat
+  }
+
+  // No row outlives the one that it belongs to.
+  fn invariants(before: State, after: State, edit checks: saved_state.Checks) {
+    checks.guard_rule(
+      "a contributor's collection exists",
+      rules.contributors_have_collections(before, after),
+    )
   }
 }

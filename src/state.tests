@@ -1,13 +1,23 @@
 // These tests break each rule on purpose. The mutations never do, so nothing else would notice if
 // one were weakened.
-import ./state { Collection, Details }
 
-// Ann organizes the collection "c".
+// Ann organizes the collection "c", and Bo has joined it.
 fn gathering() -> State {
   var db = State {}
   details = Details { recipient: "Priya" }
-  db.collections.insert("c", Collection { organizer_id: "ann", currency: :usd, details })
+  db.collections.insert("c", Collection {
+    organizer_id: "ann",
+    currency: :usd,
+    details,
+    invite_code: "code",
+  })
+
+  for user_id in ["ann", "bo"] { join(edit db, user_id) }
   db
+}
+
+fn join(edit db: State, user_id: Str) {
+  db.contributors.put(("c", user_id), Contributor { joined: Moment.epoch() })
 }
 
 // Returns the name of the rule that stops `user_id` from making this edit, if any does.
@@ -44,4 +54,19 @@ test "only its organizer changes a collection" {
 test "a collection's currency never changes" {
   expect broken_rule(gathering(), "ann", db => change(edit db, it => it.currency = :eur))
     == "a collection's currency never changes"
+}
+
+test "people speak for themselves, though the organizer may remove them" {
+  rule = "people speak for themselves, though the organizer may remove them"
+  expect broken_rule(gathering(), "cy", db => join(edit db, "cy")) is none
+  expect broken_rule(gathering(), "ann", db => join(edit db, "cy")) == rule
+  expect broken_rule(gathering(), each("ann", "bo"), db => db.contributors.remove(("c", "bo")))
+    is none
+  expect broken_rule(gathering(), "bo", db => db.contributors.remove(("c", "ann"))) == rule
+}
+
+test "a contributor's collection exists" {
+  rule = "a contributor's collection exists"
+  expect broken_rule(State {}, "bo", db => join(edit db, "bo")) == rule
+  expect broken_rule(gathering(), "ann", db => db.collections.remove("c")) == rule
 }

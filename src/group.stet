@@ -1,0 +1,83 @@
+// Who is in a collection, and how they join and leave it.
+import calls
+import server/backend { Tx, User }
+import ../share/occasions { Occasion }
+import ./access { Viewer }
+import ./account
+import ./state { Collection, Contributor, State }
+
+// Each screen lists everyone, and splits each price among them.
+const max_contributors = 200
+
+pub data Person { key id: Text, name: Text, is_you: Bool, is_organizer: Bool }
+
+// Only the organizer gets `invite_code`.
+pub data Roster { people: List<Person>, invite_code: Text? }
+
+// Lists people in the order that they joined.
+export query roster(user: User, db: State, id: Text) -> Roster {
+  viewer = access.viewer(db, user, id, :see)
+  rows = db.contributors.all().under(id).to_list().sorted_by(((_, row)) => row.joined)
+  people = rows.map(((seat, _)) => Person {
+    id: seat.1,
+    name: account.name_of(db, seat.1),
+    is_you: seat.1 == user.id,
+    is_organizer: seat.1 == viewer.collection.organizer_id,
+  })
+
+  Roster {
+    people,
+    invite_code: if viewer.may(:invite) { viewer.collection.invite_code } else { none },
+  }
+}
+
+// All that a link shows before its holder joins. `joined_id` is the collection's, once they have.
+pub data Invitation { recipient: Text, occasion: Occasion, organizer: Text, joined_id: Text? }
+
+export query invitation(user: User, db: State, code: Text) -> Invitation {
+  (id, collection) = access.invited_to(db, code)
+  Invitation {
+    recipient: collection.details.recipient,
+    occasion: collection.details.occasion,
+    organizer: account.name_of(db, collection.organizer_id),
+    joined_id: if db.contributors.has((id, user.id)) { id } else { none },
+  }
+}
+
+// Returns the collection's id. Joining twice changes nothing.
+export mutation join(user: User, edit db: State, edit tx: Tx, code: Text) -> Text {
+  (id, _) = access.invited_to(db, code)
+  if db.contributors.has((id, user.id)) { return id }
+  if db.contributors.count_under(id) >= max_contributors {
+    fail calls.invalid("This collection is full, with {max_contributors} people.")
+  }
+
+  db.contributors.insert((id, user.id), Contributor { joined: tx.now })
+  id
+}
+
+export mutation leave(user: User, edit db: State, id: Text) {
+  viewer = access.viewer(db, user, id, :leave)
+  db.contributors.remove(viewer.seat())
+}
+
+// The link changes too, or they could come straight back.
+export mutation remove(user: User, edit db: State, edit tx: Tx, id: Text, person_id: Text) {
+  viewer = access.viewer(db, user, id, :remove_people)
+  if person_id == user.id { fail calls.invalid("You can't remove yourself.") }
+  if not db.contributors.has((id, person_id)) { fail calls.not_found("They've already left.") }
+  db.contributors.remove((id, person_id))
+  replace_code(edit db, edit tx, viewer)
+}
+
+export mutation reset_link(user: User, edit db: State, edit tx: Tx, id: Text) {
+  viewer = access.viewer(db, user, id, :invite)
+  replace_code(edit db, edit tx, viewer)
+}
+
+fn replace_code(edit db: State, edit tx: Tx, viewer: Viewer) {
+  db.collections.put(viewer.collection_id, Collection {
+    ..viewer.collection,
+    invite_code: tx.new_id(),
+  })
+}

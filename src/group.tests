@@ -1,0 +1,55 @@
+import server/scenarios { TestClient, anonymous }
+import ./account { joined, signed_in }
+import ./main { play }
+import ./office { invite_code, Office }
+import ./collections
+
+fn names(person: TestClient, id: Str) -> List<Text> {
+  person.send(Server.group.roster(id)).people.map(it => it.name)
+}
+
+test "a link lets people join once, and only the organizer is shown it" with scenarios {
+  play(() => {
+    Office { id, ann, bo, .. } = office.gathered()
+    expect bo.send(Server.group.join(invite_code(ann, id))) == id
+    expect names(bo, id) == ["Ann", "Bo", "Cy"]
+    expect bo.send(Server.group.roster(id)).invite_code is none
+    expect bo.send(Server.group.reset_link(id)) fails e and e.kind is :forbidden
+  })
+}
+
+test "a collection's id is no use to a stranger, even an admin" with scenarios {
+  play(() => {
+    Office { id, ann, .. } = office.gathered()
+    expect anonymous().send(Server.group.invitation(invite_code(ann, id))) fails e
+      and e.kind is :signed_out
+    for stranger in [joined("Priya"), signed_in("admin")] {
+      expect stranger.send(Server.collections.overview(id)) fails e and e.kind is :not_found
+      expect stranger.send(Server.group.roster(id)) fails e and e.kind is :not_found
+      expect stranger.send(Server.group.join(id)) fails e and e.kind is :not_found
+    }
+  })
+}
+
+test "someone who is removed can't come back by the old link" with scenarios {
+  play(() => {
+    Office { id, ann, bo, cy } = office.gathered()
+    old_code = invite_code(ann, id)
+    removing = Server.group.remove(id, ann.send(Server.group.roster(id)).people[2].id)
+    expect bo.send(removing) fails e and e.kind is :forbidden
+    ann.send(removing)
+    expect names(ann, id) == ["Ann", "Bo"]
+    expect cy.send(Server.group.join(old_code)) fails e and e.message.contains("no longer works")
+  })
+}
+
+test "anyone but the organizer can leave" with scenarios {
+  play(() => {
+    Office { id, ann, bo, .. } = office.gathered()
+    bo.send(Server.group.leave(id))
+    expect ann.send(Server.group.leave(id)) fails e and e.kind is :forbidden
+    own_id = ann.send(Server.group.roster(id)).people[0].id
+    expect ann.send(Server.group.remove(id, own_id)) fails e and e.kind is :invalid
+    expect names(ann, id) == ["Ann", "Cy"]
+  })
+}
