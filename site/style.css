@@ -25,3 +25,27 @@ h2 { font-size: 1.35rem }
 .sign-in-again > .row { order: -1 }
 .sign-in-again::backdrop { background: var(--background) }
 fieldset[name=code] { display: contents }
+
+/* Forms and other screens with one thing on them */
+.sheet { width: 100%; max-width: 38rem; margin-inline: auto }
+.centered { align-items: center; justify-items: center; padding: 2.5rem 1.5rem; text-align: center }
+.pair { display: grid; grid-template-columns: repeat(auto-fit, minmax(12rem, 1fr)); gap: 1rem }
+
+/* The home screen */
+.tile { display: flex; align-items: start; gap: 1rem; height: 100%; color: inherit; text-decoration: none }
+.tile:hover { border-color: var(--primary) }
+.tile > div { display: grid; justify-items: start; gap: 0.25rem }
+.tile h3 { font-size: 1.15rem }
+
+/* A collection */
+.heading { display: flex; align-items: center; gap: 1rem }
+.heading hgroup { flex: 1 }
+.emblem.large { font-size: clamp(1.7rem, 4vw, 2.3rem) }
+.collection { display: grid; grid-template-columns: minmax(0, 1fr); align-items: start; gap: 2rem }
+.collection > .stack { gap: 1.5rem }
+@media (min-width: 58rem) { .collection { grid-template-columns: minmax(0, 1fr) 21rem } }
+.note { padding-inline-start: 1rem; border-inline-start: 3px solid var(--primary); white-space: pre-line }
+.people { display: grid; gap: 0.75rem; padding: 0; list-style: none }
+.people li { display: flex; align-items: center; gap: 0.75rem; margin: 0 }
+.people li > div { display: grid; flex: 1; line-height: 1.3 }
+.invite-link { padding: 0.5rem 0.75rem; font-size: 0.8rem; word-break: break-all; user-select: all }

@@ -54,3 +54,28 @@ test "a collection whose day has gone by can still be edited" with scenarios {
     _ = ann.send(Server.collections.update(id, Edit.of(was, Details { ..was, note: "Late!" })))
   })
 }
+
+test "an organizer starts, edits and deletes a collection on the page" with scenarios, test_tabs {
+  play(() => {
+    tab = joined("Ann").open_tab("/")
+    tab.click("Start a collection")
+    tab.type("Who is it for?", "Priya")
+    tab.type("Occasion", "farewell")
+    tab.type("The big day (optional)", "2027-02-01")
+    tab.click("Start collecting")
+    expect tab.is_visible("That day has already passed.")
+    tab.type("The big day (optional)", "2027-03-12")
+    tab.click("Start collecting")
+    expect tab.is_visible("Farewell · Mar 12, 2027 · Organized by Ann")
+
+    tab.click("Edit details")
+    tab.type("Who is it for?", "Priya N.")
+    tab.click("Save")
+    expect tab.texts(css("h1")) == ["A gift for Priya N."]
+
+    tab.click("Edit details")
+    tab.click("Delete this collection")
+    tab.click("Delete it")
+    expect tab.address() == "/" and tab.is_visible("Who deserves something nice?")
+  })
+}

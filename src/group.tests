@@ -1,5 +1,6 @@
-import server/scenarios { TestClient, anonymous }
-import ./account { joined, signed_in }
+import test_tabs { css, open_tab }
+import server/scenarios { TestClient, anonymous, becomes_true }
+import ./account { join_by_form, joined, signed_in }
 import ./main { play }
 import ./office { invite_code, Office }
 import ./collections
@@ -51,5 +52,41 @@ test "anyone but the organizer can leave" with scenarios {
     own_id = ann.send(Server.group.roster(id)).people[0].id
     expect ann.send(Server.group.remove(id, own_id)) fails e and e.kind is :invalid
     expect names(ann, id) == ["Ann", "Cy"]
+  })
+}
+
+test "a newcomer follows the link, makes an account, joins and leaves" with scenarios, test_tabs {
+  play(() => {
+    Office { id, ann, .. } = office.gathered()
+    (organizer, path) = (ann.open_tab("/collections/{id}"), "/join/{invite_code(ann, id)}")
+    organizer.click("Copy link")
+    expect organizer.copied() is some(link) and link.starts_with("http") and link.ends_with(path)
+
+    di = open_tab(path, browser: "phone")
+    join_by_form(di, "Di")
+    expect di.is_visible("Ann is collecting for Priya")
+    di.click("Count me in")
+    expect di.texts(css(".people .name")) == ["Ann", "Bo", "Cy", "Di (you)"]
+    expect not di.is_visible("Copy link") and not di.is_visible("Remove Bo")
+    expect becomes_true(5s, () => organizer.is_visible("Remove Di"))
+
+    di.click("Leave this collection")
+    di.click("Leave")
+    expect di.address() == "/" and names(ann, id) == ["Ann", "Bo", "Cy"]
+  })
+}
+
+test "the organizer replaces the link and removes someone on the page" with scenarios, test_tabs {
+  play(() => {
+    Office { id, ann, bo, .. } = office.gathered()
+    (tab, old_code) = (ann.open_tab("/collections/{id}"), invite_code(ann, id))
+    tab.click("New link")
+    tab.click("Replace it")
+    expect joined("Di").open_tab("/join/{old_code}").has_text(css("h1"), "no longer works")
+
+    removed = bo.open_tab("/collections/{id}")
+    tab.click("Remove Bo")
+    tab.click("Remove")
+    expect becomes_true(5s, () => removed.has_text(css("h1"), "you aren't part of it"))
   })
 }

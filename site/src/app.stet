@@ -4,7 +4,10 @@ import calls { CallError }
 import site
 import ./layout { Plain }
 import ./account_screen
+import ./collection_screen
+import ./details_screens
 import ./home_screen
+import ./join_screen
 import ./people_screen
 import ./reset_screens
 import ./sign_in { SignInForm }

@@ -1,0 +1,39 @@
+// One collection, as one of its contributors sees it.
+import icons { Icon }
+import ../../src/collections { Overview }
+import ../../src/group
+import ./group_panel { GroupPanel, InvitePanel }
+import ./layout { Shell }
+import ./wording
+
+view CollectionScreen(id: Text) at "/collections/{id}" in Shell {
+  live overview = await Server.collections.overview(id)
+  live roster = await Server.group.roster(id)
+
+  <title>"A gift for {@overview.details.recipient} · Chip In"</title>
+  <Heading overview={@overview}/>
+  <div class="collection">
+    <div class="stack">
+      if not @overview.details.note.is_blank() { <p class="note">{@overview.details.note}</p> }
+    </div>
+    <aside class="stack">
+      if @roster.invite_code is some(code) { <InvitePanel overview={@overview} code={code}/> }
+      <GroupPanel overview={@overview} people={@roster.people}/>
+    </aside>
+  </div>
+}
+
+view Heading(overview: Overview) {
+  <div class="heading">
+    <span class="emblem large" aria-hidden="true">{overview.details.occasion.emoji}</span>
+    <hgroup>
+      <h1>"A gift for {overview.details.recipient}"</h1>
+      <p>"{wording.occasion(overview.details)} · Organized by {overview.organizer}"</p>
+    </hgroup>
+    if overview.allowed.has(:edit_details) {
+      <a class="button ghost" href="/collections/{overview.id}/edit" aria-label="Edit details">
+        <Icon name={icons.pencil}/><span class="wide-only">"Edit details"</span>
+      </a>
+    }
+  </div>
+}

@@ -1,0 +1,109 @@
+// The people in a collection, and the link that brings in more.
+import avatar { Avatar }
+import browser
+import icons { Icon }
+import router
+import widgets/dialog
+import widgets/toasts
+import ../../src/collections { Overview }
+import ../../src/group { Person }
+
+pub view GroupPanel(overview: Overview, people: List<Person>) {
+  action leave() {
+    skip if running
+
+    detail = "Your limit and your message will be erased. You'll need the link to come back."
+    if await dialog.confirm(
+      "Leave this collection?",
+      detail: detail,
+      accept: "Leave",
+      is_destructive: true,
+    ) {
+      await Server.group.leave(overview.id)
+      router.push("/")
+    }
+  }
+
+  <section class="card stack group">
+    <h2>"Who's in"</h2>
+    <ul class="people">
+      for person in people { <PersonRow overview={overview} person={person}/> }
+    </ul>
+    if overview.allowed.has(:leave) {
+      <p><button class="link small" on.click={leave()}>"Leave this collection"</button></p>
+    }
+  </section>
+}
+
+view PersonRow(overview: Overview, person: Person) {
+  action remove() {
+    skip if running
+
+    detail = "Their limit and their message will be erased, and the invitation link will change."
+    if await dialog.confirm(
+      "Remove {person.name}?",
+      detail: detail,
+      accept: "Remove",
+      is_destructive: true,
+    ) {
+      await Server.group.remove(overview.id, person.id)
+    }
+  }
+
+  <li>
+    <Avatar name={person.name}/>
+    <div>
+      <span class="name">
+        {person.name} if person.is_you { " (you)" }
+      </span>
+      if person.is_organizer { <small class="muted">"Organizer"</small> }
+    </div>
+    if overview.allowed.has(:remove_people) and not person.is_you {
+      <button class="ghost icon small" aria-label="Remove {person.name}" on.click={remove()}>
+        <Icon name={icons.x}/>
+      </button>
+    }
+  </li>
+}
+
+pub view InvitePanel(overview: Overview, code: Text) {
+  var origin = ""
+  live link = "{@origin}/join/{code}"
+
+  // The server draws this screen first, and only the browser knows the site's address.
+  task find_origin { @origin = window.location.origin }
+
+  action copy_link() {
+    skip if running
+
+    if await Clipboard.write(@link) {
+      toasts.show("The link has been copied.", kind: :success)
+    } else {
+      toasts.show(
+        "Your browser wouldn't copy it. Select the link and copy it yourself.",
+        kind: :warning,
+      )
+    }
+  }
+
+  action reset_link() {
+    skip if running
+
+    detail = "The old link will stop working. Everyone who has joined stays."
+    if await dialog.confirm("Make a new link?", detail: detail, accept: "Replace it") {
+      await Server.group.reset_link(overview.id)
+    }
+  }
+
+  <section class="card stack">
+    <hgroup>
+      <h2>"Invite colleagues"</h2>
+      <p>"Anyone with this link can join, so keep it from {overview.details.recipient}."</p>
+    </hgroup>
+    <code class="invite-link">{@link}</code>
+    <div class="row">
+      <button on.click={copy_link()}><Icon name={icons.link}/>"Copy link"</button>
+      <button class="ghost" on.click={reset_link()}>"New link"</button>
+    </div>
+  </section>
+}
