@@ -1,5 +1,10 @@
 // Amounts of money, which are exact to the cent.
 
+pub type Money = Decimal(2)
+
+// A form shows the message that follows each `where`.
+pub type Limit = Money where 0 <= it <= 100_000, "Enter an amount from 0 to 100,000."
+
 // Each of these has a hundred cents to the unit.
 pub table Currency | code: Str | symbol: Str | label: Str {
   usd              | "USD"     | "$"         | "US dollars"

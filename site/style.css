@@ -49,3 +49,9 @@ fieldset[name=code] { display: contents }
 .people li { display: flex; align-items: center; gap: 0.75rem; margin: 0 }
 .people li > div { display: grid; flex: 1; line-height: 1.3 }
 .invite-link { padding: 0.5rem 0.75rem; font-size: 0.8rem; word-break: break-all; user-select: all }
+.private { background: var(--tint); border-color: color-mix(in oklab, var(--primary) 25%, var(--card)) }
+.eyebrow { display: flex; align-items: center; gap: 0.4rem; font-size: 0.85rem; font-weight: 600; color: var(--primary-text) }
+.limit-row { display: flex; flex-wrap: wrap; align-items: start; gap: 0.75rem }
+.limit-row > div { flex: 1 1 8rem; max-width: 14rem }
+.limit-row :is(.input, button) { min-height: 3rem }
+.limit-row .input, .limit-row input { font-size: 1.3rem; font-weight: 600 }

@@ -2,6 +2,8 @@
 // user themselves.
 import calls
 import server/backend { User }
+import server/private_rows
+import ../share/money { Limit }
 import ./state { Collection, Seat, State }
 
 // Someone who belongs to a collection. Only this module can make one, so no export can skip the
@@ -14,15 +16,15 @@ pub check Viewer {
 
 pub fn Viewer.seat(self) -> Seat { (@collection_id, @user_id) }
 
-pub type Action = see | leave | edit_details | invite | remove_people | delete
+pub type Action = see | set_limit | leave | edit_details | invite | remove_people | delete
 
 // Says why someone may not do something, or none if they may. The first row that matches wins.
 table refusal(action: Action, is_organizer: Bool) -> Str? {
-  :see   | _     => none
-  :leave | true  => "The organizer can't leave, but can delete the collection."
-  :leave | false => none
-  _      | false => "Only the organizer can do that."
-  _      | true  => none
+  :see or :set_limit | _     => none
+  :leave             | true  => "The organizer can't leave, but can delete the collection."
+  :leave             | false => none
+  _                  | false => "Only the organizer can do that."
+  _                  | true  => none
 }
 
 fn Viewer.refusal_of(self, action: Action) -> Text? {
@@ -52,6 +54,11 @@ pub fn all_viewers(db: State, user: User) -> List<Viewer> {
 fn find_viewer(db: State, user: User, id: Str) -> Viewer? {
   if not db.contributors.has((id, user.id)) { return none }
   Viewer { user_id: user.id, collection_id: id, collection: try db.collections.get(id) }
+}
+
+pub fn own_limit(db: State, viewer: Viewer) -> Limit? {
+  stored = try db.limits.get(viewer.seat())
+  stored.read(private_rows.read_as(viewer.user_id))
 }
 
 // The collection that a link is for, and its id.

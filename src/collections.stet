@@ -74,6 +74,7 @@ export mutation update(
 
 export mutation delete(user: User, edit db: State, id: Text) {
   _ = access.viewer(db, user, id, :delete)
+  _ = db.limits.remove_range(:under(id))
   _ = db.contributors.remove_range(:under(id))
   db.collections.remove(id)
 }

@@ -4,12 +4,12 @@ import server/backend { Tx, User }
 import ../share/occasions { Occasion }
 import ./access { Viewer }
 import ./account
-import ./state { Collection, Contributor, State }
+import ./state { Collection, Contributor, Seat, State }
 
 // Each screen lists everyone, and splits each price among them.
 const max_contributors = 200
 
-pub data Person { key id: Text, name: Text, is_you: Bool, is_organizer: Bool }
+pub data Person { key id: Text, name: Text, is_you: Bool, is_organizer: Bool, has_limit: Bool }
 
 // Only the organizer gets `invite_code`.
 pub data Roster { people: List<Person>, invite_code: Text? }
@@ -23,6 +23,7 @@ export query roster(user: User, db: State, id: Text) -> Roster {
     name: account.name_of(db, seat.1),
     is_you: seat.1 == user.id,
     is_organizer: seat.1 == viewer.collection.organizer_id,
+    has_limit: db.limits.has(seat),
   })
 
   Roster {
@@ -58,7 +59,7 @@ export mutation join(user: User, edit db: State, edit tx: Tx, code: Text) -> Tex
 
 export mutation leave(user: User, edit db: State, id: Text) {
   viewer = access.viewer(db, user, id, :leave)
-  db.contributors.remove(viewer.seat())
+  vacate(edit db, viewer.seat())
 }
 
 // The link changes too, or they could come straight back.
@@ -66,13 +67,18 @@ export mutation remove(user: User, edit db: State, edit tx: Tx, id: Text, person
   viewer = access.viewer(db, user, id, :remove_people)
   if person_id == user.id { fail calls.invalid("You can't remove yourself.") }
   if not db.contributors.has((id, person_id)) { fail calls.not_found("They've already left.") }
-  db.contributors.remove((id, person_id))
+  vacate(edit db, (id, person_id))
   replace_code(edit db, edit tx, viewer)
 }
 
 export mutation reset_link(user: User, edit db: State, edit tx: Tx, id: Text) {
   viewer = access.viewer(db, user, id, :invite)
   replace_code(edit db, edit tx, viewer)
+}
+
+fn vacate(edit db: State, seat: Seat) {
+  db.limits.remove(seat)
+  db.contributors.remove(seat)
 }
 
 fn replace_code(edit db: State, edit tx: Tx, viewer: Viewer) {

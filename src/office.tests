@@ -1,8 +1,11 @@
 // The colleagues that most scenes begin with.
+import calls { Edit }
 import server/scenarios { TestClient }
+import ../share/money { Limit }
 import ./account { joined }
 import ./collections { Details }
 import ./group
+import ./limits
 
 // Ann organizes the collection `id`, for Priya.
 pub data Office { id: Text, ann: TestClient, bo: TestClient, cy: TestClient }
@@ -21,4 +24,9 @@ pub fn newcomer(organizer: TestClient, id: Str, name: Str) -> TestClient {
   person = joined(name)
   _ = person.send(Server.group.join(invite_code(organizer, id)))
   person
+}
+
+pub fn set_limit(person: TestClient, id: Str, limit: Limit) {
+  was = person.send(Server.limits.mine(id))
+  _ = person.send(Server.limits.set(id, Edit.of(was, some(limit))))
 }

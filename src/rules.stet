@@ -20,6 +20,14 @@ pub fn contributors_are_own(before: State, after: State, actor: Str) -> Bool {
   })
 }
 
+// A limit is only erased as its owner leaves or is removed.
+pub fn limits_are_own(before: State, after: State, actor: Str) -> Bool {
+  after.limits.all_changes(before.limits, (seat, _, now) => match now {
+    some(limit) => seat.1 == actor and limit.owner == actor
+    none => not after.contributors.has(seat)
+  })
+}
+
 pub fn contributors_have_collections(before: State, after: State) -> Bool {
   State { collections, contributors, .. } = after
   contributors.all_changes(
@@ -29,5 +37,14 @@ pub fn contributors_have_collections(before: State, after: State) -> Bool {
     and collections.all_changes(
       before.collections,
       (id, _, now) => now is not none or contributors.count_under(id) == 0,
+    )
+}
+
+pub fn limits_have_contributors(before: State, after: State) -> Bool {
+  State { contributors, limits, .. } = after
+  limits.all_changes(before.limits, (seat, _, now) => now is none or contributors.has(seat))
+    and contributors.all_changes(
+      before.contributors,
+      (seat, _, now) => now is not none or not limits.has(seat),
     )
 }

@@ -1,9 +1,10 @@
 // What the server saves. rules.stet says how it may change, and access.stet says who may see it.
 import time
 import server/members
+import server/private_rows { Private }
 import server/saved_state
 import server/store
-import ../share/money { Currency }
+import ../share/money { Currency, Limit }
 import ../share/occasions { Occasion }
 import ./roles { Role }
 import ./rules
@@ -54,6 +55,9 @@ pub type State {
   pub collections: store.Table<Text, Collection, store.InMemory, CollectionIndexes> = store.Table(),
   pub contributors: store.Table<Seat, Contributor, store.InMemory, ContributorIndexes> =
     store.Table(),
+
+  // Others can tell that someone has a limit, but not what it is.
+  pub limits: store.Table<Seat, Private<Limit>> = store.Table(),
 }
 
 pub State is store.Tables
@@ -80,7 +84,7 @@ pub State is saved_state.Stored {
   // also has `stet prove` show that no mutation can break that rule.
   fn rules(before: State, after: State, edit tx: saved_state.Tx) {
     // A new table won't compile until it's listed here, as a reminder to give it rules.
-    State { names, collections: _, contributors: _ } = after
+    State { names, collections: _, contributors: _, limits: _ } = after
     actor = tx.user_id
 
     own_name = names.all_changes(before.names, (user_id, _, _) => user_id == actor)
@@ -104,6 +108,10 @@ pub State is saved_state.Stored {
       rules.contributors_are_own(before, after, actor),
     )
     proved require own_seat
+
+    own_limit =
+      tx.keeps_rule("only you can set your limit", rules.limits_are_own(before, after, actor))
+    proved require own_limit
   }
 
   // No row outlives the one that it belongs to.
@@ -111,6 +119,10 @@ pub State is saved_state.Stored {
     checks.guard_rule(
       "a contributor's collection exists",
       rules.contributors_have_collections(before, after),
+    )
+    checks.guard_rule(
+      "only contributors have limits",
+      rules.limits_have_contributors(before, after),
     )
   }
 }

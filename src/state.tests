@@ -1,7 +1,7 @@
 // These tests break each rule on purpose. The mutations never do, so nothing else would notice if
 // one were weakened.
 
-// Ann organizes the collection "c", and Bo has joined it.
+// Ann organizes the collection "c", and Bo has joined it. Each has a limit of 20.
 fn gathering() -> State {
   var db = State {}
   details = Details { recipient: "Priya" }
@@ -12,12 +12,25 @@ fn gathering() -> State {
     invite_code: "code",
   })
 
-  for user_id in ["ann", "bo"] { join(edit db, user_id) }
+  for user_id in ["ann", "bo"] {
+    join(edit db, user_id)
+    set_limit(edit db, user_id, 20)
+  }
+
   db
 }
 
 fn join(edit db: State, user_id: Str) {
   db.contributors.put(("c", user_id), Contributor { joined: Moment.epoch() })
+}
+
+fn set_limit(edit db: State, user_id: Str, limit: Limit) {
+  db.limits.put(("c", user_id), Private(user_id, limit))
+}
+
+fn remove(edit db: State, user_id: Str) {
+  db.limits.remove(("c", user_id))
+  db.contributors.remove(("c", user_id))
 }
 
 // Returns the name of the rule that stops `user_id` from making this edit, if any does.
@@ -60,13 +73,27 @@ test "people speak for themselves, though the organizer may remove them" {
   rule = "people speak for themselves, though the organizer may remove them"
   expect broken_rule(gathering(), "cy", db => join(edit db, "cy")) is none
   expect broken_rule(gathering(), "ann", db => join(edit db, "cy")) == rule
-  expect broken_rule(gathering(), each("ann", "bo"), db => db.contributors.remove(("c", "bo")))
-    is none
-  expect broken_rule(gathering(), "bo", db => db.contributors.remove(("c", "ann"))) == rule
+  expect broken_rule(gathering(), each("ann", "bo"), db => remove(edit db, "bo")) is none
+  expect broken_rule(gathering(), "bo", db => remove(edit db, "ann")) == rule
 }
 
 test "a contributor's collection exists" {
   rule = "a contributor's collection exists"
   expect broken_rule(State {}, "bo", db => join(edit db, "bo")) == rule
   expect broken_rule(gathering(), "ann", db => db.collections.remove("c")) == rule
+}
+
+test "only you can set your limit" {
+  rule = "only you can set your limit"
+  expect broken_rule(gathering(), "bo", db => set_limit(edit db, "bo", 30)) is none
+  expect broken_rule(gathering(), "ann", db => set_limit(edit db, "bo", 30)) == rule
+  expect broken_rule(gathering(), "ann", db => db.limits.remove(("c", "bo"))) == rule
+  expect broken_rule(gathering(), "bo", db => db.limits.put(("c", "bo"), Private<Limit>("ann", 30)))
+    == rule
+}
+
+test "only contributors have limits" {
+  rule = "only contributors have limits"
+  expect broken_rule(gathering(), "cy", db => set_limit(edit db, "cy", 30)) == rule
+  expect broken_rule(gathering(), "bo", db => db.contributors.remove(("c", "bo"))) == rule
 }

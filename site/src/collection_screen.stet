@@ -2,19 +2,27 @@
 import icons { Icon }
 import ../../src/collections { Overview }
 import ../../src/group
+import ../../src/limits
 import ./group_panel { GroupPanel, InvitePanel }
 import ./layout { Shell }
+import ./limit_panel { LimitPanel }
 import ./wording
 
 view CollectionScreen(id: Text) at "/collections/{id}" in Shell {
   live overview = await Server.collections.overview(id)
   live roster = await Server.group.roster(id)
+  live limit = await Server.limits.mine(id)
 
   <title>"A gift for {@overview.details.recipient} · Chip In"</title>
   <Heading overview={@overview}/>
   <div class="collection">
     <div class="stack">
       if not @overview.details.note.is_blank() { <p class="note">{@overview.details.note}</p> }
+      <LimitPanel
+        overview={@overview}
+        limit={@limit}
+        answer_count={@roster.people.count(person => person.has_limit)}
+      />
     </div>
     <aside class="stack">
       if @roster.invite_code is some(code) { <InvitePanel overview={@overview} code={code}/> }

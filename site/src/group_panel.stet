@@ -25,7 +25,10 @@ pub view GroupPanel(overview: Overview, people: List<Person>) {
   }
 
   <section class="card stack group">
-    <h2>"Who's in"</h2>
+    <hgroup>
+      <h2>"Who's in"</h2>
+      <p>"{people.count(person => person.has_limit)} of {people.size} answered"</p>
+    </hgroup>
     <ul class="people">
       for person in people { <PersonRow overview={overview} person={person}/> }
     </ul>
@@ -58,6 +61,11 @@ view PersonRow(overview: Overview, person: Person) {
       </span>
       if person.is_organizer { <small class="muted">"Organizer"</small> }
     </div>
+    if person.has_limit {
+      <span class="badge success">"Answered"</span>
+    } else {
+      <span class="badge">"Thinking"</span>
+    }
     if overview.allowed.has(:remove_people) and not person.is_you {
       <button class="ghost icon small" aria-label="Remove {person.name}" on.click={remove()}>
         <Icon name={icons.x}/>

@@ -1,0 +1,54 @@
+// Where someone names the most that they'd like to pay.
+import editing { Draft }
+import icons { Icon }
+import ../../share/money { Limit }
+import ../../src/collections { Overview }
+import ../../src/limits
+import ./wording
+
+// With fewer answers than this, your own share says a lot about the others'.
+const small_group = 4
+
+pub view LimitPanel(overview: Overview, limit: Limit?, answer_count: Int) {
+  var draft = Draft.of(limit)
+
+  <section class="card stack private">
+    <p class="eyebrow"><Icon name={icons.lock}/>"Shown only to you"</p>
+    <h2>"What's the most you'd like to pay?"</h2>
+    <form
+      edits={edit @draft}
+      key={overview.id}
+      data-never-store=""
+      on.submit={await Server.limits.set(overview.id, form)}
+    >
+      <div class="limit-row">
+        <div>
+          <label class="input">
+            <span aria-hidden="true">{overview.currency.symbol}</span>
+            <input
+              aria-label="Your limit"
+              inputmode="decimal"
+              autocomplete="off"
+              value={edit @draft}
+            />
+          </label>
+        </div>
+        <button class.primary={limit is none or @draft.value() != limit}>"Save limit"</button>
+      </div>
+    </form>
+    <p role="status">
+      if limit is some(saved) {
+        "You won't be asked for more than "
+        <strong>{wording.amount(saved, overview.currency)}</strong>
+        ". You can change that until a gift is chosen."
+      } else {
+        "You may be asked for less, but never for more. Zero is a fine answer."
+      }
+    </p>
+    if answer_count < small_group {
+      <small class="muted">
+        "While only a few people have answered, they can guess each other's limits from what's affordable."
+      </small>
+    }
+  </section>
+}

@@ -1,0 +1,70 @@
+import test_tabs { css }
+import server/scenarios { wait }
+import ./account { joined }
+import ./group
+import ./main { play }
+import ./office { Office, set_limit }
+
+test "a contributor names a limit, and others see only that they've answered"
+    with scenarios, test_tabs {
+  play(() => {
+    Office { id, ann, bo, .. } = office.gathered()
+    tab = bo.open_tab("/collections/{id}")
+    for (typed, shown) in [("17.5", "$17.50"), ("0", "$0.00")] {
+      tab.type("Your limit", typed)
+      tab.click("Save limit")
+      expect tab.texts(css(".private strong")) == [shown]
+    }
+
+    organizer = ann.open_tab("/collections/{id}")
+    expect organizer.is_visible("1 of 3 answered")
+    expect organizer.texts(css(".people .badge")) == ["Thinking", "Answered", "Thinking"]
+    expect organizer.value("Your limit") == ""
+  })
+}
+
+test "a limit that isn't an amount is explained, and isn't saved" with scenarios, test_tabs {
+  play(() => {
+    Office { id, bo, .. } = office.gathered()
+    tab = bo.open_tab("/collections/{id}")
+    for (typed, message) in [
+      ("-5", "Enter an amount from 0 to 100,000."),
+      ("100000.01", "Enter an amount from 0 to 100,000."),
+      ("1.005", "Enter a plain number such as 1.50, with at most 2 decimal places."),
+      ("", "Enter an amount. Zero is fine."),
+    ] {
+      tab.type("Your limit", typed)
+      tab.click("Save limit")
+      expect tab.is_visible(message)
+    }
+
+    expect bo.send(Server.limits.mine(id)) is none
+  })
+}
+
+test "a request that arrives late doesn't raise a limit that has since been lowered"
+    with scenarios, test_tabs {
+  play(() => {
+    Office { id, bo, .. } = office.gathered()
+    tab = bo.open_tab("/collections/{id}")
+    tab.type("Your limit", "50")
+    tab.set_network(:late_request(5s))
+    tab.click("Save limit")
+    set_limit(bo, id, 10)
+    wait(20s)
+    expect bo.send(Server.limits.mine(id)) == 10
+  })
+}
+
+test "a stranger can't name a limit, and someone who leaves takes theirs along" with scenarios {
+  play(() => {
+    Office { id, ann, bo, .. } = office.gathered()
+    expect joined("Mal").send(Server.limits.set(id, Edit<Limit?>.of(none, 5))) fails e
+      and e.kind is :not_found
+
+    set_limit(bo, id, 10)
+    bo.send(Server.group.leave(id))
+    _ = bo.send(Server.group.join(office.invite_code(ann, id)))
+    expect bo.send(Server.limits.mine(id)) is none
+  })
+}
