@@ -3,7 +3,8 @@
 import calls
 import server/backend { User }
 import server/private_rows
-import ../share/money { Limit }
+import ../share/money { Limit, Money, Price }
+import ../share/split { Cents }
 import ./state { Collection, Seat, State }
 
 // Someone who belongs to a collection. Only this module can make one, so no export can skip the
@@ -16,7 +17,15 @@ pub check Viewer {
 
 pub fn Viewer.seat(self) -> Seat { (@collection_id, @user_id) }
 
-pub type Action = see | set_limit | leave | edit_details | invite | remove_people | delete
+pub type Action =
+  | see
+  | set_limit
+  | leave
+  | edit_details
+  | edit_gifts
+  | invite
+  | remove_people
+  | delete
 
 // Says why someone may not do something, or none if they may. The first row that matches wins.
 table refusal(action: Action, is_organizer: Bool) -> Str? {
@@ -56,13 +65,38 @@ fn find_viewer(db: State, user: User, id: Str) -> Viewer? {
   Viewer { user_id: user.id, collection_id: id, collection: try db.collections.get(id) }
 }
 
+// The collection that a link is for, and its id.
+pub fn invited_to(db: State, code: Str) -> (Text, Collection) {
+  db.collections.find(it => it.invite_code, code)
+    else fail calls.not_found("This link no longer works. Ask the organizer for a new one.")
+}
+
+// ## Limits
+// A limit leaves this module only for its owner. Anyone else gets no more than a Quote.
+
 pub fn own_limit(db: State, viewer: Viewer) -> Limit? {
   stored = try db.limits.get(viewer.seat())
   stored.read(private_rows.read_as(viewer.user_id))
 }
 
-// The collection that a link is for, and its id.
-pub fn invited_to(db: State, code: Str) -> (Text, Collection) {
-  db.collections.find(it => it.invite_code, code)
-    else fail calls.not_found("This link no longer works. Ask the organizer for a new one.")
+// What a price means for one person. They have no share if they haven't named a limit.
+pub type Quote = out_of_reach | affordable(own_share: Money?)
+
+pub fn quote(db: State, viewer: Viewer, price: Price) -> Quote {
+  claim if result is :affordable(some(share)) and own_limit(db, viewer) is some(limit) {
+    0 <= share <= limit
+  }
+
+  seats = db.limits.keys_in(:under(viewer.collection_id))
+  shares = split.shares(price.units, limits_at(db, seats)) else return :out_of_reach
+  position = seats.find(viewer.seat()) else return :affordable(none)
+  :affordable(Money.units(shares[position]))
+}
+
+fn limits_at(db: State, seats: [Seat]) -> List<Cents> { seats.map(seat => limit_at(db, seat)) }
+
+fn limit_at(db: State, seat: Seat) -> Cents {
+  stored = db.limits.get(seat) else panic("the seat came from this table")
+  limit = stored.read(private_rows.read_as(stored.owner)) else panic("an owner can read their row")
+  limit.units
 }

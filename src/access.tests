@@ -1,8 +1,10 @@
+import calls { Edit }
 import server/access_test { Customer }
 import server/scenarios { TestClient, anonymous }
 import server/two_worlds
 import ./account { joined, signed_in }
 import ./collections { Details }
+import ./gifts { Idea }
 import ./group
 import ./main { play }
 import ./office
@@ -65,5 +67,9 @@ fn use_a_collection(user: TestClient, name: Str) -> TestClient {
   colleague = office.newcomer(user, id, "colleague-{name}")
   colleague.send(Server.group.leave(id))
   _ = colleague.send(Server.group.join(office.invite_code(user, id)))
+  gift = office.add_gift(user, id, "gift from {name}", 5)
+  linked = Idea { ..gift.idea, link: "https://shop.example/{name}" }
+  _ = user.send(Server.gifts.update(id, gift.id, Edit.of(gift.idea, linked)))
+  office.set_limit(user, id, if name == access_test.names[0] { 12_345.67 } else { 76_543.21 })
   colleague
 }

@@ -1,9 +1,10 @@
 // The colleagues that most scenes begin with.
 import calls { Edit }
 import server/scenarios { TestClient }
-import ../share/money { Limit }
+import ../share/money { Limit, Price }
 import ./account { joined }
 import ./collections { Details }
+import ./gifts { Gift, Idea }
 import ./group
 import ./limits
 
@@ -29,4 +30,18 @@ pub fn newcomer(organizer: TestClient, id: Str, name: Str) -> TestClient {
 pub fn set_limit(person: TestClient, id: Str, limit: Limit) {
   was = person.send(Server.limits.mine(id))
   _ = person.send(Server.limits.set(id, Edit.of(was, some(limit))))
+}
+
+pub fn add_gift(organizer: TestClient, id: Str, name: Str, price: Price) -> Gift {
+  idea = Idea { name, price }
+  Gift { id: organizer.send(Server.gifts.add(id, idea)), idea }
+}
+
+// Ann's limit is 50, Bo's is 10 and Cy's is 35, which comes to 95.
+pub fn with_limits() -> Office {
+  team = gathered()
+  set_limit(team.ann, team.id, 50)
+  set_limit(team.bo, team.id, 10)
+  set_limit(team.cy, team.id, 35)
+  team
 }

@@ -4,6 +4,7 @@ import server/http
 import ./account
 import ./account_mail
 import ./collections
+import ./gifts
 import ./group
 import ./limits
 import ./people
@@ -21,6 +22,7 @@ pub fn config() -> http.Config {
 pub fn add(edit router: backend.Router) {
   account.add_routes(edit router)
   collections.add_routes(edit router)
+  gifts.add_routes(edit router)
   group.add_routes(edit router)
   limits.add_routes(edit router)
   people.add_routes(edit router)

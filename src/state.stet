@@ -4,7 +4,7 @@ import server/members
 import server/private_rows { Private }
 import server/saved_state
 import server/store
-import ../share/money { Currency, Limit }
+import ../share/money { Currency, Limit, Price }
 import ../share/occasions { Occasion }
 import ./roles { Role }
 import ./rules
@@ -27,8 +27,24 @@ pub data Details {
   how_to_pay: Note = "",
 }
 
+pub type GiftName = Text
+  where not it.is_blank() and it.char_count() <= 80, "Name the gift, in up to 80 characters."
+
+pub type ShopLink = Text
+  where it.size <= 2_000 and (it.starts_with("https://") or it.starts_with("http://")),
+    "Paste an address that begins with https://."
+
+pub data Idea { name: GiftName, price: Price, link: ShopLink? = none }
+pub data Gift { key id: Text, idea: Idea }
+
 // Whoever has `invite_code` may join.
-pub data Collection { organizer_id: Text, currency: Currency, details: Details, invite_code: Text }
+pub data Collection {
+  organizer_id: Text,
+  currency: Currency,
+  details: Details,
+  invite_code: Text,
+  gifts: List<Gift> = [],
+}
 
 pub data CollectionIndexes { invite_code: store.Index<Text> }
 

@@ -1,0 +1,59 @@
+// The gifts that the organizer has in mind, and what each would cost the person who is looking.
+import calls { Edit, Seen }
+import server/backend { Tx, User }
+import ./access { Quote }
+import ./state { Collection, State }
+
+pub type Gift = state.Gift
+pub type Idea = state.Idea
+
+const max_gifts = 12
+
+pub data ListedGift { gift: Gift, quote: Quote }
+
+// Gives the cheapest first.
+export query list(user: User, db: State, id: Text) -> List<ListedGift> {
+  viewer = access.viewer(db, user, id, :see)
+  by_price = viewer.collection.gifts.sorted_by(gift => gift.idea.price)
+  by_price.map(gift => ListedGift { gift, quote: access.quote(db, viewer, gift.idea.price) })
+}
+
+export mutation add(user: User, edit db: State, edit tx: Tx, id: Text, idea: Idea) -> Text {
+  var collection = access.viewer(db, user, id, :edit_gifts).collection
+  if collection.gifts.size >= max_gifts {
+    fail calls.invalid("There's room for {max_gifts} ideas. Remove one first.")
+  }
+
+  gift_id = tx.new_id()
+  collection.gifts.push(Gift { id: gift_id, idea })
+  db.collections.put(id, collection)
+  gift_id
+}
+
+export mutation update(
+  user: User,
+  edit db: State,
+  id: Text,
+  gift_id: Text,
+  change: Edit<Idea>,
+) -> Idea {
+  var collection = access.viewer(db, user, id, :edit_gifts).collection
+  at = position_of(collection, gift_id)
+  idea = change.over(collection.gifts[at].idea)
+  collection.gifts[at].idea = idea
+  db.collections.put(id, collection)
+  idea
+}
+
+export mutation remove(user: User, edit db: State, id: Text, seen: Seen<Gift>) {
+  var collection = access.viewer(db, user, id, :edit_gifts).collection
+  at = position_of(collection, seen.value.id)
+  seen.check_unchanged(collection.gifts[at])
+  _ = collection.gifts.remove(at)
+  db.collections.put(id, collection)
+}
+
+pub fn position_of(collection: Collection, gift_id: Str) -> Size {
+  collection.gifts.find_where(gift => gift.id == gift_id)
+    else fail calls.not_found("That gift is no longer on the list.")
+}
