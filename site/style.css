@@ -11,7 +11,7 @@
 
 main { overflow-wrap: anywhere }
 h1 { font-size: clamp(1.7rem, 4vw, 2.3rem) }
-h2 { font-size: 1.35rem }
+h2 { margin-block: 0; font: 700 1.45rem / 1.25 var(--font-heading) }
 
 .brand { display: flex; align-items: center; gap: 0.5rem; font: 700 1.35rem var(--font-heading); color: var(--primary-text); text-decoration: none }
 .account-link { display: flex; align-items: center; gap: 0.5rem; color: inherit; text-decoration: none }
@@ -38,7 +38,7 @@ fieldset[name=code] { display: contents }
 .tile h3 { font-size: 1.15rem }
 
 /* A collection */
-.heading { display: flex; align-items: center; gap: 1rem }
+.heading { display: flex; align-items: center; gap: 1rem; padding-block-end: 0.75rem }
 .heading hgroup { flex: 1 }
 .emblem.large { font-size: clamp(1.7rem, 4vw, 2.3rem) }
 .collection { display: grid; grid-template-columns: minmax(0, 1fr); align-items: start; gap: 2rem }
@@ -50,8 +50,29 @@ fieldset[name=code] { display: contents }
 .people li > div { display: grid; flex: 1; line-height: 1.3 }
 .invite-link { padding: 0.5rem 0.75rem; font-size: 0.8rem; word-break: break-all; user-select: all }
 .private { background: var(--tint); border-color: color-mix(in oklab, var(--primary) 25%, var(--card)) }
+.private form { margin-block: 0 }
+:is(.private, .new-gift) button:not(.primary, .link) { background: var(--card); box-shadow: inset 0 0 0 1px var(--border) }
 .eyebrow { display: flex; align-items: center; gap: 0.4rem; font-size: 0.85rem; font-weight: 600; color: var(--primary-text) }
-.limit-row { display: flex; flex-wrap: wrap; align-items: start; gap: 0.75rem }
-.limit-row > div { flex: 1 1 8rem; max-width: 14rem }
+.limit-row { display: flex; align-items: start; gap: 0.75rem }
+.limit-row > div { flex: 1; min-width: 0; max-width: 14rem }
 .limit-row :is(.input, button) { min-height: 3rem }
-.limit-row .input, .limit-row input { font-size: 1.3rem; font-weight: 600 }
+.limit-row .input, .limit-row input { align-items: center; font-size: 1.3rem; font-weight: 600 }
+
+/* Gift ideas */
+.gifts { display: grid; gap: 0.75rem; padding: 0; list-style: none }
+.gift { display: flex; flex-wrap: wrap; align-items: center; gap: 0.75rem 1.5rem; margin: 0; padding: 1rem 1.25rem }
+.gift .about { display: grid; flex: 1 1 9rem; gap: 0.25rem }
+.gift h3 { font-size: 1.15rem }
+.gift .buttons { gap: 0.4rem }
+.gift .about .row { gap: 0.25rem 1rem }
+.gift.out-of-reach { border-style: dashed; background: none; box-shadow: none; color: var(--muted-foreground) }
+.price { font-weight: 600 }
+.own-share { display: grid; text-align: end; line-height: 1.25 }
+.own-share strong { font-size: 1.3rem; font-variant-numeric: tabular-nums }
+.new-gift { display: grid; max-width: none; align-items: start; gap: 0.75rem; padding: 1rem 1.25rem; border-radius: var(--radius); background: var(--muted) }
+@media (max-width: 40rem) { .gift .buttons { flex-basis: 100% } }
+@media (min-width: 40rem) {
+  .new-gift { grid-template-columns: 3fr 7rem 2fr }
+  .new-gift > button { justify-self: start }
+  .new-gift > .form-error { grid-column: 1 / -1 }
+}

@@ -1,4 +1,6 @@
-import server/scenarios { TestClient }
+import test_tabs { css }
+import server/scenarios { TestClient, becomes_true }
+import ./account { joined }
 import ./collections { Details }
 import ./group
 import ./main { play }
@@ -44,5 +46,55 @@ test "only the organizer changes the gifts, and there's room for twelve" with sc
 
     for number in 2..=12 { _ = add_gift(ann, id, "Gift {number}", 5) }
     expect add_gift(ann, id, "One more", 5) fails e and e.message.contains("room for 12")
+  })
+}
+
+test "the page shows what's affordable, and follows other people's limits"
+    with scenarios, test_tabs {
+  play(() => {
+    Office { id, ann, cy, .. } = office.with_limits()
+    _ = add_gift(ann, id, "Hamper", 120)
+    _ = add_gift(ann, id, "Teapot", 70)
+    _ = add_gift(ann, id, "Book", 24)
+    tab = cy.open_tab("/collections/{id}")
+    expect tab.texts(css(".gift h3")) == ["Book", "Teapot", "Hamper"]
+    expect tab.texts(css(".gift .price")) == ["$24.00", "$70.00", "$120.00"]
+    expect tab.texts(css(".gift .status")) == ["Affordable", "Affordable", "Out of reach"]
+    expect tab.texts(css(".own-share strong")) == ["$8.00", "$30.00"]
+    expect tab.is_visible("The group can afford 2 of 3 so far.") and not tab.is_visible("Add idea")
+
+    set_limit(ann, id, 75)
+    expect becomes_true(5s, () => tab.is_visible("The group can afford 3 of 3 so far."))
+    expect tab.texts(css(".own-share strong")) == ["$8.00", "$30.00", "$35.00"]
+  })
+}
+
+test "the organizer adds, edits and removes an idea" with scenarios, test_tabs {
+  play(() => {
+    ann = joined("Ann")
+    id = ann.send(Server.collections.start(Details { recipient: "Priya" }, :eur))
+    tab = ann.open_tab("/collections/{id}")
+    tab.type("Gift", "Teapot")
+    tab.type("Price (€)", "0")
+    tab.type("Link (optional)", "javascript:alert(1)")
+    tab.click("Add idea")
+    expect tab.is_visible("Enter a price from 0.01 to 100,000.")
+    expect tab.is_visible("Paste an address that begins with https://.")
+    tab.type("Price (€)", "70")
+    tab.type("Link (optional)", "https://shop.example/teapot")
+    tab.click("Add idea")
+    expect tab.attribute("Teapot", "href") == "https://shop.example/teapot"
+      and tab.value("Gift") == ""
+
+    tab.click("More for Teapot")
+    tab.click("Edit")
+    tab.type("Price (€)", "64.5")
+    tab.click("Save")
+    expect tab.texts(css(".gift .price")) == ["€64.50"]
+
+    tab.click("More for Teapot")
+    tab.click("Remove")
+    tab.click("Remove it")
+    expect tab.count(css(".gift")) == 0
   })
 }

@@ -1,8 +1,10 @@
 // One collection, as one of its contributors sees it.
 import icons { Icon }
 import ../../src/collections { Overview }
+import ../../src/gifts
 import ../../src/group
 import ../../src/limits
+import ./gift_list { GiftList }
 import ./group_panel { GroupPanel, InvitePanel }
 import ./layout { Shell }
 import ./limit_panel { LimitPanel }
@@ -12,6 +14,7 @@ view CollectionScreen(id: Text) at "/collections/{id}" in Shell {
   live overview = await Server.collections.overview(id)
   live roster = await Server.group.roster(id)
   live limit = await Server.limits.mine(id)
+  live listed_gifts = await Server.gifts.list(id)
 
   <title>"A gift for {@overview.details.recipient} · Chip In"</title>
   <Heading overview={@overview}/>
@@ -23,6 +26,7 @@ view CollectionScreen(id: Text) at "/collections/{id}" in Shell {
         limit={@limit}
         answer_count={@roster.people.count(person => person.has_limit)}
       />
+      <GiftList overview={@overview} listed_gifts={@listed_gifts}/>
     </div>
     <aside class="stack">
       if @roster.invite_code is some(code) { <InvitePanel overview={@overview} code={code}/> }

@@ -1,0 +1,89 @@
+// The gift ideas, with which of them the group can afford.
+import calls
+import icons { Icon }
+import widgets/dialog
+import widgets/menus
+import ../../src/collections { Overview }
+import ../../src/gifts { Idea, ListedGift }
+import ./gift_forms { GiftEditor, NewGiftForm }
+import ./wording
+
+pub view GiftList(overview: Overview, listed_gifts: List<ListedGift>) {
+  live affordable = listed_gifts.count(listed => listed.quote is :affordable(_))
+
+  <section class="stack">
+    <hgroup>
+      <h2>"Gift ideas"</h2>
+      if not listed_gifts.is_empty() {
+        <p>"The group can afford {@affordable} of {listed_gifts.size} so far."</p>
+      }
+    </hgroup>
+    if not listed_gifts.is_empty() {
+      <ul class="gifts">
+        for listed in listed_gifts key listed.gift.id {
+          <GiftRow overview={overview} listed={listed}/>
+        }
+      </ul>
+    } else if overview.allowed.has(:edit_gifts) {
+      <p class="muted">"Add a few at different prices, and see which the group can reach."</p>
+    } else {
+      <p class="empty">"{overview.organizer} hasn't added any yet."</p>
+    }
+    if overview.allowed.has(:edit_gifts) { <NewGiftForm overview={overview}/> }
+  </section>
+}
+
+view GiftRow(overview: Overview, listed: ListedGift) {
+  live idea = listed.gift.idea
+  live decision = calls.deciding_on(listed.gift)
+  var is_editing = false
+
+  action remove() {
+    skip if running
+
+    if await dialog.confirm("Remove “{@idea.name}”?", accept: "Remove it", is_destructive: true) {
+      await Server.gifts.remove(overview.id, @decision.seen)
+    }
+  }
+
+  <li class="card gift" class.out-of-reach={listed.quote is :out_of_reach}>
+    <div class="about">
+      <h3><GiftName idea={@idea}/></h3>
+      <p class="row">
+        <span class="price">{wording.amount(@idea.price, overview.currency)}</span>
+        if listed.quote is :out_of_reach {
+          <span class="status">"Out of reach"</span>
+        } else {
+          <span class="status success">"Affordable"</span>
+        }
+      </p>
+    </div>
+    if listed.quote is :affordable(some(share)) {
+      <p class="own-share">
+        <small class="muted">"You'd pay "</small>
+        <strong>{wording.amount(share, overview.currency)}</strong>
+      </p>
+    }
+    <div class="row buttons">
+      if overview.allowed.has(:edit_gifts) {
+        <menus.Menu class="ghost icon" aria-label="More for {@idea.name}">
+          view label() { <Icon name={icons.ellipsis}/> }
+          <menus.MenuItem on.click={@is_editing = true}>"Edit"</menus.MenuItem>
+          <menus.MenuItem on.click={remove()}>"Remove"</menus.MenuItem>
+        </menus.Menu>
+      }
+    </div>
+    if @is_editing {
+      <GiftEditor overview={overview} gift={listed.gift} on.close={@is_editing = false}/>
+    }
+  </li>
+}
+
+// The name leads to the shop, if the organizer gave a link.
+pub view GiftName(idea: Idea) {
+  if idea.link is some(link) and safe_href(link) is some(address) {
+    <a href={address} target="_blank" rel="noopener noreferrer">{idea.name}</a>
+  } else {
+    {idea.name}
+  }
+}
