@@ -5,7 +5,7 @@ import server/backend { User }
 import server/private_rows
 import ../share/money { Limit, Money, Price }
 import ../share/split { Cents }
-import ./state { Collection, Seat, State }
+import ./state { Collection, Limits, Seat, State }
 
 // Someone who belongs to a collection. Only this module can make one, so no export can skip the
 // check or ask as someone else.
@@ -25,19 +25,28 @@ pub type Action =
   | edit_gifts
   | invite
   | remove_people
+  | choose
+  | undo_choice
   | delete
 
 // Says why someone may not do something, or none if they may. The first row that matches wins.
-table refusal(action: Action, is_organizer: Bool) -> Str? {
-  :see or :set_limit | _     => none
-  :leave             | true  => "The organizer can't leave, but can delete the collection."
-  :leave             | false => none
-  _                  | false => "Only the organizer can do that."
-  _                  | true  => none
+table refusal(action: Action, is_organizer: Bool, is_chosen: Bool) -> Str? {
+  :see                              | _     | _     => none
+  :set_limit                        | _     | true  => "A gift has been chosen, so limits are locked."
+  :set_limit                        | _     | false => none
+  :leave                            | true  | _     => "The organizer can't leave."
+  :leave                            | false | _     => none
+  _                                 | false | _     => "Only the organizer can do that."
+  :edit_gifts or :choose or :delete | true  | true  => "A gift has been chosen. Undo that first."
+  _                                 | true  | _     => none
 }
 
 fn Viewer.refusal_of(self, action: Action) -> Text? {
-  refusal(action, is_organizer: @collection.organizer_id == @user_id)
+  refusal(
+    action,
+    is_organizer: @collection.organizer_id == @user_id,
+    is_chosen: @collection.choice is not none,
+  )
 }
 
 // The page is sent these answers too, so it offers only what the server would allow.
@@ -72,7 +81,8 @@ pub fn invited_to(db: State, code: Str) -> (Text, Collection) {
 }
 
 // ## Limits
-// A limit leaves this module only for its owner. Anyone else gets no more than a Quote.
+// A limit leaves this module only for its owner. Others learn what's affordable, and their own
+// share.
 
 pub fn own_limit(db: State, viewer: Viewer) -> Limit? {
   stored = try db.limits.get(viewer.seat())
@@ -87,16 +97,22 @@ pub fn quote(db: State, viewer: Viewer, price: Price) -> Quote {
     0 <= share <= limit
   }
 
-  seats = db.limits.keys_in(:under(viewer.collection_id))
-  shares = split.shares(price.units, limits_at(db, seats)) else return :out_of_reach
+  seats = db.limits.all().under(viewer.collection_id).keys()
+  shares = split.shares(price.units, limits_at(db.limits, seats)) else return :out_of_reach
   position = seats.find(viewer.seat()) else return :affordable(none)
   :affordable(Money.units(shares[position]))
 }
 
-fn limits_at(db: State, seats: [Seat]) -> List<Cents> { seats.map(seat => limit_at(db, seat)) }
+pub fn can_afford(limits: Limits, id: Str, price: Price) -> Bool {
+  split.can_afford(price.units, limits_at(limits, limits.all().under(id).keys()))
+}
 
-fn limit_at(db: State, seat: Seat) -> Cents {
-  stored = db.limits.get(seat) else panic("the seat came from this table")
+fn limits_at(limits: Limits, seats: [Seat]) -> List<Cents> {
+  seats.map(seat => limit_at(limits, seat))
+}
+
+fn limit_at(limits: Limits, seat: Seat) -> Cents {
+  stored = limits.get(seat) else panic("the seat came from this table")
   limit = stored.read(private_rows.read_as(stored.owner)) else panic("an owner can read their row")
   limit.units
 }

@@ -1,10 +1,11 @@
-import calls { Edit }
+import calls { Edit, Seen }
 import server/access_test { Customer }
 import server/scenarios { TestClient, anonymous }
 import server/two_worlds
 import ./account { joined, signed_in }
+import ./choosing
 import ./collections { Details }
-import ./gifts { Idea }
+import ./gifts { Gift, Idea }
 import ./group
 import ./main { play }
 import ./office
@@ -71,5 +72,7 @@ fn use_a_collection(user: TestClient, name: Str) -> TestClient {
   linked = Idea { ..gift.idea, link: "https://shop.example/{name}" }
   _ = user.send(Server.gifts.update(id, gift.id, Edit.of(gift.idea, linked)))
   office.set_limit(user, id, if name == access_test.names[0] { 12_345.67 } else { 76_543.21 })
+  user.send(Server.choosing.choose(id, Seen.of(Gift { ..gift, idea: linked })))
+  user.send(Server.choosing.undo(id, office.choice_id(user, id)))
   colleague
 }

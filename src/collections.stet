@@ -7,6 +7,7 @@ import ./access { Action }
 import ./account
 import ./state { Collection, Contributor, State }
 
+pub type Choice = state.Choice
 pub type Details = state.Details
 
 pub data Summary { key id: Text, details: Details, organizer: Text }
@@ -24,6 +25,7 @@ pub data Overview {
   details: Details,
   currency: Currency,
   organizer: Text,
+  choice: Choice?,
   allowed: List<Action>,
 }
 
@@ -34,6 +36,7 @@ export query overview(user: User, db: State, id: Text) -> Overview {
     details: viewer.collection.details,
     currency: viewer.collection.currency,
     organizer: account.name_of(db, viewer.collection.organizer_id),
+    choice: viewer.collection.choice,
     allowed: Action.all.filter(action => viewer.may(action)),
   }
 }

@@ -59,7 +59,7 @@ export mutation join(user: User, edit db: State, edit tx: Tx, code: Text) -> Tex
 
 export mutation leave(user: User, edit db: State, id: Text) {
   viewer = access.viewer(db, user, id, :leave)
-  vacate(edit db, viewer.seat())
+  vacate(edit db, viewer, user.id)
 }
 
 // The link changes too, or they could come straight back.
@@ -67,7 +67,7 @@ export mutation remove(user: User, edit db: State, edit tx: Tx, id: Text, person
   viewer = access.viewer(db, user, id, :remove_people)
   if person_id == user.id { fail calls.invalid("You can't remove yourself.") }
   if not db.contributors.has((id, person_id)) { fail calls.not_found("They've already left.") }
-  vacate(edit db, (id, person_id))
+  vacate(edit db, viewer, person_id)
   replace_code(edit db, edit tx, viewer)
 }
 
@@ -76,7 +76,12 @@ export mutation reset_link(user: User, edit db: State, edit tx: Tx, id: Text) {
   replace_code(edit db, edit tx, viewer)
 }
 
-fn vacate(edit db: State, seat: Seat) {
+fn vacate(edit db: State, viewer: Viewer, person_id: Str) {
+  seat: Seat = (viewer.collection_id, person_id)
+  if viewer.collection.choice is not none and db.limits.has(seat) {
+    fail calls.invalid("Everyone with a share has to stay, unless the choice is undone.")
+  }
+
   db.limits.remove(seat)
   db.contributors.remove(seat)
 }

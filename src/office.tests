@@ -1,8 +1,9 @@
 // The colleagues that most scenes begin with.
-import calls { Edit }
+import calls { Edit, Seen }
 import server/scenarios { TestClient }
 import ../share/money { Limit, Price }
 import ./account { joined }
+import ./choosing
 import ./collections { Details }
 import ./gifts { Gift, Idea }
 import ./group
@@ -44,4 +45,16 @@ pub fn with_limits() -> Office {
   set_limit(team.bo, team.id, 10)
   set_limit(team.cy, team.id, 35)
   team
+}
+
+// Ann has chosen a teapot for 85, of which she pays 40, Bo pays 10 and Cy pays 35.
+pub fn with_choice() -> Office {
+  team = with_limits()
+  teapot = add_gift(team.ann, team.id, "Teapot", 85)
+  team.ann.send(Server.choosing.choose(team.id, Seen.of(teapot)))
+  team
+}
+
+pub fn choice_id(person: TestClient, id: Str) -> Text {
+  person.send(Server.collections.overview(id)).choice?.id else panic("nothing is chosen")
 }

@@ -3,6 +3,7 @@ import server/backend
 import server/http
 import ./account
 import ./account_mail
+import ./choosing
 import ./collections
 import ./gifts
 import ./group
@@ -21,6 +22,7 @@ pub fn config() -> http.Config {
 // A file's add_routes serves its queries and mutations.
 pub fn add(edit router: backend.Router) {
   account.add_routes(edit router)
+  choosing.add_routes(edit router)
   collections.add_routes(edit router)
   gifts.add_routes(edit router)
   group.add_routes(edit router)

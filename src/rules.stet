@@ -1,5 +1,6 @@
 // What each rule in `State.rules` means. Each function says whether a change follows its rule, and
 // `actor` is the user who made the change. A row is none before it's added and after it's removed.
+import ./access
 import ./state { State }
 
 pub fn only_organizer_edits(before: State, after: State, actor: Str) -> Bool {
@@ -26,6 +27,25 @@ pub fn limits_are_own(before: State, after: State, actor: Str) -> Bool {
     some(limit) => seat.1 == actor and limit.owner == actor
     none => not after.contributors.has(seat)
   })
+}
+
+pub fn choices_are_affordable(before: State, after: State) -> Bool {
+  after.collections.all_changes(before.collections, (id, was, now) => {
+    choice = now?.choice else return true
+    was?.choice == choice or access.can_afford(after.limits, id, choice.idea.price)
+  })
+}
+
+pub fn shares_are_fixed(before: State, after: State) -> Bool {
+  same_choice = after.collections.all_changes(before.collections, (_, was, now) => {
+    was?.choice is none or now?.choice is none or was?.choice == now?.choice
+  })
+
+  same_choice
+    and after.limits.all_changes(
+      before.limits,
+      (seat, _, _) => after.collections.get(seat.0)?.choice is none,
+    )
 }
 
 pub fn contributors_have_collections(before: State, after: State) -> Bool {

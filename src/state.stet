@@ -37,6 +37,10 @@ pub type ShopLink = Text
 pub data Idea { name: GiftName, price: Price, link: ShopLink? = none }
 pub data Gift { key id: Text, idea: Idea }
 
+// Shares aren't saved. They follow from this price and the limits, and neither can change while the
+// choice stands. `id` tells it from an earlier choice of the same gift.
+pub data Choice { id: Text, idea: Idea }
+
 // Whoever has `invite_code` may join.
 pub data Collection {
   organizer_id: Text,
@@ -44,6 +48,7 @@ pub data Collection {
   details: Details,
   invite_code: Text,
   gifts: List<Gift> = [],
+  choice: Choice? = none,
 }
 
 pub data CollectionIndexes { invite_code: store.Index<Text> }
@@ -65,15 +70,16 @@ pub ContributorIndexes is store.Indexes<Seat, Contributor> {
   fn add_keys(edit self, seat: Seat, _contributor: Contributor) { @user.add(seat.1) }
 }
 
+// Any code can tell that someone has a limit, but only access.stet can tell what it is.
+pub type Limits = store.Table<Seat, Private<Limit>>
+
 pub type State {
   // By user id. Show these to others, and not email addresses.
   pub names: store.Table<Text, UserName> = store.Table(),
   pub collections: store.Table<Text, Collection, store.InMemory, CollectionIndexes> = store.Table(),
   pub contributors: store.Table<Seat, Contributor, store.InMemory, ContributorIndexes> =
     store.Table(),
-
-  // Others can tell that someone has a limit, but not what it is.
-  pub limits: store.Table<Seat, Private<Limit>> = store.Table(),
+  pub limits: Limits = store.Table(),
 }
 
 pub State is store.Tables
@@ -128,6 +134,18 @@ pub State is saved_state.Stored {
     own_limit =
       tx.keeps_rule("only you can set your limit", rules.limits_are_own(before, after, actor))
     proved require own_limit
+
+    affordable = tx.keeps_rule(
+      "a gift is chosen only if the limits cover it",
+      rules.choices_are_affordable(before, after),
+    )
+    proved require affordable
+
+    same_shares = tx.keeps_rule(
+      "a chosen gift and its limits stay as they were",
+      rules.shares_are_fixed(before, after),
+    )
+    proved require same_shares
   }
 
   // No row outlives the one that it belongs to.

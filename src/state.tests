@@ -20,6 +20,17 @@ fn gathering() -> State {
   db
 }
 
+// The same, after Ann has chosen a gift.
+fn chosen() -> State {
+  var db = gathering()
+  choose(edit db, 30)
+  db
+}
+
+fn choose(edit db: State, price: Price) {
+  change(edit db, it => it.choice = Choice { id: "1", idea: Idea { name: "Teapot", price } })
+}
+
 fn join(edit db: State, user_id: Str) {
   db.contributors.put(("c", user_id), Contributor { joined: Moment.epoch() })
 }
@@ -96,4 +107,18 @@ test "only contributors have limits" {
   rule = "only contributors have limits"
   expect broken_rule(gathering(), "cy", db => set_limit(edit db, "cy", 30)) == rule
   expect broken_rule(gathering(), "bo", db => db.contributors.remove(("c", "bo"))) == rule
+}
+
+test "a gift is chosen only if the limits cover it" {
+  expect broken_rule(gathering(), "ann", db => choose(edit db, 40)) is none
+  expect broken_rule(gathering(), "ann", db => choose(edit db, 40.01))
+    == "a gift is chosen only if the limits cover it"
+}
+
+test "a chosen gift and its limits stay as they were" {
+  rule = "a chosen gift and its limits stay as they were"
+  expect broken_rule(chosen(), "ann", db => change(edit db, it => it.choice = none)) is none
+  expect broken_rule(chosen(), "ann", db => choose(edit db, 35)) == rule
+  expect broken_rule(chosen(), "bo", db => set_limit(edit db, "bo", 12)) == rule
+  expect broken_rule(chosen(), "bo", db => remove(edit db, "bo")) == rule
 }

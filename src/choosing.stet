@@ -1,0 +1,36 @@
+// The organizer's choice of a gift.
+import calls { Seen }
+import server/backend { Tx, User }
+import ./access
+import ./gifts { Gift }
+import ./state { Choice, Collection, State }
+
+// The organizer's screen may be out of date, so this goes by the limits as they are now.
+export mutation choose(user: User, edit db: State, edit tx: Tx, id: Text, seen: Seen<Gift>) {
+  saved = access.viewer(db, user, id, :choose).collection
+  gift = saved.gifts[gifts.position_of(saved, seen.value.id)]
+  seen.check_unchanged(gift)
+  if not access.can_afford(db.limits, id, gift.idea.price) {
+    fail calls.invalid(
+      "The group's limits no longer cover “{gift.idea.name}”, so it wasn't chosen."
+    )
+  }
+
+  db.collections.put(id, Collection {
+    ..saved,
+    choice: Choice { id: tx.new_id(), idea: gift.idea },
+  })
+}
+
+export mutation undo(user: User, edit db: State, id: Text, choice_id: Text) {
+  saved = access.viewer(db, user, id, :undo_choice).collection
+  check_current(saved, choice_id)
+  db.collections.put(id, Collection { ..saved, choice: none })
+}
+
+// Keeps a press that was meant for one choice from counting for a later one.
+pub fn check_current(collection: Collection, choice_id: Str) {
+  if collection.choice?.id != choice_id {
+    fail calls.invalid("That choice has been undone since you saw it.")
+  }
+}
