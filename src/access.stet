@@ -20,6 +20,7 @@ pub fn Viewer.seat(self) -> Seat { (@collection_id, @user_id) }
 pub type Action =
   | see
   | set_limit
+  | pay
   | leave
   | edit_details
   | edit_gifts
@@ -27,11 +28,12 @@ pub type Action =
   | remove_people
   | choose
   | undo_choice
+  | see_who_paid
   | delete
 
 // Says why someone may not do something, or none if they may. The first row that matches wins.
 table refusal(action: Action, is_organizer: Bool, is_chosen: Bool) -> Str? {
-  :see                              | _     | _     => none
+  :see or :pay                      | _     | _     => none
   :set_limit                        | _     | true  => "A gift has been chosen, so limits are locked."
   :set_limit                        | _     | false => none
   :leave                            | true  | _     => "The organizer can't leave."
@@ -85,6 +87,8 @@ pub fn invited_to(db: State, code: Str) -> (Text, Collection) {
 // share.
 
 pub fn own_limit(db: State, viewer: Viewer) -> Limit? {
+  claim if result is not none { db.limits.row(viewer.seat())?.owner == viewer.user_id }
+
   stored = try db.limits.get(viewer.seat())
   stored.read(private_rows.read_as(viewer.user_id))
 }
@@ -93,8 +97,8 @@ pub fn own_limit(db: State, viewer: Viewer) -> Limit? {
 pub type Quote = out_of_reach | affordable(own_share: Money?)
 
 pub fn quote(db: State, viewer: Viewer, price: Price) -> Quote {
-  claim if result is :affordable(some(share)) and own_limit(db, viewer) is some(limit) {
-    0 <= share <= limit
+  claim if result is :affordable(some(share)) {
+    own_limit(db, viewer) is some(limit) and 0 <= share <= limit
   }
 
   seats = db.limits.all().under(viewer.collection_id).keys()
@@ -113,6 +117,6 @@ fn limits_at(limits: Limits, seats: [Seat]) -> List<Cents> {
 
 fn limit_at(limits: Limits, seat: Seat) -> Cents {
   stored = limits.get(seat) else panic("the seat came from this table")
-  limit = stored.read(private_rows.read_as(stored.owner)) else panic("an owner can read their row")
+  limit = stored.read(private_rows.read_as(seat.1)) else panic("a limit is in its owner's seat")
   limit.units
 }

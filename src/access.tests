@@ -9,6 +9,7 @@ import ./gifts { Gift, Idea }
 import ./group
 import ./main { play }
 import ./office
+import ./payments
 import ./people { invited }
 
 // This fails if a user can see or change what's another's, or use what's only for staff. It finds
@@ -73,6 +74,8 @@ fn use_a_collection(user: TestClient, name: Str) -> TestClient {
   _ = user.send(Server.gifts.update(id, gift.id, Edit.of(gift.idea, linked)))
   office.set_limit(user, id, if name == access_test.names[0] { 12_345.67 } else { 76_543.21 })
   user.send(Server.choosing.choose(id, Seen.of(Gift { ..gift, idea: linked })))
-  user.send(Server.choosing.undo(id, office.choice_id(user, id)))
+  choice_id = office.choice_id(user, id)
+  for is_paid in [true, false] { user.send(Server.payments.set_paid(id, choice_id, is_paid)) }
+  user.send(Server.choosing.undo(id, choice_id))
   colleague
 }

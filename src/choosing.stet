@@ -25,6 +25,10 @@ export mutation choose(user: User, edit db: State, edit tx: Tx, id: Text, seen: 
 export mutation undo(user: User, edit db: State, id: Text, choice_id: Text) {
   saved = access.viewer(db, user, id, :undo_choice).collection
   check_current(saved, choice_id)
+  if db.payments.count_under(id) > 0 {
+    fail calls.invalid("Someone has already paid. Give it back, and ask them to unmark it first.")
+  }
+
   db.collections.put(id, Collection { ..saved, choice: none })
 }
 

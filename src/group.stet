@@ -9,7 +9,15 @@ import ./state { Collection, Contributor, Seat, State }
 // Each screen lists everyone, and splits each price among them.
 const max_contributors = 200
 
-pub data Person { key id: Text, name: Text, is_you: Bool, is_organizer: Bool, has_limit: Bool }
+// `has_paid` is none for those who may not know it.
+pub data Person {
+  key id: Text,
+  name: Text,
+  is_you: Bool,
+  is_organizer: Bool,
+  has_limit: Bool,
+  has_paid: Bool?,
+}
 
 // Only the organizer gets `invite_code`.
 pub data Roster { people: List<Person>, invite_code: Text? }
@@ -24,6 +32,7 @@ export query roster(user: User, db: State, id: Text) -> Roster {
     is_you: seat.1 == user.id,
     is_organizer: seat.1 == viewer.collection.organizer_id,
     has_limit: db.limits.has(seat),
+    has_paid: if viewer.may(:see_who_paid) { db.payments.has(seat) } else { none },
   })
 
   Roster {

@@ -8,6 +8,7 @@ import ./collections { Details }
 import ./gifts { Gift, Idea }
 import ./group
 import ./limits
+import ./payments
 
 // Ann organizes the collection `id`, for Priya.
 pub data Office { id: Text, ann: TestClient, bo: TestClient, cy: TestClient }
@@ -57,4 +58,8 @@ pub fn with_choice() -> Office {
 
 pub fn choice_id(person: TestClient, id: Str) -> Text {
   person.send(Server.collections.overview(id)).choice?.id else panic("nothing is chosen")
+}
+
+pub fn pay(person: TestClient, id: Str) {
+  person.send(Server.payments.set_paid(id, choice_id(person, id), true))
 }

@@ -8,6 +8,7 @@ import ./collections
 import ./gifts
 import ./group
 import ./limits
+import ./payments
 import ./people
 import ./reset
 import ./state { database }
@@ -27,6 +28,7 @@ pub fn add(edit router: backend.Router) {
   gifts.add_routes(edit router)
   group.add_routes(edit router)
   limits.add_routes(edit router)
+  payments.add_routes(edit router)
   people.add_routes(edit router)
   reset.add_routes(edit router)
   backend.add_sign_out(edit router, database)

@@ -48,6 +48,21 @@ pub fn shares_are_fixed(before: State, after: State) -> Bool {
     )
 }
 
+pub fn payments_are_own(before: State, after: State, actor: Str) -> Bool {
+  after.payments.all_changes(before.payments, (seat, _, _) => seat.1 == actor)
+}
+
+pub fn payments_have_shares(before: State, after: State) -> Bool {
+  State { collections, limits, payments, .. } = after
+  is_for_a_share = payments.all_changes(before.payments, (seat, _, now) => {
+    now is none or (limits.has(seat) and collections.get(seat.0)?.choice is not none)
+  })
+
+  is_for_a_share and collections.all_changes(before.collections, (id, was, now) => {
+    was?.choice is none or now?.choice is not none or payments.count_under(id) == 0
+  })
+}
+
 pub fn contributors_have_collections(before: State, after: State) -> Bool {
   State { collections, contributors, .. } = after
   contributors.all_changes(

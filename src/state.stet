@@ -80,6 +80,7 @@ pub type State {
   pub contributors: store.Table<Seat, Contributor, store.InMemory, ContributorIndexes> =
     store.Table(),
   pub limits: Limits = store.Table(),
+  pub payments: store.Table<Seat, Moment> = store.Table(),  // when each share was marked as paid
 }
 
 pub State is store.Tables
@@ -106,7 +107,7 @@ pub State is saved_state.Stored {
   // also has `stet prove` show that no mutation can break that rule.
   fn rules(before: State, after: State, edit tx: saved_state.Tx) {
     // A new table won't compile until it's listed here, as a reminder to give it rules.
-    State { names, collections: _, contributors: _, limits: _ } = after
+    State { names, collections: _, contributors: _, limits: _, payments: _ } = after
     actor = tx.user_id
 
     own_name = names.all_changes(before.names, (user_id, _, _) => user_id == actor)
@@ -146,6 +147,18 @@ pub State is saved_state.Stored {
       rules.shares_are_fixed(before, after),
     )
     proved require same_shares
+
+    own_payment = tx.keeps_rule(
+      "only you can mark or unmark your share as paid",
+      rules.payments_are_own(before, after, actor),
+    )
+    proved require own_payment
+
+    paid_for_choice = tx.keeps_rule(
+      "a payment is for a share of a gift that's still chosen",
+      rules.payments_have_shares(before, after),
+    )
+    proved require paid_for_choice
   }
 
   // No row outlives the one that it belongs to.

@@ -122,3 +122,25 @@ test "a chosen gift and its limits stay as they were" {
   expect broken_rule(chosen(), "bo", db => set_limit(edit db, "bo", 12)) == rule
   expect broken_rule(chosen(), "bo", db => remove(edit db, "bo")) == rule
 }
+
+fn pay(edit db: State, user_id: Str) { db.payments.put(("c", user_id), Moment.epoch()) }
+
+fn paid_by_bo() -> State {
+  var db = chosen()
+  pay(edit db, "bo")
+  db
+}
+
+test "only you can mark or unmark your share as paid" {
+  rule = "only you can mark or unmark your share as paid"
+  expect broken_rule(chosen(), "bo", db => pay(edit db, "bo")) is none
+  expect broken_rule(chosen(), "ann", db => pay(edit db, "bo")) == rule
+  expect broken_rule(paid_by_bo(), "ann", db => db.payments.remove(("c", "bo"))) == rule
+}
+
+test "a payment is for a share of a gift that's still chosen" {
+  rule = "a payment is for a share of a gift that's still chosen"
+  expect broken_rule(gathering(), "bo", db => pay(edit db, "bo")) == rule
+  expect broken_rule(chosen(), "cy", db => pay(edit db, "cy")) == rule
+  expect broken_rule(paid_by_bo(), "ann", db => change(edit db, it => it.choice = none)) == rule
+}

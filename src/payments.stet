@@ -1,0 +1,51 @@
+// Each person's share of the chosen gift, and whether they've paid it. No money moves here.
+import calls
+import server/backend { Tx, User }
+import ../share/money { Money }
+import ./access { Viewer }
+import ./choosing
+import ./state { State }
+
+pub data Share { choice_id: Text, amount: Money, is_paid: Bool }
+
+// This counts people and not money, since a sum would jump by each person's share as they paid.
+pub data Progress { own_share: Share?, paid_count: Int, share_count: Int }
+
+export query progress(user: User, db: State, id: Text) -> Progress {
+  progress_for(db, access.viewer(db, user, id, :see))
+}
+
+pub fn progress_for(db: State, viewer: Viewer) -> Progress {
+  Progress {
+    own_share: own_share(db, viewer),
+    paid_count: db.payments.count_under(viewer.collection_id),
+    share_count: db.limits.count_under(viewer.collection_id),
+  }
+}
+
+fn own_share(db: State, viewer: Viewer) -> Share? {
+  // Nobody is asked for anything unless they've named a limit, or for more than they named.
+  claim if result is some(share) {
+    access.own_limit(db, viewer) is some(limit) and 0 <= share.amount <= limit
+  }
+
+  choice = try viewer.collection.choice
+  :affordable(amount) =
+    access.quote(db, viewer, choice.idea.price) else panic("a chosen gift's limits are locked")
+  Share { choice_id: choice.id, amount: try amount, is_paid: db.payments.has(viewer.seat()) }
+}
+
+// A share of zero is marked like any other. Doing that automatically would show whose it was.
+export mutation set_paid(
+  user: User,
+  edit db: State,
+  edit tx: Tx,
+  id: Text,
+  choice_id: Text,
+  is_paid: Bool,
+) {
+  viewer = access.viewer(db, user, id, :pay)
+  choosing.check_current(viewer.collection, choice_id)
+  if not db.limits.has(viewer.seat()) { fail calls.invalid("You don't have a share in this gift.") }
+  if is_paid { db.payments.put(viewer.seat(), tx.now) } else { db.payments.remove(viewer.seat()) }
+}

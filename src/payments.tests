@@ -1,0 +1,77 @@
+import calls { Seen }
+import tasks
+import server/scenarios { kill, start }
+import ./collections
+import ./group
+import ./main { play }
+import ./office { choice_id, Office, pay }
+
+test "each person gets their own share, which a restart doesn't change" with scenarios {
+  play(() => {
+    Office { id, ann, bo, cy } = office.with_choice()
+    pay(bo, id)
+    pay(bo, id)
+    kill()
+    start([])
+    seen = [ann, bo, cy].map(person => person.send(Server.payments.progress(id)))
+    expect seen.map(it => it.own_share?.amount else 0) == [40, 10, 35]
+    expect seen.map(it => it.own_share?.is_paid == true) == [false, true, false]
+    expect seen.all(it => it.paid_count == 1 and it.share_count == 3)
+  })
+}
+
+test "only the organizer is told who has paid" with scenarios {
+  play(() => {
+    Office { id, ann, bo, cy } = office.with_choice()
+    pay(bo, id)
+    expect ann.send(Server.group.roster(id)).people.map(it => it.has_paid == true)
+      == [false, true, false]
+    expect cy.send(Server.group.roster(id)).people.all(it => it.has_paid is none)
+  })
+}
+
+test "someone who joins after the choice has nothing to pay" with scenarios {
+  play(() => {
+    Office { id, ann, .. } = office.with_choice()
+    late = office.newcomer(ann, id, "Di")
+    expect late.send(Server.payments.progress(id)).own_share is none
+    expect pay(late, id) fails e and e.message == "You don't have a share in this gift."
+  })
+}
+
+test "a payment for one choice doesn't count for the next" with scenarios {
+  play(() => {
+    Office { id, ann, bo, .. } = office.with_choice()
+    first = choice_id(ann, id)
+    ann.send(Server.choosing.undo(id, first))
+    ann.send(Server.choosing.choose(id, Seen.of(office.add_gift(ann, id, "Book", 12))))
+    expect bo.send(Server.payments.set_paid(id, first, true)) fails e
+      and e.message.contains("undone since you saw it")
+  })
+}
+
+test "if a payment races the undoing of the choice, exactly one of them is saved" with scenarios {
+  play(() => {
+    Office { id, ann, bo, .. } = office.with_choice()
+    undoing = Server.choosing.undo(id, choice_id(ann, id))
+    paying = Server.payments.set_paid(id, choice_id(ann, id), true)
+    simulate(only: [], () => {
+      replies =
+        tasks.map_index(2, i => if i == 0 { bo.post_call(paying) } else { ann.post_call(undoing) })
+      is_chosen = ann.send(Server.collections.overview(id)).choice is not none
+      expect replies.map(reply => reply.status() == 200) == [is_chosen, not is_chosen]
+    })
+  })
+}
+
+test "a payment that was confirmed outlasts a crash or a failing disk" with scenarios {
+  play(() => {
+    Office { id, ann, bo, .. } = office.with_choice()
+    paying = Server.payments.set_paid(id, choice_id(bo, id), true)
+    reply = simulate(() => bo.post_call(paying))
+    if reply.end is not :status(200) { bo.send(paying) }
+    expect ann.send(Server.payments.progress(id)).paid_count == 1
+    expect ann.send(Server.choosing.undo(id, choice_id(ann, id))) fails e
+      and e.message.contains("already paid")
+  })
+}
