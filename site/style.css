@@ -76,3 +76,8 @@ fieldset[name=code] { display: contents }
   .new-gift > button { justify-self: start }
   .new-gift > .form-error { grid-column: 1 / -1 }
 }
+
+/* The chosen gift */
+.chosen .price { font-size: 1.3rem }
+.chosen progress { width: 100%; height: 0.6rem }
+.amount { font: 700 clamp(2.4rem, 7vw, 3.4rem) / 1 var(--font-heading); font-variant-numeric: lining-nums }

@@ -1,6 +1,7 @@
 import calls { Edit }
 import tasks
-import server/scenarios
+import test_tabs { css }
+import server/scenarios { becomes_true, wait }
 import ../share/money { Limit }
 import ./collections
 import ./gifts { Idea }
@@ -78,5 +79,57 @@ test "a choice locks all that the shares depend on, until it's undone" with scen
     set_limit(bo, id, 5)
     ann.send(Server.choosing.choose(id, teapot))
     expect ann.send(undoing) fails e and e.message.contains("undone since you saw it")
+  })
+}
+
+test "an organizer is told if a limit was lowered while they were deciding"
+    with scenarios, test_tabs {
+  play(() => {
+    Office { id, ann, cy, .. } = office.with_limits()
+    _ = add_gift(ann, id, "Teapot", 85)
+    tab = ann.open_tab("/collections/{id}")
+    tab.click("Choose Teapot")
+    set_limit(cy, id, 5)
+    wait(2s)
+    tab.click("Choose it")
+    expect tab.has_text(
+      css("body"),
+      "The group's limits no longer cover “Teapot”, so it wasn't chosen.",
+    )
+    expect tab.is_visible("Out of reach") and tab.is_disabled("Choose Teapot")
+  })
+}
+
+test "a contributor is told if their lower limit came too late" with scenarios, test_tabs {
+  play(() => {
+    Office { id, ann, cy, .. } = office.with_limits()
+    teapot = add_gift(ann, id, "Teapot", 85)
+    tab = cy.open_tab("/collections/{id}")
+    tab.type("Your limit", "5")
+    tab.set_network(:late_request(2s))
+    tab.click("Save limit")
+    ann.send(Server.choosing.choose(id, Seen.of(teapot)))
+    expect becomes_true(10s, () => tab.has_text(css("body"), "so limits are locked"))
+    expect becomes_true(10s, () => tab.texts(css(".amount")) == ["$35.00"])
+  })
+}
+
+test "the organizer is warned of who hasn't answered, chooses, and undoes it"
+    with scenarios, test_tabs {
+  play(() => {
+    Office { id, ann, .. } = office.with_limits()
+    di = office.newcomer(ann, id, "Di").open_tab("/collections/{id}")
+    _ = add_gift(ann, id, "Teapot", 85)
+    tab = ann.open_tab("/collections/{id}")
+    tab.click("Choose Teapot")
+    expect tab.has_text(css("dialog"), "One person hasn't answered")
+    tab.click("Choose it")
+    expect tab.texts(css(".chosen h2, .chosen .price")) == ["Teapot", "$85.00"]
+    expect tab.texts(css(".people .badge")) == ["Not yet", "Not yet", "Not yet", "No share"]
+    expect becomes_true(5s, () => di.has_text(css("main"), "you have nothing to pay"))
+
+    tab.click("Undo this choice")
+    tab.click("Undo it")
+    expect becomes_true(5s, () => di.is_visible("Save limit"))
   })
 }

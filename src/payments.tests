@@ -1,6 +1,7 @@
 import calls { Seen }
 import tasks
-import server/scenarios { kill, start }
+import test_tabs { css }
+import server/scenarios { becomes_true, kill, start, wait }
 import ./collections
 import ./group
 import ./main { play }
@@ -73,5 +74,44 @@ test "a payment that was confirmed outlasts a crash or a failing disk" with scen
     expect ann.send(Server.payments.progress(id)).paid_count == 1
     expect ann.send(Server.choosing.undo(id, choice_id(ann, id))) fails e
       and e.message.contains("already paid")
+  })
+}
+
+test "a contributor sees their amount and marks it, even if the reply is lost"
+    with scenarios, test_tabs {
+  play(() => {
+    Office { id, ann, bo, cy } = office.with_choice()
+    (organizer, tab) = (ann.open_tab("/collections/{id}"), bo.open_tab("/collections/{id}"))
+    expect organizer.texts(css(".amount")) == ["$40.00"]
+    expect organizer.is_visible("That's $10.00 under your limit.")
+    expect tab.texts(css(".amount")) == ["$10.00"]
+      and tab.is_visible("That's the limit that you named.")
+
+    tab.set_network(each(:ok, :lost_reply(1)))
+    tab.click("Mark as paid")
+    wait(45s)
+    expect tab.is_visible("1 of 3 paid") and tab.count(css(".people .badge")) == 0
+    expect tab.attribute(css("progress"), "value") == "1"
+      and tab.attribute(css("progress"), "max") == "3"
+    expect organizer.texts(css(".people .badge")) == ["Not yet", "Paid", "Not yet"]
+    expect not organizer.is_visible("Undo this choice")
+
+    tab.click("Unmark")
+    expect tab.is_visible("0 of 3 paid")
+    for person in [ann, bo, cy] { pay(person, id) }
+    expect becomes_true(5s, () => tab.is_visible("Everyone has paid"))
+  })
+}
+
+test "a share of zero looks like any other to the organizer" with scenarios, test_tabs {
+  play(() => {
+    Office { id, ann, bo, .. } = office.with_limits()
+    office.set_limit(bo, id, 0)
+    ann.send(Server.choosing.choose(id, Seen.of(office.add_gift(ann, id, "Book", 12))))
+    (organizer, tab) = (ann.open_tab("/collections/{id}"), bo.open_tab("/collections/{id}"))
+    expect tab.texts(css(".amount")) == ["$0.00"]
+    expect organizer.texts(css(".people .badge")) == ["Not yet", "Not yet", "Not yet"]
+    tab.click("Mark as done")
+    expect becomes_true(5s, () => organizer.texts(css(".people .badge"))[1] == "Paid")
   })
 }

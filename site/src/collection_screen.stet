@@ -4,6 +4,8 @@ import ../../src/collections { Overview }
 import ../../src/gifts
 import ../../src/group
 import ../../src/limits
+import ../../src/payments
+import ./chosen_gift { ChosenGift, SharePanel }
 import ./gift_list { GiftList }
 import ./group_panel { GroupPanel, InvitePanel }
 import ./layout { Shell }
@@ -15,18 +17,31 @@ view CollectionScreen(id: Text) at "/collections/{id}" in Shell {
   live roster = await Server.group.roster(id)
   live limit = await Server.limits.mine(id)
   live listed_gifts = await Server.gifts.list(id)
+  live progress = await Server.payments.progress(id)
+  live answer_count = @roster.people.count(person => person.has_limit)
 
   <title>"A gift for {@overview.details.recipient} · Chip In"</title>
   <Heading overview={@overview}/>
   <div class="collection">
     <div class="stack">
       if not @overview.details.note.is_blank() { <p class="note">{@overview.details.note}</p> }
-      <LimitPanel
-        overview={@overview}
-        limit={@limit}
-        answer_count={@roster.people.count(person => person.has_limit)}
-      />
-      <GiftList overview={@overview} listed_gifts={@listed_gifts}/>
+      if @overview.choice is some(choice) {
+        <ChosenGift overview={@overview} choice={choice} progress={@progress}/>
+        if @progress.own_share is some(share) and @limit is some(limit) {
+          <SharePanel overview={@overview} share={share} limit={limit}/>
+        } else {
+          <p class="card private">
+            "The gift was chosen before you named a limit, so you have nothing to pay."
+          </p>
+        }
+      } else {
+        <LimitPanel overview={@overview} limit={@limit} answer_count={@answer_count}/>
+        <GiftList
+          overview={@overview}
+          listed_gifts={@listed_gifts}
+          waiting_for={@roster.people.size - @answer_count}
+        />
+      }
     </div>
     <aside class="stack">
       if @roster.invite_code is some(code) { <InvitePanel overview={@overview} code={code}/> }

@@ -3,12 +3,13 @@ import calls
 import icons { Icon }
 import widgets/dialog
 import widgets/menus
+import ../../src/choosing
 import ../../src/collections { Overview }
 import ../../src/gifts { Idea, ListedGift }
 import ./gift_forms { GiftEditor, NewGiftForm }
 import ./wording
 
-pub view GiftList(overview: Overview, listed_gifts: List<ListedGift>) {
+pub view GiftList(overview: Overview, listed_gifts: List<ListedGift>, waiting_for: Int) {
   live affordable = listed_gifts.count(listed => listed.quote is :affordable(_))
 
   <section class="stack">
@@ -21,7 +22,7 @@ pub view GiftList(overview: Overview, listed_gifts: List<ListedGift>) {
     if not listed_gifts.is_empty() {
       <ul class="gifts">
         for listed in listed_gifts key listed.gift.id {
-          <GiftRow overview={overview} listed={listed}/>
+          <GiftRow overview={overview} listed={listed} waiting_for={waiting_for}/>
         }
       </ul>
     } else if overview.allowed.has(:edit_gifts) {
@@ -33,10 +34,23 @@ pub view GiftList(overview: Overview, listed_gifts: List<ListedGift>) {
   </section>
 }
 
-view GiftRow(overview: Overview, listed: ListedGift) {
+view GiftRow(overview: Overview, listed: ListedGift, waiting_for: Int) {
   live idea = listed.gift.idea
   live decision = calls.deciding_on(listed.gift)
   var is_editing = false
+
+  action choose() {
+    skip if running
+
+    question = "Choose “{@idea.name}” for {wording.amount(@idea.price, overview.currency)}?"
+    if await dialog.confirm(
+      question,
+      detail: what_choosing_does(waiting_for),
+      accept: "Choose it",
+    ) {
+      await Server.choosing.choose(overview.id, @decision.seen)
+    }
+  }
 
   action remove() {
     skip if running
@@ -65,6 +79,15 @@ view GiftRow(overview: Overview, listed: ListedGift) {
       </p>
     }
     <div class="row buttons">
+      if overview.allowed.has(:choose) {
+        <button
+          aria-label="Choose {@idea.name}"
+          disabled={listed.quote is :out_of_reach}
+          on.click={choose()}
+        >
+          "Choose"
+        </button>
+      }
       if overview.allowed.has(:edit_gifts) {
         <menus.Menu class="ghost icon" aria-label="More for {@idea.name}">
           view label() { <Icon name={icons.ellipsis}/> }
@@ -77,6 +100,12 @@ view GiftRow(overview: Overview, listed: ListedGift) {
       <GiftEditor overview={overview} gift={listed.gift} on.close={@is_editing = false}/>
     }
   </li>
+}
+
+table what_choosing_does(waiting_for: Int) -> Text {
+  0    => "This locks the limits, and asks everyone for their share."
+  1    => "This locks the limits. One person hasn't answered, and won't be asked to pay."
+  else => "This locks the limits. {waiting_for} people haven't answered, and won't be asked to pay."
 }
 
 // The name leads to the shop, if the organizer gave a link.

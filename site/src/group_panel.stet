@@ -27,12 +27,15 @@ pub view GroupPanel(overview: Overview, people: List<Person>) {
   <section class="card stack group">
     <hgroup>
       <h2>"Who's in"</h2>
-      <p>"{people.count(person => person.has_limit)} of {people.size} answered"</p>
+      if overview.choice is none {
+        <p>"{people.count(person => person.has_limit)} of {people.size} answered"</p>
+      }
     </hgroup>
     <ul class="people">
       for person in people { <PersonRow overview={overview} person={person}/> }
     </ul>
-    if overview.allowed.has(:leave) {
+    if overview.allowed.has(:leave)
+        and not people.any(person => person.is_you and has_share(overview, person)) {
       <p><button class="link small" on.click={leave()}>"Leave this collection"</button></p>
     }
   </section>
@@ -61,17 +64,30 @@ view PersonRow(overview: Overview, person: Person) {
       </span>
       if person.is_organizer { <small class="muted">"Organizer"</small> }
     </div>
-    if person.has_limit {
-      <span class="badge success">"Answered"</span>
-    } else {
-      <span class="badge">"Thinking"</span>
-    }
-    if overview.allowed.has(:remove_people) and not person.is_you {
+    if overview.allowed.has(:remove_people)
+        and not person.is_you
+        and not has_share(overview, person) {
       <button class="ghost icon small" aria-label="Remove {person.name}" on.click={remove()}>
         <Icon name={icons.x}/>
       </button>
     }
+    <StandingBadge person={person} is_chosen={overview.choice is not none}/>
   </li>
+}
+
+fn has_share(overview: Overview, person: Person) -> Bool {
+  overview.choice is not none and person.has_limit
+}
+
+view StandingBadge(person: Person, is_chosen: Bool) {
+  match (is_chosen, person.has_limit, person.has_paid) {
+    (false, false, _) => <span class="badge">"Thinking"</span>
+    (false, true, _) => <span class="badge success">"Answered"</span>
+    (true, true, some(true)) => <span class="badge success">"Paid"</span>
+    (true, true, some(false)) => <span class="badge warning">"Not yet"</span>
+    (true, false, some(_)) => <span class="badge">"No share"</span>
+    (true, _, none) => {}
+  }
 }
 
 pub view InvitePanel(overview: Overview, code: Text) {

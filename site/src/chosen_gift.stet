@@ -1,0 +1,88 @@
+// What a collection shows once its gift has been chosen.
+import icons { Icon }
+import widgets/dialog
+import ../../share/money { Limit }
+import ../../src/choosing
+import ../../src/collections { Choice, Overview }
+import ../../src/payments { Progress, Share }
+import ./gift_list { GiftName }
+import ./wording
+
+pub view ChosenGift(overview: Overview, choice: Choice, progress: Progress) {
+  action undo(choice_id: Text) {
+    skip if running
+
+    detail = "Everyone's share will be withdrawn, and they can change their limits again."
+    if await dialog.confirm("Undo this choice?", detail: detail, accept: "Undo it") {
+      await Server.choosing.undo(overview.id, choice_id)
+    }
+  }
+
+  <section class="card stack chosen">
+    <p class="eyebrow">
+      <Icon name={icons.party_popper}/>"{overview.details.recipient} is getting"
+    </p>
+    <div class="row">
+      <h2><GiftName idea={choice.idea}/></h2>
+      <span class="price end">{wording.amount(choice.idea.price, overview.currency)}</span>
+    </div>
+    <progress
+      aria-label="People who have paid"
+      value={progress.paid_count}
+      max={progress.share_count}
+    ></progress>
+    <div class="row">
+      if progress.paid_count == progress.share_count {
+        <span class="status success">"Everyone has paid"</span>
+      } else {
+        <span class="muted">"{progress.paid_count} of {progress.share_count} paid"</span>
+      }
+      if overview.allowed.has(:undo_choice) and progress.paid_count == 0 {
+        <button class="ghost small end" on.click={undo(choice.id)}>"Undo this choice"</button>
+      }
+    </div>
+  </section>
+}
+
+pub view SharePanel(overview: Overview, share: Share, limit: Limit) {
+  live done = if share.amount == 0 { "done" } else { "paid" }
+
+  <section class="card stack private">
+    <p class="eyebrow"><Icon name={icons.lock}/>"Your share, shown only to you"</p>
+    <p class="amount">{wording.amount(share.amount, overview.currency)}</p>
+    <p>
+      if share.amount == 0 {
+        "You have nothing to pay. Once you mark it as done, you look like anyone else who has paid."
+      } else if share.amount == limit {
+        "That's the limit that you named."
+      } else {
+        "That's {wording.amount(limit - share.amount, overview.currency)} under your limit."
+      }
+    </p>
+    if share.is_paid {
+      <div class="row">
+        <span class="badge success"><Icon name={icons.check}/>"Marked as {@done}. Thank you!"</span>
+        <button
+          class="link"
+          on.click={await Server.payments.set_paid(overview.id, share.choice_id, false)}
+        >
+          "Unmark"
+        </button>
+      </div>
+    } else {
+      if share.amount > 0 and not overview.details.how_to_pay.is_blank() {
+        <div class="note">
+          <b>"How to pay {overview.organizer}"</b><p>{overview.details.how_to_pay}</p>
+        </div>
+      }
+      <p>
+        <button
+          class="primary"
+          on.click={await Server.payments.set_paid(overview.id, share.choice_id, true)}
+        >
+          "Mark as {@done}"
+        </button>
+      </p>
+    }
+  </section>
+}
