@@ -1,14 +1,16 @@
 import calls { Edit, Seen }
 import server/access_test { Customer }
-import server/scenarios { TestClient, anonymous }
+import server/scenarios { Reply, TestClient, anonymous }
 import server/two_worlds
+import ../share/money { Limit }
 import ./account { joined, signed_in }
 import ./choosing
 import ./collections { Details }
 import ./gifts { Gift, Idea }
 import ./group
 import ./main { play }
-import ./office
+import ./limits
+import ./office { Office }
 import ./payments
 import ./people { invited }
 
@@ -24,9 +26,8 @@ test "each route keeps users apart" with scenarios {
   ])
 }
 
-// The test above lets a `:shared` route send anything. This one plays a scene twice, changing only
-// a secret, and fails if any route then sends an outsider something different. Copy it for each
-// thing that your app hides, such as a private title or a bid.
+// The rest play a scene twice, changing only a secret, and fail if any route then sends an outsider
+// something different.
 test "only staff can tell what a member's email address is" with scenarios {
   set_time_limit(5m)
   two_worlds.run(play, worlds => {
@@ -38,6 +39,50 @@ test "only staff can tell what a member's email address is" with scenarios {
       () => admin.post_call(Server.people.invite("Ann", "amy@example.com", :member)),
     )
   })
+}
+
+// Both limits leave the same gifts affordable, but the total and the shortfall differ.
+test "no reply gives away a limit, a total or a shortfall" with scenarios {
+  set_time_limit(5m)
+  two_worlds.run(play, worlds => {
+    Office { id, ann, bo, cy } = office.with_limits()
+    teapot = office.add_gift(ann, id, "Teapot", 85)
+    _ = ann.send(Server.gifts.update(id, teapot.id, Edit.of(teapot.idea, teapot.idea)))
+    car = office.add_gift(ann, id, "Car", 9_000)
+    _ = worlds.secretly_either(
+      owner: bo,
+      outsiders: [ann, cy, signed_in("admin"), anonymous()],
+      () => bo.post_call(Server.limits.set(id, Edit<Limit?>.of(10, 4_000))),
+      () => bo.post_call(Server.limits.set(id, Edit<Limit?>.of(10, 5_000))),
+    )
+
+    expect ann.send(Server.choosing.choose(id, Seen.of(car))) fails e and e.kind is :invalid
+  })
+}
+
+// Bo pays nothing and Cy pays 35, or else Bo pays 20 and Cy pays 15. Ann pays 45 either way.
+test "no reply tells the organizer a share, even as it's paid" with scenarios {
+  set_time_limit(5m)
+  two_worlds.run(play, worlds => {
+    team = office.with_limits()
+    Office { id, ann, bo, .. } = team
+    _ = worlds.secretly_either(
+      owner: bo,
+      outsiders: [ann],
+      () => change_limits(team, bo: 0, cy: 35),
+      () => change_limits(team, bo: 20, cy: 15),
+    )
+
+    ann.send(Server.choosing.choose(id, Seen.of(office.add_gift(ann, id, "Teapot", 80))))
+    for person in [bo, ann] { office.pay(person, id) }
+    expect ann.send(Server.choosing.undo(id, office.choice_id(ann, id))) fails e
+      and e.kind is :invalid
+  })
+}
+
+fn change_limits(team: Office, bo: Limit, cy: Limit) -> Reply {
+  office.set_limit(team.cy, team.id, cy)
+  team.bo.post_call(Server.limits.set(team.id, Edit<Limit?>.of(10, bo)))
 }
 
 // List what a lower role may use after `except`, so that a route that's added later is refused too.
