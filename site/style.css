@@ -35,6 +35,7 @@ fieldset[name=code] { display: contents }
 .tile { display: flex; align-items: start; gap: 1rem; height: 100%; color: inherit; text-decoration: none }
 .tile:hover { border-color: var(--primary) }
 .tile > div { display: grid; justify-items: start; gap: 0.25rem }
+.tile .badge { margin-block-start: 0.5rem }
 .tile h3 { font-size: 1.15rem }
 
 /* A collection */

@@ -2,22 +2,44 @@
 import calls { Edit }
 import time
 import server/backend { Tx, User }
-import ../share/money { Currency }
-import ./access { Action }
+import ../share/money { Currency, Money }
+import ./access { Action, Viewer }
 import ./account
+import ./payments
 import ./state { Collection, Contributor, State }
 
 pub type Choice = state.Choice
 pub type Details = state.Details
 
-pub data Summary { key id: Text, details: Details, organizer: Text }
+// Where one person stands in a collection.
+pub type Standing = needs_limit | awaits_choice | owes(Money) | awaits_others | complete
+
+pub data Summary {
+  key id: Text,
+  details: Details,
+  currency: Currency,
+  organizer: Text,
+  standing: Standing,
+}
 
 export query mine(user: User, db: State) -> List<Summary> {
   access.all_viewers(db, user).map(viewer => Summary {
     id: viewer.collection_id,
     details: viewer.collection.details,
     organizer: account.name_of(db, viewer.collection.organizer_id),
+    currency: viewer.collection.currency,
+    standing: standing(db, viewer),
   })
+}
+
+fn standing(db: State, viewer: Viewer) -> Standing {
+  if viewer.collection.choice is none {
+    return if db.limits.has(viewer.seat()) { :awaits_choice } else { :needs_limit }
+  }
+
+  progress = payments.progress_for(db, viewer)
+  if progress.own_share is some(share) and not share.is_paid { return :owes(share.amount) }
+  if progress.paid_count == progress.share_count { :complete } else { :awaits_others }
 }
 
 pub data Overview {

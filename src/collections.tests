@@ -79,3 +79,22 @@ test "an organizer starts, edits and deletes a collection on the page" with scen
     expect tab.address() == "/" and tab.is_visible("Who deserves something nice?")
   })
 }
+
+test "the home screen says what each collection needs from you" with scenarios, test_tabs {
+  play(() => {
+    Office { id, ann, bo, cy } = office.with_choice()
+    other = cy.send(Server.collections.start(Details { recipient: "Omar" }, :eur))
+    tab = cy.open_tab("/")
+    expect tab.texts(css(".shelf-waiting .badge")) == ["Name your limit", "Your share is $35.00"]
+
+    office.set_limit(cy, other, 5)
+    office.pay(cy, id)
+    tab.reload()
+    expect tab.texts(css(".shelf-running .badge")) == ["Choosing a gift", "Others are paying"]
+
+    for person in [ann, bo] { office.pay(person, id) }
+    tab.reload()
+    expect tab.texts(css("h2, h3"))
+      == ["Under way", "A gift for Omar", "Finished", "A gift for Priya"]
+  })
+}

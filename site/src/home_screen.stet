@@ -1,8 +1,20 @@
 // The collections that someone belongs to.
 import icons { Icon }
-import ../../src/collections { Summary }
+import ../../src/collections { Standing, Summary }
 import ./layout { Shell }
 import ./wording
+
+table Shelf | title: Str {
+  waiting   | "Waiting for you"
+  running   | "Under way"
+  finished  | "Finished"
+}
+
+table shelf_for(standing: Standing) -> Shelf {
+  :needs_limit or :owes(_)         => :waiting
+  :awaits_choice or :awaits_others => :running
+  :complete                        => :finished
+}
 
 view HomeScreen() at "/" in Shell {
   live summaries = await Server.collections.mine()
@@ -21,9 +33,16 @@ view HomeScreen() at "/" in Shell {
       </p>
     </div>
   }
-  <ul class="tiles">
-    for summary in @summaries { <CollectionTile summary={summary}/> }
-  </ul>
+  for shelf in Shelf.all {
+    shelved = @summaries.filter(summary => shelf_for(summary.standing) == shelf)
+    if shelved.is_empty() { continue }
+    <section class="stack shelf-{shelf.name}">
+      <h2>{shelf.title}</h2>
+      <ul class="tiles">
+        for summary in shelved { <CollectionTile summary={summary}/> }
+      </ul>
+    </section>
+  }
 }
 
 view CollectionTile(summary: Summary) {
@@ -34,6 +53,15 @@ view CollectionTile(summary: Summary) {
         <h3>"A gift for {summary.details.recipient}"</h3>
         <small class="muted">{wording.occasion(summary.details)}</small>
         <small class="muted">"Organized by {summary.organizer}"</small>
+        match summary.standing {
+          :needs_limit => <span class="badge primary">"Name your limit"</span>
+          :owes(share) => <span class="badge primary">
+            "Your share is {wording.amount(share, summary.currency)}"
+          </span>
+          :awaits_choice => <span class="badge">"Choosing a gift"</span>
+          :awaits_others => <span class="badge">"Others are paying"</span>
+          :complete => <span class="badge success">"Everyone has paid"</span>
+        }
       </div>
     </a>
   </li>
