@@ -67,6 +67,8 @@ fieldset[name=code] { display: contents }
 .gift .buttons { gap: 0.4rem }
 .gift .about .row { gap: 0.25rem 1rem }
 .gift.out-of-reach { border-style: dashed; background: none; box-shadow: none; color: var(--muted-foreground) }
+.heart[aria-pressed=true] { background: var(--tint); color: var(--primary-text) }
+.heart[aria-pressed=true] svg { fill: currentColor }
 .price { font-weight: 600 }
 .own-share { display: grid; text-align: end; line-height: 1.25 }
 .own-share strong { font-size: 1.3rem; font-variant-numeric: tabular-nums }

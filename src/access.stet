@@ -5,7 +5,7 @@ import server/backend { User }
 import server/private_rows
 import ../share/money { Limit, Money, Price }
 import ../share/split { Cents }
-import ./state { Collection, Limits, Seat, State }
+import ./state { Collection, Contributor, Limits, Seat, State }
 
 // Someone who belongs to a collection. Only this module can make one, so no export can skip the
 // check or ask as someone else.
@@ -13,6 +13,7 @@ pub check Viewer {
   pub readonly user_id: Text,
   pub readonly collection_id: Text,
   pub readonly collection: Collection,
+  pub readonly contributor: Contributor,
 }
 
 pub fn Viewer.seat(self) -> Seat { (@collection_id, @user_id) }
@@ -20,6 +21,7 @@ pub fn Viewer.seat(self) -> Seat { (@collection_id, @user_id) }
 pub type Action =
   | see
   | set_limit
+  | pick_favorite
   | pay
   | leave
   | edit_details
@@ -36,6 +38,8 @@ table refusal(action: Action, is_organizer: Bool, is_chosen: Bool) -> Str? {
   :see or :pay                      | _     | _     => none
   :set_limit                        | _     | true  => "A gift has been chosen, so limits are locked."
   :set_limit                        | _     | false => none
+  :pick_favorite                    | _     | true  => "A gift has already been chosen."
+  :pick_favorite                    | _     | false => none
   :leave                            | true  | _     => "The organizer can't leave."
   :leave                            | false | _     => none
   _                                 | false | _     => "Only the organizer can do that."
@@ -72,8 +76,13 @@ pub fn all_viewers(db: State, user: User) -> List<Viewer> {
 }
 
 fn find_viewer(db: State, user: User, id: Str) -> Viewer? {
-  if not db.contributors.has((id, user.id)) { return none }
-  Viewer { user_id: user.id, collection_id: id, collection: try db.collections.get(id) }
+  contributor = try db.contributors.get((id, user.id))
+  Viewer {
+    user_id: user.id,
+    collection_id: id,
+    collection: try db.collections.get(id),
+    contributor,
+  }
 }
 
 // The collection that a link is for, and its id.

@@ -117,6 +117,7 @@ fn use_a_collection(user: TestClient, name: Str) -> TestClient {
   gift = office.add_gift(user, id, "gift from {name}", 5)
   linked = Idea { ..gift.idea, link: "https://shop.example/{name}" }
   _ = user.send(Server.gifts.update(id, gift.id, Edit.of(gift.idea, linked)))
+  user.send(Server.gifts.set_favorite(id, gift.id))
   office.set_limit(user, id, if name == access_test.names[0] { 12_345.67 } else { 76_543.21 })
   user.send(Server.choosing.choose(id, Seen.of(Gift { ..gift, idea: linked })))
   choice_id = office.choice_id(user, id)

@@ -71,6 +71,7 @@ test "a choice locks all that the shares depend on, until it's undone" with scen
     expect ann.send(Server.gifts.remove(id, teapot)) fails e and e.kind is :forbidden
     expect ann.send(Server.choosing.choose(id, teapot)) fails e and e.kind is :forbidden
     expect ann.send(Server.collections.delete(id)) fails e and e.kind is :forbidden
+    expect bo.send(Server.gifts.set_favorite(id, none)) fails e and e.kind is :forbidden
     late.send(Server.group.leave(id))
 
     undoing = Server.choosing.undo(id, choice_id(ann, id))

@@ -2,20 +2,27 @@
 import calls { Edit, Seen }
 import server/backend { Tx, User }
 import ./access { Quote }
-import ./state { Collection, State }
+import ./state { Collection, Contributor, State }
 
 pub type Gift = state.Gift
 pub type Idea = state.Idea
 
 const max_gifts = 12
 
-pub data ListedGift { gift: Gift, quote: Quote }
+// Hearts have no names on them, since liking the cheapest gift could hint at a limit.
+pub data ListedGift { gift: Gift, quote: Quote, hearts: Int, is_favorite: Bool }
 
 // Gives the cheapest first.
 export query list(user: User, db: State, id: Text) -> List<ListedGift> {
   viewer = access.viewer(db, user, id, :see)
+  contributors = db.contributors.all().under(id).values()
   by_price = viewer.collection.gifts.sorted_by(gift => gift.idea.price)
-  by_price.map(gift => ListedGift { gift, quote: access.quote(db, viewer, gift.idea.price) })
+  by_price.map(gift => ListedGift {
+    gift,
+    quote: access.quote(db, viewer, gift.idea.price),
+    hearts: contributors.count(contributor => contributor.favorite == gift.id),
+    is_favorite: viewer.contributor.favorite == gift.id,
+  })
 }
 
 export mutation add(user: User, edit db: State, edit tx: Tx, id: Text, idea: Idea) -> Text {
@@ -51,6 +58,12 @@ export mutation remove(user: User, edit db: State, id: Text, seen: Seen<Gift>) {
   seen.check_unchanged(collection.gifts[at])
   _ = collection.gifts.remove(at)
   db.collections.put(id, collection)
+}
+
+export mutation set_favorite(user: User, edit db: State, id: Text, favorite: Text?) {
+  viewer = access.viewer(db, user, id, :pick_favorite)
+  if favorite is some(gift_id) { _ = position_of(viewer.collection, gift_id) }
+  db.contributors.put(viewer.seat(), Contributor { ..viewer.contributor, favorite })
 }
 
 pub fn position_of(collection: Collection, gift_id: Str) -> Size {

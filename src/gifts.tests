@@ -98,3 +98,19 @@ test "the organizer adds, edits and removes an idea" with scenarios, test_tabs {
     expect tab.count(css(".gift")) == 0
   })
 }
+
+test "each person has one heart, which they can move or take back" with scenarios, test_tabs {
+  play(() => {
+    Office { id, ann, bo, .. } = office.gathered()
+    _ = add_gift(ann, id, "Book", 24)
+    ann.send(Server.gifts.set_favorite(id, add_gift(ann, id, "Teapot", 70).id))
+    tab = bo.open_tab("/collections/{id}")
+    tab.click("Teapot is my favorite")
+    expect tab.texts(css(".heart")) == ["0", "2"]
+    tab.click("Book is my favorite")
+    expect tab.texts(css(".heart")) == ["1", "1"]
+    expect tab.attribute("Teapot is my favorite", "aria-pressed") == "false"
+    tab.click("Book is my favorite")
+    expect tab.texts(css(".heart")) == ["0", "1"]
+  })
+}

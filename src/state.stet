@@ -62,7 +62,8 @@ pub CollectionIndexes is store.Indexes<Text, Collection> {
 // One person's place in one collection, as its id and then theirs.
 pub type Seat = (Text, Text)
 
-pub data Contributor { joined: Moment }
+// `favorite` is a gift's id, and counts for nothing once that gift is removed.
+pub data Contributor { joined: Moment, favorite: Text? = none }
 
 pub data ContributorIndexes { user: store.Index<Text> }
 

@@ -79,6 +79,7 @@ view GiftRow(overview: Overview, listed: ListedGift, waiting_for: Int) {
       </p>
     }
     <div class="row buttons">
+      <HeartButton collection_id={overview.id} listed={listed}/>
       if overview.allowed.has(:choose) {
         <button
           aria-label="Choose {@idea.name}"
@@ -100,6 +101,24 @@ view GiftRow(overview: Overview, listed: ListedGift, waiting_for: Int) {
       <GiftEditor overview={overview} gift={listed.gift} on.close={@is_editing = false}/>
     }
   </li>
+}
+
+view HeartButton(collection_id: Str, listed: ListedGift) {
+  <button
+    class="ghost heart"
+    aria-label="{listed.gift.idea.name} is my favorite"
+    aria-pressed={listed.is_favorite}
+    title="The favorite of {listed.hearts.with_noun("person", "people")}"
+    on.click={
+      await Server.gifts.set_favorite(
+        collection_id,
+        if listed.is_favorite { none } else { listed.gift.id },
+      )
+    }
+  >
+    <Icon name={icons.heart}/>
+    "{listed.hearts}"
+  </button>
 }
 
 table what_choosing_does(waiting_for: Int) -> Text {
