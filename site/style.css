@@ -32,7 +32,8 @@ fieldset[name=code] { display: contents }
 .pair { display: grid; grid-template-columns: repeat(auto-fit, minmax(12rem, 1fr)); gap: 1rem }
 
 /* The home screen */
-.tile { display: flex; align-items: start; gap: 1rem; height: 100%; color: inherit; text-decoration: none }
+.tile { display: flex; align-items: start; gap: 1rem; color: inherit; text-decoration: none }
+.tiles > li { display: grid; margin: 0 }
 .tile:hover { border-color: var(--primary) }
 .tile > div { display: grid; justify-items: start; gap: 0.25rem }
 .tile .badge { margin-block-start: 0.5rem }
@@ -84,3 +85,14 @@ fieldset[name=code] { display: contents }
 .chosen .price { font-size: 1.3rem }
 .chosen progress { width: 100%; height: 0.6rem }
 .amount { font: 700 clamp(2.4rem, 7vw, 3.4rem) / 1 var(--font-heading); font-variant-numeric: lining-nums }
+
+/* The card */
+.greeting { display: grid; justify-items: center; gap: 1rem; padding: clamp(1.25rem, 4vw, 3rem); border-radius: 1.5rem; background: var(--tint) }
+.greeting .emblem { background: var(--card) }
+.greeting h1 { text-align: center }
+.greeting ul { display: flex; flex-wrap: wrap; justify-content: center; align-items: start; gap: 1.25rem; width: 100%; padding: 1rem 0 0; list-style: none }
+.greeting li { display: grid; flex: 0 1 18rem; gap: 0.75rem; margin: 0; rotate: -1deg; break-inside: avoid }
+.greeting li:nth-child(even) { rotate: 1.2deg }
+.greeting li p { font: italic 1.2rem / 1.4 var(--font-heading); white-space: pre-line }
+.greeting b { color: var(--primary-text); text-align: end }
+@media print { .screen-only, .shell > header { display: none } }

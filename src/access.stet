@@ -22,6 +22,7 @@ pub type Action =
   | see
   | set_limit
   | pick_favorite
+  | sign_card
   | pay
   | leave
   | edit_details
@@ -35,7 +36,7 @@ pub type Action =
 
 // Says why someone may not do something, or none if they may. The first row that matches wins.
 table refusal(action: Action, is_organizer: Bool, is_chosen: Bool) -> Str? {
-  :see or :pay                      | _     | _     => none
+  :see or :sign_card or :pay        | _     | _     => none
   :set_limit                        | _     | true  => "A gift has been chosen, so limits are locked."
   :set_limit                        | _     | false => none
   :pick_favorite                    | _     | true  => "A gift has already been chosen."

@@ -3,6 +3,7 @@ import server/backend
 import server/http
 import ./account
 import ./account_mail
+import ./card
 import ./choosing
 import ./collections
 import ./gifts
@@ -23,6 +24,7 @@ pub fn config() -> http.Config {
 // A file's add_routes serves its queries and mutations.
 pub fn add(edit router: backend.Router) {
   account.add_routes(edit router)
+  card.add_routes(edit router)
   choosing.add_routes(edit router)
   collections.add_routes(edit router)
   gifts.add_routes(edit router)

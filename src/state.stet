@@ -63,7 +63,7 @@ pub CollectionIndexes is store.Indexes<Text, Collection> {
 pub type Seat = (Text, Text)
 
 // `favorite` is a gift's id, and counts for nothing once that gift is removed.
-pub data Contributor { joined: Moment, favorite: Text? = none }
+pub data Contributor { joined: Moment, favorite: Text? = none, message: Note = "" }
 
 pub data ContributorIndexes { user: store.Index<Text> }
 

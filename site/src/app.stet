@@ -4,6 +4,7 @@ import calls { CallError }
 import site
 import ./layout { Plain }
 import ./account_screen
+import ./card_screen
 import ./collection_screen
 import ./details_screens
 import ./home_screen

@@ -46,6 +46,13 @@ view CollectionScreen(id: Text) at "/collections/{id}" in Shell {
     <aside class="stack">
       if @roster.invite_code is some(code) { <InvitePanel overview={@overview} code={code}/> }
       <GroupPanel overview={@overview} people={@roster.people}/>
+      <a class="card tile" href="/collections/{id}/card" aria-label="Open the card">
+        <span class="emblem" aria-hidden="true">"💌"</span>
+        <div>
+          <b>"Open the card"</b>
+          <small class="muted">"Everyone can sign, whatever they chip in."</small>
+        </div>
+      </a>
     </aside>
   </div>
 }

@@ -1,0 +1,24 @@
+import test_tabs { css }
+import server/scenarios
+import ./account { joined }
+import ./main { play }
+import ./office { Office }
+
+test "people sign the card, and can take their message back" with scenarios, test_tabs {
+  play(() => {
+    Office { id, ann, bo, .. } = office.with_choice()
+    _ = ann.send(Server.card.sign(id, Edit<Note>.of("", "Many happy returns")))
+    tab = bo.open_tab("/collections/{id}")
+    tab.click("Open the card")
+    tab.type("Your message", "Save me some cake")
+    tab.click("Sign the card")
+    expect tab.is_visible("Happy birthday, Priya!")
+    expect tab.texts(css(".greeting li > *"))
+      == ["Many happy returns", "Ann", "Save me some cake", "Bo"]
+
+    tab.type("Your message", "")
+    tab.click("Save your message")
+    expect tab.texts(css(".greeting b")) == ["Ann"]
+    expect joined("Priya").send(Server.card.open(id)) fails e and e.kind is :not_found
+  })
+}
