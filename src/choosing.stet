@@ -3,6 +3,7 @@ import calls { Seen }
 import server/backend { Tx, User }
 import ./access
 import ./gifts { Gift }
+import ./news
 import ./state { Choice, Collection, State }
 
 // The organizer's screen may be out of date, so this goes by the limits as they are now.
@@ -16,13 +17,12 @@ export mutation choose(user: User, edit db: State, edit tx: Tx, id: Text, seen: 
     )
   }
 
-  db.collections.put(id, Collection {
-    ..saved,
-    choice: Choice { id: tx.new_id(), idea: gift.idea },
-  })
+  choice = Choice { id: tx.new_id(), idea: gift.idea }
+  db.collections.put(id, Collection { ..saved, choice })
+  news.announce(db, edit tx, id)
 }
 
-export mutation undo(user: User, edit db: State, id: Text, choice_id: Text) {
+export mutation undo(user: User, edit db: State, edit tx: Tx, id: Text, choice_id: Text) {
   saved = access.viewer(db, user, id, :undo_choice).collection
   check_current(saved, choice_id)
   if db.payments.count_under(id) > 0 {
@@ -30,6 +30,7 @@ export mutation undo(user: User, edit db: State, id: Text, choice_id: Text) {
   }
 
   db.collections.put(id, Collection { ..saved, choice: none })
+  news.announce(db, edit tx, id)
 }
 
 // Keeps a press that was meant for one choice from counting for a later one.

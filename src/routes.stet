@@ -9,6 +9,7 @@ import ./collections
 import ./gifts
 import ./group
 import ./limits
+import ./news
 import ./payments
 import ./people
 import ./reset
@@ -36,6 +37,7 @@ pub fn add(edit router: backend.Router) {
   backend.add_sign_out(edit router, database)
   router.background(() => account_mail.send_codes(database))
   router.background(() => account_mail.send_links(database))
+  router.background(() => news.send_all())
 }
 
 // Says who sent each request.

@@ -1,0 +1,72 @@
+// The email that tells contributors when a gift is chosen, or the choice is undone. It has no
+// amounts in it, since a work inbox is seldom private.
+import json { Json }
+import smtp
+import server/backend { Tx }
+import server/jobs
+import server/mail
+import ./account
+import ./mail_settings { Mailer }
+import ./state { Collection, database, State }
+
+data Addressee { collection_id: Text, user_id: Text }
+Addressee is Json { is_saved = true }
+
+data News {}
+
+News is jobs.Queue {
+  name = "news"
+  Value = Addressee
+}
+
+// Queues an email for everyone else who has named a limit, in place of any that's still waiting.
+pub fn announce(db: State, edit tx: Tx, collection_id: Str) {
+  News {}.remove_for(edit tx, collection_id)
+  for (_, user_id) in db.limits.all().under(collection_id).keys() {
+    if user_id != tx.user_id {
+      News {}.add(edit tx, collection_id, Addressee { collection_id, user_id })
+    }
+  }
+}
+
+// Sends the news until the server stops. `account_mail` logs what's wrong with the settings.
+pub fn send_all() {
+  (mailer, site_url) = (mail_settings.mailer(), mail_settings.site_url()) catch _ { return }
+  News {}.run_calls(database, :one_peer, job => send(mailer, site_url, job.value))
+}
+
+// This describes the collection as it is now, so an email that was held up isn't out of date.
+fn send(mailer: Mailer, site_url: Href, to: Addressee) {
+  db = database.state()
+  if not db.contributors.has((to.collection_id, to.user_id)) { return }
+  collection = db.collections.get(to.collection_id) else return
+  member = database.members().get(to.user_id) else return
+  if member.disabled { return }
+  address = smtp.Address.parse_international(member.name) else return
+
+  (subject, news) = wording(collection, account.name_of(db, collection.organizer_id))
+  link: Href = "{site_url}/collections/{to.collection_id}"
+  message = smtp.Mail {
+    sender: smtp.Mailbox { name: "Chip In", address: mailer.sender },
+    to: [smtp.Mailbox { name: "", address }],
+    subject,
+    text: "{news}\n\n{link}\n",
+  }
+
+  with mail.Transport = mailer.relay { jobs.require_sent(mail.try_send("", message)) }
+}
+
+// The subject doesn't say who the gift is for, in case they're standing behind the reader.
+fn wording(collection: Collection, organizer: Str) -> (Text, Text) {
+  recipient = collection.details.recipient
+  match collection.choice {
+    some(choice) => (
+      "A gift has been chosen",
+      "{organizer} chose “{choice.idea.name}” for {recipient}. Your share is here:",
+    )
+    none => (
+      "Please hold off paying",
+      "{organizer} is choosing again for {recipient}, so there's nothing to pay yet.",
+    )
+  }
+}
