@@ -96,3 +96,19 @@ fieldset[name=code] { display: contents }
 .greeting li p { font: italic 1.2rem / 1.4 var(--font-heading); white-space: pre-line }
 .greeting b { color: var(--primary-text); text-align: end }
 @media print { .screen-only, .shell > header { display: none } }
+
+/* The welcome, and its made-up group */
+.welcome { display: grid; gap: 2rem; padding-block-start: 1.5rem }
+.welcome > hgroup h1 { font-size: clamp(2.2rem, 6vw, 3.6rem); line-height: 1.1 }
+.welcome > hgroup p { margin-block-start: 0.75rem; font-size: 1.15rem }
+@media (min-width: 58rem) {
+  .welcome { grid-template-columns: minmax(0, 1fr) 24rem; column-gap: 5rem }
+  .entrance { grid-row: span 2; align-self: center }
+}
+.demo { margin: 0 }
+.demo input { width: 100%; max-width: none }
+.demo ul { display: grid; grid-template-columns: repeat(5, minmax(0, 1fr)); align-items: end; gap: 0.25rem; padding: 0; list-style: none }
+.demo li { display: grid; justify-items: center; margin: 0; text-align: center; white-space: nowrap; font-size: clamp(0.85rem, 3vw, 1rem) }
+.demo small { font-size: 0.85em }
+.glass { display: flex; align-items: end; box-sizing: content-box; width: 65%; margin-block-end: 0.5rem; overflow: hidden; border: 2px solid color-mix(in oklab, var(--primary) 45%, var(--card)); border-top: 0; border-radius: 0 0 0.7rem 0.7rem; background: var(--tint) }
+.poured { flex: 1; background: var(--primary) }

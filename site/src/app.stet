@@ -1,8 +1,7 @@
-// The page. Each screen is a view with an address. To add one, write it in a file of its own and
-// import that file here.
+// The page. Each screen is a view with an address. They're in the files that are imported here.
 import calls { CallError }
 import site
-import ./layout { Plain }
+import ./layout { Brand, Layout }
 import ./account_screen
 import ./card_screen
 import ./collection_screen
@@ -11,19 +10,22 @@ import ./home_screen
 import ./join_screen
 import ./people_screen
 import ./reset_screens
-import ./sign_in { SignInForm }
+import ./welcome { Welcome }
 
 // The page's settings, which an ordinary app leaves as they are.
 const config = site.Config {}
 
 // This takes a screen's place if there's no such address, or if a query that the screen awaits is
 // refused.
-view ErrorPage(error: CallError) at else in Plain {
+view ErrorPage(error: CallError) at else in Layout {
   // If a session has just ended, the layout is already offering a sign-in.
   if error.kind is :signed_out and not Server.session_ended {
-    <SignInForm/>
+    <Welcome/>
   } else {
-    <h1>{error.message}</h1>
-    <a href="/">"Go to your collections"</a>
+    <main class="flow narrow">
+      <Brand/>
+      <h1>{error.message}</h1>
+      <a href="/">"Go to your collections"</a>
+    </main>
   }
 }

@@ -1,9 +1,11 @@
 // Where someone names the most that they'd like to pay.
 import editing { Draft }
 import icons { Icon }
+import widgets/dialog
 import ../../share/money { Limit }
 import ../../src/collections { Overview }
 import ../../src/limits
+import ./split_demo { SplitDemo }
 import ./wording
 
 // With fewer answers than this, your own share says a lot about the others'.
@@ -13,7 +15,10 @@ pub view LimitPanel(overview: Overview, limit: Limit?, answer_count: Int) {
   var draft = Draft.of(limit)
 
   <section class="card stack private">
-    <p class="eyebrow"><Icon name={icons.lock}/>"Shown only to you"</p>
+    <div class="row">
+      <p class="eyebrow"><Icon name={icons.lock}/>"Shown only to you"</p>
+      <SplitHelp/>
+    </div>
     <h2>"What's the most you'd like to pay?"</h2>
     <form
       edits={edit @draft}
@@ -51,4 +56,22 @@ pub view LimitPanel(overview: Overview, limit: Limit?, answer_count: Int) {
       </small>
     }
   </section>
+}
+
+view SplitHelp() {
+  var is_open = false
+
+  <button class="link small end" on.click={@is_open = true}>"How is it split?"</button>
+  if @is_open {
+    <dialog.Dialog aria-label="How a price is split" on.close={@is_open = false}>
+      <div class="stack">
+        <h2>"Evenly, up to each limit"</h2>
+        <p>
+          "Everyone pays the same, to within a cent, except that people with lower limits stop at theirs."
+        </p>
+        <SplitDemo/>
+        <button on.click={@is_open = false}>"Got it"</button>
+      </div>
+    </dialog.Dialog>
+  }
 }
