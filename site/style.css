@@ -29,9 +29,11 @@ fieldset[name=code] { display: contents }
 /* Forms and other screens with one thing on them */
 .sheet { width: 100%; max-width: 38rem; margin-inline: auto }
 .centered { align-items: center; justify-items: center; padding: 2.5rem 1.5rem; text-align: center }
+.centered > :is(button, .button) { align-self: center; justify-self: center }
 .pair { display: grid; grid-template-columns: repeat(auto-fit, minmax(12rem, 1fr)); gap: 1rem }
 
 /* The home screen */
+.shelf { padding-block-start: 0; border-block-start: 0 }
 .tile { display: flex; align-items: start; gap: 1rem; color: inherit; text-decoration: none }
 .tiles > li { display: grid; margin: 0 }
 .tile:hover { border-color: var(--primary) }
@@ -50,6 +52,7 @@ fieldset[name=code] { display: contents }
 .people { display: grid; gap: 0.75rem; padding: 0; list-style: none }
 .people li { display: flex; align-items: center; gap: 0.75rem; margin: 0 }
 .people li > div { display: grid; flex: 1; line-height: 1.3 }
+.people .remove { flex: none; width: 1.75rem }
 .invite-link { padding: 0.5rem 0.75rem; font-size: 0.8rem; word-break: break-all; user-select: all }
 .private { background: var(--tint); border-color: color-mix(in oklab, var(--primary) 25%, var(--card)) }
 .private form { margin-block: 0 }
@@ -57,7 +60,8 @@ fieldset[name=code] { display: contents }
 .eyebrow { display: flex; align-items: center; gap: 0.4rem; font-size: 0.85rem; font-weight: 600; color: var(--primary-text) }
 .limit-row { display: flex; align-items: start; gap: 0.75rem }
 .limit-row > div { flex: 1; min-width: 0; max-width: 14rem }
-.limit-row :is(.input, button) { min-height: 3rem }
+.limit-row :is(input, button) { min-height: 3rem }
+.limit-row .input > span { flex: none; align-self: center }
 .limit-row .input, .limit-row input { align-items: center; font-size: 1.3rem; font-weight: 600 }
 
 /* Gift ideas */
@@ -87,9 +91,9 @@ fieldset[name=code] { display: contents }
 .amount { font: 700 clamp(2.4rem, 7vw, 3.4rem) / 1 var(--font-heading); font-variant-numeric: lining-nums }
 
 /* The card */
-.greeting { display: grid; justify-items: center; gap: 1rem; padding: clamp(1.25rem, 4vw, 3rem); border-radius: 1.5rem; background: var(--tint) }
+.greeting { display: grid; justify-items: center; gap: 1rem; margin-block-end: 1rem; padding: clamp(1.25rem, 4vw, 3rem); border-radius: 1.5rem; background: var(--tint) }
 .greeting .emblem { background: var(--card) }
-.greeting h1 { text-align: center }
+.greeting h1 { margin: 0; text-align: center }
 .greeting ul { display: flex; flex-wrap: wrap; justify-content: center; align-items: start; gap: 1.25rem; width: 100%; padding: 1rem 0 0; list-style: none }
 .greeting li { display: grid; flex: 0 1 18rem; gap: 0.75rem; margin: 0; rotate: -1deg; break-inside: avoid }
 .greeting li:nth-child(even) { rotate: 1.2deg }

@@ -27,13 +27,15 @@ test "a day is refused once it has passed in every time zone" with scenarios {
   })
 }
 
-test "only the organizer edits or deletes a collection" with scenarios {
+test "only the organizer edits or deletes a collection" with scenarios, test_tabs {
   play(() => {
     Office { id, ann, bo, .. } = office.gathered()
     was = bo.send(Server.collections.overview(id)).details
     renaming = Server.collections.update(id, Edit.of(was, Details { ..was, recipient: "Omar" }))
     expect bo.send(renaming) fails e and e.message == "Only the organizer can do that."
     expect bo.send(Server.collections.delete(id)) fails e and e.kind is :forbidden
+    expect bo.open_tab("/collections/{id}/edit")
+      .is_visible("Only the organizer can edit the details.")
 
     _ = ann.send(renaming)
     expect bo.send(Server.collections.overview(id)).details.recipient == "Omar"

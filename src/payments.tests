@@ -1,8 +1,8 @@
-import calls { Seen }
+import calls { Edit, Seen }
 import tasks
 import test_tabs { css }
 import server/scenarios { becomes_true, kill, start, wait }
-import ./collections
+import ./collections { Details }
 import ./group
 import ./main { play }
 import ./office { choice_id, Office, pay }
@@ -113,5 +113,18 @@ test "a share of zero looks like any other to the organizer" with scenarios, tes
     expect organizer.texts(css(".people .badge")) == ["Not yet", "Not yet", "Not yet"]
     tab.click("Mark as done")
     expect becomes_true(5s, () => organizer.texts(css(".people .badge"))[1] == "Paid")
+  })
+}
+
+test "the organizer can say how to pay after choosing" with scenarios, test_tabs {
+  play(() => {
+    Office { id, ann, bo, .. } = office.with_choice()
+    was = ann.send(Server.collections.overview(id)).details
+    _ = ann.send(Server.collections.update(id, Edit.of(was, Details {
+      ..was,
+      how_to_pay: "The blue envelope",
+    })))
+
+    expect bo.open_tab("/collections/{id}").texts(css(".private .note p")) == ["The blue envelope"]
   })
 }

@@ -37,8 +37,12 @@ pub view ChosenGift(overview: Overview, choice: Choice, progress: Progress) {
       } else {
         <span class="muted">"{progress.paid_count} of {progress.share_count} paid"</span>
       }
-      if overview.allowed.has(:undo_choice) and progress.paid_count == 0 {
-        <button class="ghost small end" on.click={undo(choice.id)}>"Undo this choice"</button>
+      if overview.allowed.has(:undo_choice) {
+        if progress.paid_count == 0 {
+          <button class="ghost small end" on.click={undo(choice.id)}>"Undo this choice"</button>
+        } else if progress.paid_count < progress.share_count {
+          <small class="muted end">"This can't be undone while a share is marked as paid."</small>
+        }
       }
     </div>
   </section>
@@ -72,7 +76,7 @@ pub view SharePanel(overview: Overview, share: Share, limit: Limit) {
     } else {
       if share.amount > 0 and not overview.details.how_to_pay.is_blank() {
         <div class="note">
-          <b>"How to pay {overview.organizer}"</b><p>{overview.details.how_to_pay}</p>
+          <b>"How to pay"</b><p>{overview.details.how_to_pay}</p>
         </div>
       }
       <p>

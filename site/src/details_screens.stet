@@ -61,6 +61,10 @@ view EditScreen(id: Text) at "/collections/{id}/edit" in Shell {
   }
 
   <title>"Edit the details · Chip In"</title>
+  if not @overview.allowed.has(:edit_details) {
+    <p class="empty">"Only the organizer can edit the details."</p>
+    return
+  }
   <div class="sheet stack">
     <h1>"Edit the details"</h1>
     <form

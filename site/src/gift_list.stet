@@ -25,6 +25,9 @@ pub view GiftList(overview: Overview, listed_gifts: List<ListedGift>, waiting_fo
           <GiftRow overview={overview} listed={listed} waiting_for={waiting_for}/>
         }
       </ul>
+      <small class="muted">
+        "Your share can go up or down as others answer, but never past your limit."
+      </small>
     } else if overview.allowed.has(:edit_gifts) {
       <p class="muted">"Add a few at different prices, and see which the group can reach."</p>
     } else {

@@ -64,14 +64,17 @@ view PersonRow(overview: Overview, person: Person) {
       </span>
       if person.is_organizer { <small class="muted">"Organizer"</small> }
     </div>
-    if overview.allowed.has(:remove_people)
-        and not person.is_you
-        and not has_share(overview, person) {
-      <button class="ghost icon small" aria-label="Remove {person.name}" on.click={remove()}>
-        <Icon name={icons.x}/>
-      </button>
-    }
     <StandingBadge person={person} is_chosen={overview.choice is not none}/>
+    if overview.allowed.has(:remove_people) {
+      // This keeps the badges in line, even in a row that has no button.
+      <span class="remove">
+        if not person.is_you and not has_share(overview, person) {
+          <button class="ghost icon small" aria-label="Remove {person.name}" on.click={remove()}>
+            <Icon name={icons.x}/>
+          </button>
+        }
+      </span>
+    }
   </li>
 }
 

@@ -36,7 +36,7 @@ view HomeScreen() at "/" in Shell {
   for shelf in Shelf.all {
     shelved = @summaries.filter(summary => shelf_for(summary.standing) == shelf)
     if shelved.is_empty() { continue }
-    <section class="stack shelf-{shelf.name}">
+    <section class="stack shelf shelf-{shelf.name}">
       <h2>{shelf.title}</h2>
       <ul class="tiles">
         for summary in shelved { <CollectionTile summary={summary}/> }
