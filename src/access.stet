@@ -107,6 +107,7 @@ pub fn own_limit(db: State, viewer: Viewer) -> Limit? {
 pub type Quote = out_of_reach | affordable(own_share: Money?)
 
 pub fn quote(db: State, viewer: Viewer, price: Price) -> Quote {
+  claim (result is :out_of_reach) != can_afford(db.limits, viewer.collection_id, price)
   claim if result is :affordable(some(share)) {
     own_limit(db, viewer) is some(limit) and 0 <= share <= limit
   }

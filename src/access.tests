@@ -1,9 +1,11 @@
 import calls { Edit, Seen }
 import server/access_test { Customer }
+import server/request_search
 import server/scenarios { Reply, TestClient, anonymous }
 import server/two_worlds
 import ../share/money { Limit }
 import ./account { joined, signed_in }
+import ./card { Note }
 import ./choosing
 import ./collections { Details }
 import ./gifts { Gift, Idea }
@@ -24,6 +26,11 @@ test "each route keeps users apart" with scenarios {
     // A link works for whoever has it.
     :shared_input("/_calls/group/invitation /_calls/group/join", "code"),
   ])
+}
+
+test "no request breaks a rule or panics" (seed: request_search.Seed) with scenarios {
+  set_time_limit(5m)
+  request_search.run(play, seed, set_up_users)
 }
 
 // The rest play a scene twice, changing only a secret, and fail if any route then sends an outsider
@@ -118,6 +125,8 @@ fn use_a_collection(user: TestClient, name: Str) -> TestClient {
   linked = Idea { ..gift.idea, link: "https://shop.example/{name}" }
   _ = user.send(Server.gifts.update(id, gift.id, Edit.of(gift.idea, linked)))
   user.send(Server.gifts.set_favorite(id, gift.id))
+  user.send(Server.gifts.remove(id, Seen.of(office.add_gift(user, id, "spare of {name}", 9))))
+  _ = colleague.send(Server.card.sign(id, Edit<Note>.of("", "love from {name}")))
   office.set_limit(user, id, if name == access_test.names[0] { 12_345.67 } else { 76_543.21 })
   user.send(Server.choosing.choose(id, Seen.of(Gift { ..gift, idea: linked })))
   choice_id = office.choice_id(user, id)

@@ -1,6 +1,7 @@
 import test_tabs { css, open_tab }
 import server/scenarios { TestClient, anonymous, becomes_true }
 import ./account { join_by_form, joined, signed_in }
+import ./gifts
 import ./main { play }
 import ./office { invite_code, Office }
 import ./collections
@@ -88,5 +89,19 @@ test "the organizer replaces the link and removes someone on the page" with scen
     tab.click("Remove Bo")
     tab.click("Remove")
     expect becomes_true(5s, () => removed.has_text(css("h1"), "you aren't part of it"))
+  })
+}
+
+test "200 people can share the dearest gift, and one more is turned away" with scenarios {
+  set_time_limit(5m)
+  play(() => {
+    Office { id, ann, bo, cy } = office.gathered()
+    var people: List<TestClient> = [ann, bo, cy]
+    for number in 4..=200 { people.push(office.newcomer(ann, id, "person{number}")) }
+
+    for person in people { office.set_limit(person, id, 100_000) }
+    _ = office.add_gift(ann, id, "Boat", 100_000)
+    expect bo.send(Server.gifts.list(id))[0].quote == :affordable(500)
+    expect office.newcomer(ann, id, "extra") fails e and e.message.contains("is full")
   })
 }
