@@ -60,7 +60,8 @@ fieldset[name=code] { display: contents }
 .eyebrow { display: flex; align-items: center; gap: 0.4rem; font-size: 0.85rem; font-weight: 600; color: var(--primary-text) }
 .limit-row { display: flex; align-items: start; gap: 0.75rem }
 .limit-row > div { flex: 1; min-width: 0; max-width: 14rem }
-.limit-row :is(input, button) { min-height: 3rem }
+.limit-row :is(.input, button) { height: 3rem; padding-block: 0 }
+.limit-row input { height: 100% }
 .limit-row .input > span { flex: none; align-self: center }
 .limit-row .input, .limit-row input { align-items: center; font-size: 1.3rem; font-weight: 600 }
 

@@ -70,6 +70,9 @@ view SplitHelp() {
           "Everyone pays the same, to within a cent, except that people with lower limits stop at theirs."
         </p>
         <SplitDemo/>
+        <small class="muted">
+          "No screen lists your limit. It does affect what others pay, so someone who watches their own figures closely could work it out."
+        </small>
         <button on.click={@is_open = false}>"Got it"</button>
       </div>
     </dialog.Dialog>
