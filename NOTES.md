@@ -1,14 +1,14 @@
 # Notes
 
 ## Open questions
-- **How much may someone work out?** The brief shows which gifts are affordable and what you pay, and both depend on the others' limits. In a group of two, the price less your share is the other's share. Someone who keeps changing their limit or a price can find the total of the limits, and by doing that before and after a person answers, that person's limit. We show no total, no shortfall and no sum collected, and we warn a small group. Closing the gap would mean hiding what's affordable until limits are locked, which the brief rules out.
+- **How much may someone work out?** The brief shows which gifts are affordable and what you pay, and both depend on the others' limits. In a group of two, the price less your share is the other's share. Someone who keeps changing their limit or a price can find the total of the limits, and by doing that before and after a person answers, that person's limit. Watching your own share move as someone answers can tell you a low limit too. We show no total, no shortfall and no sum collected, and we warn a small group. Closing the gap would mean hiding what's affordable until limits are locked, which the brief rules out.
 - **Does the organizer see the money arrive?** The app moves no money, and a bank transfer shows its amount. We suggest an envelope or a box when the organizer says how to pay.
 - **May a limit be lowered after the choice?** We say no, since that would change what others owe after they may have paid. The organizer can undo the choice first.
 
 ## Who may do what
 - **A visitor** can create an account, sign in, and read how the split works.
 - **Anyone signed in** can start a collection, and is then its organizer. With a collection's link they can see who it's for and join it. Without the link they can't tell that it exists.
-- **A contributor** sees the gifts, which are affordable, who has joined and who has answered. They set their own limit, see their own share and mark it as paid.
+- **A contributor** sees the gifts, which are affordable, who has joined and who has answered. They set their own limit, see their own share and mark it as paid. They see how many have paid, but not who. They can pick a favorite gift and sign the card.
 - **The organizer** is a contributor too. They also edit the details and the gifts, hand out the link, remove people, choose the gift and see who has paid. They see nobody else's limit or share.
 - **Staff and admins** look after accounts. That gives them no way into a collection.
 
@@ -22,3 +22,15 @@
 7. While a gift is chosen, its price and the limits stay as they were, so nobody's share changes.
 8. A choice isn't undone, and its collection isn't deleted, while anyone's share is marked as paid.
 9. Only the organizer changes a collection, its gifts or its choice. Its currency never changes.
+
+## Other rules
+- A limit is from 0 to 100,000, and a price from 0.01 to 100,000. A collection has up to 12 gifts and 200 people.
+- Odd cents go to the oldest accounts that have room. Shares are worked out afresh each time, so a release that changed this would move cents in collections that are under way.
+- Someone with no limit when the gift is chosen has no share. People can still join after that, to sign the card.
+- A share of zero is marked as done by its owner, so that it looks like any other.
+- Someone with a share can't leave or be removed, and the organizer can never leave. Leaving erases your limit, your heart and your message.
+- Removing someone replaces the link.
+- While a gift is chosen, the details can be edited, but the gifts can't, and the collection can't be deleted.
+- The big day closes nothing. It can't be set to a day that has passed everywhere.
+- Each person has one heart. Hearts are counted, and not named.
+- Choosing, or undoing it, emails everyone else who has a limit. The email has no amounts.
