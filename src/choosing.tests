@@ -128,6 +128,8 @@ test "the organizer is warned of who hasn't answered, chooses, and undoes it"
     expect tab.texts(css(".chosen h2, .chosen .price")) == ["Teapot", "$85.00"]
     expect tab.texts(css(".people .badge")) == ["Not yet", "Not yet", "Not yet", "No share"]
     expect becomes_true(5s, () => di.has_text(css("main"), "you have nothing to pay"))
+    expect tab.is_visible("Remove Di") and not tab.is_visible("Remove Bo")
+    expect di.is_visible("Leave this collection")
 
     tab.click("Undo this choice")
     tab.click("Undo it")

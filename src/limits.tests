@@ -68,3 +68,16 @@ test "a stranger can't name a limit, and someone who leaves takes theirs along" 
     expect bo.send(Server.limits.mine(id)) is none
   })
 }
+
+test "a small group is warned, until four people have answered" with scenarios, test_tabs {
+  play(() => {
+    Office { id, ann, bo, .. } = office.with_limits()
+    tab = bo.open_tab("/collections/{id}")
+    expect tab.has_text(css(".private"), "only a few people")
+    set_limit(office.newcomer(ann, id, "Di"), id, 5)
+    tab.reload()
+    expect not tab.has_text(css(".private"), "only a few people")
+    tab.click("How is it split?")
+    expect tab.has_text(css("dialog"), "could work it out")
+  })
+}
