@@ -13,7 +13,7 @@ It needs no settings, and Node 22.15 or later. Create an account with the code t
 - **Every mutation** keeps these rules, which are also checked as each change is saved:
   - A gift is chosen only if it's affordable at that moment, by the same test that the list of gifts uses.
   - While a gift is chosen, its price and the collection's limits don't change.
-  - Only you set your limit, and only you mark or unmark your share. Removing you erases your limit.
+  - Only you set your limit, and only you mark or unmark your share. Your limit is erased only if you leave or are removed.
   - A choice isn't undone, nor its collection deleted, while a share is marked as paid.
   - Only its organizer changes a collection, and its currency never changes.
 - **Only three functions can open a saved limit,** all in src/access.stet. The compiler checks that.
