@@ -5,6 +5,7 @@ import server/backend { User }
 import server/private_rows
 import ../share/money { Limit, Money, Price }
 import ../share/split { Cents }
+import ./amounts
 import ./state { Collection, Contributor, Limits, Seat, State }
 
 // Someone who belongs to a collection. Only this module can make one, so no export can skip the
@@ -112,14 +113,24 @@ pub fn quote(db: State, viewer: Viewer, price: Price) -> Quote {
     own_limit(db, viewer) is some(limit) and 0 <= share <= limit
   }
 
-  seats = db.limits.all().under(viewer.collection_id).keys()
+  seats = seats_with_limits(db.limits, viewer.collection_id)
   shares = split.shares(price.units, limits_at(db.limits, seats)) else return :out_of_reach
   position = seats.find(viewer.seat()) else return :affordable(none)
   :affordable(Money.units(shares[position]))
 }
 
 pub fn can_afford(limits: Limits, id: Str, price: Price) -> Bool {
-  split.can_afford(price.units, limits_at(limits, limits.all().under(id).keys()))
+  claim result == (price.units <= amounts.total(limits, id))
+
+  split.can_afford(price.units, limits_at(limits, seats_with_limits(limits, id)))
+}
+
+fn seats_with_limits(limits: Limits, id: Str) -> List<Seat> {
+  claim result == amounts.answered(limits, id)
+
+  seats = limits.all().under(id).keys()
+  proof same_members_sorted(seats, amounts.answered(limits, id), (a, b) => a < b)
+  seats
 }
 
 fn limits_at(limits: Limits, seats: [Seat]) -> List<Cents> {

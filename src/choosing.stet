@@ -2,12 +2,24 @@
 import calls { Seen }
 import server/backend { Tx, User }
 import ./access
+import ./amounts
 import ./gifts { Gift }
 import ./news
 import ./state { Choice, Collection, State }
 
 // The organizer's screen may be out of date, so this goes by the limits as they are now.
 export mutation choose(user: User, edit db: State, edit tx: Tx, id: Text, seen: Seen<Gift>) {
+  spec is_covered = seen.value.idea.price.units <= amounts.total(old db.limits, id)
+  spec may_choose = (old db.collections).row(id) is some(was)
+    and was.organizer_id == user.id
+    and (old db.contributors).row((id, user.id)) is not none
+    and was.choice is none
+    and was.gifts.first_where(it => it.id == seen.value.id) == seen.value
+
+  // A gift is refused if the limits fall short, and otherwise the organizer gets the one they saw.
+  claim succeeds == (may_choose and is_covered)
+  claim if succeeds { db.collections.row(id)?.choice?.idea == seen.value.idea }
+
   saved = access.viewer(db, user, id, :choose).collection
   gift = saved.gifts[gifts.position_of(saved, seen.value.id)]
   seen.check_unchanged(gift)

@@ -115,6 +115,13 @@ test "a gift is chosen only if the limits cover it" {
     == "a gift is chosen only if the limits cover it"
 }
 
+test "another collection's limits don't help to cover a gift, however alike its id is" {
+  var db = gathering()
+  db.limits.put((each("b", "c1", "d"), "ann"), Private<Limit>("ann", 500))
+  expect broken_rule(db, "ann", after => choose(edit after, 40.01))
+    == "a gift is chosen only if the limits cover it"
+}
+
 test "a chosen gift and its limits stay as they were" {
   rule = "a chosen gift and its limits stay as they were"
   expect broken_rule(chosen(), "ann", db => change(edit db, it => it.choice = none)) is none
