@@ -60,6 +60,10 @@ fn Viewer.refusal_of(self, action: Action) -> Text? {
 // The page is sent these answers too, so it offers only what the server would allow.
 pub fn Viewer.may(self, action: Action) -> Bool { @refusal_of(action) is none }
 
+pub spec fn belongs(db: State, user: User, id: Str) -> Bool {
+  db.collections.row(id) is not none and db.contributors.row((id, user.id)) is not none
+}
+
 // Fails unless the user belongs to the collection and may do `action` in it. A stranger gets the
 // same answer whether or not it exists.
 pub fn viewer(db: State, user: User, id: Str, action: Action) -> Viewer {
@@ -107,7 +111,17 @@ pub fn own_limit(db: State, viewer: Viewer) -> Limit? {
 // What a price means for one person. They have no share if they haven't named a limit.
 pub type Quote = out_of_reach | affordable(own_share: Money?)
 
+// Whether this is the right quote for the person in that seat.
+pub spec fn Quote.is_for(self, limits: Limits, seat: Seat, price: Price) -> Bool {
+  is_covered = price.units <= amounts.total(limits, seat.0)
+  match self {
+    :out_of_reach => not is_covered
+    :affordable(share) => is_covered and share?.units == amounts.share(limits, seat, price)
+  }
+}
+
 pub fn quote(db: State, viewer: Viewer, price: Price) -> Quote {
+  claim result.is_for(db.limits, viewer.seat(), price)
   claim (result is :out_of_reach) != can_afford(db.limits, viewer.collection_id, price)
   claim if result is :affordable(some(share)) {
     own_limit(db, viewer) is some(limit) and 0 <= share <= limit
@@ -134,6 +148,8 @@ fn seats_with_limits(limits: Limits, id: Str) -> List<Seat> {
 }
 
 fn limits_at(limits: Limits, seats: [Seat]) -> List<Cents> {
+  claim result == seats.map(seat => amounts.limit(limits, seat))
+
   seats.map(seat => limit_at(limits, seat))
 }
 

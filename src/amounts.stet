@@ -1,8 +1,10 @@
-// What the claims mean by a limit and a collection's total. This is worked out from the saved rows,
-// with no help from access.stet, so that a slip there can't change its claims too. None of it runs.
+// What the claims mean by a limit, a total and a share, in cents. These are worked out from the
+// saved rows with no help from access.stet, so that a slip there can't change its claims too. None
+// of this runs.
 import server/private_rows
+import ../share/money { Price }
 import ../share/split { Cents }
-import ./state { Limits, Seat }
+import ./state { Limits, Seat, State }
 
 // Everyone who has named a limit in this collection, once each and in order, and nobody else.
 pub spec fn answered(limits: Limits, id: Str) -> List<Seat> {
@@ -22,4 +24,56 @@ pub spec fn limit(limits: Limits, seat: Seat) -> Cents {
 
 pub spec fn total(limits: Limits, id: Str) -> Int {
   answered(limits, id).sum(seat => Int(limit(limits, seat)))
+}
+
+// One person's part of a price. The queries claim that this is the amount that they give.
+pub spec fn share(limits: Limits, seat: Seat, price: Price) -> Cents? {
+  position = try answered(limits, seat.0).find(seat)
+  split.shares(price.units, in_order(limits, seat.0))?.get(position)
+}
+
+spec fn in_order(limits: Limits, id: Str) -> List<Cents> {
+  answered(limits, id).map(seat => limit(limits, seat))
+}
+
+// Their part of the gift that has been chosen, if one has.
+pub spec fn share_of_choice(db: State, seat: Seat) -> Cents? {
+  choice = try db.collections.row(seat.0)?.choice
+  share(db.limits, seat, choice.idea.price)
+}
+
+spec fn asked(limits: Limits, seat: Seat, price: Price) -> Int { share(limits, seat, price) else 0 }
+
+// Each person is told their share by a call of their own. This is how those answers fit together.
+pub proof fn shares_are_fair(limits: Limits, id: Str, price: Price) {
+  require price.units <= total(limits, id)
+
+  // These only leave out a group that's too large to hold or add up.
+  require answered(limits, id).size <= Size.max_items()
+  require split.shares(price.units, in_order(limits, id)) returns _
+
+  // Everyone who has named a limit has a share, and nobody else does.
+  claim every user_id: Text {
+    (share(limits, (id, user_id), price) is none) == (limits.row((id, user_id)) is none)
+  }
+
+  // Nobody is asked for more than their limit.
+  claim every seat in answered(limits, id) { asked(limits, seat, price) <= limit(limits, seat) }
+
+  // Nobody pays over a cent more than someone who is below their limit.
+  claim every seat in answered(limits, id) {
+    if asked(limits, seat, price) < limit(limits, seat) {
+      every other in answered(limits, id) {
+        asked(limits, other, price) <= asked(limits, seat, price) + 1
+      }
+    }
+  }
+
+  // The shares add up to the price exactly.
+  claim answered(limits, id).sum(seat => asked(limits, seat, price)) == price.units
+
+  group = answered(limits, id)
+  prove every at, seat in group { group.find(seat) == at }
+  prove split.shares(price.units, in_order(limits, id)) is some(all)
+    and group.map(seat => asked(limits, seat, price)) == all.map(part => Int(part))
 }

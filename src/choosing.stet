@@ -10,9 +10,9 @@ import ./state { Choice, Collection, State }
 // The organizer's screen may be out of date, so this goes by the limits as they are now.
 export mutation choose(user: User, edit db: State, edit tx: Tx, id: Text, seen: Seen<Gift>) {
   spec is_covered = seen.value.idea.price.units <= amounts.total(old db.limits, id)
-  spec may_choose = (old db.collections).row(id) is some(was)
+  spec may_choose = access.belongs(old db, user, id)
+    and (old db.collections).row(id) is some(was)
     and was.organizer_id == user.id
-    and (old db.contributors).row((id, user.id)) is not none
     and was.choice is none
     and was.gifts.first_where(it => it.id == seen.value.id) == seen.value
 

@@ -5,14 +5,20 @@ import server/backend { Tx, User }
 import ../share/money { Currency, Money }
 import ./access { Action, Viewer }
 import ./account
+import ./amounts
 import ./payments
-import ./state { Collection, Contributor, State }
+import ./state { Collection, Contributor, Seat, State }
 
 pub type Choice = state.Choice
 pub type Details = state.Details
 
 // Where one person stands in a collection.
 pub type Standing = needs_limit | awaits_choice | owes(Money) | awaits_others | complete
+
+spec fn Standing.asks_what_is_due(self, db: State, seat: Seat) -> Bool {
+  due = if db.payments.row(seat) is none { amounts.share_of_choice(db, seat) } else { none }
+  if self is :owes(amount) { due == amount.units } else { due is none }
+}
 
 pub data Summary {
   key id: Text,
@@ -23,6 +29,11 @@ pub data Summary {
 }
 
 export query mine(user: User, db: State) -> List<Summary> {
+  // The home screen asks for your share until you've marked it as paid, and for nothing else.
+  claim if succeeds {
+    every summary in result { summary.standing.asks_what_is_due(db, (summary.id, user.id)) }
+  }
+
   access.all_viewers(db, user).map(viewer => Summary {
     id: viewer.collection_id,
     details: viewer.collection.details,

@@ -14,6 +14,18 @@ pub data ListedGift { gift: Gift, quote: Quote, hearts: Int, is_favorite: Bool }
 
 // Gives the cheapest first.
 export query list(user: User, db: State, id: Text) -> List<ListedGift> {
+  // Everyone in the collection is shown each of its gifts, with their own part of its price.
+  claim succeeds == access.belongs(db, user, id)
+  claim if succeeds {
+    db.collections.row(id) is some(saved) and is_permutation(result.map(it => it.gift), saved.gifts)
+  }
+
+  claim if succeeds {
+    every listed in result {
+      listed.quote.is_for(db.limits, (id, user.id), listed.gift.idea.price)
+    }
+  }
+
   viewer = access.viewer(db, user, id, :see)
   contributors = db.contributors.all().under(id).values()
   by_price = viewer.collection.gifts.sorted_by(gift => gift.idea.price)

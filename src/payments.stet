@@ -3,6 +3,7 @@ import calls
 import server/backend { Tx, User }
 import ../share/money { Money }
 import ./access { Viewer }
+import ./amounts
 import ./choosing
 import ./state { State }
 
@@ -12,6 +13,12 @@ pub data Share { choice_id: Text, amount: Money, is_paid: Bool }
 pub data Progress { own_share: Share?, paid_count: Int, share_count: Int }
 
 export query progress(user: User, db: State, id: Text) -> Progress {
+  // Everyone in the collection is told their own part of the chosen gift's price.
+  claim succeeds == access.belongs(db, user, id)
+  claim if succeeds {
+    result.own_share?.amount.units == amounts.share_of_choice(db, (id, user.id))
+  }
+
   progress_for(db, access.viewer(db, user, id, :see))
 }
 
