@@ -28,6 +28,7 @@ pub spec fn total(limits: Limits, id: Str) -> Int {
 
 // One person's part of a price. The queries claim that this is the amount that they give.
 pub spec fn share(limits: Limits, seat: Seat, price: Price) -> Cents? {
+  if answered(limits, seat.0).size > Size.max_items() { return none }  // No list is that long.
   position = try answered(limits, seat.0).find(seat)
   split.shares(price.units, in_order(limits, seat.0))?.get(position)
 }

@@ -12,7 +12,6 @@ const max_gifts = 12
 // Hearts have no names on them, since liking the cheapest gift could hint at a limit.
 pub data ListedGift { gift: Gift, quote: Quote, hearts: Int, is_favorite: Bool }
 
-// Gives the cheapest first.
 export query list(user: User, db: State, id: Text) -> List<ListedGift> {
   // Everyone in the collection is shown each of its gifts, with their own part of its price.
   claim succeeds == access.belongs(db, user, id)
@@ -28,13 +27,18 @@ export query list(user: User, db: State, id: Text) -> List<ListedGift> {
 
   viewer = access.viewer(db, user, id, :see)
   contributors = db.contributors.all().under(id).values()
-  by_price = viewer.collection.gifts.sorted_by(gift => gift.idea.price)
-  by_price.map(gift => ListedGift {
+  cheapest_first(viewer.collection.gifts).map(gift => ListedGift {
     gift,
     quote: access.quote(db, viewer, gift.idea.price),
-    hearts: contributors.count(contributor => contributor.favorite == gift.id),
+    hearts: count_hearts(contributors, gift),
     is_favorite: viewer.contributor.favorite == gift.id,
   })
+}
+
+pub fn cheapest_first(gifts: [Gift]) -> List<Gift> { gifts.sorted_by(gift => gift.idea.price) }
+
+pub fn count_hearts(contributors: [Contributor], gift: Gift) -> Int {
+  contributors.count(contributor => contributor.favorite == gift.id)
 }
 
 export mutation add(user: User, edit db: State, edit tx: Tx, id: Text, idea: Idea) -> Text {

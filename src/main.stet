@@ -13,12 +13,24 @@ import server/http
 import server/private_rows
 import server/saved_state
 import ./access
+import ./choosing
+import ./collections
+import ./gifts
+import ./limits
+import ./payments
 import ./people
+import ./privacy
 import ./routes
 import ./state { database }
 
 // Nothing else can look inside a saved limit.
 claim never uses private_rows.read_as except [access.own_limit, access.quote, access.can_afford]
+
+// Only these exports, which privacy.stet covers, can call those. So no email can have a limit or a
+// share in it, and nor can the reply of an export that's added later.
+claim never uses access.own_limit except [limits.mine, limits.set]
+claim never uses access.quote except [gifts.list, payments.progress, collections.mine]
+claim never uses access.can_afford except [choosing.choose, state.State.rules]
 
 fn main() {
   system.private_file_modes()  // so that this machine's other users can't read what it saves

@@ -1,0 +1,129 @@
+// Proves that other people's limits make no difference to what someone is told, apart from what's
+// affordable and their own share. Nothing calls this code.
+//
+// Each proof makes one call in two worlds, `a` and `b`, in which the others have named different
+// limits, and compares the replies. Add a case for each new export that's about a collection.
+import server/backend { User }
+import ../share/money { Price }
+import ./amounts
+import ./card
+import ./collections
+import ./gifts
+import ./group
+import ./limits
+import ./payments
+import ./state { Seat, State }
+
+// The worlds differ only in the amounts of limits, and not in any that's the observer's own.
+pub spec fn are_alike(a: State, b: State, observer_id: Str) -> Bool {
+  same_people_answered = (every seat: Seat {
+    a.limits.row(seat)?.owner == b.limits.row(seat)?.owner
+  })
+    and (every id: Text {
+      a.limits.count_in(:under(id)) == b.limits.count_in(:under(id))
+    })
+
+  same_own_limits = every seat: Seat {
+    if seat.1 == observer_id { identical(a.limits.row(seat), b.limits.row(seat)) }
+  }
+
+  identical(b, State { ..a, limits: b.limits }) and same_people_answered and same_own_limits
+}
+
+pub spec fn is_as_affordable(a: State, b: State, id: Str, price: Price) -> Bool {
+  (price.units <= amounts.total(a.limits, id)) == (price.units <= amounts.total(b.limits, id))
+}
+
+// This is all that the brief lets the person in a seat learn from the others' limits.
+pub spec fn have_same_figures(a: State, b: State, seat: Seat) -> Bool {
+  collection = a.collections.row(seat.0) else return true
+  amounts.share_of_choice(a, seat) == amounts.share_of_choice(b, seat)
+    and every gift in collection.gifts {
+      is_as_affordable(a, b, seat.0, gift.idea.price)
+        and amounts.share(a.limits, seat, gift.idea.price)
+          == amounts.share(b.limits, seat, gift.idea.price)
+    }
+}
+
+// A refusal could give a limit away too, so it's compared like any other reply.
+type Outcome<T, E> = replied(T) | refused(E)
+
+fn outcome<T, E>(call: fn() -> T fails E) -> Outcome<T, E> {
+  :replied(call() catch refusal { return :refused(refusal) })
+}
+
+// ## Queries
+
+pub type Query =
+  | home
+  | overview
+  | gifts
+  | own_limit
+  | progress
+  | roster
+  | invitation(code: Text)
+  | card
+
+// Nothing is assumed of the limits in a collection that the user isn't part of.
+pub fn queries_keep_limits_private(
+  a: State,
+  b: State,
+  user: User,
+  id: Text,
+  query: Query,
+) -> ProofOnly<Bool> fails nothing {
+  proved require are_alike(a, b, user.id)
+  proved require every joined: Text {
+    if a.contributors.row((joined, user.id)) is not none {
+      have_same_figures(a, b, (joined, user.id))
+    }
+  }
+
+  claim result
+
+  match query {
+    :home => agree(a, b, db => collections.mine(user, db))
+    :overview => agree(a, b, db => collections.overview(user, db, id))
+    :gifts => gift_lists_agree(a, b, user, id)
+    :own_limit => agree(a, b, db => limits.mine(user, db, id))
+    :progress => agree(a, b, db => payments.progress(user, db, id))
+    :roster => agree(a, b, db => group.roster(user, db, id))
+    :invitation(code) => agree(a, b, db => group.invitation(user, db, code))
+    :card => agree(a, b, db => card.open(user, db, id))
+  }
+}
+
+inline fn agree<T, E>(a: State, b: State, query: fn(State) -> T fails E) -> ProofOnly<Bool> {
+  (in_a, in_b) = (outcome(() => query(a)), outcome(() => query(b)))
+  proof_only(identical(in_a, in_b))
+}
+
+fn gift_lists_agree(a: State, b: State, user: User, id: Text) -> ProofOnly<Bool> {
+  proved require are_alike(a, b, user.id)
+  proved require if a.contributors.row((id, user.id)) is not none {
+    have_same_figures(a, b, (id, user.id))
+  }
+
+  claim result
+
+  (in_a, in_b) = (outcome(() => gifts.list(user, a, id)), outcome(() => gifts.list(user, b, id)))
+
+  // Both lists have the gifts in one order, so they can be compared a row at a time.
+  proof {
+    if in_a is :replied(first)
+        and in_b is :replied(second)
+        and a.collections.row(id) is some(saved) {
+      order = gifts.cheapest_first(saved.gifts)
+      prove first.size == order.size and second.size == order.size
+      prove every i in 0..first.size { identical(first[i].gift, order[i]) }
+      prove every i in 0..first.size { identical(second[i].gift, order[i]) }
+      prove every i in 0..first.size { identical(first[i].quote, second[i].quote) }
+      prove every i in 0..first.size { first[i].is_favorite == second[i].is_favorite }
+      everyone = a.contributors.all().under(id).values()
+      prove every i in 0..first.size { first[i].hearts == gifts.count_hearts(everyone, order[i]) }
+      prove every i in 0..first.size { second[i].hearts == gifts.count_hearts(everyone, order[i]) }
+    }
+  }
+
+  proof_only(identical(in_a, in_b))
+}
