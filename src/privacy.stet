@@ -3,16 +3,18 @@
 //
 // Each proof makes one call in two worlds, `a` and `b`, in which the others have named different
 // limits, and compares the replies. Add a case for each new export that's about a collection.
-import server/backend { User }
-import ../share/money { Price }
+import calls { Edit, Seen }
+import server/backend { Tx, User }
+import ../share/money { Currency, Limit, Price }
 import ./amounts
 import ./card
+import ./choosing
 import ./collections
 import ./gifts
 import ./group
 import ./limits
 import ./payments
-import ./state { Seat, State }
+import ./state { Details, Gift, Idea, Note, Seat, State }
 
 // The worlds differ only in the amounts of limits, and not in any that's the observer's own.
 pub spec fn are_alike(a: State, b: State, observer_id: Str) -> Bool {
@@ -126,4 +128,119 @@ fn gift_lists_agree(a: State, b: State, user: User, id: Text) -> ProofOnly<Bool>
   }
 
   proof_only(identical(in_a, in_b))
+}
+
+// ## Mutations
+
+pub type Mutation =
+  | start(Details, Currency)
+  | edit_details(Edit<Details>)
+  | delete
+  | add_gift(Idea)
+  | edit_gift(Text, Edit<Idea>)
+  | remove_gift(Seen<Gift>)
+  | set_favorite(Text?)
+  | join(code: Text)
+  | leave
+  | remove_person(Text)
+  | reset_link
+  | set_limit(Edit<Limit?>)
+  | choose(Seen<Gift>)
+  | undo(choice_id: Text)
+  | set_paid(choice_id: Text, is_paid: Bool)
+  | sign_card(Edit<Note>)
+
+// The user gets the same reply in both worlds. These also stay alike to the observer, who may be
+// someone else, so no mutation copies a limit to where a query would show it.
+pub fn mutations_keep_limits_private(
+  edit a: State,
+  edit b: State,
+  observer_id: Text,
+  user: User,
+  start: Tx,
+  id: Text,
+  mutation: Mutation,
+) -> ProofOnly<Bool> fails nothing {
+  proved require are_alike(a, b, observer_id)
+  proved require if mutation is :choose(seen) { is_as_affordable(a, b, id, seen.value.idea.price) }
+
+  // `naming_a_limit_is_private` covers anyone else's.
+  proved require if mutation is :set_limit(_) { user.id == observer_id }
+  claim result
+  claim are_alike(a, b, observer_id)
+
+  match mutation {
+    :start(details, currency) => agree_after(edit a, edit b, start, (db, tx) => {
+      collections.start(user, edit db, edit tx, details, currency)
+    })
+    :edit_details(change) => agree_after(edit a, edit b, start, (db, tx) => {
+      collections.update(user, edit db, edit tx, id, change)
+    })
+    :delete =>
+      agree_after(edit a, edit b, start, (db, _) => { collections.delete(user, edit db, id) })
+    :add_gift(idea) => agree_after(edit a, edit b, start, (db, tx) => {
+      gifts.add(user, edit db, edit tx, id, idea)
+    })
+    :edit_gift(gift_id, change) => agree_after(edit a, edit b, start, (db, _) => {
+      gifts.update(user, edit db, id, gift_id, change)
+    })
+    :remove_gift(seen) =>
+      agree_after(edit a, edit b, start, (db, _) => { gifts.remove(user, edit db, id, seen) })
+    :set_favorite(gift_id) => agree_after(edit a, edit b, start, (db, _) => {
+      gifts.set_favorite(user, edit db, id, gift_id)
+    })
+    :join(code) =>
+      agree_after(edit a, edit b, start, (db, tx) => { group.join(user, edit db, edit tx, code) })
+    :leave => agree_after(edit a, edit b, start, (db, _) => { group.leave(user, edit db, id) })
+    :remove_person(person_id) => agree_after(edit a, edit b, start, (db, tx) => {
+      group.remove(user, edit db, edit tx, id, person_id)
+    })
+    :reset_link => agree_after(edit a, edit b, start, (db, tx) => {
+      group.reset_link(user, edit db, edit tx, id)
+    })
+    :set_limit(change) =>
+      agree_after(edit a, edit b, start, (db, _) => { limits.set(user, edit db, id, change) })
+    :choose(seen) => agree_after(edit a, edit b, start, (db, tx) => {
+      choosing.choose(user, edit db, edit tx, id, seen)
+    })
+    :undo(choice_id) => agree_after(edit a, edit b, start, (db, tx) => {
+      choosing.undo(user, edit db, edit tx, id, choice_id)
+    })
+    :set_paid(choice_id, is_paid) => agree_after(edit a, edit b, start, (db, tx) => {
+      payments.set_paid(user, edit db, edit tx, id, choice_id, is_paid)
+    })
+    :sign_card(change) =>
+      agree_after(edit a, edit b, start, (db, _) => { card.sign(user, edit db, id, change) })
+  }
+}
+
+inline fn agree_after<T, E>(
+  edit a: State,
+  edit b: State,
+  start: Tx,
+  mutation: fn(edit State, edit Tx) -> T fails E,
+) -> ProofOnly<Bool> {
+  var tx_a = copy start, tx_b = copy start
+
+  // allow(lost-edit): neither change is saved.
+  (in_a, in_b) =
+    (outcome(() => mutation(edit a, edit tx_a)), outcome(() => mutation(edit b, edit tx_b)))
+  proof_only(identical(in_a, in_b))
+}
+
+// This is how the worlds come to differ: someone else names one amount in `a` and another in `b`.
+pub fn naming_a_limit_is_private(
+  edit a: State,
+  edit b: State,
+  observer_id: Text,
+  user: User,
+  id: Text,
+  in_a: Edit<Limit?>,
+  in_b: Edit<Limit?>,
+) {
+  proved require are_alike(a, b, observer_id) and user.id != observer_id
+  claim if succeeds { are_alike(a, b, observer_id) }
+
+  _ = limits.set(user, edit a, id, in_a)
+  _ = limits.set(user, edit b, id, in_b)
 }
