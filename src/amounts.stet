@@ -78,3 +78,17 @@ pub proof fn shares_are_fair(limits: Limits, id: Str, price: Price) {
   prove split.shares(price.units, in_order(limits, id)) is some(all)
     and group.map(seat => asked(limits, seat, price)) == all.map(part => Int(part))
 }
+
+// Nothing that happens in another collection moves a total or a share. So while `State.rules` holds
+// a price and its limits still, nobody's share changes.
+pub proof fn only_its_own_limits_count(a: Limits, b: Limits, seat: Seat, price: Price) {
+  require every other: Seat {
+    if other.0 == seat.0 { identical(a.row(other), b.row(other)) }
+  }
+
+  claim total(a, seat.0) == total(b, seat.0)
+  claim share(a, seat, price) == share(b, seat, price)
+
+  same_members_sorted(answered(a, seat.0), answered(b, seat.0), (x, y) => x < y)
+  prove in_order(a, seat.0) == in_order(b, seat.0)
+}

@@ -164,13 +164,16 @@ pub State is saved_state.Stored {
 
   // No row outlives the one that it belongs to.
   fn invariants(before: State, after: State, edit checks: saved_state.Checks) {
-    checks.guard_rule(
+    has_collection = checks.keeps_rule(
       "a contributor's collection exists",
       rules.contributors_have_collections(before, after),
     )
-    checks.guard_rule(
+    proved require has_collection
+
+    has_contributor = checks.keeps_rule(
       "only contributors have limits",
       rules.limits_have_contributors(before, after),
     )
+    proved require has_contributor
   }
 }
