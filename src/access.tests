@@ -45,6 +45,10 @@ test "only staff can tell what a member's email address is" with scenarios {
       () => admin.post_call(Server.people.invite("Ann", "ann@example.com", :member)),
       () => admin.post_call(Server.people.invite("Ann", "amy@example.com", :member)),
     )
+
+    id = bo.send(Server.collections.start(Details { recipient: "Priya" }, :usd))
+    office.set_limit(bo, id, 10)
+    choose_and_undo(bo, [bo], id, office.add_gift(bo, id, "Pen", 5))
   })
 }
 
@@ -54,16 +58,16 @@ test "no reply gives away a limit, a total or a shortfall" with scenarios {
   two_worlds.run(play, worlds => {
     Office { id, ann, bo, cy } = office.with_limits()
     teapot = office.add_gift(ann, id, "Teapot", 85)
-    _ = ann.send(Server.gifts.update(id, teapot.id, Edit.of(teapot.idea, teapot.idea)))
     car = office.add_gift(ann, id, "Car", 9_000)
     _ = worlds.secretly_either(
       owner: bo,
-      outsiders: [ann, cy, signed_in("admin"), anonymous()],
+      outsiders: [ann, cy, invited("mal").0, signed_in("admin"), anonymous()],
       () => bo.post_call(Server.limits.set(id, Edit<Limit?>.of(10, 4_000))),
       () => bo.post_call(Server.limits.set(id, Edit<Limit?>.of(10, 5_000))),
     )
 
     expect ann.send(Server.choosing.choose(id, Seen.of(car))) fails e and e.kind is :invalid
+    choose_and_undo(ann, [ann, bo, cy], id, teapot)
   })
 }
 
@@ -75,16 +79,64 @@ test "no reply tells the organizer a share, even as it's paid" with scenarios {
     Office { id, ann, bo, .. } = team
     _ = worlds.secretly_either(
       owner: bo,
-      outsiders: [ann],
+      outsiders: [ann, invited("mal").0],
       () => change_limits(team, bo: 0, cy: 35),
       () => change_limits(team, bo: 20, cy: 15),
     )
 
-    ann.send(Server.choosing.choose(id, Seen.of(office.add_gift(ann, id, "Teapot", 80))))
+    teapot = office.add_gift(ann, id, "Teapot", 80)
+    choose_and_undo(ann, [ann, bo], id, teapot)
+    ann.send(Server.choosing.choose(id, Seen.of(teapot)))
     for person in [bo, ann] { office.pay(person, id) }
     expect ann.send(Server.choosing.undo(id, office.choice_id(ann, id))) fails e
       and e.kind is :invalid
   })
+}
+
+// The same, but Di also pays 45, which is under her limit, and Ed stops at his 5. Flo never
+// answers, and Gus joins after the choice.
+test "no reply tells a share to another contributor or a latecomer" with scenarios {
+  set_time_limit(5m)
+  two_worlds.run(play, worlds => {
+    team = office.with_limits()
+    Office { id, ann, bo, .. } = team
+    (di, ed) = (office.newcomer(ann, id, "Di"), office.newcomer(ann, id, "Ed"))
+    (flo, gus) = (office.newcomer(ann, id, "Flo"), invited("gus").0)
+    office.set_limit(di, id, 60)
+    office.set_limit(ed, id, 5)
+    _ = worlds.secretly_either(
+      owner: bo,
+      outsiders: [di, ed, flo, gus],
+      () => change_limits(team, bo: 0, cy: 35),
+      () => change_limits(team, bo: 20, cy: 15),
+    )
+
+    hamper = office.add_gift(ann, id, "Hamper", 130)
+    choose_and_undo(ann, [bo, di, ed], id, hamper)
+    ann.send(Server.choosing.choose(id, Seen.of(hamper)))
+    expect di.send(Server.group.leave(id)) fails e and e.kind is :invalid
+    flo.send(Server.group.leave(id))
+    for person in [flo, gus] {
+      _ = person.send(Server.group.join(office.invite_code(ann, id)))
+    }
+
+    for person in [bo, ed] { office.pay(person, id) }
+    for person in [flo, gus] { expect office.pay(person, id) fails e and e.kind is :invalid }
+    expect di.send(Server.payments.progress(id)).own_share?.amount == 45
+  })
+}
+
+// Sends the mutations whose arguments `two_worlds` can't make up, and leaves nothing chosen.
+fn choose_and_undo(organizer: TestClient, payers: [TestClient], id: Str, gift: Gift) {
+  _ = organizer.send(Server.gifts.update(id, gift.id, Edit.of(gift.idea, gift.idea)))
+  organizer.send(Server.choosing.choose(id, Seen.of(gift)))
+  choice_id = office.choice_id(organizer, id)
+  for payer in payers {
+    _ = payer.send(Server.card.sign(id, Edit<Note>.of("", "All the best")))
+    for is_paid in [true, false] { payer.send(Server.payments.set_paid(id, choice_id, is_paid)) }
+  }
+
+  organizer.send(Server.choosing.undo(id, choice_id))
 }
 
 fn change_limits(team: Office, bo: Limit, cy: Limit) -> Reply {
