@@ -173,6 +173,9 @@ fn use_a_collection(user: TestClient, name: Str) -> TestClient {
   colleague = office.newcomer(user, id, "colleague-{name}")
   colleague.send(Server.group.leave(id))
   _ = colleague.send(Server.group.join(office.invite_code(user, id)))
+  user.send(Server.group.remove(id, user.send(Server.group.roster(id)).people[1].id))
+  _ = colleague.send(Server.group.join(office.invite_code(user, id)))
+  office.set_limit(colleague, id, 2)
   gift = office.add_gift(user, id, "gift from {name}", 5)
   linked = Idea { ..gift.idea, link: "https://shop.example/{name}" }
   _ = user.send(Server.gifts.update(id, gift.id, Edit.of(gift.idea, linked)))
