@@ -1,0 +1,179 @@
+// Takes generated steps on the real server and on a plain model, and compares what everyone is
+// told. The proofs stop at the exports, so this also covers signing in, the wire and a restart.
+import calls { Seen }
+import server/scenarios { TestClient, kill, start }
+import ../share/money { Money }
+import ./account { joined }
+import ./access { Quote }
+import ./choosing
+import ./collections { Details }
+import ./gifts { Gift }
+import ./group
+import ./limits
+import ./main { play }
+import ./office
+import ./payments
+
+// These are in the order that they made their accounts. Bo is the organizer.
+type Person = ann | bo | cy | di
+
+// With amounts of a few cents, ties, odd cents and exact fits come up often.
+type FewCents = Int where 0 <= it <= 7
+
+table Present | cents: Int {
+  pen         | 5
+  mug         | 11
+  lamp        | 14
+}
+
+type Step =
+  | set_limit(Person, FewCents)
+  | choose(Present)
+  | undo
+  | mark(Person, is_paid: Bool)
+  | leave_and_return(Person)
+  | remove_and_return(Person)
+  | crash
+
+type Steps = List<Step> where it.size <= 12
+
+data Model { limits: List<Int?>, paid: List<Bool>, chosen: Present? = none }
+
+// Returns whether the step is allowed.
+fn Model.follow(edit self, step: Step) -> Bool {
+  match step {
+    :set_limit(person, cents) if @chosen is none => @limits[Int(person)] = Int(cents)
+    :choose(present) if @chosen is none and @pass_the_hat(present) is not none => @chosen = present
+    :undo if @chosen is not none and not @paid.has(true) => @chosen = none
+    :mark(person, is_paid) if @owed_by(person) is not none => @paid[Int(person)] = is_paid
+    :leave_and_return(person) | :remove_and_return(person)
+      if person is not :bo and @owed_by(person) is none => @limits[Int(person)] = none
+    :crash => {}
+    else => return false
+  }
+
+  true
+}
+
+// Everyone who has room gives a cent in turn, until the price is met.
+fn Model.pass_the_hat(self, present: Present) -> List<Int>? {
+  var given = List.filled(@limits.size, 0)
+  for _ in 0..present.cents {
+    for at, most in @limits {
+      if given.sum() < present.cents and given[at] < (most else 0) { given[at] += 1 }
+    }
+  }
+
+  if given.sum() == present.cents { given } else { none }
+}
+
+fn Model.quote(self, person: Person, present: Present) -> Quote {
+  given = @pass_the_hat(present) else return :out_of_reach
+  :affordable(@limits[Int(person)].map(_ => Money.units(given[Int(person)])))
+}
+
+fn Model.owed_by(self, person: Person) -> Money? {
+  if @quote(person, try @chosen) is :affordable(amount) { amount } else { none }
+}
+
+data Scene { id: Text, clients: List<TestClient>, presents: List<Gift> }
+
+// Everyone also has a large limit in an earlier collection and in a later one.
+fn set_up(first_limits: [FewCents]) -> Scene {
+  clients = Person.all.map(person => joined(person.name))
+  organizer = clients[Int(Person.bo)]
+  ids = ["Omar", "Priya", "Quinn"].map(recipient => {
+    organizer.send(Server.collections.start(Details { recipient }, :usd))
+  })
+
+  for id in ids {
+    for at, client in reverse clients {
+      _ = client.send(Server.group.join(office.invite_code(organizer, id)))
+      office.set_limit(client, id, if id == ids[1] { Money.units(first_limits[at]) } else { 500 })
+    }
+  }
+
+  presents =
+    Present.all.map(it => office.add_gift(organizer, ids[1], it.name, Money.units(it.cents)))
+  Scene { id: ids[1], clients, presents }
+}
+
+fn Scene.send(self, step: Step) {
+  organizer = @clients[Int(Person.bo)]
+  choice_id = organizer.send(Server.collections.overview(@id)).choice?.id else "none"
+  match step {
+    :set_limit(person, cents) => office.set_limit(@clients[Int(person)], @id, Money.units(cents))
+    :choose(present) =>
+      organizer.send(Server.choosing.choose(@id, Seen.of(@presents[Int(present)])))
+    :undo => organizer.send(Server.choosing.undo(@id, choice_id))
+    :mark(person, is_paid) =>
+      @clients[Int(person)].send(Server.payments.set_paid(@id, choice_id, is_paid))
+    :leave_and_return(person) => @clients[Int(person)].send(Server.group.leave(@id))
+    :remove_and_return(person) => {
+      roster = organizer.send(Server.group.roster(@id))
+      listed = roster.people.first_where(it => it.name == person.name) else panic("not listed")
+      organizer.send(Server.group.remove(@id, listed.id))
+    }
+    :crash => {
+      kill()
+      start([])
+    }
+  }
+
+  if step is :leave_and_return(person) | :remove_and_return(person) {
+    _ = @clients[Int(person)].send(Server.group.join(office.invite_code(organizer, @id)))
+  }
+}
+
+fn Scene.compare(self, model: Model, person: Person) {
+  (client, has_paid) = (@clients[Int(person)], model.paid[Int(person)])
+  expect client.send(Server.limits.mine(@id))?.units == model.limits[Int(person)]
+  expect client.send(Server.gifts.list(@id)).map(listed => listed.quote)
+    == Present.all.map(present => model.quote(person, present))
+
+  progress = client.send(Server.payments.progress(@id))
+  expect progress.own_share?.amount == model.owed_by(person)
+  expect (progress.own_share?.is_paid == true) == has_paid
+  expect progress.paid_count == model.paid.count(it => it)
+  expect progress.share_count == model.limits.count(it => it is not none)
+
+  standing = client.send(Server.collections.mine())[1].standing
+  if model.owed_by(person) is some(amount) and not has_paid {
+    expect standing == :owes(amount)
+  } else {
+    expect standing is not :owes(_)
+  }
+}
+
+fn play_both(first_limits: [FewCents], steps: [Step]) {
+  play(() => {
+    scene = set_up(first_limits)
+    var model = Model { limits: first_limits.map(it => some(Int(it))), paid: List.filled(4, false) }
+    for step in steps {
+      if model.follow(step) {
+        scene.send(step)
+      } else {
+        expect scene.send(step) fails e and e.kind is :invalid | :forbidden
+      }
+
+      for person in Person.all { scene.compare(model, person) }
+    }
+  })
+}
+
+test "the server agrees with passing a hat round" (first_limits: [FewCents; 4], steps: Steps)
+    with scenarios {
+  set_time_limit(5m)
+  play_both(first_limits, steps)
+}
+
+test "a choice that's paid, unmarked and undone is split afresh the next time" with scenarios {
+  play_both(
+    [7, 7, 0, 2],
+    [
+      :choose(:mug), :mark(:cy, true), :undo, :remove_and_return(:di), :crash, :mark(:cy, false),
+      :undo, :remove_and_return(:di), :set_limit(:ann, 6), :choose(:lamp), :set_limit(:cy, 1),
+      :choose(:lamp), :mark(:di, true), :leave_and_return(:di), :set_limit(:di, 7),
+    ],
+  )
+}
