@@ -26,8 +26,8 @@ import ./state { database }
 // Nothing else can look inside a saved limit.
 claim never uses private_rows.read_as except [access.own_limit, access.quote, access.can_afford]
 
-// Only these exports, which privacy.stet covers, can call those. So no email can have a limit or a
-// share in it, and nor can the reply of an export that's added later.
+// Only the rules and these exports can call those, so the code that sends email can't. Before you
+// list another export, cover it in privacy.stet.
 claim never uses access.own_limit except [limits.mine, limits.set]
 claim never uses access.quote except [gifts.list, payments.progress, collections.mine]
 claim never uses access.can_afford except [choosing.choose, state.State.rules]

@@ -5,6 +5,7 @@ import smtp
 import server/backend { Tx }
 import server/jobs
 import server/mail
+import server/private_rows
 import ./account
 import ./mail_settings { Mailer }
 import ./state { Collection, database, State }
@@ -21,6 +22,9 @@ News is jobs.Queue {
 
 // Queues an email for everyone else who has named a limit, in place of any that's still waiting.
 pub fn announce(db: State, edit tx: Tx, collection_id: Str) {
+  // What's queued isn't made from a limit, though the mutation that calls this may open them.
+  claim never uses private_rows.read_as
+
   News {}.remove_for(edit tx, collection_id)
   for (_, user_id) in db.limits.all().under(collection_id).keys() {
     if user_id != tx.user_id {

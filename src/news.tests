@@ -14,7 +14,9 @@ test "those with a share are told of a choice and its undoing, with no amounts" 
     expect ["Ann", "Bo", "Cy", "Di"].map(
       name => since.outgoing_calls("MAIL {name}@example.com").size
     ) == [0, 1, 1, 0]
-    expect last_as_reply(since.outgoing_calls("MAIL Bo@example.com")).body.lines() == [
+    chosen = last_as_reply(since.outgoing_calls("MAIL Bo@example.com"))
+    expect chosen.header("subject") == "A gift has been chosen"
+    expect chosen.body.lines() == [
       "Ann chose “Teapot” for Priya. Your share is here:",
       "",
       "https://app.example/collections/{id}",
@@ -22,6 +24,12 @@ test "those with a share are told of a choice and its undoing, with no amounts" 
 
     ann.send(Server.choosing.undo(id, office.choice_id(ann, id)))
     wait(20s)
-    expect last_as_reply(since.outgoing_calls("MAIL Bo@example.com")).contains("nothing to pay yet")
+    undone = last_as_reply(since.outgoing_calls("MAIL Bo@example.com"))
+    expect undone.header("subject") == "Please hold off paying"
+    expect undone.body.lines() == [
+      "Ann is choosing again for Priya, so there's nothing to pay yet.",
+      "",
+      "https://app.example/collections/{id}",
+    ]
   })
 }
