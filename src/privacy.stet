@@ -18,18 +18,18 @@ import ./state { Details, Gift, Idea, Note, Seat, State }
 
 // The worlds differ only in the amounts of limits, and not in any that's the observer's own.
 pub spec fn are_alike(a: State, b: State, observer_id: Str) -> Bool {
-  same_people_answered = (every seat: Seat {
-    a.limits.row(seat)?.owner == b.limits.row(seat)?.owner
-  })
-    and (every id: Text {
-      a.limits.count_in(:under(id)) == b.limits.count_in(:under(id))
-    })
+  same_people = every seat: Seat { a.limits.row(seat)?.owner == b.limits.row(seat)?.owner }
+
+  // This follows from the line above, but the prover doesn't get there from the store's claims.
+  same_counts = every id: Text {
+    a.limits.count_in(:under(id)) == b.limits.count_in(:under(id))
+  }
 
   same_own_limits = every seat: Seat {
     if seat.1 == observer_id { identical(a.limits.row(seat), b.limits.row(seat)) }
   }
 
-  identical(b, State { ..a, limits: b.limits }) and same_people_answered and same_own_limits
+  identical(b, State { ..a, limits: b.limits }) and same_people and same_counts and same_own_limits
 }
 
 pub spec fn is_as_affordable(a: State, b: State, id: Str, price: Price) -> Bool {
@@ -66,7 +66,7 @@ pub type Query =
   | invitation(code: Text)
   | card
 
-// Nothing is assumed of the limits in a collection that the user isn't part of.
+// The figures only have to agree in the collections that the user is part of.
 pub fn queries_keep_limits_private(
   a: State,
   b: State,
