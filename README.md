@@ -9,25 +9,34 @@ It needs no settings, and Node 22.15 or later. Create an account with the code t
 
 ## What's proved
 - **The split.** For any price and limits, the shares add up to the price, none is over its limit, and nobody pays over a cent more than someone who is below their limit. There's a split exactly when the limits cover the price.
-- **Your share.** The amount that the server works out for you is never more than your saved limit, and you get none if you haven't named one.
+- **The amounts that people are told** keep those same rules, in the list of gifts, in the share to pay and on the home screen. Each is that person's own part of a split over all of their collection's limits and no others. Everyone who has named a limit has a share of an affordable gift, and nobody else does. The limit that counts is the one that they sent.
+- **Choosing** succeeds exactly when the organizer asks, nothing is chosen yet, the gift is as they saw it, and the collection's limits cover its price. The list of gifts calls a gift affordable by the same total.
+- **Others' limits make no difference to what you're told,** apart from which gifts are affordable and your own share of each. That covers the replies and refusals of every query and mutation about collections, as listed in src/privacy.stet, whoever you are, before and after a choice. None of those mutations copies a limit into another table. NOTES.md says what someone could work out from the figures that they do get.
 - **Every mutation** keeps these rules, which are also checked as each change is saved:
-  - A gift is chosen only if it's affordable at that moment, by the same test that the list of gifts uses.
-  - While a gift is chosen, its price and the collection's limits don't change.
-  - Only you set your limit, and only you mark or unmark your share. Your limit is erased only if you leave or are removed.
+  - A gift is chosen only if its collection's limits cover it at that moment.
+  - While a gift is chosen, the price to split and the collection's limits don't change. A share depends on nothing else.
+  - Only you set your limit, and only you mark or unmark your share. Your limit is erased if you leave or are removed, or the collection is deleted, and at no other time.
   - A choice isn't undone, nor its collection deleted, while a share is marked as paid.
   - Only its organizer changes a collection, and its currency never changes.
-- **Only three functions can open a saved limit,** all in src/access.stet. The compiler checks that.
+- **Only three functions can open a saved limit,** and only the rules and six exports can call them. The code that queues and sends email can't. The compiler checks that, in code that's added later too.
 
-The proofs are about calls that return, and they trust Stet's store.
+### Where the proofs stop
+- They're about calls that return, and they trust Stet's store and its sign-in. They end at what an export returns, so they say nothing of the page, or of how long a reply takes.
+- The rules are about this build's changes. Of the rows that another release saved, a start only checks that each limit has a contributor, and each contributor a collection.
+- A new export isn't in the proof of privacy until it's added to src/privacy.stet. It couldn't open a limit, but it could compare one with an exact guess, which only the tests might notice.
+
+## What's only checked as it runs
+- That only staff set someone else's name.
+- That a chosen gift is still covered, and that a limit is its owner's, whenever a share is worked out. The rules above keep both true, and if either were false, the call would panic and give no amount.
 
 ## What's only tested
-- That the split is given all of a collection's limits and no others, and that each person gets their own part of it.
-- That no reply shows another person's limit or share. Tests play a scene twice with different limits, and compare what the others get from each query, and from each mutation that they find arguments for. What's affordable and your own share do depend on the others' limits, and NOTES.md says what someone could work out from them.
-- That strangers are kept out, and that valid requests succeed.
-- The screens and the emails, and what happens in a race, on a stale screen, after a lost reply and after a crash.
+- That the running server tells people what the proofs say. Generated steps, with restarts, are compared with a plain model. That also tests who gets the odd cents, and the counts of who has paid.
+- That no route at all leaks a limit or a share. Tests play a scene twice with different limits, and compare what's sent to the organizer, fellow contributors, someone who hasn't answered, a latecomer and strangers.
+- That only the organizer sees who has paid, that strangers are kept out of every route, that valid requests succeed, and that none panics. The search for a request that panics doesn't reach withdrawing an invitation, which has a plain scene.
+- The screens and the emails' wording, and what happens in a race, on a stale screen, after a lost reply and after a crash.
 
 ## Reading it
-Start with NOTES.md and share/split.stet. src/state.stet has the data and its rules, and src/access.stet says who may do what. The other files in src/ export what the screens in site/src/ call.
+Start with NOTES.md and share/split.stet. src/state.stet has the data and its rules, and src/access.stet says who may do what. src/amounts.stet and src/privacy.stet are only for proofs, and never run. The other files in src/ export what the screens in site/src/ call.
 
 The page uses Stet's look, icons, avatars, dialogs, menus and toasts. It leaves out extra/data_table, since gifts and people are short lists with no columns to sort or filter, and widgets/tabs, since the card is a screen of its own, to link to and print.
 
