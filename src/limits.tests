@@ -56,6 +56,23 @@ test "a request that arrives late doesn't raise a limit that has since been lowe
   })
 }
 
+test "a limit that's raised and lowered on a phone stays low when the laptop reconnects"
+    with scenarios, test_tabs {
+  play(() => {
+    Office { id, bo, .. } = office.with_limits()
+    laptop = bo.open_tab("/collections/{id}")
+    laptop.type("Your limit", "50")
+    laptop.set_network(:offline)
+    laptop.click("Save limit")
+    set_limit(bo, id, 50)
+    wait(10s)
+    set_limit(bo, id, 10)
+    laptop.set_network(:ok)
+    wait(20s)
+    expect bo.send(Server.limits.mine(id)) == 10
+  })
+}
+
 test "a stranger can't name a limit, and someone who leaves takes theirs along" with scenarios {
   play(() => {
     Office { id, ann, bo, .. } = office.gathered()
