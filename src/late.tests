@@ -1,0 +1,116 @@
+// A page keeps sending a request through an outage. Meanwhile its user may do the same thing on
+// their phone, and then take it back. Everything then looks as it did when the page asked.
+import calls { Seen }
+import test_tabs { BrowserTab, css }
+import server/scenarios { TestClient, wait }
+import ./choosing
+import ./collections
+import ./gifts
+import ./group
+import ./limits
+import ./main { play }
+import ./office { Office, choice_id, set_limit }
+import ./payments
+
+// Each decision that changes what someone owes, or whether they've paid it.
+type Decision = raise_limit | first_limit | leave | remove | choose | undo | mark | unmark
+
+fn set_up(decision: Decision) -> Office {
+  if decision is :first_limit { return office.gathered() }
+  team = office.with_choice()
+  if decision is :unmark { office.pay(team.bo, team.id) }
+  if decision is not :undo | :mark | :unmark { undo(team) }
+  team
+}
+
+fn press(tab: BrowserTab, decision: Decision) {
+  if decision is :raise_limit | :first_limit { tab.type("Your limit", "50") }
+  for label in buttons(decision) { tab.click(label) }
+}
+
+table buttons(decision: Decision) -> List<Text> {
+  :raise_limit or :first_limit => ["Save limit"]
+  :leave                       => ["Leave this collection", "Leave"]
+  :remove                      => ["Remove Bo", "Remove"]
+  :choose                      => ["Choose Teapot", "Choose it"]
+  :undo                        => ["Undo this choice", "Undo it"]
+  :mark                        => ["Mark as paid"]
+  :unmark                      => ["Unmark"]
+}
+
+fn make_and_take_back(team: Office, decision: Decision) {
+  Office { id, ann, bo, .. } = team
+  match decision {
+    :raise_limit => {
+      set_limit(bo, id, 50)
+      set_limit(bo, id, 10)
+    }
+    :first_limit => {
+      set_limit(bo, id, 50)
+      bo.send(Server.group.leave(id))
+      rejoin(team)
+    }
+    :leave => {
+      bo.send(Server.group.leave(id))
+      rejoin(team)
+      set_limit(bo, id, 10)
+    }
+    :remove => {
+      ann.send(Server.group.remove(id, ann.send(Server.group.roster(id)).people[1].id))
+      rejoin(team)
+      set_limit(bo, id, 10)
+    }
+    :choose => {
+      choose(team)
+      undo(team)
+    }
+    :undo => {
+      undo(team)
+      choose(team)
+    }
+    :mark | :unmark => {
+      for is_paid in [decision is :mark, decision is :unmark] {
+        bo.send(Server.payments.set_paid(id, choice_id(bo, id), is_paid))
+      }
+    }
+  }
+}
+
+fn rejoin(team: Office) {
+  _ = team.bo.send(Server.group.join(office.invite_code(team.ann, team.id)))
+}
+
+fn choose(team: Office) {
+  teapot = team.ann.send(Server.gifts.list(team.id))[0].gift
+  team.ann.send(Server.choosing.choose(team.id, Seen.of(teapot)))
+}
+
+fn undo(team: Office) {
+  team.ann.send(Server.choosing.undo(team.id, choice_id(team.ann, team.id)))
+}
+
+fn all_that_is_owed(person: TestClient, id: Str) -> List<Text> {
+  [
+    person.post_call(Server.collections.overview(id)).body,
+    person.post_call(Server.limits.mine(id)).body,
+    person.post_call(Server.payments.progress(id)).body,
+  ]
+}
+
+test "a request that was held up never overrules its sender's later decision"
+    with scenarios, test_tabs {
+  decision = each(Decision.all)
+  play(() => {
+    team = set_up(decision)
+    sender = if decision is :remove | :choose | :undo { team.ann } else { team.bo }
+    laptop = sender.open_tab("/collections/{team.id}")
+    laptop.set_network(:offline)
+    press(laptop, decision)
+    make_and_take_back(team, decision)
+    wanted = all_that_is_owed(team.bo, team.id)
+
+    laptop.set_network(:ok)
+    wait(20s)
+    expect all_that_is_owed(team.bo, team.id) == wanted
+  })
+}
