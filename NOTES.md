@@ -29,6 +29,7 @@
 - Someone with no limit when the gift is chosen has no share. People can still join after that, to sign the card.
 - A share of zero is marked as done by its owner, so that it looks like any other.
 - Someone with a share can't leave or be removed, and the organizer can never leave. Leaving erases your limit, your heart and your message.
+- A request to set a limit, choose, mark or unmark, leave or remove someone is refused if its sender has done any of those in that collection since their page was drawn. An edit of a gift, the details or a message is only refused if the saved value differs.
 - Removing someone replaces the link.
 - While a gift is chosen, the details can be edited, but the gifts can't, and the collection can't be deleted.
 - The big day closes nothing. It can't be set to a day that has passed everywhere.

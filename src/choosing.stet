@@ -3,24 +3,34 @@ import calls { Seen }
 import server/backend { Tx, User }
 import ./access
 import ./amounts
+import ./decisions
 import ./gifts { Gift }
 import ./news
 import ./state { Choice, Collection, State }
 
 // The organizer's screen may be out of date, so this goes by the limits as they are now.
-export mutation choose(user: User, edit db: State, edit tx: Tx, id: Text, seen: Seen<Gift>) {
+export mutation choose(
+  user: User,
+  edit db: State,
+  edit tx: Tx,
+  id: Text,
+  seen: Seen<Gift>,
+  follows: Text? = none,
+) {
   spec is_covered = seen.value.idea.price.units <= amounts.total(old db.limits, id)
   spec may_choose = access.belongs(old db, user, id)
     and (old db.collections).row(id) is some(was)
     and was.organizer_id == user.id
     and was.choice is none
     and was.gifts.first_where(it => it.id == seen.value.id) == seen.value
+    and (follows is none or follows == (old db.contributors).row((id, user.id))?.last_decision)
 
   // A gift is refused if the limits fall short, and otherwise the organizer gets the one they saw.
   claim succeeds == (may_choose and is_covered)
   claim if succeeds { db.collections.row(id)?.choice?.idea == seen.value.idea }
 
-  saved = access.viewer(db, user, id, :choose).collection
+  viewer = access.viewer(db, user, id, :choose)
+  saved = viewer.collection
   gift = saved.gifts[gifts.position_of(saved, seen.value.id)]
   seen.check_unchanged(gift)
   if not access.can_afford(db.limits, id, gift.idea.price) {
@@ -29,6 +39,7 @@ export mutation choose(user: User, edit db: State, edit tx: Tx, id: Text, seen: 
     )
   }
 
+  decisions.record(edit db, edit tx, viewer, follows)
   choice = Choice { id: tx.new_id(), idea: gift.idea }
   db.collections.put(id, Collection { ..saved, choice })
   news.announce(db, edit tx, id)

@@ -60,6 +60,7 @@ pub data Overview {
   organizer: Text,
   choice: Choice?,
   allowed: List<Action>,
+  last_decision: Text,
 }
 
 export query overview(user: User, db: State, id: Text) -> Overview {
@@ -71,6 +72,7 @@ export query overview(user: User, db: State, id: Text) -> Overview {
     organizer: account.name_of(db, viewer.collection.organizer_id),
     choice: viewer.collection.choice,
     allowed: Action.all.filter(action => viewer.may(action)),
+    last_decision: viewer.contributor.last_decision,
   }
 }
 

@@ -4,6 +4,7 @@ import server/backend { Tx, User }
 import ../share/occasions { Occasion }
 import ./access { Viewer }
 import ./account
+import ./decisions
 import ./state { Collection, Contributor, Seat, State }
 
 // Each screen lists everyone, and splits each price among them.
@@ -62,20 +63,30 @@ export mutation join(user: User, edit db: State, edit tx: Tx, code: Text) -> Tex
     fail calls.invalid("This collection is full, with {max_contributors} people.")
   }
 
-  db.contributors.insert((id, user.id), Contributor { joined: tx.now })
+  // They may have been here before, and no request from that time should count.
+  db.contributors.insert((id, user.id), Contributor { joined: tx.now, last_decision: tx.new_id() })
   id
 }
 
-export mutation leave(user: User, edit db: State, id: Text) {
+export mutation leave(user: User, edit db: State, edit tx: Tx, id: Text, follows: Text? = none) {
   viewer = access.viewer(db, user, id, :leave)
+  decisions.record(edit db, edit tx, viewer, follows)
   vacate(edit db, viewer, user.id)
 }
 
 // The link changes too, or they could come straight back.
-export mutation remove(user: User, edit db: State, edit tx: Tx, id: Text, person_id: Text) {
+export mutation remove(
+  user: User,
+  edit db: State,
+  edit tx: Tx,
+  id: Text,
+  person_id: Text,
+  follows: Text? = none,
+) {
   viewer = access.viewer(db, user, id, :remove_people)
   if person_id == user.id { fail calls.invalid("You can't remove yourself.") }
   if not db.contributors.has((id, person_id)) { fail calls.not_found("They've already left.") }
+  decisions.record(edit db, edit tx, viewer, follows)
   vacate(edit db, viewer, person_id)
   replace_code(edit db, edit tx, viewer)
 }

@@ -112,5 +112,7 @@ test "a request that was held up never overrules its sender's later decision"
     laptop.set_network(:ok)
     wait(20s)
     expect all_that_is_owed(team.bo, team.id) == wanted
+    reason = if decision is :undo { "undone since you saw it" } else { "this one wasn't saved" }
+    expect laptop.has_text(css("body"), reason)
   })
 }

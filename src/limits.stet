@@ -1,10 +1,11 @@
 // A contributor's own limit.
 import calls { Edit }
-import server/backend { User }
+import server/backend { Tx, User }
 import server/private_rows { Private }
 import ../share/money { Limit }
 import ./access
 import ./amounts
+import ./decisions
 import ./state { State }
 
 export query mine(user: User, db: State, id: Text) -> Limit? {
@@ -16,9 +17,14 @@ export query mine(user: User, db: State, id: Text) -> Limit? {
   access.own_limit(db, access.viewer(db, user, id, :see))
 }
 
-// This takes an Edit so that a request that arrives late can't put back a limit that has since been
-// lowered.
-export mutation set(user: User, edit db: State, id: Text, change: Edit<Limit?>) -> Limit? {
+export mutation set(
+  user: User,
+  edit db: State,
+  edit tx: Tx,
+  id: Text,
+  change: Edit<Limit?>,
+  follows: Text? = none,
+) -> Limit? {
   // The limit that the split goes by is the one that they sent.
   claim every was: Limit? {
     every sent: Limit {
@@ -31,6 +37,7 @@ export mutation set(user: User, edit db: State, id: Text, change: Edit<Limit?>) 
   viewer = access.viewer(db, user, id, :set_limit)
   limit = change.over(access.own_limit(db, viewer))
     else fail calls.invalid("Enter an amount. Zero is fine.")
+  decisions.record(edit db, edit tx, viewer, follows)
   db.limits.put(viewer.seat(), Private(user.id, limit))
   limit
 }

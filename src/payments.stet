@@ -5,6 +5,7 @@ import ../share/money { Money }
 import ./access { Viewer }
 import ./amounts
 import ./choosing
+import ./decisions
 import ./state { State }
 
 pub data Share { choice_id: Text, amount: Money, is_paid: Bool }
@@ -50,9 +51,11 @@ export mutation set_paid(
   id: Text,
   choice_id: Text,
   is_paid: Bool,
+  follows: Text? = none,
 ) {
   viewer = access.viewer(db, user, id, :pay)
   choosing.check_current(viewer.collection, choice_id)
   if not db.limits.has(viewer.seat()) { fail calls.invalid("You don't have a share in this gift.") }
+  decisions.record(edit db, edit tx, viewer, follows)
   if is_paid { db.payments.put(viewer.seat(), tx.now) } else { db.payments.remove(viewer.seat()) }
 }

@@ -160,6 +160,7 @@ pub fn mutations_keep_limits_private(
   start: Tx,
   id: Text,
   mutation: Mutation,
+  follows: Text?,
 ) -> ProofOnly<Bool> fails nothing {
   proved require are_alike(a, b, observer_id)
   proved require if mutation is :choose(seen) { is_as_affordable(a, b, id, seen.value.idea.price) }
@@ -191,23 +192,26 @@ pub fn mutations_keep_limits_private(
     })
     :join(code) =>
       agree_after(edit a, edit b, start, (db, tx) => { group.join(user, edit db, edit tx, code) })
-    :leave => agree_after(edit a, edit b, start, (db, _) => { group.leave(user, edit db, id) })
+    :leave => agree_after(edit a, edit b, start, (db, tx) => {
+      group.leave(user, edit db, edit tx, id, follows: follows)
+    })
     :remove_person(person_id) => agree_after(edit a, edit b, start, (db, tx) => {
-      group.remove(user, edit db, edit tx, id, person_id)
+      group.remove(user, edit db, edit tx, id, person_id, follows: follows)
     })
     :reset_link => agree_after(edit a, edit b, start, (db, tx) => {
       group.reset_link(user, edit db, edit tx, id)
     })
-    :set_limit(change) =>
-      agree_after(edit a, edit b, start, (db, _) => { limits.set(user, edit db, id, change) })
+    :set_limit(change) => agree_after(edit a, edit b, start, (db, tx) => {
+      limits.set(user, edit db, edit tx, id, change, follows: follows)
+    })
     :choose(seen) => agree_after(edit a, edit b, start, (db, tx) => {
-      choosing.choose(user, edit db, edit tx, id, seen)
+      choosing.choose(user, edit db, edit tx, id, seen, follows: follows)
     })
     :undo(choice_id) => agree_after(edit a, edit b, start, (db, tx) => {
       choosing.undo(user, edit db, edit tx, id, choice_id)
     })
     :set_paid(choice_id, is_paid) => agree_after(edit a, edit b, start, (db, tx) => {
-      payments.set_paid(user, edit db, edit tx, id, choice_id, is_paid)
+      payments.set_paid(user, edit db, edit tx, id, choice_id, is_paid, follows: follows)
     })
     :sign_card(change) =>
       agree_after(edit a, edit b, start, (db, _) => { card.sign(user, edit db, id, change) })
@@ -234,13 +238,16 @@ pub fn naming_a_limit_is_private(
   edit b: State,
   observer_id: Text,
   user: User,
+  edit tx_a: Tx,
+  edit tx_b: Tx,
   id: Text,
+  follows: Text?,
   in_a: Edit<Limit?>,
   in_b: Edit<Limit?>,
 ) {
-  proved require are_alike(a, b, observer_id) and user.id != observer_id
+  proved require are_alike(a, b, observer_id) and user.id != observer_id and identical(tx_a, tx_b)
   claim if succeeds { are_alike(a, b, observer_id) }
 
-  _ = limits.set(user, edit a, id, in_a)
-  _ = limits.set(user, edit b, id, in_b)
+  _ = limits.set(user, edit a, edit tx_a, id, in_a, follows: follows)
+  _ = limits.set(user, edit b, edit tx_b, id, in_b, follows: follows)
 }

@@ -63,7 +63,13 @@ pub CollectionIndexes is store.Indexes<Text, Collection> {
 pub type Seat = (Text, Text)
 
 // `favorite` is a gift's id, and counts for nothing once that gift is removed.
-pub data Contributor { joined: Moment, favorite: Text? = none, message: Note = "" }
+// `last_decision` is an id that decisions.stet replaces whenever they decide something about money.
+pub data Contributor {
+  joined: Moment,
+  favorite: Text? = none,
+  message: Note = "",
+  last_decision: Text = "",
+}
 
 pub data ContributorIndexes { user: store.Index<Text> }
 

@@ -68,7 +68,14 @@ pub view SharePanel(overview: Overview, share: Share, limit: Limit) {
         <span class="badge success"><Icon name={icons.check}/>"Marked as {@done}. Thank you!"</span>
         <button
           class="link"
-          on.click={await Server.payments.set_paid(overview.id, share.choice_id, false)}
+          on.click={
+            await Server.payments.set_paid(
+              overview.id,
+              share.choice_id,
+              false,
+              follows: overview.last_decision,
+            )
+          }
         >
           "Unmark"
         </button>
@@ -82,7 +89,14 @@ pub view SharePanel(overview: Overview, share: Share, limit: Limit) {
       <p>
         <button
           class="primary"
-          on.click={await Server.payments.set_paid(overview.id, share.choice_id, true)}
+          on.click={
+            await Server.payments.set_paid(
+              overview.id,
+              share.choice_id,
+              true,
+              follows: overview.last_decision,
+            )
+          }
         >
           "Mark as {@done}"
         </button>

@@ -51,7 +51,7 @@ view GiftRow(overview: Overview, listed: ListedGift, waiting_for: Int) {
       detail: what_choosing_does(waiting_for),
       accept: "Choose it",
     ) {
-      await Server.choosing.choose(overview.id, @decision.seen)
+      await Server.choosing.choose(overview.id, @decision.seen, follows: overview.last_decision)
     }
   }
 

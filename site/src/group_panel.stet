@@ -19,7 +19,7 @@ pub view GroupPanel(overview: Overview, people: List<Person>) {
       accept: "Leave",
       is_destructive: true,
     ) {
-      await Server.group.leave(overview.id)
+      await Server.group.leave(overview.id, follows: overview.last_decision)
       router.push("/")
     }
   }
@@ -52,7 +52,7 @@ view PersonRow(overview: Overview, person: Person) {
       accept: "Remove",
       is_destructive: true,
     ) {
-      await Server.group.remove(overview.id, person.id)
+      await Server.group.remove(overview.id, person.id, follows: overview.last_decision)
     }
   }
 

@@ -24,7 +24,7 @@ pub view LimitPanel(overview: Overview, limit: Limit?, answer_count: Int) {
       edits={edit @draft}
       key={overview.id}
       data-never-store=""
-      on.submit={await Server.limits.set(overview.id, form)}
+      on.submit={await Server.limits.set(overview.id, form, follows: overview.last_decision)}
     >
       <div class="limit-row">
         <div>
