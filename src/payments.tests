@@ -51,6 +51,27 @@ test "a payment for one choice doesn't count for the next" with scenarios {
   })
 }
 
+test "someone who went off to pay one share doesn't mark another when they come back"
+    with scenarios, test_tabs {
+  play(() => {
+    Office { id, ann, cy, .. } = office.with_limits()
+    (book, teapot) = (office.add_gift(ann, id, "Book", 12), office.add_gift(ann, id, "Teapot", 85))
+    ann.send(Server.choosing.choose(id, Seen.of(book)))
+    tab = cy.open_tab("/collections/{id}")
+    expect tab.texts(css(".amount")) == ["$4.00"]
+
+    tab.hide()
+    wait(1m)
+    ann.send(Server.choosing.undo(id, choice_id(ann, id)))
+    wait(1m)
+    ann.send(Server.choosing.choose(id, Seen.of(teapot)))
+    tab.show()
+    wait(1s)
+    tab.click("Mark as paid")
+    expect ann.send(Server.payments.progress(id)).paid_count == 0
+  })
+}
+
 test "if a payment races the undoing of the choice, exactly one of them is saved" with scenarios {
   play(() => {
     Office { id, ann, bo, .. } = office.with_choice()
