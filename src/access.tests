@@ -133,7 +133,9 @@ fn choose_and_undo(organizer: TestClient, payers: [TestClient], id: Str, gift: G
   choice_id = office.choice_id(organizer, id)
   for payer in payers {
     _ = payer.send(Server.card.sign(id, Edit<Note>.of("", "All the best")))
-    for is_paid in [true, false] { payer.send(Server.payments.set_paid(id, choice_id, is_paid)) }
+    for is_paid in [true, false] {
+      payer.send(Server.payments.set_paid(id, Seen.of(choice_id), is_paid))
+    }
   }
 
   organizer.send(Server.choosing.undo(id, choice_id))
@@ -185,7 +187,10 @@ fn use_a_collection(user: TestClient, name: Str) -> TestClient {
   office.set_limit(user, id, if name == access_test.names[0] { 12_345.67 } else { 76_543.21 })
   user.send(Server.choosing.choose(id, Seen.of(Gift { ..gift, idea: linked })))
   choice_id = office.choice_id(user, id)
-  for is_paid in [true, false] { user.send(Server.payments.set_paid(id, choice_id, is_paid)) }
+  for is_paid in [true, false] {
+    user.send(Server.payments.set_paid(id, Seen.of(choice_id), is_paid))
+  }
+
   user.send(Server.choosing.undo(id, choice_id))
   colleague
 }

@@ -107,7 +107,7 @@ fn Scene.send(self, step: Step) {
       organizer.send(Server.choosing.choose(@id, Seen.of(@presents[Int(present)])))
     :undo => organizer.send(Server.choosing.undo(@id, choice_id))
     :mark(person, is_paid) =>
-      @clients[Int(person)].send(Server.payments.set_paid(@id, choice_id, is_paid))
+      @clients[Int(person)].send(Server.payments.set_paid(@id, Seen.of(choice_id), is_paid))
     :leave_and_return(person) => @clients[Int(person)].send(Server.group.leave(@id))
     :remove_and_return(person) => {
       roster = organizer.send(Server.group.roster(@id))

@@ -70,7 +70,7 @@ fn make_and_take_back(team: Office, decision: Decision) {
     }
     :mark | :unmark => {
       for is_paid in [decision is :mark, decision is :unmark] {
-        bo.send(Server.payments.set_paid(id, choice_id(bo, id), is_paid))
+        bo.send(Server.payments.set_paid(id, Seen.of(choice_id(bo, id)), is_paid))
       }
     }
   }

@@ -61,5 +61,5 @@ pub fn choice_id(person: TestClient, id: Str) -> Text {
 }
 
 pub fn pay(person: TestClient, id: Str) {
-  person.send(Server.payments.set_paid(id, choice_id(person, id), true))
+  person.send(Server.payments.set_paid(id, Seen.of(choice_id(person, id)), true))
 }

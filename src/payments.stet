@@ -1,5 +1,5 @@
 // Each person's share of the chosen gift, and whether they've paid it. No money moves here.
-import calls
+import calls { Seen }
 import server/backend { Tx, User }
 import ../share/money { Money }
 import ./access { Viewer }
@@ -49,12 +49,12 @@ export mutation set_paid(
   edit db: State,
   edit tx: Tx,
   id: Text,
-  choice_id: Text,
+  choice_id: Seen<Text>,
   is_paid: Bool,
   follows: Text? = none,
 ) {
   viewer = access.viewer(db, user, id, :pay)
-  choosing.check_current(viewer.collection, choice_id)
+  choosing.check_current(viewer.collection, choice_id.value)
   if not db.limits.has(viewer.seat()) { fail calls.invalid("You don't have a share in this gift.") }
   decisions.record(edit db, edit tx, viewer, follows)
   if is_paid { db.payments.put(viewer.seat(), tx.now) } else { db.payments.remove(viewer.seat()) }

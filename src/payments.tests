@@ -46,13 +46,14 @@ test "a payment for one choice doesn't count for the next" with scenarios {
     first = choice_id(ann, id)
     ann.send(Server.choosing.undo(id, first))
     ann.send(Server.choosing.choose(id, Seen.of(office.add_gift(ann, id, "Book", 12))))
-    expect bo.send(Server.payments.set_paid(id, first, true)) fails e
+    expect bo.send(Server.payments.set_paid(id, Seen.of(first), true)) fails e
       and e.message.contains("undone since you saw it")
   })
 }
 
 test "someone who went off to pay one share doesn't mark another when they come back"
     with scenarios, test_tabs {
+  is_hidden = each(true, false)
   play(() => {
     Office { id, ann, cy, .. } = office.with_limits()
     (book, teapot) = (office.add_gift(ann, id, "Book", 12), office.add_gift(ann, id, "Teapot", 85))
@@ -60,15 +61,32 @@ test "someone who went off to pay one share doesn't mark another when they come 
     tab = cy.open_tab("/collections/{id}")
     expect tab.texts(css(".amount")) == ["$4.00"]
 
-    tab.hide()
+    if is_hidden { tab.hide() }
     wait(1m)
     ann.send(Server.choosing.undo(id, choice_id(ann, id)))
     wait(1m)
     ann.send(Server.choosing.choose(id, Seen.of(teapot)))
-    tab.show()
+    if is_hidden { tab.show() }
     wait(1s)
     tab.click("Mark as paid")
     expect ann.send(Server.payments.progress(id)).paid_count == 0
+    expect tab.has_text(css("body"), "this has changed since you opened it")
+
+    wait(1s)
+    tab.click("Mark as paid")
+    expect ann.send(Server.payments.progress(id)).paid_count == 1
+  })
+}
+
+test "someone who watched the first choice being made marks their share at one press"
+    with scenarios, test_tabs {
+  play(() => {
+    Office { id, ann, cy, .. } = office.with_limits()
+    tab = cy.open_tab("/collections/{id}")
+    ann.send(Server.choosing.choose(id, Seen.of(office.add_gift(ann, id, "Book", 12))))
+    wait(2s)
+    tab.click("Mark as paid")
+    expect tab.is_visible("1 of 3 paid")
   })
 }
 
@@ -76,7 +94,7 @@ test "if a payment races the undoing of the choice, exactly one of them is saved
   play(() => {
     Office { id, ann, bo, .. } = office.with_choice()
     undoing = Server.choosing.undo(id, choice_id(ann, id))
-    paying = Server.payments.set_paid(id, choice_id(ann, id), true)
+    paying = Server.payments.set_paid(id, Seen.of(choice_id(ann, id)), true)
     simulate(only: [], () => {
       replies =
         tasks.map_index(2, i => if i == 0 { bo.post_call(paying) } else { ann.post_call(undoing) })
@@ -89,7 +107,7 @@ test "if a payment races the undoing of the choice, exactly one of them is saved
 test "a payment that was confirmed outlasts a crash or a failing disk" with scenarios {
   play(() => {
     Office { id, ann, bo, .. } = office.with_choice()
-    paying = Server.payments.set_paid(id, choice_id(bo, id), true)
+    paying = Server.payments.set_paid(id, Seen.of(choice_id(bo, id)), true)
     reply = simulate(() => bo.post_call(paying))
     if reply.end is not :status(200) { bo.send(paying) }
     expect ann.send(Server.payments.progress(id)).paid_count == 1

@@ -147,7 +147,7 @@ pub type Mutation =
   | set_limit(Edit<Limit?>)
   | choose(Seen<Gift>)
   | undo(choice_id: Text)
-  | set_paid(choice_id: Text, is_paid: Bool)
+  | set_paid(choice_id: Seen<Text>, is_paid: Bool)
   | sign_card(Edit<Note>)
 
 // The user gets the same reply in both worlds. These also stay alike to the observer, who may be

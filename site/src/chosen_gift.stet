@@ -1,4 +1,5 @@
 // What a collection shows once its gift has been chosen.
+import calls { Seen }
 import icons { Icon }
 import widgets/dialog
 import ../../share/money { Limit }
@@ -48,7 +49,7 @@ pub view ChosenGift(overview: Overview, choice: Choice, progress: Progress) {
   </section>
 }
 
-pub view SharePanel(overview: Overview, share: Share, limit: Limit) {
+pub view SharePanel(overview: Overview, share: Share, choice_id: Seen<Text>, limit: Limit) {
   live done = if share.amount == 0 { "done" } else { "paid" }
 
   <section class="card stack private">
@@ -71,7 +72,7 @@ pub view SharePanel(overview: Overview, share: Share, limit: Limit) {
           on.click={
             await Server.payments.set_paid(
               overview.id,
-              share.choice_id,
+              choice_id,
               false,
               follows: overview.last_decision,
             )
@@ -92,7 +93,7 @@ pub view SharePanel(overview: Overview, share: Share, limit: Limit) {
           on.click={
             await Server.payments.set_paid(
               overview.id,
-              share.choice_id,
+              choice_id,
               true,
               follows: overview.last_decision,
             )

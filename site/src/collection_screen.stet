@@ -1,4 +1,5 @@
 // One collection, as one of its contributors sees it.
+import calls
 import icons { Icon }
 import ../../src/collections { Overview }
 import ../../src/gifts
@@ -20,6 +21,10 @@ view CollectionScreen(id: Text) at "/collections/{id}" in Shell {
   live progress = await Server.payments.progress(id)
   live answer_count = @roster.people.count(person => person.has_limit)
 
+  // Someone may go off to pay, and come back to another choice. This is here, and not in the panel,
+  // so that it outlasts the time when nothing is chosen.
+  live paying = calls.deciding_on(Text(@progress.own_share?.choice_id else ""))
+
   <title>"A gift for {@overview.details.recipient} · Chip In"</title>
   <Heading overview={@overview}/>
   <div class="collection">
@@ -28,7 +33,7 @@ view CollectionScreen(id: Text) at "/collections/{id}" in Shell {
       if @overview.choice is some(choice) {
         <ChosenGift overview={@overview} choice={choice} progress={@progress}/>
         if @progress.own_share is some(share) and @limit is some(limit) {
-          <SharePanel overview={@overview} share={share} limit={limit}/>
+          <SharePanel overview={@overview} share={share} choice_id={@paying.seen} limit={limit}/>
         } else {
           <p class="card private">
             "The gift was chosen before you named a limit, so you have nothing to pay."
