@@ -101,6 +101,26 @@ test "an organizer is told if a limit was lowered while they were deciding"
   })
 }
 
+test "an organizer is warned of someone who joined while they were deciding"
+    with scenarios, test_tabs {
+  play(() => {
+    Office { id, ann, .. } = office.with_limits()
+    _ = add_gift(ann, id, "Teapot", 85)
+    tab = ann.open_tab("/collections/{id}")
+    tab.click("Choose Teapot")
+    expect tab.has_text(css("dialog"), "asks everyone for their share")
+    _ = office.newcomer(ann, id, "Di")
+    wait(2s)
+    tab.click("Choose it")
+    expect ann.send(Server.collections.overview(id)).choice is none
+    expect tab.has_text(css("dialog"), "One person hasn't answered")
+
+    wait(1s)
+    tab.click("Choose it")
+    expect tab.texts(css(".chosen h2")) == ["Teapot"]
+  })
+}
+
 test "a contributor is told if their lower limit came too late" with scenarios, test_tabs {
   play(() => {
     Office { id, ann, cy, .. } = office.with_limits()
