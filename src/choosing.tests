@@ -121,6 +121,38 @@ test "an organizer is warned of someone who joined while they were deciding"
   })
 }
 
+type Meanwhile = nothing | joins | joins_and_answers | leaves | leaves_and_returns
+
+test "the question that the organizer agrees to counts everyone who gets no share"
+    with scenarios, test_tabs {
+  (was_waiting, change) = (each(false, true), each(Meanwhile.all))
+  play(() => {
+    Office { id, ann, bo, .. } = office.with_limits()
+    _ = add_gift(ann, id, "Book", 12)
+    if was_waiting { _ = office.newcomer(ann, id, "Di") }
+    tab = ann.open_tab("/collections/{id}")
+    tab.click("Choose Book")
+    match change {
+      :nothing => {}
+      :joins => _ = office.newcomer(ann, id, "Ed")
+      :joins_and_answers => set_limit(office.newcomer(ann, id, "Ed"), id, 5)
+      :leaves | :leaves_and_returns => bo.send(Server.group.leave(id))
+    }
+
+    if change is :leaves_and_returns { _ = bo.send(Server.group.join(office.invite_code(ann, id))) }
+    var question = ""
+    while tab.is_visible("Choose it") {
+      wait(2s)
+      question = tab.texts(css("dialog"))[0]
+      tab.click("Choose it")
+    }
+
+    left_out = tab.count(css(".people .badge", text: "No share"))
+    expect tab.texts(css(".chosen h2")) == ["Book"]
+    expect question.contains(["asks everyone", "One person hasn't", "2 people haven't"][left_out])
+  })
+}
+
 test "a contributor is told if their lower limit came too late" with scenarios, test_tabs {
   play(() => {
     Office { id, ann, cy, .. } = office.with_limits()
