@@ -42,17 +42,29 @@ view GiftRow(overview: Overview, listed: ListedGift, waiting_for: Int) {
   live decision = calls.deciding_on(listed.gift)
   var is_editing = false
 
+  // An action keeps the parameters that it began with, but sees a var as it is now.
+  var now_waiting_for = waiting_for
+
+  task count_waiting {
+    restart on waiting_for
+
+    @now_waiting_for = waiting_for
+  }
+
   action choose() {
     skip if running
 
     question = "Choose “{@idea.name}” for {wording.amount(@idea.price, overview.currency)}?"
-    if await dialog.confirm(
-      question,
-      detail: what_choosing_does(waiting_for),
-      accept: "Choose it",
-    ) {
-      await Server.choosing.choose(overview.id, @decision.seen, follows: overview.last_decision)
+
+    // People can join or answer while the question is open, and then it's asked again.
+    loop {
+      counted = @now_waiting_for
+      detail = what_choosing_does(counted)
+      if not await dialog.confirm(question, detail: detail, accept: "Choose it") { return }
+      if @now_waiting_for == counted { break }
     }
+
+    await Server.choosing.choose(overview.id, @decision.seen, follows: overview.last_decision)
   }
 
   action remove() {
