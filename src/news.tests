@@ -1,6 +1,8 @@
 import calls { Seen }
-import server/scenarios { checkpoint, last_as_reply, wait }
+import server/scenarios { Checkpoint, OutgoingCall, checkpoint, last_as_reply, wait }
 import ./choosing
+import ./collections
+import ./gifts
 import ./main { play }
 import ./office { Office }
 
@@ -32,4 +34,30 @@ test "those with a share are told of a choice and its undoing, with no amounts" 
       "https://app.example/collections/{id}",
     ]
   })
+}
+
+// Undoes the choice if there is one, and otherwise chooses the first gift.
+fn change_mind(team: Office) {
+  Office { id, ann, .. } = team
+  match ann.send(Server.collections.overview(id)).choice {
+    some(choice) => ann.send(Server.choosing.undo(id, choice.id))
+    none => ann.send(Server.choosing.choose(id, Seen.of(ann.send(Server.gifts.list(id))[0].gift)))
+  }
+}
+
+test "an organizer who keeps choosing and undoing doesn't flood anyone's inbox" with scenarios {
+  play(() => {
+    (since, team) = (checkpoint(), office.with_choice())
+    for _ in 0..40 {
+      wait(1s)
+      change_mind(team)
+    }
+
+    wait(20s)
+    expect news_for_bo(since).size == 6
+  })
+}
+
+fn news_for_bo(since: Checkpoint) -> List<OutgoingCall> {
+  since.outgoing_calls("MAIL Bo@example.com").filter(it => it.body.contains("Priya"))
 }
