@@ -1,5 +1,5 @@
 import calls { Seen }
-import server/scenarios { Checkpoint, OutgoingCall, checkpoint, last_as_reply, wait }
+import server/scenarios { Checkpoint, OutgoingCall, checkpoint, last_as_reply, set_peer, wait }
 import ./choosing
 import ./collections
 import ./gifts
@@ -55,6 +55,31 @@ test "an organizer who keeps choosing and undoing doesn't flood anyone's inbox" 
 
     wait(20s)
     expect news_for_bo(since).size == 6
+  })
+}
+
+test "however the organizer wavers, the emails are few, and the last one is true" with scenarios {
+  (changes, pause, relay_is_down) = (each(1, 6, 15), each(0s, 2s, 5m), each(false, true))
+  play(() => {
+    (since, team) = (checkpoint(), office.with_choice())
+    if relay_is_down { set_peer("smtp", :down, optional: true) }
+    for _ in 0..changes {
+      wait(pause)
+      change_mind(team)
+    }
+
+    set_peer("smtp", :ok)
+    wait(75m)
+
+    // There may be six at once, and one more for each hour that passes.
+    news = news_for_bo(since)
+    for sent_before, email in news {
+      expect sent_before < 6 + (email.at - news[0].at + 1m.ms()) / 1h.ms()
+    }
+
+    is_chosen = changes % 2 == 0
+    expect last_as_reply(news).header("subject")
+      == if is_chosen { "A gift has been chosen" } else { "Please hold off paying" }
   })
 }
 
