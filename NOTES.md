@@ -34,4 +34,4 @@
 - While a gift is chosen, the details can be edited, but the gifts can't, and the collection can't be deleted.
 - The big day closes nothing. It can't be set to a day that has passed everywhere.
 - Each person has one heart. Hearts are counted, and not named.
-- Choosing, or undoing it, emails everyone else who has a limit. The email has no amounts.
+- Choosing, or undoing it, emails everyone else who has a limit. The email has no amounts. A collection sends one person six at once, and then one an hour, with the latest news. A restart starts that count again.

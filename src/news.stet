@@ -6,6 +6,7 @@ import server/backend { Tx }
 import server/jobs
 import server/mail
 import server/private_rows
+import server/rate
 import ./account
 import ./mail_settings { Mailer }
 import ./state { Collection, database, State }
@@ -19,6 +20,10 @@ News is jobs.Queue {
   name = "news"
   Value = Addressee
 }
+
+// For one person in one collection. An email over this limit waits, and later news replaces it, so
+// an organizer who keeps changing their mind can't flood an inbox.
+const pace = rate.Rate { name: "news", n: 1, per: 1h, burst: 6 }
 
 // Queues an email for everyone else who has named a limit, in place of any that's still waiting.
 pub fn announce(db: State, edit tx: Tx, collection_id: Str) {
@@ -57,7 +62,14 @@ fn send(mailer: Mailer, site_url: Href, to: Addressee) {
     text: "{news}\n\n{link}\n",
   }
 
-  with mail.Transport = mailer.relay { jobs.require_sent(mail.try_send("", message)) }
+  turn = rate.try_charge(pace, "{to.collection_id} {to.user_id}", 1) else fail jobs.again_in(5m)
+  sent = with mail.Transport = mailer.relay { mail.try_send("", message) }
+  jobs.require_sent(sent) catch e {
+    rate.refund(pace, take turn)
+    fail e
+  }
+
+  rate.commit(take turn)
 }
 
 // The subject doesn't say who the gift is for, in case they're standing behind the reader.
