@@ -98,3 +98,22 @@ test "a small group is warned, until four people have answered" with scenarios, 
     expect tab.has_text(css("dialog"), "could work it out")
   })
 }
+
+// NOTES.md asks the owner about this. While it can be done, people have to be told.
+test "the sixth person to answer is warned, since their limit can be read off another's screen"
+    with scenarios, test_tabs {
+  play(() => {
+    Office { id, ann, bo, .. } = office.with_limits()
+    for name in ["Di", "Ed"] { set_limit(office.newcomer(ann, id, name), id, 20) }
+    _ = office.add_gift(ann, id, "Bike", 400)
+    set_limit(bo, id, 400)
+    watcher = bo.open_tab("/collections/{id}")
+    expect watcher.texts(css(".own-share strong")) == ["$275.00"]
+
+    flo = office.newcomer(ann, id, "Flo")
+    set_limit(flo, id, 7.50)
+    wait(2s)
+    expect watcher.texts(css(".own-share strong")) == ["$267.50"]
+    expect flo.open_tab("/collections/{id}").has_text(css(".private"), "what's affordable")
+  })
+}
