@@ -86,14 +86,16 @@ test "a stranger can't name a limit, and someone who leaves takes theirs along" 
   })
 }
 
-test "a small group is warned, until four people have answered" with scenarios, test_tabs {
+test "everyone is warned before they answer, however many already have" with scenarios, test_tabs {
   play(() => {
-    Office { id, ann, bo, .. } = office.with_limits()
+    Office { id, ann, bo, .. } = office.gathered()
     tab = bo.open_tab("/collections/{id}")
-    expect tab.has_text(css(".private"), "only a few people")
-    set_limit(office.newcomer(ann, id, "Di"), id, 5)
-    tab.reload()
-    expect not tab.has_text(css(".private"), "only a few people")
+    for number in 0..12 {
+      expect tab.has_text(css(".private"), "what's affordable")
+      set_limit(office.newcomer(ann, id, "person{number}"), id, 5)
+      tab.reload()
+    }
+
     tab.click("How is it split?")
     expect tab.has_text(css("dialog"), "could work it out")
   })
