@@ -1,7 +1,7 @@
 # Notes
 
 ## Open questions
-- **How much may someone work out?** The brief shows which gifts are affordable and what you pay, and both depend on the others' limits. In a group of two, the price less your share is the other's share. Someone who keeps changing their limit or a price can find the total of the limits, and by doing that before and after a person answers, that person's limit. Watching your own share move as someone answers can tell you a low limit too. We show no total, no shortfall and no sum collected, and we warn a small group. Closing the gap would mean hiding what's affordable until limits are locked, which the brief rules out.
+- **How much may someone work out?** The brief shows which gifts are affordable and what you pay, and both depend on the others' limits. In a group of two, the price less your share is the other's share. Someone who keeps changing their limit or a price can find the total of the limits, and by doing that before and after a person answers, that person's limit. Watching your own share move as someone answers can tell you a low limit too. We show no total, no shortfall and no sum collected, and we warn everyone. Closing the gap would mean hiding what's affordable until limits are locked, which the brief rules out.
 - **Does the organizer see the money arrive?** The app moves no money, and a bank transfer shows its amount. We suggest an envelope or a box when the organizer says how to pay.
 - **May a limit be lowered after the choice?** We say no, since that would change what others owe after they may have paid. The organizer can undo the choice first.
 

@@ -40,7 +40,7 @@ view CollectionScreen(id: Text) at "/collections/{id}" in Shell {
           </p>
         }
       } else {
-        <LimitPanel overview={@overview} limit={@limit} answer_count={@answer_count}/>
+        <LimitPanel overview={@overview} limit={@limit}/>
         <GiftList
           overview={@overview}
           listed_gifts={@listed_gifts}

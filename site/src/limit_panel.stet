@@ -8,10 +8,7 @@ import ../../src/limits
 import ./split_demo { SplitDemo }
 import ./wording
 
-// With fewer answers than this, your own share says a lot about the others'.
-const small_group = 4
-
-pub view LimitPanel(overview: Overview, limit: Limit?, answer_count: Int) {
+pub view LimitPanel(overview: Overview, limit: Limit?) {
   var draft = Draft.of(limit)
 
   <section class="card stack private">
@@ -50,11 +47,9 @@ pub view LimitPanel(overview: Overview, limit: Limit?, answer_count: Int) {
         "You may be asked for less, but never for more. Zero is a fine answer."
       }
     </p>
-    if answer_count < small_group {
-      <small class="muted">
-        "While only a few people have answered, they can guess each other's limits from what's affordable."
-      </small>
-    }
+    <small class="muted">
+      "Nobody is shown your limit, but someone in the group could work it out by watching what's affordable and what they'd pay."
+    </small>
   </section>
 }
 
