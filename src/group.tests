@@ -77,6 +77,17 @@ test "a newcomer follows the link, makes an account, joins and leaves" with scen
   })
 }
 
+// A browser may refuse to copy it, as on plain http.
+test "the organizer can reach the link itself with a keyboard" with scenarios, test_tabs {
+  play(() => {
+    Office { id, ann, .. } = office.gathered()
+    tab = ann.open_tab("/collections/{id}")
+    tab.press_in("Copy link", "shift+tab")
+    expect tab.is_focused(css(".invite-link"))
+    expect tab.value(css(".invite-link")).ends_with("/join/{invite_code(ann, id)}")
+  })
+}
+
 test "the organizer replaces the link and removes someone on the page" with scenarios, test_tabs {
   play(() => {
     Office { id, ann, bo, .. } = office.gathered()
