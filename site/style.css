@@ -53,7 +53,7 @@ fieldset[name=code] { display: contents }
 .people li { display: flex; align-items: center; gap: 0.75rem; margin: 0 }
 .people li > div { display: grid; flex: 1; line-height: 1.3 }
 .people .remove { flex: none; width: 1.75rem }
-.invite-link { padding: 0.5rem 0.75rem; font-size: 0.8rem; word-break: break-all; user-select: all }
+.invite-link { width: 100%; max-width: none; font-size: 0.8rem; text-overflow: ellipsis }
 .private { background: var(--tint); border-color: color-mix(in oklab, var(--primary) 25%, var(--card)) }
 .private form { margin-block: 0 }
 :is(.private, .new-gift) button:not(.primary, .link) { background: var(--card); box-shadow: inset 0 0 0 1px var(--border) }

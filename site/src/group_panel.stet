@@ -127,7 +127,7 @@ pub view InvitePanel(overview: Overview, code: Text) {
       <h2>"Invite colleagues"</h2>
       <p>"Anyone with this link can join, so keep it from {overview.details.recipient}."</p>
     </hgroup>
-    <code class="invite-link">{@link}</code>
+    <input class="invite-link" aria-label="Invitation link" readonly value={@link}/>
     <div class="row">
       <button on.click={copy_link()}><Icon name={icons.link}/>"Copy link"</button>
       <button class="ghost" on.click={reset_link()}>"New link"</button>
