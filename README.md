@@ -18,12 +18,12 @@ It needs no settings, and Node 22.15 or later. Create an account with the code t
   - Only you set your limit, and only you mark or unmark your share. Your limit is erased if you leave or are removed, or the collection is deleted, and at no other time.
   - A choice isn't undone, nor its collection deleted, while a share is marked as paid.
   - Only its organizer changes a collection, and its currency never changes.
-- **Only three functions can open a saved limit,** and only the rules and six exports can call them. The code that queues and sends email can't. The compiler checks that, in code that's added later too.
+- **Only three functions can open a saved limit,** and only the rules and six exports can call them. The code that queues and sends email can't. No index can open one, and only setting your limit can make one, so other code has no guesses to compare it with. The compiler checks that, in code that's added later too.
 
 ### Where the proofs stop
 - They're about calls that return, and they trust Stet's store and its sign-in. They end at what an export returns, so they say nothing of the page, or of how long a reply takes.
 - The rules are about this build's changes. Of the rows that another release saved, a start only checks that each limit has a contributor, and each contributor a collection.
-- A new export isn't in the proof of privacy until it's added to src/privacy.stet. It couldn't open a limit, but it could compare one with an exact guess, which only the tests might notice.
+- A new export isn't in the proof of privacy until it's added to src/privacy.stet. It couldn't open a limit, but it could tell whether two of one person's limits are equal, which only the tests might notice.
 
 ## What's only checked as it runs
 - That only staff set someone else's name.

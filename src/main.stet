@@ -26,6 +26,10 @@ import ./state { database }
 // Nothing else can look inside a saved limit.
 claim never uses private_rows.read_as except [access.own_limit, access.quote, access.can_afford]
 
+// Nor can anything put one in an index, or make up limits to compare it with.
+claim never uses private_rows.Private.read_for_index
+claim never uses private_rows.Private.new except [limits.set]
+
 // Only the rules and these exports can call those, so the code that sends email can't. Before you
 // list another export, cover it in privacy.stet.
 claim never uses access.own_limit except [limits.mine, limits.set]
