@@ -9,7 +9,9 @@ It needs no settings, and Node 22.15 or later. Create an account with the code t
 
 ## What's proved
 - **The split.** For any price and limits, the shares add up to the price, none is over its limit, and nobody pays over a cent more than someone who is below their limit. There's a split exactly when the limits cover the price.
-- **The amounts that people are told** keep those same rules, in the list of gifts, in the share to pay and on the home screen. Each is that person's own part of a split over all of their collection's limits and no others. Everyone who has named a limit has a share of an affordable gift, and nobody else does. The limit that counts is the one that they sent.
+- **The amounts that people are told** keep those same rules, in the list of gifts, in the share to pay and on the home screen. Each is that person's own part of a split over all of their collection's limits and no others. Everyone who has named a limit has a share of an affordable gift, and nobody else does. The home screen leaves out none of their collections.
+- **Your limit** is the one that you sent, and you're shown it whenever you have one. Until a gift is chosen, a request from an up-to-date page can set it to any amount in range, and that changes no other limit.
+- **Marking a share** saves what its owner asked for, only for the choice that the request names, and their share is shown with that mark. That it succeeds is only tested.
 - **Choosing** succeeds exactly when the organizer asks, nothing is chosen yet, the gift is as they saw it, and the collection's limits cover its price. The list of gifts calls a gift affordable by the same total.
 - **Others' limits make no difference to what you're told,** apart from which gifts are affordable and your own share of each. That covers the replies and refusals of every query and mutation about collections, as listed in src/privacy.stet, whoever you are, before and after a choice. None of those mutations copies a limit into another table. NOTES.md says what someone could work out from the figures that they do get.
 - **Every mutation** keeps these rules, which are also checked as each change is saved:

@@ -77,7 +77,15 @@ pub fn viewer(db: State, user: User, id: Str, action: Action) -> Viewer {
 
 // The user's collections, newest first.
 pub fn all_viewers(db: State, user: User) -> List<Viewer> {
+  claim every id: Text {
+    if belongs(db, user, id) { result.any(it => it.collection_id == id) }
+  }
+
   seats = db.contributors.all_with_key(it => it.user, user.id).reversed().keys()
+  prove every id: Text {
+    if belongs(db, user, id) { seats.has((id, user.id)) }
+  }
+
   seats.filter_map(((id, _)) => find_viewer(db, user, id))
 }
 

@@ -34,6 +34,13 @@ export query mine(user: User, db: State) -> List<Summary> {
     every summary in result { summary.standing.asks_what_is_due(db, (summary.id, user.id)) }
   }
 
+  // No collection of theirs is left off it.
+  claim if succeeds {
+    every id: Text {
+      if access.belongs(db, user, id) { result.any(summary => summary.id == id) }
+    }
+  }
+
   access.all_viewers(db, user).map(viewer => Summary {
     id: viewer.collection_id,
     details: viewer.collection.details,

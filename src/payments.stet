@@ -20,6 +20,10 @@ export query progress(user: User, db: State, id: Text) -> Progress {
     result.own_share?.amount.units == amounts.share_of_choice(db, (id, user.id))
   }
 
+  claim if succeeds and result.own_share is some(share) {
+    share.is_paid == (db.payments.row((id, user.id)) is not none)
+  }
+
   progress_for(db, access.viewer(db, user, id, :see))
 }
 
@@ -53,6 +57,10 @@ export mutation set_paid(
   is_paid: Bool,
   follows: Text? = none,
 ) {
+  // A share is marked just as its owner asked, and only for the choice that they meant.
+  claim if succeeds { (db.payments.row((id, user.id)) is not none) == is_paid }
+  claim if succeeds { db.collections.row(id)?.choice?.id == choice_id.value }
+
   viewer = access.viewer(db, user, id, :pay)
   choosing.check_current(viewer.collection, choice_id.value)
   if not db.limits.has(viewer.seat()) { fail calls.invalid("You don't have a share in this gift.") }
