@@ -1,7 +1,10 @@
 # Notes
 
 ## Open questions
-- **How much may someone work out?** The brief shows which gifts are affordable and what you pay, and both depend on the others' limits. In a group of two, the price less your share is the other's share. Someone who keeps changing their limit or a price can find the total of the limits, and by doing that before and after a person answers, that person's limit. Watching your own share move as someone answers can tell you a low limit too. We show no total, no shortfall and no sum collected, and we warn everyone. Closing the gap would mean hiding what's affordable until limits are locked, which the brief rules out.
+- **May a contributor read the others' exact limits? Decide this before a release.** No screen lists one, but anyone in a group of any size can work them out unnoticed. Bo names a limit of 400 while a gift of 400 is listed. He'd pay 275, so the others' limits total 125. Flo's badge turns to Answered and he'd pay 267.50, so her limit is 7.50. We warn everyone that this can be done. Showing a share only after the choice would stop that, and the brief can be read that way. Someone who tried a few dozen limits or prices could still find a limit from what's affordable, unless such changes were rationed. In a group of two, the price less your share is always the other's share.
+- **Should anyone be able to create an account? Decide this before it's public.** They can now, and there's no quota on collections. Four accounts filled a server with 256 MB in 24 seconds, and nobody else could then start a collection. share/joining.stet can make it by invitation. A quota alone would only take more accounts.
+- **What happens when an account is disabled?** Its limit still counts and still shows as Answered, so a gift can be chosen with a share that nobody will see or pay. A disabled organizer's collection can't be handed over. Disabling could instead take them out of collections that have no choice yet.
+- **May one person's mark block an undo for good?** It does now, even for a share of zero or a disabled account. A paid collection also can't be deleted or left, so its limits and its card are kept for ever. The organizer could instead be allowed to undo or delete it anyway, after a warning.
 - **Does the organizer see the money arrive?** The app moves no money, and a bank transfer shows its amount. We suggest an envelope or a box when the organizer says how to pay.
 - **May a limit be lowered after the choice?** We say no, since that would change what others owe after they may have paid. The organizer can undo the choice first.
 

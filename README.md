@@ -25,6 +25,7 @@ It needs no settings, and Node 22.15 or later. Create an account with the code t
 ### Where the proofs stop
 - They're about calls that return, and they trust Stet's store and its sign-in. They end at what an export returns, so they say nothing of the page, or of how long a reply takes.
 - The rules are about this build's changes. Of the rows that another release saved, a start only checks that each limit has a contributor, and each contributor a collection.
+- "Erased" means gone from its table. A limit can stay for a day in the reply that's kept to answer a repeated request, for a day more in the store's files, and in any backup.
 - A new export isn't in the proof of privacy until it's added to src/privacy.stet. It couldn't open a limit, but it could tell whether two of one person's limits are equal, which only the tests might notice.
 
 ## What's only checked as it runs
@@ -35,6 +36,8 @@ It needs no settings, and Node 22.15 or later. Create an account with the code t
 - That the running server tells people what the proofs say. Generated steps, with restarts, are compared with a plain model. That also tests who gets the odd cents, and the counts of who has paid.
 - That no route at all leaks a limit or a share. Tests play a scene twice with different limits, and compare what's sent to the organizer, fellow contributors, someone who hasn't answered, a latecomer and strangers.
 - That only the organizer sees who has paid, that strangers are kept out of every route, that valid requests succeed, and that none panics. The search for a request that panics doesn't reach withdrawing an invitation, which has a plain scene.
+- That a request that was held up doesn't overrule its sender's later decision about money.
+- That nobody is flooded with email about a collection, and that the latest news is still sent.
 - The screens and the emails' wording, and what happens in a race, on a stale screen, after a lost reply and after a crash.
 
 ## Reading it
