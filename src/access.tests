@@ -173,6 +173,7 @@ fn set_up_users(name: Str) -> Customer {
 fn use_a_collection(user: TestClient, name: Str) -> TestClient {
   id = user.send(Server.collections.start(Details { recipient: "friend of {name}" }, :usd))
   colleague = office.newcomer(user, id, "colleague-{name}")
+  decide_as_the_page_does(user, colleague, id)
   colleague.send(Server.group.leave(id))
   _ = colleague.send(Server.group.join(office.invite_code(user, id)))
   user.send(Server.group.remove(id, user.send(Server.group.roster(id)).people[1].id))
@@ -193,4 +194,22 @@ fn use_a_collection(user: TestClient, name: Str) -> TestClient {
 
   user.send(Server.choosing.undo(id, choice_id))
   colleague
+}
+
+// These say which decision they follow, so each works only once. The ones above can be replayed.
+fn decide_as_the_page_does(user: TestClient, colleague: TestClient, id: Str) {
+  colleague_id = user.send(Server.group.roster(id)).people[1].id
+  colleague.send(Server.group.leave(id, follows: last_decision(colleague, id)))
+  _ = colleague.send(Server.group.join(office.invite_code(user, id)))
+  first_limit = Edit<Limit?>.of(none, 1)
+  _ = colleague.send(Server.limits.set(id, first_limit, follows: last_decision(colleague, id)))
+  pin = Seen.of(office.add_gift(user, id, "pin", 1))
+  user.send(Server.choosing.choose(id, pin, follows: last_decision(user, id)))
+  user.send(Server.choosing.undo(id, office.choice_id(user, id)))
+  user.send(Server.group.remove(id, colleague_id, follows: last_decision(user, id)))
+  _ = colleague.send(Server.group.join(office.invite_code(user, id)))
+}
+
+fn last_decision(person: TestClient, id: Str) -> Text {
+  person.send(Server.collections.overview(id)).last_decision
 }
