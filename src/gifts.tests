@@ -114,3 +114,19 @@ test "each person has one heart, which they can move or take back" with scenario
     expect tab.texts(css(".heart")) == ["0", "1"]
   })
 }
+
+test "someone with a high limit can't read off the others' as they answer"
+    with scenarios, test_tabs {
+  play(() => {
+    Office { id, ann, bo, cy } = office.gathered()
+    _ = add_gift(ann, id, "Bike", 500)
+    set_limit(ann, id, 1_000)
+    tab = ann.open_tab("/collections/{id}")
+    set_limit(bo, id, 5)
+    tab.reload()
+    expect tab.texts(css(".own-share strong")) == ["$250.00 to $500.00"]
+    set_limit(cy, id, 20)
+    tab.reload()
+    expect tab.texts(css(".own-share strong")) == ["$166.66 to $500.00"]
+  })
+}
