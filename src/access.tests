@@ -71,6 +71,25 @@ test "no reply gives away a limit, a total or a shortfall" with scenarios {
   })
 }
 
+// The teapot would cost Ann 40 or 28.34, and Cy 35 or 28.33. The mug costs each 10 either way.
+test "no reply tells a share of a gift that isn't the chosen one" with scenarios {
+  set_time_limit(5m)
+  two_worlds.run(play, worlds => {
+    Office { id, ann, bo, cy } = office.with_limits()
+    _ = office.add_gift(ann, id, "Teapot", 85)
+    mug = office.add_gift(ann, id, "Mug", 30)
+    _ = worlds.secretly_either(
+      owner: bo,
+      outsiders: [ann, cy],
+      () => bo.post_call(Server.limits.set(id, Edit<Limit?>.of(10, 10))),
+      () => bo.post_call(Server.limits.set(id, Edit<Limit?>.of(10, 30))),
+    )
+
+    choose_and_undo(ann, [ann, cy], id, mug)
+    ann.send(Server.choosing.choose(id, Seen.of(mug)))
+  })
+}
+
 // Bo pays nothing and Cy pays 35, or else Bo pays 20 and Cy pays 15. Ann pays 45 either way.
 test "no reply tells the organizer a share, even as it's paid" with scenarios {
   set_time_limit(5m)

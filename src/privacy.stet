@@ -1,5 +1,5 @@
 // Proves that other people's limits make no difference to what someone is told, apart from what's
-// affordable and their own share. Nothing calls this code.
+// affordable and their own share of the chosen gift. Nothing calls this code.
 //
 // Each proof makes one call in two worlds, `a` and `b`, in which the others have named different
 // limits, and compares the replies. Add a case for each new export that's about a collection.
@@ -36,15 +36,11 @@ pub spec fn is_as_affordable(a: State, b: State, id: Str, price: Price) -> Bool 
   (price.units <= amounts.total(a.limits, id)) == (price.units <= amounts.total(b.limits, id))
 }
 
-// This is all that the brief lets the person in a seat learn from the others' limits.
+// This is all that the person in a seat may learn from the others' limits.
 pub spec fn have_same_figures(a: State, b: State, seat: Seat) -> Bool {
   collection = a.collections.row(seat.0) else return true
   amounts.share_of_choice(a, seat) == amounts.share_of_choice(b, seat)
-    and every gift in collection.gifts {
-      is_as_affordable(a, b, seat.0, gift.idea.price)
-        and amounts.share(a.limits, seat, gift.idea.price)
-          == amounts.share(b.limits, seat, gift.idea.price)
-    }
+    and every gift in collection.gifts { is_as_affordable(a, b, seat.0, gift.idea.price) }
 }
 
 // A refusal could give a limit away too, so it's compared like any other reply.
