@@ -1,19 +1,23 @@
 # Chip In What You Can
 
-A group gift collection. An organizer lists a few gifts for a colleague, and sends a link around. Everyone privately names the most they'd like to pay, and sees which gifts the group can afford and what each would cost them. The organizer chooses one, and each person gets an email, sees their own share and marks it as paid. People can also put a heart on their favorite gift, and sign a card to print. The app moves no money.
+A group gift collection. An organizer lists a few gifts for a colleague, and sends a link around. Everyone privately names the most they'd like to pay, and sees which gifts the group can afford and the least and the most that each could cost them. The organizer chooses one, and each person gets an email, sees their own share and marks it as paid. People can also put a heart on their favorite gift, and sign a card to print. The app moves no money.
 
     stet run --watch    # serves it at http://127.0.0.1:8081, and prints the mail that it would send
     stet prove --thorough && stet test --thorough --scripts
 
 It needs no settings, and Node 22.15 or later. Create an account with the code that's printed, and start a collection. A built server needs `SMTP=log` to print its mail.
 
+## What it doesn't prevent
+- **A limit can be worked out.** Someone in the group can learn one by trying many limits or prices to see what's affordable, or from their share of a chosen gift. In a group of two, the price less your share is the other's share. The page warns everyone before they answer.
+
 ## What's proved
 - **The split.** For any price and limits, the shares add up to the price, none is over its limit, and nobody pays over a cent more than someone who is below their limit. There's a split exactly when the limits cover the price.
-- **The amounts that people are told** keep those same rules, in the list of gifts, in the share to pay and on the home screen. Each is that person's own part of a split over all of their collection's limits and no others. Everyone who has named a limit has a share of an affordable gift, and nobody else does. The home screen leaves out none of their collections.
+- **The amounts that people are told** keep those same rules, in the share to pay and on the home screen. Each is that person's own part of a split over all of their collection's limits and no others. Everyone who has named a limit has a share of the chosen gift, and nobody else does. The home screen leaves out none of their collections.
+- **The range for a gift.** Everyone who has named a limit gets one for each affordable gift, with the figures that NOTES.md gives. If that gift is chosen while the limits are the same, their share is within it.
 - **Your limit** is the one that you sent, and you're shown it whenever you have one. Until a gift is chosen, a request from an up-to-date page can set it to any amount in range, and that changes no other limit.
 - **Marking a share** saves what its owner asked for, only for the choice that the request names, and their share is shown with that mark. That it succeeds is only tested.
 - **Choosing** succeeds exactly when the organizer asks, nothing is chosen yet, the gift is as they saw it, and the collection's limits cover its price. The list of gifts calls a gift affordable by the same total.
-- **Others' limits make no difference to what you're told,** apart from which gifts are affordable and your own share of each. That covers the replies and refusals of every query and mutation about collections, as listed in src/privacy.stet, whoever you are, before and after a choice. None of those mutations copies a limit into another table. NOTES.md says what someone could work out from the figures that they do get.
+- **Others' limits make no difference to what you're told,** apart from which gifts are affordable and your own share of the chosen gift. That covers the replies and refusals of every query and mutation about collections, as listed in src/privacy.stet, whoever you are, before and after a choice. None of those mutations copies a limit into another table.
 - **Every mutation** keeps these rules, which are also checked as each change is saved:
   - A gift is chosen only if its collection's limits cover it at that moment.
   - While a gift is chosen, the price to split and the collection's limits don't change. A share depends on nothing else.

@@ -107,7 +107,7 @@ pub fn invited_to(db: State, code: Str) -> (Text, Collection) {
 
 // ## Limits
 // A limit leaves this module only for its owner. Others learn what's affordable, and their own
-// share.
+// share of the chosen gift.
 
 pub fn own_limit(db: State, viewer: Viewer) -> Limit? {
   claim if result is not none { db.limits.row(viewer.seat())?.owner == viewer.user_id }
@@ -116,29 +116,48 @@ pub fn own_limit(db: State, viewer: Viewer) -> Limit? {
   stored.read(private_rows.read_as(viewer.user_id))
 }
 
-// What a price means for one person. They have no share if they haven't named a limit.
-pub type Quote = out_of_reach | affordable(own_share: Money?)
+// The least and the most that someone could be asked for, whatever the others' limits are.
+pub data ShareRange { low: Money, high: Money }
+
+// What a price means for one person. They have no range if they haven't named a limit.
+pub type Quote = out_of_reach | affordable(own_range: ShareRange?)
 
 // Whether this is the right quote for the person in that seat.
 pub spec fn Quote.is_for(self, limits: Limits, seat: Seat, price: Price) -> Bool {
   is_covered = price.units <= amounts.total(limits, seat.0)
   match self {
     :out_of_reach => not is_covered
-    :affordable(share) => is_covered and share?.units == amounts.share(limits, seat, price)
+    :affordable(none) => is_covered and limits.row(seat) is none
+    :affordable(some(range)) => is_covered
+      and range.low.units == amounts.least_share(limits, seat, price)
+      and range.high.units == min(amounts.limit(limits, seat), price.units)
+      and amounts.share(limits, seat, price) is some(share)
+      and range.low.units <= share <= range.high.units
   }
 }
 
 pub fn quote(db: State, viewer: Viewer, price: Price) -> Quote {
   claim result.is_for(db.limits, viewer.seat(), price)
   claim (result is :out_of_reach) != can_afford(db.limits, viewer.collection_id, price)
-  claim if result is :affordable(some(share)) {
-    own_limit(db, viewer) is some(limit) and 0 <= share <= limit
+  claim if result is :affordable(some(range)) {
+    own_limit(db, viewer) is some(limit) and 0 <= range.low <= range.high <= limit
   }
 
+  if not can_afford(db.limits, viewer.collection_id, price) { return :out_of_reach }
+  limit = own_limit(db, viewer) else return :affordable(none)
+  even_share = Money.units(price.units / db.limits.count_under(viewer.collection_id))
+  :affordable(ShareRange { low: min(even_share, limit), high: min(price, limit) })
+}
+
+// This takes no price, since an exact share of any other gift would give away limits.
+pub fn share_of_choice(db: State, viewer: Viewer) -> Money? {
+  claim if result is some(share) { own_limit(db, viewer) is some(limit) and 0 <= share <= limit }
+
+  choice = try viewer.collection.choice
   seats = seats_with_limits(db.limits, viewer.collection_id)
-  shares = split.shares(price.units, limits_at(db.limits, seats)) else return :out_of_reach
-  position = seats.find(viewer.seat()) else return :affordable(none)
-  :affordable(Money.units(shares[position]))
+  shares = split.shares(choice.idea.price.units, limits_at(db.limits, seats))
+    else panic("a chosen gift's limits are locked")
+  Money.units(shares[try seats.find(viewer.seat())])
 }
 
 pub fn can_afford(limits: Limits, id: Str, price: Price) -> Bool {

@@ -37,6 +37,12 @@ spec fn in_order(limits: Limits, id: Str) -> List<Cents> {
   answered(limits, id).map(seat => limit(limits, seat))
 }
 
+// An even part of a price, rounded down, or their limit if that's less.
+pub spec fn least_share(limits: Limits, seat: Seat, price: Price) -> Int {
+  group = answered(limits, seat.0)
+  if group.is_empty() { 0 } else { min(price.units / group.size, limit(limits, seat)) }
+}
+
 // Their part of the gift that has been chosen, if one has.
 pub spec fn share_of_choice(db: State, seat: Seat) -> Cents? {
   choice = try db.collections.row(seat.0)?.choice

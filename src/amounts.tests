@@ -4,7 +4,7 @@ import calls { Seen }
 import server/scenarios { TestClient, kill, start }
 import ../share/money { Money }
 import ./account { joined }
-import ./access { Quote }
+import ./access { Quote, ShareRange }
 import ./choosing
 import ./collections { Details }
 import ./gifts { Gift }
@@ -68,12 +68,15 @@ fn Model.pass_the_hat(self, present: Present) -> List<Int>? {
 }
 
 fn Model.quote(self, person: Person, present: Present) -> Quote {
-  given = @pass_the_hat(present) else return :out_of_reach
-  :affordable(@limits[Int(person)].map(_ => Money.units(given[Int(person)])))
+  if @pass_the_hat(present) is none { return :out_of_reach }
+  limit = @limits[Int(person)] else return :affordable(none)
+  low = min(present.cents / @limits.count(it => it is not none), limit)
+  :affordable(ShareRange { low: Money.units(low), high: Money.units(min(limit, present.cents)) })
 }
 
 fn Model.owed_by(self, person: Person) -> Money? {
-  if @quote(person, try @chosen) is :affordable(amount) { amount } else { none }
+  given = try @pass_the_hat(try @chosen)
+  @limits[Int(person)].map(_ => Money.units(given[Int(person)]))
 }
 
 data Scene { id: Text, clients: List<TestClient>, presents: List<Gift> }
@@ -128,11 +131,16 @@ fn Scene.send(self, step: Step) {
 fn Scene.compare(self, model: Model, person: Person) {
   (client, has_paid) = (@clients[Int(person)], model.paid[Int(person)])
   expect client.send(Server.limits.mine(@id))?.units == model.limits[Int(person)]
-  expect client.send(Server.gifts.list(@id)).map(listed => listed.quote)
-    == Present.all.map(present => model.quote(person, present))
+  quotes = client.send(Server.gifts.list(@id)).map(listed => listed.quote)
+  expect quotes == Present.all.map(present => model.quote(person, present))
 
   progress = client.send(Server.payments.progress(@id))
   expect progress.own_share?.amount == model.owed_by(person)
+  if progress.own_share is some(share) and model.chosen is some(present) {
+    expect quotes[Int(present)] is :affordable(some(range))
+      and range.low <= share.amount <= range.high
+  }
+
   expect (progress.own_share?.is_paid == true) == has_paid
   expect progress.paid_count == model.paid.count(it => it)
   expect progress.share_count == model.limits.count(it => it is not none)

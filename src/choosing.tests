@@ -20,7 +20,7 @@ test "a lowered limit stops the choice only if it leaves the group short" with s
 
     set_limit(cy, id, 25)
     ann.send(choosing)
-    expect cy.send(Server.gifts.list(id))[0].quote == :affordable(25)
+    expect office.shares([cy], id) == [25]
   })
 }
 

@@ -1,4 +1,4 @@
-// The gifts that the organizer has in mind, and what each would cost the person who is looking.
+// The gifts that the organizer has in mind, and what each could cost the person who is looking.
 import calls { Edit, Seen }
 import server/backend { Tx, User }
 import ./access { Quote }
@@ -13,7 +13,7 @@ const max_gifts = 12
 pub data ListedGift { gift: Gift, quote: Quote, hearts: Int, is_favorite: Bool }
 
 export query list(user: User, db: State, id: Text) -> List<ListedGift> {
-  // Everyone in the collection is shown each of its gifts, with their own part of its price.
+  // Everyone in the collection is shown each of its gifts, with a range that their share is within.
   claim succeeds == access.belongs(db, user, id)
   claim if succeeds {
     db.collections.row(id) is some(saved) and is_permutation(result.map(it => it.gift), saved.gifts)

@@ -1,26 +1,84 @@
 import test_tabs { css }
 import server/scenarios { TestClient, becomes_true }
+import ../share/money { Money }
 import ./account { joined }
+import ./choosing
 import ./collections { Details }
 import ./group
+import ./limits
 import ./main { play }
-import ./office { add_gift, Office, set_limit }
+import ./office { add_gift, Office, set_limit, Shortlist }
+import ./payments
 
 fn quotes(person: TestClient, id: Str) -> List<Quote> {
   person.send(Server.gifts.list(id)).map(listed => listed.quote)
 }
 
-test "each person is quoted their own share of each gift, cheapest first" with scenarios {
+fn between(low: Money, high: Money) -> Quote { :affordable(access.ShareRange { low, high }) }
+
+test "each person is quoted their own range for each gift, cheapest first" with scenarios {
   play(() => {
     Office { id, ann, bo, cy } = office.with_limits()
     di = office.newcomer(ann, id, "Di")
     _ = add_gift(ann, id, "Hamper", 95.01)
     _ = add_gift(ann, id, "Teapot", 70.01)
     _ = add_gift(ann, id, "Blanket", 95)
-    expect quotes(ann, id) == [:affordable(30.01), :affordable(50), :out_of_reach]
-    expect quotes(bo, id) == [:affordable(10), :affordable(10), :out_of_reach]
-    expect quotes(cy, id) == [:affordable(30), :affordable(35), :out_of_reach]
+    expect quotes(ann, id) == [between(23.33, 50), between(31.66, 50), :out_of_reach]
+    expect quotes(bo, id) == [between(10, 10), between(10, 10), :out_of_reach]
+    expect quotes(cy, id) == [between(23.33, 35), between(31.66, 35), :out_of_reach]
     expect quotes(di, id) == [:affordable(none), :affordable(none), :out_of_reach]
+  })
+}
+
+test "the page shows a range, or one amount if its ends are equal" with scenarios, test_tabs {
+  play(() => {
+    Shortlist { id, ann, bo, cy, di, .. } = office.with_shortlist()
+    for dollars in [10, 0] {
+      set_limit(cy, id, Money.units(dollars * 100))
+      tabs = [ann, bo, cy, di].map(person => person.open_tab("/collections/{id}"))
+      shown = tabs.map(tab => tab.texts(css(".own-share")))
+      expect shown[0] == ["You'd pay $10.00 to $30.00", "You'd pay $28.33 to $50.00"]
+      expect shown[1] == ["You'd pay $10.00 to $30.00", "You'd pay $28.33 to $40.00"]
+      expect shown[2] == ["You'd pay ${dollars}.00", "You'd pay ${dollars}.00"]
+      expect shown[3].is_empty()
+      for tab in tabs {
+        expect tab.texts(css(".gift .status")) == ["Affordable", "Affordable", "Out of reach"]
+        expect tab.has_text(css("main"), "the low figure, give or take a cent, unless others stop")
+      }
+    }
+  })
+}
+
+fn all_replies(person: TestClient, id: Str) -> List<Text> {
+  [
+    person.post_call(Server.collections.mine()).body,
+    person.post_call(Server.collections.overview(id)).body,
+    person.post_call(Server.gifts.list(id)).body,
+    person.post_call(Server.group.roster(id)).body,
+    person.post_call(Server.limits.mine(id)).body,
+    person.post_call(Server.payments.progress(id)).body,
+  ]
+}
+
+test "a new limit that leaves the same gifts affordable changes nothing for others" with scenarios {
+  play(() => {
+    Shortlist { id, ann, bo, cy, di, .. } = office.with_shortlist()
+    before = [ann, bo, di].map(person => all_replies(person, id))
+    set_limit(cy, id, 0)
+    expect [ann, bo, di].map(person => all_replies(person, id)) == before
+  })
+}
+
+test "a choice gives exact shares of that gift, and the others keep their ranges" with scenarios {
+  play(() => {
+    Shortlist { id, ann, bo, cy, di, mug, teapot } = office.with_shortlist()
+    ann.send(Server.choosing.choose(id, Seen.of(mug)))
+    expect office.shares([ann, bo, cy, di], id) == [10, 10, 10]
+    expect quotes(bo, id) == [between(10, 30), between(28.33, 40), :out_of_reach]
+
+    ann.send(Server.choosing.undo(id, office.choice_id(ann, id)))
+    ann.send(Server.choosing.choose(id, Seen.of(teapot)))
+    expect office.shares([ann, bo, cy, di], id) == [37.50, 37.50, 10]
   })
 }
 
@@ -60,12 +118,12 @@ test "the page shows what's affordable, and follows other people's limits"
     expect tab.texts(css(".gift h3")) == ["Book", "Teapot", "Hamper"]
     expect tab.texts(css(".gift .price")) == ["$24.00", "$70.00", "$120.00"]
     expect tab.texts(css(".gift .status")) == ["Affordable", "Affordable", "Out of reach"]
-    expect tab.texts(css(".own-share strong")) == ["$8.00", "$30.00"]
+    expect tab.texts(css(".own-share strong")) == ["$8.00 to $24.00", "$23.33 to $35.00"]
     expect tab.is_visible("The group can afford 2 of 3 so far.") and not tab.is_visible("Add idea")
 
     set_limit(ann, id, 75)
     expect becomes_true(5s, () => tab.is_visible("The group can afford 3 of 3 so far."))
-    expect tab.texts(css(".own-share strong")) == ["$8.00", "$30.00", "$35.00"]
+    expect tab.texts(css(".own-share strong")) == ["$8.00 to $24.00", "$23.33 to $35.00", "$35.00"]
   })
 }
 

@@ -1,6 +1,7 @@
 import test_tabs { css, open_tab }
 import server/scenarios { TestClient, anonymous, becomes_true }
 import ./account { join_by_form, joined, signed_in }
+import ./choosing
 import ./gifts
 import ./main { play }
 import ./office { invite_code, Office }
@@ -111,8 +112,11 @@ test "200 people can share the dearest gift, and one more is turned away" with s
     for number in 4..=200 { people.push(office.newcomer(ann, id, "person{number}")) }
 
     for person in people { office.set_limit(person, id, 100_000) }
-    _ = office.add_gift(ann, id, "Boat", 100_000)
-    expect bo.send(Server.gifts.list(id))[0].quote == :affordable(500)
+    boat = office.add_gift(ann, id, "Boat", 100_000)
+    expect bo.send(Server.gifts.list(id))[0].quote
+      == :affordable(access.ShareRange { low: 500, high: 100_000 })
+    ann.send(Server.choosing.choose(id, calls.Seen.of(boat)))
+    expect office.shares([bo], id) == [500]
     expect office.newcomer(ann, id, "extra") fails e and e.message.contains("is full")
   })
 }

@@ -101,8 +101,7 @@ test "everyone is warned before they answer, however many already have" with sce
   })
 }
 
-// NOTES.md asks the owner about this. While it can be done, people have to be told.
-test "the sixth person to answer is warned, since their limit can be read off another's screen"
+test "the sixth person's limit can't be read off another's screen, and they're still warned"
     with scenarios, test_tabs {
   play(() => {
     Office { id, ann, bo, .. } = office.with_limits()
@@ -110,12 +109,15 @@ test "the sixth person to answer is warned, since their limit can be read off an
     _ = office.add_gift(ann, id, "Bike", 400)
     set_limit(bo, id, 400)
     watcher = bo.open_tab("/collections/{id}")
-    expect watcher.texts(css(".own-share strong")) == ["$275.00"]
+    expect watcher.texts(css(".own-share strong")) == ["$80.00 to $400.00"]
 
     flo = office.newcomer(ann, id, "Flo")
     set_limit(flo, id, 7.50)
     wait(2s)
-    expect watcher.texts(css(".own-share strong")) == ["$267.50"]
-    expect flo.open_tab("/collections/{id}").has_text(css(".private"), "what's affordable")
+    expect watcher.texts(css(".own-share strong")) == ["$66.66 to $400.00"]
+    expect flo.open_tab("/collections/{id}").has_text(
+      css(".private"),
+      "many limits or prices to see what's affordable, or from their share of a chosen gift",
+    )
   })
 }

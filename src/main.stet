@@ -24,7 +24,11 @@ import ./routes
 import ./state { database }
 
 // Nothing else can look inside a saved limit.
-claim never uses private_rows.read_as except [access.own_limit, access.quote, access.can_afford]
+claim never uses private_rows.read_as except [
+  access.own_limit,
+  access.share_of_choice,
+  access.can_afford,
+]
 
 // Nor can anything put one in an index, or make up limits to compare it with.
 claim never uses private_rows.Private.read_for_index
@@ -32,9 +36,10 @@ claim never uses private_rows.Private.new except [limits.set]
 
 // Only the rules and these exports can call those, so the code that sends email can't. Before you
 // list another export, cover it in privacy.stet.
-claim never uses access.own_limit except [limits.mine, limits.set]
-claim never uses access.quote except [gifts.list, payments.progress, collections.mine]
-claim never uses access.can_afford except [choosing.choose, state.State.rules]
+claim never uses access.own_limit except [limits.mine, limits.set, access.quote]
+claim never uses access.share_of_choice except [payments.progress, collections.mine]
+claim never uses access.can_afford except [choosing.choose, state.State.rules, access.quote]
+claim never uses access.quote except [gifts.list]
 
 fn main() {
   system.private_file_modes()  // so that this machine's other users can't read what it saves

@@ -1,7 +1,7 @@
 // The colleagues that most scenes begin with.
 import calls { Edit, Seen }
 import server/scenarios { TestClient }
-import ../share/money { Limit, Price }
+import ../share/money { Limit, Money, Price }
 import ./account { joined }
 import ./choosing
 import ./collections { Details }
@@ -54,6 +54,34 @@ pub fn with_choice() -> Office {
   teapot = add_gift(team.ann, team.id, "Teapot", 85)
   team.ann.send(Server.choosing.choose(team.id, Seen.of(teapot)))
   team
+}
+
+// Ann's limit is 50, Bo's is 40 and Cy's is 10, and Di hasn't answered. The gifts are a mug for 30,
+// a teapot for 85 and a lamp for 100.01.
+pub data Shortlist {
+  id: Text,
+  ann: TestClient,
+  bo: TestClient,
+  cy: TestClient,
+  di: TestClient,
+  mug: Gift,
+  teapot: Gift,
+}
+
+pub fn with_shortlist() -> Shortlist {
+  Office { id, ann, bo, cy } = gathered()
+  di = newcomer(ann, id, "Di")
+  set_limit(ann, id, 50)
+  set_limit(bo, id, 40)
+  set_limit(cy, id, 10)
+  (mug, teapot) = (add_gift(ann, id, "Mug", 30), add_gift(ann, id, "Teapot", 85))
+  _ = add_gift(ann, id, "Lamp", 100.01)
+  Shortlist { id, ann, bo, cy, di, mug, teapot }
+}
+
+// Leaves out anyone who has no share.
+pub fn shares(people: [TestClient], id: Str) -> List<Money> {
+  people.filter_map(person => person.send(Server.payments.progress(id)).own_share?.amount)
 }
 
 pub fn choice_id(person: TestClient, id: Str) -> Text {

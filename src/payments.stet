@@ -42,9 +42,8 @@ fn own_share(db: State, viewer: Viewer) -> Share? {
   }
 
   choice = try viewer.collection.choice
-  :affordable(amount) =
-    access.quote(db, viewer, choice.idea.price) else panic("a chosen gift's limits are locked")
-  Share { choice_id: choice.id, amount: try amount, is_paid: db.payments.has(viewer.seat()) }
+  amount = try access.share_of_choice(db, viewer)
+  Share { choice_id: choice.id, amount, is_paid: db.payments.has(viewer.seat()) }
 }
 
 // A share of zero is marked like any other. Doing that automatically would show whose it was.

@@ -26,7 +26,7 @@ pub view GiftList(overview: Overview, listed_gifts: List<ListedGift>, waiting_fo
         }
       </ul>
       <small class="muted">
-        "Your share can go up or down as others answer, but never past your limit."
+        "You pay the low figure, give or take a cent, unless others stop at their limits. You never pay more than your own limit."
       </small>
     } else if overview.allowed.has(:edit_gifts) {
       <p class="muted">"Add a few at different prices, and see which the group can reach."</p>
@@ -87,10 +87,10 @@ view GiftRow(overview: Overview, listed: ListedGift, waiting_for: Int) {
         }
       </p>
     </div>
-    if listed.quote is :affordable(some(share)) {
+    if listed.quote is :affordable(some(range)) {
       <p class="own-share">
         <small class="muted">"You'd pay "</small>
-        <strong>{wording.amount(share, overview.currency)}</strong>
+        <strong>{wording.range(range.low, range.high, overview.currency)}</strong>
       </p>
     }
     <div class="row buttons">

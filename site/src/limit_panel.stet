@@ -48,7 +48,7 @@ pub view LimitPanel(overview: Overview, limit: Limit?) {
       }
     </p>
     <small class="muted">
-      "Nobody is shown your limit, but someone in the group could work it out by watching what's affordable and what they'd pay."
+      "Nobody is shown your limit, but someone in the group could work it out by trying many limits or prices to see what's affordable, or from their share of a chosen gift."
     </small>
   </section>
 }
@@ -66,7 +66,7 @@ view SplitHelp() {
         </p>
         <SplitDemo/>
         <small class="muted">
-          "No screen lists your limit. It does affect what others pay, so someone who watches their own figures closely could work it out."
+          "No screen lists your limit. It does affect what's affordable and what others pay, so someone could work it out by trying many limits or prices, or from their share of a chosen gift."
         </small>
         <button on.click={@is_open = false}>"Got it"</button>
       </div>

@@ -11,3 +11,8 @@ pub fn occasion(details: Details) -> Text {
 pub fn amount(value: Money, currency: Currency) -> Text {
   locale.money_minor(value.units, currency.code)
 }
+
+pub fn range(low: Money, high: Money, currency: Currency) -> Text {
+  if low == high { return amount(low, currency) }
+  "{amount(low, currency)} to {amount(high, currency)}"
+}
