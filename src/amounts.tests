@@ -3,7 +3,7 @@
 import calls { Seen }
 import server/scenarios { TestClient, kill, start }
 import ../share/money { Money }
-import ./account { joined }
+import ./account { joined, signed_in }
 import ./access { Quote, ShareRange }
 import ./choosing
 import ./collections { Details }
@@ -13,9 +13,11 @@ import ./limits
 import ./main { play }
 import ./office
 import ./payments
+import ./people { disable }
 
 // These are in the order that they made their accounts. Bo is the organizer.
 type Person = ann | bo | cy | di
+type Colleague = Person where it is not :bo
 
 // With amounts of a few cents, ties, odd cents and exact fits come up often.
 type FewCents = Int where 0 <= it <= 7
@@ -33,21 +35,34 @@ type Step =
   | mark(Person, is_paid: Bool)
   | leave_and_return(Person)
   | remove_and_return(Person)
+  | set_disabled(Colleague, is_disabled: Bool)
   | crash
 
 type Steps = List<Step> where it.size <= 12
 
-data Model { limits: List<Int?>, paid: List<Bool>, chosen: Present? = none }
+data Model { limits: List<Int?>, paid: List<Bool>, disabled: List<Bool>, chosen: Present? = none }
+
+fn Model.is_signed_out(self, step: Step) -> Bool {
+  step is :set_limit(person, _) | :mark(person, _) | :leave_and_return(person)
+    and @disabled[Int(person)]
+}
 
 // Returns whether the step is allowed.
 fn Model.follow(edit self, step: Step) -> Bool {
+  if @is_signed_out(step) { return false }
   match step {
+    :choose(_) if Person.all.any(it => @disabled[Int(it)] and @limits[Int(it)] is not none) =>
+      return false
     :set_limit(person, cents) if @chosen is none => @limits[Int(person)] = Int(cents)
     :choose(present) if @chosen is none and @pass_the_hat(present) is not none => @chosen = present
     :undo if @chosen is not none and not @paid.has(true) => @chosen = none
     :mark(person, is_paid) if @owed_by(person) is not none => @paid[Int(person)] = is_paid
     :leave_and_return(person) | :remove_and_return(person)
-      if person is not :bo and @owed_by(person) is none => @limits[Int(person)] = none
+        if person is not :bo and @owed_by(person) is none => {
+      @limits[Int(person)] = none
+      @disabled[Int(person)] = false  // They're enabled so that they can return.
+    }
+    :set_disabled(person, is_disabled) => @disabled[Int(person)] = is_disabled
     :crash => {}
     else => return false
   }
@@ -101,7 +116,12 @@ fn set_up(first_limits: [FewCents]) -> Scene {
   Scene { id: ids[1], clients, presents }
 }
 
-fn Scene.send(self, step: Step) {
+fn Scene.set_disabled(edit self, person: Person, is_disabled: Bool) {
+  disable(person.name, is_disabled: is_disabled)
+  if not is_disabled { @clients[Int(person)] = signed_in(person.name) }
+}
+
+fn Scene.send(edit self, step: Step) {
   organizer = @clients[Int(Person.bo)]
   choice_id = organizer.send(Server.collections.overview(@id)).choice?.id else "none"
   match step {
@@ -117,6 +137,7 @@ fn Scene.send(self, step: Step) {
       listed = roster.people.first_where(it => it.name == person.name) else panic("not listed")
       organizer.send(Server.group.remove(@id, listed.id))
     }
+    :set_disabled(person, is_disabled) => @set_disabled(person, is_disabled)
     :crash => {
       kill()
       start([])
@@ -124,6 +145,7 @@ fn Scene.send(self, step: Step) {
   }
 
   if step is :leave_and_return(person) | :remove_and_return(person) {
+    @set_disabled(person, false)
     _ = @clients[Int(person)].send(Server.group.join(office.invite_code(organizer, @id)))
   }
 }
@@ -155,16 +177,25 @@ fn Scene.compare(self, model: Model, person: Person) {
 
 fn play_both(first_limits: [FewCents], steps: [Step]) {
   play(() => {
-    scene = set_up(first_limits)
-    var model = Model { limits: first_limits.map(it => some(Int(it))), paid: List.filled(4, false) }
+    var scene = set_up(first_limits)
+    var model = Model {
+      limits: first_limits.map(it => some(Int(it))),
+      paid: List.filled(4, false),
+      disabled: List.filled(4, false),
+    }
+
     for step in steps {
       if model.follow(step) {
         scene.send(step)
+      } else if model.is_signed_out(step) {
+        expect scene.send(step) fails e and e.kind is :signed_out
       } else {
         expect scene.send(step) fails e and e.kind is :invalid | :forbidden
       }
 
-      for person in Person.all { scene.compare(model, person) }
+      for person in Person.all.filter(it => not model.disabled[Int(it)]) {
+        scene.compare(model, person)
+      }
     }
   })
 }
@@ -182,6 +213,17 @@ test "a choice that's paid, unmarked and undone is split afresh the next time" w
       :choose(:mug), :mark(:cy, true), :undo, :remove_and_return(:di), :crash, :mark(:cy, false),
       :undo, :remove_and_return(:di), :set_limit(:ann, 6), :choose(:lamp), :set_limit(:cy, 1),
       :choose(:lamp), :mark(:di, true), :leave_and_return(:di), :set_limit(:di, 7),
+    ],
+  )
+}
+
+test "a disabled account's limit blocks a choice, and disabling changes no amount" with scenarios {
+  play_both(
+    [7, 7, 0, 2],
+    [
+      :set_disabled(:cy, true), :choose(:mug), :crash, :choose(:mug), :set_disabled(:cy, false),
+      :choose(:mug), :mark(:di, true), :set_disabled(:di, true), :mark(:di, false), :undo,
+      :set_disabled(:di, false),
     ],
   )
 }

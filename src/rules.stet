@@ -1,5 +1,6 @@
 // What each rule in `State.rules` means. Each function says whether a change follows its rule, and
 // `actor` is the user who made the change. A row is none before it's added and after it's removed.
+import server/members { Members }
 import ./access
 import ./state { State }
 
@@ -33,6 +34,13 @@ pub fn choices_are_affordable(before: State, after: State) -> Bool {
   after.collections.all_changes(before.collections, (id, was, now) => {
     choice = now?.choice else return true
     was?.choice == choice or access.can_afford(after.limits, id, choice.idea.price)
+  })
+}
+
+pub fn choices_have_payers(before: State, after: State, accounts: Members) -> Bool {
+  after.collections.all_changes(before.collections, (id, was, now) => {
+    if now?.choice is none or now?.choice == was?.choice { return true }
+    after.limits.all().under(id).keys().all(seat => accounts.get(seat.1)?.disabled != true)
   })
 }
 

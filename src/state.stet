@@ -149,6 +149,12 @@ pub State is saved_state.Stored {
     )
     proved require affordable
 
+    payable = tx.keeps_rule(
+      "a choice gives no share to a disabled account",
+      rules.choices_have_payers(before, after, tx.members),
+    )
+    proved require payable
+
     same_shares = tx.keeps_rule(
       "a chosen gift and its limits stay as they were",
       rules.shares_are_fixed(before, after),

@@ -122,6 +122,23 @@ test "another collection's limits don't help to cover a gift, however alike its 
     == "a gift is chosen only if the limits cover it"
 }
 
+test "a choice gives no share to a disabled account" {
+  var before = gathering(), tx = saved_state.fake_tx("ann", Moment.epoch())
+  cy = members.add_account(edit tx, "cyrus", members.no_password(), database)
+  join(edit before, cy.id)
+  set_limit(edit before, cy.id, 0)
+  is_disabled = each(false, true)
+  if is_disabled {
+    members.disable(edit tx, cy.id, members.allowed_by_app(), database)
+  }
+
+  var after = copy before
+  choose(edit after, 30)
+  saved_state.run_rules(before, after, edit tx)
+  expect tx.broken_rule.map(rule => "{rule.text()}")
+    == if is_disabled { "a choice gives no share to a disabled account" } else { none }
+}
+
 test "a chosen gift and its limits stay as they were" {
   rule = "a chosen gift and its limits stay as they were"
   expect broken_rule(chosen(), "ann", db => change(edit db, it => it.choice = none)) is none
