@@ -33,6 +33,7 @@ pub type Action =
   | choose
   | undo_choice
   | see_who_paid
+  | see_who_is_disabled
   | delete
 
 // Says why someone may not do something, or none if they may. The first row that matches wins.

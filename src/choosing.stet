@@ -1,7 +1,9 @@
 // The organizer's choice of a gift.
 import calls { Seen }
 import server/backend { Tx, User }
+import server/members { Members }
 import ./access
+import ./account
 import ./amounts
 import ./decisions
 import ./gifts { Gift }
@@ -24,15 +26,20 @@ export mutation choose(
     and was.choice is none
     and was.gifts.first_where(it => it.id == seen.value.id) == seen.value
     and (follows is none or follows == (old db.contributors).row((id, user.id))?.last_decision)
+  spec all_can_pay = every seat in amounts.answered(old db.limits, id) {
+    (old tx.members).get(seat.1)?.disabled != true
+  }
 
-  // A gift is refused if the limits fall short, and otherwise the organizer gets the one they saw.
-  claim succeeds == (may_choose and is_covered)
+  // A gift is refused if the limits fall short or one is a disabled account's, and otherwise the
+  // organizer gets the one they saw.
+  claim succeeds == (may_choose and is_covered and all_can_pay)
   claim if succeeds { db.collections.row(id)?.choice?.idea == seen.value.idea }
 
   viewer = access.viewer(db, user, id, :choose)
   saved = viewer.collection
   gift = saved.gifts[gifts.position_of(saved, seen.value.id)]
   seen.check_unchanged(gift)
+  check_all_can_pay(db, tx.members, id)
   if not access.can_afford(db.limits, id, gift.idea.price) {
     fail calls.invalid(
       "The group's limits no longer cover “{gift.idea.name}”, so it wasn't chosen."
@@ -43,6 +50,20 @@ export mutation choose(
   choice = Choice { id: tx.new_id(), idea: gift.idea }
   db.collections.put(id, Collection { ..saved, choice })
   news.announce(db, edit tx, id)
+}
+
+// A limit of zero counts too, or the organizer could tell it from any other.
+fn check_all_can_pay(db: State, accounts: Members, id: Str) {
+  disabled = db.limits.all().under(id).keys().filter(seat => account.is_disabled(accounts, seat.1))
+  if disabled.is_empty() { return }
+  names = disabled.map(seat => account.name_of(db, seat.1)).join(", ")
+  fail calls.invalid(
+    if disabled.size == 1 {
+      "{names}'s account is disabled, so their share would go unpaid. Remove them first."
+    } else {
+      "These accounts are disabled, so their shares would go unpaid: {names}. Remove them first."
+    }
+  )
 }
 
 export mutation undo(user: User, edit db: State, edit tx: Tx, id: Text, choice_id: Text) {

@@ -1,10 +1,13 @@
 // What a disabled account means for the collections that it's in.
 import calls { Seen }
-import server/scenarios { checkpoint, wait }
+import test_tabs { css }
+import server/scenarios { becomes_true, checkpoint, kill, start, wait }
+import ./account { signed_in }
 import ./choosing
 import ./group
 import ./main { play }
-import ./office { Shortlist }
+import ./office { Office, Shortlist }
+import ./payments
 import ./people { disable }
 
 test "no gift is chosen until someone whose account is disabled has been removed" with scenarios {
@@ -23,5 +26,70 @@ test "no gift is chosen until someone whose account is disabled has been removed
     expect office.shares([ann, bo], id) == [45, 40]
     wait(1m)
     expect since.outgoing_calls("MAIL").size == 1
+  })
+}
+
+test "the refusal names everyone with a limit who is disabled, until they're enabled"
+    with scenarios {
+  play(() => {
+    Shortlist { id, ann, cy, teapot, .. } = office.with_shortlist()
+    office.set_limit(cy, id, 0)
+    for name in ["Bo", "Cy", "Di"] { disable(name) }
+    choosing = Server.choosing.choose(id, Seen.of(teapot))
+    expect ann.send(choosing) fails e and e.message.ends_with("unpaid: Bo, Cy. Remove them first.")
+    disable("Bo", is_disabled: false)
+    expect ann.send(choosing) fails e and e.message.starts_with("Cy's account is disabled")
+    disable("Cy", is_disabled: false)
+    ann.send(choosing)
+    expect office.shares([ann, signed_in("Bo"), signed_in("Cy")], id) == [45, 40, 0]
+  })
+}
+
+test "only the organizer is shown whose account is disabled" with scenarios, test_tabs {
+  play(() => {
+    Shortlist { id, ann, bo, .. } = office.with_shortlist()
+    before = bo.post_call(Server.group.roster(id)).body
+    disable("Cy")
+    kill()
+    start([])
+    expect bo.post_call(Server.group.roster(id)).body == before
+    expect not bo.open_tab("/collections/{id}").is_visible("Account disabled")
+
+    tab = ann.open_tab("/collections/{id}")
+    expect tab.texts(css(".people li")).map(row => row.contains("Account disabled"))
+      == [false, false, true, false]
+    tab.click("Choose Teapot")
+    tab.click("Choose it")
+    expect tab.has_text(css("body"), "Cy's account is disabled")
+    disable("Cy", is_disabled: false)
+    expect becomes_true(5s, () => not tab.is_visible("Account disabled"))
+  })
+}
+
+test "disabling someone with no limit, or after the choice, changes no share"
+    with scenarios, test_tabs {
+  play(() => {
+    Shortlist { id, ann, bo, teapot, .. } = office.with_shortlist()
+    disable("Di")
+    ann.send(Server.choosing.choose(id, Seen.of(teapot)))
+    tab = ann.open_tab("/collections/{id}")
+    disable("Cy")
+    wait(2s)
+    expect tab.texts(css(".people li")).map(row => row.contains("Account disabled"))
+      == [false, false, true, true]
+    expect office.shares([ann, bo], id) == [37.50, 37.50]
+    disable("Cy", is_disabled: false)
+    expect office.shares([signed_in("Cy")], id) == [10]
+  })
+}
+
+test "a disabled organizer's collection stays as it is" with scenarios {
+  play(() => {
+    Office { id, bo, cy, .. } = office.with_choice()
+    office.pay(bo, id)
+    disable("Ann")
+    office.pay(cy, id)
+    expect office.shares([bo, cy], id) == [10, 35]
+    expect bo.send(Server.payments.progress(id)).paid_count == 2
   })
 }

@@ -1,16 +1,17 @@
 // Who is in a collection, and how they join and leave it.
 import calls
-import server/backend { Tx, User }
+import server/backend { Request, Tx, User }
+import server/members { Members }
 import ../share/occasions { Occasion }
 import ./access { Viewer }
 import ./account
 import ./decisions
-import ./state { Collection, Contributor, Seat, State }
+import ./state { Collection, Contributor, database, Seat, State }
 
 // Each screen lists everyone, and splits each price among them.
 const max_contributors = 200
 
-// `has_paid` is none for those who may not know it.
+// `has_paid` and `is_disabled` are none for those who may not know them.
 pub data Person {
   key id: Text,
   name: Text,
@@ -18,13 +19,21 @@ pub data Person {
   is_organizer: Bool,
   has_limit: Bool,
   has_paid: Bool?,
+  is_disabled: Bool?,
 }
 
 // Only the organizer gets `invite_code`.
 pub data Roster { people: List<Person>, invite_code: Text? }
 
+// A query that takes `db` can't read the accounts. privacy.stet covers `roster_for`, so keep all
+// the work there.
+export query roster(user: User, request: Request, id: Text) -> Roster {
+  accounts = database.members()
+  database.read(request, db => roster_for(user, db, accounts, id))
+}
+
 // Lists people in the order that they joined.
-export query roster(user: User, db: State, id: Text) -> Roster {
+pub fn roster_for(user: User, db: State, accounts: Members, id: Str) -> Roster {
   viewer = access.viewer(db, user, id, :see)
   rows = db.contributors.all().under(id).to_list().sorted_by(((_, row)) => row.joined)
   people = rows.map(((seat, _)) => Person {
@@ -34,6 +43,11 @@ export query roster(user: User, db: State, id: Text) -> Roster {
     is_organizer: seat.1 == viewer.collection.organizer_id,
     has_limit: db.limits.has(seat),
     has_paid: if viewer.may(:see_who_paid) { db.payments.has(seat) } else { none },
+    is_disabled: if viewer.may(:see_who_is_disabled) {
+      account.is_disabled(accounts, seat.1)
+    } else {
+      none
+    },
   })
 
   Roster {

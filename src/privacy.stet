@@ -5,6 +5,7 @@
 // limits, and compares the replies. Add a case for each new export that's about a collection.
 import calls { Edit, Seen }
 import server/backend { Tx, User }
+import server/members { Members }
 import ../share/money { Currency, Limit, Price }
 import ./amounts
 import ./card
@@ -66,6 +67,7 @@ pub type Query =
 pub fn queries_keep_limits_private(
   a: State,
   b: State,
+  accounts: Members,
   user: User,
   id: Text,
   query: Query,
@@ -85,7 +87,7 @@ pub fn queries_keep_limits_private(
     :gifts => gift_lists_agree(a, b, user, id)
     :own_limit => agree(a, b, db => limits.mine(user, db, id))
     :progress => agree(a, b, db => payments.progress(user, db, id))
-    :roster => agree(a, b, db => group.roster(user, db, id))
+    :roster => agree(a, b, db => group.roster_for(user, db, accounts, id))
     :invitation(code) => agree(a, b, db => group.invitation(user, db, code))
     :card => agree(a, b, db => card.open(user, db, id))
   }

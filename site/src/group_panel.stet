@@ -63,6 +63,7 @@ view PersonRow(overview: Overview, person: Person) {
         {person.name} if person.is_you { " (you)" }
       </span>
       if person.is_organizer { <small class="muted">"Organizer"</small> }
+      if person.is_disabled == true { <small class="danger">"Account disabled"</small> }
     </div>
     <StandingBadge person={person} is_chosen={overview.choice is not none}/>
     if overview.allowed.has(:remove_people) {
