@@ -1,6 +1,7 @@
 import test_tabs { css }
-import server/scenarios { wait }
+import server/scenarios { TestClient, kill, wait }
 import ./account { joined }
+import ./group
 import ./main { play }
 import ./office { Office }
 
@@ -98,5 +99,30 @@ test "the home screen says what each collection needs from you" with scenarios, 
     tab.reload()
     expect tab.texts(css("h2, h3"))
       == ["Under way", "A gift for Omar", "Finished", "A gift for Priya"]
+  })
+}
+
+fn start_one(person: TestClient) -> Text {
+  person.send(Server.collections.start(Details { recipient: "Priya" }, :usd))
+}
+
+test "one account organizes at most 50 collections at a time" with scenarios, test_tabs {
+  play(() => {
+    (ann, bo) = (joined("Ann"), joined("Bo"))
+    _ = ann.send(Server.group.join(office.invite_code(bo, start_one(bo))))
+    ids = List.filled_by(50, _ => start_one(ann))
+    refusal = "You can organize up to 50 collections at a time. Delete an old one first."
+    expect start_one(ann) fails e and e.message == refusal
+    kill()
+    scenarios.start([])
+    tab = ann.open_tab("/new")
+    tab.type("Who is it for?", "Omar")
+    tab.click("Start collecting")
+    expect tab.is_visible(refusal)
+
+    _ = ann.send(Server.group.join(office.invite_code(bo, start_one(bo))))
+    ann.send(Server.collections.delete(ids[0]))
+    _ = start_one(ann)
+    expect start_one(ann) fails e and e.message == refusal
   })
 }
