@@ -16,6 +16,15 @@ pub fn currency_is_fixed(before: State, after: State) -> Bool {
   })
 }
 
+// Some were saved before there was a quota, and those can still be changed.
+pub fn new_collections_are_within_quota(before: State, after: State) -> Bool {
+  after.collections.all_new_values(
+    before.collections,
+    collection => collection.organizer_id,
+    user_id => after.collections.count_by(it => it.organizer, user_id) <= 50,
+  )
+}
+
 pub fn contributors_are_own(before: State, after: State, actor: Str) -> Bool {
   after.contributors.all_changes(before.contributors, ((id, user_id), _, now) => {
     user_id == actor or (now is none and before.collections.get(id)?.organizer_id == actor)

@@ -51,11 +51,12 @@ pub data Collection {
   choice: Choice? = none,
 }
 
-pub data CollectionIndexes { invite_code: store.Index<Text> }
+pub data CollectionIndexes { invite_code: store.Index<Text>, organizer: store.Index<Text> }
 
 pub CollectionIndexes is store.Indexes<Text, Collection> {
   fn add_keys(edit self, _id: Text, collection: Collection) {
     @invite_code.add_unique(collection.invite_code)
+    @organizer.add(collection.organizer_id)
   }
 }
 
@@ -132,6 +133,12 @@ pub State is saved_state.Stored {
     same_currency =
       tx.keeps_rule("a collection's currency never changes", rules.currency_is_fixed(before, after))
     proved require same_currency
+
+    within_quota = tx.keeps_rule(
+      "nobody starts a collection beyond their 50th",
+      rules.new_collections_are_within_quota(before, after),
+    )
+    proved require within_quota
 
     own_seat = tx.keeps_rule(
       "people speak for themselves, though the organizer may remove them",

@@ -4,14 +4,7 @@
 // Ann organizes the collection "c", and Bo has joined it. Each has a limit of 20.
 fn gathering() -> State {
   var db = State {}
-  details = Details { recipient: "Priya" }
-  db.collections.insert("c", Collection {
-    organizer_id: "ann",
-    currency: :usd,
-    details,
-    invite_code: "code",
-  })
-
+  start(edit db, "c")
   for user_id in ["ann", "bo"] {
     join(edit db, user_id)
     set_limit(edit db, user_id, 20)
@@ -78,6 +71,28 @@ test "only its organizer changes a collection" {
 test "a collection's currency never changes" {
   expect broken_rule(gathering(), "ann", db => change(edit db, it => it.currency = :eur))
     == "a collection's currency never changes"
+}
+
+fn start(edit db: State, id: Str) {
+  db.collections.insert(id, Collection {
+    organizer_id: "ann",
+    currency: :usd,
+    details: Details { recipient: "Priya" },
+    invite_code: id,
+  })
+}
+
+test "nobody starts a collection beyond their 50th, but those already saved stay in use" {
+  var db = gathering()
+  for number in 2..=49 { start(edit db, "{number}") }
+  expect broken_rule(db, "ann", after => start(edit after, "50")) is none
+  start(edit db, "50")
+  expect broken_rule(db, "ann", after => start(edit after, "51"))
+    == "nobody starts a collection beyond their 50th"
+
+  for number in 51..=60 { start(edit db, "{number}") }
+  expect broken_rule(db, "ann", after => choose(edit after, 30)) is none
+  expect broken_rule(db, "ann", after => after.collections.remove("60")) is none
 }
 
 test "people speak for themselves, though the organizer may remove them" {
