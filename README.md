@@ -9,6 +9,7 @@ It needs no settings, and Node 22.15 or later. Create an account with the code t
 
 ## What it doesn't prevent
 - **A limit can be worked out.** Someone in the group can learn one by trying many limits or prices to see what's affordable, or from their share of a chosen gift. In a group of two, the price less your share is the other's share. The page warns everyone before they answer.
+- **Many accounts can still fill a server.** Anyone can create one, and each may organize 50 collections at a time. To require invitations, set `anyone_may_join` to false in share/joining.stet, build again, and add an admin with ADMIN_EMAIL and ADMIN_PASSWORD. Staff and admins then invite each person at /people.
 
 ## What's proved
 - **The split.** For any price and limits, the shares add up to the price, none is over its limit, and nobody pays over a cent more than someone who is below their limit. There's a split exactly when the limits cover the price.
@@ -24,6 +25,7 @@ It needs no settings, and Node 22.15 or later. Create an account with the code t
   - Only you set your limit, and only you mark or unmark your share. Your limit is erased if you leave or are removed, or the collection is deleted, and at no other time.
   - A choice isn't undone, nor its collection deleted, while a share is marked as paid.
   - Only its organizer changes a collection, and its currency never changes.
+  - Nobody starts a collection while they organize 50 or more.
 - **Only three functions can open a saved limit,** and only the rules and six exports can call them. The code that queues and sends email can't. No index can open one, and only setting your limit can make one, so other code has no guesses to compare it with. The compiler checks that, in code that's added later too.
 
 ### Where the proofs stop
@@ -49,7 +51,7 @@ Start with NOTES.md and share/split.stet. src/state.stet has the data and its ru
 
 The page uses Stet's look, icons, avatars, dialogs, menus and toasts. It leaves out extra/data_table, since gifts and people are short lists with no columns to sort or filter, and widgets/tabs, since the card is a screen of its own, to link to and print.
 
-Anyone can create an account, unless share/joining.stet says otherwise. An admin is optional, and only looks after accounts. Any admin can demote or disable another.
+An admin is optional, and only looks after accounts. Any admin can demote or disable another.
 
 ## Putting it online
 Stet's pages are experimental, and `stet doc KNOWN.pages` lists their known bugs.

@@ -12,6 +12,9 @@ import ./state { Collection, Contributor, Seat, State }
 pub type Choice = state.Choice
 pub type Details = state.Details
 
+// For each organizer. Joining doesn't count.
+const max_collections = 50
+
 // Where one person stands in a collection.
 pub type Standing = needs_limit | awaits_choice | owes(Money) | awaits_others | complete
 
@@ -90,6 +93,12 @@ export mutation start(
   details: Details,
   currency: Currency,
 ) -> Text {
+  if db.collections.count_by(it => it.organizer, user.id) >= max_collections {
+    fail calls.invalid(
+      "You can organize up to {max_collections} collections at a time. Delete an old one first."
+    )
+  }
+
   check_not_past(details.day, tx.now)
   id = tx.new_id()
   db.collections.insert(id, Collection {

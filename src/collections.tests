@@ -1,3 +1,4 @@
+import tasks
 import test_tabs { css }
 import server/scenarios { TestClient, kill, wait }
 import ./account { joined }
@@ -124,5 +125,19 @@ test "one account organizes at most 50 collections at a time" with scenarios, te
     ann.send(Server.collections.delete(ids[0]))
     _ = start_one(ann)
     expect start_one(ann) fails e and e.message == refusal
+  })
+}
+
+test "if two requests race for the 50th place, exactly one gets it" with scenarios {
+  play(() => {
+    ann = joined("Ann")
+    for _ in 0..49 { _ = start_one(ann) }
+    starting = Server.collections.start(Details { recipient: "Omar" }, :usd)
+    simulate(only: [], () => {
+      replies = tasks.map_index(2, _ => ann.post_call(starting))
+      expect replies.count(reply => reply.status() == 200) == 1
+      expect replies.count(reply => reply.contains("Delete an old one")) == 1
+      expect ann.send(Server.collections.mine()).size == 50
+    })
   })
 }
