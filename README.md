@@ -18,12 +18,14 @@ It needs no settings, and Node 22.15 or later. Create an account with the code t
 - **Your limit** is the one that you sent, and you're shown it whenever you have one. Until a gift is chosen, a request from an up-to-date page can set it to any amount in range, and that changes no other limit.
 - **Marking a share** saves what its owner asked for, only for the choice that the request names, and their share is shown with that mark. That it succeeds is only tested.
 - **Choosing** succeeds exactly when the organizer asks, nothing is chosen yet, the gift is as they saw it, the collection's limits cover its price, and none of them is a disabled account's. The list of gifts calls a gift affordable by the same total.
+- **Deleting** succeeds exactly when the organizer asks from an up-to-date page, and no share of a chosen gift is unmarked. It leaves none of the collection's limits, marks or messages.
 - **Others' limits make no difference to what you're told,** apart from which gifts are affordable and your own share of the chosen gift. That covers the replies and refusals of every query and mutation about collections, as listed in src/privacy.stet, whoever you are, before and after a choice. None of those mutations copies a limit into another table.
 - **Every mutation** keeps these rules, which are also checked as each change is saved:
   - A gift is chosen only if its collection's limits cover it at that moment, and none of them is a disabled account's.
   - While a gift is chosen, the price to split and the collection's limits don't change. A share depends on nothing else.
-  - Only you set your limit, and only you mark or unmark your share. Your limit is erased if you leave or are removed, or the collection is deleted, and at no other time.
-  - A choice isn't undone, nor its collection deleted, while a share is marked as paid.
+  - Only you set your limit, and only you mark or unmark your share, though the mark goes with a deleted collection. Your limit is erased if you leave or are removed, or the collection is deleted, and at no other time.
+  - A choice isn't undone while a share is marked as paid.
+  - A collection with a chosen gift isn't deleted while a share is unmarked.
   - Only its organizer changes a collection, and its currency never changes.
   - Nobody starts a collection while they organize 50 or more.
 - **Only three functions can open a saved limit,** and only the rules and six exports can call them. The code that queues and sends email can't. No index can open one, and only setting your limit can make one, so other code has no guesses to compare it with. The compiler checks that, in code that's added later too.

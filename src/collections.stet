@@ -8,6 +8,7 @@ import ./account
 import ./amounts
 import ./payments
 import ./state { Collection, Contributor, Seat, State }
+import ./decisions
 
 pub type Choice = state.Choice
 pub type Details = state.Details
@@ -126,8 +127,28 @@ export mutation update(
   details
 }
 
-export mutation delete(user: User, edit db: State, id: Text) {
-  _ = access.viewer(db, user, id, :delete)
+export mutation delete(user: User, edit db: State, edit tx: Tx, id: Text, follows: Text? = none) {
+  spec may_delete = access.belongs(old db, user, id)
+    and (old db.collections).row(id)?.organizer_id == user.id
+    and (follows is none or follows == (old db.contributors).row((id, user.id))?.last_decision)
+  spec is_owed = (old db.collections).row(id)?.choice is not none and any seat: Seat {
+    seat.0 == id and (old db.limits).row(seat) is not none and (old db.payments).row(seat) is none
+  }
+
+  // The organizer can delete it unless a share is unmarked, and then none of it is left.
+  claim succeeds == (may_delete and not is_owed)
+  claim if succeeds { db.collections.row(id) is none }
+  claim every seat: Seat {
+    if succeeds and seat.0 == id {
+      db.limits.row(seat) is none
+        and db.payments.row(seat) is none
+        and db.contributors.row(seat) is none
+    }
+  }
+
+  viewer = access.viewer(db, user, id, :delete)
+  decisions.record(edit db, edit tx, viewer, follows)
+  _ = db.payments.remove_range(:under(id))
   _ = db.limits.remove_range(:under(id))
   _ = db.contributors.remove_range(:under(id))
   db.collections.remove(id)

@@ -1,10 +1,13 @@
+import calls { Seen }
 import tasks
 import test_tabs { css }
-import server/scenarios { TestClient, kill, wait }
+import server/scenarios { TestClient, kill, stored_rows, wait }
 import ./account { joined }
+import ./card { Note }
+import ./choosing
 import ./group
 import ./main { play }
-import ./office { Office }
+import ./office { Office, Shortlist }
 
 test "an organizer's collections are listed, newest first" with scenarios, test_tabs {
   play(() => {
@@ -138,6 +141,73 @@ test "if two requests race for the 50th place, exactly one gets it" with scenari
       expect replies.count(reply => reply.status() == 200) == 1
       expect replies.count(reply => reply.contains("Delete an old one")) == 1
       expect ann.send(Server.collections.mine()).size == 50
+    })
+  })
+}
+
+fn row_counts() -> List<Int> {
+  ["collections", "contributors", "limits", "payments"].map(name => Int(stored_rows(name).size))
+}
+
+test "a collection with a chosen gift is deleted only once every share is marked"
+    with scenarios, test_tabs {
+  play(() => {
+    Shortlist { id, ann, bo, cy, di, teapot, .. } = office.with_shortlist()
+    code = office.invite_code(ann, id)
+    _ = di.send(Server.card.sign(id, Edit<Note>.of("", "All the best")))
+    ann.send(Server.choosing.choose(id, Seen.of(teapot)))
+    tab = ann.open_tab("/collections/{id}/edit")
+    for person in [ann, bo, cy] {
+      expect tab.is_visible("You can once every share is marked as paid.")
+      expect tab.is_disabled("Delete this collection")
+      office.pay(person, id)
+      wait(2s)
+    }
+
+    expect bo.send(Server.collections.delete(id)) fails e and e.kind is :forbidden
+    tab.click("Delete this collection")
+    expect tab.has_text(css("dialog"), "Its card goes too")
+    bo.send(Server.payments.set_paid(id, Seen.of(office.choice_id(bo, id)), false))
+    wait(2s)
+    tab.click("Delete it")
+    expect tab.has_text(css("body"), "Every share has to be marked as paid first.")
+    expect row_counts() == [1, 4, 3, 2]
+
+    office.pay(bo, id)
+    wait(2s)
+    tab.click("Delete this collection")
+    tab.click("Delete it")
+    expect tab.address() == "/" and row_counts() == [0, 0, 0, 0]
+    for person in [ann, bo, cy, di] { expect person.send(Server.collections.mine()).is_empty() }
+    expect di.send(Server.group.join(code)) fails e and e.message.contains("no longer works")
+  })
+}
+
+test "an unmarked share of zero stops a deletion like any other" with scenarios {
+  play(() => {
+    Shortlist { id, ann, bo, cy, teapot, .. } = office.with_shortlist()
+    office.set_limit(cy, id, 0)
+    ann.send(Server.choosing.choose(id, Seen.of(teapot)))
+    for person in [ann, bo] { office.pay(person, id) }
+    expect ann.send(Server.collections.delete(id)) fails e and e.kind is :forbidden
+  })
+}
+
+test "if a deletion races an unmarking, exactly one of them is saved" with scenarios {
+  play(() => {
+    Office { id, ann, bo, cy } = office.with_choice()
+    for person in [ann, bo, cy] { office.pay(person, id) }
+    deleting = Server.collections.delete(id)
+    unmarking = Server.payments.set_paid(id, Seen.of(office.choice_id(bo, id)), false)
+    simulate(only: [], () => {
+      replies = tasks.map_index(2, i => if i == 0 {
+        ann.post_call(deleting)
+      } else {
+        bo.post_call(unmarking)
+      })
+
+      is_gone = cy.send(Server.collections.mine()).is_empty()
+      expect replies.map(reply => reply.status() == 200) == [is_gone, not is_gone]
     })
   })
 }

@@ -116,3 +116,20 @@ test "a request that was held up never overrules its sender's later decision"
     expect laptop.has_text(css("body"), reason)
   })
 }
+
+test "a deletion that was held up doesn't erase a choice that was made and paid meanwhile"
+    with scenarios, test_tabs {
+  play(() => {
+    team = set_up(:choose)
+    laptop = team.ann.open_tab("/collections/{team.id}/edit")
+    laptop.set_network(:offline)
+    for label in ["Delete this collection", "Delete it"] { laptop.click(label) }
+    choose(team)
+    for person in [team.ann, team.bo, team.cy] { office.pay(person, team.id) }
+
+    laptop.set_network(:ok)
+    wait(20s)
+    expect team.bo.send(Server.payments.progress(team.id)).paid_count == 3
+    expect laptop.has_text(css("body"), "this one wasn't saved")
+  })
+}

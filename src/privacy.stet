@@ -175,8 +175,9 @@ pub fn mutations_keep_limits_private(
     :edit_details(change) => agree_after(edit a, edit b, start, (db, tx) => {
       collections.update(user, edit db, edit tx, id, change)
     })
-    :delete =>
-      agree_after(edit a, edit b, start, (db, _) => { collections.delete(user, edit db, id) })
+    :delete => agree_after(edit a, edit b, start, (db, tx) => {
+      collections.delete(user, edit db, edit tx, id, follows: follows)
+    })
     :add_gift(idea) => agree_after(edit a, edit b, start, (db, tx) => {
       gifts.add(user, edit db, edit tx, id, idea)
     })

@@ -65,8 +65,18 @@ pub fn shares_are_fixed(before: State, after: State) -> Bool {
     )
 }
 
+// The marks also go when their collection is deleted.
 pub fn payments_are_own(before: State, after: State, actor: Str) -> Bool {
-  after.payments.all_changes(before.payments, (seat, _, _) => seat.1 == actor)
+  after.payments.all_changes(before.payments, (seat, _, now) => {
+    seat.1 == actor or (now is none and not after.collections.has(seat.0))
+  })
+}
+
+pub fn deletions_are_paid_up(before: State, after: State) -> Bool {
+  after.collections.all_changes(before.collections, (id, was, now) => {
+    if now is not none or was?.choice is none { return true }
+    before.limits.all().under(id).keys().all(seat => before.payments.has(seat))
+  })
 }
 
 pub fn payments_have_shares(before: State, after: State) -> Bool {

@@ -179,6 +179,12 @@ pub State is saved_state.Stored {
       rules.payments_have_shares(before, after),
     )
     proved require paid_for_choice
+
+    paid_up = tx.keeps_rule(
+      "a collection isn't deleted while a share is unmarked",
+      rules.deletions_are_paid_up(before, after),
+    )
+    proved require paid_up
   }
 
   // No row outlives the one that it belongs to.

@@ -183,3 +183,22 @@ test "a payment is for a share of a gift that's still chosen" {
   expect broken_rule(chosen(), "cy", db => pay(edit db, "cy")) == rule
   expect broken_rule(paid_by_bo(), "ann", db => change(edit db, it => it.choice = none)) == rule
 }
+
+fn delete(edit db: State) {
+  for user_id in ["ann", "bo"] {
+    db.payments.remove(("c", user_id))
+    remove(edit db, user_id)
+  }
+
+  db.collections.remove("c")
+}
+
+test "a collection isn't deleted while a share is unmarked" {
+  rule = "a collection isn't deleted while a share is unmarked"
+  expect broken_rule(gathering(), "ann", db => delete(edit db)) is none
+  expect broken_rule(chosen(), "ann", db => delete(edit db)) == rule
+  var before = paid_by_bo()
+  expect broken_rule(before, "ann", db => delete(edit db)) == rule
+  pay(edit before, "ann")
+  expect broken_rule(before, "ann", db => delete(edit db)) is none
+}

@@ -43,19 +43,20 @@ view StartScreen() at "/new" in Shell {
 
 view EditScreen(id: Text) at "/collections/{id}/edit" in Shell {
   live overview = await Server.collections.overview(id)
+  live may_delete = @overview.allowed.has(:delete)
   var draft = Draft.of(@overview.details)
 
   action delete() {
     skip if running
 
-    detail = "Its gift ideas, its card and everyone's limits will be gone for good."
+    detail = "Its card goes too, with its gift ideas, everyone's limits and any record of who has paid. They'll be gone for good."
     if await dialog.confirm(
       "Delete this collection?",
       detail: detail,
       accept: "Delete it",
       is_destructive: true,
     ) {
-      await Server.collections.delete(id)
+      await Server.collections.delete(id, follows: @overview.last_decision)
       router.push("/")
     }
   }
@@ -82,9 +83,15 @@ view EditScreen(id: Text) at "/collections/{id}/edit" in Shell {
         <button class="primary">"Save"</button>
       </footer>
     </form>
-    if @overview.allowed.has(:delete) {
-      <p><button class="link danger" on.click={delete()}>"Delete this collection"</button></p>
-    }
+    // The button stays if a share is unmarked meanwhile, so that its question gets a refusal.
+    <p class="row">
+      <button class="link danger" disabled={not @may_delete} on.click={delete()}>
+        "Delete this collection"
+      </button>
+      if not @may_delete {
+        <small class="muted">"You can once every share is marked as paid."</small>
+      }
+    </p>
   </div>
 }
 
