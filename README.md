@@ -34,7 +34,7 @@ It needs no settings, and Node 22.15 or later. Create an account with the code t
 - They're about calls that return, and they trust Stet's store and its sign-in. They end at what an export returns, so they say nothing of the page, or of how long a reply takes.
 - The rules are about this build's changes. Of the rows that another release saved, a start only checks that each limit has a contributor, and each contributor a collection.
 - "Erased" means gone from its table. A limit can stay for a day in the reply that's kept to answer a repeated request, for a day more in the store's files, and in any backup.
-- A new export isn't in the proof of privacy until it's added to src/privacy.stet. It couldn't open a limit, but it could tell whether two of one person's limits are equal, which only the tests might notice.
+- The proof of privacy leaves out the routes that src/privacy.tests exempts, each by name and with a reason. One is the list of people, for which the proof covers all but the two lines that fetch the data. A test fails for any other route that the proof doesn't cover, and names it.
 
 ## What's only checked as it runs
 - That only staff set someone else's name.

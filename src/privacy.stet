@@ -2,7 +2,8 @@
 // affordable and their own share of the chosen gift. Nothing calls this code.
 //
 // Each proof makes one call in two worlds, `a` and `b`, in which the others have named different
-// limits, and compares the replies. Add a case for each new export that's about a collection.
+// limits, and compares the replies. privacy.tests fails unless each export has a row in
+// `Query` or `Mutation`, or is exempted there.
 import calls { Edit, Seen }
 import server/backend { Tx, User }
 import server/members { Members }
@@ -53,15 +54,16 @@ fn outcome<T, E>(call: fn() -> T fails E) -> Outcome<T, E> {
 
 // ## Queries
 
-pub type Query =
-  | home
-  | overview
-  | gifts
-  | own_limit
-  | progress
-  | roster
-  | invitation(code: Text)
-  | card
+pub table Query | function: Str {
+  home          | "collections.mine"
+  overview      | "collections.overview"
+  gifts         | "gifts.list"
+  own_limit     | "limits.mine"
+  progress      | "payments.progress"
+  roster        | "group.roster_for"
+  invitation    | "group.invitation"
+  card          | "card.open"
+}
 
 // The figures only have to agree in the collections that the user is part of.
 pub fn queries_keep_limits_private(
@@ -70,6 +72,7 @@ pub fn queries_keep_limits_private(
   accounts: Members,
   user: User,
   id: Text,
+  code: Text,
   query: Query,
 ) -> ProofOnly<Bool> fails nothing {
   proved require are_alike(a, b, user.id)
@@ -88,7 +91,7 @@ pub fn queries_keep_limits_private(
     :own_limit => agree(a, b, db => limits.mine(user, db, id))
     :progress => agree(a, b, db => payments.progress(user, db, id))
     :roster => agree(a, b, db => group.roster_for(user, db, accounts, id))
-    :invitation(code) => agree(a, b, db => group.invitation(user, db, code))
+    :invitation => agree(a, b, db => group.invitation(user, db, code))
     :card => agree(a, b, db => card.open(user, db, id))
   }
 }
@@ -130,23 +133,42 @@ fn gift_lists_agree(a: State, b: State, user: User, id: Text) -> ProofOnly<Bool>
 
 // ## Mutations
 
-pub type Mutation =
-  | start(Details, Currency)
-  | edit_details(Edit<Details>)
-  | delete
-  | add_gift(Idea)
-  | edit_gift(Text, Edit<Idea>)
-  | remove_gift(Seen<Gift>)
-  | set_favorite(Text?)
-  | join(code: Text)
-  | leave
-  | remove_person(Text)
-  | reset_link
-  | set_limit(Edit<Limit?>)
-  | choose(Seen<Gift>)
-  | undo(choice_id: Text)
-  | set_paid(choice_id: Seen<Text>, is_paid: Bool)
-  | sign_card(Edit<Note>)
+pub table Mutation | function: Str {
+  start            | "collections.start"
+  edit_details     | "collections.update"
+  delete           | "collections.delete"
+  add_gift         | "gifts.add"
+  edit_gift        | "gifts.update"
+  remove_gift      | "gifts.remove"
+  set_favorite     | "gifts.set_favorite"
+  join             | "group.join"
+  leave            | "group.leave"
+  remove_person    | "group.remove"
+  reset_link       | "group.reset_link"
+  set_limit        | "limits.set"
+  choose           | "choosing.choose"
+  undo             | "choosing.undo"
+  set_paid         | "payments.set_paid"
+  sign_card        | "card.sign"
+}
+
+// Whatever a caller might send. Each mutation takes the parts that it needs.
+pub data Arguments {
+  details: Details,
+  currency: Currency,
+  details_edit: Edit<Details>,
+  idea: Idea,
+  gift_id: Text,
+  idea_edit: Edit<Idea>,
+  gift: Seen<Gift>,
+  favorite: Text?,
+  code: Text,
+  person_id: Text,
+  limit_edit: Edit<Limit?>,
+  choice_id: Seen<Text>,
+  is_paid: Bool,
+  message_edit: Edit<Note>,
+}
 
 // The user gets the same reply in both worlds. These also stay alike to the observer, who may be
 // someone else, so no mutation copies a limit to where a query would show it.
@@ -158,62 +180,65 @@ pub fn mutations_keep_limits_private(
   start: Tx,
   id: Text,
   mutation: Mutation,
+  sent: Arguments,
   follows: Text?,
 ) -> ProofOnly<Bool> fails nothing {
   proved require are_alike(a, b, observer_id)
-  proved require if mutation is :choose(seen) { is_as_affordable(a, b, id, seen.value.idea.price) }
+  proved require if mutation is :choose { is_as_affordable(a, b, id, sent.gift.value.idea.price) }
 
   // `naming_a_limit_is_private` covers anyone else's.
-  proved require if mutation is :set_limit(_) { user.id == observer_id }
+  proved require if mutation is :set_limit { user.id == observer_id }
   claim result
   claim are_alike(a, b, observer_id)
 
   match mutation {
-    :start(details, currency) => agree_after(edit a, edit b, start, (db, tx) => {
-      collections.start(user, edit db, edit tx, details, currency)
+    :start => agree_after(edit a, edit b, start, (db, tx) => {
+      collections.start(user, edit db, edit tx, sent.details, sent.currency)
     })
-    :edit_details(change) => agree_after(edit a, edit b, start, (db, tx) => {
-      collections.update(user, edit db, edit tx, id, change)
+    :edit_details => agree_after(edit a, edit b, start, (db, tx) => {
+      collections.update(user, edit db, edit tx, id, sent.details_edit)
     })
     :delete => agree_after(edit a, edit b, start, (db, tx) => {
       collections.delete(user, edit db, edit tx, id, follows: follows)
     })
-    :add_gift(idea) => agree_after(edit a, edit b, start, (db, tx) => {
-      gifts.add(user, edit db, edit tx, id, idea)
+    :add_gift => agree_after(edit a, edit b, start, (db, tx) => {
+      gifts.add(user, edit db, edit tx, id, sent.idea)
     })
-    :edit_gift(gift_id, change) => agree_after(edit a, edit b, start, (db, _) => {
-      gifts.update(user, edit db, id, gift_id, change)
+    :edit_gift => agree_after(edit a, edit b, start, (db, _) => {
+      gifts.update(user, edit db, id, sent.gift_id, sent.idea_edit)
     })
-    :remove_gift(seen) =>
-      agree_after(edit a, edit b, start, (db, _) => { gifts.remove(user, edit db, id, seen) })
-    :set_favorite(gift_id) => agree_after(edit a, edit b, start, (db, _) => {
-      gifts.set_favorite(user, edit db, id, gift_id)
+    :remove_gift =>
+      agree_after(edit a, edit b, start, (db, _) => { gifts.remove(user, edit db, id, sent.gift) })
+    :set_favorite => agree_after(edit a, edit b, start, (db, _) => {
+      gifts.set_favorite(user, edit db, id, sent.favorite)
     })
-    :join(code) =>
-      agree_after(edit a, edit b, start, (db, tx) => { group.join(user, edit db, edit tx, code) })
+    :join => agree_after(edit a, edit b, start, (db, tx) => {
+      group.join(user, edit db, edit tx, sent.code)
+    })
     :leave => agree_after(edit a, edit b, start, (db, tx) => {
       group.leave(user, edit db, edit tx, id, follows: follows)
     })
-    :remove_person(person_id) => agree_after(edit a, edit b, start, (db, tx) => {
-      group.remove(user, edit db, edit tx, id, person_id, follows: follows)
+    :remove_person => agree_after(edit a, edit b, start, (db, tx) => {
+      group.remove(user, edit db, edit tx, id, sent.person_id, follows: follows)
     })
     :reset_link => agree_after(edit a, edit b, start, (db, tx) => {
       group.reset_link(user, edit db, edit tx, id)
     })
-    :set_limit(change) => agree_after(edit a, edit b, start, (db, tx) => {
-      limits.set(user, edit db, edit tx, id, change, follows: follows)
+    :set_limit => agree_after(edit a, edit b, start, (db, tx) => {
+      limits.set(user, edit db, edit tx, id, sent.limit_edit, follows: follows)
     })
-    :choose(seen) => agree_after(edit a, edit b, start, (db, tx) => {
-      choosing.choose(user, edit db, edit tx, id, seen, follows: follows)
+    :choose => agree_after(edit a, edit b, start, (db, tx) => {
+      choosing.choose(user, edit db, edit tx, id, sent.gift, follows: follows)
     })
-    :undo(choice_id) => agree_after(edit a, edit b, start, (db, tx) => {
-      choosing.undo(user, edit db, edit tx, id, choice_id)
+    :undo => agree_after(edit a, edit b, start, (db, tx) => {
+      choosing.undo(user, edit db, edit tx, id, sent.choice_id.value)
     })
-    :set_paid(choice_id, is_paid) => agree_after(edit a, edit b, start, (db, tx) => {
-      payments.set_paid(user, edit db, edit tx, id, choice_id, is_paid, follows: follows)
+    :set_paid => agree_after(edit a, edit b, start, (db, tx) => {
+      payments.set_paid(user, edit db, edit tx, id, sent.choice_id, sent.is_paid, follows: follows)
     })
-    :sign_card(change) =>
-      agree_after(edit a, edit b, start, (db, _) => { card.sign(user, edit db, id, change) })
+    :sign_card => agree_after(edit a, edit b, start, (db, _) => {
+      card.sign(user, edit db, id, sent.message_edit)
+    })
   }
 }
 
