@@ -5,7 +5,7 @@ import server/scenarios { becomes_true, kill, start, wait }
 import ./collections { Details }
 import ./group
 import ./main { play }
-import ./office { choice_id, Office, pay }
+import ./office { choice_id, Office, pay, Shortlist }
 
 test "each person gets their own share, which a restart doesn't change" with scenarios {
   play(() => {
@@ -164,6 +164,20 @@ test "the organizer can say how to pay after choosing" with scenarios, test_tabs
       how_to_pay: "The blue envelope",
     })))
 
-    expect bo.open_tab("/collections/{id}").texts(css(".private .note p")) == ["The blue envelope"]
+    expect bo.open_tab("/collections/{id}").texts(css(".private h2, .private .note p"))
+      == ["Pay Ann", "The blue envelope"]
+  })
+}
+
+test "an unpaid share above zero says whom to pay, unless it's the organizer's"
+    with scenarios, test_tabs {
+  play(() => {
+    Shortlist { id, ann, bo, cy, di, teapot, .. } = office.with_shortlist()
+    office.set_limit(cy, id, 0)
+    ann.send(Server.choosing.choose(id, Seen.of(teapot)))
+    tabs = [ann, bo, cy, di].map(person => person.open_tab("/collections/{id}"))
+    expect tabs.map(tab => tab.is_visible("Pay Ann")) == [false, true, false, false]
+    tabs[1].click("Mark as paid")
+    expect not tabs[1].is_visible("Pay Ann")
   })
 }

@@ -49,7 +49,13 @@ pub view ChosenGift(overview: Overview, choice: Choice, progress: Progress) {
   </section>
 }
 
-pub view SharePanel(overview: Overview, share: Share, choice_id: Seen<Text>, limit: Limit) {
+pub view SharePanel(
+  overview: Overview,
+  share: Share,
+  choice_id: Seen<Text>,
+  limit: Limit,
+  is_organizer: Bool,
+) {
   live done = if share.amount == 0 { "done" } else { "paid" }
 
   <section class="card stack private">
@@ -82,6 +88,7 @@ pub view SharePanel(overview: Overview, share: Share, choice_id: Seen<Text>, lim
         </button>
       </div>
     } else {
+      if share.amount > 0 and not is_organizer { <h2>"Pay {overview.organizer}"</h2> }
       if share.amount > 0 and not overview.details.how_to_pay.is_blank() {
         <div class="note">
           <b>"How to pay"</b><p>{overview.details.how_to_pay}</p>

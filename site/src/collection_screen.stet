@@ -20,6 +20,7 @@ view CollectionScreen(id: Text) at "/collections/{id}" in Shell {
   live listed_gifts = await Server.gifts.list(id)
   live progress = await Server.payments.progress(id)
   live answer_count = @roster.people.count(person => person.has_limit)
+  live is_organizer = @roster.people.any(person => person.is_you and person.is_organizer)
 
   // Someone may go off to pay, and come back to another choice. This is here, and not in the panel,
   // so that it outlasts the time when nothing is chosen.
@@ -33,7 +34,13 @@ view CollectionScreen(id: Text) at "/collections/{id}" in Shell {
       if @overview.choice is some(choice) {
         <ChosenGift overview={@overview} choice={choice} progress={@progress}/>
         if @progress.own_share is some(share) and @limit is some(limit) {
-          <SharePanel overview={@overview} share={share} choice_id={@paying.seen} limit={limit}/>
+          <SharePanel
+            overview={@overview}
+            share={share}
+            choice_id={@paying.seen}
+            limit={limit}
+            is_organizer={@is_organizer}
+          />
         } else {
           <p class="card private">
             "The gift was chosen before you named a limit, so you have nothing to pay."
