@@ -79,7 +79,7 @@ fieldset[name=code] { display: contents }
 .own-share { display: grid; text-align: end; line-height: 1.25 }
 .own-share strong { font-size: 1.3rem; font-variant-numeric: tabular-nums }
 .new-gift { display: grid; max-width: none; align-items: start; gap: 0.75rem; padding: 1rem 1.25rem; border-radius: var(--radius); background: var(--muted) }
-@media (max-width: 40rem) { .gift .buttons { flex-basis: 100% } }
+@media (max-width: 40rem) { .gift :is(.own-share, .buttons) { flex-basis: 100%; text-align: start } }
 @media (min-width: 40rem) {
   .new-gift { grid-template-columns: 3fr 7rem 2fr }
   .new-gift > button { justify-self: start }
@@ -88,7 +88,9 @@ fieldset[name=code] { display: contents }
 
 /* The chosen gift */
 .chosen .price { font-size: 1.3rem }
-.chosen progress { width: 100%; height: 0.6rem }
+.chosen progress { width: 100%; height: 0.6rem; border-radius: 0.3rem }
+.chosen progress::-webkit-progress-bar, .chosen progress::-webkit-progress-value { height: 100% }
+.chosen progress::-moz-progress-bar { height: 100% }
 .amount { font: 700 clamp(2.4rem, 7vw, 3.4rem) / 1 var(--font-heading); font-variant-numeric: lining-nums }
 
 /* The card */
