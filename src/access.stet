@@ -15,18 +15,6 @@ pub check Viewer {
   pub readonly collection_id: Text,
   pub readonly collection: Collection,
   pub readonly contributor: Contributor,
-  stage: Stage,
-}
-
-type Stage = choosing | paying | all_paid
-
-fn stage_of(db: State, id: Str, collection: Collection) -> Stage {
-  if collection.choice is none { return :choosing }
-  if db.limits.all().under(id).keys().all(seat => db.payments.has(seat)) {
-    :all_paid
-  } else {
-    :paying
-  }
 }
 
 pub fn Viewer.seat(self) -> Seat { (@collection_id, @user_id) }
@@ -49,22 +37,25 @@ pub type Action =
   | delete
 
 // Says why someone may not do something, or none if they may. The first row that matches wins.
-table refusal(action: Action, is_organizer: Bool, stage: Stage) -> Str? {
-  :see or :sign_card or :pay   | _     | _         => none
-  :set_limit or :pick_favorite | _     | :choosing => none
-  :set_limit                   | _     | _         => "A gift has been chosen, so limits are locked."
-  :pick_favorite               | _     | _         => "A gift has already been chosen."
-  :leave                       | true  | _         => "The organizer can't leave."
-  :leave                       | false | _         => none
-  _                            | false | _         => "Only the organizer can do that."
-  _                            | true  | :choosing => none
-  :edit_gifts or :choose       | true  | _         => "A gift has been chosen. Undo that first."
-  :delete                      | true  | :paying   => "Every share has to be marked as paid first."
-  _                            | true  | _         => none
+table refusal(action: Action, is_organizer: Bool, is_chosen: Bool) -> Str? {
+  :see or :sign_card or :pay | _     | _     => none
+  :set_limit                 | _     | true  => "A gift has been chosen, so limits are locked."
+  :set_limit                 | _     | false => none
+  :pick_favorite             | _     | true  => "A gift has already been chosen."
+  :pick_favorite             | _     | false => none
+  :leave                     | true  | _     => "The organizer can't leave."
+  :leave                     | false | _     => none
+  _                          | false | _     => "Only the organizer can do that."
+  :edit_gifts or :choose     | true  | true  => "A gift has been chosen. Undo that first."
+  _                          | true  | _     => none
 }
 
 fn Viewer.refusal_of(self, action: Action) -> Text? {
-  refusal(action, is_organizer: @collection.organizer_id == @user_id, stage: @stage)
+  refusal(
+    action,
+    is_organizer: @collection.organizer_id == @user_id,
+    is_chosen: @collection.choice is not none,
+  )
 }
 
 // The page is sent these answers too, so it offers only what the server would allow.
@@ -101,9 +92,12 @@ pub fn all_viewers(db: State, user: User) -> List<Viewer> {
 
 fn find_viewer(db: State, user: User, id: Str) -> Viewer? {
   contributor = try db.contributors.get((id, user.id))
-  collection = try db.collections.get(id)
-  stage = stage_of(db, id, collection)
-  Viewer { user_id: user.id, collection_id: id, collection, contributor, stage }
+  Viewer {
+    user_id: user.id,
+    collection_id: id,
+    collection: try db.collections.get(id),
+    contributor,
+  }
 }
 
 // The collection that a link is for, and its id.

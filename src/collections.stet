@@ -147,6 +147,11 @@ export mutation delete(user: User, edit db: State, edit tx: Tx, id: Text, follow
   }
 
   viewer = access.viewer(db, user, id, :delete)
+  if viewer.collection.choice is not none
+      and not db.limits.all().under(id).keys().all(seat => db.payments.has(seat)) {
+    fail calls.forbidden("Every share has to be marked as paid first.")
+  }
+
   decisions.record(edit db, edit tx, viewer, follows)
   _ = db.payments.remove_range(:under(id))
   _ = db.limits.remove_range(:under(id))

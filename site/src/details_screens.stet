@@ -5,6 +5,7 @@ import widgets/dialog
 import ../../share/money { Currency }
 import ../../share/occasions { Occasion }
 import ../../src/collections { Details }
+import ../../src/payments
 import ./layout { Field, Shell }
 
 view StartScreen() at "/new" in Shell {
@@ -43,7 +44,9 @@ view StartScreen() at "/new" in Shell {
 
 view EditScreen(id: Text) at "/collections/{id}/edit" in Shell {
   live overview = await Server.collections.overview(id)
+  live progress = await Server.payments.progress(id)
   live may_delete = @overview.allowed.has(:delete)
+    and (@overview.choice is none or @progress.paid_count == @progress.share_count)
   var draft = Draft.of(@overview.details)
 
   action delete() {
