@@ -123,17 +123,17 @@ pub data ShareRange { low: Money, high: Money }
 // What a price means for one person. They have no range if they haven't named a limit.
 pub type Quote = out_of_reach | affordable(own_range: ShareRange?)
 
-// Whether this is the right quote for the person in that seat.
+// Whether this is the right quote for the person in that seat. `amounts.share_is_in_range` proves
+// that their share is then within it.
 pub spec fn Quote.is_for(self, limits: Limits, seat: Seat, price: Price) -> Bool {
   is_covered = price.units <= amounts.total(limits, seat.0)
   match self {
     :out_of_reach => not is_covered
     :affordable(none) => is_covered and limits.row(seat) is none
     :affordable(some(range)) => is_covered
+      and limits.row(seat) is not none
       and range.low.units == amounts.least_share(limits, seat, price)
-      and range.high.units == min(amounts.limit(limits, seat), price.units)
-      and amounts.share(limits, seat, price) is some(share)
-      and range.low.units <= share <= range.high.units
+      and range.high.units == amounts.most_share(limits, seat, price)
   }
 }
 
@@ -146,7 +146,7 @@ pub fn quote(db: State, viewer: Viewer, price: Price) -> Quote {
 
   if not can_afford(db.limits, viewer.collection_id, price) { return :out_of_reach }
   limit = own_limit(db, viewer) else return :affordable(none)
-  even_share = Money.units(price.units / db.limits.count_under(viewer.collection_id))
+  even_share = Money.units(price.units / seats_with_limits(db.limits, viewer.collection_id).size)
   :affordable(ShareRange { low: min(even_share, limit), high: min(price, limit) })
 }
 
@@ -167,7 +167,7 @@ pub fn can_afford(limits: Limits, id: Str, price: Price) -> Bool {
   split.can_afford(price.units, limits_at(limits, seats_with_limits(limits, id)))
 }
 
-fn seats_with_limits(limits: Limits, id: Str) -> List<Seat> {
+pub fn seats_with_limits(limits: Limits, id: Str) -> List<Seat> {
   claim result == amounts.answered(limits, id)
 
   seats = limits.all().under(id).keys()

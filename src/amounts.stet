@@ -43,10 +43,21 @@ pub spec fn least_share(limits: Limits, seat: Seat, price: Price) -> Int {
   if group.is_empty() { 0 } else { min(price.units / group.size, limit(limits, seat)) }
 }
 
+pub spec fn most_share(limits: Limits, seat: Seat, price: Price) -> Int {
+  min(limit(limits, seat), price.units)
+}
+
 // Their part of the gift that has been chosen, if one has.
 pub spec fn share_of_choice(db: State, seat: Seat) -> Cents? {
   choice = try db.collections.row(seat.0)?.choice
   share(db.limits, seat, choice.idea.price)
+}
+
+// Whether someone who has named a limit in this collection has no mark.
+pub spec fn has_unmarked(db: State, id: Str) -> Bool {
+  any seat: Seat {
+    seat.0 == id and db.limits.row(seat) is not none and db.payments.row(seat) is none
+  }
 }
 
 spec fn asked(limits: Limits, seat: Seat, price: Price) -> Int { share(limits, seat, price) else 0 }
@@ -83,6 +94,28 @@ pub proof fn shares_are_fair(limits: Limits, id: Str, price: Price) {
   prove every at, seat in group { group.find(seat) == at }
   prove split.shares(price.units, in_order(limits, id)) is some(all)
     and group.map(seat => asked(limits, seat, price)) == all.map(part => Int(part))
+}
+
+// Whatever the others' limits are, nobody's share is outside the range that they were shown.
+pub proof fn share_is_in_range(limits: Limits, seat: Seat, price: Price) {
+  require limits.row(seat) is not none and price.units <= total(limits, seat.0)
+
+  // These only leave out a group that's too large to hold or add up.
+  require answered(limits, seat.0).size <= Size.max_items()
+  require split.shares(price.units, in_order(limits, seat.0)) returns _
+
+  claim share(limits, seat, price) is some(own)
+    and least_share(limits, seat, price) <= own <= most_share(limits, seat, price)
+
+  // If they're below their limit, each of the others pays at most a cent more.
+  if split.shares(price.units, in_order(limits, seat.0)) is some(all)
+      and answered(limits, seat.0).find(seat) is some(at) {
+    sum_without(all, at, part => Int(part))
+    if all[at] < limit(limits, seat) {
+      sum_bounds(all.without(at), part => Int(part), 0, all[at] + 1)
+      prove price.units < all.size * (all[at] + 1)
+    }
+  }
 }
 
 // Nothing that happens in another collection moves a total or a share. So while `State.rules` holds

@@ -34,12 +34,13 @@ export mutation choose(
   // organizer gets the one they saw.
   claim succeeds == (may_choose and is_covered and all_can_pay)
   claim if succeeds { db.collections.row(id)?.choice?.idea == seen.value.idea }
+  claim if fails { identical(db, old db) }
 
   viewer = access.viewer(db, user, id, :choose)
   saved = viewer.collection
   gift = saved.gifts[gifts.position_of(saved, seen.value.id)]
   seen.check_unchanged(gift)
-  check_all_can_pay(db, tx.members, id)
+  check_none_disabled(disabled_payers(db, tx.members, id))
   if not access.can_afford(db.limits, id, gift.idea.price) {
     fail calls.invalid(
       "The group's limits no longer cover “{gift.idea.name}”, so it wasn't chosen."
@@ -52,18 +53,19 @@ export mutation choose(
   news.announce(db, edit tx, id)
 }
 
-// A limit of zero counts too, or the organizer could tell it from any other.
-fn check_all_can_pay(db: State, accounts: Members, id: Str) {
-  disabled = db.limits.all().under(id).keys().filter(seat => account.is_disabled(accounts, seat.1))
-  if disabled.is_empty() { return }
-  names = disabled.map(seat => account.name_of(db, seat.1)).join(", ")
-  fail calls.invalid(
-    if disabled.size == 1 {
-      "{names}'s account is disabled, so their share would go unpaid. Remove them first."
-    } else {
-      "These accounts are disabled, so their shares would go unpaid: {names}. Remove them first."
-    }
-  )
+// Their names. A limit of zero counts too, or the organizer could tell it from any other.
+pub fn disabled_payers(db: State, accounts: Members, id: Str) -> List<Text> {
+  access.seats_with_limits(db.limits, id)
+    .filter(seat => account.is_disabled(accounts, seat.1))
+    .map(seat => account.name_of(db, seat.1))
+}
+
+fn check_none_disabled(names: [Text]) {
+  if names.is_empty() { return }
+  fail calls.invalid(match names {
+    [name] => "{name}'s account is disabled, so their share would go unpaid. Remove them first."
+    else => "These accounts are disabled: {names.join(", ")}. Remove them first."
+  })
 }
 
 export mutation undo(user: User, edit db: State, edit tx: Tx, id: Text, choice_id: Text) {

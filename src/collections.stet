@@ -131,13 +131,12 @@ export mutation delete(user: User, edit db: State, edit tx: Tx, id: Text, follow
   spec may_delete = access.belongs(old db, user, id)
     and (old db.collections).row(id)?.organizer_id == user.id
     and (follows is none or follows == (old db.contributors).row((id, user.id))?.last_decision)
-  spec is_owed = (old db.collections).row(id)?.choice is not none and any seat: Seat {
-    seat.0 == id and (old db.limits).row(seat) is not none and (old db.payments).row(seat) is none
-  }
+  spec is_owed =
+    (old db.collections).row(id)?.choice is not none and amounts.has_unmarked(old db, id)
 
   // The organizer can delete it unless a share is unmarked, and then none of it is left.
   claim succeeds == (may_delete and not is_owed)
-  claim if succeeds { db.collections.row(id) is none }
+  claim if succeeds { db.collections.row(id) is none } else { identical(db, old db) }
   claim every seat: Seat {
     if succeeds and seat.0 == id {
       db.limits.row(seat) is none
@@ -147,8 +146,7 @@ export mutation delete(user: User, edit db: State, edit tx: Tx, id: Text, follow
   }
 
   viewer = access.viewer(db, user, id, :delete)
-  if viewer.collection.choice is not none
-      and not db.limits.all().under(id).keys().all(seat => db.payments.has(seat)) {
+  if viewer.collection.choice is not none and has_unmarked(db, id) {
     fail calls.forbidden("Every share has to be marked as paid first.")
   }
 
@@ -157,6 +155,12 @@ export mutation delete(user: User, edit db: State, edit tx: Tx, id: Text, follow
   _ = db.limits.remove_range(:under(id))
   _ = db.contributors.remove_range(:under(id))
   db.collections.remove(id)
+}
+
+fn has_unmarked(db: State, id: Str) -> Bool {
+  claim result == amounts.has_unmarked(db, id)
+
+  access.seats_with_limits(db.limits, id).any(seat => not db.payments.has(seat))
 }
 
 // A day has passed only once it's over everywhere, which is twelve hours after it is in UTC.

@@ -36,7 +36,8 @@ test "the refusal names everyone with a limit who is disabled, until they're ena
     office.set_limit(cy, id, 0)
     for name in ["Bo", "Cy", "Di"] { disable(name) }
     choosing = Server.choosing.choose(id, Seen.of(teapot))
-    expect ann.send(choosing) fails e and e.message.ends_with("unpaid: Bo, Cy. Remove them first.")
+    expect ann.send(choosing) fails e
+      and e.message.ends_with("disabled: Bo, Cy. Remove them first.")
     disable("Bo", is_disabled: false)
     expect ann.send(choosing) fails e and e.message.starts_with("Cy's account is disabled")
     disable("Cy", is_disabled: false)

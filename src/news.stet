@@ -29,9 +29,12 @@ const pace = rate.Rate { name: "news", n: 1, per: 1h, burst: 6 }
 pub fn announce(db: State, edit tx: Tx, collection_id: Str) {
   // What's queued isn't made from a limit, though the mutation that calls this may open them.
   claim never uses private_rows.read_as
+  claim identical(tx.members, old tx.members)
 
   News {}.remove_for(edit tx, collection_id)
   for (_, user_id) in db.limits.all().under(collection_id).keys() {
+    invariant identical(tx.members, old tx.members)
+
     if user_id != tx.user_id {
       News {}.add(edit tx, collection_id, Addressee { collection_id, user_id })
     }

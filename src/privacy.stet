@@ -34,6 +34,17 @@ pub spec fn are_alike(a: State, b: State, observer_id: Str) -> Bool {
   identical(b, State { ..a, limits: b.limits }) and same_people and same_counts and same_own_limits
 }
 
+proof fn same_people_answered(a: State, b: State, observer_id: Str, id: Str) {
+  require are_alike(a, b, observer_id)
+  claim amounts.answered(a.limits, id) == amounts.answered(b.limits, id)
+
+  same_members_sorted(
+    amounts.answered(a.limits, id),
+    amounts.answered(b.limits, id),
+    (x, y) => x < y,
+  )
+}
+
 pub spec fn is_as_affordable(a: State, b: State, id: Str, price: Price) -> Bool {
   (price.units <= amounts.total(a.limits, id)) == (price.units <= amounts.total(b.limits, id))
 }
@@ -109,6 +120,7 @@ fn gift_lists_agree(a: State, b: State, user: User, id: Text) -> ProofOnly<Bool>
 
   claim result
 
+  proof same_people_answered(a, b, user.id, id)
   (in_a, in_b) = (outcome(() => gifts.list(user, a, id)), outcome(() => gifts.list(user, b, id)))
 
   // Both lists have the gifts in one order, so they can be compared a row at a time.
@@ -198,9 +210,7 @@ pub fn mutations_keep_limits_private(
     :edit_details => agree_after(edit a, edit b, start, (db, tx) => {
       collections.update(user, edit db, edit tx, id, sent.details_edit)
     })
-    :delete => agree_after(edit a, edit b, start, (db, tx) => {
-      collections.delete(user, edit db, edit tx, id, follows: follows)
-    })
+    :delete => deletions_agree(edit a, edit b, observer_id, user, start, id, follows)
     :add_gift => agree_after(edit a, edit b, start, (db, tx) => {
       gifts.add(user, edit db, edit tx, id, sent.idea)
     })
@@ -227,9 +237,7 @@ pub fn mutations_keep_limits_private(
     :set_limit => agree_after(edit a, edit b, start, (db, tx) => {
       limits.set(user, edit db, edit tx, id, sent.limit_edit, follows: follows)
     })
-    :choose => agree_after(edit a, edit b, start, (db, tx) => {
-      choosing.choose(user, edit db, edit tx, id, sent.gift, follows: follows)
-    })
+    :choose => choices_agree(edit a, edit b, observer_id, user, start, id, sent.gift, follows)
     :undo => agree_after(edit a, edit b, start, (db, tx) => {
       choosing.undo(user, edit db, edit tx, id, sent.choice_id.value)
     })
@@ -254,6 +262,48 @@ inline fn agree_after<T, E>(
   (in_a, in_b) =
     (outcome(() => mutation(edit a, edit tx_a)), outcome(() => mutation(edit b, edit tx_b)))
   proof_only(identical(in_a, in_b))
+}
+
+// Choosing and deleting walk the limits, so each has a proof of its own.
+fn choices_agree(
+  edit a: State,
+  edit b: State,
+  observer_id: Text,
+  user: User,
+  start: Tx,
+  id: Text,
+  seen: Seen<Gift>,
+  follows: Text?,
+) -> ProofOnly<Bool> {
+  proved require are_alike(a, b, observer_id) and is_as_affordable(a, b, id, seen.value.idea.price)
+  claim result
+  claim are_alike(a, b, observer_id)
+
+  proof same_people_answered(a, b, observer_id, id)
+  prove choosing.disabled_payers(a, start.members, id)
+    == choosing.disabled_payers(b, start.members, id)
+  agree_after(edit a, edit b, start, (db, tx) => {
+    choosing.choose(user, edit db, edit tx, id, seen, follows: follows)
+  })
+}
+
+fn deletions_agree(
+  edit a: State,
+  edit b: State,
+  observer_id: Text,
+  user: User,
+  start: Tx,
+  id: Text,
+  follows: Text?,
+) -> ProofOnly<Bool> {
+  proved require are_alike(a, b, observer_id)
+  claim result
+  claim are_alike(a, b, observer_id)
+
+  prove amounts.has_unmarked(a, id) == amounts.has_unmarked(b, id)
+  agree_after(edit a, edit b, start, (db, tx) => {
+    collections.delete(user, edit db, edit tx, id, follows: follows)
+  })
 }
 
 // This is how the worlds come to differ: someone else names one amount in `a` and another in `b`.

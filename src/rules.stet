@@ -49,7 +49,7 @@ pub fn choices_are_affordable(before: State, after: State) -> Bool {
 pub fn choices_have_payers(before: State, after: State, accounts: Members) -> Bool {
   after.collections.all_changes(before.collections, (id, was, now) => {
     if now?.choice is none or now?.choice == was?.choice { return true }
-    after.limits.all().under(id).keys().all(seat => accounts.get(seat.1)?.disabled != true)
+    access.seats_with_limits(after.limits, id).all(seat => accounts.get(seat.1)?.disabled != true)
   })
 }
 
