@@ -41,12 +41,12 @@ It needs no settings, and Node 22.15 or later. Create an account with the code t
 - That a chosen gift is still covered, and that a limit is its owner's, whenever a share is worked out. The rules above keep both true, and if either were false, the call would panic and give no amount.
 
 ## What's only tested
-- That the running server tells people what the proofs say. Generated steps, with restarts, are compared with a plain model. That also tests who gets the odd cents, and the counts of who has paid.
+- That the running server tells people what the proofs say. Generated steps, with restarts and disabled accounts, are compared with a plain model. That also tests who gets the odd cents, and the counts of who has paid.
 - That no route at all leaks a limit or a share. Tests play a scene twice with different limits, and compare what's sent to the organizer, fellow contributors, someone who hasn't answered, a latecomer and strangers.
-- That only the organizer sees who has paid and whose account is disabled, that strangers are kept out of every route, that valid requests succeed, and that none panics. The search for a request that panics doesn't reach withdrawing an invitation, which has a plain scene.
+- That only the organizer sees who has paid and whose account is disabled, that strangers are kept out of every route, that valid requests succeed, such as starting a 50th collection, and that none panics. The search for a request that panics doesn't reach withdrawing an invitation, which has a plain scene.
 - That a request that was held up doesn't overrule its sender's later decision about money.
 - That nobody is flooded with email about a collection, and that the latest news is still sent.
-- The screens and the emails' wording, and what happens in a race, on a stale screen, after a lost reply and after a crash.
+- The screens and the emails' wording, and what happens in a race, on a stale screen, after a lost reply and after a crash. That the paid bar fills its track was only checked in pictures.
 
 ## Reading it
 Start with NOTES.md and share/split.stet. src/state.stet has the data and its rules, and src/access.stet says who may do what. src/amounts.stet and src/privacy.stet are only for proofs, and never run. The other files in src/ export what the screens in site/src/ call.

@@ -50,8 +50,17 @@ def collect(people):
         person("limits/set", id=id, change={"was": None, "now": 100 if number < 50 else 100_000})
     for number in range(12):
         organizer("gifts/add", id=id, idea={"name": f"Gift {number}", "price": 100_000 - number, "link": None})
-    organizer("choosing/choose", id=id, seen=organizer("gifts/list", id=id)[-1]["gift"])
-    return [person("payments/progress", id=id)["own_share"]["amount"] for person in people]
+    dearest = [person("gifts/list", id=id)[-1] for person in people]
+    ranges = [listed["quote"]["affordable"] for listed in dearest]
+    assert ranges == [{"low": 100, "high": 100}] * 50 + [{"low": 500, "high": 100_000}] * 150, ranges
+
+    organizer("choosing/choose", id=id, seen=dearest[0]["gift"])
+    shares = [person("payments/progress", id=id)["own_share"] for person in people]
+    for person, share in zip(people, shares):
+        person("payments/set_paid", id=id, choice_id=share["choice_id"], is_paid=True)
+    organizer("collections/delete", id=id)
+    assert all(person("collections/mine") == [] for person in people)
+    return [share["amount"] for share in shares]
 
 
 with tempfile.TemporaryDirectory() as folder:
