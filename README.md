@@ -17,7 +17,7 @@ It needs no settings, and Node 22.15 or later. Create an account with the code t
 - **The range for a gift.** Everyone who has named a limit gets one for each affordable gift, with the figures that NOTES.md gives. If that gift is chosen while the limits are the same, their share is within it.
 - **Your limit** is the one that you sent, and you're shown it whenever you have one. Until a gift is chosen, a request from an up-to-date page can set it to any amount in range, and that changes no other limit.
 - **Marking a share** saves what its owner asked for, only for the choice that the request names, and their share is shown with that mark. That it succeeds is only tested.
-- **Choosing** succeeds exactly when the organizer asks, nothing is chosen yet, the gift is as they saw it, the collection's limits cover its price, and none of them is a disabled account's. The list of gifts calls a gift affordable by the same total.
+- **Choosing** succeeds exactly when the organizer asks from an up-to-date page, nothing is chosen yet, the gift is as they saw it, the collection's limits cover its price, and none of them is a disabled account's. The list of gifts calls a gift affordable by the same total.
 - **Deleting** succeeds exactly when the organizer asks from an up-to-date page, and no share of a chosen gift is unmarked. It leaves none of the collection's limits, marks or messages.
 - **Others' limits make no difference to what you're told,** apart from which gifts are affordable and your own share of the chosen gift. That covers the replies and refusals of every query and mutation about collections, as listed in src/privacy.stet, whoever you are, before and after a choice. None of those mutations copies a limit into another table.
 - **Every mutation** keeps these rules, which are also checked as each change is saved:
@@ -43,7 +43,7 @@ It needs no settings, and Node 22.15 or later. Create an account with the code t
 ## What's only tested
 - That the running server tells people what the proofs say. Generated steps, with restarts and disabled accounts, are compared with a plain model. That also tests who gets the odd cents, and the counts of who has paid.
 - That no route at all leaks a limit or a share. Tests play a scene twice with different limits, and compare what's sent to the organizer, fellow contributors, someone who hasn't answered, a latecomer and strangers.
-- That only the organizer sees who has paid and whose account is disabled, that strangers are kept out of every route, that valid requests succeed, such as starting a 50th collection, and that none panics. The search for a request that panics doesn't reach withdrawing an invitation, which has a plain scene.
+- That only the organizer sees who has paid and whose account is disabled, that strangers are kept out of every route, that valid requests succeed, such as starting a 50th collection, and that none panics. The search for a request that panics doesn't reach withdrawing an invitation or setting a password by a link, which have plain scenes.
 - That a request that was held up doesn't overrule its sender's later decision about money.
 - That nobody is flooded with email about a collection, and that the latest news is still sent.
 - The screens and the emails' wording, and what happens in a race, on a stale screen, after a lost reply and after a crash. That the paid bar fills its track was only checked in pictures.
