@@ -161,6 +161,10 @@ pub fn share_of_choice(db: State, viewer: Viewer) -> Money? {
   Money.units(shares[try seats.find(viewer.seat())])
 }
 
+pub fn paid_so_far(db: State, viewer: Viewer) -> Money? {
+  if db.payments.has(viewer.seat()) { share_of_choice(db, viewer) } else { none }
+}
+
 pub fn can_afford(limits: Limits, id: Str, price: Price) -> Bool {
   claim result == (price.units <= amounts.total(limits, id))
 

@@ -53,6 +53,11 @@ pub spec fn share_of_choice(db: State, seat: Seat) -> Cents? {
   share(db.limits, seat, choice.idea.price)
 }
 
+// Their record: the share that they've marked, if they have.
+pub spec fn paid_so_far(db: State, seat: Seat) -> Cents? {
+  if db.payments.row(seat) is none { none } else { share_of_choice(db, seat) }
+}
+
 // Whether someone who has named a limit in this collection has no mark.
 pub spec fn has_unmarked(db: State, id: Str) -> Bool {
   any seat: Seat {

@@ -13,13 +13,22 @@ import ./office { Office, choice_id, set_limit }
 import ./payments
 
 // Each decision that changes what someone owes, or whether they've paid it.
-type Decision = raise_limit | first_limit | leave | remove | choose | undo | mark | unmark
+type Decision =
+  | raise_limit
+  | first_limit
+  | leave
+  | remove
+  | choose
+  | undo
+  | mark
+  | unmark
+  | erase_record
 
 fn set_up(decision: Decision) -> Office {
   if decision is :first_limit { return office.gathered() }
   team = office.with_choice()
-  if decision is :unmark { office.pay(team.bo, team.id) }
-  if decision is not :undo | :mark | :unmark { undo(team) }
+  if decision is :unmark | :erase_record { office.pay(team.bo, team.id) }
+  if decision is not :undo | :mark | :unmark | :erase_record { undo(team) }
   team
 }
 
@@ -36,6 +45,7 @@ table buttons(decision: Decision) -> List<Text> {
   :undo                        => ["Undo this choice", "Undo it"]
   :mark                        => ["Mark as paid"]
   :unmark                      => ["Unmark"]
+  :erase_record                => ["I have it all back", "Erase it"]
 }
 
 fn make_and_take_back(team: Office, decision: Decision) {
@@ -67,6 +77,10 @@ fn make_and_take_back(team: Office, decision: Decision) {
     :undo => {
       undo(team)
       choose(team)
+    }
+    :erase_record => {
+      bo.send(Server.payments.erase_record(id))
+      office.pay(bo, id)
     }
     :mark | :unmark => {
       for is_paid in [decision is :mark, decision is :unmark] {

@@ -38,6 +38,7 @@ claim never uses private_rows.Private.new except [limits.set]
 // list another export, cover it in privacy.stet.
 claim never uses access.own_limit except [limits.mine, limits.set, access.quote]
 claim never uses access.share_of_choice except [payments.progress, collections.mine]
+claim never uses access.paid_so_far except [payments.progress, collections.mine]
 claim never uses access.can_afford except [choosing.choose, state.State.rules, access.quote]
 claim never uses access.quote except [gifts.list]
 

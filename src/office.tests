@@ -91,3 +91,20 @@ pub fn choice_id(person: TestClient, id: Str) -> Text {
 pub fn pay(person: TestClient, id: Str) {
   person.send(Server.payments.set_paid(id, Seen.of(choice_id(person, id)), true))
 }
+
+pub fn unmark(person: TestClient, id: Str) {
+  person.send(Server.payments.set_paid(id, Seen.of(choice_id(person, id)), false))
+}
+
+// The shortlist after Ann has chosen the teapot, so the shares are 37.50, 37.50 and 10. Bo and Cy
+// have marked theirs.
+pub fn with_two_paid() -> Shortlist {
+  team = with_shortlist()
+  team.ann.send(Server.choosing.choose(team.id, Seen.of(team.teapot)))
+  for person in [team.bo, team.cy] { pay(person, team.id) }
+  team
+}
+
+pub fn paid_so_far(people: [TestClient], id: Str) -> List<Money?> {
+  people.map(person => person.send(Server.payments.progress(id)).paid_so_far)
+}

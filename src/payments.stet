@@ -11,7 +11,7 @@ import ./state { State }
 pub data Share { choice_id: Text, amount: Money, is_paid: Bool }
 
 // This counts people and not money, since a sum would jump by each person's share as they paid.
-pub data Progress { own_share: Share?, paid_count: Int, share_count: Int }
+pub data Progress { own_share: Share?, paid_so_far: Money?, paid_count: Int, share_count: Int }
 
 export query progress(user: User, db: State, id: Text) -> Progress {
   // Everyone in the collection is told their own part of the chosen gift's price.
@@ -24,12 +24,17 @@ export query progress(user: User, db: State, id: Text) -> Progress {
     share.is_paid == (db.payments.row((id, user.id)) is not none)
   }
 
+  claim if succeeds {
+    result.paid_so_far?.units == amounts.paid_so_far(db, (id, user.id))
+  }
+
   progress_for(db, access.viewer(db, user, id, :see))
 }
 
 pub fn progress_for(db: State, viewer: Viewer) -> Progress {
   Progress {
     own_share: own_share(db, viewer),
+    paid_so_far: access.paid_so_far(db, viewer),
     paid_count: db.payments.count_under(viewer.collection_id),
     share_count: db.limits.count_under(viewer.collection_id),
   }
@@ -65,4 +70,26 @@ export mutation set_paid(
   if not db.limits.has(viewer.seat()) { fail calls.invalid("You don't have a share in this gift.") }
   decisions.record(edit db, edit tx, viewer, follows)
   if is_paid { db.payments.put(viewer.seat(), tx.now) } else { db.payments.remove(viewer.seat()) }
+}
+
+// "I have it all back". That's true or not whatever is chosen, so this names no choice.
+export mutation erase_record(
+  user: User,
+  edit db: State,
+  edit tx: Tx,
+  id: Text,
+  follows: Text? = none,
+) {
+  spec is_current =
+    follows is none or follows == (old db.contributors).row((id, user.id))?.last_decision
+
+  // Anyone whose page is up to date can do this at any time, and has no record or mark afterwards.
+  claim succeeds == (access.belongs(old db, user, id) and is_current)
+  claim if succeeds {
+    amounts.paid_so_far(db, (id, user.id)) is none and db.payments.row((id, user.id)) is none
+  }
+
+  viewer = access.viewer(db, user, id, :pay)
+  decisions.record(edit db, edit tx, viewer, follows)
+  db.payments.remove(viewer.seat())
 }

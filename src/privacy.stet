@@ -161,6 +161,7 @@ pub table Mutation | function: Str {
   choose           | "choosing.choose"
   undo             | "choosing.undo"
   set_paid         | "payments.set_paid"
+  erase_record     | "payments.erase_record"
   sign_card        | "card.sign"
 }
 
@@ -243,6 +244,9 @@ pub fn mutations_keep_limits_private(
     })
     :set_paid => agree_after(edit a, edit b, start, (db, tx) => {
       payments.set_paid(user, edit db, edit tx, id, sent.choice_id, sent.is_paid, follows: follows)
+    })
+    :erase_record => agree_after(edit a, edit b, start, (db, tx) => {
+      payments.erase_record(user, edit db, edit tx, id, follows: follows)
     })
     :sign_card => agree_after(edit a, edit b, start, (db, _) => {
       card.sign(user, edit db, id, sent.message_edit)

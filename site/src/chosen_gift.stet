@@ -2,11 +2,12 @@
 import calls { Seen }
 import icons { Icon }
 import widgets/dialog
-import ../../share/money { Limit }
+import ../../share/money { Limit, Money }
 import ../../src/choosing
 import ../../src/collections { Choice, Overview }
 import ../../src/payments { Progress, Share }
 import ./gift_list { GiftName }
+import ./paid_so_far { PaidSoFar }
 import ./wording
 
 pub view ChosenGift(overview: Overview, choice: Choice, progress: Progress) {
@@ -54,6 +55,7 @@ pub view SharePanel(
   share: Share,
   choice_id: Seen<Text>,
   limit: Limit,
+  paid_so_far: Money?,
   is_organizer: Bool,
 ) {
   live done = if share.amount == 0 { "done" } else { "paid" }
@@ -70,6 +72,7 @@ pub view SharePanel(
         "That's {wording.amount(limit - share.amount, overview.currency)} under your limit."
       }
     </p>
+    if paid_so_far is some(paid) { <PaidSoFar overview={overview} paid={paid}/> }
     if share.is_paid {
       <div class="row">
         <span class="badge success"><Icon name={icons.check}/>"Marked as {@done}. Thank you!"</span>

@@ -39,6 +39,7 @@ view CollectionScreen(id: Text) at "/collections/{id}" in Shell {
             share={share}
             choice_id={@paying.seen}
             limit={limit}
+            paid_so_far={@progress.paid_so_far}
             is_organizer={@is_organizer}
           />
         } else {
