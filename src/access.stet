@@ -2,7 +2,7 @@
 // user themselves.
 import calls
 import server/backend { User }
-import server/private_rows
+import server/private_rows { Private }
 import ../share/money { Limit, Money, Price }
 import ../share/split { Cents }
 import ./amounts
@@ -155,14 +155,14 @@ pub fn share_of_choice(db: State, viewer: Viewer) -> Money? {
   claim if result is some(share) { own_limit(db, viewer) is some(limit) and 0 <= share <= limit }
 
   choice = try viewer.collection.choice
-  seats = seats_with_limits(db.limits, viewer.collection_id)
-  shares = split.shares(choice.idea.price.units, limits_at(db.limits, seats))
-    else panic("a chosen gift's limits are locked")
-  Money.units(shares[try seats.find(viewer.seat())])
+  share_at(db.limits, viewer.seat(), choice.idea.price)
 }
 
-pub fn paid_so_far(db: State, viewer: Viewer) -> Money? {
-  if db.payments.has(viewer.seat()) { share_of_choice(db, viewer) } else { none }
+fn share_at(limits: Limits, seat: Seat, chosen_price: Price) -> Money? {
+  seats = seats_with_limits(limits, seat.0)
+  shares = split.shares(chosen_price.units, limits_at(limits, seats))
+    else panic("a chosen gift's limits are locked")
+  Money.units(shares[try seats.find(seat)])
 }
 
 pub fn can_afford(limits: Limits, id: Str, price: Price) -> Bool {
@@ -189,4 +189,39 @@ fn limit_at(limits: Limits, seat: Seat) -> Cents {
   stored = limits.get(seat) else panic("the seat came from this table")
   limit = stored.read(private_rows.read_as(seat.1)) else panic("a limit is in its owner's seat")
   limit.units
+}
+
+// ## Records
+// What someone has paid so far was once their share, so it too leaves this module only for them.
+
+pub fn paid_so_far(db: State, viewer: Viewer) -> Money? { record_at(db, viewer.seat()) }
+
+// For the rules, which needn't know the amount.
+pub fn has_same_record(before: State, after: State, seat: Seat) -> Bool {
+  claim result == (amounts.paid_so_far(before, seat) == amounts.paid_so_far(after, seat))
+
+  record_at(before, seat) == record_at(after, seat)
+}
+
+// Saves each marked share as its owner's record. Call this before the price or the choice changes.
+pub fn clear_marks(edit db: State, id: Str) {
+  for seat in seats_with_limits(db.limits, id) {
+    if marked_share(db, seat) is some(share) { db.paid_earlier.put(seat, Private(seat.1, share)) }
+  }
+
+  _ = db.payments.remove_range(:under(id))
+}
+
+fn record_at(db: State, seat: Seat) -> Money? {
+  claim result?.units == amounts.paid_so_far(db, seat)
+
+  if marked_share(db, seat) is some(share) { return share }
+  stored = try db.paid_earlier.get(seat)
+  stored.read(private_rows.read_as(seat.1)) else panic("a record is in its owner's seat")
+}
+
+fn marked_share(db: State, seat: Seat) -> Money? {
+  if not db.payments.has(seat) { return none }
+  choice = try db.collections.get(seat.0)?.choice
+  share_at(db.limits, seat, choice.idea.price)
 }

@@ -107,8 +107,6 @@ test "no reply tells the organizer a share, even as it's paid" with scenarios {
     choose_and_undo(ann, [ann, bo], id, teapot)
     ann.send(Server.choosing.choose(id, Seen.of(teapot)))
     for person in [bo, ann] { office.pay(person, id) }
-    expect ann.send(Server.choosing.undo(id, office.choice_id(ann, id))) fails e
-      and e.kind is :invalid
   })
 }
 
@@ -224,7 +222,8 @@ fn decide_as_the_page_does(user: TestClient, colleague: TestClient, id: Str) {
   _ = colleague.send(Server.limits.set(id, first_limit, follows: last_decision(colleague, id)))
   pin = Seen.of(office.add_gift(user, id, "pin", 1))
   user.send(Server.choosing.choose(id, pin, follows: last_decision(user, id)))
-  user.send(Server.choosing.undo(id, office.choice_id(user, id)))
+  user.send(Server.payments.erase_record(id, follows: last_decision(user, id)))
+  user.send(Server.choosing.undo(id, office.choice_id(user, id), follows: last_decision(user, id)))
   user.send(Server.group.remove(id, colleague_id, follows: last_decision(user, id)))
   _ = colleague.send(Server.group.join(office.invite_code(user, id)))
 }

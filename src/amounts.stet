@@ -53,9 +53,19 @@ pub spec fn share_of_choice(db: State, seat: Seat) -> Cents? {
   share(db.limits, seat, choice.idea.price)
 }
 
-// Their record: the share that they've marked, if they have.
-pub spec fn paid_so_far(db: State, seat: Seat) -> Cents? {
-  if db.payments.row(seat) is none { none } else { share_of_choice(db, seat) }
+// Their record: the share that they've marked, or else what they had paid before.
+pub spec fn paid_so_far(db: State, seat: Seat) -> Int? {
+  if db.payments.row(seat) is not none and share_of_choice(db, seat) is some(marked) {
+    return Int(marked)
+  }
+
+  stored = try db.paid_earlier.row(seat)
+  stored.read(private_rows.read_as(stored.owner))?.units
+}
+
+// Whether anyone in this collection has a record from before its marks were last cleared.
+pub spec fn has_paid_earlier(db: State, id: Str) -> Bool {
+  any seat: Seat { seat.0 == id and db.paid_earlier.row(seat) is not none }
 }
 
 // Whether someone who has named a limit in this collection has no mark.

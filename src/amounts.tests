@@ -33,6 +33,7 @@ type Step =
   | choose(Present)
   | undo
   | mark(Person, is_paid: Bool)
+  | erase_record(Person)
   | leave_and_return(Person)
   | remove_and_return(Person)
   | set_disabled(Colleague, is_disabled: Bool)
@@ -40,10 +41,20 @@ type Step =
 
 type Steps = List<Step> where it.size <= 12
 
-data Model { limits: List<Int?>, paid: List<Bool>, disabled: List<Bool>, chosen: Present? = none }
+data Model {
+  limits: List<Int?>,
+  paid: List<Bool>,
+  disabled: List<Bool>,
+  chosen: Present? = none,
+  records: List<Money?> = List.filled(4, none),
+  records_before_marks: List<Money?> = List.filled(4, none),
+}
 
 fn Model.is_signed_out(self, step: Step) -> Bool {
-  step is :set_limit(person, _) | :mark(person, _) | :leave_and_return(person)
+  step is :set_limit(person, _)
+      | :mark(person, _)
+      | :erase_record(person)
+      | :leave_and_return(person)
     and @disabled[Int(person)]
 }
 
@@ -55,10 +66,17 @@ fn Model.follow(edit self, step: Step) -> Bool {
       return false
     :set_limit(person, cents) if @chosen is none => @limits[Int(person)] = Int(cents)
     :choose(present) if @chosen is none and @pass_the_hat(present) is not none => @chosen = present
-    :undo if @chosen is not none and not @paid.has(true) => @chosen = none
-    :mark(person, is_paid) if @owed_by(person) is not none => @paid[Int(person)] = is_paid
+    :undo if @chosen is not none => {
+      @chosen = none
+      @paid.fill(false)
+    }
+    :mark(person, is_paid) if @owed_by(person) is not none => @mark(person, is_paid)
+    :erase_record(person) => {
+      @records[Int(person)] = none
+      @paid[Int(person)] = false
+    }
     :leave_and_return(person) | :remove_and_return(person)
-        if person is not :bo and @owed_by(person) is none => {
+        if person is not :bo and @owed_by(person) is none and @records[Int(person)] is none => {
       @limits[Int(person)] = none
       @disabled[Int(person)] = false  // They're enabled so that they can return.
     }
@@ -68,6 +86,18 @@ fn Model.follow(edit self, step: Step) -> Bool {
   }
 
   true
+}
+
+fn Model.mark(edit self, person: Person, is_paid: Bool) {
+  at = Int(person)
+  if @paid[at] == is_paid { return }
+  @paid[at] = is_paid
+  if is_paid {
+    @records_before_marks[at] = @records[at]
+    @records[at] = @owed_by(person)
+  } else {
+    @records[at] = @records_before_marks[at]
+  }
 }
 
 // Everyone who has room gives a cent in turn, until the price is met.
@@ -131,6 +161,7 @@ fn Scene.send(edit self, step: Step) {
     :undo => organizer.send(Server.choosing.undo(@id, choice_id))
     :mark(person, is_paid) =>
       @clients[Int(person)].send(Server.payments.set_paid(@id, Seen.of(choice_id), is_paid))
+    :erase_record(person) => @clients[Int(person)].send(Server.payments.erase_record(@id))
     :leave_and_return(person) => @clients[Int(person)].send(Server.group.leave(@id))
     :remove_and_return(person) => {
       roster = organizer.send(Server.group.roster(@id))
@@ -164,6 +195,7 @@ fn Scene.compare(self, model: Model, person: Person) {
   }
 
   expect (progress.own_share?.is_paid == true) == has_paid
+  expect progress.paid_so_far == model.records[Int(person)]
   expect progress.paid_count == model.paid.count(it => it)
   expect progress.share_count == model.limits.count(it => it is not none)
 
@@ -206,13 +238,14 @@ test "the server agrees with passing a hat round" (first_limits: [FewCents; 4], 
   play_both(first_limits, steps)
 }
 
-test "a choice that's paid, unmarked and undone is split afresh the next time" with scenarios {
+test "a choice that's paid and undone is split afresh the next time" with scenarios {
   play_both(
     [7, 7, 0, 2],
     [
       :choose(:mug), :mark(:cy, true), :undo, :remove_and_return(:di), :crash, :mark(:cy, false),
-      :undo, :remove_and_return(:di), :set_limit(:ann, 6), :choose(:lamp), :set_limit(:cy, 1),
-      :choose(:lamp), :mark(:di, true), :leave_and_return(:di), :set_limit(:di, 7),
+      :undo, :leave_and_return(:cy), :remove_and_return(:di), :set_limit(:ann, 6), :choose(:lamp),
+      :set_limit(:cy, 1), :choose(:lamp), :mark(:di, true), :leave_and_return(:di),
+      :set_limit(:di, 7),
     ],
   )
 }

@@ -8,7 +8,7 @@ import ./amounts
 import ./decisions
 import ./gifts { Gift }
 import ./news
-import ./state { Choice, Collection, State }
+import ./state { Choice, Collection, Seat, State }
 
 // The organizer's screen may be out of date, so this goes by the limits as they are now.
 export mutation choose(
@@ -68,15 +68,45 @@ fn check_none_disabled(names: [Text]) {
   })
 }
 
-export mutation undo(user: User, edit db: State, edit tx: Tx, id: Text, choice_id: Text) {
-  saved = access.viewer(db, user, id, :undo_choice).collection
-  check_current(saved, choice_id)
-  if db.payments.count_under(id) > 0 {
-    fail calls.invalid("Someone has already paid. Give it back, and ask them to unmark it first.")
-  }
+export mutation undo(
+  user: User,
+  edit db: State,
+  edit tx: Tx,
+  id: Text,
+  choice_id: Text,
+  follows: Text? = none,
+) {
+  // No mark stands in the organizer's way. Every one is cleared, and no record changes.
+  claim succeeds == may_revise(old db, user, id, choice_id, follows)
+  claim if succeeds { db.collections.row(id)?.choice is none } else { identical(db, old db) }
+  claim if succeeds { has_no_marks(db, id) and keeps_records(old db, db, id) }
 
+  viewer = access.viewer(db, user, id, :undo_choice)
+  saved = viewer.collection
+  check_current(saved, choice_id)
+  decisions.record(edit db, edit tx, viewer, follows)
+  access.clear_marks(edit db, id)
   db.collections.put(id, Collection { ..saved, choice: none })
   news.announce(db, edit tx, id)
+}
+
+// Whether this is the organizer, on a page that shows the choice as it stands.
+spec fn may_revise(db: State, user: User, id: Str, choice_id: Str, follows: Text?) -> Bool {
+  access.belongs(db, user, id)
+    and db.collections.row(id) is some(saved)
+    and saved.organizer_id == user.id
+    and saved.choice?.id == choice_id
+    and (follows is none or follows == db.contributors.row((id, user.id))?.last_decision)
+}
+
+spec fn has_no_marks(db: State, id: Str) -> Bool {
+  every seat: Seat { seat.0 != id or db.payments.row(seat) is none }
+}
+
+spec fn keeps_records(before: State, after: State, id: Str) -> Bool {
+  every seat: Seat {
+    seat.0 != id or amounts.paid_so_far(after, seat) == amounts.paid_so_far(before, seat)
+  }
 }
 
 // Keeps a press that was meant for one choice from counting for a later one.

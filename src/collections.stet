@@ -131,16 +131,20 @@ export mutation delete(user: User, edit db: State, edit tx: Tx, id: Text, follow
   spec may_delete = access.belongs(old db, user, id)
     and (old db.collections).row(id)?.organizer_id == user.id
     and (follows is none or follows == (old db.contributors).row((id, user.id))?.last_decision)
-  spec is_owed =
-    (old db.collections).row(id)?.choice is not none and amounts.has_unmarked(old db, id)
+  spec is_owed = if (old db.collections).row(id)?.choice is none {
+    amounts.has_paid_earlier(old db, id)
+  } else {
+    amounts.has_unmarked(old db, id)
+  }
 
-  // The organizer can delete it unless a share is unmarked, and then none of it is left.
+  // The organizer can delete it unless there's something to settle, and then none of it is left.
   claim succeeds == (may_delete and not is_owed)
   claim if succeeds { db.collections.row(id) is none } else { identical(db, old db) }
   claim every seat: Seat {
     if succeeds and seat.0 == id {
       db.limits.row(seat) is none
         and db.payments.row(seat) is none
+        and db.paid_earlier.row(seat) is none
         and db.contributors.row(seat) is none
     }
   }
@@ -150,7 +154,14 @@ export mutation delete(user: User, edit db: State, edit tx: Tx, id: Text, follow
     fail calls.forbidden("Every share has to be marked as paid first.")
   }
 
+  if viewer.collection.choice is none and has_paid_earlier(db, id) {
+    fail calls.forbidden(
+      "Give back what people paid earlier, and ask each to say “I have it all back” first."
+    )
+  }
+
   decisions.record(edit db, edit tx, viewer, follows)
+  _ = db.paid_earlier.remove_range(:under(id))
   _ = db.payments.remove_range(:under(id))
   _ = db.limits.remove_range(:under(id))
   _ = db.contributors.remove_range(:under(id))
@@ -161,6 +172,12 @@ fn has_unmarked(db: State, id: Str) -> Bool {
   claim result == amounts.has_unmarked(db, id)
 
   access.seats_with_limits(db.limits, id).any(seat => not db.payments.has(seat))
+}
+
+fn has_paid_earlier(db: State, id: Str) -> Bool {
+  claim result == amounts.has_paid_earlier(db, id)
+
+  not db.paid_earlier.all().under(id).keys().is_empty()
 }
 
 // A day has passed only once it's over everywhere, which is twelve hours after it is in UTC.

@@ -116,6 +116,16 @@ fn vacate(edit db: State, viewer: Viewer, person_id: Str) {
     fail calls.invalid("Everyone with a share has to stay, unless the choice is undone.")
   }
 
+  if db.paid_earlier.has(seat) {
+    fail calls.invalid(
+      if person_id == viewer.user_id {
+        "Get back what you've paid, and say “I have it all back” before you leave."
+      } else {
+        "Give back what they paid earlier, and ask them to say “I have it all back” first."
+      }
+    )
+  }
+
   db.limits.remove(seat)
   db.contributors.remove(seat)
 }

@@ -147,3 +147,19 @@ test "a deletion that was held up doesn't erase a choice that was made and paid 
     expect laptop.has_text(css("body"), "this one wasn't saved")
   })
 }
+
+test "an undo that was held up doesn't clear a mark that its sender made meanwhile"
+    with scenarios, test_tabs {
+  play(() => {
+    team = set_up(:undo)
+    laptop = team.ann.open_tab("/collections/{team.id}")
+    laptop.set_network(:offline)
+    press(laptop, :undo)
+    office.pay(team.ann, team.id)
+
+    laptop.set_network(:ok)
+    wait(20s)
+    expect team.bo.send(Server.payments.progress(team.id)).paid_count == 1
+    expect laptop.has_text(css("body"), "this one wasn't saved")
+  })
+}

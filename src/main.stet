@@ -23,22 +23,27 @@ import ./privacy
 import ./routes
 import ./state { database }
 
-// Nothing else can look inside a saved limit.
+// Nothing else can look inside a saved limit or record.
 claim never uses private_rows.read_as except [
   access.own_limit,
   access.share_of_choice,
   access.can_afford,
+  access.paid_so_far,
+  access.has_same_record,
+  access.clear_marks,
 ]
 
-// Nor can anything put one in an index, or make up limits to compare it with.
+// Nor can anything put one in an index, or make up amounts to compare it with.
 claim never uses private_rows.Private.read_for_index
-claim never uses private_rows.Private.new except [limits.set]
+claim never uses private_rows.Private.new except [limits.set, access.clear_marks]
 
 // Only the rules and these exports can call those, so the code that sends email can't. Before you
 // list another export, cover it in privacy.stet.
 claim never uses access.own_limit except [limits.mine, limits.set, access.quote]
 claim never uses access.share_of_choice except [payments.progress, collections.mine]
 claim never uses access.paid_so_far except [payments.progress, collections.mine]
+claim never uses access.has_same_record except [state.State.rules]
+claim never uses access.clear_marks except [choosing.undo]
 claim never uses access.can_afford except [choosing.choose, state.State.rules, access.quote]
 claim never uses access.quote except [gifts.list]
 

@@ -108,3 +108,12 @@ pub fn with_two_paid() -> Shortlist {
 pub fn paid_so_far(people: [TestClient], id: Str) -> List<Money?> {
   people.map(person => person.send(Server.payments.progress(id)).paid_so_far)
 }
+
+pub fn undo(organizer: TestClient, id: Str) {
+  organizer.send(Server.choosing.undo(id, choice_id(organizer, id)))
+}
+
+pub fn person_id(viewer: TestClient, id: Str, name: Str) -> Text {
+  people = viewer.send(Server.group.roster(id)).people
+  copy (people.first_where(person => person.name == name) else panic("not listed")).id
+}

@@ -65,6 +65,13 @@ export mutation set_paid(
   claim if succeeds { (db.payments.row((id, user.id)) is not none) == is_paid }
   claim if succeeds { db.collections.row(id)?.choice?.id == choice_id.value }
 
+  // A mark makes the share their record. What they paid earlier is kept, for unmarking to put back.
+  claim if succeeds and is_paid and amounts.share_of_choice(db, (id, user.id)) is some(share) {
+    amounts.paid_so_far(db, (id, user.id)) == share
+  }
+
+  claim identical(db.paid_earlier, old db.paid_earlier)
+
   viewer = access.viewer(db, user, id, :pay)
   choosing.check_current(viewer.collection, choice_id.value)
   if not db.limits.has(viewer.seat()) { fail calls.invalid("You don't have a share in this gift.") }
@@ -92,4 +99,5 @@ export mutation erase_record(
   viewer = access.viewer(db, user, id, :pay)
   decisions.record(edit db, edit tx, viewer, follows)
   db.payments.remove(viewer.seat())
+  db.paid_earlier.remove(viewer.seat())
 }

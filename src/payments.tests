@@ -90,7 +90,7 @@ test "someone who watched the first choice being made marks their share at one p
   })
 }
 
-test "if a payment races the undoing of the choice, exactly one of them is saved" with scenarios {
+test "a payment that races the undoing of the choice is either recorded or refused" with scenarios {
   play(() => {
     Office { id, ann, bo, .. } = office.with_choice()
     undoing = Server.choosing.undo(id, choice_id(ann, id))
@@ -98,8 +98,9 @@ test "if a payment races the undoing of the choice, exactly one of them is saved
     simulate(only: [], () => {
       replies =
         tasks.map_index(2, i => if i == 0 { bo.post_call(paying) } else { ann.post_call(undoing) })
-      is_chosen = ann.send(Server.collections.overview(id)).choice is not none
-      expect replies.map(reply => reply.status() == 200) == [is_chosen, not is_chosen]
+      progress = bo.send(Server.payments.progress(id))
+      expect replies[1].status() == 200 and progress.own_share is none and progress.paid_count == 0
+      expect progress.paid_so_far == if replies[0].status() == 200 { 10 } else { none }
     })
   })
 }
@@ -111,8 +112,8 @@ test "a payment that was confirmed outlasts a crash or a failing disk" with scen
     reply = simulate(() => bo.post_call(paying))
     if reply.end is not :status(200) { bo.send(paying) }
     expect ann.send(Server.payments.progress(id)).paid_count == 1
-    expect ann.send(Server.choosing.undo(id, choice_id(ann, id))) fails e
-      and e.message.contains("already paid")
+    office.undo(ann, id)
+    expect office.paid_so_far([bo], id) == [10]
   })
 }
 
@@ -133,7 +134,7 @@ test "a contributor sees their amount and marks it, even if the reply is lost"
     expect tab.attribute(css("progress"), "value") == "1"
       and tab.attribute(css("progress"), "max") == "3"
     expect organizer.texts(css(".people .badge")) == ["Not yet", "Paid", "Not yet"]
-    expect not organizer.is_visible("Undo this choice")
+    expect organizer.is_visible("Undo this choice") and not tab.is_visible("Undo this choice")
 
     tab.click("Unmark")
     expect tab.is_visible("0 of 3 paid")

@@ -240,7 +240,7 @@ pub fn mutations_keep_limits_private(
     })
     :choose => choices_agree(edit a, edit b, observer_id, user, start, id, sent.gift, follows)
     :undo => agree_after(edit a, edit b, start, (db, tx) => {
-      choosing.undo(user, edit db, edit tx, id, sent.choice_id.value)
+      choosing.undo(user, edit db, edit tx, id, sent.choice_id.value, follows: follows)
     })
     :set_paid => agree_after(edit a, edit b, start, (db, tx) => {
       payments.set_paid(user, edit db, edit tx, id, sent.choice_id, sent.is_paid, follows: follows)

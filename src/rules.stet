@@ -2,7 +2,7 @@
 // `actor` is the user who made the change. A row is none before it's added and after it's removed.
 import server/members { Members }
 import ./access
-import ./state { State }
+import ./state { Seat, State }
 
 pub fn only_organizer_edits(before: State, after: State, actor: Str) -> Bool {
   after.collections.all_changes(before.collections, (_, was, now) => {
@@ -65,11 +65,30 @@ pub fn shares_are_fixed(before: State, after: State) -> Bool {
     )
 }
 
-// The marks also go when their collection is deleted.
+// The marks also go with the choice that they were for.
 pub fn payments_are_own(before: State, after: State, actor: Str) -> Bool {
   after.payments.all_changes(before.payments, (seat, _, now) => {
-    seat.1 == actor or (now is none and not after.collections.has(seat.0))
+    if seat.1 == actor { return true }
+    collection = after.collections.get(seat.0) else return now is none
+    now is none and collection.choice != before.collections.get(seat.0)?.choice
   })
+}
+
+// The other rules keep a marked share as it is, so a record only changes with one of these rows.
+pub fn records_are_own(before: State, after: State, actor: Str) -> Bool {
+  after.payments.all_changes(before.payments, (seat, _, _) => {
+    record_is_respected(before, after, actor, seat)
+  })
+    and after.paid_earlier.all_changes(before.paid_earlier, (seat, _, _) => {
+      record_is_respected(before, after, actor, seat)
+    })
+}
+
+// `deletions_are_paid_up` says when a collection with a chosen gift may go.
+fn record_is_respected(before: State, after: State, actor: Str, seat: Seat) -> Bool {
+  was_chosen = before.collections.get(seat.0)?.choice is not none
+  if was_chosen and not after.collections.has(seat.0) { return true }
+  seat.1 == actor or access.has_same_record(before, after, seat)
 }
 
 pub fn deletions_are_paid_up(before: State, after: State) -> Bool {
@@ -108,5 +127,15 @@ pub fn limits_have_contributors(before: State, after: State) -> Bool {
     and contributors.all_changes(
       before.contributors,
       (seat, _, now) => now is not none or not limits.has(seat),
+    )
+}
+
+// So everyone with a record has a share of whatever is chosen next.
+pub fn records_have_limits(before: State, after: State) -> Bool {
+  State { limits, paid_earlier, .. } = after
+  paid_earlier.all_changes(before.paid_earlier, (seat, _, now) => now is none or limits.has(seat))
+    and limits.all_changes(
+      before.limits,
+      (seat, _, now) => now is not none or not paid_earlier.has(seat),
     )
 }

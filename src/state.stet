@@ -4,7 +4,7 @@ import server/members
 import server/private_rows { Private }
 import server/saved_state
 import server/store
-import ../share/money { Currency, Limit, Price }
+import ../share/money { Currency, Limit, Money, Price }
 import ../share/occasions { Occasion }
 import ./roles { Role }
 import ./rules
@@ -89,6 +89,10 @@ pub type State {
     store.Table(),
   pub limits: Limits = store.Table(),
   pub payments: store.Table<Seat, Moment> = store.Table(),  // when each share was marked as paid
+
+  // Someone's record of what they've paid so far is their share while that's marked, and otherwise
+  // it's here. So marking and unmarking leave this alone, and clearing the marks fills it in.
+  pub paid_earlier: store.Table<Seat, Private<Money>> = store.Table(),
 }
 
 pub State is store.Tables
@@ -115,7 +119,8 @@ pub State is saved_state.Stored {
   // also has `stet prove` show that no mutation can break that rule.
   fn rules(before: State, after: State, edit tx: saved_state.Tx) {
     // A new table won't compile until it's listed here, as a reminder to give it rules.
-    State { names, collections: _, contributors: _, limits: _, payments: _ } = after
+    State { names, collections: _, contributors: _, limits: _, payments: _, paid_earlier: _ } =
+      after
     actor = tx.user_id
 
     own_name = names.all_changes(before.names, (user_id, _, _) => user_id == actor)
@@ -174,6 +179,12 @@ pub State is saved_state.Stored {
     )
     proved require own_payment
 
+    own_record = tx.keeps_rule(
+      "only you change what you've paid so far",
+      rules.records_are_own(before, after, actor),
+    )
+    proved require own_record
+
     paid_for_choice = tx.keeps_rule(
       "a payment is for a share of a gift that's still chosen",
       rules.payments_have_shares(before, after),
@@ -200,5 +211,11 @@ pub State is saved_state.Stored {
       rules.limits_have_contributors(before, after),
     )
     proved require has_contributor
+
+    has_limit = checks.keeps_rule(
+      "only people with limits have records",
+      rules.records_have_limits(before, after),
+    )
+    proved require has_limit
   }
 }

@@ -184,9 +184,44 @@ test "a payment is for a share of a gift that's still chosen" {
   expect broken_rule(paid_by_bo(), "ann", db => change(edit db, it => it.choice = none)) == rule
 }
 
+fn set_record(edit db: State, user_id: Str, amount: Money) {
+  db.paid_earlier.put(("c", user_id), Private(user_id, amount))
+}
+
+fn undo(edit db: State, bo_paid: Money?) {
+  change(edit db, it => it.choice = none)
+  db.payments.remove(("c", "bo"))
+  if bo_paid is some(amount) { set_record(edit db, "bo", amount) }
+}
+
+// Bo had marked his share of 15, and then Ann undid the choice.
+fn undone() -> State {
+  var db = paid_by_bo()
+  undo(edit db, 15)
+  db
+}
+
+test "only you change what you've paid so far" {
+  rule = "only you change what you've paid so far"
+  expect broken_rule(paid_by_bo(), "ann", db => undo(edit db, 15)) is none
+  expect broken_rule(paid_by_bo(), "ann", db => undo(edit db, 14.99)) == rule
+  expect broken_rule(paid_by_bo(), "ann", db => undo(edit db, none)) == rule
+  expect broken_rule(chosen(), "ann", db => undo(edit db, 0)) == rule
+  expect broken_rule(undone(), "bo", db => db.paid_earlier.remove(("c", "bo"))) is none
+  expect broken_rule(undone(), "ann", db => db.paid_earlier.remove(("c", "bo"))) == rule
+  expect broken_rule(undone(), "ann", db => delete(edit db)) == rule
+}
+
+test "only people with limits have records" {
+  rule = "only people with limits have records"
+  expect broken_rule(gathering(), "cy", db => set_record(edit db, "cy", 5)) == rule
+  expect broken_rule(undone(), "bo", db => remove(edit db, "bo")) == rule
+}
+
 fn delete(edit db: State) {
   for user_id in ["ann", "bo"] {
     db.payments.remove(("c", user_id))
+    db.paid_earlier.remove(("c", user_id))
     remove(edit db, user_id)
   }
 

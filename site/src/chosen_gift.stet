@@ -14,9 +14,9 @@ pub view ChosenGift(overview: Overview, choice: Choice, progress: Progress) {
   action undo(choice_id: Text) {
     skip if running
 
-    detail = "Everyone's share will be withdrawn, and they can change their limits again."
+    detail = "Everyone's share will be withdrawn, and they can change their limits again. Every mark is cleared, but what they've paid so far counts toward the next choice."
     if await dialog.confirm("Undo this choice?", detail: detail, accept: "Undo it") {
-      await Server.choosing.undo(overview.id, choice_id)
+      await Server.choosing.undo(overview.id, choice_id, follows: overview.last_decision)
     }
   }
 
@@ -40,11 +40,7 @@ pub view ChosenGift(overview: Overview, choice: Choice, progress: Progress) {
         <span class="muted">"{progress.paid_count} of {progress.share_count} paid"</span>
       }
       if overview.allowed.has(:undo_choice) {
-        if progress.paid_count == 0 {
-          <button class="ghost small end" on.click={undo(choice.id)}>"Undo this choice"</button>
-        } else if progress.paid_count < progress.share_count {
-          <small class="muted end">"This can't be undone while a share is marked as paid."</small>
-        }
+        <button class="ghost small end" on.click={undo(choice.id)}>"Undo this choice"</button>
       }
     </div>
   </section>

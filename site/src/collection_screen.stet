@@ -11,6 +11,7 @@ import ./gift_list { GiftList }
 import ./group_panel { GroupPanel, InvitePanel }
 import ./layout { Shell }
 import ./limit_panel { LimitPanel }
+import ./paid_so_far { RecordPanel }
 import ./wording
 
 view CollectionScreen(id: Text) at "/collections/{id}" in Shell {
@@ -48,6 +49,7 @@ view CollectionScreen(id: Text) at "/collections/{id}" in Shell {
           </p>
         }
       } else {
+        if @progress.paid_so_far is some(paid) { <RecordPanel overview={@overview} paid={paid}/> }
         <LimitPanel overview={@overview} limit={@limit}/>
         <GiftList
           overview={@overview}

@@ -1,9 +1,19 @@
 // What someone has handed over, which only they see.
+import icons { Icon }
 import widgets/dialog
 import ../../share/money { Money }
 import ../../src/collections { Overview }
 import ../../src/payments
 import ./wording
+
+// While no gift is chosen.
+pub view RecordPanel(overview: Overview, paid: Money) {
+  <section class="card stack private">
+    <p class="eyebrow"><Icon name={icons.lock}/>"Paid so far, shown only to you"</p>
+    <PaidSoFar overview={overview} paid={paid}/>
+    <p>"That counts toward the next gift that's chosen."</p>
+  </section>
+}
 
 pub view PaidSoFar(overview: Overview, paid: Money) {
   action erase() {
