@@ -12,7 +12,7 @@ import ./group
 import ./limits
 import ./main { play }
 import ./office
-import ./payments
+import ./payments { Difference }
 import ./people { disable }
 
 // These are in the order that they made their accounts. Bo is the organizer.
@@ -124,6 +124,12 @@ fn Model.owed_by(self, person: Person) -> Money? {
   @limits[Int(person)].map(_ => Money.units(given[Int(person)]))
 }
 
+fn Model.difference(self, person: Person) -> Difference? {
+  if @paid[Int(person)] { return none }
+  gap = (try @owed_by(person)) - (try @records[Int(person)])
+  if gap == 0 { :even } else if gap > 0 { :to_pay(gap) } else { :to_get_back(-gap) }
+}
+
 data Scene { id: Text, clients: List<TestClient>, presents: List<Gift> }
 
 // Everyone also has a large limit in an earlier collection and in a later one.
@@ -200,10 +206,13 @@ fn Scene.compare(self, model: Model, person: Person) {
   expect progress.share_count == model.limits.count(it => it is not none)
 
   standing = client.send(Server.collections.mine())[1].standing
-  if model.owed_by(person) is some(amount) and not has_paid {
+  expect progress.own_share?.difference == model.difference(person)
+  if model.difference(person) is some(difference) {
+    expect standing == :settles(difference)
+  } else if model.owed_by(person) is some(amount) and not has_paid {
     expect standing == :owes(amount)
   } else {
-    expect standing is not :owes(_)
+    expect standing is not :owes(_) | :settles(_)
   }
 }
 

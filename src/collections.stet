@@ -6,7 +6,7 @@ import ../share/money { Currency, Money }
 import ./access { Action, Viewer }
 import ./account
 import ./amounts
-import ./payments
+import ./payments { Difference }
 import ./state { Collection, Contributor, Seat, State }
 import ./decisions
 
@@ -16,12 +16,25 @@ pub type Details = state.Details
 // For each organizer. Joining doesn't count.
 const max_collections = 50
 
-// Where one person stands in a collection.
-pub type Standing = needs_limit | awaits_choice | owes(Money) | awaits_others | complete
+// Where one person stands in a collection. They owe their whole share if they have no record.
+pub type Standing =
+  | needs_limit
+  | awaits_choice
+  | owes(Money)
+  | settles(Difference)
+  | awaits_others
+  | complete
 
 spec fn Standing.asks_what_is_due(self, db: State, seat: Seat) -> Bool {
   due = if db.payments.row(seat) is none { amounts.share_of_choice(db, seat) } else { none }
-  if self is :owes(amount) { due == amount.units } else { due is none }
+  match self {
+    :owes(amount) => due == amount.units and amounts.paid_so_far(db, seat) is none
+    :settles(rest) => due is some(share)
+      and amounts.paid_so_far(db, seat) is some(paid)
+      and paid + rest.net() == share
+      and rest.points_the_right_way()
+    else => due is none
+  }
 }
 
 pub data Summary {
@@ -29,11 +42,12 @@ pub data Summary {
   details: Details,
   currency: Currency,
   organizer: Text,
+  is_organizer: Bool,
   standing: Standing,
 }
 
 export query mine(user: User, db: State) -> List<Summary> {
-  // The home screen asks for your share until you've marked it as paid, and for nothing else.
+  // The home screen asks for your share, less what you've paid so far, until you've marked it.
   claim if succeeds {
     every summary in result { summary.standing.asks_what_is_due(db, (summary.id, user.id)) }
   }
@@ -50,6 +64,7 @@ export query mine(user: User, db: State) -> List<Summary> {
     details: viewer.collection.details,
     organizer: account.name_of(db, viewer.collection.organizer_id),
     currency: viewer.collection.currency,
+    is_organizer: viewer.collection.organizer_id == user.id,
     standing: standing(db, viewer),
   })
 }
@@ -60,7 +75,10 @@ fn standing(db: State, viewer: Viewer) -> Standing {
   }
 
   progress = payments.progress_for(db, viewer)
-  if progress.own_share is some(share) and not share.is_paid { return :owes(share.amount) }
+  if progress.own_share is some(share) and not share.is_paid {
+    return if share.difference is some(rest) { :settles(rest) } else { :owes(share.amount) }
+  }
+
   if progress.paid_count == progress.share_count { :complete } else { :awaits_others }
 }
 

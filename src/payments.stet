@@ -8,7 +8,28 @@ import ./choosing
 import ./decisions
 import ./state { State }
 
-pub data Share { choice_id: Text, amount: Money, is_paid: Bool }
+// What it takes to get from what someone has paid so far to their share.
+pub type Difference = to_pay(Money) | to_get_back(Money) | even
+
+// It has a difference only while its owner has a record and no mark.
+pub data Share { choice_id: Text, amount: Money, is_paid: Bool, difference: Difference? }
+
+// What they're asked for, less what they're to get back, in cents.
+pub spec fn Difference.net(self) -> Int {
+  match self {
+    :to_pay(more) => more.units
+    :to_get_back(refund) => -refund.units
+    :even => 0
+  }
+}
+
+pub spec fn Difference.points_the_right_way(self) -> Bool {
+  self is :even or (self is :to_pay(amount) | :to_get_back(amount) and amount > 0)
+}
+
+spec fn Share.net(self) -> Int {
+  if @difference is some(rest) { rest.net() } else if @is_paid { 0 } else { @amount.units }
+}
 
 // This counts people and not money, since a sum would jump by each person's share as they paid.
 pub data Progress { own_share: Share?, paid_so_far: Money?, paid_count: Int, share_count: Int }
@@ -28,19 +49,27 @@ export query progress(user: User, db: State, id: Text) -> Progress {
     result.paid_so_far?.units == amounts.paid_so_far(db, (id, user.id))
   }
 
+  // What they've paid so far, and what's left to settle, come to exactly their share.
+  claim if succeeds and result.own_share is some(share) {
+    (result.paid_so_far?.units else 0) + share.net() == share.amount.units
+      and (share.difference is not none) == (result.paid_so_far is not none and not share.is_paid)
+      and (if share.difference is some(rest) { rest.points_the_right_way() })
+  }
+
   progress_for(db, access.viewer(db, user, id, :see))
 }
 
 pub fn progress_for(db: State, viewer: Viewer) -> Progress {
+  paid_so_far = access.paid_so_far(db, viewer)
   Progress {
-    own_share: own_share(db, viewer),
-    paid_so_far: access.paid_so_far(db, viewer),
+    own_share: own_share(db, viewer, paid_so_far),
+    paid_so_far,
     paid_count: db.payments.count_under(viewer.collection_id),
     share_count: db.limits.count_under(viewer.collection_id),
   }
 }
 
-fn own_share(db: State, viewer: Viewer) -> Share? {
+fn own_share(db: State, viewer: Viewer, paid_so_far: Money?) -> Share? {
   // Nobody is asked for anything unless they've named a limit, or for more than they named.
   claim if result is some(share) {
     access.own_limit(db, viewer) is some(limit) and 0 <= share.amount <= limit
@@ -48,7 +77,14 @@ fn own_share(db: State, viewer: Viewer) -> Share? {
 
   choice = try viewer.collection.choice
   amount = try access.share_of_choice(db, viewer)
-  Share { choice_id: choice.id, amount, is_paid: db.payments.has(viewer.seat()) }
+  is_paid = db.payments.has(viewer.seat())
+  difference = if is_paid { none } else { paid_so_far.map(paid => difference_from(paid, amount)) }
+  Share { choice_id: choice.id, amount, is_paid, difference }
+}
+
+fn difference_from(paid: Money, share: Money) -> Difference {
+  if paid < share { return :to_pay(share - paid) }
+  if paid > share { :to_get_back(paid - share) } else { :even }
 }
 
 // A share of zero is marked like any other. Doing that automatically would show whose it was.

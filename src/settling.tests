@@ -1,6 +1,8 @@
 // What people have paid so far, and how they settle up when plans change.
+import calls { Seen }
 import test_tabs { css }
-import server/scenarios
+import server/scenarios { TestClient }
+import ./choosing
 import ./collections
 import ./group
 import ./main { play }
@@ -75,5 +77,66 @@ test "when a gift is called off, a record keeps its owner in and the collection 
     expect ann.send(deleting) fails e and e.kind is :forbidden
     cy.send(Server.payments.erase_record(id))
     ann.send(deleting)
+  })
+}
+
+// The share, the record and what to do about them, and then what the home screen says.
+fn told(person: TestClient, id: Str) -> List<Text> {
+  tab = person.open_tab("/collections/{id}")
+  shown = tab.texts(css(".amount, .paid-so-far strong, .private h2"))
+  tab.visit("/")
+  at_home = tab.texts(css(".shelf-waiting .badge"))
+  tab.close()
+  shown + at_home
+}
+
+test "when a gift sells out, what was paid for it counts toward the next"
+    with scenarios, test_tabs {
+  play(() => {
+    Shortlist { id, ann, bo, cy, di, .. } = office.with_two_paid()
+    office.undo(ann, id)
+    office.set_limit(bo, id, 20)
+    office.set_limit(di, id, 30)
+    ann.send(Server.choosing.choose(id, Seen.of(office.add_gift(ann, id, "Vase", 100))))
+    expect told(ann, id) == ["$40.00", "Your share is $40.00"]
+    expect told(bo, id)
+      == ["$20.00", "$37.50", "Get $17.50 back from Ann", "Get $17.50 back from Ann"]
+    expect told(cy, id) == ["$10.00", "$10.00", "Nothing more to pay", "Nothing more to pay"]
+    expect told(di, id) == ["$30.00", "Pay Ann", "Your share is $30.00"]
+  })
+}
+
+test "whoever might ask the organizer for a refund is warned of what that shows"
+    with scenarios, test_tabs {
+  play(() => {
+    Shortlist { id, ann, bo, cy, mug, .. } = office.with_two_paid()
+    office.pay(ann, id)
+    office.undo(ann, id)
+    warning = "Asking Ann for a refund shows them its amount."
+    expect [ann, bo].map(it => it.open_tab("/collections/{id}").is_visible(warning))
+      == [false, true]
+
+    ann.send(Server.choosing.choose(id, Seen.of(mug)))
+    for path in ["/", "/collections/{id}"] {
+      expect [ann, bo, cy].map(it => it.open_tab(path).is_visible(warning)) == [false, true, false]
+    }
+
+    expect told(ann, id) == ["$10.00", "$37.50", "Take $27.50 back", "Take $27.50 back"]
+  })
+}
+
+test "a record of zero is a record like any other" with scenarios, test_tabs {
+  play(() => {
+    Shortlist { id, ann, cy, teapot, .. } = office.with_shortlist()
+    office.set_limit(cy, id, 0)
+    ann.send(Server.choosing.choose(id, Seen.of(teapot)))
+    office.pay(cy, id)
+    office.undo(ann, id)
+    expect cy.send(Server.group.leave(id)) fails e and e.message.contains("I have it all back")
+    expect ann.send(Server.collections.delete(id)) fails e and e.kind is :forbidden
+
+    office.set_limit(cy, id, 5)
+    ann.send(Server.choosing.choose(id, Seen.of(teapot)))
+    expect told(cy, id) == ["$5.00", "$0.00", "Pay Ann $5.00 more", "Pay Ann $5.00 more"]
   })
 }

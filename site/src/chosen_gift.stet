@@ -55,6 +55,8 @@ pub view SharePanel(
   is_organizer: Bool,
 ) {
   live done = if share.amount == 0 { "done" } else { "paid" }
+  live payee = if is_organizer { none } else { some(overview.organizer) }
+  live has_to_pay = if share.difference is some(rest) { rest is :to_pay(_) } else { share.amount > 0 }
 
   <section class="card stack private">
     <p class="eyebrow"><Icon name={icons.lock}/>"Your share, shown only to you"</p>
@@ -87,8 +89,18 @@ pub view SharePanel(
         </button>
       </div>
     } else {
-      if share.amount > 0 and not is_organizer { <h2>"Pay {overview.organizer}"</h2> }
-      if share.amount > 0 and not overview.details.how_to_pay.is_blank() {
+      if share.difference is some(rest) {
+        <h2>{wording.settling(rest, overview.currency, @payee)}</h2>
+        if rest is :to_get_back(_) and @payee is some(name) {
+          <small class="muted">{wording.refund_warning(name)}</small>
+        }
+        <p>
+          if rest is :even { "Everyone marks again after a change." } else { "Then mark your share again." }
+        </p>
+      } else if @has_to_pay and @payee is some(name) {
+        <h2>"Pay {name}"</h2>
+      }
+      if @has_to_pay and not overview.details.how_to_pay.is_blank() {
         <div class="note">
           <b>"How to pay"</b><p>{overview.details.how_to_pay}</p>
         </div>

@@ -11,7 +11,7 @@ table Shelf | title: Str {
 }
 
 table shelf_for(standing: Standing) -> Shelf {
-  :needs_limit or :owes(_)         => :waiting
+  :needs_limit or :owes(_) or :settles(_)         => :waiting
   :awaits_choice or :awaits_others => :running
   :complete                        => :finished
 }
@@ -58,6 +58,13 @@ view CollectionTile(summary: Summary) {
           :owes(share) => <span class="badge primary">
             "Your share is {wording.amount(share, summary.currency)}"
           </span>
+          :settles(difference) => {
+            payee = if summary.is_organizer { none } else { some(summary.organizer) }
+            <span class="badge primary">{wording.settling(difference, summary.currency, payee)}</span>
+            if difference is :to_get_back(_) and payee is some(name) {
+              <small class="muted">{wording.refund_warning(name)}</small>
+            }
+          }
           :awaits_choice => <span class="badge">"Choosing a gift"</span>
           :awaits_others => <span class="badge">"Others are paying"</span>
           :complete => <span class="badge success">"Everyone has paid"</span>

@@ -7,11 +7,14 @@ import ../../src/payments
 import ./wording
 
 // While no gift is chosen.
-pub view RecordPanel(overview: Overview, paid: Money) {
+pub view RecordPanel(overview: Overview, paid: Money, is_organizer: Bool) {
   <section class="card stack private">
     <p class="eyebrow"><Icon name={icons.lock}/>"Paid so far, shown only to you"</p>
     <PaidSoFar overview={overview} paid={paid}/>
     <p>"That counts toward the next gift that's chosen."</p>
+    if paid > 0 and not is_organizer {
+      <small class="muted">{wording.refund_warning(overview.organizer)}</small>
+    }
   </section>
 }
 

@@ -2,6 +2,7 @@
 import locale
 import ../../share/money { Currency, Money }
 import ../../src/collections { Details }
+import ../../src/payments { Difference }
 
 pub fn occasion(details: Details) -> Text {
   day = details.day else return details.occasion.label
@@ -15,4 +16,19 @@ pub fn amount(value: Money, currency: Currency) -> Text {
 pub fn range(low: Money, high: Money, currency: Currency) -> Text {
   if low == high { return amount(low, currency) }
   "{amount(low, currency)} to {amount(high, currency)}"
+}
+
+// `payee` is the organizer's name, or none if they're the reader.
+pub fn settling(difference: Difference, currency: Currency, payee: Text?) -> Text {
+  match (difference, payee) {
+    (:to_pay(more), some(name)) => "Pay {name} {amount(more, currency)} more"
+    (:to_pay(more), none) => "Put in {amount(more, currency)} more"
+    (:to_get_back(refund), some(name)) => "Get {amount(refund, currency)} back from {name}"
+    (:to_get_back(refund), none) => "Take {amount(refund, currency)} back"
+    (:even, _) => "Nothing more to pay"
+  }
+}
+
+pub fn refund_warning(organizer: Str) -> Text {
+  "Asking {organizer} for a refund shows them its amount."
 }
