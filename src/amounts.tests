@@ -75,9 +75,9 @@ fn Model.follow(edit self, step: Step) -> Bool {
       @records[Int(person)] = none
       @paid[Int(person)] = false
     }
-    :leave_and_return(person) | :remove_and_return(person)
-        if person is not :bo and @owed_by(person) is none and @records[Int(person)] is none => {
+    :leave_and_return(person) | :remove_and_return(person) if @may_go(person) => {
       @limits[Int(person)] = none
+      @records[Int(person)] = none
       @disabled[Int(person)] = false  // They're enabled so that they can return.
     }
     :set_disabled(person, is_disabled) => @disabled[Int(person)] = is_disabled
@@ -86,6 +86,13 @@ fn Model.follow(edit self, step: Step) -> Bool {
   }
 
   true
+}
+
+// Someone who is disabled can't ask to leave, so only a removal takes a record with it.
+fn Model.may_go(self, person: Person) -> Bool {
+  person is not :bo
+    and @owed_by(person) is none
+    and (@records[Int(person)] is none or @disabled[Int(person)])
 }
 
 fn Model.mark(edit self, person: Person, is_paid: Bool) {
@@ -172,7 +179,7 @@ fn Scene.send(edit self, step: Step) {
     :remove_and_return(person) => {
       roster = organizer.send(Server.group.roster(@id))
       listed = roster.people.first_where(it => it.name == person.name) else panic("not listed")
-      organizer.send(Server.group.remove(@id, listed.id))
+      organizer.send(Server.group.remove(@id, listed.id, will_refund: true))
     }
     :set_disabled(person, is_disabled) => @set_disabled(person, is_disabled)
     :crash => {
@@ -204,6 +211,12 @@ fn Scene.compare(self, model: Model, person: Person) {
   expect progress.paid_so_far == model.records[Int(person)]
   expect progress.paid_count == model.paid.count(it => it)
   expect progress.share_count == model.limits.count(it => it is not none)
+
+  for listed in client.send(Server.group.roster(@id)).people {
+    at = Int(Person.from_name(listed.name) else panic("a stranger"))
+    paid_earlier = model.records[at] is not none and not model.paid[at]
+    expect listed.paid_earlier == if person is :bo { paid_earlier } else { none }
+  }
 
   standing = client.send(Server.collections.mine())[1].standing
   expect progress.own_share?.difference == model.difference(person)

@@ -174,7 +174,7 @@ export mutation delete(user: User, edit db: State, edit tx: Tx, id: Text, follow
 
   if viewer.collection.choice is none and has_paid_earlier(db, id) {
     fail calls.forbidden(
-      "Give back what people paid earlier, and ask each to say “I have it all back” first."
+      "Give back what people paid earlier, and ask each to say “I have it all back” first. Remove any whose account is disabled."
     )
   }
 

@@ -11,7 +11,8 @@ import ./state { Collection, Contributor, database, Seat, State }
 // Each screen lists everyone, and splits each price among them.
 const max_contributors = 200
 
-// `has_paid` and `is_disabled` are none for those who may not know them.
+// `paid_earlier` means a record and no mark. It, `has_paid` and `is_disabled` are none for those
+// who may not know them.
 pub data Person {
   key id: Text,
   name: Text,
@@ -19,6 +20,7 @@ pub data Person {
   is_organizer: Bool,
   has_limit: Bool,
   has_paid: Bool?,
+  paid_earlier: Bool?,
   is_disabled: Bool?,
 }
 
@@ -43,6 +45,11 @@ pub fn roster_for(user: User, db: State, accounts: Members, id: Str) -> Roster {
     is_organizer: seat.1 == viewer.collection.organizer_id,
     has_limit: db.limits.has(seat),
     has_paid: if viewer.may(:see_who_paid) { db.payments.has(seat) } else { none },
+    paid_earlier: if viewer.may(:see_who_paid) {
+      db.paid_earlier.has(seat) and not db.payments.has(seat)
+    } else {
+      none
+    },
     is_disabled: if viewer.may(:see_who_is_disabled) {
       account.is_disabled(accounts, seat.1)
     } else {
@@ -85,10 +92,17 @@ export mutation join(user: User, edit db: State, edit tx: Tx, code: Text) -> Tex
 export mutation leave(user: User, edit db: State, edit tx: Tx, id: Text, follows: Text? = none) {
   viewer = access.viewer(db, user, id, :leave)
   decisions.record(edit db, edit tx, viewer, follows)
-  vacate(edit db, viewer, user.id)
+  check_no_share(db, viewer, user.id)
+  if db.paid_earlier.has(viewer.seat()) {
+    fail calls.invalid("Get back what you've paid, and say “I have it all back” before you leave.")
+  }
+
+  vacate(edit db, viewer.seat())
 }
 
-// The link changes too, or they could come straight back.
+// The link changes too, or they could come straight back. `will_refund` says that the organizer was
+// asked to return a disabled account's money, so no record goes after a question that didn't say
+// so.
 export mutation remove(
   user: User,
   edit db: State,
@@ -96,12 +110,26 @@ export mutation remove(
   id: Text,
   person_id: Text,
   follows: Text? = none,
+  will_refund: Bool = false,
 ) {
   viewer = access.viewer(db, user, id, :remove_people)
   if person_id == user.id { fail calls.invalid("You can't remove yourself.") }
   if not db.contributors.has((id, person_id)) { fail calls.not_found("They've already left.") }
   decisions.record(edit db, edit tx, viewer, follows)
-  vacate(edit db, viewer, person_id)
+  check_no_share(db, viewer, person_id)
+  if db.paid_earlier.has((id, person_id)) {
+    if viewer.collection.choice is not none or not account.is_disabled(tx.members, person_id) {
+      fail calls.invalid(
+        "Give back what they paid earlier, and ask them to say “I have it all back” first."
+      )
+    }
+
+    if not will_refund {
+      fail calls.invalid("Their money has to be returned by hand. Reload the page, and try again.")
+    }
+  }
+
+  vacate(edit db, (id, person_id))
   replace_code(edit db, edit tx, viewer)
 }
 
@@ -110,22 +138,14 @@ export mutation reset_link(user: User, edit db: State, edit tx: Tx, id: Text) {
   replace_code(edit db, edit tx, viewer)
 }
 
-fn vacate(edit db: State, viewer: Viewer, person_id: Str) {
-  seat: Seat = (viewer.collection_id, person_id)
-  if viewer.collection.choice is not none and db.limits.has(seat) {
+fn check_no_share(db: State, viewer: Viewer, person_id: Str) {
+  if viewer.collection.choice is not none and db.limits.has((viewer.collection_id, person_id)) {
     fail calls.invalid("Everyone with a share has to stay, unless the choice is undone.")
   }
+}
 
-  if db.paid_earlier.has(seat) {
-    fail calls.invalid(
-      if person_id == viewer.user_id {
-        "Get back what you've paid, and say “I have it all back” before you leave."
-      } else {
-        "Give back what they paid earlier, and ask them to say “I have it all back” first."
-      }
-    )
-  }
-
+fn vacate(edit db: State, seat: Seat) {
+  db.paid_earlier.remove(seat)
   db.limits.remove(seat)
   db.contributors.remove(seat)
 }

@@ -177,6 +177,7 @@ pub data Arguments {
   favorite: Text?,
   code: Text,
   person_id: Text,
+  will_refund: Bool,
   limit_edit: Edit<Limit?>,
   choice_id: Seen<Text>,
   is_paid: Bool,
@@ -230,7 +231,7 @@ pub fn mutations_keep_limits_private(
       group.leave(user, edit db, edit tx, id, follows: follows)
     })
     :remove_person => agree_after(edit a, edit b, start, (db, tx) => {
-      group.remove(user, edit db, edit tx, id, sent.person_id, follows: follows)
+      group.remove(user, edit db, edit tx, id, sent.person_id, follows: follows, will_refund: sent.will_refund)
     })
     :reset_link => agree_after(edit a, edit b, start, (db, tx) => {
       group.reset_link(user, edit db, edit tx, id)

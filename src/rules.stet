@@ -75,20 +75,25 @@ pub fn payments_are_own(before: State, after: State, actor: Str) -> Bool {
 }
 
 // The other rules keep a marked share as it is, so a record only changes with one of these rows.
-pub fn records_are_own(before: State, after: State, actor: Str) -> Bool {
+pub fn records_are_own(before: State, after: State, actor: Str, accounts: Members) -> Bool {
   after.payments.all_changes(before.payments, (seat, _, _) => {
-    record_is_respected(before, after, actor, seat)
+    seat.1 == actor or record_is_respected(before, after, seat, accounts)
   })
     and after.paid_earlier.all_changes(before.paid_earlier, (seat, _, _) => {
-      record_is_respected(before, after, actor, seat)
+      seat.1 == actor or record_is_respected(before, after, seat, accounts)
     })
 }
 
 // `deletions_are_paid_up` says when a collection with a chosen gift may go.
-fn record_is_respected(before: State, after: State, actor: Str, seat: Seat) -> Bool {
+fn record_is_respected(before: State, after: State, seat: Seat, accounts: Members) -> Bool {
   was_chosen = before.collections.get(seat.0)?.choice is not none
-  if was_chosen and not after.collections.has(seat.0) { return true }
-  seat.1 == actor or access.has_same_record(before, after, seat)
+  may_go = if after.collections.has(seat.0) {
+    not was_chosen and not after.contributors.has(seat) and accounts.get(seat.1)?.disabled == true
+  } else {
+    was_chosen
+  }
+
+  may_go or access.has_same_record(before, after, seat)
 }
 
 pub fn deletions_are_paid_up(before: State, after: State) -> Bool {

@@ -1,13 +1,14 @@
 // What people have paid so far, and how they settle up when plans change.
 import calls { Seen }
 import test_tabs { css }
-import server/scenarios { TestClient }
+import server/scenarios { TestClient, stored_rows, wait }
 import ./choosing
 import ./collections
 import ./group
 import ./main { play }
 import ./office { Shortlist, paid_so_far }
 import ./payments
+import ./people { disable }
 
 test "a marked share is what you've paid so far, until you unmark it" with scenarios {
   play(() => {
@@ -57,12 +58,16 @@ test "an undo clears the marks and keeps the records, and any limit can then be 
 test "when a gift is called off, a record keeps its owner in and the collection open"
     with scenarios, test_tabs {
   play(() => {
-    Shortlist { id, ann, bo, cy, .. } = office.with_two_paid()
+    Shortlist { id, ann, bo, .. } = office.with_two_paid()
     office.undo(ann, id)
+    editor = ann.open_tab("/collections/{id}/edit")
+    expect editor.is_disabled("Delete this collection")
+    expect editor.has_text(css("main"), "You can once everyone who paid earlier has their money")
     deleting = Server.collections.delete(id)
     expect ann.send(deleting) fails e and e.message.starts_with("Give back what people paid")
     for name in ["Bo", "Cy"] {
-      expect ann.send(Server.group.remove(id, office.person_id(ann, id, name))) fails e
+      removing = Server.group.remove(id, office.person_id(ann, id, name), will_refund: true)
+      expect ann.send(removing) fails e
         and e.message.contains("ask them to say “I have it all back”")
     }
 
@@ -75,8 +80,16 @@ test "when a gift is called off, a record keeps its owner in and the collection 
 
     expect tab.address() == "/"
     expect ann.send(deleting) fails e and e.kind is :forbidden
-    cy.send(Server.payments.erase_record(id))
-    ann.send(deleting)
+
+    disable("Cy")
+    expect ann.send(deleting) fails e and e.kind is :forbidden
+    organizer = ann.open_tab("/collections/{id}")
+    organizer.click("Remove Cy")
+    expect organizer.has_text(css("dialog"), "return their money by hand")
+    organizer.click("Remove")
+    wait(2s)
+    for label in ["Delete this collection", "Delete it"] { editor.click(label) }
+    expect editor.address() == "/" and stored_rows("paid_earlier").is_empty()
   })
 }
 
@@ -138,5 +151,83 @@ test "a record of zero is a record like any other" with scenarios, test_tabs {
     office.set_limit(cy, id, 5)
     ann.send(Server.choosing.choose(id, Seen.of(teapot)))
     expect told(cy, id) == ["$5.00", "$0.00", "Pay Ann $5.00 more", "Pay Ann $5.00 more"]
+  })
+}
+
+test "a record isn't erased after a question that didn't mention the money"
+    with scenarios, test_tabs {
+  play(() => {
+    Shortlist { id, ann, .. } = office.with_two_paid()
+    office.undo(ann, id)
+    tab = ann.open_tab("/collections/{id}")
+    tab.click("Remove Cy")
+    disable("Cy")
+    wait(2s)
+    tab.click("Remove")
+    expect tab.has_text(css("body"), "Their money has to be returned by hand.")
+    expect paid_earlier(ann, id) == [false, true, true, false]
+  })
+}
+
+// Who has that label, as this person sees the list.
+fn paid_earlier(person: TestClient, id: Str) -> List<Bool> {
+  rows = person.open_tab("/collections/{id}").texts(css(".people li"))
+  rows.map(row => row.contains("Paid earlier"))
+}
+
+test "only the organizer sees who has a record and no mark, with or without a gift"
+    with scenarios, test_tabs {
+  play(() => {
+    Shortlist { id, ann, bo, di, mug, .. } = office.with_two_paid()
+    expect paid_earlier(ann, id) == [false, false, false, false]
+    office.undo(ann, id)
+    expect paid_earlier(ann, id) == [false, true, true, false]
+    ann.send(Server.choosing.choose(id, Seen.of(mug)))
+    office.pay(bo, id)
+    expect paid_earlier(ann, id) == [false, false, true, false]
+    for person in [bo, di] {
+      expect person.send(Server.group.roster(id)).people.all(it => it.paid_earlier is none)
+    }
+  })
+}
+
+// Ann and Bo have marked their shares, and Cy was disabled before he did.
+fn with_one_disabled() -> Shortlist {
+  team = office.with_shortlist()
+  team.ann.send(Server.choosing.choose(team.id, Seen.of(team.teapot)))
+  for person in [team.ann, team.bo] { office.pay(person, team.id) }
+  disable("Cy")
+  team
+}
+
+test "when someone never pays, the others settle up without them" with scenarios, test_tabs {
+  play(() => {
+    Shortlist { id, ann, bo, teapot, .. } = with_one_disabled()
+    office.undo(ann, id)
+    ann.send(Server.group.remove(id, office.person_id(ann, id, "Cy")))
+    ann.send(Server.choosing.choose(id, Seen.of(teapot)))
+    expect told(ann, id) == ["$45.00", "$37.50", "Put in $7.50 more", "Put in $7.50 more"]
+    expect told(bo, id) == ["$40.00", "$37.50", "Pay Ann $2.50 more", "Pay Ann $2.50 more"]
+    for person in [ann, bo] {
+      expect ann.send(Server.collections.delete(id)) fails e
+        and e.message.contains("marked as paid")
+      office.pay(person, id)
+    }
+
+    expect stored_rows("paid_earlier").size == 2
+    ann.send(Server.collections.delete(id))
+    expect stored_rows("paid_earlier").is_empty() and stored_rows("payments").is_empty()
+  })
+}
+
+test "a disabled account's record can't be removed while a gift is chosen" with scenarios {
+  play(() => {
+    Shortlist { id, ann, teapot, .. } = office.with_two_paid()
+    office.undo(ann, id)
+    ann.send(Server.choosing.choose(id, Seen.of(teapot)))
+    disable("Cy")
+    expect ann.send(
+      Server.group.remove(id, office.person_id(ann, id, "Cy"), will_refund: true)
+    ) fails e and e.message.contains("has to stay")
   })
 }

@@ -181,7 +181,7 @@ pub State is saved_state.Stored {
 
     own_record = tx.keeps_rule(
       "only you change what you've paid so far",
-      rules.records_are_own(before, after, actor),
+      rules.records_are_own(before, after, actor, tx.members),
     )
     proved require own_record
 

@@ -212,6 +212,25 @@ test "only you change what you've paid so far" {
   expect broken_rule(undone(), "ann", db => delete(edit db)) == rule
 }
 
+test "someone else's record goes with them only if their account is disabled" {
+  var before = gathering(), tx = saved_state.fake_tx("ann", Moment.epoch())
+  cy = members.add_account(edit tx, "cyrus", members.no_password(), database)
+  join(edit before, cy.id)
+  set_limit(edit before, cy.id, 5)
+  set_record(edit before, cy.id, 0)
+  (is_disabled, is_removed) = (each(false, true), each(false, true))
+  if is_disabled {
+    members.disable(edit tx, cy.id, members.allowed_by_app(), database)
+  }
+
+  var after = copy before
+  after.paid_earlier.remove(("c", cy.id))
+  if is_removed { remove(edit after, cy.id) }
+  saved_state.run_rules(before, after, edit tx)
+  expect tx.broken_rule.map(rule => "{rule.text()}")
+    == if is_disabled and is_removed { none } else { "only you change what you've paid so far" }
+}
+
 test "only people with limits have records" {
   rule = "only people with limits have records"
   expect broken_rule(gathering(), "cy", db => set_record(edit db, "cy", 5)) == rule

@@ -5,6 +5,7 @@ import widgets/dialog
 import ../../share/money { Currency }
 import ../../share/occasions { Occasion }
 import ../../src/collections { Details }
+import ../../src/group
 import ../../src/payments
 import ./layout { Field, Shell }
 
@@ -45,7 +46,9 @@ view StartScreen() at "/new" in Shell {
 view EditScreen(id: Text) at "/collections/{id}/edit" in Shell {
   live overview = await Server.collections.overview(id)
   live progress = await Server.payments.progress(id)
+  live roster = await Server.group.roster(id)
   live may_delete = @overview.allowed.has(:delete)
+    and not @roster.people.any(person => person.paid_earlier == true)
     and (@overview.choice is none or @progress.paid_count == @progress.share_count)
   var draft = Draft.of(@overview.details)
 
@@ -91,7 +94,11 @@ view EditScreen(id: Text) at "/collections/{id}/edit" in Shell {
       <button class="link danger" disabled={not @may_delete} on.click={delete()}>
         "Delete this collection"
       </button>
-      if not @may_delete {
+      if not @may_delete and @overview.choice is none {
+        <small class="muted">
+          "You can once everyone who paid earlier has their money, and has said “I have it all back”. Remove any whose account is disabled."
+        </small>
+      } else if not @may_delete {
         <small class="muted">"You can once every share is marked as paid."</small>
       }
     </p>

@@ -45,14 +45,19 @@ view PersonRow(overview: Overview, person: Person) {
   action remove() {
     skip if running
 
-    detail = "Their limit and their message will be erased, and the invitation link will change."
+    will_refund = person.paid_earlier == true and person.is_disabled == true
+    detail = if will_refund {
+      "They paid earlier, so return their money by hand. The record of it will be erased, with their limit and their message, and the invitation link will change."
+    } else {
+      "Their limit and their message will be erased, and the invitation link will change."
+    }
     if await dialog.confirm(
       "Remove {person.name}?",
       detail: detail,
       accept: "Remove",
       is_destructive: true,
     ) {
-      await Server.group.remove(overview.id, person.id, follows: overview.last_decision)
+      await Server.group.remove(overview.id, person.id, follows: overview.last_decision, will_refund: will_refund)
     }
   }
 
@@ -63,6 +68,7 @@ view PersonRow(overview: Overview, person: Person) {
         {person.name} if person.is_you { " (you)" }
       </span>
       if person.is_organizer { <small class="muted">"Organizer"</small> }
+      if person.paid_earlier == true { <small class="muted">"Paid earlier"</small> }
       if person.is_disabled == true { <small class="danger">"Account disabled"</small> }
     </div>
     <StandingBadge person={person} is_chosen={overview.choice is not none}/>
