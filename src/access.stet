@@ -31,6 +31,7 @@ pub type Action =
   | invite
   | remove_people
   | choose
+  | change_price
   | undo_choice
   | see_who_paid
   | see_who_is_disabled

@@ -204,6 +204,7 @@ fn use_a_collection(user: TestClient, name: Str) -> TestClient {
   _ = colleague.send(Server.card.sign(id, Edit<Note>.of("", "love from {name}")))
   office.set_limit(user, id, if name == access_test.names[0] { 12_345.67 } else { 76_543.21 })
   user.send(Server.choosing.choose(id, Seen.of(Gift { ..gift, idea: linked })))
+  office.change_price(user, id, 6)
   choice_id = office.choice_id(user, id)
   for is_paid in [true, false] {
     user.send(Server.payments.set_paid(id, Seen.of(choice_id), is_paid))
@@ -222,6 +223,8 @@ fn decide_as_the_page_does(user: TestClient, colleague: TestClient, id: Str) {
   _ = colleague.send(Server.limits.set(id, first_limit, follows: last_decision(colleague, id)))
   pin = Seen.of(office.add_gift(user, id, "pin", 1))
   user.send(Server.choosing.choose(id, pin, follows: last_decision(user, id)))
+  chosen = Seen.of(office.choice_id(user, id))
+  user.send(Server.choosing.change_price(id, chosen, 0.50, follows: last_decision(user, id)))
   user.send(Server.payments.erase_record(id, follows: last_decision(user, id)))
   user.send(Server.choosing.undo(id, office.choice_id(user, id), follows: last_decision(user, id)))
   user.send(Server.group.remove(id, colleague_id, follows: last_decision(user, id)))

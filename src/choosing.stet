@@ -1,14 +1,15 @@
-// The organizer's choice of a gift.
+// The organizer's choice of a gift, and their changes to it.
 import calls { Seen }
 import server/backend { Tx, User }
 import server/members { Members }
+import ../share/money { Price }
 import ./access
 import ./account
 import ./amounts
 import ./decisions
 import ./gifts { Gift }
 import ./news
-import ./state { Choice, Collection, Seat, State }
+import ./state { Choice, Collection, Idea, Seat, State }
 
 // The organizer's screen may be out of date, so this goes by the limits as they are now.
 export mutation choose(
@@ -26,13 +27,10 @@ export mutation choose(
     and was.choice is none
     and was.gifts.first_where(it => it.id == seen.value.id) == seen.value
     and (follows is none or follows == (old db.contributors).row((id, user.id))?.last_decision)
-  spec all_can_pay = every seat in amounts.answered(old db.limits, id) {
-    (old tx.members).get(seat.1)?.disabled != true
-  }
 
   // A gift is refused if the limits fall short or one is a disabled account's, and otherwise the
   // organizer gets the one they saw.
-  claim succeeds == (may_choose and is_covered and all_can_pay)
+  claim succeeds == (may_choose and is_covered and all_can_pay(old db, old tx.members, id))
   claim if succeeds { db.collections.row(id)?.choice?.idea == seen.value.idea }
   claim if fails { identical(db, old db) }
 
@@ -40,7 +38,7 @@ export mutation choose(
   saved = viewer.collection
   gift = saved.gifts[gifts.position_of(saved, seen.value.id)]
   seen.check_unchanged(gift)
-  check_none_disabled(disabled_payers(db, tx.members, id))
+  check_none_disabled(disabled_payers(db, tx.members, id), "Remove them first.")
   if not access.can_afford(db.limits, id, gift.idea.price) {
     fail calls.invalid(
       "The group's limits no longer cover “{gift.idea.name}”, so it wasn't chosen."
@@ -48,9 +46,13 @@ export mutation choose(
   }
 
   decisions.record(edit db, edit tx, viewer, follows)
-  choice = Choice { id: tx.new_id(), idea: gift.idea }
+  choice = Choice { id: tx.new_id(), idea: gift.idea, gift_id: gift.id }
   db.collections.put(id, Collection { ..saved, choice })
   news.announce(db, edit tx, id)
+}
+
+spec fn all_can_pay(db: State, accounts: Members, id: Str) -> Bool {
+  every seat in amounts.answered(db.limits, id) { accounts.get(seat.1)?.disabled != true }
 }
 
 // Their names. A limit of zero counts too, or the organizer could tell it from any other.
@@ -60,12 +62,83 @@ pub fn disabled_payers(db: State, accounts: Members, id: Str) -> List<Text> {
     .map(seat => account.name_of(db, seat.1))
 }
 
-fn check_none_disabled(names: [Text]) {
+fn check_none_disabled(names: [Text], advice: Str) {
   if names.is_empty() { return }
   fail calls.invalid(match names {
-    [name] => "{name}'s account is disabled, so their share would go unpaid. Remove them first."
-    else => "These accounts are disabled: {names.join(", ")}. Remove them first."
+    [name] => "{name}'s account is disabled, so their share would go unpaid. {advice}"
+    else => "These accounts are disabled: {names.join(", ")}. {advice}"
   })
+}
+
+// Everyone marks again, even if their share is the same. Otherwise the organizer could tell who had
+// stopped at their limit.
+export mutation change_price(
+  user: User,
+  edit db: State,
+  edit tx: Tx,
+  id: Text,
+  choice_id: Seen<Text>,
+  price: Price,
+  follows: Text? = none,
+) {
+  spec is_same = (old db.collections).row(id)?.choice?.idea.price == price
+  spec can_be_split =
+    price.units <= amounts.total(old db.limits, id) and all_can_pay(old db, old tx.members, id)
+
+  // A new price is refused if the limits fall short or one is a disabled account's.
+  claim succeeds
+    == (may_revise(old db, user, id, choice_id.value, follows) and (is_same or can_be_split))
+  claim if fails { identical(db, old db) }
+
+  // Otherwise it's the chosen gift's, on the list too. Every mark is cleared, and no record
+  // changes.
+  claim if succeeds { db.collections.row(id)?.choice?.idea.price == price }
+  claim if succeeds and not is_same {
+    db.collections.row(id) is some(now)
+      and now.gifts.any(gift => gift.id == now.choice?.gift_id and gift.idea == now.choice?.idea)
+  }
+
+  claim if succeeds and not is_same { has_no_marks(db, id) and keeps_records(old db, db, id) }
+  claim if is_same {
+    identical(db, State { ..old db, contributors: db.contributors })
+  }
+
+  viewer = access.viewer(db, user, id, :change_price)
+  var collection = viewer.collection
+  was = current_choice(viewer.collection, choice_id.value)
+  if price == was.idea.price {
+    // Keeping the price still outranks a change to it that was held up.
+    decisions.record(edit db, edit tx, viewer, follows)
+    return
+  }
+
+  check_none_disabled(
+    disabled_payers(db, tx.members, id),
+    "Undo the choice, and remove them first.",
+  )
+  if not access.can_afford(db.limits, id, price) {
+    fail calls.invalid("The group's limits don't cover that price, so it wasn't changed.")
+  }
+
+  decisions.record(edit db, edit tx, viewer, follows)
+  access.clear_marks(edit db, id)
+  (at, idea) = (position_on_list(collection, was), Idea { ..was.idea, price })
+  collection.gifts[at].idea = idea
+  collection.choice = Choice {
+    id: tx.new_id(),
+    idea,
+    gift_id: collection.gifts[at].id,
+    is_repriced: true,
+  }
+
+  db.collections.put(id, collection)
+  news.announce(db, edit tx, id)
+}
+
+fn position_on_list(collection: Collection, choice: Choice) -> Size {
+  collection.gifts.find_where(gift => {
+    if choice.gift_id is some(gift_id) { gift.id == gift_id } else { gift.idea == choice.idea }
+  }) else panic("the list is locked while a gift is chosen")
 }
 
 export mutation undo(
@@ -83,7 +156,7 @@ export mutation undo(
 
   viewer = access.viewer(db, user, id, :undo_choice)
   saved = viewer.collection
-  check_current(saved, choice_id)
+  _ = current_choice(saved, choice_id)
   decisions.record(edit db, edit tx, viewer, follows)
   access.clear_marks(edit db, id)
   db.collections.put(id, Collection { ..saved, choice: none })
@@ -109,9 +182,8 @@ spec fn keeps_records(before: State, after: State, id: Str) -> Bool {
   }
 }
 
-// Keeps a press that was meant for one choice from counting for a later one.
-pub fn check_current(collection: Collection, choice_id: Str) {
-  if collection.choice?.id != choice_id {
-    fail calls.invalid("That choice has been undone since you saw it.")
-  }
+// Keeps a press that was meant for one choice or price from counting for a later one.
+pub fn current_choice(collection: Collection, choice_id: Str) -> Choice {
+  if collection.choice is some(choice) and choice.id == choice_id { return choice }
+  fail calls.invalid("The price has been changed or the choice undone since you saw it.")
 }

@@ -1,5 +1,5 @@
-// The email that tells contributors when a gift is chosen, or the choice is undone. It has no
-// amounts in it, since a work inbox is seldom private.
+// The email that tells contributors when a gift is chosen, its price changes or the choice is
+// undone. It has no amounts in it, since a work inbox is seldom private.
 import json { Json }
 import smtp
 import server/backend { Tx }
@@ -79,6 +79,10 @@ fn send(mailer: Mailer, site_url: Href, to: Addressee) {
 fn wording(collection: Collection, organizer: Str) -> (Text, Text) {
   recipient = collection.details.recipient
   match collection.choice {
+    some(choice) if choice.is_repriced => (
+      "The gift's price has changed",
+      "{organizer} changed the price of “{choice.idea.name}” for {recipient}. Please check your share, and mark it again:",
+    )
     some(choice) => (
       "A gift has been chosen",
       "{organizer} chose “{choice.idea.name}” for {recipient}. Your share is here:",

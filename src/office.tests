@@ -113,6 +113,10 @@ pub fn undo(organizer: TestClient, id: Str) {
   organizer.send(Server.choosing.undo(id, choice_id(organizer, id)))
 }
 
+pub fn change_price(organizer: TestClient, id: Str, price: Price) {
+  organizer.send(Server.choosing.change_price(id, Seen.of(choice_id(organizer, id)), price))
+}
+
 pub fn person_id(viewer: TestClient, id: Str, name: Str) -> Text {
   people = viewer.send(Server.group.roster(id)).people
   copy (people.first_where(person => person.name == name) else panic("not listed")).id

@@ -109,7 +109,7 @@ export mutation set_paid(
   claim identical(db.paid_earlier, old db.paid_earlier)
 
   viewer = access.viewer(db, user, id, :pay)
-  choosing.check_current(viewer.collection, choice_id.value)
+  _ = choosing.current_choice(viewer.collection, choice_id.value)
   if not db.limits.has(viewer.seat()) { fail calls.invalid("You don't have a share in this gift.") }
   decisions.record(edit db, edit tx, viewer, follows)
   if is_paid { db.payments.put(viewer.seat(), tx.now) } else { db.payments.remove(viewer.seat()) }

@@ -159,6 +159,7 @@ pub table Mutation | function: Str {
   reset_link       | "group.reset_link"
   set_limit        | "limits.set"
   choose           | "choosing.choose"
+  change_price     | "choosing.change_price"
   undo             | "choosing.undo"
   set_paid         | "payments.set_paid"
   erase_record     | "payments.erase_record"
@@ -180,6 +181,7 @@ pub data Arguments {
   will_refund: Bool,
   limit_edit: Edit<Limit?>,
   choice_id: Seen<Text>,
+  price: Price,
   is_paid: Bool,
   message_edit: Edit<Note>,
 }
@@ -240,6 +242,9 @@ pub fn mutations_keep_limits_private(
       limits.set(user, edit db, edit tx, id, sent.limit_edit, follows: follows)
     })
     :choose => choices_agree(edit a, edit b, observer_id, user, start, id, sent.gift, follows)
+    :change_price => agree_after(edit a, edit b, start, (db, tx) => {
+      choosing.change_price(user, edit db, edit tx, id, sent.choice_id, sent.price, follows: follows)
+    })
     :undo => agree_after(edit a, edit b, start, (db, tx) => {
       choosing.undo(user, edit db, edit tx, id, sent.choice_id.value, follows: follows)
     })

@@ -2,7 +2,7 @@
 // `actor` is the user who made the change. A row is none before it's added and after it's removed.
 import server/members { Members }
 import ./access
-import ./state { Seat, State }
+import ./state { Idea, Seat, State }
 
 pub fn only_organizer_edits(before: State, after: State, actor: Str) -> Bool {
   after.collections.all_changes(before.collections, (_, was, now) => {
@@ -55,7 +55,8 @@ pub fn choices_have_payers(before: State, after: State, accounts: Members) -> Bo
 
 pub fn shares_are_fixed(before: State, after: State) -> Bool {
   same_choice = after.collections.all_changes(before.collections, (_, was, now) => {
-    was?.choice is none or now?.choice is none or was?.choice == now?.choice
+    (some(earlier), some(later)) = (was?.choice, now?.choice) else return true
+    later.idea == Idea { ..earlier.idea, price: later.idea.price }
   })
 
   same_choice
@@ -110,7 +111,7 @@ pub fn payments_have_shares(before: State, after: State) -> Bool {
   })
 
   is_for_a_share and collections.all_changes(before.collections, (id, was, now) => {
-    was?.choice is none or now?.choice is not none or payments.count_under(id) == 0
+    was?.choice is none or now?.choice == was?.choice or payments.count_under(id) == 0
   })
 }
 

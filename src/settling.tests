@@ -94,7 +94,7 @@ test "when a gift is called off, a record keeps its owner in and the collection 
 }
 
 // The share, the record and what to do about them, and then what the home screen says.
-fn told(person: TestClient, id: Str) -> List<Text> {
+pub fn told(person: TestClient, id: Str) -> List<Text> {
   tab = person.open_tab("/collections/{id}")
   shown = tab.texts(css(".amount, .paid-so-far strong, .private h2"))
   tab.visit("/")
@@ -170,7 +170,7 @@ test "a record isn't erased after a question that didn't mention the money"
 }
 
 // Who has that label, as this person sees the list.
-fn paid_earlier(person: TestClient, id: Str) -> List<Bool> {
+pub fn paid_earlier(person: TestClient, id: Str) -> List<Bool> {
   rows = person.open_tab("/collections/{id}").texts(css(".people li"))
   rows.map(row => row.contains("Paid earlier"))
 }
@@ -203,6 +203,9 @@ fn with_one_disabled() -> Shortlist {
 test "when someone never pays, the others settle up without them" with scenarios, test_tabs {
   play(() => {
     Shortlist { id, ann, bo, teapot, .. } = with_one_disabled()
+    expect office.change_price(ann, id, 80) fails e
+      and e.message.starts_with("Cy's account is disabled")
+      and e.message.ends_with("Undo the choice, and remove them first.")
     office.undo(ann, id)
     ann.send(Server.group.remove(id, office.person_id(ann, id, "Cy")))
     ann.send(Server.choosing.choose(id, Seen.of(teapot)))

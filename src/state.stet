@@ -37,9 +37,9 @@ pub type ShopLink = Text
 pub data Idea { name: GiftName, price: Price, link: ShopLink? = none }
 pub data Gift { key id: Text, idea: Idea }
 
-// Shares aren't saved. They follow from this price and the limits, and neither can change while the
-// choice stands. `id` tells it from an earlier choice of the same gift.
-pub data Choice { id: Text, idea: Idea }
+// Shares follow from this price and the limits, which are locked. A new price makes a new choice,
+// and `id` tells it from any earlier one. Choices that older releases saved have no `gift_id`.
+pub data Choice { id: Text, idea: Idea, gift_id: Text? = none, is_repriced: Bool = false }
 
 // Whoever has `invite_code` may join.
 pub data Collection {
@@ -168,7 +168,7 @@ pub State is saved_state.Stored {
     proved require payable
 
     same_shares = tx.keeps_rule(
-      "a chosen gift and its limits stay as they were",
+      "a chosen gift and its limits stay as they were, apart from its price",
       rules.shares_are_fixed(before, after),
     )
     proved require same_shares

@@ -126,7 +126,7 @@ test "only contributors have limits" {
 
 test "a gift is chosen only if the limits cover it" {
   expect broken_rule(gathering(), "ann", db => choose(edit db, 40)) is none
-  expect broken_rule(gathering(), "ann", db => choose(edit db, 40.01))
+  expect broken_rule(each(gathering(), chosen()), "ann", db => choose(edit db, 40.01))
     == "a gift is chosen only if the limits cover it"
 }
 
@@ -154,10 +154,12 @@ test "a choice gives no share to a disabled account" {
     == if is_disabled { "a choice gives no share to a disabled account" } else { none }
 }
 
-test "a chosen gift and its limits stay as they were" {
-  rule = "a chosen gift and its limits stay as they were"
+test "a chosen gift and its limits stay as they were, apart from its price" {
+  rule = "a chosen gift and its limits stay as they were, apart from its price"
+  vase = Choice { id: "2", idea: Idea { name: "Vase", price: 30 } }
+  expect broken_rule(chosen(), "ann", db => change(edit db, it => it.choice = vase)) == rule
   expect broken_rule(chosen(), "ann", db => change(edit db, it => it.choice = none)) is none
-  expect broken_rule(chosen(), "ann", db => choose(edit db, 35)) == rule
+  expect broken_rule(chosen(), "ann", db => choose(edit db, 35)) is none
   expect broken_rule(chosen(), "bo", db => set_limit(edit db, "bo", 12)) == rule
   expect broken_rule(chosen(), "bo", db => remove(edit db, "bo")) == rule
 }
@@ -181,6 +183,7 @@ test "a payment is for a share of a gift that's still chosen" {
   rule = "a payment is for a share of a gift that's still chosen"
   expect broken_rule(gathering(), "bo", db => pay(edit db, "bo")) == rule
   expect broken_rule(chosen(), "cy", db => pay(edit db, "cy")) == rule
+  expect broken_rule(paid_by_bo(), "ann", db => choose(edit db, 35)) == rule
   expect broken_rule(paid_by_bo(), "ann", db => change(edit db, it => it.choice = none)) == rule
 }
 
