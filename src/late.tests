@@ -19,6 +19,7 @@ type Decision =
   | leave
   | remove
   | choose
+  | change_price
   | undo
   | mark
   | unmark
@@ -28,12 +29,17 @@ fn set_up(decision: Decision) -> Office {
   if decision is :first_limit { return office.gathered() }
   team = office.with_choice()
   if decision is :unmark | :erase_record { office.pay(team.bo, team.id) }
-  if decision is not :undo | :mark | :unmark | :erase_record { undo(team) }
+  if decision is not :change_price | :undo | :mark | :unmark | :erase_record { undo(team) }
   team
 }
 
 fn press(tab: BrowserTab, decision: Decision) {
   if decision is :raise_limit | :first_limit { tab.type("Your limit", "50") }
+  if decision is :change_price {
+    tab.click("Change price")
+    tab.type("New price ($)", "91")
+  }
+
   for label in buttons(decision) { tab.click(label) }
 }
 
@@ -42,6 +48,7 @@ table buttons(decision: Decision) -> List<Text> {
   :leave                       => ["Leave this collection", "Leave"]
   :remove                      => ["Remove Bo", "Remove"]
   :choose                      => ["Choose Teapot", "Choose it"]
+  :change_price                => ["Save price"]
   :undo                        => ["Undo this choice", "Undo it"]
   :mark                        => ["Mark as paid"]
   :unmark                      => ["Unmark"]
@@ -73,6 +80,10 @@ fn make_and_take_back(team: Office, decision: Decision) {
     :choose => {
       choose(team)
       undo(team)
+    }
+    :change_price => {
+      office.change_price(ann, id, 91)
+      office.change_price(ann, id, 85)
     }
     :undo => {
       undo(team)
@@ -116,7 +127,7 @@ test "a request that was held up never overrules its sender's later decision"
   decision = each(Decision.all)
   play(() => {
     team = set_up(decision)
-    sender = if decision is :remove | :choose | :undo { team.ann } else { team.bo }
+    sender = if decision is :remove | :choose | :change_price | :undo { team.ann } else { team.bo }
     laptop = sender.open_tab("/collections/{team.id}")
     laptop.set_network(:offline)
     press(laptop, decision)
@@ -126,7 +137,12 @@ test "a request that was held up never overrules its sender's later decision"
     laptop.set_network(:ok)
     wait(20s)
     expect all_that_is_owed(team.bo, team.id) == wanted
-    reason = if decision is :undo { "undone since you saw it" } else { "this one wasn't saved" }
+    reason = if decision is :change_price | :undo {
+      "undone since you saw it"
+    } else {
+      "this one wasn't saved"
+    }
+
     expect laptop.has_text(css("body"), reason)
   })
 }
@@ -148,18 +164,52 @@ test "a deletion that was held up doesn't erase a choice that was made and paid 
   })
 }
 
-test "an undo that was held up doesn't clear a mark that its sender made meanwhile"
+test "an undo or a new price that was held up doesn't clear a mark that its sender made meanwhile"
     with scenarios, test_tabs {
+  decision = each(Decision.undo, :change_price)
   play(() => {
-    team = set_up(:undo)
+    team = set_up(decision)
     laptop = team.ann.open_tab("/collections/{team.id}")
     laptop.set_network(:offline)
-    press(laptop, :undo)
+    press(laptop, decision)
     office.pay(team.ann, team.id)
 
     laptop.set_network(:ok)
     wait(20s)
     expect team.bo.send(Server.payments.progress(team.id)).paid_count == 1
+    expect laptop.has_text(css("body"), "this one wasn't saved")
+  })
+}
+
+test "a new price that was held up doesn't overrule saving the same one" with scenarios, test_tabs {
+  play(() => {
+    team = set_up(:change_price)
+    laptop = team.ann.open_tab("/collections/{team.id}")
+    laptop.set_network(:offline)
+    press(laptop, :change_price)
+    office.change_price(team.ann, team.id, 85)
+
+    laptop.set_network(:ok)
+    wait(20s)
+    expect office.shares([team.ann], team.id) == [40]
+    expect laptop.has_text(css("body"), "this one wasn't saved")
+  })
+}
+
+test "a mark that was held up doesn't bring back a record that was erased meanwhile"
+    with scenarios, test_tabs {
+  play(() => {
+    Office { id, ann, bo, .. } = office.with_choice()
+    office.pay(bo, id)
+    office.change_price(ann, id, 91)
+    laptop = bo.open_tab("/collections/{id}")
+    laptop.set_network(:offline)
+    press(laptop, :mark)
+    bo.send(Server.payments.erase_record(id))
+
+    laptop.set_network(:ok)
+    wait(20s)
+    expect office.paid_so_far([bo], id) == [none]
     expect laptop.has_text(css("body"), "this one wasn't saved")
   })
 }

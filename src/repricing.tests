@@ -1,7 +1,7 @@
 // Changing the price of the chosen gift.
 import calls { Seen }
 import tasks
-import test_tabs
+import test_tabs { css }
 import server/scenarios { Checkpoint, checkpoint, kill, last_as_reply, start, wait }
 import ./choosing
 import ./gifts
@@ -158,5 +158,78 @@ test "a crash or a failing disk never parts a new price from the records" with s
     expect is_changed or reply.end is not :status(200)
     expect progress.paid_count == if is_changed { 0 } else { 2 }
     expect paid_so_far([bo, cy], id) == [37.50, 10]
+  })
+}
+
+test "the organizer changes the price on the page, and nobody else is offered that"
+    with scenarios, test_tabs {
+  play(() => {
+    Shortlist { id, ann, bo, .. } = office.with_two_paid()
+    office.pay(ann, id)
+    (tab, other) = (ann.open_tab("/collections/{id}"), bo.open_tab("/collections/{id}"))
+    expect not other.is_visible("Change price")
+    tab.click("Change price")
+    for (price, refusal) in [
+      ("0", "Enter a price from 0.01"),
+      ("100.01", "don't cover that price"),
+    ] {
+      tab.type("New price ($)", price)
+      tab.click("Save price")
+      expect tab.has_text(css("dialog"), refusal) and other.is_visible("Everyone has paid")
+    }
+
+    tab.type("New price ($)", "91")
+    tab.set_network(each(:ok, :lost_reply(1)))
+    tab.click("Save price")
+    wait(45s)
+    expect tab.count(css("dialog")) == 0 and tab.is_visible("Put in $3.50 more")
+    expect other.texts(css(".chosen .price, .private h2")) == ["$91.00", "Pay Ann $2.50 more"]
+    other.click("Mark as paid")
+    expect other.texts(css(".paid-so-far strong")) == ["$40.00"]
+  })
+}
+
+test "someone who went off to pay at one price doesn't mark another when they come back"
+    with scenarios, test_tabs {
+  play(() => {
+    Shortlist { id, ann, bo, .. } = office.with_two_paid()
+    office.unmark(bo, id)
+    tab = bo.open_tab("/collections/{id}")
+    change_price(ann, id, 91)
+    wait(2s)
+    tab.click("Mark as paid")
+    expect tab.has_text(css("body"), "this has changed since you opened it")
+    expect paid_so_far([bo], id) == [none]
+  })
+}
+
+test "a price of zero is refused by the server too" with scenarios {
+  play(() => {
+    Shortlist { id, ann, .. } = office.with_two_paid()
+    body = `{"id":"` + id + `","choice_id":"` + office.choice_id(ann, id) + `","price":0}`
+    reply = ann.post("/_calls/choosing/change_price", body)
+    expect reply.status() == 400 and reply.contains("Enter a price from 0.01")
+    expect ann.send(Server.payments.progress(id)).paid_count == 2
+  })
+}
+
+test "a question that was opened at an earlier price doesn't count for a later one"
+    with scenarios, test_tabs {
+  is_undo = each(false, true)
+  play(() => {
+    Shortlist { id, ann, .. } = office.with_two_paid()
+    tab = ann.open_tab("/collections/{id}")
+    tab.click(if is_undo { "Undo this choice" } else { "Change price" })
+    if not is_undo { tab.type("New price ($)", "91") }
+    change_price(ann, id, 100)
+    wait(2s)
+    change_price(ann, id, 85)
+    wait(2s)
+    tab.click(if is_undo { "Undo it" } else { "Save price" })
+    expect tab.texts(css(".chosen .price")) == ["$85.00"]
+    expect tab.has_text(
+      css("body"),
+      if is_undo { "since you saw it" } else { "since you opened it" },
+    )
   })
 }

@@ -7,10 +7,14 @@ import ../../src/choosing
 import ../../src/collections { Choice, Overview }
 import ../../src/payments { Progress, Share }
 import ./gift_list { GiftName }
+import ./layout { Field }
 import ./paid_so_far { PaidSoFar }
 import ./wording
 
 pub view ChosenGift(overview: Overview, choice: Choice, progress: Progress) {
+  live decision = calls.deciding_on(choice.id)
+  var is_changing_price = false
+
   action undo(choice_id: Text) {
     skip if running
 
@@ -39,10 +43,33 @@ pub view ChosenGift(overview: Overview, choice: Choice, progress: Progress) {
       } else {
         <span class="muted">"{progress.paid_count} of {progress.share_count} paid"</span>
       }
+      if overview.allowed.has(:change_price) {
+        <button class="ghost small end" on.click={@is_changing_price = true}>"Change price"</button>
+      }
       if overview.allowed.has(:undo_choice) {
-        <button class="ghost small end" on.click={undo(choice.id)}>"Undo this choice"</button>
+        <button class="ghost small" on.click={undo(choice.id)}>"Undo this choice"</button>
       }
     </div>
+    if @is_changing_price {
+      <dialog.Dialog aria-label="Change the price" on.close={@is_changing_price = false}>
+        <form
+          on.submit={
+            await Server.choosing.change_price(overview.id, @decision.seen, form, follows: overview.last_decision)
+            @is_changing_price = false
+          }
+        >
+          <h2>"Change the price"</h2>
+          <p>
+            "It's {wording.amount(choice.idea.price, overview.currency)} now. A new price clears every mark, and anyone who has paid is shown the difference. The others get an email."
+          </p>
+          <Field label="New price ({overview.currency.symbol})" name="price" inputmode="decimal" required autocomplete="off"/>
+          <footer>
+            <button type="button" on.click={@is_changing_price = false}>"Cancel"</button>
+            <button class="primary">"Save price"</button>
+          </footer>
+        </form>
+      </dialog.Dialog>
+    }
   </section>
 }
 
