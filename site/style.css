@@ -12,6 +12,7 @@
 main { overflow-wrap: anywhere }
 h1 { font-size: clamp(1.7rem, 4vw, 2.3rem) }
 h2 { margin-block: 0; font: 700 1.45rem / 1.25 var(--font-heading) }
+[role=alertdialog] h2 { margin-block-end: 1rem }
 
 .brand { display: flex; align-items: center; gap: 0.5rem; font: 700 1.35rem var(--font-heading); color: var(--primary-text); text-decoration: none }
 .account-link { display: flex; align-items: center; gap: 0.5rem; color: inherit; text-decoration: none }
@@ -38,7 +39,7 @@ fieldset[name=code] { display: contents }
 .tiles > li { display: grid; margin: 0 }
 .tile:hover { border-color: var(--primary) }
 .tile > div { display: grid; justify-items: start; gap: 0.25rem }
-.tile .badge { margin-block-start: 0.5rem }
+.tile .badge { margin-block-start: 0.5rem; white-space: normal }
 .tile h3 { font-size: 1.15rem }
 
 /* A collection */

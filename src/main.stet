@@ -44,7 +44,14 @@ claim never uses access.share_of_choice except [payments.progress, collections.m
 claim never uses access.paid_so_far except [payments.progress, collections.mine]
 claim never uses access.has_same_record except [state.State.rules]
 claim never uses access.clear_marks except [choosing.change_price, choosing.undo]
-claim never uses access.can_afford except [choosing.choose, choosing.change_price, state.State.rules, access.quote]
+
+claim never uses access.can_afford except [
+  choosing.choose,
+  choosing.change_price,
+  state.State.rules,
+  access.quote,
+]
+
 claim never uses access.quote except [gifts.list]
 
 fn main() {

@@ -233,7 +233,15 @@ pub fn mutations_keep_limits_private(
       group.leave(user, edit db, edit tx, id, follows: follows)
     })
     :remove_person => agree_after(edit a, edit b, start, (db, tx) => {
-      group.remove(user, edit db, edit tx, id, sent.person_id, follows: follows, will_refund: sent.will_refund)
+      group.remove(
+        user,
+        edit db,
+        edit tx,
+        id,
+        sent.person_id,
+        follows: follows,
+        will_refund: sent.will_refund,
+      )
     })
     :reset_link => agree_after(edit a, edit b, start, (db, tx) => {
       group.reset_link(user, edit db, edit tx, id)
@@ -243,7 +251,15 @@ pub fn mutations_keep_limits_private(
     })
     :choose => choices_agree(edit a, edit b, observer_id, user, start, id, sent.gift, follows)
     :change_price => agree_after(edit a, edit b, start, (db, tx) => {
-      choosing.change_price(user, edit db, edit tx, id, sent.choice_id, sent.price, follows: follows)
+      choosing.change_price(
+        user,
+        edit db,
+        edit tx,
+        id,
+        sent.choice_id,
+        sent.price,
+        follows: follows,
+      )
     })
     :undo => agree_after(edit a, edit b, start, (db, tx) => {
       choosing.undo(user, edit db, edit tx, id, sent.choice_id.value, follows: follows)

@@ -43,18 +43,25 @@ pub view ChosenGift(overview: Overview, choice: Choice, progress: Progress) {
       } else {
         <span class="muted">"{progress.paid_count} of {progress.share_count} paid"</span>
       }
-      if overview.allowed.has(:change_price) {
-        <button class="ghost small end" on.click={@is_changing_price = true}>"Change price"</button>
-      }
-      if overview.allowed.has(:undo_choice) {
-        <button class="ghost small" on.click={undo(choice.id)}>"Undo this choice"</button>
-      }
+      <div class="row end">
+        if overview.allowed.has(:change_price) {
+          <button class="ghost small" on.click={@is_changing_price = true}>"Change price"</button>
+        }
+        if overview.allowed.has(:undo_choice) {
+          <button class="ghost small" on.click={undo(choice.id)}>"Undo this choice"</button>
+        }
+      </div>
     </div>
     if @is_changing_price {
       <dialog.Dialog aria-label="Change the price" on.close={@is_changing_price = false}>
         <form
           on.submit={
-            await Server.choosing.change_price(overview.id, @decision.seen, form, follows: overview.last_decision)
+            await Server.choosing.change_price(
+              overview.id,
+              @decision.seen,
+              form,
+              follows: overview.last_decision,
+            )
             @is_changing_price = false
           }
         >
@@ -62,7 +69,13 @@ pub view ChosenGift(overview: Overview, choice: Choice, progress: Progress) {
           <p>
             "It's {wording.amount(choice.idea.price, overview.currency)} now. A new price clears every mark, and anyone who has paid is shown the difference. The others get an email."
           </p>
-          <Field label="New price ({overview.currency.symbol})" name="price" inputmode="decimal" required autocomplete="off"/>
+          <Field
+            label="New price ({overview.currency.symbol})"
+            name="price"
+            inputmode="decimal"
+            required
+            autocomplete="off"
+          />
           <footer>
             <button type="button" on.click={@is_changing_price = false}>"Cancel"</button>
             <button class="primary">"Save price"</button>
@@ -83,7 +96,11 @@ pub view SharePanel(
 ) {
   live done = if share.amount == 0 { "done" } else { "paid" }
   live payee = if is_organizer { none } else { some(overview.organizer) }
-  live has_to_pay = if share.difference is some(rest) { rest is :to_pay(_) } else { share.amount > 0 }
+  live has_to_pay = if share.difference is some(rest) {
+    rest is :to_pay(_)
+  } else {
+    share.amount > 0
+  }
 
   <section class="card stack private">
     <p class="eyebrow"><Icon name={icons.lock}/>"Your share, shown only to you"</p>
@@ -118,12 +135,16 @@ pub view SharePanel(
     } else {
       if share.difference is some(rest) {
         <h2>{wording.settling(rest, overview.currency, @payee)}</h2>
+        <p>
+          if rest is :even {
+            "Everyone marks again after a change."
+          } else {
+            "Then mark your share again."
+          }
+        </p>
         if rest is :to_get_back(_) and @payee is some(name) {
           <small class="muted">{wording.refund_warning(name)}</small>
         }
-        <p>
-          if rest is :even { "Everyone marks again after a change." } else { "Then mark your share again." }
-        </p>
       } else if @has_to_pay and @payee is some(name) {
         <h2>"Pay {name}"</h2>
       }

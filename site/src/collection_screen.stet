@@ -49,7 +49,9 @@ view CollectionScreen(id: Text) at "/collections/{id}" in Shell {
           </p>
         }
       } else {
-        if @progress.paid_so_far is some(paid) { <RecordPanel overview={@overview} paid={paid} is_organizer={@is_organizer}/> }
+        if @progress.paid_so_far is some(paid) {
+          <RecordPanel overview={@overview} paid={paid} is_organizer={@is_organizer}/>
+        }
         <LimitPanel overview={@overview} limit={@limit}/>
         <GiftList
           overview={@overview}

@@ -51,13 +51,19 @@ view PersonRow(overview: Overview, person: Person) {
     } else {
       "Their limit and their message will be erased, and the invitation link will change."
     }
+
     if await dialog.confirm(
       "Remove {person.name}?",
       detail: detail,
       accept: "Remove",
       is_destructive: true,
     ) {
-      await Server.group.remove(overview.id, person.id, follows: overview.last_decision, will_refund: will_refund)
+      await Server.group.remove(
+        overview.id,
+        person.id,
+        follows: overview.last_decision,
+        will_refund: will_refund,
+      )
     }
   }
 

@@ -11,9 +11,9 @@ table Shelf | title: Str {
 }
 
 table shelf_for(standing: Standing) -> Shelf {
-  :needs_limit or :owes(_) or :settles(_)         => :waiting
-  :awaits_choice or :awaits_others => :running
-  :complete                        => :finished
+  :needs_limit or :owes(_) or :settles(_) => :waiting
+  :awaits_choice or :awaits_others        => :running
+  :complete                               => :finished
 }
 
 view HomeScreen() at "/" in Shell {
@@ -60,7 +60,9 @@ view CollectionTile(summary: Summary) {
           </span>
           :settles(difference) => {
             payee = if summary.is_organizer { none } else { some(summary.organizer) }
-            <span class="badge primary">{wording.settling(difference, summary.currency, payee)}</span>
+            <span class="badge primary">
+              {wording.settling(difference, summary.currency, payee)}
+            </span>
             if difference is :to_get_back(_) and payee is some(name) {
               <small class="muted">{wording.refund_warning(name)}</small>
             }
