@@ -1,31 +1,7 @@
 #!/usr/bin/env python3
 """Runs the largest collection, with 200 people and 12 gifts, through the built server."""
-import http.cookiejar, json, os, re, subprocess, tempfile, time, urllib.request, uuid
-from pathlib import Path
-
-URL = os.environ["URL"]
-
-
-def wait_for(find):
-    for _ in range(6000):
-        if found := find():
-            return found
-        time.sleep(0.01)
-    raise TimeoutError
-
-
-def new_client():
-    browser = urllib.request.build_opener(
-        urllib.request.ProxyHandler({}),
-        urllib.request.HTTPCookieProcessor(http.cookiejar.CookieJar()),
-    )
-
-    def call(export, **arguments):
-        headers = {"Content-Type": "application/json", "Origin": URL, "Idempotency-Key": str(uuid.uuid4())}
-        request = urllib.request.Request(f"{URL}/_calls/{export}", json.dumps(arguments).encode(), headers)
-        return json.loads(browser.open(request, timeout=60).read() or "null")
-
-    return call
+import re
+from built import new_client, server, wait_for
 
 
 def sign_up(number, log):
@@ -37,6 +13,14 @@ def sign_up(number, log):
     code = wait_for(lambda: re.search(r"mail: +(\w{4}-\w{4}-\w{4})", log.read_text()[start:]))[1]
     call("account/join", **account, code=code)
     return call
+
+
+def mark_all(people, id):
+    """Returns the shares as they were shown before that."""
+    shares = [person("payments/progress", id=id)["own_share"] for person in people]
+    for person, share in zip(people, shares):
+        person("payments/set_paid", id=id, choice_id=share["choice_id"], is_paid=True)
+    return shares
 
 
 def collect(people):
@@ -55,27 +39,26 @@ def collect(people):
     assert ranges == [{"low": 100, "high": 100}] * 50 + [{"low": 500, "high": 100_000}] * 150, ranges
 
     organizer("choosing/choose", id=id, seen=dearest[0]["gift"])
-    shares = [person("payments/progress", id=id)["own_share"] for person in people]
-    for person, share in zip(people, shares):
-        person("payments/set_paid", id=id, choice_id=share["choice_id"], is_paid=True)
+    shares = mark_all(people, id)
+
+    # At 20,000 everyone's share is 100.
+    organizer("choosing/change_price", id=id, choice_id=shares[0]["choice_id"], price=20_000)
+    lowered = mark_all(people, id)
+    differences = [share["difference"] for share in lowered]
+    assert differences == ["even"] * 50 + [{"to_get_back": 533.34}] * 50 + [{"to_get_back": 533.33}] * 100, differences
+
+    organizer("choosing/undo", id=id, choice_id=lowered[0]["choice_id"])
+    assert all(person("payments/progress", id=id)["paid_so_far"] == 100 for person in people)
+    assert all(listed["paid_earlier"] for listed in organizer("group/roster", id=id)["people"])
+    organizer("choosing/choose", id=id, seen=organizer("gifts/list", id=id)[0]["gift"])
+    assert all(share["difference"] == "even" for share in mark_all(people, id))
     organizer("collections/delete", id=id)
     assert all(person("collections/mine") == [] for person in people)
     return [share["amount"] for share in shares]
 
 
-with tempfile.TemporaryDirectory() as folder:
-    log = Path(folder, "log")
-    os.environ["SMTP"] = "log"
-    server = subprocess.Popen([os.environ["PROGRAM"]], cwd=folder, stdout=log.open("w"), stderr=subprocess.STDOUT)
-    try:
-        wait_for(lambda: "ready" in log.read_text())
-        shares = collect([sign_up(number, log) for number in range(200)])
-    except Exception:
-        print(log.read_text()[-2000:])
-        raise
-    finally:
-        server.kill()
-        server.wait()
+with server() as log:
+    shares = collect([sign_up(number, log) for number in range(200)])
 
 # Fifty people stop at 100, which leaves 95,000 for the other 150.
 assert shares == [100] * 50 + [633.34] * 50 + [633.33] * 100, shares

@@ -1,0 +1,47 @@
+"""Starts the built server and calls it, for the scripts beside this."""
+import contextlib, http.cookiejar, json, os, subprocess, tempfile, time, urllib.request, uuid, zipfile
+from pathlib import Path
+
+URL = os.environ["URL"]
+
+
+def wait_for(find):
+    for _ in range(6000):
+        if found := find():
+            return found
+        time.sleep(0.01)
+    raise TimeoutError
+
+
+def new_client():
+    browser = urllib.request.build_opener(
+        urllib.request.ProxyHandler({}),
+        urllib.request.HTTPCookieProcessor(http.cookiejar.CookieJar()),
+    )
+
+    def call(export, **arguments):
+        headers = {"Content-Type": "application/json", "Origin": URL, "Idempotency-Key": str(uuid.uuid4())}
+        request = urllib.request.Request(f"{URL}/_calls/{export}", json.dumps(arguments).encode(), headers)
+        return json.loads(browser.open(request, timeout=60).read() or "null")
+
+    return call
+
+
+@contextlib.contextmanager
+def server(saved=None):
+    """Gives the path of its log. `saved` is a zip of the data folder to start from."""
+    with tempfile.TemporaryDirectory() as folder:
+        if saved:
+            zipfile.ZipFile(saved).extractall(Path(folder, "data"))
+        log = Path(folder, "log")
+        os.environ["SMTP"] = "log"
+        process = subprocess.Popen([os.environ["PROGRAM"]], cwd=folder, stdout=log.open("w"), stderr=subprocess.STDOUT)
+        try:
+            wait_for(lambda: "ready" in log.read_text())
+            yield log
+        except Exception:
+            print(log.read_text()[-2000:])
+            raise
+        finally:
+            process.kill()
+            process.wait()
