@@ -71,10 +71,15 @@ test "no reply gives away a limit, a total or a shortfall" with scenarios {
   })
 }
 
+// At a price that `two_worlds` makes up, the organizer's own share may differ, and she's meant to
+// see that. So a scene that ends with a gift chosen changes the price itself, to one where it
+// doesn't.
+const other_prices: [Str] = ["POST /_calls/choosing/change_price"]
+
 // The teapot would cost Ann 40 or 28.34, and Cy 35 or 28.33. The mug costs each 10 either way.
 test "no reply tells a share of a gift that isn't the chosen one" with scenarios {
   set_time_limit(5m)
-  two_worlds.run(play, worlds => {
+  two_worlds.run(play, except: other_prices, worlds => {
     Office { id, ann, bo, cy } = office.with_limits()
     _ = office.add_gift(ann, id, "Teapot", 85)
     mug = office.add_gift(ann, id, "Mug", 30)
@@ -87,13 +92,14 @@ test "no reply tells a share of a gift that isn't the chosen one" with scenarios
 
     choose_and_undo(ann, [ann, cy], id, mug)
     ann.send(Server.choosing.choose(id, Seen.of(mug)))
+    office.change_price(ann, id, 27)
   })
 }
 
 // Bo pays nothing and Cy pays 35, or else Bo pays 20 and Cy pays 15. Ann pays 45 either way.
 test "no reply tells the organizer a share, even as it's paid" with scenarios {
   set_time_limit(5m)
-  two_worlds.run(play, worlds => {
+  two_worlds.run(play, except: other_prices, worlds => {
     team = office.with_limits()
     Office { id, ann, bo, .. } = team
     _ = worlds.secretly_either(
@@ -107,6 +113,9 @@ test "no reply tells the organizer a share, even as it's paid" with scenarios {
     choose_and_undo(ann, [ann, bo], id, teapot)
     ann.send(Server.choosing.choose(id, Seen.of(teapot)))
     for person in [bo, ann] { office.pay(person, id) }
+    look([ann], id)
+    office.change_price(ann, id, 81)
+    office.pay(bo, id)
   })
 }
 
@@ -143,11 +152,55 @@ test "no reply tells a share to another contributor or a latecomer" with scenari
   })
 }
 
+// Bo pays 55 and then 61 while Cy pays 10, or else 65 and then 71 while Cy pays nothing. Ann
+// pays 20.
+test "no reply tells what someone else has paid, through a new price and an undo" with scenarios {
+  set_time_limit(5m)
+  two_worlds.run(play, worlds => {
+    team = office.with_limits()
+    Office { id, ann, bo, cy } = team
+    di = office.newcomer(ann, id, "Di")
+    office.set_limit(ann, id, 20)
+    _ = worlds.secretly_either(
+      owner: bo,
+      outsiders: [ann, di],
+      () => change_limits(team, bo: 70, cy: 10),
+      () => change_limits(team, bo: 80, cy: 0),
+    )
+
+    teapot = office.add_gift(ann, id, "Teapot", 85)
+    choose_and_undo(ann, [ann], id, teapot)
+    ann.send(Server.choosing.choose(id, Seen.of(teapot)))
+    for person in [ann, bo, cy] { office.pay(person, id) }
+    look([ann, di], id)
+    office.change_price(ann, id, 91)
+    look([ann, di], id)
+    office.pay(bo, id)
+    look([ann, di], id)
+    office.undo(ann, id)
+    expect ann.send(Server.group.remove(id, office.person_id(ann, id, "Cy"))) fails e
+      and e.kind is :invalid
+    expect ann.send(Server.collections.delete(id)) fails e and e.kind is :forbidden
+  })
+}
+
+// `two_worlds` only calls the queries by itself at the end of a scene.
+fn look(people: [TestClient], id: Str) {
+  for person in people {
+    _ = person.send(Server.collections.mine())
+    _ = person.send(Server.collections.overview(id))
+    _ = person.send(Server.gifts.list(id))
+    _ = person.send(Server.group.roster(id))
+    _ = person.send(Server.payments.progress(id))
+  }
+}
+
 // Sends the mutations whose arguments `two_worlds` can't make up, and leaves nothing chosen.
 fn choose_and_undo(organizer: TestClient, payers: [TestClient], id: Str, gift: Gift) {
   _ = organizer.send(Server.gifts.update(id, gift.id, Edit.of(gift.idea, gift.idea)))
   organizer.send(Server.choosing.choose(id, Seen.of(gift)))
   choice_id = office.choice_id(organizer, id)
+  office.change_price(organizer, id, gift.idea.price)
   for payer in payers {
     _ = payer.send(Server.card.sign(id, Edit<Note>.of("", "All the best")))
     for is_paid in [true, false] {
@@ -210,7 +263,10 @@ fn use_a_collection(user: TestClient, name: Str) -> TestClient {
     user.send(Server.payments.set_paid(id, Seen.of(choice_id), is_paid))
   }
 
-  user.send(Server.choosing.undo(id, choice_id))
+  // The record that this leaves is the only thing of theirs that `payments.progress` shows.
+  office.change_price(user, id, if name == access_test.names[0] { 1_234.56 } else { 6_543.21 })
+  office.pay(user, id)
+  office.undo(user, id)
   colleague
 }
 

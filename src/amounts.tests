@@ -7,7 +7,7 @@ import ./account { joined, signed_in }
 import ./access { Quote, ShareRange }
 import ./choosing
 import ./collections { Details }
-import ./gifts { Gift }
+import ./gifts { ListedGift }
 import ./group
 import ./limits
 import ./main { play }
@@ -21,6 +21,7 @@ type Colleague = Person where it is not :bo
 
 // With amounts of a few cents, ties, odd cents and exact fits come up often.
 type FewCents = Int where 0 <= it <= 7
+type SmallPrice = Int where 1 <= it <= 16
 
 table Present | cents: Int {
   pen         | 5
@@ -31,6 +32,7 @@ table Present | cents: Int {
 type Step =
   | set_limit(Person, FewCents)
   | choose(Present)
+  | change_price(SmallPrice)
   | undo
   | mark(Person, is_paid: Bool)
   | erase_record(Person)
@@ -46,6 +48,7 @@ data Model {
   paid: List<Bool>,
   disabled: List<Bool>,
   chosen: Present? = none,
+  prices: List<Int> = Present.all.map(it => it.cents),
   records: List<Money?> = List.filled(4, none),
   records_before_marks: List<Money?> = List.filled(4, none),
 }
@@ -62,10 +65,16 @@ fn Model.is_signed_out(self, step: Step) -> Bool {
 fn Model.follow(edit self, step: Step) -> Bool {
   if @is_signed_out(step) { return false }
   match step {
-    :choose(_) if Person.all.any(it => @disabled[Int(it)] and @limits[Int(it)] is not none) =>
-      return false
+    :change_price(cents) if @chosen is some(present) and @price(present) == cents => {}
+    :choose(_) | :change_price(_)
+      if Person.all.any(it => @disabled[Int(it)] and @limits[Int(it)] is not none) => return false
+    :change_price(cents) if @chosen is some(present) and @pass_the_hat(cents) is not none => {
+      @prices[Int(present)] = cents
+      @paid.fill(false)
+    }
     :set_limit(person, cents) if @chosen is none => @limits[Int(person)] = Int(cents)
-    :choose(present) if @chosen is none and @pass_the_hat(present) is not none => @chosen = present
+    :choose(present) if @chosen is none and @pass_the_hat(@price(present)) is not none =>
+      @chosen = present
     :undo if @chosen is not none => {
       @chosen = none
       @paid.fill(false)
@@ -107,27 +116,29 @@ fn Model.mark(edit self, person: Person, is_paid: Bool) {
   }
 }
 
+fn Model.price(self, present: Present) -> Int { @prices[Int(present)] }
+
 // Everyone who has room gives a cent in turn, until the price is met.
-fn Model.pass_the_hat(self, present: Present) -> List<Int>? {
+fn Model.pass_the_hat(self, price: Int) -> List<Int>? {
   var given = List.filled(@limits.size, 0)
-  for _ in 0..present.cents {
+  for _ in 0..price {
     for at, most in @limits {
-      if given.sum() < present.cents and given[at] < (most else 0) { given[at] += 1 }
+      if given.sum() < price and given[at] < (most else 0) { given[at] += 1 }
     }
   }
 
-  if given.sum() == present.cents { given } else { none }
+  if given.sum() == price { given } else { none }
 }
 
 fn Model.quote(self, person: Person, present: Present) -> Quote {
-  if @pass_the_hat(present) is none { return :out_of_reach }
+  if @pass_the_hat(@price(present)) is none { return :out_of_reach }
   limit = @limits[Int(person)] else return :affordable(none)
-  low = min(present.cents / @limits.count(it => it is not none), limit)
-  :affordable(ShareRange { low: Money.units(low), high: Money.units(min(limit, present.cents)) })
+  low = min(@price(present) / @limits.count(it => it is not none), limit)
+  :affordable(ShareRange { low: Money.units(low), high: Money.units(min(limit, @price(present))) })
 }
 
 fn Model.owed_by(self, person: Person) -> Money? {
-  given = try @pass_the_hat(try @chosen)
+  given = try @pass_the_hat(@price(try @chosen))
   @limits[Int(person)].map(_ => Money.units(given[Int(person)]))
 }
 
@@ -137,7 +148,7 @@ fn Model.difference(self, person: Person) -> Difference? {
   if gap == 0 { :even } else if gap > 0 { :to_pay(gap) } else { :to_get_back(-gap) }
 }
 
-data Scene { id: Text, clients: List<TestClient>, presents: List<Gift> }
+data Scene { id: Text, clients: List<TestClient> }
 
 // Everyone also has a large limit in an earlier collection and in a later one.
 fn set_up(first_limits: [FewCents]) -> Scene {
@@ -154,9 +165,17 @@ fn set_up(first_limits: [FewCents]) -> Scene {
     }
   }
 
-  presents =
-    Present.all.map(it => office.add_gift(organizer, ids[1], it.name, Money.units(it.cents)))
-  Scene { id: ids[1], clients, presents }
+  for present in Present.all {
+    _ = office.add_gift(organizer, ids[1], present.name, Money.units(present.cents))
+  }
+
+  Scene { id: ids[1], clients }
+}
+
+// In the order of `Present`, whatever their prices are now.
+fn Scene.presents(self, client: TestClient) -> List<ListedGift> {
+  listed = client.send(Server.gifts.list(@id))
+  Present.all.flat_map(present => listed.filter(it => it.gift.idea.name == present.name))
 }
 
 fn Scene.set_disabled(edit self, person: Person, is_disabled: Bool) {
@@ -170,7 +189,9 @@ fn Scene.send(edit self, step: Step) {
   match step {
     :set_limit(person, cents) => office.set_limit(@clients[Int(person)], @id, Money.units(cents))
     :choose(present) =>
-      organizer.send(Server.choosing.choose(@id, Seen.of(@presents[Int(present)])))
+      organizer.send(Server.choosing.choose(@id, Seen.of(@presents(organizer)[Int(present)].gift)))
+    :change_price(cents) =>
+      organizer.send(Server.choosing.change_price(@id, Seen.of(choice_id), Money.units(cents)))
     :undo => organizer.send(Server.choosing.undo(@id, choice_id))
     :mark(person, is_paid) =>
       @clients[Int(person)].send(Server.payments.set_paid(@id, Seen.of(choice_id), is_paid))
@@ -197,7 +218,9 @@ fn Scene.send(edit self, step: Step) {
 fn Scene.compare(self, model: Model, person: Person) {
   (client, has_paid) = (@clients[Int(person)], model.paid[Int(person)])
   expect client.send(Server.limits.mine(@id))?.units == model.limits[Int(person)]
-  quotes = client.send(Server.gifts.list(@id)).map(listed => listed.quote)
+  presents = @presents(client)
+  expect presents.map(it => it.gift.idea.price.units) == model.prices
+  quotes = presents.map(it => it.quote)
   expect quotes == Present.all.map(present => model.quote(person, present))
 
   progress = client.send(Server.payments.progress(@id))
@@ -258,6 +281,30 @@ test "the server agrees with passing a hat round" (first_limits: [FewCents; 4], 
     with scenarios {
   set_time_limit(5m)
   play_both(first_limits, steps)
+}
+
+// Generated steps seldom get this far by themselves.
+test "it also agrees once people have paid and the price has changed" (steps: Steps)
+    with scenarios {
+  set_time_limit(5m)
+  paying: List<Step> = [
+    :choose(:mug), :mark(:ann, true), :mark(:cy, true), :change_price(14), :mark(:ann, true),
+    :mark(:di, true),
+  ]
+  play_both([7, 7, 0, 2], paying + steps)
+}
+
+test "records follow marks, prices and undos, and go with a disabled account" with scenarios {
+  play_both(
+    [7, 7, 0, 2],
+    [
+      :choose(:mug), :mark(:ann, true), :mark(:di, true), :change_price(11), :change_price(16),
+      :mark(:ann, true), :change_price(3), :mark(:ann, true), :mark(:ann, false),
+      :erase_record(:ann), :set_disabled(:di, true), :change_price(5), :change_price(3),
+      :remove_and_return(:di), :undo, :change_price(5), :remove_and_return(:di), :set_limit(:di, 1),
+      :choose(:mug),
+    ],
+  )
 }
 
 test "a choice that's paid and undone is split afresh the next time" with scenarios {
