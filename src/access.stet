@@ -6,7 +6,7 @@ import server/private_rows { Private }
 import ../share/money { Limit, Money, Price }
 import ../share/split { Cents }
 import ./amounts
-import ./state { Collection, Contributor, Limits, Seat, State }
+import ./state { Collection, Contributor, Limits, Marks, Records, Seat, State }
 
 // Someone who belongs to a collection. Only this module can make one, so no export can skip the
 // check or ask as someone else.
@@ -160,6 +160,9 @@ pub fn share_of_choice(db: State, viewer: Viewer) -> Money? {
 }
 
 fn share_at(limits: Limits, seat: Seat, chosen_price: Price) -> Money? {
+  claim result?.units == amounts.share(limits, seat, chosen_price)
+  claim (result is none) == (limits.row(seat) is none)
+
   seats = seats_with_limits(limits, seat.0)
   shares = split.shares(chosen_price.units, limits_at(limits, seats))
     else panic("a chosen gift's limits are locked")
@@ -204,13 +207,65 @@ pub fn has_same_record(before: State, after: State, seat: Seat) -> Bool {
   record_at(before, seat) == record_at(after, seat)
 }
 
-// Saves each marked share as its owner's record. Call this before the price or the choice changes.
+// Each marked share stays its owner's record. Call this before the price or the choice changes.
 pub fn clear_marks(edit db: State, id: Str) {
-  for seat in seats_with_limits(db.limits, id) {
-    if marked_share(db, seat) is some(share) { db.paid_earlier.put(seat, Private(seat.1, share)) }
+  if db.collections.get(id)?.choice is some(choice) {
+    save_marked_shares(edit db.paid_earlier, db.payments, db.limits, id, choice.idea.price)
   }
 
   _ = db.payments.remove_range(:under(id))
+}
+
+fn save_marked_shares(edit records: Records, marks: Marks, limits: Limits, id: Str, price: Price) {
+  claim are_saved(old records, records, marks, limits, id, price)
+
+  seats = seats_with_limits(limits, id)
+  for done, seat in seats {
+    invariant every other: Seat {
+      if seats[..done].has(other) and marks.row(other) is not none {
+        holds_share(records, limits, other, price)
+      } else {
+        identical(records.row(other), (old records).row(other))
+      }
+    }
+
+    if marks.has(seat) and share_at(limits, seat, price) is some(share) {
+      records.put(seat, Private(seat.1, share))
+    }
+  }
+}
+
+spec fn are_saved(
+  was: Records,
+  now: Records,
+  marks: Marks,
+  limits: Limits,
+  id: Str,
+  price: Price,
+) -> Bool {
+  every seat: Seat {
+    if seat.0 == id and limits.row(seat) is not none and marks.row(seat) is not none {
+      holds_share(now, limits, seat, price)
+    } else {
+      identical(now.row(seat), was.row(seat))
+    }
+  }
+}
+
+pub proof fn saved_shares_are_records(before: State, after: State, id: Str, price: Price) {
+  require before.collections.row(id)?.choice?.idea.price == price
+  require are_saved(
+    before.paid_earlier, after.paid_earlier, before.payments, before.limits, id, price,
+  )
+  claim every seat: Seat {
+    seat.0 != id or amounts.paid_earlier(after, seat) == amounts.paid_so_far(before, seat)
+  }
+}
+
+spec fn holds_share(records: Records, limits: Limits, seat: Seat, price: Price) -> Bool {
+  amounts.share(limits, seat, price) is some(share)
+    and records.row(seat)?.owner == seat.1
+    and identical(records.row(seat), some(Private(seat.1, Money.units(share))))
 }
 
 fn record_at(db: State, seat: Seat) -> Money? {
@@ -222,6 +277,8 @@ fn record_at(db: State, seat: Seat) -> Money? {
 }
 
 fn marked_share(db: State, seat: Seat) -> Money? {
+  claim result?.units == amounts.marked_share(db, seat)
+
   if not db.payments.has(seat) { return none }
   choice = try db.collections.get(seat.0)?.choice
   share_at(db.limits, seat, choice.idea.price)

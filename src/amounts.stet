@@ -53,12 +53,17 @@ pub spec fn share_of_choice(db: State, seat: Seat) -> Cents? {
   share(db.limits, seat, choice.idea.price)
 }
 
+pub spec fn marked_share(db: State, seat: Seat) -> Cents? {
+  if db.payments.row(seat) is none { none } else { share_of_choice(db, seat) }
+}
+
 // Their record: the share that they've marked, or else what they had paid before.
 pub spec fn paid_so_far(db: State, seat: Seat) -> Int? {
-  if db.payments.row(seat) is not none and share_of_choice(db, seat) is some(marked) {
-    return Int(marked)
-  }
+  if marked_share(db, seat) is some(marked) { return Int(marked) }
+  paid_earlier(db, seat)
+}
 
+pub spec fn paid_earlier(db: State, seat: Seat) -> Int? {
   stored = try db.paid_earlier.row(seat)
   stored.read(private_rows.read_as(stored.owner))?.units
 }

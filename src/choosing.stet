@@ -121,7 +121,13 @@ export mutation change_price(
   }
 
   decisions.record(edit db, edit tx, viewer, follows)
+  spec marked = db
   access.clear_marks(edit db, id)
+  proof access.saved_shares_are_records(marked, db, id, was.idea.price)
+  prove every seat: Seat {
+    seat.0 != id or amounts.paid_earlier(db, seat) == amounts.paid_so_far(old db, seat)
+  }
+
   (at, idea) = (position_on_list(collection, was), Idea { ..was.idea, price })
   collection.gifts[at].idea = idea
   collection.choice = Choice {
@@ -156,9 +162,15 @@ export mutation undo(
 
   viewer = access.viewer(db, user, id, :undo_choice)
   saved = viewer.collection
-  _ = current_choice(saved, choice_id)
+  was = current_choice(saved, choice_id)
   decisions.record(edit db, edit tx, viewer, follows)
+  spec marked = db
   access.clear_marks(edit db, id)
+  proof access.saved_shares_are_records(marked, db, id, was.idea.price)
+  prove every seat: Seat {
+    seat.0 != id or amounts.paid_earlier(db, seat) == amounts.paid_so_far(old db, seat)
+  }
+
   db.collections.put(id, Collection { ..saved, choice: none })
   news.announce(db, edit tx, id)
 }

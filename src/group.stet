@@ -5,6 +5,7 @@ import server/members { Members }
 import ../share/occasions { Occasion }
 import ./access { Viewer }
 import ./account
+import ./amounts
 import ./decisions
 import ./state { Collection, Contributor, database, Seat, State }
 
@@ -90,6 +91,9 @@ export mutation join(user: User, edit db: State, edit tx: Tx, code: Text) -> Tex
 }
 
 export mutation leave(user: User, edit db: State, edit tx: Tx, id: Text, follows: Text? = none) {
+  // Nobody walks away from a record, even their own.
+  claim if succeeds { amounts.paid_so_far(old db, (id, user.id)) is none }
+
   viewer = access.viewer(db, user, id, :leave)
   decisions.record(edit db, edit tx, viewer, follows)
   check_no_share(db, viewer, user.id)
@@ -112,6 +116,12 @@ export mutation remove(
   follows: Text? = none,
   will_refund: Bool = false,
 ) {
+  claim if succeeds and amounts.paid_so_far(old db, (id, person_id)) is not none {
+    will_refund
+      and (old tx.members).get(person_id)?.disabled == true
+      and (old db.collections).row(id)?.choice is none
+  }
+
   viewer = access.viewer(db, user, id, :remove_people)
   if person_id == user.id { fail calls.invalid("You can't remove yourself.") }
   if not db.contributors.has((id, person_id)) { fail calls.not_found("They've already left.") }

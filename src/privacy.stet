@@ -1,9 +1,9 @@
-// Proves that other people's limits make no difference to what someone is told, apart from what's
-// affordable and their own share of the chosen gift. Nothing calls this code.
+// Proves that other people's limits, and the amounts that they've paid, make no difference to what
+// someone is told, apart from what's affordable and their own shares. Nothing calls this code.
 //
 // Each proof makes one call in two worlds, `a` and `b`, in which the others have named different
-// limits, and compares the replies. privacy.tests fails unless each export has a row in
-// `Query` or `Mutation`, or is exempted there.
+// limits and paid different amounts, and compares the replies. privacy.tests fails unless each
+// export has a row in `Query` or `Mutation`, or is exempted there.
 import calls { Edit, Seen }
 import server/backend { Tx, User }
 import server/members { Members }
@@ -18,7 +18,7 @@ import ./limits
 import ./payments
 import ./state { Details, Gift, Idea, Note, Seat, State }
 
-// The worlds differ only in the amounts of limits, and not in any that's the observer's own.
+// The worlds differ only in the amounts of limits and records, and not in any of the observer's.
 pub spec fn are_alike(a: State, b: State, observer_id: Str) -> Bool {
   same_people = every seat: Seat { a.limits.row(seat)?.owner == b.limits.row(seat)?.owner }
 
@@ -31,7 +31,16 @@ pub spec fn are_alike(a: State, b: State, observer_id: Str) -> Bool {
     if seat.1 == observer_id { identical(a.limits.row(seat), b.limits.row(seat)) }
   }
 
-  identical(b, State { ..a, limits: b.limits }) and same_people and same_counts and same_own_limits
+  identical(b, State { ..a, limits: b.limits, paid_earlier: b.paid_earlier })
+    and same_people
+    and same_counts
+    and same_own_limits
+    and every seat: Seat { have_like_records(a, b, observer_id, seat) }
+}
+
+spec fn have_like_records(a: State, b: State, observer_id: Str, seat: Seat) -> Bool {
+  a.paid_earlier.row(seat)?.owner == b.paid_earlier.row(seat)?.owner
+    and (seat.1 != observer_id or identical(a.paid_earlier.row(seat), b.paid_earlier.row(seat)))
 }
 
 proof fn same_people_answered(a: State, b: State, observer_id: Str, id: Str) {
@@ -54,6 +63,10 @@ pub spec fn have_same_figures(a: State, b: State, seat: Seat) -> Bool {
   collection = a.collections.row(seat.0) else return true
   amounts.share_of_choice(a, seat) == amounts.share_of_choice(b, seat)
     and every gift in collection.gifts { is_as_affordable(a, b, seat.0, gift.idea.price) }
+}
+
+pub spec fn have_same_marked_share(a: State, b: State, seat: Seat) -> Bool {
+  amounts.marked_share(a, seat) == amounts.marked_share(b, seat)
 }
 
 // A refusal could give a limit away too, so it's compared like any other reply.
@@ -187,7 +200,7 @@ pub data Arguments {
 }
 
 // The user gets the same reply in both worlds. These also stay alike to the observer, who may be
-// someone else, so no mutation copies a limit to where a query would show it.
+// someone else, so no mutation copies a limit or a record to where a query would show it.
 pub fn mutations_keep_limits_private(
   edit a: State,
   edit b: State,
@@ -201,6 +214,12 @@ pub fn mutations_keep_limits_private(
 ) -> ProofOnly<Bool> fails nothing {
   proved require are_alike(a, b, observer_id)
   proved require if mutation is :choose { is_as_affordable(a, b, id, sent.gift.value.idea.price) }
+  proved require if mutation is :change_price { is_as_affordable(a, b, id, sent.price) }
+
+  // A share that the observer has marked becomes their record.
+  proved require if mutation is :change_price | :undo {
+    have_same_marked_share(a, b, (id, observer_id))
+  }
 
   // `naming_a_limit_is_private` covers anyone else's.
   proved require if mutation is :set_limit { user.id == observer_id }
@@ -250,20 +269,19 @@ pub fn mutations_keep_limits_private(
       limits.set(user, edit db, edit tx, id, sent.limit_edit, follows: follows)
     })
     :choose => choices_agree(edit a, edit b, observer_id, user, start, id, sent.gift, follows)
-    :change_price => agree_after(edit a, edit b, start, (db, tx) => {
-      choosing.change_price(
-        user,
-        edit db,
-        edit tx,
-        id,
-        sent.choice_id,
-        sent.price,
-        follows: follows,
-      )
-    })
-    :undo => agree_after(edit a, edit b, start, (db, tx) => {
-      choosing.undo(user, edit db, edit tx, id, sent.choice_id.value, follows: follows)
-    })
+    :change_price => price_changes_agree(
+      edit a,
+      edit b,
+      observer_id,
+      user,
+      start,
+      id,
+      sent.choice_id,
+      sent.price,
+      follows,
+    )
+    :undo =>
+      undoings_agree(edit a, edit b, observer_id, user, start, id, sent.choice_id.value, follows)
     :set_paid => agree_after(edit a, edit b, start, (db, tx) => {
       payments.set_paid(user, edit db, edit tx, id, sent.choice_id, sent.is_paid, follows: follows)
     })
@@ -290,7 +308,7 @@ inline fn agree_after<T, E>(
   proof_only(identical(in_a, in_b))
 }
 
-// Choosing and deleting walk the limits, so each has a proof of its own.
+// These mutations walk the limits, so each has a proof of its own.
 fn choices_agree(
   edit a: State,
   edit b: State,
@@ -313,6 +331,55 @@ fn choices_agree(
   })
 }
 
+fn price_changes_agree(
+  edit a: State,
+  edit b: State,
+  observer_id: Text,
+  user: User,
+  start: Tx,
+  id: Text,
+  choice_id: Seen<Text>,
+  price: Price,
+  follows: Text?,
+) -> ProofOnly<Bool> {
+  proved require are_alike(a, b, observer_id) and is_as_affordable(a, b, id, price)
+  proved require have_same_marked_share(a, b, (id, observer_id))
+  claim result
+  claim are_alike(a, b, observer_id)
+
+  proof same_people_answered(a, b, observer_id, id)
+  prove choosing.disabled_payers(a, start.members, id)
+    == choosing.disabled_payers(b, start.members, id)
+  agree_after(edit a, edit b, start, (db, tx) => {
+    choosing.change_price(user, edit db, edit tx, id, choice_id, price, follows: follows)
+  })
+}
+
+fn undoings_agree(
+  edit a: State,
+  edit b: State,
+  observer_id: Text,
+  user: User,
+  start: Tx,
+  id: Text,
+  choice_id: Text,
+  follows: Text?,
+) -> ProofOnly<Bool> {
+  proved require are_alike(a, b, observer_id) and have_same_marked_share(a, b, (id, observer_id))
+  claim result
+  claim are_alike(a, b, observer_id)
+
+  agreed = agree_after(edit a, edit b, start, (db, tx) => {
+    choosing.undo(user, edit db, edit tx, id, choice_id, follows: follows)
+  })
+
+  prove identical(a.contributors, b.contributors)
+    and identical(a.payments, b.payments)
+    and identical(a.collections, b.collections)
+  prove every seat: Seat { have_like_records(a, b, observer_id, seat) }
+  agreed
+}
+
 fn deletions_agree(
   edit a: State,
   edit b: State,
@@ -327,6 +394,7 @@ fn deletions_agree(
   claim are_alike(a, b, observer_id)
 
   prove amounts.has_unmarked(a, id) == amounts.has_unmarked(b, id)
+  prove amounts.has_paid_earlier(a, id) == amounts.has_paid_earlier(b, id)
   agree_after(edit a, edit b, start, (db, tx) => {
     collections.delete(user, edit db, edit tx, id, follows: follows)
   })

@@ -81,6 +81,9 @@ pub ContributorIndexes is store.Indexes<Seat, Contributor> {
 // Any code can tell that someone has a limit, but only access.stet can tell what it is.
 pub type Limits = store.Table<Seat, Private<Limit>>
 
+pub type Marks = store.Table<Seat, Moment>
+pub type Records = store.Table<Seat, Private<Money>>
+
 pub type State {
   // By user id. Show these to others, and not email addresses.
   pub names: store.Table<Text, UserName> = store.Table(),
@@ -88,11 +91,11 @@ pub type State {
   pub contributors: store.Table<Seat, Contributor, store.InMemory, ContributorIndexes> =
     store.Table(),
   pub limits: Limits = store.Table(),
-  pub payments: store.Table<Seat, Moment> = store.Table(),  // when each share was marked as paid
+  pub payments: Marks = store.Table(),  // when each share was marked as paid
 
   // Someone's record of what they've paid so far is their share while that's marked, and otherwise
   // it's here. So marking and unmarking leave this alone, and clearing the marks fills it in.
-  pub paid_earlier: store.Table<Seat, Private<Money>> = store.Table(),
+  pub paid_earlier: Records = store.Table(),
 }
 
 pub State is store.Tables
