@@ -42,6 +42,7 @@
 - While no gift is chosen, the organizer can remove a disabled account, record and all, after a question that says to return their money by hand. There's no write-off, so anyone else who has a record and never comes back keeps the collection open.
 - A request to set a limit, choose, change the price, undo, mark or unmark, erase a record, leave, remove someone or delete the collection is refused if its sender has done any of those in that collection since their page was drawn. An edit of a gift, the details or a message is only refused if the saved value differs.
 - A mark, an unmarking, an undo or a price change from a page that showed an earlier price or choice is refused, even if the price has changed back.
+- If a choice was saved before prices could change, and two gifts on the list are just like it, the first of them gets its new price.
 - Removing someone replaces the link.
 - While a gift is chosen, the details and its price can be edited, but nothing else about the gifts. The new price is on the gift list too, and stays after an undo. Saving the same price does nothing.
 - Deleting a collection erases its limits, marks, records and card, and ends its link.

@@ -1,6 +1,6 @@
 # Chip In What You Can
 
-A group gift collection. An organizer lists a few gifts for a colleague, and sends a link around. Everyone privately names the most they'd like to pay, and sees which gifts the group can afford and the least and the most that each could cost them. The organizer chooses one, and each person gets an email, sees their own share and marks it as paid. People can also put a heart on their favorite gift, and sign a card to print. The app moves no money.
+A group gift collection. An organizer lists a few gifts for a colleague, and sends a link around. Everyone privately names the most they'd like to pay, and sees which gifts the group can afford and the least and the most that each could cost them. The organizer chooses one, and each person gets an email, sees their own share and marks it as paid. If the price changes or the choice is undone, the app remembers what each person has paid so far, and tells them the difference. People can also put a heart on their favorite gift, and sign a card to print. The app moves no money.
 
     stet run --watch    # serves it at http://127.0.0.1:8081, and prints the mail that it would send
     stet prove --thorough && stet test --thorough --scripts
@@ -9,42 +9,53 @@ It needs no settings, and Node 22.15 or later. Create an account with the code t
 
 ## What it doesn't prevent
 - **A limit can be worked out.** Someone in the group can learn one by trying many limits or prices to see what's affordable, or from their share of a chosen gift. In a group of two, the price less your share is the other's share. The page warns everyone before they answer.
+- **A refund shows its amount to the organizer,** who has to hand it over. The page warns of that too.
+- **Someone with a record who never comes back keeps a collection open,** unless their account is disabled. There's no write-off.
 - **Many accounts can still fill a server.** Anyone can create one, and each may organize 50 collections at a time. To require invitations, set `anyone_may_join` to false in share/joining.stet, build again, and add an admin with ADMIN_EMAIL and ADMIN_PASSWORD. Staff and admins then invite each person at /people.
 
 ## What's proved
 - **The split.** For any price and limits, the shares add up to the price, none is over its limit, and nobody pays over a cent more than someone who is below their limit. There's a split exactly when the limits cover the price.
 - **The amounts that people are told** keep those same rules, in the share to pay and on the home screen. Each is that person's own part of a split over all of their collection's limits and no others. Everyone who has named a limit has a share of the chosen gift, and nobody else does. The home screen leaves out none of their collections.
+- **Settling up.** While a gift is chosen, what you've paid so far, plus what you're asked for, less what you're to get back, is exactly your share. You're given a difference just when you have a record and no mark, in the collection and on the home screen.
 - **The range for a gift.** Everyone who has named a limit gets one for each affordable gift, with the figures that NOTES.md gives. If that gift is chosen while the limits are the same, their share is within it.
 - **Your limit** is the one that you sent, and you're shown it whenever you have one. Until a gift is chosen, a request from an up-to-date page can set it to any amount in range, and that changes no other limit.
-- **Marking a share** saves what its owner asked for, only for the choice that the request names, and their share is shown with that mark. That it succeeds is only tested.
+- **Marking a share** saves what its owner asked for, only for the choice that the request names, and their share is shown with that mark. A mark makes the share their record, and unmarking puts back what they had paid earlier. That it succeeds is only tested.
+- **"I have it all back"** succeeds for any contributor whose page is up to date, and leaves them no record or mark.
 - **Choosing** succeeds exactly when the organizer asks from an up-to-date page, nothing is chosen yet, the gift is as they saw it, the collection's limits cover its price, and none of them is a disabled account's. The list of gifts calls a gift affordable by the same total.
-- **Deleting** succeeds exactly when the organizer asks from an up-to-date page, and no share of a chosen gift is unmarked. It leaves none of the collection's limits, marks or messages.
-- **Others' limits make no difference to what you're told,** apart from which gifts are affordable and your own share of the chosen gift. That covers the replies and refusals of every query and mutation about collections, as listed in src/privacy.stet, whoever you are, before and after a choice. None of those mutations copies a limit into another table.
+- **Changing the price** succeeds exactly when the organizer asks from an up-to-date page that names the current choice, and either the price is the same, or the limits cover it and none is a disabled account's. A new price goes on the gift list too. The same price changes no gift, mark or record.
+- **Undoing** succeeds exactly when the organizer asks from such a page. It and a new price each clear every mark in the collection, and change none of its records.
+- **Nobody leaves with a record.** Someone who has one is removed only while they're disabled and no gift is chosen, by a request that says that their money will be returned.
+- **Deleting** succeeds exactly when the organizer asks from an up-to-date page, and every share is marked or, with no gift chosen, nobody has a record. It leaves none of the collection's limits, marks, records or messages.
+- **Others' limits, and the amounts that they've paid, make no difference to what you're told,** apart from what's affordable and your own shares, past and present. That covers the replies and refusals of every query and mutation about collections, as listed in src/privacy.stet, whoever you are, before and after a choice. None of those mutations copies a limit, a share or a record to where someone else would be shown it.
 - **Every mutation** keeps these rules, which are also checked as each change is saved:
-  - A gift is chosen only if its collection's limits cover it at that moment, and none of them is a disabled account's.
-  - While a gift is chosen, the price to split and the collection's limits don't change. A share depends on nothing else.
-  - Only you set your limit, and only you mark or unmark your share, though the mark goes with a deleted collection. Your limit is erased if you leave or are removed, or the collection is deleted, and at no other time.
-  - A choice isn't undone while a share is marked as paid.
+  - A gift is chosen, or given a new price, only if its collection's limits cover it at that moment, and none of them is a disabled account's.
+  - While a gift is chosen, only its price can change, and the collection's limits can't. A share depends on nothing else.
+  - Only you set your limit, and only you mark or unmark your share, though the mark goes with a new price, an undo or a deleted collection. Your limit is erased if you leave or are removed, or the collection is deleted, and at no other time.
+  - No mark outlasts the choice or the price that it was for.
+  - Only you change your record. It otherwise goes only when you're removed while disabled and no gift is chosen, or the collection is deleted with every share marked.
   - A collection with a chosen gift isn't deleted while a share is unmarked.
   - Only its organizer changes a collection, and its currency never changes.
   - Nobody starts a collection while they organize 50 or more.
-- **Only three functions can open a saved limit,** and only the rules and six exports can call them. The code that queues and sends email can't. No index can open one, and only setting your limit can make one, so other code has no guesses to compare it with. The compiler checks that, in code that's added later too.
+- **Only six functions can open a saved limit or record,** and only the rules and eight exports can call them. The code that queues and sends email can't. No index can open one, and only setting your limit or clearing the marks can make one, so other code has no guesses to compare it with. The compiler checks that, in code that's added later too.
 
 ### Where the proofs stop
 - They're about calls that return, and they trust Stet's store and its sign-in. They end at what an export returns, so they say nothing of the page, or of how long a reply takes.
-- The rules are about this build's changes. Of the rows that another release saved, a start only checks that each limit has a contributor, and each contributor a collection.
+- The rules are about this build's changes. Of the rows that another release saved, a start only checks that each record has a limit, each limit a contributor, and each contributor a collection.
 - "Erased" means gone from its table. A limit can stay for a day in the reply that's kept to answer a repeated request, for a day more in the store's files, and in any backup.
 - The proof of privacy leaves out the routes that src/privacy.tests exempts, each by name and with a reason. One is the list of people, for which the proof covers all but the two lines that fetch the data. A test fails for any other route that the proof doesn't cover, and names it.
 
 ## What's only checked as it runs
 - That only staff set someone else's name.
-- That a chosen gift is still covered, and that a limit is its owner's, whenever a share is worked out. The rules above keep both true, and if either were false, the call would panic and give no amount.
+- That a chosen gift is still covered, and that a limit or a record is its owner's, whenever an amount is worked out. The rules above keep the first two true. If any were false, the call would panic and give no amount.
+- That the chosen gift is still on the list when its price changes.
 
 ## What's only tested
 - That the running server tells people what the proofs say. Generated steps, with restarts and disabled accounts, are compared with a plain model. That also tests who gets the odd cents, and the counts of who has paid.
-- That no route at all leaks a limit or a share. Tests play a scene twice with different limits, and compare what's sent to the organizer, fellow contributors, someone who hasn't answered, a latecomer and strangers.
-- That only the organizer sees who has paid and whose account is disabled, that strangers are kept out of every route, that valid requests succeed, such as starting a 50th collection, and that none panics. The search for a request that panics doesn't reach withdrawing an invitation or setting a password by a link, which have plain scenes.
-- That a request that was held up doesn't overrule its sender's later decision about money.
+- That no route at all leaks a limit, a share or an amount paid. Tests play a scene twice with different limits, and compare what's sent to the organizer, fellow contributors, someone who hasn't answered, a latecomer and strangers.
+- That only the organizer sees who has paid, who paid earlier and whose account is disabled, that strangers are kept out of every route, that valid requests succeed, such as starting a 50th collection, and that none panics. The search for a request that panics doesn't reach withdrawing an invitation or setting a password by a link, which have plain scenes.
+- That a request that was held up doesn't overrule its sender's later decision about money, and that a request for an earlier price is refused even when that price is back.
+- That of two gifts that look alike, the chosen one gets the new price.
+- That data from the release before records opens, with its marks counted as paid in full. test/upgrade.py has a copy.
 - That nobody is flooded with email about a collection, and that the latest news is still sent.
 - The screens and the emails' wording, and what happens in a race, on a stale screen, after a lost reply and after a crash. That the paid bar fills its track was only checked in pictures.
 
