@@ -1,13 +1,13 @@
 # Notes
 
 ## Open questions
-- **Is saving the same price a decision?** The ticket says that it does nothing, and also that no held-up request overrules a later decision. Today it changes no price, mark or record and sends no email, but a new price that the organizer sent earlier, and that was held up, is then refused.
+- **May a reminder go to someone who has nothing left to pay, but hasn't marked their share?** The ticket reminds "everyone who still has money to pay", and tells the organizer who that was. The organizer also sees who hasn't marked, so a missing name would show them a share of zero, or that someone had stopped at their limit when the price rose. That breaks rule 5. So today everyone with an unmarked share is reminded, even if it's zero, is already covered or has money to come back. The email only asks them to check it and mark it.
 
 ## Who may do what
 - **A visitor** can create an account, sign in, and read how the split works.
 - **Anyone signed in** can start a collection, and is then its organizer. With a collection's link they can see who it's for and join it. Without the link they can't tell that it exists.
 - **A contributor** sees the gifts, which are affordable, who has joined and who has answered. They set their own limit, see a range for each affordable gift, see their own share of the chosen one and mark it as paid. They see their own record, which is what they've paid so far, and can erase it. They see how many have paid, but not who. They can pick a favorite gift and sign the card.
-- **The organizer** is a contributor too. They also edit the details and the gifts, hand out the link, remove people, choose the gift, change its price, undo the choice, delete the collection, and see who has paid, who paid earlier and whose account is disabled. They see nobody else's limit, share or amount paid.
+- **The organizer** is a contributor too. They also edit the details and the gifts, hand out the link, remove people, choose the gift, change its price, undo the choice, send a reminder, delete the collection, and see who has paid, who paid earlier and whose account is disabled. They see nobody else's limit, share or amount paid.
 - **Staff and admins** look after accounts. That gives them no way into a collection.
 
 ## Rules that always hold
@@ -25,6 +25,8 @@
 12. Nobody starts a collection while they organize 50 or more. Any that were saved beyond 50 stay, and joining doesn't count.
 13. While a gift is chosen, what you've paid so far, plus what you're asked for, less what you're to get back, is exactly your share, and so within your limit.
 14. Only you change your record. It otherwise goes only when you're removed while disabled, or the collection is deleted with every share marked.
+15. Only the organizer sends a reminder, and never twice within 24 hours for one collection.
+16. A reminder changes no limit, share, mark or record.
 
 ## Other rules
 - A limit is from 0 to 100,000, and a price from 0.01 to 100,000. A collection has up to 12 gifts and 200 people.
@@ -34,6 +36,7 @@
 - A record counts toward the next choice. You may set a limit that's lower than it.
 - With no record, an unpaid share above zero says to pay the organizer, by name, unless it's the organizer's own.
 - With a record and no mark, the collection and the home screen say "Pay Ann $2.50 more", "Get $7.50 back from Ann" or "Nothing more to pay". The organizer reads "Put in $2.50 more" or "Take $7.50 back". Anyone else with money to get back is warned that asking for it shows the organizer its amount.
+- With a record and no mark, the button reads "Mark as settled", even for a share of zero.
 - The organizer sees "Paid earlier" beside anyone with a record and no mark, whether or not a gift is chosen.
 - Odd cents go to the oldest accounts that have room. Shares are worked out afresh each time, so a release that changed this would move cents in collections that are under way.
 - Someone with no limit when the gift is chosen has no share. People can still join after that, to sign the card.
@@ -44,8 +47,12 @@
 - A mark, an unmarking, an undo or a price change from a page that showed an earlier price or choice is refused, even if the price has changed back.
 - If a choice was saved before prices could change, and two gifts on the list are just like it, the first of them gets its new price.
 - Removing someone replaces the link.
-- While a gift is chosen, the details and its price can be edited, but nothing else about the gifts. The new price is on the gift list too, and stays after an undo. Saving the same price does nothing.
+- While a gift is chosen, the details and its price can be edited, but nothing else about the gifts. The new price is on the gift list too, and stays after an undo. Saving the same price changes no price, mark or record and sends no email, but it's a decision, so it outranks a new price that was held up.
 - Deleting a collection erases its limits, marks, records and card, and ends its link.
 - The big day closes nothing. It can't be set to a day that has passed everywhere.
 - Each person has one heart. Hearts are counted, and not named.
 - Choosing, changing the price or undoing the choice emails everyone else who has a limit. The email has no amounts. A collection sends one person six at once, and then one an hour, with the latest news. A restart starts that count again.
+- A reminder emails everyone with no limit while no gift is chosen, and everyone with an unmarked share while one is. It skips the organizer and disabled accounts. The email names the organizer and links to the collection. It has no amounts, and its subject doesn't say who the gift is for.
+- The organizer is told who was reminded, in the order that they joined, with up to five names and a count of the rest. "Nobody needs reminding" doesn't count as a reminder.
+- The 24 hours run from when a reminder was asked for, across restarts and changes of gift. An earlier try is refused even if nobody needs reminding, and says how long is left, rounded up to a minute.
+- A reminder that's held up is dropped if what it asks of that person no longer applies, and the collection's next reminder takes its place. Reminders and the other emails don't replace each other, or use up each other's allowance.
