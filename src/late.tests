@@ -204,7 +204,7 @@ test "a mark that was held up doesn't bring back a record that was erased meanwh
     office.change_price(ann, id, 91)
     laptop = bo.open_tab("/collections/{id}")
     laptop.set_network(:offline)
-    press(laptop, :mark)
+    laptop.click("Mark as settled")
     bo.send(Server.payments.erase_record(id))
 
     laptop.set_network(:ok)

@@ -184,7 +184,7 @@ test "the organizer changes the price on the page, and nobody else is offered th
     wait(45s)
     expect tab.count(css("dialog")) == 0 and tab.is_visible("Put in $3.50 more")
     expect other.texts(css(".chosen .price, .private h2")) == ["$91.00", "Pay Ann $2.50 more"]
-    other.click("Mark as paid")
+    other.click("Mark as settled")
     expect other.texts(css(".paid-so-far strong")) == ["$40.00"]
   })
 }

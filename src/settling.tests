@@ -4,6 +4,7 @@ import test_tabs { css }
 import server/scenarios { TestClient, stored_rows, wait }
 import ./choosing
 import ./collections
+import ./gifts { Gift, Idea }
 import ./group
 import ./main { play }
 import ./office { Shortlist, paid_so_far }
@@ -151,6 +152,31 @@ test "a record of zero is a record like any other" with scenarios, test_tabs {
     office.set_limit(cy, id, 5)
     ann.send(Server.choosing.choose(id, Seen.of(teapot)))
     expect told(cy, id) == ["$5.00", "$0.00", "Pay Ann $5.00 more", "Pay Ann $5.00 more"]
+  })
+}
+
+test "with a record and no mark, the button says settled, whatever the difference is"
+    with scenarios, test_tabs {
+  play(() => {
+    Shortlist { id, ann, bo, cy, teapot, .. } = office.with_two_paid()
+    office.change_price(ann, id, 91)
+    tabs = [ann, bo, cy].map(person => person.open_tab("/collections/{id}"))
+    expect tabs.flat_map(tab => tab.texts(css(".private button.primary")))
+      == ["Mark as paid", "Mark as settled", "Mark as settled"]
+
+    // Cy's share is now zero, and he has 10 to get back.
+    office.undo(ann, id)
+    office.set_limit(cy, id, 0)
+    office.set_limit(bo, id, 50)
+    ann.send(Server.choosing.choose(id, Seen.of(Gift {
+      ..teapot,
+      idea: Idea { ..teapot.idea, price: 91 },
+    })))
+
+    tab = cy.open_tab("/collections/{id}")
+    expect tab.texts(css(".private button.primary")) == ["Mark as settled"]
+    for label in ["I have it all back", "Erase it"] { tab.click(label) }
+    expect tab.texts(css(".private button.primary")) == ["Mark as done"]
   })
 }
 

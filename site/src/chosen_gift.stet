@@ -165,7 +165,7 @@ pub view SharePanel(
             )
           }
         >
-          "Mark as {@done}"
+          if share.difference is none { "Mark as {@done}" } else { "Mark as settled" }
         </button>
       </p>
     }
