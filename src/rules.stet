@@ -104,6 +104,14 @@ pub fn deletions_are_paid_up(before: State, after: State) -> Bool {
   })
 }
 
+// Nothing can erase or backdate the time of the last one, so a change of gift doesn't free another.
+pub fn reminders_are_a_day_apart(before: State, after: State, time: Moment) -> Bool {
+  after.collections.all_changes(before.collections, (_, was, now) => {
+    if now is none or now?.reminded_at == was?.reminded_at { return true }
+    now?.reminded_at == time and (if was?.reminded_at is some(last) { time - last >= 24h } else { true })
+  })
+}
+
 pub fn payments_have_shares(before: State, after: State) -> Bool {
   State { collections, limits, payments, .. } = after
   is_for_a_share = payments.all_changes(before.payments, (seat, _, now) => {

@@ -41,7 +41,7 @@ pub data Gift { key id: Text, idea: Idea }
 // and `id` tells it from any earlier one. Choices that older releases saved have no `gift_id`.
 pub data Choice { id: Text, idea: Idea, gift_id: Text? = none, is_repriced: Bool = false }
 
-// Whoever has `invite_code` may join.
+// Whoever has `invite_code` may join. `reminded_at` is when its last reminder was asked for.
 pub data Collection {
   organizer_id: Text,
   currency: Currency,
@@ -49,6 +49,7 @@ pub data Collection {
   invite_code: Text,
   gifts: List<Gift> = [],
   choice: Choice? = none,
+  reminded_at: Moment? = none,
 }
 
 pub data CollectionIndexes { invite_code: store.Index<Text>, organizer: store.Index<Text> }
@@ -199,6 +200,12 @@ pub State is saved_state.Stored {
       rules.deletions_are_paid_up(before, after),
     )
     proved require paid_up
+
+    a_day_apart = tx.keeps_rule(
+      "a collection's reminders are at least 24 hours apart",
+      rules.reminders_are_a_day_apart(before, after, tx.now),
+    )
+    proved require a_day_apart
   }
 
   // No row outlives the one that it belongs to.

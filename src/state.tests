@@ -259,3 +259,28 @@ test "a collection isn't deleted while a share is unmarked" {
   pay(edit before, "ann")
   expect broken_rule(before, "ann", db => delete(edit db)) is none
 }
+
+// Ann's last reminder went this long before the changes that `broken_rule` makes.
+fn reminded(ago: Duration) -> State {
+  var db = gathering()
+  set_reminded(edit db, Moment.epoch() - ago)
+  db
+}
+
+fn set_reminded(edit db: State, at: Moment?) { change(edit db, it => it.reminded_at = at) }
+
+test "a collection's reminders are at least 24 hours apart" {
+  (rule, now) = ("a collection's reminders are at least 24 hours apart", Moment.epoch())
+  expect broken_rule(gathering(), "ann", db => set_reminded(edit db, now)) is none
+  expect broken_rule(reminded(24h), "ann", db => set_reminded(edit db, now)) is none
+  for ago in [24h - 1ms, 1ms, -48h] {
+    expect broken_rule(reminded(ago), "ann", db => set_reminded(edit db, now)) == rule
+  }
+
+  expect broken_rule(reminded(1h), "ann", db => set_reminded(edit db, none)) == rule
+  expect broken_rule(gathering(), "ann", db => set_reminded(edit db, now - 1ms)) == rule
+  expect broken_rule(reminded(1h), "ann", db => choose(edit db, 30)) is none
+  expect broken_rule(reminded(1h), "ann", db => delete(edit db)) is none
+  expect broken_rule(gathering(), "bo", db => set_reminded(edit db, now))
+    == "only its organizer changes a collection"
+}
