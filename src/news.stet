@@ -1,13 +1,13 @@
 // The email that tells contributors when a gift is chosen, its price changes or the choice is
 // undone. It has no amounts in it, since a work inbox is seldom private.
 import json { Json }
-import smtp
 import server/backend { Tx }
 import server/jobs
 import server/mail
 import server/private_rows
 import server/rate
 import ./account
+import ./letters
 import ./mail_settings { Mailer }
 import ./state { Collection, database, State }
 
@@ -50,20 +50,10 @@ pub fn send_all() {
 // This describes the collection as it is now, so an email that was held up isn't out of date.
 fn send(mailer: Mailer, site_url: Href, to: Addressee) {
   db = database.state()
-  if not db.contributors.has((to.collection_id, to.user_id)) { return }
   collection = db.collections.get(to.collection_id) else return
-  member = database.members().get(to.user_id) else return
-  if member.disabled { return }
-  address = smtp.Address.parse_international(member.name) else return
-
   (subject, news) = wording(collection, account.name_of(db, collection.organizer_id))
-  link: Href = "{site_url}/collections/{to.collection_id}"
-  message = smtp.Mail {
-    sender: smtp.Mailbox { name: "Chip In", address: mailer.sender },
-    to: [smtp.Mailbox { name: "", address }],
-    subject,
-    text: "{news}\n\n{link}\n",
-  }
+  seat = (to.collection_id, to.user_id)
+  message = letters.compose(mailer, site_url, seat, subject, news) else return
 
   turn = rate.try_charge(pace, "{to.collection_id} {to.user_id}", 1) else fail jobs.again_in(5m)
   sent = with mail.Transport = mailer.relay { mail.try_send("", message) }
