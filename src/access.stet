@@ -33,6 +33,7 @@ pub type Action =
   | choose
   | change_price
   | undo_choice
+  | remind
   | see_who_paid
   | see_who_is_disabled
   | delete

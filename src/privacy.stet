@@ -16,6 +16,7 @@ import ./gifts
 import ./group
 import ./limits
 import ./payments
+import ./reminders
 import ./state { Details, Gift, Idea, Note, Seat, State }
 
 // The worlds differ only in the amounts of limits and records, and not in any of the observer's.
@@ -176,6 +177,7 @@ pub table Mutation | function: Str {
   undo             | "choosing.undo"
   set_paid         | "payments.set_paid"
   erase_record     | "payments.erase_record"
+  remind           | "reminders.send"
   sign_card        | "card.sign"
 }
 
@@ -288,6 +290,8 @@ pub fn mutations_keep_limits_private(
     :erase_record => agree_after(edit a, edit b, start, (db, tx) => {
       payments.erase_record(user, edit db, edit tx, id, follows: follows)
     })
+    :remind =>
+      agree_after(edit a, edit b, start, (db, tx) => { reminders.send(user, edit db, edit tx, id) })
     :sign_card => agree_after(edit a, edit b, start, (db, _) => {
       card.sign(user, edit db, id, sent.message_edit)
     })

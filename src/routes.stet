@@ -12,6 +12,7 @@ import ./limits
 import ./news
 import ./payments
 import ./people
+import ./reminders
 import ./reset
 import ./state { database }
 
@@ -33,11 +34,13 @@ pub fn add(edit router: backend.Router) {
   limits.add_routes(edit router)
   payments.add_routes(edit router)
   people.add_routes(edit router)
+  reminders.add_routes(edit router)
   reset.add_routes(edit router)
   backend.add_sign_out(edit router, database)
   router.background(() => account_mail.send_codes(database))
   router.background(() => account_mail.send_links(database))
   router.background(() => news.send_all())
+  router.background(() => reminders.deliver_all())
 }
 
 // Says who sent each request.

@@ -1,0 +1,174 @@
+import calls { Seen }
+import tasks
+import server/scenarios {
+  Checkpoint, TestClient, checkpoint, kill, last_as_reply, move_clock, set_peer, start, stored_rows,
+  wait,
+}
+import ../share/money { Limit, Price }
+import ./account { joined, signed_in }
+import ./choosing
+import ./collections { Details }
+import ./gifts { Gift }
+import ./group
+import ./main { play }
+import ./office { Office }
+import ./payments
+import ./people { disable }
+import ./reminders
+
+// They joined in this order. Ann's limit is 50, Bo's is 40 and Cy's is 10, and Di and Ed haven't
+// answered. The teapot is listed at 85, and nothing is chosen.
+data Team {
+  id: Text,
+  ann: TestClient,
+  bo: TestClient,
+  cy: TestClient,
+  di: TestClient,
+  ed: TestClient,
+  teapot: Gift,
+}
+
+fn undecided() -> Team {
+  Office { id, ann, bo, cy } = office.gathered()
+  (di, ed) = (office.newcomer(ann, id, "Di"), office.newcomer(ann, id, "Ed"))
+  office.set_limit(ann, id, 50)
+  office.set_limit(bo, id, 40)
+  office.set_limit(cy, id, 10)
+  Team { teapot: office.add_gift(ann, id, "Teapot", 85), id, ann, bo, cy, di, ed }
+}
+
+fn Team.choose(self) { @ann.send(Server.choosing.choose(@id, Seen.of(@teapot))) }
+fn Team.remind(self) -> List<Text> { @ann.send(Server.reminders.send(@id)) }
+
+fn subjects(since: Checkpoint, name: Str) -> List<Text> {
+  since.outgoing_calls("MAIL {name}@example.com").map(email => email.header("subject")).sorted()
+}
+
+// How many reminders Ann, Bo, Cy, Di and Ed have each had.
+fn received(since: Checkpoint) -> List<Int> {
+  wait(20s)
+  ["Ann", "Bo", "Cy", "Di", "Ed"].map(name => {
+    Int(subjects(since, name).count(it => it.starts_with("A reminder")))
+  })
+}
+
+test "only the organizer reminds those who haven't named a limit" with scenarios {
+  play(() => {
+    (team, stranger) = (undecided(), joined("Mal"))
+    (reminding, since) = (Server.reminders.send(team.id), checkpoint())
+    expect team.bo.send(reminding) fails e and e.kind is :forbidden
+    for person in [stranger, signed_in("admin")] {
+      expect person.send(reminding) fails e and e.kind is :not_found
+    }
+
+    expect team.remind() == ["Di", "Ed"]
+    expect received(since) == [0, 0, 0, 1, 1] and since.outgoing_calls("MAIL").size == 2
+    for name in ["Di", "Ed"] {
+      email = last_as_reply(since.outgoing_calls("MAIL {name}@example.com"))
+      expect email.header("subject") == "A reminder to name your limit"
+      expect email.body.lines() == [
+        "Ann is organizing a gift for Priya. Please name your limit, which is the most you'd like to pay. Zero is fine:",
+        "",
+        "https://app.example/collections/{team.id}",
+      ]
+    }
+  })
+}
+
+test "once a gift is chosen, a reminder goes to unmarked shares, and changes none" with scenarios {
+  play(() => {
+    team = undecided()
+    team.choose()
+    office.pay(team.cy, team.id)
+    tables = ["limits", "payments", "paid_earlier", "contributors"]
+    (before, since) = (tables.map(name => stored_rows(name)), checkpoint())
+    expect team.remind() == ["Bo"]
+    expect received(since) == [0, 1, 0, 0, 0]
+    expect tables.map(name => stored_rows(name)) == before
+    expect office.shares([team.ann, team.bo, team.cy], team.id) == [37.50, 37.50, 10]
+
+    email = last_as_reply(
+      since.outgoing_calls("MAIL Bo@example.com").filter(it => it.contains("A reminder"))
+    )
+    expect email.header("subject") == "A reminder to check your share"
+    expect email.body.lines() == [
+      "Ann is collecting for Priya's gift. Please check your share, and mark it:",
+      "",
+      "https://app.example/collections/{team.id}",
+    ]
+  })
+}
+
+// Sets the server's clock to that long after `first`.
+fn go_to(first: Checkpoint, later: Duration) {
+  move_clock(later - Duration.from_ms(checkpoint().at - first.at))
+}
+
+test "a collection sends one reminder in 24 hours, across a choice and a restart" with scenarios {
+  play(() => {
+    team = undecided()
+    other = team.ann.send(Server.collections.start(Details { recipient: "Omar" }, :usd))
+    _ = team.bo.send(Server.group.join(office.invite_code(team.ann, other)))
+    expect team.remind() == ["Di", "Ed"]
+    monday = checkpoint()
+    expect team.remind() fails e
+      and e.message == "You can send one reminder in 24 hours. The next can go in 24 hours."
+    wait(20s)
+    team.choose()
+    kill()
+    start([])
+
+    go_to(monday, 21h + 55m)
+    expect team.remind() fails e and e.message.ends_with("can go in 2 hours and 5 minutes.")
+    go_to(monday, 23h + 59m)
+    expect team.remind() fails e and e.message.ends_with("can go in 1 minute.")
+    expect team.ann.send(Server.reminders.send(other)) == ["Bo"]
+    go_to(monday, 24h - 1s)
+    expect team.remind() fails e and e.message.ends_with("can go in 1 minute.")
+    go_to(monday, 24h)
+    expect team.remind() == ["Bo", "Cy"]
+    expect team.remind() fails e and e.message.ends_with("can go in 24 hours.")
+  })
+}
+
+test "of reminders that are sent at the same time, one goes" with scenarios {
+  play(() => {
+    team = undecided()
+    since = checkpoint()
+    simulate(only: [], () => {
+      replies = tasks.map_index(3, _ => team.remind() catch e { [e.message] })
+      expect replies.count(it => it == ["Di", "Ed"]) == 1
+      expect replies.count(it => it[0].starts_with("You can send one reminder")) == 2
+      expect received(since) == [0, 0, 0, 1, 1]
+    })
+  })
+}
+
+test "finding nobody to remind doesn't count as a reminder" with scenarios {
+  play(() => {
+    (team, since) = (undecided(), checkpoint())
+    team.choose()
+    for person in [team.bo, team.cy] { office.pay(person, team.id) }
+    expect team.remind() == [] and received(since) == [0, 0, 0, 0, 0]
+    office.unmark(team.bo, team.id)
+    expect team.remind() == ["Bo"] and received(since) == [0, 1, 0, 0, 0]
+
+    office.pay(team.bo, team.id)
+    expect team.remind() fails e and e.kind is :invalid
+  })
+}
+
+// At 91 Cy has nothing more to pay, at 27 he has 1 to get back, and with a limit of 0 he never
+// pays.
+test "who is reminded doesn't show whose share is zero, covered or due a refund" with scenarios {
+  cases: List<(Limit, Price)> = [(10, 91), (10, 27), (0, 80)]
+  (limit, price) = each(cases)
+  play(() => {
+    (team, since) = (undecided(), checkpoint())
+    office.set_limit(team.cy, team.id, limit)
+    team.choose()
+    if limit > 0 { office.pay(team.cy, team.id) }
+    office.change_price(team.ann, team.id, price)
+    expect team.remind() == ["Bo", "Cy"] and received(since) == [0, 1, 1, 0, 0]
+  })
+}
