@@ -172,3 +172,110 @@ test "who is reminded doesn't show whose share is zero, covered or due a refund"
     expect team.remind() == ["Bo", "Cy"] and received(since) == [0, 1, 1, 0, 0]
   })
 }
+
+// ## Reminders that are held up
+
+// Mail is down from before the reminder until after a restart.
+fn hold_up(team: Team, meanwhile: fn()) -> List<Int> {
+  wait(20s)
+  set_peer("smtp", :down)
+  expect team.remind().size == 2
+  wait(20s)
+  meanwhile()
+  kill()
+  start([])
+  since = checkpoint()
+  set_peer("smtp", :ok)
+  wait(15m)
+  received(since)
+}
+
+type Answer = nothing_yet | names_limit | leaves | is_disabled | gift_is_chosen | deleted
+
+test "a held-up reminder to name a limit is dropped if that no longer applies" with scenarios {
+  answer = each(Answer.all)
+  play(() => {
+    team = undecided()
+    counts = hold_up(team, () => match answer {
+      :nothing_yet => {}
+      :names_limit => office.set_limit(team.di, team.id, 5)
+      :leaves => team.di.send(Server.group.leave(team.id))
+      :is_disabled => disable("Di")
+      :gift_is_chosen => {
+        // Di then has a share to mark, but that isn't what she was to be asked.
+        office.set_limit(team.di, team.id, 5)
+        team.choose()
+      }
+      :deleted => team.ann.send(Server.collections.delete(team.id))
+    })
+
+    expect counts == match answer {
+      :nothing_yet => [0, 0, 0, 1, 1]
+      :names_limit | :leaves | :is_disabled => [0, 0, 0, 0, 1]
+      :gift_is_chosen | :deleted => [0, 0, 0, 0, 0]
+    }
+  })
+}
+
+type Development = marks | new_price | undone | chosen_again
+
+test "a held-up reminder to mark a share is dropped if that no longer applies" with scenarios {
+  development = each(Development.all)
+  play(() => {
+    team = undecided()
+    team.choose()
+    counts = hold_up(team, () => {
+      if development is :marks { office.pay(team.bo, team.id) }
+      if development is :new_price { office.change_price(team.ann, team.id, 91) }
+      if development is :undone | :chosen_again { office.undo(team.ann, team.id) }
+      if development is :chosen_again { team.choose() }
+    })
+
+    expect counts == match development {
+      :marks => [0, 0, 1, 0, 0]
+      :undone => [0, 0, 0, 0, 0]
+      :new_price | :chosen_again => [0, 1, 1, 0, 0]
+    }
+  })
+}
+
+test "after an outage of over a day, nobody gets two reminders at once" with scenarios {
+  play(() => {
+    team = undecided()
+    counts = hold_up(team, () => {
+      move_clock(25h)
+      expect team.remind() == ["Di", "Ed"]
+    })
+
+    expect counts == [0, 0, 0, 1, 1]
+  })
+}
+
+test "a reminder doesn't replace news that's held up" with scenarios {
+  play(() => {
+    team = undecided()
+    set_peer("smtp", :down)
+    team.choose()
+    expect team.remind() == ["Bo", "Cy"]
+    wait(20s)
+    since = checkpoint()
+    set_peer("smtp", :ok)
+    wait(15m)
+    expect subjects(since, "Bo") == ["A gift has been chosen", "A reminder to check your share"]
+  })
+}
+
+test "a reminder and the six emails of news don't use up each other's allowance" with scenarios {
+  reminds_after = each(0, 7)
+  play(() => {
+    (team, since) = (undecided(), checkpoint())
+    team.choose()
+    for changes in 0..=7 {
+      wait(20s)
+      if changes == reminds_after { expect team.remind() == ["Bo", "Cy"] }
+      office.change_price(team.ann, team.id, if changes % 2 == 0 { 86 } else { 85 })
+    }
+
+    expect received(since) == [0, 1, 1, 0, 0] and subjects(since, "Bo").size == 7
+  })
+}
