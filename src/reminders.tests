@@ -1,8 +1,9 @@
 import calls { Seen }
 import tasks
+import test_tabs { BrowserTab, css }
 import server/scenarios {
-  Checkpoint, TestClient, checkpoint, kill, last_as_reply, move_clock, set_peer, start, stored_rows,
-  wait,
+  Checkpoint, TestClient, becomes_true, checkpoint, kill, last_as_reply, move_clock, set_peer,
+  start, stored_rows, wait,
 }
 import ../share/money { Limit, Price }
 import ./account { joined, signed_in }
@@ -277,5 +278,116 @@ test "a reminder and the six emails of news don't use up each other's allowance"
     }
 
     expect received(since) == [0, 1, 1, 0, 0] and subjects(since, "Bo").size == 7
+  })
+}
+
+// ## The button
+
+fn Team.open(self, person: TestClient, browser: Str = "") -> BrowserTab {
+  person.open_tab("/collections/{@id}", browser: browser)
+}
+
+test "only the organizer has the button, and reads who was reminded, even after a lost reply"
+    with scenarios, test_tabs {
+  play(() => {
+    team = undecided()
+    expect not team.open(team.bo).is_visible("Send a reminder")
+    (tab, since) = (team.open(team.ann), checkpoint())
+    tab.set_network(each(:ok, :lost_reply(1)))
+    tab.click("Send a reminder")
+    expect becomes_true(45s, () => tab.is_visible("Reminded Di and Ed"))
+    expect received(since) == [0, 0, 0, 1, 1]
+  })
+}
+
+test "a page that was drawn before a reminder can still mark a share" with scenarios, test_tabs {
+  play(() => {
+    team = undecided()
+    team.choose()
+    office.pay(team.cy, team.id)
+    earlier_tabs = [team.open(team.bo), team.open(team.ann, browser: "phone")]
+    for earlier in earlier_tabs { earlier.set_network(:offline) }
+    tab = team.open(team.ann)
+    tab.click("Send a reminder")
+    expect tab.is_visible("Reminded Bo") and tab.is_visible("1 of 3 paid")
+
+    for earlier in earlier_tabs { earlier.click("Mark as paid") }
+    for earlier in earlier_tabs { earlier.set_network(:ok) }
+    expect becomes_true(20s, () => tab.is_visible("Everyone has paid"))
+  })
+}
+
+test "of two tabs, one sends the reminder, and the other says when the next can go"
+    with scenarios, test_tabs {
+  play(() => {
+    team = undecided()
+    (tabs, since) = ([team.open(team.ann), team.open(team.ann, browser: "phone")], checkpoint())
+    for tab in tabs { tab.set_network(:late_request(2s)) }
+    for tab in tabs { tab.click("Send a reminder") }
+    wait(3s)
+    expect tabs.count(tab => tab.is_visible("Reminded Di and Ed")) == 1
+    expect tabs.count(tab => tab.has_text(css("body"), "The next can go in 24 hours.")) == 1
+    expect received(since) == [0, 0, 0, 1, 1]
+    expect not tabs.any(tab => tab.has_text(css("body"), "The next can go"))
+
+    team.choose()
+    move_clock(24h)
+    tab = team.open(team.ann)
+    tab.click("Send a reminder")
+    expect tab.is_visible("Reminded Bo and Cy")
+  })
+}
+
+test "the organizer reads that nobody needs reminding" with scenarios, test_tabs {
+  play(() => {
+    team = undecided()
+    team.choose()
+    for person in [team.bo, team.cy] { office.pay(person, team.id) }
+    tab = team.open(team.ann)
+    tab.click("Send a reminder")
+    expect tab.is_visible("Nobody needs reminding")
+    office.unmark(team.bo, team.id)
+    tab.click("Send a reminder")
+    expect tab.is_visible("Reminded Bo")
+  })
+}
+
+test "someone with more to pay at a new price gets both emails" with scenarios, test_tabs {
+  play(() => {
+    team = undecided()
+    team.choose()
+    for person in [team.bo, team.cy] { office.pay(person, team.id) }
+    wait(20s)
+    since = checkpoint()
+    office.change_price(team.ann, team.id, 91)
+    office.pay(team.cy, team.id)
+    expect team.open(team.bo).texts(css(".private h2, .private button.primary"))
+      == ["Pay Ann $2.50 more", "Mark as settled"]
+
+    tab = team.open(team.ann)
+    tab.click("Send a reminder")
+    expect tab.is_visible("Reminded Bo") and received(since) == [0, 1, 0, 0, 0]
+    expect subjects(since, "Bo")
+      == ["A reminder to check your share", "The gift's price has changed"]
+  })
+}
+
+test "five are named in the order that they joined, and a disabled account is skipped"
+    with scenarios, test_tabs {
+  play(() => {
+    team = undecided()
+    disable("Ed")
+
+    // Their accounts are made in the opposite order.
+    names: List<Text> = ["Flo", "Gus", "Hal", "Ivy", "Jo", "Kim", "Lee"]
+    for person in names.reversed().map(name => joined(name)).reversed() {
+      _ = person.send(Server.group.join(office.invite_code(team.ann, team.id)))
+    }
+
+    (tab, since) = (team.open(team.ann), checkpoint())
+    tab.click("Send a reminder")
+    expect tab.is_visible("Reminded Di, Flo, Gus, Hal, Ivy and 3 more")
+    expect received(since) == [0, 0, 0, 1, 0] and since.outgoing_calls("MAIL").size == 8
+    expect names.all(name => subjects(since, name).size == 1)
   })
 }

@@ -7,6 +7,8 @@ import widgets/dialog
 import widgets/toasts
 import ../../src/collections { Overview }
 import ../../src/group { Person }
+import ../../src/reminders
+import ./wording
 
 pub view GroupPanel(overview: Overview, people: List<Person>) {
   action leave() {
@@ -24,6 +26,21 @@ pub view GroupPanel(overview: Overview, people: List<Person>) {
     }
   }
 
+  action remind() {
+    skip if running
+
+    names = await Server.reminders.send(overview.id) catch e {
+      if e.kind is not :invalid { fail e }
+
+      // This says how long is left, so it mustn't stay on the screen as other refusals do.
+      toasts.show(e.message, kind: :warning, duration: 10s)
+      return
+    }
+
+    kind: toasts.Kind = if names.is_empty() { :info } else { :success }
+    toasts.show(wording.reminded(names), kind: kind, duration: 10s)
+  }
+
   <section class="card stack group">
     <hgroup>
       <h2>"Who's in"</h2>
@@ -31,6 +48,11 @@ pub view GroupPanel(overview: Overview, people: List<Person>) {
         <p>"{people.count(person => person.has_limit)} of {people.size} answered"</p>
       }
     </hgroup>
+    if overview.allowed.has(:remind) {
+      <div class="row">
+        <button on.click={remind()}><Icon name={icons.bell}/>"Send a reminder"</button>
+      </div>
+    }
     <ul class="people">
       for person in people { <PersonRow overview={overview} person={person}/> }
     </ul>

@@ -32,3 +32,23 @@ pub fn settling(difference: Difference, currency: Currency, payee: Text?) -> Tex
 pub fn refund_warning(organizer: Str) -> Text {
   "Asking {organizer} for a refund shows them its amount."
 }
+
+const most_names = 5
+
+pub fn reminded(names: [Text]) -> Text {
+  if names.size > most_names {
+    return "Reminded {names[..most_names].join(", ")} and {names.size - most_names} more"
+  }
+
+  match names {
+    [] => "Nobody needs reminding"
+    [only] => "Reminded {only}"
+    [.., last] => "Reminded {names[..names.size - 1].join(", ")} and {last}"
+  }
+}
+
+expect reminded(["Di", "Ed", "Flo"]) == "Reminded Di, Ed and Flo"
+expect reminded(["Di", "Ed", "Flo", "Gus", "Hal"]) == "Reminded Di, Ed, Flo, Gus and Hal"
+
+expect reminded(["Di", "Ed", "Flo", "Gus", "Hal", "Ivy"])
+  == "Reminded Di, Ed, Flo, Gus, Hal and 1 more"
