@@ -15,6 +15,7 @@ import ./limits
 import ./office { Office }
 import ./payments
 import ./people { invited }
+import ./reminders
 
 // This fails if a user can see or change what's another's, or use what's only for staff. It finds
 // each export by itself, and what's meant to be shared is listed here.
@@ -112,6 +113,7 @@ test "no reply tells the organizer a share, even as it's paid" with scenarios {
     teapot = office.add_gift(ann, id, "Teapot", 80)
     choose_and_undo(ann, [ann, bo], id, teapot)
     ann.send(Server.choosing.choose(id, Seen.of(teapot)))
+    expect ann.send(Server.reminders.send(id)) == ["Bo", "Cy"]
     for person in [bo, ann] { office.pay(person, id) }
     look([ann], id)
     office.change_price(ann, id, 81)
@@ -174,6 +176,7 @@ test "no reply tells what someone else has paid, through a new price and an undo
     for person in [ann, bo, cy] { office.pay(person, id) }
     look([ann, di], id)
     office.change_price(ann, id, 91)
+    expect ann.send(Server.reminders.send(id)) == ["Bo", "Cy"]
     look([ann, di], id)
     office.pay(bo, id)
     look([ann, di], id)

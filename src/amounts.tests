@@ -1,7 +1,7 @@
 // Takes generated steps on the real server and on a plain model, and compares what everyone is
 // told. The proofs stop at the exports, so this also covers signing in, the wire and a restart.
 import calls { Seen }
-import server/scenarios { TestClient, kill, start }
+import server/scenarios { TestClient, kill, move_clock, start }
 import ../share/money { Money }
 import ./account { joined, signed_in }
 import ./access { Quote, ShareRange }
@@ -14,6 +14,7 @@ import ./main { play }
 import ./office
 import ./payments { Difference }
 import ./people { disable }
+import ./reminders
 
 // These are in the order that they made their accounts. Bo is the organizer.
 type Person = ann | bo | cy | di
@@ -39,6 +40,8 @@ type Step =
   | leave_and_return(Person)
   | remove_and_return(Person)
   | set_disabled(Colleague, is_disabled: Bool)
+  | remind(Person)
+  | half_a_day
   | crash
 
 type Steps = List<Step> where it.size <= 12
@@ -51,6 +54,8 @@ data Model {
   prices: List<Int> = Present.all.map(it => it.cents),
   records: List<Money?> = List.filled(4, none),
   records_before_marks: List<Money?> = List.filled(4, none),
+  as_joined: List<Person> = [:bo, :di, :cy, :ann],
+  hours_until_reminder: Int = 0,
 }
 
 fn Model.is_signed_out(self, step: Step) -> Bool {
@@ -58,6 +63,7 @@ fn Model.is_signed_out(self, step: Step) -> Bool {
       | :mark(person, _)
       | :erase_record(person)
       | :leave_and_return(person)
+      | :remind(person)
     and @disabled[Int(person)]
 }
 
@@ -88,8 +94,13 @@ fn Model.follow(edit self, step: Step) -> Bool {
       @limits[Int(person)] = none
       @records[Int(person)] = none
       @disabled[Int(person)] = false  // They're enabled so that they can return.
+      @as_joined = @as_joined.filter(it => it != person) + [person]
     }
     :set_disabled(person, is_disabled) => @disabled[Int(person)] = is_disabled
+    :remind(:bo) if @hours_until_reminder <= 0 => {
+      if not @waiting_for().is_empty() { @hours_until_reminder = 24 }
+    }
+    :half_a_day => @hours_until_reminder -= 12
     :crash => {}
     else => return false
   }
@@ -114,6 +125,16 @@ fn Model.mark(edit self, person: Person, is_paid: Bool) {
   } else {
     @records[at] = @records_before_marks[at]
   }
+}
+
+fn Model.waiting_for(self) -> List<Text> {
+  late = @as_joined.filter(person => if @chosen is none {
+    @limits[Int(person)] is none
+  } else {
+    @owed_by(person) is not none and not @paid[Int(person)]
+  })
+
+  late.filter(it => it is not :bo and not @disabled[Int(it)]).map(it => Text(it.name))
 }
 
 fn Model.price(self, present: Present) -> Int { @prices[Int(present)] }
@@ -148,7 +169,7 @@ fn Model.difference(self, person: Person) -> Difference? {
   if gap == 0 { :even } else if gap > 0 { :to_pay(gap) } else { :to_get_back(-gap) }
 }
 
-data Scene { id: Text, clients: List<TestClient> }
+data Scene { id: Text, clients: List<TestClient>, reminded: List<Text> = [] }
 
 // Everyone also has a large limit in an earlier collection and in a later one.
 fn set_up(first_limits: [FewCents]) -> Scene {
@@ -203,6 +224,8 @@ fn Scene.send(edit self, step: Step) {
       organizer.send(Server.group.remove(@id, listed.id, will_refund: true))
     }
     :set_disabled(person, is_disabled) => @set_disabled(person, is_disabled)
+    :remind(person) => @reminded = @clients[Int(person)].send(Server.reminders.send(@id))
+    :half_a_day => move_clock(12h)
     :crash => {
       kill()
       start([])
@@ -264,6 +287,7 @@ fn play_both(first_limits: [FewCents], steps: [Step]) {
     for step in steps {
       if model.follow(step) {
         scene.send(step)
+        if step is :remind(_) { expect scene.reminded == model.waiting_for() }
       } else if model.is_signed_out(step) {
         expect scene.send(step) fails e and e.kind is :signed_out
       } else {
@@ -326,6 +350,18 @@ test "a disabled account's limit blocks a choice, and disabling changes no amoun
       :set_disabled(:cy, true), :choose(:mug), :crash, :choose(:mug), :set_disabled(:cy, false),
       :choose(:mug), :mark(:di, true), :set_disabled(:di, true), :mark(:di, false), :undo,
       :set_disabled(:di, false),
+    ],
+  )
+}
+
+test "reminders follow limits, marks and the order of joining, a day apart" with scenarios {
+  play_both(
+    [7, 7, 0, 2],
+    [
+      :remind(:bo), :leave_and_return(:ann), :leave_and_return(:di), :remind(:ann), :remind(:bo),
+      :set_limit(:ann, 7), :set_limit(:di, 2), :choose(:mug), :half_a_day, :crash, :remind(:bo),
+      :half_a_day, :mark(:ann, true), :remind(:bo), :change_price(14), :half_a_day, :half_a_day,
+      :set_disabled(:cy, true), :remind(:bo), :undo, :remind(:bo),
     ],
   )
 }
