@@ -1,5 +1,5 @@
 """Starts the built server and calls it, for the scripts beside this."""
-import contextlib, http.cookiejar, json, os, subprocess, tempfile, time, urllib.request, uuid, zipfile
+import contextlib, http.cookiejar, json, os, re, subprocess, tempfile, time, urllib.request, uuid, zipfile
 from pathlib import Path
 
 URL = os.environ["URL"]
@@ -25,6 +25,17 @@ def new_client():
         return json.loads(browser.open(request, timeout=60).read() or "null")
 
     return call
+
+
+def sign_in(name):
+    """For the accounts in saved/."""
+    call = new_client()
+    call("account/sign_in", email=f"{name}@example.com", password="a-long-password")
+    return call
+
+
+def reminded_addresses(log):
+    return sorted(re.findall(r'to "(\S+)": "A reminder', log.read_text()))
 
 
 @contextlib.contextmanager

@@ -1,7 +1,7 @@
 #!/usr/bin/env python3
 """Runs the largest collection, with 200 people and 12 gifts, through the built server."""
 import re
-from built import new_client, server, wait_for
+from built import new_client, reminded_addresses, server, wait_for
 
 
 def sign_up(number, log):
@@ -23,7 +23,7 @@ def mark_all(people, id):
     return shares
 
 
-def collect(people):
+def collect(people, log):
     organizer = people[0]
     id = organizer("collections/start", currency="usd", details={
         "recipient": "Priya", "occasion": "farewell", "day": None, "note": "", "how_to_pay": "",
@@ -39,6 +39,9 @@ def collect(people):
     assert ranges == [{"low": 100, "high": 100}] * 50 + [{"low": 500, "high": 100_000}] * 150, ranges
 
     organizer("choosing/choose", id=id, seen=dearest[0]["gift"])
+    assert organizer("reminders/send", id=id) == [f"Person {number}" for number in range(1, 200)]
+    addresses = sorted(f"p{number}@example.com" for number in range(1, 200))
+    wait_for(lambda: reminded_addresses(log) == addresses)
     shares = mark_all(people, id)
 
     # At 20,000 everyone's share is 100.
@@ -58,7 +61,7 @@ def collect(people):
 
 
 with server() as log:
-    shares = collect([sign_up(number, log) for number in range(200)])
+    shares = collect([sign_up(number, log) for number in range(200)], log)
 
 # Fifty people stop at 100, which leaves 95,000 for the other 150.
 assert shares == [100] * 50 + [633.34] * 50 + [633.33] * 100, shares

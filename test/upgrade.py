@@ -5,13 +5,7 @@ The limits are Ann 50, Bo 40 and Cy 10, and Di hasn't answered. Of a mug for 30 
 Ann has chosen the teapot. Bo and Cy have marked their shares.
 """
 from pathlib import Path
-from built import new_client, server
-
-
-def sign_in(name):
-    call = new_client()
-    call("account/sign_in", email=f"{name}@example.com", password="a-long-password")
-    return call
+from built import server, sign_in
 
 
 def told(person, id):
