@@ -210,8 +210,15 @@ pub fn has_same_record(before: State, after: State, seat: Seat) -> Bool {
 
 // Each marked share stays its owner's record. Call this before the price or the choice changes.
 pub fn clear_marks(edit db: State, id: Str) {
+  claim identical(db, State { ..old db, payments: db.payments, paid_earlier: db.paid_earlier })
+  claim every seat: Seat { seat.0 != id or db.payments.row(seat) is none }
+  claim every seat: Seat {
+    seat.0 != id or amounts.paid_earlier(db, seat) == amounts.paid_so_far(old db, seat)
+  }
+
   if db.collections.get(id)?.choice is some(choice) {
     save_marked_shares(edit db.paid_earlier, db.payments, db.limits, id, choice.idea.price)
+    proof saved_shares_are_records(old db, db, id, choice.idea.price)
   }
 
   _ = db.payments.remove_range(:under(id))
@@ -253,7 +260,7 @@ spec fn are_saved(
   }
 }
 
-pub proof fn saved_shares_are_records(before: State, after: State, id: Str, price: Price) {
+proof fn saved_shares_are_records(before: State, after: State, id: Str, price: Price) {
   require before.collections.row(id)?.choice?.idea.price == price
   require are_saved(
     before.paid_earlier, after.paid_earlier, before.payments, before.limits, id, price,

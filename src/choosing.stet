@@ -121,9 +121,7 @@ export mutation change_price(
   }
 
   decisions.record(edit db, edit tx, viewer, follows)
-  spec marked = db
   access.clear_marks(edit db, id)
-  proof access.saved_shares_are_records(marked, db, id, was.idea.price)
   prove every seat: Seat {
     seat.0 != id or amounts.paid_earlier(db, seat) == amounts.paid_so_far(old db, seat)
   }
@@ -162,11 +160,9 @@ export mutation undo(
 
   viewer = access.viewer(db, user, id, :undo_choice)
   saved = viewer.collection
-  was = current_choice(saved, choice_id)
+  _ = current_choice(saved, choice_id)
   decisions.record(edit db, edit tx, viewer, follows)
-  spec marked = db
   access.clear_marks(edit db, id)
-  proof access.saved_shares_are_records(marked, db, id, was.idea.price)
   prove every seat: Seat {
     seat.0 != id or amounts.paid_earlier(db, seat) == amounts.paid_so_far(old db, seat)
   }

@@ -290,8 +290,7 @@ pub fn mutations_keep_limits_private(
     :erase_record => agree_after(edit a, edit b, start, (db, tx) => {
       payments.erase_record(user, edit db, edit tx, id, follows: follows)
     })
-    :remind =>
-      agree_after(edit a, edit b, start, (db, tx) => { reminders.send(user, edit db, edit tx, id) })
+    :remind => reminders_agree(edit a, edit b, observer_id, user, start, id)
     :sign_card => agree_after(edit a, edit b, start, (db, _) => {
       card.sign(user, edit db, id, sent.message_edit)
     })
@@ -354,9 +353,23 @@ fn price_changes_agree(
   proof same_people_answered(a, b, observer_id, id)
   prove choosing.disabled_payers(a, start.members, id)
     == choosing.disabled_payers(b, start.members, id)
-  agree_after(edit a, edit b, start, (db, tx) => {
-    choosing.change_price(user, edit db, edit tx, id, choice_id, price, follows: follows)
-  })
+  var tx_a = copy start, tx_b = copy start
+
+  // allow(lost-edit): neither change is saved.
+  (in_a, in_b) = (
+    outcome(
+      () => choosing.change_price(user, edit a, edit tx_a, id, choice_id, price, follows: follows)
+    ),
+    outcome(
+      () => choosing.change_price(user, edit b, edit tx_b, id, choice_id, price, follows: follows)
+    ),
+  )
+  prove (in_a is :replied(_)) == (in_b is :replied(_))
+  prove identical(a.contributors, b.contributors)
+  prove identical(a.payments, b.payments)
+  prove identical(a.collections, b.collections)
+  prove every seat: Seat { have_like_records(a, b, observer_id, seat) }
+  proof_only(identical(in_a, in_b))
 }
 
 fn undoings_agree(
@@ -402,6 +415,38 @@ fn deletions_agree(
   agree_after(edit a, edit b, start, (db, tx) => {
     collections.delete(user, edit db, edit tx, id, follows: follows)
   })
+}
+
+// So the names that the organizer reads can't depend on who has anything left to pay.
+fn reminders_agree(
+  edit a: State,
+  edit b: State,
+  observer_id: Text,
+  user: User,
+  start: Tx,
+  id: Text,
+) -> ProofOnly<Bool> {
+  proved require are_alike(a, b, observer_id)
+  claim result
+  claim are_alike(a, b, observer_id)
+
+  prove reminders.as_joined(a, id) == reminders.as_joined(b, id)
+  prove reminders.seats_to_remind(a, start.members, id)
+    == reminders.seats_to_remind(b, start.members, id)
+  var tx_a = copy start, tx_b = copy start
+
+  // allow(lost-edit): neither change is saved.
+  (in_a, in_b) = (
+    outcome(() => reminders.send(user, edit a, edit tx_a, id)),
+    outcome(() => reminders.send(user, edit b, edit tx_b, id)),
+  )
+  prove (in_a is :replied(_)) == (in_b is :replied(_))
+  prove if in_a is :replied(first) and in_b is :replied(second) { first == second }
+  prove if in_a is :refused(first) and in_b is :refused(second) { identical(first, second) }
+  prove a.collections.row(id)?.reminded_at == b.collections.row(id)?.reminded_at
+  prove identical(a.collections.row(id), b.collections.row(id))
+  prove identical(a.collections, b.collections)
+  proof_only(identical(in_a, in_b))
 }
 
 // This is how the worlds come to differ: someone else names one amount in `a` and another in `b`.

@@ -7,6 +7,7 @@ import server/mail
 import server/members { Members }
 import ./access
 import ./account
+import ./amounts
 import ./letters
 import ./mail_settings { Mailer }
 import ./state { Collection, database, Seat, State }
@@ -30,20 +31,78 @@ const time_between = 24h
 // Returns the names of those who were reminded, in the order that they joined. It isn't a decision
 // about money, so it puts no page out of date.
 export mutation send(user: User, edit db: State, edit tx: Tx, id: Text) -> List<Text> {
+  spec is_organizer =
+    access.belongs(old db, user, id) and (old db.collections).row(id)?.organizer_id == user.id
+  spec is_too_soon =
+    (old db.collections).row(id)?.reminded_at is some(last) and (old tx.now) - last < 24h
+
+  // The organizer can send one unless the last was under 24 hours ago, and nobody else ever can.
+  claim succeeds == (is_organizer and not is_too_soon)
+
+  // They're told the names of just those whom the group is waiting for.
+  claim if succeeds {
+    result
+      == seats_to_remind(old db, old tx.members, id).map(seat => account.name_of(old db, seat.1))
+  }
+
+  // It counts as a reminder just when there's someone to remind. Otherwise nothing is saved or
+  // queued.
+  claim if succeeds {
+    result.is_empty()
+      == not any seat: Seat { seat.0 == id and is_awaited(old db, old tx.members, seat) }
+  }
+
+  claim if fails or result.is_empty() {
+    identical(db, old db) and identical(tx, old tx)
+  } else {
+    db.collections.row(id)?.reminded_at == old tx.now
+  }
+
+  // It changes no limit, share, mark or record, here or in any other collection.
+  claim identical(db, State { ..old db, collections: db.collections })
+  claim every seat: Seat {
+    amounts.share_of_choice(db, seat) == amounts.share_of_choice(old db, seat)
+      and amounts.paid_so_far(db, seat) == amounts.paid_so_far(old db, seat)
+  }
+
   saved = access.viewer(db, user, id, :remind).collection
   if saved.reminded_at is some(last) and tx.now - last < time_between {
     time_left = in_words(time_between - (tx.now - last))
     fail calls.invalid("You can send one reminder in 24 hours. The next can go in {time_left}.")
   }
 
-  reminders = all_due(db, tx.members, id)
-  if reminders.is_empty() { return [] }
+  seats = seats_to_remind(db, tx.members, id)
+  if seats.is_empty() { return [] }
+  names = seats.map(seat => account.name_of(db, seat.1))
   db.collections.put(id, Collection { ..saved, reminded_at: tx.now })
+  queue(edit tx, id, seats, ask_in(saved))
+  names
+}
+
+fn queue(edit tx: Tx, collection_id: Str, seats: [Seat], ask: Ask) {
+  claim identical(tx.members, old tx.members)
 
   // After a long outage, the last one may still be waiting, and nobody needs both.
-  Reminders {}.remove_for(edit tx, id)
-  for reminder in reminders { Reminders {}.add(edit tx, id, reminder) }
-  reminders.map(reminder => account.name_of(db, reminder.user_id))
+  Reminders {}.remove_for(edit tx, collection_id)
+  for (_, user_id) in seats {
+    invariant identical(tx.members, old tx.members)
+
+    Reminders {}.add(edit tx, collection_id, Reminder { collection_id, user_id, ask })
+  }
+}
+
+// Whether this person has yet to name a limit or, once a gift is chosen, to mark their share.
+pub spec fn is_awaited(db: State, accounts: Members, seat: Seat) -> Bool {
+  collection = db.collections.row(seat.0) else return false
+  has_limit = db.limits.row(seat) is not none
+  db.contributors.row(seat) is not none
+    and seat.1 != collection.organizer_id
+    and accounts.get(seat.1)?.disabled != true
+    and if collection.choice is none {
+      not has_limit
+    } else {
+      has_limit and db.payments.row(seat) is none
+    }
 }
 
 // This is rounded up, so that a try at that time isn't refused too.
@@ -56,24 +115,38 @@ fn in_words(time_left: Duration) -> Text {
   }
 }
 
-fn all_due(db: State, accounts: Members, id: Str) -> List<Reminder> {
-  rows = db.contributors.all().under(id).to_list().sorted_by(((_, row)) => row.joined)
-  rows.filter_map(((seat, _)) => {
-    Reminder { collection_id: id, user_id: seat.1, ask: try ask_for(db, accounts, seat) }
-  })
+pub fn seats_to_remind(db: State, accounts: Members, id: Str) -> List<Seat> {
+  claim result == as_joined(db, id).filter(seat => is_awaited(db, accounts, seat))
+
+  as_joined(db, id).filter(seat => needs_reminding(db, accounts, seat))
+}
+
+pub fn as_joined(db: State, id: Str) -> List<Seat> {
+  claim every seat: Seat {
+    result.has(seat) == (seat.0 == id and db.contributors.row(seat) is not none)
+  }
+
+  db.contributors.all().under(id).keys().sorted_by(seat => joined_at(db, seat))
+}
+
+fn joined_at(db: State, seat: Seat) -> Moment {
+  db.contributors.get(seat)?.joined else panic("the seat came from this table")
 }
 
 // An unmarked share counts even if there's nothing left to pay on it. The organizer sees who hasn't
 // marked, so leaving someone out would show that their share is zero, or has stopped at their
 // limit.
-fn ask_for(db: State, accounts: Members, seat: Seat) -> Ask? {
-  collection = try db.collections.get(seat.0)
-  if seat.1 == collection.organizer_id or account.is_disabled(accounts, seat.1) { return none }
-  match (collection.choice, db.limits.has(seat)) {
-    (none, false) => :name_limit
-    (some(_), true) if not db.payments.has(seat) => :mark_share
-    else => none
+fn needs_reminding(db: State, accounts: Members, seat: Seat) -> Bool {
+  collection = db.collections.get(seat.0) else return false
+  if seat.1 == collection.organizer_id or account.is_disabled(accounts, seat.1) { return false }
+  match ask_in(collection) {
+    :name_limit => not db.limits.has(seat)
+    :mark_share => db.limits.has(seat) and not db.payments.has(seat)
   }
+}
+
+fn ask_in(collection: Collection) -> Ask {
+  if collection.choice is none { :name_limit } else { :mark_share }
 }
 
 // Sends reminders until the server stops. `account_mail` logs what's wrong with the settings.
@@ -86,8 +159,11 @@ pub fn deliver_all() {
 fn deliver(mailer: Mailer, site_url: Href, reminder: Reminder) {
   db = database.state()
   seat = (reminder.collection_id, reminder.user_id)
-  if ask_for(db, database.members(), seat) != reminder.ask { return }
-  collection = db.collections.get(seat.0) else panic("it has something to ask")
+  collection = db.collections.get(seat.0) else return
+  if ask_in(collection) != reminder.ask or not needs_reminding(db, database.members(), seat) {
+    return
+  }
+
   organizer = account.name_of(db, collection.organizer_id)
   (subject, text) = wording(reminder.ask, organizer, collection.details.recipient)
   message = letters.compose(mailer, site_url, seat, subject, text) else return

@@ -13,7 +13,6 @@ import ./gifts { Gift }
 import ./group
 import ./main { play }
 import ./office { Office }
-import ./payments
 import ./people { disable }
 import ./reminders
 

@@ -108,7 +108,8 @@ pub fn deletions_are_paid_up(before: State, after: State) -> Bool {
 pub fn reminders_are_a_day_apart(before: State, after: State, time: Moment) -> Bool {
   after.collections.all_changes(before.collections, (_, was, now) => {
     if now is none or now?.reminded_at == was?.reminded_at { return true }
-    now?.reminded_at == time and (if was?.reminded_at is some(last) { time - last >= 24h } else { true })
+    now?.reminded_at == time
+      and (if was?.reminded_at is some(last) { time - last >= 24h } else { true })
   })
 }
 
