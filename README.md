@@ -1,6 +1,6 @@
 # Chip In What You Can
 
-A group gift collection. An organizer lists a few gifts for a colleague, and sends a link around. Everyone privately names the most they'd like to pay, and sees which gifts the group can afford and the least and the most that each could cost them. The organizer chooses one, and each person gets an email, sees their own share and marks it as paid. If the price changes or the choice is undone, the app remembers what each person has paid so far, and tells them the difference. People can also put a heart on their favorite gift, and sign a card to print. The app moves no money.
+A group gift collection. An organizer lists a few gifts for a colleague, and sends a link around. Everyone privately names the most they'd like to pay, and sees which gifts the group can afford and the least and the most that each could cost them. The organizer chooses one, and each person gets an email, sees their own share and marks it as paid. If the price changes or the choice is undone, the app remembers what each person has paid so far, and tells them the difference. Once in 24 hours, the organizer can email a reminder to those who haven't named a limit or marked their share. People can also put a heart on their favorite gift, and sign a card to print. The app moves no money.
 
     stet run --watch    # serves it at http://127.0.0.1:8081, and prints the mail that it would send
     stet prove --thorough && stet test --thorough --scripts
@@ -11,6 +11,8 @@ It needs no settings, and Node 22.15 or later. Create an account with the code t
 - **A limit can be worked out.** Someone in the group can learn one by trying many limits or prices to see what's affordable, or from their share of a chosen gift. In a group of two, the price less your share is the other's share. The page warns everyone before they answer.
 - **A refund shows its amount to the organizer,** who has to hand it over. The page warns of that too.
 - **Someone with a record who never comes back keeps a collection open,** unless their account is disabled. There's no write-off.
+- **A reminder can go to someone with nothing left to pay,** until they mark their share. Leaving them out would tell the organizer about that share.
+- **An email can arrive twice,** if the server stops just as the mail relay takes it. One that can't be sent for three days is given up.
 - **Many accounts can still fill a server.** Anyone can create one, and each may organize 50 collections at a time. To require invitations, set `anyone_may_join` to false in share/joining.stet, build again, and add an admin with ADMIN_EMAIL and ADMIN_PASSWORD. Staff and admins then invite each person at /people.
 
 ## What's proved
@@ -26,6 +28,7 @@ It needs no settings, and Node 22.15 or later. Create an account with the code t
 - **Undoing** succeeds exactly when the organizer asks from such a page. It and a new price each clear every mark in the collection, and change none of its records.
 - **Nobody leaves with a record.** Someone who has one is removed only while they're disabled and no gift is chosen, by a request that says that their money will be returned.
 - **Deleting** succeeds exactly when the organizer asks from an up-to-date page, and every share is marked or, with no gift chosen, nobody has a record. It leaves none of the collection's limits, marks, records or messages.
+- **A reminder** is accepted exactly when the organizer asks, and the collection's last one was at least 24 hours ago by the server's clock. The organizer is told the names of just those who haven't named a limit or, with a gift chosen, haven't marked their share, apart from themselves and disabled accounts. If it's refused or there's nobody, nothing is saved or queued. Otherwise its time is saved. It changes no limit, share, mark or record. The order of the names, and the emails themselves, are only tested.
 - **Others' limits, and the amounts that they've paid, make no difference to what you're told,** apart from what's affordable and your own shares, past and present. That covers the replies and refusals of every query and mutation about collections, as listed in src/privacy.stet, whoever you are, before and after a choice. None of those mutations copies a limit, a share or a record to where someone else would be shown it.
 - **Every mutation** keeps these rules, which are also checked as each change is saved:
   - A gift is chosen, or given a new price, only if its collection's limits cover it at that moment, and none of them is a disabled account's.
@@ -35,6 +38,7 @@ It needs no settings, and Node 22.15 or later. Create an account with the code t
   - Only you change your record. It otherwise goes only when you're removed while disabled and no gift is chosen, or the collection is deleted with every share marked.
   - A collection with a chosen gift isn't deleted while a share is unmarked.
   - Only its organizer changes a collection, and its currency never changes.
+  - The time of a collection's last reminder only changes to the present, and only once 24 hours have passed.
   - Nobody starts a collection while they organize 50 or more.
 - **Only six functions can open a saved limit or record,** and only the rules and eight exports can call them. The code that queues and sends email can't. No index can open one, and only setting your limit or clearing the marks can make one, so other code has no guesses to compare it with. The compiler checks that, in code that's added later too.
 
@@ -50,13 +54,14 @@ It needs no settings, and Node 22.15 or later. Create an account with the code t
 - That the chosen gift is still on the list when its price changes.
 
 ## What's only tested
-- That the running server tells people what the proofs say. Generated steps, with restarts and disabled accounts, are compared with a plain model. That also tests who gets the odd cents, and the counts of who has paid.
+- That the running server tells people what the proofs say. Generated steps, with restarts and disabled accounts, are compared with a plain model. That also tests who gets the odd cents, the counts of who has paid, and the order in which a reminder names people.
 - That no route at all leaks a limit, a share or an amount paid. Tests play a scene twice with different limits, and compare what's sent to the organizer, fellow contributors, someone who hasn't answered, a latecomer and strangers.
 - That only the organizer sees who has paid, who paid earlier and whose account is disabled, that strangers are kept out of every route, that valid requests succeed, such as starting a 50th collection, and that none panics. The search for a request that panics doesn't reach withdrawing an invitation or setting a password by a link, which have plain scenes.
 - That a request that was held up doesn't overrule its sender's later decision about money, and that a request for an earlier price is refused even when that price is back.
 - That of two gifts that look alike, the chosen one gets the new price.
-- That data from the release before records opens, with its marks counted as paid in full. test/upgrade.py has a copy.
+- That data from the release before records opens, with its marks counted as paid in full. test/upgrade.py has a copy. test/upgrade_reminders.py opens data from the release before reminders, and sends one.
 - That nobody is flooded with email about a collection, and that the latest news is still sent.
+- That each person who is named gets one reminder and nobody else does, that one that's held up is dropped if it no longer applies, and that reminders and the other emails don't replace or hold up each other.
 - The screens and the emails' wording, and what happens in a race, on a stale screen, after a lost reply and after a crash. That the paid bar fills its track was only checked in pictures.
 
 ## Reading it
