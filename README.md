@@ -16,34 +16,40 @@ It needs no settings, and Node 22.15 or later. Create an account with the code t
 - **Many accounts can still fill a server.** Anyone can create one, and each may organize 50 collections at a time. To require invitations, set `anyone_may_join` to false in share/joining.stet, build again, and add an admin with ADMIN_EMAIL and ADMIN_PASSWORD. Staff and admins then invite each person at /people.
 
 ## What's proved
+Your *record* is what you've paid so far, going by the shares that you've marked. Your page is *up to date* if you've made no other decision about money in that collection since it was drawn.
+
 - **The split.** For any price and limits, the shares add up to the price, none is over its limit, and nobody pays over a cent more than someone who is below their limit. There's a split exactly when the limits cover the price.
-- **The amounts that people are told** keep those same rules, in the share to pay and on the home screen. Each is that person's own part of a split over all of their collection's limits and no others. Everyone who has named a limit has a share of the chosen gift, and nobody else does. The home screen leaves out none of their collections.
+- **Your share,** in the collection and on the home screen, is your own part of that split, over all of your collection's limits and no others. Everyone who has named a limit has a share of the chosen gift, and nobody else does. The home screen leaves out none of your collections.
 - **Settling up.** While a gift is chosen, what you've paid so far, plus what you're asked for, less what you're to get back, is exactly your share. You're given a difference just when you have a record and no mark, in the collection and on the home screen.
 - **The range for a gift.** Everyone who has named a limit gets one for each affordable gift, with the figures that NOTES.md gives. If that gift is chosen while the limits are the same, their share is within it.
 - **Your limit** is the one that you sent, and you're shown it whenever you have one. Until a gift is chosen, a request from an up-to-date page can set it to any amount in range, and that changes no other limit.
-- **Marking a share** saves what its owner asked for, only for the choice that the request names, and their share is shown with that mark. A mark makes the share their record, and unmarking puts back what they had paid earlier. That it succeeds is only tested.
+- **Marking your share** makes it your record, and unmarking puts back what you had paid earlier. Either is saved only for the choice that your request names, and your share is then shown that way. That a valid request succeeds is only tested.
 - **"I have it all back"** succeeds for any contributor whose page is up to date, and leaves them no record or mark.
 - **Choosing** succeeds exactly when the organizer asks from an up-to-date page, nothing is chosen yet, the gift is as they saw it, the collection's limits cover its price, and none of them is a disabled account's. The list of gifts calls a gift affordable by the same total.
-- **Changing the price** succeeds exactly when the organizer asks from an up-to-date page that names the current choice, and either the price is the same, or the limits cover it and none is a disabled account's. A new price goes on the gift list too. The same price changes no gift, mark or record.
-- **Undoing** succeeds exactly when the organizer asks from such a page. It and a new price each clear every mark in the collection, and change none of its records.
+- **Changing the price** succeeds exactly when the organizer asks from an up-to-date page that shows the current choice, and either the price is the same, or the limits cover it and none is a disabled account's. A new price goes on the gift list too. The same price changes no gift, mark or record.
+- **Undoing** succeeds exactly when the organizer asks from an up-to-date page that shows the current choice. Like a new price, it clears every mark in the collection, and changes nobody's record there.
 - **Nobody leaves with a record.** Someone who has one is removed only while they're disabled and no gift is chosen, by a request that says that their money will be returned.
-- **Deleting** succeeds exactly when the organizer asks from an up-to-date page, and every share is marked or, with no gift chosen, nobody has a record. It leaves none of the collection's limits, marks, records or messages.
-- **A reminder** is accepted exactly when the organizer asks, and the collection's last one was at least 24 hours ago by the server's clock. The organizer is told the names of just those who haven't named a limit or, with a gift chosen, haven't marked their share, apart from themselves and disabled accounts. If it's refused or there's nobody, nothing is saved or queued. Otherwise its time is saved. It changes no limit, share, mark or record. The order of the names, and the emails themselves, are only tested.
-- **Others' limits, and the amounts that they've paid, make no difference to what you're told,** apart from what's affordable and your own shares, past and present. That covers the replies and refusals of every query and mutation about collections, as listed in src/privacy.stet, whoever you are, before and after a choice. None of those mutations copies a limit, a share or a record to where someone else would be shown it.
-- **Every mutation** keeps these rules, which are also checked as each change is saved:
+- **Deleting** succeeds exactly when the organizer asks from an up-to-date page, and there's nothing to settle: with a gift chosen, every share is marked, and with none, nobody has a record. It leaves none of the collection's limits, marks, records or messages.
+- **A reminder** is accepted exactly when the organizer asks, and the collection's last one was at least 24 hours ago by the server's clock. The organizer is told the names of just those who haven't named a limit or, with a gift chosen, haven't marked their share, apart from themselves and disabled accounts. If it's refused or there's nobody, nothing is saved or queued. Otherwise its time is saved. It changes no limit, share, mark or record. The order of the names is only tested.
+- **Others' limits, and the amounts that they've paid, make no difference to what you're told,** apart from what's affordable and your own shares, past and present. That covers the server's replies and refusals to every request about collections, as listed in src/privacy.stet, whoever you are, before and after a choice. None of those requests copies a limit, a share or a record to where someone else would be shown it.
+- **Every change** keeps these rules, which are also checked as it's saved:
   - A gift is chosen, or given a new price, only if its collection's limits cover it at that moment, and none of them is a disabled account's.
-  - While a gift is chosen, only its price can change, and the collection's limits can't. A share depends on nothing else.
+  - While a gift is chosen, its name, its link and the collection's limits can't change. So a share changes only with the price.
   - Only you set your limit, and only you mark or unmark your share, though the mark goes with a new price, an undo or a deleted collection. Your limit is erased if you leave or are removed, or the collection is deleted, and at no other time.
   - No mark outlasts the choice or the price that it was for.
   - Only you change your record. It otherwise goes only when you're removed while disabled and no gift is chosen, or the collection is deleted with every share marked.
   - A collection with a chosen gift isn't deleted while a share is unmarked.
-  - Only its organizer changes a collection, and its currency never changes.
-  - The time of a collection's last reminder only changes to the present, and only once 24 hours have passed.
+  - Only its organizer changes a collection's details, gifts, choice or invitation link. Its currency never changes.
+  - Nothing cuts short the 24 hours after a reminder, not even a change of gift.
   - Nobody starts a collection while they organize 50 or more.
-- **Only six functions can open a saved limit or record,** and only the rules and eight exports can call them. The code that queues and sends email can't. No index can open one, and only setting your limit or clearing the marks can make one, so other code has no guesses to compare it with. The compiler checks that, in code that's added later too.
+- **Only six functions can read a saved limit or record,** and only the rules above and eight of the server's requests can use them. The email code can't. Nor can other code find one out through an index, or by comparing it with a guess. The compiler checks that, in code that's added later too.
 
 ### Where the proofs stop
-- They're about calls that return, and they trust Stet's store and its sign-in. They end at what an export returns, so they say nothing of the page, or of how long a reply takes.
+- They don't rule out a request that panics or never ends, and they trust Stet's store and its sign-in. They end at the server's reply, so they say nothing of the page, or of how long a reply takes.
+- **Noticing that a page is out of date is only tested.** The proofs show that the server compares the page's ids for your last decision and for the choice with its own. They don't show that each decision, choice or new price gets a new id. A request with no id for your last decision, as from an older release's tab, counts as up to date.
+- **Emails are only tested:** who gets one, how often, and that it has no amounts.
+- **"Only you" means a request that you sent.** It isn't proved that your other requests, such as signing the card, leave your own limit, mark and record alone.
+- The gift, price and currency shown above your share, and "Everyone has paid", are only tested.
 - The rules are about this build's changes. Of the rows that another release saved, a start only checks that each record has a limit, each limit a contributor, and each contributor a collection.
 - "Erased" means gone from its table. A limit can stay for a day in the reply that's kept to answer a repeated request, for a day more in the store's files, and in any backup.
 - The proof of privacy leaves out the routes that src/privacy.tests exempts, each by name and with a reason. One is the list of people, for which the proof covers all but the two lines that fetch the data. A test fails for any other route that the proof doesn't cover, and names it.
