@@ -21,3 +21,22 @@ Each of these was seen, and could hurt someone, but no rule forbids it. The wors
 9. **An invitation that has lapsed stops its address from joining.** Anyone may create an account, but someone whom staff invited 200 hours ago is refused, and told to ask to be invited again.
 
 Two other gaps that README.md names are as it says. A kill just as the relay took a reminder sent it twice, and an erased limit was still in the store's files at first, and gone 50 hours later.
+
+## 2027-01-08, second review, at e97b97a
+**No bug found.** The code is as it was for the review above, so this one looked elsewhere.
+
+### What was tried
+- **Chromium, on the built server.** Two people on one browser, with Back and a second tab after a sign-out. A session that ends while a question is open, and someone who is removed while typing. Presses and price changes before a slow page's script has loaded. Amounts typed in six locales. Joining with a mistyped address, a wrong code and a reload. Another site that posts to the app or frames it. Plain HTTP on a local network, an outage of 70 seconds, and a card of 200 messages printed from dark mode.
+- **The built server.** One person's request key sent by another, and 1,800 pages drawn for three people at once, none with another's limit. Inviting or withdrawing an account that's in use, a reset link for a disabled one, and an ADMIN_EMAIL that's taken. A SITE_URL with a path or a final slash. Twenty mailboxes that say "try later" among ten good ones, which held those up for 24 seconds at most. Fifty collections of 200 people, where the home screen took 0.03 seconds and a new price 0.11.
+- **The data folder.** A second server on it is refused, and a link to it works. An emptied journal is refused. One that's cut short opens without its last changes, and the log warns of that.
+- **Scenes.** Six ways of coming back to an open page after the price has changed, each of which stopped the mark. A limit that's changed again while it's being saved, or just as a gift is chosen. Random presses by an organizer and a contributor.
+
+### For the owner to decide
+These are in addition to the nine above, and begin in the same way. Each was seen, and no rule forbids it. The worst is first.
+
+1. **A refund that's handed over but not yet marked is offered again.** Bo pays and marks 37.50, and the price drops to 70, so he's to get 7.50 back. Ann hands that over, and corrects the price to 72 before he marks. He's then told to get 6.50 back, when he really owes 1.00, and he can't record the refund. This is the first case above, with Ann as the loser.
+2. **After a reload, the page doesn't say that the price has changed.** Bo reads 37.50 and goes off to pay it. Ann changes the price to 70, and his tab is reloaded, as a phone may do. It shows 30.00 with no notice, and his first press of "Mark as paid" records 30.00, so nobody is told of the 7.50 that he's owed. A tab that stayed open stops that press. After a reload, only the email tells him.
+3. **Someone who pays and is then disabled freezes the price.** Cy marks his 10.00, and his account is disabled. Even a lower price is refused with "their share would go unpaid", though he has paid it. The only way on is to undo the choice, remove him and refund him, which leaves his part to the others. Rule 11 asks for this.
+4. **Deleting a collection drops a held-up "Please hold off paying".** Bo gets "A gift has been chosen". While the relay is putting mail off, Ann undoes the choice and deletes the collection. When mail is back, Bo gets nothing, so his last email still points to a share. Its link says that the collection has been deleted, or that he isn't part of it.
+5. **The organizer can't tell two people with one name apart.** A second account named "Bo" joins by the link. Ann's list has two rows with that name and no address, and a reminder names Bo twice. She could chase or remove the wrong one, and nobody can change their name. The person that the gift is for could join under a colleague's name in the same way.
+6. **With no TLS, a sixth open window holds up saving.** With `STET_BEHIND_PROXY=none` on a local network, saving a limit took 0.2 seconds with five windows showing in one browser, and 24 seconds with six. On the server's own machine, eight were fine.
