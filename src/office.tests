@@ -96,11 +96,22 @@ pub fn unmark(person: TestClient, id: Str) {
   person.send(Server.payments.set_paid(id, Seen.of(choice_id(person, id)), false))
 }
 
-// The shortlist after Ann has chosen the teapot, so the shares are 37.50, 37.50 and 10. Bo and Cy
-// have marked theirs.
-pub fn with_two_paid() -> Shortlist {
+// Chooses the gift as it's listed now.
+pub fn choose(organizer: TestClient, id: Str, name: Str) {
+  listed = organizer.send(Server.gifts.list(id)).first_where(it => it.gift.idea.name == name)
+  organizer.send(Server.choosing.choose(id, Seen.of(listed?.gift else panic("not listed"))))
+}
+
+// The shortlist after Ann has chosen the teapot, so the shares are 37.50, 37.50 and 10.
+pub fn with_teapot() -> Shortlist {
   team = with_shortlist()
-  team.ann.send(Server.choosing.choose(team.id, Seen.of(team.teapot)))
+  choose(team.ann, team.id, "Teapot")
+  team
+}
+
+// The same, after Bo and Cy have marked their shares.
+pub fn with_two_paid() -> Shortlist {
+  team = with_teapot()
   for person in [team.bo, team.cy] { pay(person, team.id) }
   team
 }
