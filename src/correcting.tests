@@ -1,6 +1,7 @@
 // Telling the app about money that moved without a mark.
 import test_tabs { BrowserTab, css }
 import server/scenarios
+import ../share/money { Money }
 import ./main { play }
 import ./office { change_price, paid_so_far, Shortlist }
 import ./settling { paid_earlier, told }
@@ -43,5 +44,60 @@ test "a refund that wasn't marked isn't offered again, and a correction clears a
     expect tab.is_visible("1 of 3 paid")
     correct(tab, "45")
     expect tab.is_visible("0 of 3 paid") and tab.is_visible("Get $14.00 back from Ann")
+  })
+}
+
+// ## Real money
+// These keep their own count of what Bo has handed over, whatever the app has been told.
+
+table Change | price: Money? {
+  lower      | 70
+  same       | 85
+  higher     | 91
+  undo       | none
+}
+
+// Bo settles up if there's a gift, and may get round to marking that before Ann's next change.
+data Turn { marks: Bool, change: Change }
+type Turns = List<Turn> where it.size <= 4
+
+fn amount_in(text: Str) -> Money? { Money.read(try (try text.cut('$').1).words().list().first()) }
+
+fn shown(tab: BrowserTab, selector: Str) -> Money? {
+  amount_in(try tab.texts(css(selector)).first())
+}
+
+// What the page tells Bo to hand over, which is negative for a refund.
+fn asked(tab: BrowserTab) -> Money {
+  instruction = tab.texts(css(".private h2")).join("")
+  if instruction == "Pay Ann" { return shown(tab, ".amount") else panic("no share is shown") }
+  amount = amount_in(instruction) else 0
+  if instruction.starts_with("Get") { -amount } else { amount }
+}
+
+test "whoever checks their record and does as they're told has handed over just their share" (
+  turns: Turns,
+) with scenarios, test_tabs {
+  set_time_limit(5m)
+  play(() => {
+    Shortlist { id, ann, bo, .. } = office.with_teapot()
+    tab = bo.open_tab("/collections/{id}")
+    var handed_over: Money = 0
+    for turn in turns {
+      tab.reload()
+      if (shown(tab, ".paid-so-far") else 0) != handed_over { correct(tab, "{handed_over}") }
+      if office.shares([bo], id) is [share] {
+        handed_over += asked(tab)
+        expect handed_over == share
+        if turn.marks { office.pay(bo, id) }
+        if turn.change.price is some(price) {
+          change_price(ann, id, price)
+        } else {
+          office.undo(ann, id)
+        }
+      } else {
+        office.choose(ann, id, "Teapot")
+      }
+    }
   })
 }
