@@ -6,7 +6,7 @@
 ## Who may do what
 - **A visitor** can create an account, sign in, and read how the split works.
 - **Anyone signed in** can start a collection, and is then its organizer. With a collection's link they can see who it's for and join it. Without the link they can't tell that it exists.
-- **A contributor** sees the gifts, which are affordable, who has joined and who has answered. They set their own limit, see a range for each affordable gift, see their own share of the chosen one and mark it as paid. They see their own record, which is what they've paid so far, and can erase it. They see how many have paid, but not who. They can pick a favorite gift and sign the card.
+- **A contributor** sees the gifts, which are affordable, who has joined and who has answered. They set their own limit, see a range for each affordable gift, see their own share of the chosen one and mark it as paid. They see their own record, which is what they've paid so far, and can correct or erase it. They see how many have paid, but not who. They can pick a favorite gift and sign the card.
 - **The organizer** is a contributor too. They also edit the details and the gifts, hand out the link, remove people, choose the gift, change its price, undo the choice, send a reminder, delete the collection, and see who has paid, who paid earlier and whose account is disabled. They see nobody else's limit, share or amount paid.
 - **Staff and admins** look after accounts. That gives them no way into a collection.
 
@@ -24,7 +24,7 @@
 11. No gift is chosen, and its price isn't changed, while a disabled account has a limit in its collection, even a limit of zero.
 12. Nobody starts a collection while they organize 50 or more. Any that were saved beyond 50 stay, and joining doesn't count.
 13. While a gift is chosen, what you've paid so far, plus what you're asked for, less what you're to get back, is exactly your share, and so within your limit.
-14. Only you change your record. It otherwise goes only when you're removed while disabled, or the collection is deleted with every share marked.
+14. Only you change your record, and correcting it changes nobody's limit or share. It otherwise goes only when you're removed while disabled, or the collection is deleted with every share marked.
 15. Only the organizer sends a reminder, and never twice within 24 hours for one collection.
 16. A reminder changes no limit, share, mark or record.
 
@@ -33,6 +33,7 @@
 - A range's low figure is the price divided by the number who have named a limit, rounded down to the cent, and its high figure is the price. Each stops at your own limit. If they're equal, one amount is shown.
 - Disabling an account changes no limit, share, mark or record. A disabled organizer's collection stays as it is.
 - Marking your share makes it your record, even if it was marked before there were records. Unmarking puts back the record that you had before, or none. "I have it all back" erases your record and your mark at any time, after a question.
+- "Correct what I've paid" makes an amount from 0 to 100,000 your record, even if it's zero or over your limit, and clears your mark. Anyone with a limit can, once the collection has had a choice, even one that was undone. A new price or an undo doesn't stop it.
 - A record counts toward the next choice. You may set a limit that's lower than it.
 - With no record, an unpaid share above zero says to pay the organizer, by name, unless it's the organizer's own.
 - With a record and no mark, the collection and the home screen say "Pay Ann $2.50 more", "Get $7.50 back from Ann" or "Nothing more to pay". The organizer reads "Put in $2.50 more" or "Take $7.50 back". Anyone else with money to get back is warned that asking for it shows the organizer its amount.
@@ -43,7 +44,7 @@
 - A share of zero is marked as done by its owner, so that it looks like any other.
 - Someone with a share or a record can't leave or be removed, and the organizer can never leave. Leaving erases your limit, your heart and your message.
 - While no gift is chosen, the organizer can remove a disabled account, record and all, after a question that says to return their money by hand. There's no write-off, so anyone else who has a record and never comes back keeps the collection open.
-- A request to set a limit, choose, change the price, undo, mark or unmark, erase a record, leave, remove someone or delete the collection is refused if its sender has done any of those in that collection since their page was drawn. An edit of a gift, the details or a message is only refused if the saved value differs.
+- A request to set a limit, choose, change the price, undo, mark or unmark, correct or erase a record, leave, remove someone or delete the collection is refused if its sender has done any of those in that collection since their page was drawn. An edit of a gift, the details or a message is only refused if the saved value differs.
 - A mark, an unmarking, an undo or a price change from a page that showed an earlier price or choice is refused, even if the price has changed back.
 - If a choice was saved before prices could change, and two gifts on the list are just like it, the first of them gets its new price.
 - Removing someone replaces the link.

@@ -1,6 +1,6 @@
 # Chip In What You Can
 
-A group gift collection. An organizer lists a few gifts for a colleague, and sends a link around. Everyone privately names the most they'd like to pay, and sees which gifts the group can afford and the least and the most that each could cost them. The organizer chooses one, and each person gets an email, sees their own share and marks it as paid. If the price changes or the choice is undone, the app remembers what each person has paid so far, and tells them the difference. Once in 24 hours, the organizer can email a reminder to those who haven't named a limit or marked their share. People can also put a heart on their favorite gift, and sign a card to print. The app moves no money.
+A group gift collection. An organizer lists a few gifts for a colleague, and sends a link around. Everyone privately names the most they'd like to pay, and sees which gifts the group can afford and the least and the most that each could cost them. The organizer chooses one, and each person gets an email, sees their own share and marks it as paid. If the price changes or the choice is undone, the app remembers what each person has paid so far, and tells them the difference. Anyone can correct that amount for themselves. Once in 24 hours, the organizer can email a reminder to those who haven't named a limit or marked their share. People can also put a heart on their favorite gift, and sign a card to print. The app moves no money.
 
     stet run --watch    # serves it at http://127.0.0.1:8081, and prints the mail that it would send
     stet prove --thorough && stet test --thorough --scripts
@@ -9,6 +9,7 @@ It needs no settings, and Node 22.15 or later. Create an account with the code t
 
 ## What it doesn't prevent
 - **A limit can be worked out.** Someone in the group can learn one by trying many limits or prices to see what's affordable, or from their share of a chosen gift. In a group of two, the price less your share is the other's share. The page warns everyone before they answer.
+- **The app only knows of money that's marked or entered.** Someone who pays or has a refund, and doesn't mark it before the price or the gift changes, has to use "Correct what I've paid". Nobody checks the amount.
 - **A refund shows its amount to the organizer,** who has to hand it over. The page warns of that too.
 - **Someone with a record who never comes back keeps a collection open,** unless their account is disabled. There's no write-off.
 - **A reminder can go to someone with nothing left to pay,** until they mark their share. Leaving them out would tell the organizer about that share.
@@ -16,7 +17,7 @@ It needs no settings, and Node 22.15 or later. Create an account with the code t
 - **Many accounts can still fill a server.** Anyone can create one, and each may organize 50 collections at a time. To require invitations, set `anyone_may_join` to false in share/joining.stet, build again, and add an admin with ADMIN_EMAIL and ADMIN_PASSWORD. Staff and admins then invite each person at /people.
 
 ## What's proved
-Your *record* is what you've paid so far, going by the shares that you've marked. Your page is *up to date* if you've made no other decision about money in that collection since it was drawn.
+Your *record* is what you've paid so far, going by the shares that you've marked and your corrections. Your page is *up to date* if you've made no other decision about money in that collection since it was drawn.
 
 - **The split.** For any price and limits, the shares add up to the price, none is over its limit, and nobody pays over a cent more than someone who is below their limit. There's a split exactly when the limits cover the price.
 - **Your share,** in the collection and on the home screen, is your own part of that split, over all of your collection's limits and no others. Everyone who has named a limit has a share of the chosen gift, and nobody else does. The home screen leaves out none of your collections.

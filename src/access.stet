@@ -197,7 +197,7 @@ fn limit_at(limits: Limits, seat: Seat) -> Cents {
 }
 
 // ## Records
-// What someone has paid so far was once their share, so it too leaves this module only for them.
+// What someone has paid so far gives away their share, so it too leaves this module only for them.
 
 pub fn paid_so_far(db: State, viewer: Viewer) -> Money? { record_at(db, viewer.seat()) }
 

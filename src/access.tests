@@ -187,6 +187,28 @@ test "no reply tells what someone else has paid, through a new price and an undo
   })
 }
 
+// Bo says that he has paid nothing, or else more than his limit.
+test "no reply tells the amount of someone else's correction" with scenarios {
+  set_time_limit(5m)
+  two_worlds.run(play, worlds => {
+    Office { id, ann, bo, cy } = office.with_limits()
+    teapot = office.add_gift(ann, id, "Teapot", 85)
+    choose_and_undo(ann, [ann, cy], id, teapot)
+    _ = worlds.secretly_either(
+      owner: bo,
+      outsiders: [ann, cy],
+      () => bo.post_call(Server.payments.correct_record(id, 0)),
+      () => bo.post_call(Server.payments.correct_record(id, 45)),
+    )
+
+    look([ann, cy], id)
+    ann.send(Server.choosing.choose(id, Seen.of(teapot)))
+    expect ann.send(Server.reminders.send(id)) == ["Bo", "Cy"]
+    look([ann, cy], id)
+    office.undo(ann, id)
+  })
+}
+
 // `two_worlds` only calls the queries by itself at the end of a scene.
 fn look(people: [TestClient], id: Str) {
   for person in people {
@@ -261,6 +283,7 @@ fn use_a_collection(user: TestClient, name: Str) -> TestClient {
   office.set_limit(user, id, if name == access_test.names[0] { 12_345.67 } else { 76_543.21 })
   user.send(Server.choosing.choose(id, Seen.of(Gift { ..gift, idea: linked })))
   office.change_price(user, id, 6)
+  user.send(Server.payments.correct_record(id, 3))
   choice_id = office.choice_id(user, id)
   for is_paid in [true, false] {
     user.send(Server.payments.set_paid(id, Seen.of(choice_id), is_paid))
@@ -284,6 +307,8 @@ fn decide_as_the_page_does(user: TestClient, colleague: TestClient, id: Str) {
   user.send(Server.choosing.choose(id, pin, follows: last_decision(user, id)))
   chosen = Seen.of(office.choice_id(user, id))
   user.send(Server.choosing.change_price(id, chosen, 0.50, follows: last_decision(user, id)))
+  colleague.send(Server.payments.correct_record(id, 0.25, follows: last_decision(colleague, id)))
+  colleague.send(Server.payments.erase_record(id))
   user.send(Server.payments.erase_record(id, follows: last_decision(user, id)))
   user.send(Server.choosing.undo(id, office.choice_id(user, id), follows: last_decision(user, id)))
   user.send(Server.group.remove(id, colleague_id, follows: last_decision(user, id)))

@@ -36,6 +36,7 @@ type Step =
   | change_price(SmallPrice)
   | undo
   | mark(Person, is_paid: Bool)
+  | correct_record(Person, FewCents)
   | erase_record(Person)
   | leave_and_return(Person)
   | remove_and_return(Person)
@@ -51,6 +52,7 @@ data Model {
   paid: List<Bool>,
   disabled: List<Bool>,
   chosen: Present? = none,
+  splits: Int = 0,  // one for each choice, and for each new price
   prices: List<Int> = Present.all.map(it => it.cents),
   records: List<Money?> = List.filled(4, none),
   records_before_marks: List<Money?> = List.filled(4, none),
@@ -61,6 +63,7 @@ data Model {
 fn Model.is_signed_out(self, step: Step) -> Bool {
   step is :set_limit(person, _)
       | :mark(person, _)
+      | :correct_record(person, _)
       | :erase_record(person)
       | :leave_and_return(person)
       | :remind(person)
@@ -76,16 +79,23 @@ fn Model.follow(edit self, step: Step) -> Bool {
       if Person.all.any(it => @disabled[Int(it)] and @limits[Int(it)] is not none) => return false
     :change_price(cents) if @chosen is some(present) and @pass_the_hat(cents) is not none => {
       @prices[Int(present)] = cents
+      @splits += 1
       @paid.fill(false)
     }
     :set_limit(person, cents) if @chosen is none => @limits[Int(person)] = Int(cents)
-    :choose(present) if @chosen is none and @pass_the_hat(@price(present)) is not none =>
+    :choose(present) if @chosen is none and @pass_the_hat(@price(present)) is not none => {
       @chosen = present
+      @splits += 1
+    }
     :undo if @chosen is not none => {
       @chosen = none
       @paid.fill(false)
     }
     :mark(person, is_paid) if @owed_by(person) is not none => @mark(person, is_paid)
+    :correct_record(person, cents) if @may_correct(person) => {
+      @records[Int(person)] = Money.units(cents)
+      @paid[Int(person)] = false
+    }
     :erase_record(person) => {
       @records[Int(person)] = none
       @paid[Int(person)] = false
@@ -106,6 +116,10 @@ fn Model.follow(edit self, step: Step) -> Bool {
   }
 
   true
+}
+
+fn Model.may_correct(self, person: Person) -> Bool {
+  @splits > 0 and @limits[Int(person)] is not none
 }
 
 // Someone who is disabled can't ask to leave, so only a removal takes a record with it.
@@ -216,6 +230,8 @@ fn Scene.send(edit self, step: Step) {
     :undo => organizer.send(Server.choosing.undo(@id, choice_id))
     :mark(person, is_paid) =>
       @clients[Int(person)].send(Server.payments.set_paid(@id, Seen.of(choice_id), is_paid))
+    :correct_record(person, cents) =>
+      @clients[Int(person)].send(Server.payments.correct_record(@id, Money.units(cents)))
     :erase_record(person) => @clients[Int(person)].send(Server.payments.erase_record(@id))
     :leave_and_return(person) => @clients[Int(person)].send(Server.group.leave(@id))
     :remove_and_return(person) => {
@@ -255,6 +271,7 @@ fn Scene.compare(self, model: Model, person: Person) {
 
   expect (progress.own_share?.is_paid == true) == has_paid
   expect progress.paid_so_far == model.records[Int(person)]
+  expect progress.may_correct == model.may_correct(person)
   expect progress.paid_count == model.paid.count(it => it)
   expect progress.share_count == model.limits.count(it => it is not none)
 
@@ -327,6 +344,18 @@ test "records follow marks, prices and undos, and go with a disabled account" wi
       :erase_record(:ann), :set_disabled(:di, true), :change_price(5), :change_price(3),
       :remove_and_return(:di), :undo, :change_price(5), :remove_and_return(:di), :set_limit(:di, 1),
       :choose(:mug),
+    ],
+  )
+}
+
+test "a correction takes the place of a mark or a record, from the first choice on" with scenarios {
+  play_both(
+    [7, 7, 0, 2],
+    [
+      :correct_record(:ann, 3), :choose(:mug), :mark(:ann, true), :correct_record(:ann, 7),
+      :mark(:ann, true), :mark(:ann, false), :undo, :crash, :correct_record(:cy, 0),
+      :leave_and_return(:cy), :leave_and_return(:di), :correct_record(:di, 1), :set_limit(:di, 2),
+      :correct_record(:di, 5), :choose(:pen),
     ],
   )
 }

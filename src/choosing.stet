@@ -158,6 +158,9 @@ export mutation undo(
   claim if succeeds { db.collections.row(id)?.choice is none } else { identical(db, old db) }
   claim if succeeds { has_no_marks(db, id) and keeps_records(old db, db, id) }
 
+  // People can still say what they paid for it.
+  claim if succeeds { db.collections.row(id)?.had_earlier_choice == true }
+
   viewer = access.viewer(db, user, id, :undo_choice)
   saved = viewer.collection
   _ = current_choice(saved, choice_id)
@@ -167,7 +170,7 @@ export mutation undo(
     seat.0 != id or amounts.paid_earlier(db, seat) == amounts.paid_so_far(old db, seat)
   }
 
-  db.collections.put(id, Collection { ..saved, choice: none })
+  db.collections.put(id, Collection { ..saved, choice: none, had_earlier_choice: true })
   news.announce(db, edit tx, id)
 }
 

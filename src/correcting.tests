@@ -1,9 +1,13 @@
 // Telling the app about money that moved without a mark.
 import test_tabs { BrowserTab, css }
-import server/scenarios
+import server/scenarios { wait }
 import ../share/money { Money }
+import ./account { joined }
+import ./collections
+import ./group
 import ./main { play }
 import ./office { change_price, paid_so_far, Shortlist }
+import ./payments
 import ./settling { paid_earlier, told }
 
 pub fn correct(tab: BrowserTab, amount: Str) {
@@ -44,6 +48,78 @@ test "a refund that wasn't marked isn't offered again, and a correction clears a
     expect tab.is_visible("1 of 3 paid")
     correct(tab, "45")
     expect tab.is_visible("0 of 3 paid") and tab.is_visible("Get $14.00 back from Ann")
+  })
+}
+
+test "a correction after an undo, even to zero, keeps its owner in and the collection open"
+    with scenarios, test_tabs {
+  amount = each("37.50", "0.00", "100000")
+  play(() => {
+    Shortlist { id, ann, bo, .. } = office.with_teapot()
+    office.undo(ann, id)
+    tab = bo.open_tab("/collections/{id}")
+    correct(tab, amount)
+    expect paid_so_far([bo], id) == [Money.read(amount)]
+    removing = Server.group.remove(id, office.person_id(ann, id, "Bo"))
+    expect ann.send(removing) fails e and e.message.contains("I have it all back")
+    expect ann.send(Server.collections.delete(id)) fails e and e.kind is :forbidden
+
+    for label in ["I have it all back", "Erase it"] { tab.click(label) }
+    ann.send(removing)
+    ann.send(Server.collections.delete(id))
+  })
+}
+
+test "an amount that's out of range, or has part of a cent, is refused" with scenarios, test_tabs {
+  amount = each("-1", "1.005", "100000.01")
+  play(() => {
+    Shortlist { id, bo, .. } = office.with_teapot()
+    body = `{"id":"` + id + `","paid":` + amount + `}`
+    expect bo.post("/_calls/payments/correct_record", body).status() == 400
+    tab = bo.open_tab("/collections/{id}")
+    correct(tab, amount)
+    expect tab.count(css("dialog .field-error")) == 1
+    expect paid_so_far([bo], id) == [none]
+  })
+}
+
+test "only someone with a limit can correct, and only once there has been a choice"
+    with scenarios, test_tabs {
+  play(() => {
+    Shortlist { id, ann, bo, di, .. } = office.with_shortlist()
+    correcting = Server.payments.correct_record(id, 5)
+    expect bo.send(correcting) fails e and e.message.contains("nothing to correct")
+    expect not bo.open_tab("/collections/{id}").is_visible("Correct what I've paid")
+
+    office.choose(ann, id, "Teapot")
+    if each(false, true) { office.undo(ann, id) }
+    expect di.send(correcting) fails e and e.message.contains("nothing to correct")
+    expect joined("Mal").send(correcting) fails e and e.kind is :not_found
+    expect [ann, bo, di].map(
+      person => person.open_tab("/collections/{id}").is_visible("Correct what I've paid")
+    ) == [true, true, false]
+  })
+}
+
+test "a new price or an undo doesn't stop a correction that's being typed or sent"
+    with scenarios, test_tabs {
+  (is_undo, is_sent) = (each(false, true), each(false, true))
+  play(() => {
+    Shortlist { id, ann, bo, .. } = office.with_teapot()
+    tab = bo.open_tab("/collections/{id}")
+    tab.click("Correct what I've paid")
+    tab.type("Paid so far ($)", "37.50")
+    if is_sent {
+      tab.set_network(:offline)
+      tab.click("Save amount")
+    }
+
+    if is_undo { office.undo(ann, id) } else { change_price(ann, id, 91) }
+    tab.set_network(:ok)
+    wait(20s)
+    if not is_sent { tab.click("Save amount") }
+    expect tab.texts(css(".paid-so-far")) == ["You've paid $37.50 so far."]
+    expect tab.count(css("dialog")) == 0
   })
 }
 

@@ -5,6 +5,7 @@ import test_tabs { BrowserTab, css }
 import server/scenarios { TestClient, wait }
 import ./choosing
 import ./collections
+import ./correcting { correct }
 import ./gifts
 import ./group
 import ./limits
@@ -23,13 +24,14 @@ type Decision =
   | undo
   | mark
   | unmark
+  | correct_record
   | erase_record
 
 fn set_up(decision: Decision) -> Office {
   if decision is :first_limit { return office.gathered() }
   team = office.with_choice()
   if decision is :unmark | :erase_record { office.pay(team.bo, team.id) }
-  if decision is not :change_price | :undo | :mark | :unmark | :erase_record { undo(team) }
+  if decision is :raise_limit | :leave | :remove | :choose { undo(team) }
   team
 }
 
@@ -38,6 +40,11 @@ fn press(tab: BrowserTab, decision: Decision) {
   if decision is :change_price {
     tab.click("Change price")
     tab.type("New price ($)", "91")
+  }
+
+  if decision is :correct_record {
+    tab.click("Correct what I've paid")
+    tab.type("Paid so far ($)", "5")
   }
 
   for label in buttons(decision) { tab.click(label) }
@@ -52,6 +59,7 @@ table buttons(decision: Decision) -> List<Text> {
   :undo                        => ["Undo this choice", "Undo it"]
   :mark                        => ["Mark as paid"]
   :unmark                      => ["Unmark"]
+  :correct_record              => ["Save amount"]
   :erase_record                => ["I have it all back", "Erase it"]
 }
 
@@ -88,6 +96,10 @@ fn make_and_take_back(team: Office, decision: Decision) {
     :undo => {
       undo(team)
       choose(team)
+    }
+    :correct_record => {
+      bo.send(Server.payments.correct_record(id, 5))
+      bo.send(Server.payments.erase_record(id))
     }
     :erase_record => {
       bo.send(Server.payments.erase_record(id))
@@ -211,5 +223,22 @@ test "a mark that was held up doesn't bring back a record that was erased meanwh
     wait(20s)
     expect office.paid_so_far([bo], id) == [none]
     expect laptop.has_text(css("body"), "this one wasn't saved")
+  })
+}
+
+test "a correction that was held up doesn't clear a mark that its sender made meanwhile"
+    with scenarios, test_tabs {
+  play(() => {
+    team = office.with_two_paid()
+    office.change_price(team.ann, team.id, 91)
+    laptop = team.bo.open_tab("/collections/{team.id}")
+    laptop.set_network(:offline)
+    correct(laptop, "20")
+    office.pay(team.bo, team.id)
+
+    laptop.set_network(:ok)
+    wait(20s)
+    expect office.paid_so_far([team.bo], team.id) == [40]
+    expect laptop.has_text(css("dialog"), "this one wasn't saved")
   })
 }

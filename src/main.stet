@@ -35,7 +35,12 @@ claim never uses private_rows.read_as except [
 
 // Nor can anything put one in an index, or make up amounts to compare it with.
 claim never uses private_rows.Private.read_for_index
-claim never uses private_rows.Private.new except [limits.set, access.clear_marks]
+
+claim never uses private_rows.Private.new except [
+  limits.set,
+  payments.correct_record,
+  access.clear_marks,
+]
 
 // Only the rules and these exports can call those, so the code that sends email can't. Before you
 // list another export, cover it in privacy.stet.

@@ -1,12 +1,13 @@
 // Each person's share of the chosen gift, and whether they've paid it. No money moves here.
 import calls { Seen }
 import server/backend { Tx, User }
-import ../share/money { Money }
+import server/private_rows { Private }
+import ../share/money { Money, Paid }
 import ./access { Viewer }
 import ./amounts
 import ./choosing
 import ./decisions
-import ./state { State }
+import ./state { Seat, State }
 
 // What it takes to get from what someone has paid so far to their share.
 pub type Difference = to_pay(Money) | to_get_back(Money) | even
@@ -32,7 +33,13 @@ spec fn Share.net(self) -> Int {
 }
 
 // This counts people and not money, since a sum would jump by each person's share as they paid.
-pub data Progress { own_share: Share?, paid_so_far: Money?, paid_count: Int, share_count: Int }
+pub data Progress {
+  own_share: Share?,
+  paid_so_far: Money?,
+  may_correct: Bool,
+  paid_count: Int,
+  share_count: Int,
+}
 
 export query progress(user: User, db: State, id: Text) -> Progress {
   // Everyone in the collection is told their own part of the chosen gift's price.
@@ -64,6 +71,7 @@ pub fn progress_for(db: State, viewer: Viewer) -> Progress {
   Progress {
     own_share: own_share(db, viewer, paid_so_far),
     paid_so_far,
+    may_correct: may_have_paid(db, viewer),
     paid_count: db.payments.count_under(viewer.collection_id),
     share_count: db.limits.count_under(viewer.collection_id),
   }
@@ -113,6 +121,59 @@ export mutation set_paid(
   if not db.limits.has(viewer.seat()) { fail calls.invalid("You don't have a share in this gift.") }
   decisions.record(edit db, edit tx, viewer, follows)
   if is_paid { db.payments.put(viewer.seat(), tx.now) } else { db.payments.remove(viewer.seat()) }
+}
+
+// Money can only have moved once there has been a share to pay.
+fn may_have_paid(db: State, viewer: Viewer) -> Bool {
+  db.limits.has(viewer.seat())
+    and (viewer.collection.choice is not none or viewer.collection.had_earlier_choice)
+}
+
+// "Correct what I've paid". The amount is true or not whatever is chosen, so this names no choice.
+export mutation correct_record(
+  user: User,
+  edit db: State,
+  edit tx: Tx,
+  id: Text,
+  paid: Paid,
+  follows: Text? = none,
+) {
+  spec has_had_choice = (old db.collections).row(id) is some(saved)
+    and (saved.choice is not none or saved.had_earlier_choice)
+  spec has_limit = (old db.limits).row((id, user.id)) is not none
+  spec is_current =
+    follows is none or follows == (old db.contributors).row((id, user.id))?.last_decision
+
+  // Once there has been a choice, anyone with a limit and an up-to-date page can do this. The
+  // amount is then their record, and they have no mark.
+  claim succeeds
+    == (access.belongs(old db, user, id) and has_had_choice and has_limit and is_current)
+  claim if fails { identical(db, old db) }
+  claim if succeeds {
+    amounts.paid_so_far(db, (id, user.id)) == paid.units and db.payments.row((id, user.id)) is none
+  }
+
+  // It changes nobody's limit or share, and no other mark or record.
+  claim identical(db.limits, old db.limits)
+  claim every seat: Seat {
+    amounts.share_of_choice(db, seat) == amounts.share_of_choice(old db, seat)
+  }
+
+  claim every seat: Seat {
+    if seat != (id, user.id) {
+      db.payments.row(seat) == (old db.payments).row(seat)
+        and amounts.paid_so_far(db, seat) == amounts.paid_so_far(old db, seat)
+    }
+  }
+
+  viewer = access.viewer(db, user, id, :pay)
+  if not may_have_paid(db, viewer) {
+    fail calls.invalid("You haven't had a share to pay here, so there's nothing to correct.")
+  }
+
+  decisions.record(edit db, edit tx, viewer, follows)
+  db.payments.remove(viewer.seat())
+  db.paid_earlier.put(viewer.seat(), Private<Money>(user.id, paid))
 }
 
 // "I have it all back". That's true or not whatever is chosen, so this names no choice.

@@ -7,7 +7,7 @@
 import calls { Edit, Seen }
 import server/backend { Tx, User }
 import server/members { Members }
-import ../share/money { Currency, Limit, Price }
+import ../share/money { Currency, Limit, Paid, Price }
 import ./amounts
 import ./card
 import ./choosing
@@ -176,6 +176,7 @@ pub table Mutation | function: Str {
   change_price     | "choosing.change_price"
   undo             | "choosing.undo"
   set_paid         | "payments.set_paid"
+  correct_record   | "payments.correct_record"
   erase_record     | "payments.erase_record"
   remind           | "reminders.send"
   sign_card        | "card.sign"
@@ -198,6 +199,7 @@ pub data Arguments {
   choice_id: Seen<Text>,
   price: Price,
   is_paid: Bool,
+  paid: Paid,
   message_edit: Edit<Note>,
 }
 
@@ -286,6 +288,9 @@ pub fn mutations_keep_limits_private(
       undoings_agree(edit a, edit b, observer_id, user, start, id, sent.choice_id.value, follows)
     :set_paid => agree_after(edit a, edit b, start, (db, tx) => {
       payments.set_paid(user, edit db, edit tx, id, sent.choice_id, sent.is_paid, follows: follows)
+    })
+    :correct_record => agree_after(edit a, edit b, start, (db, tx) => {
+      payments.correct_record(user, edit db, edit tx, id, sent.paid, follows: follows)
     })
     :erase_record => agree_after(edit a, edit b, start, (db, tx) => {
       payments.erase_record(user, edit db, edit tx, id, follows: follows)
@@ -467,4 +472,24 @@ pub fn naming_a_limit_is_private(
 
   _ = limits.set(user, edit a, edit tx_a, id, in_a, follows: follows)
   _ = limits.set(user, edit b, edit tx_b, id, in_b, follows: follows)
+}
+
+// Or someone else says that they've paid one amount in `a` and another in `b`.
+pub fn correcting_a_record_is_private(
+  edit a: State,
+  edit b: State,
+  observer_id: Text,
+  user: User,
+  edit tx_a: Tx,
+  edit tx_b: Tx,
+  id: Text,
+  follows: Text?,
+  in_a: Paid,
+  in_b: Paid,
+) {
+  proved require are_alike(a, b, observer_id) and user.id != observer_id and identical(tx_a, tx_b)
+  claim if succeeds { are_alike(a, b, observer_id) }
+
+  payments.correct_record(user, edit a, edit tx_a, id, in_a, follows: follows)
+  payments.correct_record(user, edit b, edit tx_b, id, in_b, follows: follows)
 }

@@ -42,6 +42,7 @@ pub data Gift { key id: Text, idea: Idea }
 pub data Choice { id: Text, idea: Idea, gift_id: Text? = none, is_repriced: Bool = false }
 
 // Whoever has `invite_code` may join. `reminded_at` is when its last reminder was asked for.
+// `had_earlier_choice` is true from its first undo on.
 pub data Collection {
   organizer_id: Text,
   currency: Currency,
@@ -50,6 +51,7 @@ pub data Collection {
   gifts: List<Gift> = [],
   choice: Choice? = none,
   reminded_at: Moment? = none,
+  had_earlier_choice: Bool = false,
 }
 
 pub data CollectionIndexes { invite_code: store.Index<Text>, organizer: store.Index<Text> }
@@ -95,7 +97,8 @@ pub type State {
   pub payments: Marks = store.Table(),  // when each share was marked as paid
 
   // Someone's record of what they've paid so far is their share while that's marked, and otherwise
-  // it's here. So marking and unmarking leave this alone, and clearing the marks fills it in.
+  // it's here. So marking and unmarking leave this alone, and it's filled in by a correction or by
+  // clearing the marks.
   pub paid_earlier: Records = store.Table(),
 }
 

@@ -8,7 +8,7 @@ import ../../src/collections { Choice, Overview }
 import ../../src/payments { Progress, Share }
 import ./gift_list { GiftName }
 import ./layout { Field }
-import ./paid_so_far { PaidSoFar }
+import ./paid_so_far { CorrectButton, PaidSoFar }
 import ./wording
 
 pub view ChosenGift(overview: Overview, choice: Choice, progress: Progress) {
@@ -93,6 +93,7 @@ pub view SharePanel(
   limit: Limit,
   paid_so_far: Money?,
   is_organizer: Bool,
+  on.correct,
 ) {
   live done = if share.amount == 0 { "done" } else { "paid" }
   live payee = if is_organizer { none } else { some(overview.organizer) }
@@ -169,5 +170,6 @@ pub view SharePanel(
         </button>
       </p>
     }
+    <CorrectButton on.click={on.correct()}/>
   </section>
 }

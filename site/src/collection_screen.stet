@@ -11,7 +11,7 @@ import ./gift_list { GiftList }
 import ./group_panel { GroupPanel, InvitePanel }
 import ./layout { Shell }
 import ./limit_panel { LimitPanel }
-import ./paid_so_far { RecordPanel }
+import ./paid_so_far { CorrectionDialog, RecordPanel }
 import ./wording
 
 view CollectionScreen(id: Text) at "/collections/{id}" in Shell {
@@ -26,6 +26,9 @@ view CollectionScreen(id: Text) at "/collections/{id}" in Shell {
   // Someone may go off to pay, and come back to another choice. This is here, and not in the panel,
   // so that it outlasts the time when nothing is chosen.
   live paying = calls.deciding_on(Text(@progress.own_share?.choice_id else ""))
+
+  // This is here too, so that an undo or a choice doesn't close it.
+  var is_correcting = false
 
   <title>"A gift for {@overview.details.recipient} · Chip In"</title>
   <Heading overview={@overview}/>
@@ -42,6 +45,7 @@ view CollectionScreen(id: Text) at "/collections/{id}" in Shell {
             limit={limit}
             paid_so_far={@progress.paid_so_far}
             is_organizer={@is_organizer}
+            on.correct={@is_correcting = true}
           />
         } else {
           <p class="card private">
@@ -49,8 +53,13 @@ view CollectionScreen(id: Text) at "/collections/{id}" in Shell {
           </p>
         }
       } else {
-        if @progress.paid_so_far is some(paid) {
-          <RecordPanel overview={@overview} paid={paid} is_organizer={@is_organizer}/>
+        if @progress.paid_so_far is not none or @progress.may_correct {
+          <RecordPanel
+            overview={@overview}
+            paid_so_far={@progress.paid_so_far}
+            is_organizer={@is_organizer}
+            on.correct={@is_correcting = true}
+          />
         }
         <LimitPanel overview={@overview} limit={@limit}/>
         <GiftList
@@ -72,6 +81,9 @@ view CollectionScreen(id: Text) at "/collections/{id}" in Shell {
       </a>
     </aside>
   </div>
+  if @is_correcting {
+    <CorrectionDialog overview={@overview} on.close={@is_correcting = false}/>
+  }
 }
 
 view Heading(overview: Overview) {
