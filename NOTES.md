@@ -35,6 +35,8 @@
 - Marking your share makes it your record, even if it was marked before there were records. Unmarking puts back the record that you had before, or none. "I have it all back" erases your record and your mark at any time, after a question.
 - "Correct what I've paid" makes an amount from 0 to 100,000 your record, even if it's zero or over your limit, and clears your mark. Anyone with a limit can, once the collection has had a choice, even one that was undone. A new price or an undo doesn't stop it.
 - A record counts toward the next choice. You may set a limit that's lower than it.
+- After a new price, or any choice but the first, every unmarked share carries a notice, in the collection and on the home screen, even if its amount is the same. It says to check what you've paid so far before you mark.
+- A choice that was undone before there were corrections doesn't count as a choice, for a correction or for the notice.
 - With no record, an unpaid share above zero says to pay the organizer, by name, unless it's the organizer's own.
 - With a record and no mark, the collection and the home screen say "Pay Ann $2.50 more", "Get $7.50 back from Ann" or "Nothing more to pay". The organizer reads "Put in $2.50 more" or "Take $7.50 back". Anyone else with money to get back is warned that asking for it shows the organizer its amount.
 - With a record and no mark, the button reads "Mark as settled", even for a share of zero.

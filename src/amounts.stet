@@ -68,6 +68,15 @@ pub spec fn paid_earlier(db: State, seat: Seat) -> Int? {
   stored.read(private_rows.read_as(stored.owner))?.units
 }
 
+// Whether they have a share that's unmarked, and there has been a new price or an earlier choice.
+pub spec fn needs_notice(db: State, seat: Seat) -> Bool {
+  collection = db.collections.row(seat.0) else return false
+  choice = collection.choice else return false
+  db.limits.row(seat) is not none
+    and db.payments.row(seat) is none
+    and (choice.is_repriced or collection.had_earlier_choice)
+}
+
 // Whether anyone in this collection has a record from before its marks were last cleared.
 pub spec fn has_paid_earlier(db: State, id: Str) -> Bool {
   any seat: Seat { seat.0 == id and db.paid_earlier.row(seat) is not none }

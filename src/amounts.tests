@@ -281,7 +281,11 @@ fn Scene.compare(self, model: Model, person: Person) {
     expect listed.paid_earlier == if person is :bo { paid_earlier } else { none }
   }
 
-  standing = client.send(Server.collections.mine())[1].standing
+  summary = client.send(Server.collections.mine())[1]
+  has_notice = model.owed_by(person) is not none and not has_paid and model.splits > 1
+  expect summary.has_notice == has_notice and (progress.own_share?.has_notice == true) == has_notice
+
+  standing = summary.standing
   expect progress.own_share?.difference == model.difference(person)
   if model.difference(person) is some(difference) {
     expect standing == :settles(difference)

@@ -44,12 +44,19 @@ pub data Summary {
   organizer: Text,
   is_organizer: Bool,
   standing: Standing,
+  has_notice: Bool,
 }
 
 export query mine(user: User, db: State) -> List<Summary> {
   // The home screen asks for your share, less what you've paid so far, until you've marked it.
   claim if succeeds {
     every summary in result { summary.standing.asks_what_is_due(db, (summary.id, user.id)) }
+  }
+
+  claim if succeeds {
+    every summary in result {
+      summary.has_notice == amounts.needs_notice(db, (summary.id, user.id))
+    }
   }
 
   // No collection of theirs is left off it.
@@ -66,6 +73,7 @@ export query mine(user: User, db: State) -> List<Summary> {
     currency: viewer.collection.currency,
     is_organizer: viewer.collection.organizer_id == user.id,
     standing: standing(db, viewer),
+    has_notice: payments.has_notice(db, viewer),
   })
 }
 

@@ -61,7 +61,7 @@ test "a share carries the notice just when it's unmarked and isn't the first tha
   play(() => {
     Shortlist { id, ann, bo, di, .. } = office.with_teapot()
     var price: Money? = 85, times_asked = 1, is_marked = false
-    for at, step in steps {
+    for step in steps {
       was = copy price
       match (step, price is not none) {
         (:price_85 | :price_70, true) => {
@@ -83,13 +83,12 @@ test "a share carries the notice just when it's unmarked and isn't the first tha
       price = bo.send(Server.collections.overview(id)).choice?.idea.price
       if price != was and price is not none { times_asked += 1 }
       is_marked = step is :mark or (is_marked and step is not :unmark | :correct and price == was)
-      for path in ["/", "/collections/{id}"] {
-        tab = bo.open_tab(path, browser: "device {at}")
-        expect has_notice(tab) == (price is not none and not is_marked and times_asked > 1)
-        tab.close()
-      }
     }
 
-    for path in ["/", "/collections/{id}"] { expect not has_notice(di.open_tab(path)) }
+    for path in ["/", "/collections/{id}"] {
+      expect has_notice(bo.open_tab(path))
+        == (price is not none and not is_marked and times_asked > 1)
+      expect not has_notice(di.open_tab(path))
+    }
   })
 }

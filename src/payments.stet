@@ -13,7 +13,13 @@ import ./state { Seat, State }
 pub type Difference = to_pay(Money) | to_get_back(Money) | even
 
 // It has a difference only while its owner has a record and no mark.
-pub data Share { choice_id: Text, amount: Money, is_paid: Bool, difference: Difference? }
+pub data Share {
+  choice_id: Text,
+  amount: Money,
+  is_paid: Bool,
+  difference: Difference?,
+  has_notice: Bool,
+}
 
 // What they're asked for, less what they're to get back, in cents.
 pub spec fn Difference.net(self) -> Int {
@@ -50,6 +56,7 @@ export query progress(user: User, db: State, id: Text) -> Progress {
 
   claim if succeeds and result.own_share is some(share) {
     share.is_paid == (db.payments.row((id, user.id)) is not none)
+      and share.has_notice == amounts.needs_notice(db, (id, user.id))
   }
 
   claim if succeeds {
@@ -87,7 +94,16 @@ fn own_share(db: State, viewer: Viewer, paid_so_far: Money?) -> Share? {
   amount = try access.share_of_choice(db, viewer)
   is_paid = db.payments.has(viewer.seat())
   difference = if is_paid { none } else { paid_so_far.map(paid => difference_from(paid, amount)) }
-  Share { choice_id: choice.id, amount, is_paid, difference }
+  Share { choice_id: choice.id, amount, is_paid, difference, has_notice: has_notice(db, viewer) }
+}
+
+// The app can't tell whether money moved for an earlier share, so this goes by marks and not
+// amounts.
+pub fn has_notice(db: State, viewer: Viewer) -> Bool {
+  viewer.collection.choice is not none
+    and viewer.collection.has_changed()
+    and db.limits.has(viewer.seat())
+    and not db.payments.has(viewer.seat())
 }
 
 fn difference_from(paid: Money, share: Money) -> Difference {

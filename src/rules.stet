@@ -66,6 +66,16 @@ pub fn shares_are_fixed(before: State, after: State) -> Bool {
     )
 }
 
+// It has changed from the first time that a choice is repriced or undone, and not before.
+pub fn changes_are_remembered(before: State, after: State) -> Bool {
+  after.collections.all_changes(before.collections, (_, was, now) => {
+    later = now else return true
+    earlier = was else return not later.has_changed()
+    later.has_changed()
+      == (earlier.has_changed() or (earlier.choice is not none and later.choice != earlier.choice))
+  })
+}
+
 // The marks also go with the choice that they were for.
 pub fn payments_are_own(before: State, after: State, actor: Str) -> Bool {
   after.payments.all_changes(before.payments, (seat, _, now) => {

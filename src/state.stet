@@ -54,6 +54,9 @@ pub data Collection {
   had_earlier_choice: Bool = false,
 }
 
+// Whether anyone can have been asked for a share of another price or choice.
+pub fn Collection.has_changed(self) -> Bool { @had_earlier_choice or @choice?.is_repriced == true }
+
 pub data CollectionIndexes { invite_code: store.Index<Text>, organizer: store.Index<Text> }
 
 pub CollectionIndexes is store.Indexes<Text, Collection> {
@@ -179,6 +182,12 @@ pub State is saved_state.Stored {
       rules.shares_are_fixed(before, after),
     )
     proved require same_shares
+
+    remembers_changes = tx.keeps_rule(
+      "a collection remembers that its price or its choice has changed",
+      rules.changes_are_remembered(before, after),
+    )
+    proved require remembers_changes
 
     own_payment = tx.keeps_rule(
       "only you can mark or unmark your share as paid",

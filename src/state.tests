@@ -20,8 +20,22 @@ fn chosen() -> State {
   db
 }
 
+// This changes the price, if the teapot is already chosen.
 fn choose(edit db: State, price: Price) {
-  change(edit db, it => it.choice = Choice { id: "1", idea: Idea { name: "Teapot", price } })
+  change(edit db, it => {
+    it.choice = Choice {
+      id: "1",
+      idea: Idea { name: "Teapot", price },
+      is_repriced: it.choice is not none,
+    }
+  })
+}
+
+fn withdraw(edit db: State) {
+  change(edit db, it => {
+    it.choice = none
+    it.had_earlier_choice = true
+  })
 }
 
 fn join(edit db: State, user_id: Str) {
@@ -158,10 +172,21 @@ test "a chosen gift and its limits stay as they were, apart from its price" {
   rule = "a chosen gift and its limits stay as they were, apart from its price"
   vase = Choice { id: "2", idea: Idea { name: "Vase", price: 30 } }
   expect broken_rule(chosen(), "ann", db => change(edit db, it => it.choice = vase)) == rule
-  expect broken_rule(chosen(), "ann", db => change(edit db, it => it.choice = none)) is none
+  expect broken_rule(chosen(), "ann", db => withdraw(edit db)) is none
   expect broken_rule(chosen(), "ann", db => choose(edit db, 35)) is none
   expect broken_rule(chosen(), "bo", db => set_limit(edit db, "bo", 12)) == rule
   expect broken_rule(chosen(), "bo", db => remove(edit db, "bo")) == rule
+}
+
+test "a collection remembers that its price or its choice has changed" {
+  rule = "a collection remembers that its price or its choice has changed"
+  cheaper = Choice { id: "2", idea: Idea { name: "Teapot", price: 25 } }
+  expect broken_rule(chosen(), "ann", db => change(edit db, it => it.choice = cheaper)) == rule
+  expect broken_rule(chosen(), "ann", db => change(edit db, it => it.choice = none)) == rule
+  expect broken_rule(gathering(), "ann", db => withdraw(edit db)) == rule
+  expect broken_rule(undone(), "ann", db => choose(edit db, 30)) is none
+  expect broken_rule(undone(), "ann", db => change(edit db, it => it.had_earlier_choice = false))
+    == rule
 }
 
 fn pay(edit db: State, user_id: Str) { db.payments.put(("c", user_id), Moment.epoch()) }
@@ -184,7 +209,7 @@ test "a payment is for a share of a gift that's still chosen" {
   expect broken_rule(gathering(), "bo", db => pay(edit db, "bo")) == rule
   expect broken_rule(chosen(), "cy", db => pay(edit db, "cy")) == rule
   expect broken_rule(paid_by_bo(), "ann", db => choose(edit db, 35)) == rule
-  expect broken_rule(paid_by_bo(), "ann", db => change(edit db, it => it.choice = none)) == rule
+  expect broken_rule(paid_by_bo(), "ann", db => withdraw(edit db)) == rule
 }
 
 fn set_record(edit db: State, user_id: Str, amount: Money) {
@@ -192,7 +217,7 @@ fn set_record(edit db: State, user_id: Str, amount: Money) {
 }
 
 fn undo(edit db: State, bo_paid: Money?) {
-  change(edit db, it => it.choice = none)
+  withdraw(edit db)
   db.payments.remove(("c", "bo"))
   if bo_paid is some(amount) { set_record(edit db, "bo", amount) }
 }

@@ -1,5 +1,5 @@
 """Starts the built server and calls it, for the scripts beside this."""
-import contextlib, http.cookiejar, json, os, re, subprocess, tempfile, time, urllib.request, uuid, zipfile
+import contextlib, http.cookiejar, json, os, re, subprocess, tempfile, time, urllib.error, urllib.request, uuid, zipfile
 from pathlib import Path
 
 URL = os.environ["URL"]
@@ -32,6 +32,13 @@ def sign_in(name):
     call = new_client()
     call("account/sign_in", email=f"{name}@example.com", password="a-long-password")
     return call
+
+
+def refusal(call, export, **arguments):
+    try:
+        call(export, **arguments)
+    except urllib.error.HTTPError as error:
+        return error.read().decode()
 
 
 def reminded_addresses(log):

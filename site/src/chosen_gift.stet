@@ -115,6 +115,7 @@ pub view SharePanel(
         "That's {wording.amount(limit - share.amount, overview.currency)} under your limit."
       }
     </p>
+    if share.has_notice { <p class="alert warning">{wording.change_notice}</p> }
     if paid_so_far is some(paid) { <PaidSoFar overview={overview} paid={paid}/> }
     if share.is_paid {
       <div class="row">

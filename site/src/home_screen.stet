@@ -71,6 +71,7 @@ view CollectionTile(summary: Summary) {
           :awaits_others => <span class="badge">"Others are paying"</span>
           :complete => <span class="badge success">"Everyone has paid"</span>
         }
+        if summary.has_notice { <small class="muted">{wording.change_notice}</small> }
       </div>
     </a>
   </li>

@@ -29,6 +29,8 @@ pub fn settling(difference: Difference, currency: Currency, payee: Text?) -> Tex
   }
 }
 
+pub const change_notice = "The price or the gift has changed. If you've already paid or had money back, check what you've paid so far before you mark."
+
 pub fn refund_warning(organizer: Str) -> Text {
   "Asking {organizer} for a refund shows them its amount."
 }
