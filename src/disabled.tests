@@ -1,7 +1,7 @@
 // What a disabled account means for the collections that it's in.
 import calls { Seen }
-import test_tabs { css }
-import server/scenarios { becomes_true, checkpoint, kill, start, wait }
+import test_tabs { BrowserTab, css }
+import server/scenarios { TestClient, becomes_true, checkpoint, kill, start, wait }
 import ./account { signed_in }
 import ./choosing
 import ./group
@@ -92,5 +92,52 @@ test "a disabled organizer's collection stays as it is" with scenarios {
     office.pay(cy, id)
     expect office.shares([bo, cy], id) == [10, 35]
     expect bo.send(Server.payments.progress(id)).paid_count == 2
+  })
+}
+
+// ## A disabled organizer
+
+const hold_off = "Ann's account is disabled, so please hold off paying"
+
+// The home screen, and then the collection.
+fn both_screens(person: TestClient, id: Str) -> List<BrowserTab> {
+  ["/", "/collections/{id}"].map(path => person.open_tab(path))
+}
+
+test "while the organizer is disabled, everyone is told to hold off paying"
+    with scenarios, test_tabs {
+  bo_marked = each(false, true)
+  play(() => {
+    Shortlist { id, ann, bo, cy, di, .. } = office.with_teapot()
+    office.set_how_to_pay(ann, id, "The blue envelope")
+    office.pay(cy, id)
+    if bo_marked { office.pay(bo, id) }
+    office.change_price(ann, id, 91)
+    tabs = [bo, cy, di].flat_map(person => both_screens(person, id))
+    before = tabs.map(tab => tab.screen())
+    expect before[1].contains("Pay Ann") and before[1].contains("The blue envelope")
+
+    disable("Cy")
+    wait(3s)
+    expect tabs[..2].map(tab => tab.screen()) == before[..2]
+    disable("Ann")
+    disable("Cy", is_disabled: false)
+    wait(3s)
+    cys_tabs = both_screens(signed_in("Cy"), id)
+    for tab in tabs[..2] + cys_tabs + tabs[4..] {
+      expect tab.is_visible(hold_off)
+      expect not tab.screen().contains("Pay Ann") and not tab.screen().contains("envelope")
+    }
+
+    expect tabs[1].texts(css(".amount, .paid-so-far strong"))
+      == if bo_marked { ["$40.00", "$37.50"] } else { ["$40.00"] }
+    tabs[1].click(if bo_marked { "Mark as settled" } else { "Mark as paid" })
+    expect tabs[1].is_visible("1 of 3 paid")
+    office.unmark(bo, id)
+
+    disable("Ann", is_disabled: false)
+    wait(3s)
+    for tab in tabs[..2] { tab.reload() }
+    expect (tabs[..2] + cys_tabs + tabs[4..]).map(tab => tab.screen()) == before
   })
 }

@@ -3,6 +3,7 @@ import calls { Edit, Seen }
 import server/scenarios { TestClient }
 import ../share/money { Limit, Money, Price }
 import ./account { joined }
+import ./card { Note }
 import ./choosing
 import ./collections { Details }
 import ./gifts { Gift, Idea }
@@ -126,6 +127,11 @@ pub fn undo(organizer: TestClient, id: Str) {
 
 pub fn change_price(organizer: TestClient, id: Str, price: Price) {
   organizer.send(Server.choosing.change_price(id, Seen.of(choice_id(organizer, id)), price))
+}
+
+pub fn set_how_to_pay(organizer: TestClient, id: Str, how_to_pay: Note) {
+  was = organizer.send(Server.collections.overview(id)).details
+  _ = organizer.send(Server.collections.update(id, Edit.of(was, Details { ..was, how_to_pay })))
 }
 
 pub fn person_id(viewer: TestClient, id: Str, name: Str) -> Text {
