@@ -141,3 +141,60 @@ test "while the organizer is disabled, everyone is told to hold off paying"
     expect (tabs[..2] + cys_tabs + tabs[4..]).map(tab => tab.screen()) == before
   })
 }
+
+// Everywhere that someone can stand in a collection.
+type Situation =
+  | no_limit
+  | awaits_choice
+  | no_share
+  | owes
+  | owes_nothing
+  | owes_more
+  | is_due_a_refund
+  | is_even
+  | has_marked
+  | all_have_marked
+  | paid_before_an_undo
+
+// Returns the person who is in that situation.
+fn arrange(team: Shortlist, situation: Situation) -> TestClient {
+  Shortlist { id, ann, bo, cy, di, .. } = team
+  office.set_how_to_pay(ann, id, "The blue envelope")
+  if situation is :owes_nothing { office.set_limit(bo, id, 0) }
+  if situation is not :no_limit | :awaits_choice { office.choose(ann, id, "Mug") }
+  match situation {
+    :no_limit | :no_share => return di
+    :awaits_choice | :owes | :owes_nothing => {}
+    :owes_more => bo.send(Server.payments.correct_record(id, 4))
+    :is_due_a_refund => bo.send(Server.payments.correct_record(id, 14))
+    :is_even => bo.send(Server.payments.correct_record(id, 10))
+    :has_marked => office.pay(bo, id)
+    :all_have_marked => for person in [ann, bo, cy] { office.pay(person, id) }
+    :paid_before_an_undo => {
+      office.pay(bo, id)
+      office.undo(ann, id)
+    }
+  }
+
+  bo
+}
+
+test "wherever someone stands, no screen asks them to pay a disabled organizer"
+    with scenarios, test_tabs {
+  situation = each(Situation.all)
+  play(() => {
+    team = office.with_shortlist()
+    tabs = both_screens(arrange(team, situation), team.id)
+    kept = css("main :is(a.button, button, input, .amount, .paid-so-far)")
+    before = tabs.map(tab => tab.texts(kept))
+    disable("Ann")
+    wait(3s)
+    expect tabs.map(tab => tab.texts(kept)) == before
+    for tab in tabs {
+      expect tab.is_visible(hold_off)
+      for words in ["pay ann", "how to pay", "envelope", "your share is $", "then mark"] {
+        expect not tab.screen().lower_ascii().contains(words)
+      }
+    }
+  })
+}

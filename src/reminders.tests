@@ -217,7 +217,7 @@ test "a held-up reminder to name a limit is dropped if that no longer applies" w
   })
 }
 
-type Development = marks | new_price | undone | chosen_again
+type Development = marks | new_price | undone | chosen_again | organizer_is_disabled
 
 test "a held-up reminder to mark a share is dropped if that no longer applies" with scenarios {
   development = each(Development.all)
@@ -229,11 +229,12 @@ test "a held-up reminder to mark a share is dropped if that no longer applies" w
       if development is :new_price { office.change_price(team.ann, team.id, 91) }
       if development is :undone | :chosen_again { office.undo(team.ann, team.id) }
       if development is :chosen_again { team.choose() }
+      if development is :organizer_is_disabled { disable("Ann") }
     })
 
     expect counts == match development {
       :marks => [0, 0, 1, 0, 0]
-      :undone => [0, 0, 0, 0, 0]
+      :undone | :organizer_is_disabled => [0, 0, 0, 0, 0]
       :new_price | :chosen_again => [0, 1, 1, 0, 0]
     }
   })
