@@ -6,7 +6,7 @@
 ## Who may do what
 - **A visitor** can create an account, sign in, and read how the split works.
 - **Anyone signed in** can start a collection, and is then its organizer. With a collection's link they can see who it's for and join it. Without the link they can't tell that it exists.
-- **A contributor** sees the gifts, which are affordable, who has joined and who has answered. They set their own limit, see a range for each affordable gift, see their own share of the chosen one and mark it as paid. They see their own record, which is what they've paid so far, and can correct or erase it. They see how many have paid, but not who. They can pick a favorite gift and sign the card.
+- **A contributor** sees the gifts, which are affordable, who has joined and who has answered. They set their own limit, see a range for each affordable gift, see their own share of the chosen one and mark it as paid. They see their own record, which is what they've paid so far, and can correct or erase it. They see how many have paid, but not who, and whether the organizer's account is disabled, but nobody else's. They can pick a favorite gift and sign the card.
 - **The organizer** is a contributor too. They also edit the details and the gifts, hand out the link, remove people, choose the gift, change its price, undo the choice, send a reminder, delete the collection, and see who has paid, who paid earlier and whose account is disabled. They see nobody else's limit, share or amount paid.
 - **Staff and admins** look after accounts. That gives them no way into a collection.
 
@@ -27,11 +27,13 @@
 14. Only you change your record, and correcting it changes nobody's limit or share. It otherwise goes only when you're removed while disabled, or the collection is deleted with every share marked.
 15. Only the organizer sends a reminder, and never twice within 24 hours for one collection.
 16. A reminder changes no limit, share, mark or record.
+17. Nobody is told to pay a disabled organizer.
 
 ## Other rules
 - A limit is from 0 to 100,000, and a price from 0.01 to 100,000. A collection has up to 12 gifts and 200 people.
 - A range's low figure is the price divided by the number who have named a limit, rounded down to the cent, and its high figure is the price. Each stops at your own limit. If they're equal, one amount is shown.
-- Disabling an account changes no limit, share, mark or record. A disabled organizer's collection stays as it is.
+- Disabling an account changes no limit, share, mark or record.
+- While the organizer is disabled, the collection and the home screen tell everyone in it "Ann's account is disabled, so please hold off paying". Neither says to pay her, or how, and the home screen says "On hold" in place of an amount to pay. People still see their share, their record and any refund, and can do all that they could before. Nobody takes the collection over, and enabling her puts everything back.
 - Marking your share makes it your record, even if it was marked before there were records. Unmarking puts back the record that you had before, or none. "I have it all back" erases your record and your mark at any time, after a question.
 - "Correct what I've paid" makes an amount from 0 to 100,000 your record, even if it's zero or over your limit, and clears your mark. Anyone with a limit can, once the collection has had a choice, even one that was undone. A new price or an undo doesn't stop it.
 - A record counts toward the next choice. You may set a limit that's lower than it.
@@ -58,4 +60,4 @@
 - A reminder emails everyone with no limit while no gift is chosen, and everyone with an unmarked share while one is. It skips the organizer and disabled accounts. The email names the organizer and links to the collection. It has no amounts, and its subject doesn't say who the gift is for.
 - The organizer is told who was reminded, in the order that they joined, with up to five names and a count of the rest. "Nobody needs reminding" doesn't count as a reminder.
 - The 24 hours run from when a reminder was asked for, across restarts and changes of gift. An earlier try is refused even if nobody needs reminding, and says how long is left, rounded up to a minute.
-- A reminder that's held up is dropped if what it asks of that person no longer applies, and the collection's next reminder takes its place. Reminders and the other emails don't replace each other, or use up each other's allowance.
+- A reminder that's held up is dropped if what it asks of that person no longer applies, or if it's about their share and the organizer is disabled, and the collection's next reminder takes its place. Reminders and the other emails don't replace each other, or use up each other's allowance.

@@ -1,6 +1,7 @@
 // What the claims mean by a limit, a total and a share, in cents. These are worked out from the
 // saved rows with no help from access.stet, so that a slip there can't change its claims too. None
 // of this runs.
+import server/members { Members }
 import server/private_rows
 import ../share/money { Price }
 import ../share/split { Cents }
@@ -75,6 +76,10 @@ pub spec fn needs_notice(db: State, seat: Seat) -> Bool {
   db.limits.row(seat) is not none
     and db.payments.row(seat) is none
     and (choice.is_repriced or collection.had_earlier_choice)
+}
+
+pub spec fn has_disabled_organizer(db: State, accounts: Members, id: Str) -> Bool {
+  db.collections.row(id) is some(saved) and accounts.get(saved.organizer_id)?.disabled == true
 }
 
 // Whether anyone in this collection has a record from before its marks were last cleared.

@@ -1,13 +1,14 @@
 // Starting a collection, looking at it, editing it and deleting it.
 import calls { Edit }
 import time
-import server/backend { Tx, User }
+import server/backend { Request, Tx, User }
+import server/members { Members }
 import ../share/money { Currency, Money }
 import ./access { Action, Viewer }
 import ./account
 import ./amounts
 import ./payments { Difference }
-import ./state { Collection, Contributor, Seat, State }
+import ./state { Collection, Contributor, database, Seat, State }
 import ./decisions
 
 pub type Choice = state.Choice
@@ -16,12 +17,14 @@ pub type Details = state.Details
 // For each organizer. Joining doesn't count.
 const max_collections = 50
 
-// Where one person stands in a collection. They owe their whole share if they have no record.
+// Where one person stands in a collection. They owe their whole share if they have no record, and
+// hold off if they'd be paying a disabled organizer.
 pub type Standing =
   | needs_limit
   | awaits_choice
   | owes(Money)
   | settles(Difference)
+  | holds_off
   | awaits_others
   | complete
 
@@ -33,10 +36,15 @@ spec fn Standing.asks_what_is_due(self, db: State, seat: Seat) -> Bool {
       and amounts.paid_so_far(db, seat) is some(paid)
       and paid + rest.net() == share
       and rest.points_the_right_way()
+    :holds_off =>
+      due is some(share) and (if amounts.paid_so_far(db, seat) is some(paid) { paid < share })
     else => due is none
   }
 }
 
+fn Standing.asks_for_money(self) -> Bool { self is :owes(_) | :settles(:to_pay(_)) }
+
+// A collection is on hold while its organizer's account is disabled.
 pub data Summary {
   key id: Text,
   details: Details,
@@ -45,9 +53,17 @@ pub data Summary {
   is_organizer: Bool,
   standing: Standing,
   has_notice: Bool,
+  is_on_hold: Bool,
 }
 
-export query mine(user: User, db: State) -> List<Summary> {
+// A query that takes `db` can't read the accounts. privacy.stet covers `summaries_for`, so keep all
+// the work there.
+export query mine(user: User, request: Request) -> List<Summary> {
+  accounts = database.members()
+  database.read(request, db => summaries_for(user, db, accounts))
+}
+
+pub fn summaries_for(user: User, db: State, accounts: Members) -> List<Summary> {
   // The home screen asks for your share, less what you've paid so far, until you've marked it.
   claim if succeeds {
     every summary in result { summary.standing.asks_what_is_due(db, (summary.id, user.id)) }
@@ -59,6 +75,18 @@ export query mine(user: User, db: State) -> List<Summary> {
     }
   }
 
+  // Nobody is asked to pay a disabled organizer, or told to hold off paying any other.
+  claim if succeeds {
+    every summary in result {
+      summary.is_on_hold == amounts.has_disabled_organizer(db, accounts, summary.id)
+        and if summary.is_on_hold {
+          summary.standing is not :owes(_) | :settles(:to_pay(_))
+        } else {
+          summary.standing is not :holds_off
+        }
+    }
+  }
+
   // No collection of theirs is left off it.
   claim if succeeds {
     every id: Text {
@@ -66,15 +94,22 @@ export query mine(user: User, db: State) -> List<Summary> {
     }
   }
 
-  access.all_viewers(db, user).map(viewer => Summary {
+  access.all_viewers(db, user).map(viewer => summary_for(db, accounts, viewer))
+}
+
+fn summary_for(db: State, accounts: Members, viewer: Viewer) -> Summary {
+  is_on_hold = account.is_disabled(accounts, viewer.collection.organizer_id)
+  usual = standing(db, viewer)
+  Summary {
     id: viewer.collection_id,
     details: viewer.collection.details,
     organizer: account.name_of(db, viewer.collection.organizer_id),
     currency: viewer.collection.currency,
-    is_organizer: viewer.collection.organizer_id == user.id,
-    standing: standing(db, viewer),
+    is_organizer: viewer.collection.organizer_id == viewer.user_id,
+    standing: if is_on_hold and usual.asks_for_money() { :holds_off } else { usual },
     has_notice: payments.has_notice(db, viewer),
-  })
+    is_on_hold,
+  }
 }
 
 fn standing(db: State, viewer: Viewer) -> Standing {

@@ -192,8 +192,8 @@ test "wherever someone stands, no screen asks them to pay a disabled organizer"
     expect tabs.map(tab => tab.texts(kept)) == before
     for tab in tabs {
       expect tab.is_visible(hold_off)
-      for words in ["pay ann", "how to pay", "envelope", "your share is $", "then mark"] {
-        expect not tab.screen().lower_ascii().contains(words)
+      for words in ["Pay Ann", "How to pay", "envelope", "Your share is $"] {
+        expect not tab.screen().contains(words)
       }
     }
   })

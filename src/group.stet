@@ -25,8 +25,8 @@ pub data Person {
   is_disabled: Bool?,
 }
 
-// Only the organizer gets `invite_code`.
-pub data Roster { people: List<Person>, invite_code: Text? }
+// Only the organizer gets `invite_code`. It's on hold while the organizer's account is disabled.
+pub data Roster { people: List<Person>, invite_code: Text?, is_on_hold: Bool }
 
 // A query that takes `db` can't read the accounts. privacy.stet covers `roster_for`, so keep all
 // the work there.
@@ -37,6 +37,10 @@ export query roster(user: User, request: Request, id: Text) -> Roster {
 
 // Lists people in the order that they joined.
 pub fn roster_for(user: User, db: State, accounts: Members, id: Str) -> Roster {
+  claim if succeeds {
+    result.is_on_hold == amounts.has_disabled_organizer(db, accounts, id)
+  }
+
   viewer = access.viewer(db, user, id, :see)
   rows = db.contributors.all().under(id).to_list().sorted_by(((_, row)) => row.joined)
   people = rows.map(((seat, _)) => Person {
@@ -61,6 +65,7 @@ pub fn roster_for(user: User, db: State, accounts: Members, id: Str) -> Roster {
   Roster {
     people,
     invite_code: if viewer.may(:invite) { viewer.collection.invite_code } else { none },
+    is_on_hold: account.is_disabled(accounts, viewer.collection.organizer_id),
   }
 }
 

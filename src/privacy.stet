@@ -80,7 +80,7 @@ fn outcome<T, E>(call: fn() -> T fails E) -> Outcome<T, E> {
 // ## Queries
 
 pub table Query | function: Str {
-  home          | "collections.mine"
+  home          | "collections.summaries_for"
   overview      | "collections.overview"
   gifts         | "gifts.list"
   own_limit     | "limits.mine"
@@ -110,7 +110,7 @@ pub fn queries_keep_limits_private(
   claim result
 
   match query {
-    :home => agree(a, b, db => collections.mine(user, db))
+    :home => agree(a, b, db => collections.summaries_for(user, db, accounts))
     :overview => agree(a, b, db => collections.overview(user, db, id))
     :gifts => gift_lists_agree(a, b, user, id)
     :own_limit => agree(a, b, db => limits.mine(user, db, id))

@@ -6,8 +6,8 @@ data Exemption { routes: List<Text>, reason: Text } where not reason.is_blank()
 // Each route is named in full, so that no new one is let off with it.
 const exemptions: List<Exemption> = [
   Exemption {
-    routes: ["group.roster"],
-    reason: "It uses a port, and only passes on the reply of group.roster_for, which is covered.",
+    routes: ["collections.mine", "group.roster"],
+    reason: "They use a port, and only pass on the replies of collections.summaries_for and group.roster_for, which are covered.",
   },
   Exemption {
     routes: [

@@ -164,6 +164,9 @@ fn deliver(mailer: Mailer, site_url: Href, reminder: Reminder) {
     return
   }
 
+  is_on_hold = account.is_disabled(database.members(), collection.organizer_id)
+  if reminder.ask is :mark_share and is_on_hold { return }
+
   organizer = account.name_of(db, collection.organizer_id)
   (subject, text) = wording(reminder.ask, organizer, collection.details.recipient)
   message = letters.compose(mailer, site_url, seat, subject, text) else return

@@ -93,15 +93,10 @@ pub view SharePanel(
   limit: Limit,
   paid_so_far: Money?,
   is_organizer: Bool,
+  is_on_hold: Bool,
   on.correct,
 ) {
   live done = if share.amount == 0 { "done" } else { "paid" }
-  live payee = if is_organizer { none } else { some(overview.organizer) }
-  live has_to_pay = if share.difference is some(rest) {
-    rest is :to_pay(_)
-  } else {
-    share.amount > 0
-  }
 
   <section class="card stack private">
     <p class="eyebrow"><Icon name={icons.lock}/>"Your share, shown only to you"</p>
@@ -135,26 +130,12 @@ pub view SharePanel(
         </button>
       </div>
     } else {
-      if share.difference is some(rest) {
-        <h2>{wording.settling(rest, overview.currency, @payee)}</h2>
-        <p>
-          if rest is :even {
-            "Everyone marks again after a change."
-          } else {
-            "Then mark your share again."
-          }
-        </p>
-        if rest is :to_get_back(_) and @payee is some(name) {
-          <small class="muted">{wording.refund_warning(name)}</small>
-        }
-      } else if @has_to_pay and @payee is some(name) {
-        <h2>"Pay {name}"</h2>
-      }
-      if @has_to_pay and not overview.details.how_to_pay.is_blank() {
-        <div class="note">
-          <b>"How to pay"</b><p>{overview.details.how_to_pay}</p>
-        </div>
-      }
+      <Instructions
+        overview={overview}
+        share={share}
+        is_organizer={is_organizer}
+        is_on_hold={is_on_hold}
+      />
       <p>
         <button
           class="primary"
@@ -173,4 +154,36 @@ pub view SharePanel(
     }
     <CorrectButton on.click={on.correct()}/>
   </section>
+}
+
+// What to do about an unmarked share. Nothing else in a collection says whom to pay, or how.
+view Instructions(overview: Overview, share: Share, is_organizer: Bool, is_on_hold: Bool) {
+  live payee = if is_organizer { none } else { some(overview.organizer) }
+  live has_to_pay = if share.difference is some(rest) {
+    rest is :to_pay(_)
+  } else {
+    share.amount > 0
+  }
+
+  if @has_to_pay and is_on_hold { return }
+  if share.difference is some(rest) {
+    <h2>{wording.settling(rest, overview.currency, @payee)}</h2>
+    <p>
+      if rest is :even {
+        "Everyone marks again after a change."
+      } else {
+        "Then mark your share again."
+      }
+    </p>
+    if rest is :to_get_back(_) and @payee is some(name) {
+      <small class="muted">{wording.refund_warning(name)}</small>
+    }
+  } else if @has_to_pay and @payee is some(name) {
+    <h2>"Pay {name}"</h2>
+  }
+  if @has_to_pay and not overview.details.how_to_pay.is_blank() {
+    <div class="note">
+      <b>"How to pay"</b><p>{overview.details.how_to_pay}</p>
+    </div>
+  }
 }

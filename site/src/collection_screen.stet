@@ -34,6 +34,9 @@ view CollectionScreen(id: Text) at "/collections/{id}" in Shell {
   <Heading overview={@overview}/>
   <div class="collection">
     <div class="stack">
+      if @roster.is_on_hold {
+        <p class="alert warning">{wording.hold_off(@overview.organizer)}</p>
+      }
       if not @overview.details.note.is_blank() { <p class="note">{@overview.details.note}</p> }
       if @overview.choice is some(choice) {
         <ChosenGift overview={@overview} choice={choice} progress={@progress}/>
@@ -45,6 +48,7 @@ view CollectionScreen(id: Text) at "/collections/{id}" in Shell {
             limit={limit}
             paid_so_far={@progress.paid_so_far}
             is_organizer={@is_organizer}
+            is_on_hold={@roster.is_on_hold}
             on.correct={@is_correcting = true}
           />
         } else {

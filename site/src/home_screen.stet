@@ -11,9 +11,9 @@ table Shelf | title: Str {
 }
 
 table shelf_for(standing: Standing) -> Shelf {
-  :needs_limit or :owes(_) or :settles(_) => :waiting
-  :awaits_choice or :awaits_others        => :running
-  :complete                               => :finished
+  :needs_limit or :owes(_) or :settles(_)        => :waiting
+  :awaits_choice or :holds_off or :awaits_others => :running
+  :complete                                      => :finished
 }
 
 view HomeScreen() at "/" in Shell {
@@ -67,9 +67,13 @@ view CollectionTile(summary: Summary) {
               <small class="muted">{wording.refund_warning(name)}</small>
             }
           }
+          :holds_off => <span class="badge">"On hold"</span>
           :awaits_choice => <span class="badge">"Choosing a gift"</span>
           :awaits_others => <span class="badge">"Others are paying"</span>
           :complete => <span class="badge success">"Everyone has paid"</span>
+        }
+        if summary.is_on_hold {
+          <small class="warning">{wording.hold_off(summary.organizer)}</small>
         }
         if summary.has_notice { <small class="muted">{wording.change_notice}</small> }
       </div>

@@ -31,6 +31,10 @@ pub fn settling(difference: Difference, currency: Currency, payee: Text?) -> Tex
 
 pub const change_notice = "The price or the gift has changed. If you've already paid or had money back, check what you've paid so far before you mark."
 
+pub fn hold_off(organizer: Str) -> Text {
+  "{organizer}'s account is disabled, so please hold off paying"
+}
+
 pub fn refund_warning(organizer: Str) -> Text {
   "Asking {organizer} for a refund shows them its amount."
 }
