@@ -1,5 +1,5 @@
 import calls { Seen }
-import server/scenarios { Checkpoint, OutgoingCall, checkpoint, last_as_reply, set_peer, wait }
+import server/scenarios { Checkpoint, OutgoingCall, checkpoint, last_as_reply, now, set_peer, wait }
 import ./choosing
 import ./collections
 import ./gifts
@@ -85,4 +85,43 @@ test "however the organizer wavers, the emails are few, and the last one is true
 
 fn news_for_bo(since: Checkpoint) -> List<OutgoingCall> {
   since.outgoing_calls("MAIL Bo@example.com").filter(it => it.body.contains("Priya"))
+}
+
+// ## A slow relay
+
+// A scene lists each email as it's handed over, so this works out when the relay took it. It has
+// each time that the relay's delay was set, and that delay.
+data Relay { delays: List<(Int, Duration)> = [] }
+
+fn Relay.set_delay(edit self, delay: Duration) {
+  set_peer("smtp", if delay == 0s { :ok } else { :slow(delay) }, optional: true)
+  @delays.push((now(), delay))
+}
+
+fn Relay.last_taken(self, emails: [OutgoingCall]) -> Text? {
+  in_order = emails.sorted_by(email => {
+    email.at + (@delays.last_where(it => it.0 <= email.at)?.1 else 0s).ms()
+  })
+
+  in_order.last().map(email => email.header("subject"))
+}
+
+test "an email that the relay is slow to take doesn't arrive after later news" with scenarios {
+  ends_chosen = each(true, false)
+  play(() => {
+    team = office.with_choice()
+    if not ends_chosen { change_mind(team) }
+    wait(20s)
+    since = checkpoint()
+    var relay = Relay {}
+    relay.set_delay(10s)
+    change_mind(team)
+    wait(4s)
+    relay.set_delay(0s)
+    change_mind(team)
+    wait(20s)
+    expect news_for_bo(since).size == 2
+    expect relay.last_taken(news_for_bo(since))
+      == if ends_chosen { "A gift has been chosen" } else { "Please hold off paying" }
+  })
 }
