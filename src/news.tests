@@ -1,5 +1,7 @@
 import calls { Seen }
-import server/scenarios { Checkpoint, OutgoingCall, checkpoint, last_as_reply, now, set_peer, wait }
+import server/scenarios {
+  Checkpoint, OutgoingCall, checkpoint, kill, last_as_reply, now, set_peer, start, wait,
+}
 import ./choosing
 import ./collections
 import ./gifts
@@ -123,5 +125,59 @@ test "an email that the relay is slow to take doesn't arrive after later news" w
     expect news_for_bo(since).size == 2
     expect relay.last_taken(news_for_bo(since))
       == if ends_chosen { "A gift has been chosen" } else { "Please hold off paying" }
+  })
+}
+
+table Change | subject: Str {
+  choose     | "A gift has been chosen"
+  new_price  | "The gift's price has changed"
+  undo       | "Please hold off paying"
+}
+
+// The last of these is over the allowance.
+const waverings: List<List<Change>> = [
+  [:undo, :choose],
+  [:new_price, :undo],
+  [:undo, :choose, :new_price],
+  [:undo, :choose, :undo],
+  [:new_price, :undo, :choose, :undo, :choose, :new_price, :undo],
+]
+
+// The relay's delay for each change in turn, and whether the server is killed before the last.
+// After that it can only wait a while for an answer that it will never hear.
+const troubles: List<(List<Duration>, Bool)> = [
+  ([10s, 0s], false),
+  ([30s, 15s, 0s], false),
+  ([0s, 5m, 1s], false),
+  ([10s, 0s], true),
+  ([1s, 10s, 0s], true),
+]
+
+test "however slow the relay is, the last news that it takes for each person is true"
+    with scenarios {
+  (changes, (delays, is_killed), pause) = (each(waverings), each(troubles), each(1s, 4s))
+  play(() => {
+    (since, team) = (checkpoint(), office.with_choice())
+    var relay = Relay {}
+    for at, change in changes {
+      wait(pause)
+      relay.set_delay(delays[at % delays.size])
+      if is_killed and at == changes.size - 1 {
+        kill()
+        start([])
+      }
+
+      if change is :new_price {
+        office.change_price(team.ann, team.id, if at == 0 { 80 } else { 90 })
+      } else {
+        change_mind(team)
+      }
+    }
+
+    wait(3h)
+    for name in ["Bo", "Cy"] {
+      news = since.outgoing_calls("MAIL {name}@example.com").filter(it => it.contains("Priya"))
+      expect relay.last_taken(news) == changes.last()?.subject
+    }
   })
 }
