@@ -57,6 +57,7 @@
 - The big day closes nothing. It can't be set to a day that has passed everywhere.
 - Each person has one heart. Hearts are counted, and not named.
 - Choosing, changing the price or undoing the choice emails everyone else who has a limit. The email has no amounts. A collection sends one person six of these at once, and then one an hour, with the latest news. A restart starts that count again.
+- A person's next email about the choice waits until the relay has answered for their last, so once mail has caught up, the last that it took describes the collection as it stands. If any are waiting when the server starts, it sends none for 15 seconds. Nothing is sent for a deleted collection, or to someone who has left or is disabled, even once they're back.
 - A reminder emails everyone with no limit while no gift is chosen, and everyone with an unmarked share while one is. It skips the organizer and disabled accounts. The email names the organizer and links to the collection. It has no amounts, and its subject doesn't say who the gift is for.
 - The organizer is told who was reminded, in the order that they joined, with up to five names and a count of the rest. "Nobody needs reminding" doesn't count as a reminder.
 - The 24 hours run from when a reminder was asked for, across restarts and changes of gift. An earlier try is refused even if nobody needs reminding, and says how long is left, rounded up to a minute.

@@ -14,6 +14,7 @@ It needs no settings, and Node 22.15 or later. Create an account with the code t
 - **Someone with a record who never comes back keeps a collection open,** unless their account is disabled. There's no write-off.
 - **A reminder can go to someone with nothing left to pay,** until they mark their share. Leaving them out would tell the organizer about that share.
 - **An email can arrive twice,** if the server stops just as the mail relay takes it. One that can't be sent for three days is given up.
+- **Old news can still arrive last** if the relay takes an email long after the server has lost touch with it, such as over 15 seconds after a restart, or if it delivers them in another order than it took them. Reminders aren't kept in order with the other emails.
 - **Many accounts can still fill a server.** Anyone can create one, and each may organize 50 collections at a time. To require invitations, set `anyone_may_join` to false in share/joining.stet, build again, and add an admin with ADMIN_EMAIL and ADMIN_PASSWORD. Staff and admins then invite each person at /people.
 
 ## What's proved
@@ -67,7 +68,7 @@ Your *record* is what you've paid so far, going by the shares that you've marked
 - That a request that was held up doesn't overrule its sender's later decision about money, and that a request for an earlier price is refused even when that price is back.
 - That of two gifts that look alike, the chosen one gets the new price.
 - That data from the release before records opens, with its marks counted as paid in full. test/upgrade.py has a copy. test/upgrade_reminders.py opens data from the release before reminders, and sends one.
-- That nobody is flooded with email about a collection, and that the latest news is still sent.
+- That nobody is flooded with email about a collection, and that the latest news is still sent, and is the last that a slow relay takes.
 - That each person who is named gets one reminder and nobody else does, that one that's held up is dropped if it no longer applies, and that reminders and the other emails don't replace or hold up each other.
 - The screens and the emails' wording, and what happens in a race, on a stale screen, after a lost reply and after a crash. That the paid bar fills its track was only checked in pictures.
 

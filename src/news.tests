@@ -181,3 +181,27 @@ test "however slow the relay is, the last news that it takes for each person is 
     }
   })
 }
+
+test "one person's slow email holds up nobody else's, and a deleted collection sends no more"
+    with scenarios {
+  play(() => {
+    team = office.with_choice()
+    di = office.newcomer(team.ann, team.id, "Di")
+    wait(20s)
+    since = checkpoint()
+    set_peer("smtp", :slow(1m))
+    change_mind(team)
+    wait(4s)
+    set_peer("smtp", :ok)
+    office.set_limit(di, team.id, 5)
+    change_mind(team)
+    wait(1s)
+    expect last_as_reply(since.outgoing_calls("MAIL Di@example.com")).header("subject")
+      == "A gift has been chosen"
+
+    change_mind(team)
+    team.ann.send(Server.collections.delete(team.id))
+    wait(1h)
+    expect news_for_bo(since).map(email => email.header("subject")) == ["Please hold off paying"]
+  })
+}
