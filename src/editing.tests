@@ -1,10 +1,10 @@
 // An edit that was begun before a later save never overrules it, even if everything looks the same.
-import calls { Edit }
 import test_tabs { BrowserTab, css }
 import server/scenarios { TestClient, wait }
 import ./card
 import ./collections
-import ./gifts
+import ./gifts { Idea }
+import ./group
 import ./main { play }
 import ./office { Shortlist }
 
@@ -78,5 +78,79 @@ test "an edit that was held up doesn't bring back what was saved and taken back 
     expect saved(team, thing) == thing.usual
     expect laptop.has_text(css("body"), "saved somewhere else since you began")
     expect laptop.value(field(thing)) == thing.other
+  })
+}
+
+// What happens on the phone.
+type Meanwhile = nothing | saved_unchanged | changed | changed_back | other_things
+
+// How far the laptop has got by then. It's offline once Save has been pressed.
+type Stage = pressed_save | typed
+
+fn carry_out(team: Shortlist, thing: Thing, meanwhile: Meanwhile) {
+  if meanwhile is :changed | :changed_back { save_on_phone(team, thing, thing.other) }
+  if meanwhile is :saved_unchanged | :changed_back { save_on_phone(team, thing, thing.usual) }
+  if meanwhile is :other_things {
+    for other in Thing.all.filter(it => it != thing) { save_on_phone(team, other, other.other) }
+    office.set_limit(editor(team, thing), team.id, 45)
+    office.sign(team.ann, team.id, " ")
+    office.edit_gift(team.ann, team.id, team.mug.id, Idea { name: "Big mug", price: 31 })
+  }
+}
+
+test "an edit is saved just when nothing has been saved over it since it was begun"
+    with scenarios, test_tabs {
+  (thing, stage, meanwhile) = (each(Thing.all), each(Stage.all), each(Meanwhile.all))
+  play(() => {
+    team = office.with_shortlist()
+    laptop = open(team, thing, "laptop")
+    laptop.type(field(thing), thing.late)
+    if stage is :pressed_save {
+      laptop.set_network(:offline)
+      press_save(laptop, thing)
+    }
+
+    carry_out(team, thing, meanwhile)
+    latest = saved(team, thing)
+    laptop.set_network(:ok)
+    wait(20s)
+    if stage is :typed { press_save(laptop, thing) }
+    if meanwhile is :nothing | :other_things {
+      expect saved(team, thing) == thing.late
+    } else {
+      expect saved(team, thing) == latest and laptop.value(field(thing)) == thing.late
+    }
+  })
+}
+
+// A gift's price is also saved by changing the chosen one's, and a message is erased by leaving.
+type Detour = new_price_and_back | same_price | signs_and_rejoins
+
+test "a held-up edit doesn't overrule a save that was made in some other way"
+    with scenarios, test_tabs {
+  detour = each(Detour.all)
+  play(() => {
+    team = office.with_shortlist()
+    Shortlist { id, ann, bo, .. } = team
+    thing: Thing = if detour is :signs_and_rejoins { :message } else { :gift }
+    laptop = open(team, thing, "laptop")
+    laptop.set_network(:offline)
+    laptop.type(field(thing), thing.late)
+    press_save(laptop, thing)
+    if detour is :signs_and_rejoins {
+      office.sign(bo, id, thing.late)
+      bo.send(Server.group.leave(id))
+      _ = bo.send(Server.group.join(office.invite_code(ann, id)))
+    } else {
+      office.choose(ann, id, "Teapot")
+      if detour is :new_price_and_back { office.change_price(ann, id, 91) }
+      office.change_price(ann, id, 85)
+      office.undo(ann, id)
+    }
+
+    laptop.set_network(:ok)
+    wait(20s)
+    expect saved(team, thing) == thing.usual
+    expect laptop.has_text(css("body"), "saved somewhere else since you began")
   })
 }

@@ -134,6 +134,17 @@ pub fn set_how_to_pay(organizer: TestClient, id: Str, how_to_pay: Note) {
   _ = organizer.send(Server.collections.update(id, Edit.of(was, Details { ..was, how_to_pay })))
 }
 
+pub fn edit_gift(organizer: TestClient, id: Str, gift_id: Str, idea: Idea) {
+  listed = organizer.send(Server.gifts.list(id)).first_where(it => it.gift.id == gift_id)
+  was = listed?.gift.idea else panic("not listed")
+  _ = organizer.send(Server.gifts.update(id, gift_id, Edit.of(was, idea)))
+}
+
+pub fn sign(person: TestClient, id: Str, message: Note) {
+  was = person.send(Server.card.open(id)).own_message
+  _ = person.send(Server.card.sign(id, Edit.of(was, message)))
+}
+
 pub fn person_id(viewer: TestClient, id: Str, name: Str) -> Text {
   people = viewer.send(Server.group.roster(id)).people
   copy (people.first_where(person => person.name == name) else panic("not listed")).id
