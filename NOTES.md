@@ -28,6 +28,7 @@
 15. Only the organizer sends a reminder, and never twice within 24 hours for one collection.
 16. A reminder changes no limit, share, mark or record.
 17. Nobody is told to pay a disabled organizer.
+18. A held-up edit of the details, a gift or a card message never overrules a later one.
 
 ## Other rules
 - A limit is from 0 to 100,000, and a price from 0.01 to 100,000. A collection has up to 12 gifts and 200 people.
@@ -48,7 +49,8 @@
 - A share of zero is marked as done by its owner, so that it looks like any other.
 - Someone with a share or a record can't leave or be removed, and the organizer can never leave. Leaving erases your limit, your heart and your message.
 - While no gift is chosen, the organizer can remove a disabled account, record and all, after a question that says to return their money by hand. There's no write-off, so anyone else who has a record and never comes back keeps the collection open.
-- A request to set a limit, choose, change the price, undo, mark or unmark, correct or erase a record, leave, remove someone or delete the collection is refused if its sender has done any of those in that collection since their page was drawn. An edit of a gift, the details or a message is only refused if the saved value differs.
+- A request to set a limit, choose, change the price, undo, mark or unmark, correct or erase a record, leave, remove someone or delete the collection is refused if its sender has done any of those in that collection since their page was drawn.
+- An edit of the details, a gift or a card message is refused if that thing has been saved since the edit was begun, even unchanged or changed back. The refusal says why and keeps what was typed, which can then be saved. Saving the chosen gift's price counts as saving that gift, and leaving erases a message, so that counts too.
 - A mark, an unmarking, an undo or a price change from a page that showed an earlier price or choice is refused, even if the price has changed back.
 - If a choice was saved before prices could change, and two gifts on the list are just like it, the first of them gets its new price.
 - Removing someone replaces the link.

@@ -5,7 +5,6 @@ import server/scenarios { Reply, TestClient, anonymous }
 import server/two_worlds
 import ../share/money { Limit }
 import ./account { joined, signed_in }
-import ./card { Note }
 import ./choosing
 import ./collections { Details }
 import ./gifts { Gift, Idea }
@@ -222,12 +221,12 @@ fn look(people: [TestClient], id: Str) {
 
 // Sends the mutations whose arguments `two_worlds` can't make up, and leaves nothing chosen.
 fn choose_and_undo(organizer: TestClient, payers: [TestClient], id: Str, gift: Gift) {
-  _ = organizer.send(Server.gifts.update(id, gift.id, Edit.of(gift.idea, gift.idea)))
+  office.edit_gift(organizer, id, gift.id, gift.idea)
   organizer.send(Server.choosing.choose(id, Seen.of(gift)))
   choice_id = office.choice_id(organizer, id)
   office.change_price(organizer, id, gift.idea.price)
   for payer in payers {
-    _ = payer.send(Server.card.sign(id, Edit<Note>.of("", "All the best")))
+    office.sign(payer, id, "All the best")
     for is_paid in [true, false] {
       payer.send(Server.payments.set_paid(id, Seen.of(choice_id), is_paid))
     }
@@ -274,12 +273,13 @@ fn use_a_collection(user: TestClient, name: Str) -> TestClient {
   user.send(Server.group.remove(id, user.send(Server.group.roster(id)).people[1].id))
   _ = colleague.send(Server.group.join(office.invite_code(user, id)))
   office.set_limit(colleague, id, 2)
+  office.set_how_to_pay(user, id, "envelope of {name}")
   gift = office.add_gift(user, id, "gift from {name}", 5)
   linked = Idea { ..gift.idea, link: "https://shop.example/{name}" }
-  _ = user.send(Server.gifts.update(id, gift.id, Edit.of(gift.idea, linked)))
+  office.edit_gift(user, id, gift.id, linked)
   user.send(Server.gifts.set_favorite(id, gift.id))
   user.send(Server.gifts.remove(id, Seen.of(office.add_gift(user, id, "spare of {name}", 9))))
-  _ = colleague.send(Server.card.sign(id, Edit<Note>.of("", "love from {name}")))
+  office.sign(colleague, id, "love from {name}")
   office.set_limit(user, id, if name == access_test.names[0] { 12_345.67 } else { 76_543.21 })
   user.send(Server.choosing.choose(id, Seen.of(Gift { ..gift, idea: linked })))
   office.change_price(user, id, 6)

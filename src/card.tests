@@ -7,7 +7,7 @@ import ./office { Office }
 test "people sign the card, and can take their message back" with scenarios, test_tabs {
   play(() => {
     Office { id, ann, bo, .. } = office.with_choice()
-    _ = ann.send(Server.card.sign(id, Edit<Note>.of("", "Many happy returns")))
+    office.sign(ann, id, "Many happy returns")
     tab = bo.open_tab("/collections/{id}")
     tab.click("Open the card")
     tab.type("Your message", "Save me some cake")

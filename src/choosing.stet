@@ -100,15 +100,20 @@ export mutation change_price(
 
   claim if succeeds and not is_same { has_no_marks(db, id) and keeps_records(old db, db, id) }
   claim if is_same {
-    identical(db, State { ..old db, contributors: db.contributors })
+    identical(db, State {
+      ..old db,
+      contributors: db.contributors,
+      gift_revisions: db.gift_revisions,
+    })
   }
 
   viewer = access.viewer(db, user, id, :change_price)
   var collection = viewer.collection
   was = current_choice(viewer.collection, choice_id.value)
   if price == was.idea.price {
-    // Keeping the price still outranks a change to it that was held up.
+    // Keeping the price still outranks a change to it, or an edit of the gift, that was held up.
     decisions.record(edit db, edit tx, viewer, follows)
+    db.gift_revisions.put((id, collection.gifts[position_on_list(collection, was)].id), tx.new_id())
     return
   }
 
@@ -128,6 +133,7 @@ export mutation change_price(
 
   (at, idea) = (position_on_list(collection, was), Idea { ..was.idea, price })
   collection.gifts[at].idea = idea
+  db.gift_revisions.put((id, collection.gifts[at].id), tx.new_id())
   collection.choice = Choice {
     id: tx.new_id(),
     idea,

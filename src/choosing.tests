@@ -49,7 +49,7 @@ test "only the organizer chooses, and only at the price that they saw" with scen
     teapot = add_gift(ann, id, "Teapot", 30)
     choosing = Server.choosing.choose(id, Seen.of(teapot))
     expect bo.send(choosing) fails e and e.kind is :forbidden
-    _ = ann.send(Server.gifts.update(id, teapot.id, Edit.of(teapot.idea, Idea {
+    _ = ann.send(Server.gifts.update(id, teapot.id, office.edit_at("", teapot.idea, Idea {
       ..teapot.idea,
       price: 90,
     })))

@@ -8,6 +8,7 @@ import ./access { Action, Viewer }
 import ./account
 import ./amounts
 import ./payments { Difference }
+import ./revisions { Revised }
 import ./state { Collection, Contributor, database, Seat, State }
 import ./decisions
 
@@ -128,6 +129,7 @@ fn standing(db: State, viewer: Viewer) -> Standing {
 pub data Overview {
   id: Text,
   details: Details,
+  details_revision: Text,
   currency: Currency,
   organizer: Text,
   choice: Choice?,
@@ -140,6 +142,7 @@ export query overview(user: User, db: State, id: Text) -> Overview {
   Overview {
     id,
     details: viewer.collection.details,
+    details_revision: viewer.collection.details_revision,
     currency: viewer.collection.currency,
     organizer: account.name_of(db, viewer.collection.organizer_id),
     choice: viewer.collection.choice,
@@ -179,13 +182,19 @@ export mutation update(
   edit db: State,
   edit tx: Tx,
   id: Text,
-  change: Edit<Details>,
-) -> Details {
+  change: Edit<Revised<Details>>,
+) -> Revised<Details> {
+  claim if succeeds {
+    revisions.began_at(change, (old db.collections).row(id)?.details_revision)
+  }
+
   saved = access.viewer(db, user, id, :edit_details).collection
-  details = change.over(saved.details)
+  was = Revised { value: saved.details, revision: saved.details_revision }
+  revised = revisions.revise(edit tx, was, change)
+  details = revised.value
   if details.day != saved.details.day { check_not_past(details.day, tx.now) }
-  db.collections.put(id, Collection { ..saved, details })
-  details
+  db.collections.put(id, Collection { ..saved, details, details_revision: revised.revision })
+  revised
 }
 
 export mutation delete(user: User, edit db: State, edit tx: Tx, id: Text, follows: Text? = none) {
@@ -226,6 +235,7 @@ export mutation delete(user: User, edit db: State, edit tx: Tx, id: Text, follow
   _ = db.payments.remove_range(:under(id))
   _ = db.limits.remove_range(:under(id))
   _ = db.contributors.remove_range(:under(id))
+  _ = db.gift_revisions.remove_range(:under(id))
   db.collections.remove(id)
 }
 

@@ -3,7 +3,6 @@ import tasks
 import test_tabs { css }
 import server/scenarios { TestClient, kill, stored_rows, wait }
 import ./account { joined }
-import ./card { Note }
 import ./choosing
 import ./group
 import ./main { play }
@@ -36,7 +35,8 @@ test "only the organizer edits or deletes a collection" with scenarios, test_tab
   play(() => {
     Office { id, ann, bo, .. } = office.gathered()
     was = bo.send(Server.collections.overview(id)).details
-    renaming = Server.collections.update(id, Edit.of(was, Details { ..was, recipient: "Omar" }))
+    renaming =
+      Server.collections.update(id, office.edit_at("", was, Details { ..was, recipient: "Omar" }))
     expect bo.send(renaming) fails e and e.message == "Only the organizer can do that."
     expect bo.send(Server.collections.delete(id)) fails e and e.kind is :forbidden
     expect bo.open_tab("/collections/{id}/edit")
@@ -56,9 +56,8 @@ test "a collection whose day has gone by can still be edited" with scenarios {
     id = ann.send(Server.collections.start(was, :usd))
     wait(72h)
     moved = Details { ..was, day: time.Date.parse("2027-03-02") }
-    expect ann.send(Server.collections.update(id, Edit.of(was, moved))) fails e
-      and e.kind is :invalid
-    _ = ann.send(Server.collections.update(id, Edit.of(was, Details { ..was, note: "Late!" })))
+    expect office.edit_details(ann, id, moved) fails e and e.kind is :invalid
+    office.edit_details(ann, id, Details { ..was, note: "Late!" })
   })
 }
 
@@ -154,7 +153,7 @@ test "a collection with a chosen gift is deleted only once every share is marked
   play(() => {
     Shortlist { id, ann, bo, cy, di, teapot, .. } = office.with_shortlist()
     code = office.invite_code(ann, id)
-    _ = di.send(Server.card.sign(id, Edit<Note>.of("", "All the best")))
+    office.sign(di, id, "All the best")
     ann.send(Server.choosing.choose(id, Seen.of(teapot)))
     tab = ann.open_tab("/collections/{id}/edit")
     for person in [ann, bo, cy] {

@@ -1,6 +1,7 @@
 // An edit that was begun before a later save never overrules it, even if everything looks the same.
+import calls { Seen }
 import test_tabs { BrowserTab, css }
-import server/scenarios { TestClient, wait }
+import server/scenarios { TestClient, stored_rows, wait }
 import ./card
 import ./collections
 import ./gifts { Idea }
@@ -100,6 +101,7 @@ fn carry_out(team: Shortlist, thing: Thing, meanwhile: Meanwhile) {
 
 test "an edit is saved just when nothing has been saved over it since it was begun"
     with scenarios, test_tabs {
+  set_time_limit(5m)
   (thing, stage, meanwhile) = (each(Thing.all), each(Stage.all), each(Meanwhile.all))
   play(() => {
     team = office.with_shortlist()
@@ -119,6 +121,13 @@ test "an edit is saved just when nothing has been saved over it since it was beg
       expect saved(team, thing) == thing.late
     } else {
       expect saved(team, thing) == latest and laptop.value(field(thing)) == thing.late
+      expect laptop.has_text(css(".form-error"), "since you")
+
+      // Having been told, they can go ahead.
+      if meanwhile is :changed { laptop.click("Keep mine") }
+      wait(1s)
+      press_save(laptop, thing)
+      expect saved(team, thing) == thing.late
     }
   })
 }
@@ -152,5 +161,45 @@ test "a held-up edit doesn't overrule a save that was made in some other way"
     wait(20s)
     expect saved(team, thing) == thing.usual
     expect laptop.has_text(css("body"), "saved somewhere else since you began")
+  })
+}
+
+test "an edit whose reply is lost is saved once, with no refusal" with scenarios, test_tabs {
+  thing = each(Thing.all)
+  play(() => {
+    team = office.with_shortlist()
+    laptop = open(team, thing, "laptop")
+    laptop.type(field(thing), thing.late)
+    laptop.set_network(:lost_reply(1))
+    press_save(laptop, thing)
+    expect saved(team, thing) == thing.late
+    wait(20s)
+    expect laptop.count(css(".form-error")) == 0 and not laptop.is_visible("Cancel")
+  })
+}
+
+test "a form that was open, but not begun, isn't stopped by a save, or by its own"
+    with scenarios, test_tabs {
+  play(() => {
+    team = office.with_shortlist()
+    laptop = open(team, :message, "laptop")
+    carry_out(team, :message, :changed_back)
+    for text in ["All the best", "All the very best"] {
+      wait(2s)
+      laptop.type("Your message", text)
+      press_save(laptop, :message)
+      expect saved(team, :message) == text
+    }
+  })
+}
+
+test "a gift's revision goes with the gift, or with its collection" with scenarios {
+  play(() => {
+    Shortlist { id, ann, mug, teapot, .. } = office.with_shortlist()
+    for gift in [mug, teapot] { office.edit_gift(ann, id, gift.id, gift.idea) }
+    ann.send(Server.gifts.remove(id, Seen.of(mug)))
+    expect stored_rows("gift_revisions").size == 1
+    ann.send(Server.collections.delete(id))
+    expect stored_rows("gift_revisions").is_empty()
   })
 }

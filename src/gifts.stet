@@ -2,6 +2,7 @@
 import calls { Edit, Seen }
 import server/backend { Tx, User }
 import ./access { Quote }
+import ./revisions { Revised }
 import ./state { Collection, Contributor, State }
 
 pub type Gift = state.Gift
@@ -10,7 +11,7 @@ pub type Idea = state.Idea
 const max_gifts = 12
 
 // Hearts have no names on them, since liking the cheapest gift could hint at a limit.
-pub data ListedGift { gift: Gift, quote: Quote, hearts: Int, is_favorite: Bool }
+pub data ListedGift { gift: Gift, revision: Text, quote: Quote, hearts: Int, is_favorite: Bool }
 
 export query list(user: User, db: State, id: Text) -> List<ListedGift> {
   // Everyone in the collection is shown each of its gifts, with a range that their share is within.
@@ -29,6 +30,7 @@ export query list(user: User, db: State, id: Text) -> List<ListedGift> {
   contributors = db.contributors.all().under(id).values()
   cheapest_first(viewer.collection.gifts).map(gift => ListedGift {
     gift,
+    revision: db.gift_revision(id, gift.id),
     quote: access.quote(db, viewer, gift.idea.price),
     hearts: count_hearts(contributors, gift),
     is_favorite: viewer.contributor.favorite == gift.id,
@@ -56,16 +58,23 @@ export mutation add(user: User, edit db: State, edit tx: Tx, id: Text, idea: Ide
 export mutation update(
   user: User,
   edit db: State,
+  edit tx: Tx,
   id: Text,
   gift_id: Text,
-  change: Edit<Idea>,
-) -> Idea {
+  change: Edit<Revised<Idea>>,
+) -> Revised<Idea> {
+  claim if succeeds {
+    revisions.began_at(change, (old db).gift_revision(id, gift_id))
+  }
+
   var collection = access.viewer(db, user, id, :edit_gifts).collection
   at = position_of(collection, gift_id)
-  idea = change.over(collection.gifts[at].idea)
-  collection.gifts[at].idea = idea
+  was = Revised { value: collection.gifts[at].idea, revision: db.gift_revision(id, gift_id) }
+  revised = revisions.revise(edit tx, was, change)
+  collection.gifts[at].idea = revised.value
   db.collections.put(id, collection)
-  idea
+  db.gift_revisions.put((id, gift_id), revised.revision)
+  revised
 }
 
 export mutation remove(user: User, edit db: State, id: Text, seen: Seen<Gift>) {
@@ -74,6 +83,7 @@ export mutation remove(user: User, edit db: State, id: Text, seen: Seen<Gift>) {
   seen.check_unchanged(collection.gifts[at])
   _ = collection.gifts.remove(at)
   db.collections.put(id, collection)
+  db.gift_revisions.remove((id, seen.value.id))
 }
 
 export mutation set_favorite(user: User, edit db: State, id: Text, favorite: Text?) {

@@ -97,7 +97,7 @@ test "only the organizer changes the gifts, and there's room for twelve" with sc
   play(() => {
     Office { id, ann, bo, .. } = office.gathered()
     teapot = add_gift(ann, id, "Teapot", 70)
-    cheaper = Edit.of(teapot.idea, Idea { ..teapot.idea, price: 7 })
+    cheaper = office.edit_at("", teapot.idea, Idea { ..teapot.idea, price: 7 })
     expect bo.send(Server.gifts.add(id, teapot.idea)) fails e and e.kind is :forbidden
     expect bo.send(Server.gifts.update(id, teapot.id, cheaper)) fails e and e.kind is :forbidden
     expect bo.send(Server.gifts.remove(id, Seen.of(teapot))) fails e and e.kind is :forbidden

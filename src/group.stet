@@ -91,7 +91,12 @@ export mutation join(user: User, edit db: State, edit tx: Tx, code: Text) -> Tex
   }
 
   // They may have been here before, and no request from that time should count.
-  db.contributors.insert((id, user.id), Contributor { joined: tx.now, last_decision: tx.new_id() })
+  db.contributors.insert((id, user.id), Contributor {
+    joined: tx.now,
+    last_decision: tx.new_id(),
+    message_revision: tx.new_id(),
+  })
+
   id
 }
 

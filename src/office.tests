@@ -10,6 +10,7 @@ import ./gifts { Gift, Idea }
 import ./group
 import ./limits
 import ./payments
+import ./revisions { Revised }
 
 // Ann organizes the collection `id`, for Priya.
 pub data Office { id: Text, ann: TestClient, bo: TestClient, cy: TestClient }
@@ -129,20 +130,32 @@ pub fn change_price(organizer: TestClient, id: Str, price: Price) {
   organizer.send(Server.choosing.change_price(id, Seen.of(choice_id(organizer, id)), price))
 }
 
+// An edit that was begun at this revision.
+pub fn edit_at<T: Copy + Owned>(revision: Str, was: T, now: T) -> Edit<Revised<T>> {
+  Edit.of(Revised { value: was, revision }, Revised { value: now, revision })
+}
+
+pub fn edit_details(organizer: TestClient, id: Str, details: Details) {
+  was = organizer.send(Server.collections.overview(id))
+  _ = organizer.send(
+    Server.collections.update(id, edit_at(was.details_revision, was.details, details))
+  )
+}
+
 pub fn set_how_to_pay(organizer: TestClient, id: Str, how_to_pay: Note) {
   was = organizer.send(Server.collections.overview(id)).details
-  _ = organizer.send(Server.collections.update(id, Edit.of(was, Details { ..was, how_to_pay })))
+  edit_details(organizer, id, Details { ..was, how_to_pay })
 }
 
 pub fn edit_gift(organizer: TestClient, id: Str, gift_id: Str, idea: Idea) {
-  listed = organizer.send(Server.gifts.list(id)).first_where(it => it.gift.id == gift_id)
-  was = listed?.gift.idea else panic("not listed")
-  _ = organizer.send(Server.gifts.update(id, gift_id, Edit.of(was, idea)))
+  listed = organizer.send(Server.gifts.list(id))
+  was = listed.first_where(it => it.gift.id == gift_id) else panic("not listed")
+  _ = organizer.send(Server.gifts.update(id, gift_id, edit_at(was.revision, was.gift.idea, idea)))
 }
 
 pub fn sign(person: TestClient, id: Str, message: Note) {
-  was = person.send(Server.card.open(id)).own_message
-  _ = person.send(Server.card.sign(id, Edit.of(was, message)))
+  was = person.send(Server.card.open(id))
+  _ = person.send(Server.card.sign(id, edit_at(was.own_revision, was.own_message, message)))
 }
 
 pub fn person_id(viewer: TestClient, id: Str, name: Str) -> Text {

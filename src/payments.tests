@@ -1,8 +1,7 @@
-import calls { Edit, Seen }
+import calls { Seen }
 import tasks
 import test_tabs { css }
 import server/scenarios { becomes_true, kill, start, wait }
-import ./collections { Details }
 import ./group
 import ./main { play }
 import ./office { choice_id, Office, pay, Shortlist }
@@ -159,12 +158,7 @@ test "a share of zero looks like any other to the organizer" with scenarios, tes
 test "the organizer can say how to pay after choosing" with scenarios, test_tabs {
   play(() => {
     Office { id, ann, bo, .. } = office.with_choice()
-    was = ann.send(Server.collections.overview(id)).details
-    _ = ann.send(Server.collections.update(id, Edit.of(was, Details {
-      ..was,
-      how_to_pay: "The blue envelope",
-    })))
-
+    office.set_how_to_pay(ann, id, "The blue envelope")
     expect bo.open_tab("/collections/{id}").texts(css(".private h2, .private .note p"))
       == ["Pay Ann", "The blue envelope"]
   })

@@ -17,6 +17,7 @@ import ./group
 import ./limits
 import ./payments
 import ./reminders
+import ./revisions { Revised }
 import ./state { Details, Gift, Idea, Note, Seat, State }
 
 // The worlds differ only in the amounts of limits and records, and not in any of the observer's.
@@ -148,6 +149,8 @@ fn gift_lists_agree(a: State, b: State, user: User, id: Text) -> ProofOnly<Bool>
       prove every i in 0..first.size { identical(second[i].gift, order[i]) }
       prove every i in 0..first.size { identical(first[i].quote, second[i].quote) }
       prove every i in 0..first.size { first[i].is_favorite == second[i].is_favorite }
+      prove every i in 0..first.size { first[i].revision == a.gift_revision(id, order[i].id) }
+      prove every i in 0..first.size { second[i].revision == a.gift_revision(id, order[i].id) }
       everyone = a.contributors.all().under(id).values()
       prove every i in 0..first.size { first[i].hearts == gifts.count_hearts(everyone, order[i]) }
       prove every i in 0..first.size { second[i].hearts == gifts.count_hearts(everyone, order[i]) }
@@ -186,10 +189,10 @@ pub table Mutation | function: Str {
 pub data Arguments {
   details: Details,
   currency: Currency,
-  details_edit: Edit<Details>,
+  details_edit: Edit<Revised<Details>>,
   idea: Idea,
   gift_id: Text,
-  idea_edit: Edit<Idea>,
+  idea_edit: Edit<Revised<Idea>>,
   gift: Seen<Gift>,
   favorite: Text?,
   code: Text,
@@ -200,7 +203,7 @@ pub data Arguments {
   price: Price,
   is_paid: Bool,
   paid: Paid,
-  message_edit: Edit<Note>,
+  message_edit: Edit<Revised<Note>>,
 }
 
 // The user gets the same reply in both worlds. These also stay alike to the observer, who may be
@@ -241,8 +244,8 @@ pub fn mutations_keep_limits_private(
     :add_gift => agree_after(edit a, edit b, start, (db, tx) => {
       gifts.add(user, edit db, edit tx, id, sent.idea)
     })
-    :edit_gift => agree_after(edit a, edit b, start, (db, _) => {
-      gifts.update(user, edit db, id, sent.gift_id, sent.idea_edit)
+    :edit_gift => agree_after(edit a, edit b, start, (db, tx) => {
+      gifts.update(user, edit db, edit tx, id, sent.gift_id, sent.idea_edit)
     })
     :remove_gift =>
       agree_after(edit a, edit b, start, (db, _) => { gifts.remove(user, edit db, id, sent.gift) })
@@ -296,8 +299,8 @@ pub fn mutations_keep_limits_private(
       payments.erase_record(user, edit db, edit tx, id, follows: follows)
     })
     :remind => reminders_agree(edit a, edit b, observer_id, user, start, id)
-    :sign_card => agree_after(edit a, edit b, start, (db, _) => {
-      card.sign(user, edit db, id, sent.message_edit)
+    :sign_card => agree_after(edit a, edit b, start, (db, tx) => {
+      card.sign(user, edit db, edit tx, id, sent.message_edit)
     })
   }
 }

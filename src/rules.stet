@@ -123,6 +123,22 @@ pub fn reminders_are_a_day_apart(before: State, after: State, time: Moment) -> B
   })
 }
 
+pub fn edits_are_revised(before: State, after: State) -> Bool {
+  in_collections = after.collections.all_changes(before.collections, (id, was, now) => {
+    (some(earlier), some(later)) = (was, now) else return true
+    (later.details == earlier.details or later.details_revision != earlier.details_revision)
+      and later.gifts.all(gift => {
+        earlier.gifts.all(it => it.id != gift.id or it.idea == gift.idea)
+          or after.gift_revision(id, gift.id) != before.gift_revision(id, gift.id)
+      })
+  })
+
+  in_collections and after.contributors.all_changes(before.contributors, (_, was, now) => {
+    (some(earlier), some(later)) = (was, now) else return true
+    later.message == earlier.message or later.message_revision != earlier.message_revision
+  })
+}
+
 pub fn payments_have_shares(before: State, after: State) -> Bool {
   State { collections, limits, payments, .. } = after
   is_for_a_share = payments.all_changes(before.payments, (seat, _, now) => {

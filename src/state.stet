@@ -42,7 +42,7 @@ pub data Gift { key id: Text, idea: Idea }
 pub data Choice { id: Text, idea: Idea, gift_id: Text? = none, is_repriced: Bool = false }
 
 // Whoever has `invite_code` may join. `reminded_at` is when its last reminder was asked for.
-// `had_earlier_choice` is true from its first undo on.
+// `had_earlier_choice` is true from its first undo on. revisions.stet explains the revisions.
 pub data Collection {
   organizer_id: Text,
   currency: Currency,
@@ -52,6 +52,7 @@ pub data Collection {
   choice: Choice? = none,
   reminded_at: Moment? = none,
   had_earlier_choice: Bool = false,
+  details_revision: Text = "",
 }
 
 // Whether anyone can have been asked for a share of another price or choice.
@@ -76,6 +77,7 @@ pub data Contributor {
   favorite: Text? = none,
   message: Note = "",
   last_decision: Text = "",
+  message_revision: Text = "",
 }
 
 pub data ContributorIndexes { user: store.Index<Text> }
@@ -103,6 +105,13 @@ pub type State {
   // it's here. So marking and unmarking leave this alone, and it's filled in by a correction or by
   // clearing the marks.
   pub paid_earlier: Records = store.Table(),
+
+  // By collection and gift, for each gift that has been saved since it was added.
+  pub gift_revisions: store.Table<(Text, Text), Text> = store.Table(),
+}
+
+pub fn State.gift_revision(self, id: Str, gift_id: Str) -> Text {
+  @gift_revisions.get((id, gift_id)) else ""
 }
 
 pub State is store.Tables
@@ -129,8 +138,16 @@ pub State is saved_state.Stored {
   // also has `stet prove` show that no mutation can break that rule.
   fn rules(before: State, after: State, edit tx: saved_state.Tx) {
     // A new table won't compile until it's listed here, as a reminder to give it rules.
-    State { names, collections: _, contributors: _, limits: _, payments: _, paid_earlier: _ } =
-      after
+    State {
+      names,
+      collections: _,
+      contributors: _,
+      limits: _,
+      payments: _,
+      paid_earlier: _,
+      gift_revisions: _,
+    } = after
+
     actor = tx.user_id
 
     own_name = names.all_changes(before.names, (user_id, _, _) => user_id == actor)
@@ -218,6 +235,9 @@ pub State is saved_state.Stored {
       rules.reminders_are_a_day_apart(before, after, tx.now),
     )
     proved require a_day_apart
+
+    // This isn't proved, since the prover doesn't know that a new id differs from the last.
+    tx.guard_rule("whatever is edited gets a new revision", rules.edits_are_revised(before, after))
   }
 
   // No row outlives the one that it belongs to.

@@ -69,11 +69,17 @@ test "only staff can set someone else's name" {
   expect broken_rule(gathering(), "bo", db => db.names.put("ann", "Ann")) is not none
 }
 
+fn set_note(edit db: State, revision: Str) {
+  change(edit db, it => {
+    it.details.note = "Hi"
+    it.details_revision = revision
+  })
+}
+
 test "only its organizer changes a collection" {
   rule = "only its organizer changes a collection"
-  expect broken_rule(gathering(), "ann", db => change(edit db, it => it.details.note = "Hi"))
-    is none
-  expect broken_rule(gathering(), "bo", db => change(edit db, it => it.details.note = "Hi")) == rule
+  expect broken_rule(gathering(), "ann", db => set_note(edit db, "2")) is none
+  expect broken_rule(gathering(), "bo", db => set_note(edit db, "2")) == rule
   expect broken_rule(
     gathering(),
     each("ann", "bo"),
@@ -308,4 +314,19 @@ test "a collection's reminders are at least 24 hours apart" {
   expect broken_rule(reminded(1h), "ann", db => delete(edit db)) is none
   expect broken_rule(gathering(), "bo", db => set_reminded(edit db, now))
     == "only its organizer changes a collection"
+}
+
+test "whatever is edited gets a new revision" {
+  revision = each("", "2")
+  broken = if revision == "" { some("whatever is edited gets a new revision") } else { none }
+  var before = gathering()
+  change(edit before, it => it.gifts = [Gift { id: "g", idea: Idea { name: "Mug", price: 30 } }])
+  expect broken_rule(before, "ann", db => set_note(edit db, revision)) == broken
+  expect broken_rule(before, "ann", db => {
+    change(edit db, it => it.gifts[0].idea.price = 31)
+    db.gift_revisions.put(("c", "g"), revision)
+  }) == broken
+
+  signed = Contributor { joined: Moment.epoch(), message: "Hi", message_revision: revision }
+  expect broken_rule(before, "bo", db => db.contributors.put(("c", "bo"), signed)) == broken
 }

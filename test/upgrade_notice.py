@@ -24,3 +24,8 @@ with server(saved=Path(__file__).parent / "saved/repriced.zip"):
     ann("choosing/undo", id=id, choice_id=share["choice_id"])
     cy("payments/correct_record", id=id, paid=10)
     assert cy("payments/progress", id=id)["paid_so_far"] == 10
+
+    # A message that the last release saved can be edited, but not twice from one revision.
+    was = {"value": "All the best", "revision": bo("card/open", id=id)["own_revision"]}
+    bo("card/sign", id=id, change={"was": was, "now": was})
+    assert "since you began" in refusal(bo, "card/sign", id=id, change={"was": was, "now": was})

@@ -4,13 +4,14 @@ import editing { Draft }
 import icons { Icon }
 import ../../src/card
 import ../../src/collections
+import ../../src/revisions { Revised }
 import ./layout { Shell }
 
 view CardScreen(id: Text) at "/collections/{id}/card" in Shell {
   live overview = await Server.collections.overview(id)
   live opened = await Server.card.open(id)
   live details = @overview.details
-  var draft = Draft.of(@opened.own_message)
+  var draft = Draft.of(Revised { value: @opened.own_message, revision: @opened.own_revision })
 
   <title>"A card for {@details.recipient} · Chip In"</title>
   <div class="row screen-only">
@@ -35,7 +36,7 @@ view CardScreen(id: Text) at "/collections/{id}/card" in Shell {
     key={id}
     on.submit={await Server.card.sign(id, form)}
   >
-    <div><label>"Your message" <textarea value={edit @draft}></textarea></label></div>
+    <div><label>"Your message" <textarea value={edit @draft.value}></textarea></label></div>
     <button class="primary">
       if @opened.own_message.is_blank() { "Sign the card" } else { "Save your message" }
     </button>

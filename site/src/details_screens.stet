@@ -7,6 +7,7 @@ import ../../share/occasions { Occasion }
 import ../../src/collections { Details }
 import ../../src/group
 import ../../src/payments
+import ../../src/revisions { Revised }
 import ./layout { Field, Shell }
 
 view StartScreen() at "/new" in Shell {
@@ -50,7 +51,7 @@ view EditScreen(id: Text) at "/collections/{id}/edit" in Shell {
   live may_delete = @overview.allowed.has(:delete)
     and not @roster.people.any(person => person.paid_earlier == true)
     and (@overview.choice is none or @progress.paid_count == @progress.share_count)
-  var draft = Draft.of(@overview.details)
+  var draft = Draft.of(Revised { value: @overview.details, revision: @overview.details_revision })
 
   action delete() {
     skip if running
@@ -83,7 +84,7 @@ view EditScreen(id: Text) at "/collections/{id}/edit" in Shell {
         router.push("/collections/{id}")
       }
     >
-      <DetailFields details={edit @draft}/>
+      <DetailFields details={edit @draft.value}/>
       <footer>
         <button type="button" on.click={router.push("/collections/{id}")}>"Cancel"</button>
         <button class="primary">"Save"</button>

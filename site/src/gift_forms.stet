@@ -5,6 +5,7 @@ import widgets/dialog
 import ../../share/money { Currency }
 import ../../src/collections { Overview }
 import ../../src/gifts { Gift, Idea }
+import ../../src/revisions { Revised }
 import ./layout { Field }
 
 pub view NewGiftForm(overview: Overview) {
@@ -24,8 +25,8 @@ pub view NewGiftForm(overview: Overview) {
   </form>
 }
 
-pub view GiftEditor(overview: Overview, gift: Gift, on.close) {
-  var draft = Draft.of(gift.idea)
+pub view GiftEditor(overview: Overview, gift: Gift, revision: Text, on.close) {
+  var draft = Draft.of(Revised { value: gift.idea, revision })
 
   <dialog.Dialog aria-label="Edit this idea" on.close={on.close()}>
     <form
@@ -37,7 +38,7 @@ pub view GiftEditor(overview: Overview, gift: Gift, on.close) {
       }
     >
       <h2>"Edit this idea"</h2>
-      <IdeaFields idea={edit @draft} currency={overview.currency}/>
+      <IdeaFields idea={edit @draft.value} currency={overview.currency}/>
       <footer>
         <button type="button" on.click={on.close()}>"Cancel"</button>
         <button class="primary">"Save"</button>

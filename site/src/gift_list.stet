@@ -113,7 +113,12 @@ view GiftRow(overview: Overview, listed: ListedGift, waiting_for: Int) {
       }
     </div>
     if @is_editing {
-      <GiftEditor overview={overview} gift={listed.gift} on.close={@is_editing = false}/>
+      <GiftEditor
+        overview={overview}
+        gift={listed.gift}
+        revision={listed.revision}
+        on.close={@is_editing = false}
+      />
     }
   </li>
 }
