@@ -37,10 +37,6 @@ export query roster(user: User, request: Request, id: Text) -> Roster {
 
 // Lists people in the order that they joined.
 pub fn roster_for(user: User, db: State, accounts: Members, id: Str) -> Roster {
-  claim if succeeds {
-    result.is_on_hold == amounts.has_disabled_organizer(db, accounts, id)
-  }
-
   viewer = access.viewer(db, user, id, :see)
   rows = db.contributors.all().under(id).to_list().sorted_by(((_, row)) => row.joined)
   people = rows.map(((seat, _)) => Person {
@@ -69,6 +65,13 @@ pub fn roster_for(user: User, db: State, accounts: Members, id: Str) -> Roster {
   }
 }
 
+// As a claim of `roster_for`, this would hide its code from the proof of privacy.
+pub proof fn roster_shows_hold(user: User, db: State, accounts: Members, id: Str) {
+  require roster_for(user, db, accounts, id) returns _
+  claim roster_for(user, db, accounts, id).is_on_hold
+    == amounts.has_disabled_organizer(db, accounts, id)
+}
+
 // All that a link shows before its holder joins. `joined_id` is the collection's, once they have.
 pub data Invitation { recipient: Text, occasion: Occasion, organizer: Text, joined_id: Text? }
 
@@ -91,10 +94,11 @@ export mutation join(user: User, edit db: State, edit tx: Tx, code: Text) -> Tex
   }
 
   // They may have been here before, and no request from that time should count.
+  fresh = tx.new_id()
   db.contributors.insert((id, user.id), Contributor {
     joined: tx.now,
-    last_decision: tx.new_id(),
-    message_revision: tx.new_id(),
+    last_decision: fresh,
+    message_revision: fresh,
   })
 
   id

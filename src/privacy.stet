@@ -252,9 +252,7 @@ pub fn mutations_keep_limits_private(
     :set_favorite => agree_after(edit a, edit b, start, (db, _) => {
       gifts.set_favorite(user, edit db, id, sent.favorite)
     })
-    :join => agree_after(edit a, edit b, start, (db, tx) => {
-      group.join(user, edit db, edit tx, sent.code)
-    })
+    :join => joinings_agree(edit a, edit b, observer_id, user, start, sent.code)
     :leave => agree_after(edit a, edit b, start, (db, tx) => {
       group.leave(user, edit db, edit tx, id, follows: follows)
     })
@@ -319,6 +317,22 @@ inline fn agree_after<T, E>(
   proof_only(identical(in_a, in_b))
 }
 
+// This is too long a search as part of the proof above.
+fn joinings_agree(
+  edit a: State,
+  edit b: State,
+  observer_id: Text,
+  user: User,
+  start: Tx,
+  code: Text,
+) -> ProofOnly<Bool> {
+  proved require are_alike(a, b, observer_id)
+  claim result
+  claim are_alike(a, b, observer_id)
+
+  agree_after(edit a, edit b, start, (db, tx) => { group.join(user, edit db, edit tx, code) })
+}
+
 // These mutations walk the limits, so each has a proof of its own.
 fn choices_agree(
   edit a: State,
@@ -376,6 +390,7 @@ fn price_changes_agree(
   prove identical(a.contributors, b.contributors)
   prove identical(a.payments, b.payments)
   prove identical(a.collections, b.collections)
+  prove identical(a.gift_revisions, b.gift_revisions)
   prove every seat: Seat { have_like_records(a, b, observer_id, seat) }
   proof_only(identical(in_a, in_b))
 }
@@ -394,15 +409,19 @@ fn undoings_agree(
   claim result
   claim are_alike(a, b, observer_id)
 
-  agreed = agree_after(edit a, edit b, start, (db, tx) => {
-    choosing.undo(user, edit db, edit tx, id, choice_id, follows: follows)
-  })
+  var tx_a = copy start, tx_b = copy start
 
+  // allow(lost-edit): neither change is saved.
+  (in_a, in_b) = (
+    outcome(() => choosing.undo(user, edit a, edit tx_a, id, choice_id, follows: follows)),
+    outcome(() => choosing.undo(user, edit b, edit tx_b, id, choice_id, follows: follows)),
+  )
+  prove (in_a is :replied(_)) == (in_b is :replied(_))
   prove identical(a.contributors, b.contributors)
-    and identical(a.payments, b.payments)
-    and identical(a.collections, b.collections)
+  prove identical(a.payments, b.payments)
+  prove identical(a.collections, b.collections)
   prove every seat: Seat { have_like_records(a, b, observer_id, seat) }
-  agreed
+  proof_only(identical(in_a, in_b))
 }
 
 fn deletions_agree(
