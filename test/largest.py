@@ -23,6 +23,23 @@ def mark_all(people, id):
     return shares
 
 
+def change(revision, was, now):
+    return {"was": {"value": was, "revision": revision}, "now": {"value": now, "revision": revision}}
+
+
+def edit_everything(people, id):
+    organizer, longest = people[0], "x" * 500
+    overview = organizer("collections/overview", id=id)
+    details = overview["details"]
+    organizer("collections/update", id=id, change=change(overview["details_revision"], details, {**details, "how_to_pay": longest}))
+    for listed in organizer("gifts/list", id=id):
+        idea = listed["gift"]["idea"]
+        organizer("gifts/update", id=id, gift_id=listed["gift"]["id"], change=change(listed["revision"], idea, {**idea, "name": longest[:80]}))
+    for person in people:
+        person("card/sign", id=id, change=change(person("card/open", id=id)["own_revision"], "", longest))
+    assert [signature["message"] for signature in organizer("card/open", id=id)["signatures"]] == [longest] * len(people)
+
+
 def collect(people, log):
     organizer = people[0]
     id = organizer("collections/start", currency="usd", details={
@@ -53,7 +70,13 @@ def collect(people, log):
     organizer("choosing/undo", id=id, choice_id=lowered[0]["choice_id"])
     assert all(person("payments/progress", id=id)["paid_so_far"] == 100 for person in people)
     assert all(listed["paid_earlier"] for listed in organizer("group/roster", id=id)["people"])
+    for person in people:
+        person("payments/correct_record", id=id, paid=100_000)
+        assert person("payments/progress", id=id)["paid_so_far"] == 100_000
+        person("payments/correct_record", id=id, paid=100)
+    edit_everything(people, id)
     organizer("choosing/choose", id=id, seen=organizer("gifts/list", id=id)[0]["gift"])
+    assert all(person("collections/mine")[0]["has_notice"] for person in people)
     assert all(share["difference"] == "even" for share in mark_all(people, id))
     organizer("collections/delete", id=id)
     assert all(person("collections/mine") == [] for person in people)
