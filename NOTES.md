@@ -1,7 +1,7 @@
 # Notes
 
 ## Open questions
-- **May a reminder go to someone who has nothing left to pay, but hasn't marked their share?** The ticket reminds "everyone who still has money to pay", and tells the organizer who that was. The organizer also sees who hasn't marked, so a missing name would show them a share of zero, or that someone had stopped at their limit when the price rose. That breaks rule 5. So today everyone with an unmarked share is reminded, even if it's zero, is already covered or has money to come back. The email only asks them to check it and mark it.
+- **Should a held-up email about the choice still go once the organizer is disabled?** Today it does, since it has no amount, doesn't say whom to pay, and links to a page that says to hold off. Dropping or rewording it would leave someone's last email untrue once she's enabled.
 
 ## Who may do what
 - **A visitor** can create an account, sign in, and read how the split works.
@@ -60,7 +60,7 @@
 - Each person has one heart. Hearts are counted, and not named.
 - Choosing, changing the price or undoing the choice emails everyone else who has a limit. The email has no amounts. A collection sends one person six of these at once, and then one an hour, with the latest news. A restart starts that count again.
 - A person's next email about the choice waits until the relay has answered for their last, so once mail has caught up, the last that it took describes the collection as it stands. If any are waiting when the server starts, it sends none for 15 seconds. Nothing is sent for a deleted collection, or to someone who has left or is disabled, even once they're back.
-- A reminder emails everyone with no limit while no gift is chosen, and everyone with an unmarked share while one is. It skips the organizer and disabled accounts. The email names the organizer and links to the collection. It has no amounts, and its subject doesn't say who the gift is for.
+- A reminder emails everyone with no limit while no gift is chosen, and everyone with an unmarked share while one is, even with nothing left to pay, because privacy comes first. It skips the organizer and disabled accounts. The email names the organizer and links to the collection. It has no amounts, and its subject doesn't say who the gift is for.
 - The organizer is told who was reminded, in the order that they joined, with up to five names and a count of the rest. "Nobody needs reminding" doesn't count as a reminder.
 - The 24 hours run from when a reminder was asked for, across restarts and changes of gift. An earlier try is refused even if nobody needs reminding, and says how long is left, rounded up to a minute.
 - A reminder that's held up is dropped if what it asks of that person no longer applies, or if it's about their share and the organizer is disabled, and the collection's next reminder takes its place. Reminders and the other emails don't replace each other, or use up each other's allowance.

@@ -12,6 +12,7 @@ It needs no settings, and Node 22.15 or later. Create an account with the code t
 - **The app only knows of money that's marked or entered.** Someone who pays or has a refund, and doesn't mark it before the price or the gift changes, has to use "Correct what I've paid". Nobody checks the amount.
 - **A refund shows its amount to the organizer,** who has to hand it over. The page warns of that too.
 - **Someone with a record who never comes back keeps a collection open,** unless their account is disabled. There's no write-off.
+- **The screens take up to two seconds to notice that an organizer is disabled,** and can't hide payment details that she put in her note to the group.
 - **A reminder can go to someone with nothing left to pay,** until they mark their share. Leaving them out would tell the organizer about that share.
 - **An email can arrive twice,** if the server stops just as the mail relay takes it. One that can't be sent for three days is given up.
 - **Old news can still arrive last** if the relay takes an email long after the server has lost touch with it, such as over 15 seconds after a restart, or if it delivers them in another order than it took them. Reminders aren't kept in order with the other emails.
@@ -22,10 +23,14 @@ Your *record* is what you've paid so far, going by the shares that you've marked
 
 - **The split.** For any price and limits, the shares add up to the price, none is over its limit, and nobody pays over a cent more than someone who is below their limit. There's a split exactly when the limits cover the price.
 - **Your share,** in the collection and on the home screen, is your own part of that split, over all of your collection's limits and no others. Everyone who has named a limit has a share of the chosen gift, and nobody else does. The home screen leaves out none of your collections.
-- **Settling up.** While a gift is chosen, what you've paid so far, plus what you're asked for, less what you're to get back, is exactly your share. You're given a difference just when you have a record and no mark, in the collection and on the home screen.
+- **Settling up.** While a gift is chosen, what you've paid so far, plus what you're asked for, less what you're to get back, is exactly your share. You're given a difference just when you have a record and no mark, in the collection and on the home screen, though that leaves out what you'd pay a disabled organizer.
 - **The range for a gift.** Everyone who has named a limit gets one for each affordable gift, with the figures that NOTES.md gives. If that gift is chosen while the limits are the same, their share is within it.
 - **Your limit** is the one that you sent, and you're shown it whenever you have one. Until a gift is chosen, a request from an up-to-date page can set it to any amount in range, and that changes no other limit.
 - **Marking your share** makes it your record, and unmarking puts back what you had paid earlier. Either is saved only for the choice that your request names, and your share is then shown that way. That a valid request succeeds is only tested.
+- **Correcting what you've paid** succeeds exactly when you have a limit, the collection has had a choice, and your page is up to date. The amount is then your record, and you have no mark. It changes nobody's limit or share, and no other mark or record.
+- **The notice of a change** comes with your share, in the collection and on the home screen, exactly when that's unmarked and there has been a new price or an earlier choice.
+- **A disabled organizer.** The collection and the home screen are told that it's on hold exactly while its organizer is disabled, and the home screen is then given no amount to pay. That the collection then leaves out whom to pay, and how, is only tested.
+- **An edit of the details, a gift or a card message** is saved only if it was begun at that thing's current revision. That each save makes a new revision is checked as it runs or tested, as below.
 - **"I have it all back"** succeeds for any contributor whose page is up to date, and leaves them no record or mark.
 - **Choosing** succeeds exactly when the organizer asks from an up-to-date page, nothing is chosen yet, the gift is as they saw it, the collection's limits cover its price, and none of them is a disabled account's. The list of gifts calls a gift affordable by the same total.
 - **Changing the price** succeeds exactly when the organizer asks from an up-to-date page that shows the current choice, and either the price is the same, or the limits cover it and none is a disabled account's. A new price goes on the gift list too. The same price changes no gift, mark or record.
@@ -38,6 +43,7 @@ Your *record* is what you've paid so far, going by the shares that you've marked
   - A gift is chosen, or given a new price, only if its collection's limits cover it at that moment, and none of them is a disabled account's.
   - While a gift is chosen, its name, its link and the collection's limits can't change. So a share changes only with the price.
   - Only you set your limit, and only you mark or unmark your share, though the mark goes with a new price, an undo or a deleted collection. Your limit is erased if you leave or are removed, or the collection is deleted, and at no other time.
+  - A collection remembers that it has had a new price or an undo, from the first one on.
   - No mark outlasts the choice or the price that it was for.
   - Only you change your record. It otherwise goes only when you're removed while disabled and no gift is chosen, or the collection is deleted with every share marked.
   - A collection with a chosen gift isn't deleted while a share is unmarked.
@@ -49,27 +55,30 @@ Your *record* is what you've paid so far, going by the shares that you've marked
 ### Where the proofs stop
 - They don't rule out a request that panics or never ends, and they trust Stet's store and its sign-in. They end at the server's reply, so they say nothing of the page, or of how long a reply takes.
 - **Noticing that a page is out of date is only tested.** The proofs show that the server compares the page's ids for your last decision and for the choice with its own. They don't show that each decision, choice or new price gets a new id. A request with no id for your last decision, as from an older release's tab, counts as up to date.
-- **Emails are only tested:** who gets one, how often, and that it has no amounts.
+- **Emails are only tested:** who gets one, how often, in what order, and that it has no amounts.
 - **"Only you" means a request that you sent.** It isn't proved that your other requests, such as signing the card, leave your own limit, mark and record alone.
 - The gift, price and currency shown above your share, and "Everyone has paid", are only tested.
 - The rules are about this build's changes. Of the rows that another release saved, a start only checks that each record has a limit, each limit a contributor, and each contributor a collection.
 - "Erased" means gone from its table. A limit can stay for a day in the reply that's kept to answer a repeated request, for a day more in the store's files, and in any backup.
-- The proof of privacy leaves out the routes that src/privacy.tests exempts, each by name and with a reason. One is the list of people, for which the proof covers all but the two lines that fetch the data. A test fails for any other route that the proof doesn't cover, and names it.
+- The proof of privacy leaves out the routes that src/privacy.tests exempts, each by name and with a reason. Two are the home screen and the list of people, for which the proof covers all but the two lines that fetch the data. A test fails for any other route that the proof doesn't cover, and names it.
 
 ## What's only checked as it runs
 - That only staff set someone else's name.
 - That a chosen gift is still covered, and that a limit or a record is its owner's, whenever an amount is worked out. The rules above keep the first two true. If any were false, the call would panic and give no amount.
-- That the chosen gift is still on the list when its price changes.
+- That the chosen gift is still on the list when its price is saved.
+- That no change to the details, a gift or a card message keeps its revision.
 
 ## What's only tested
 - That the running server tells people what the proofs say. Generated steps, with restarts and disabled accounts, are compared with a plain model. That also tests who gets the odd cents, the counts of who has paid, and the order in which a reminder names people.
 - That no route at all leaks a limit, a share or an amount paid. Tests play a scene twice with different limits, and compare what's sent to the organizer, fellow contributors, someone who hasn't answered, a latecomer and strangers.
 - That only the organizer sees who has paid, who paid earlier and whose account is disabled, that strangers are kept out of every route, that valid requests succeed, such as starting a 50th collection, and that none panics. The search for a request that panics doesn't reach withdrawing an invitation or setting a password by a link, which have plain scenes.
 - That a request that was held up doesn't overrule its sender's later decision about money, and that a request for an earlier price is refused even when that price is back.
+- That an edit is refused after any later save of the same thing, even one that changed nothing, that it keeps what was typed, and that nothing else stops it.
+- That whoever corrects their record and does as the page says has handed over exactly their share.
 - That of two gifts that look alike, the chosen one gets the new price.
-- That data from the release before records opens, with its marks counted as paid in full. test/upgrade.py has a copy. test/upgrade_reminders.py opens data from the release before reminders, and sends one.
+- That data from the release before records opens, with its marks counted as paid in full. test/upgrade.py has a copy. test/upgrade_reminders.py opens data from the release before reminders, and sends one. test/upgrade_notice.py does the like for corrections, the notice and revisions.
 - That nobody is flooded with email about a collection, and that the latest news is still sent, and is the last that a slow relay takes.
-- That each person who is named gets one reminder and nobody else does, that one that's held up is dropped if it no longer applies, and that reminders and the other emails don't replace or hold up each other.
+- That each person who is named gets one reminder and nobody else does, that one that's held up is dropped if it no longer applies or would chase money for a disabled organizer, and that reminders and the other emails don't replace or hold up each other.
 - The screens and the emails' wording, and what happens in a race, on a stale screen, after a lost reply and after a crash. That the paid bar fills its track was only checked in pictures.
 
 ## Reading it
