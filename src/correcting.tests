@@ -8,13 +8,7 @@ import ./group
 import ./main { play }
 import ./office { change_price, paid_so_far, Shortlist }
 import ./payments
-import ./settling { paid_earlier, told }
-
-pub fn correct(tab: BrowserTab, amount: Str) {
-  tab.click("Correct what I've paid")
-  tab.type("Paid so far ($)", amount)
-  tab.click("Save amount")
-}
+import ./screens { correct, paid_earlier_labels, told }
 
 test "someone who paid before the price changed is asked for just the rest"
     with scenarios, test_tabs {
@@ -24,7 +18,7 @@ test "someone who paid before the price changed is asked for just the rest"
     tab = bo.open_tab("/collections/{id}")
     correct(tab, "37.50")
     expect told(bo, id) == ["$40.00", "$37.50", "Pay Ann $2.50 more", "Pay Ann $2.50 more"]
-    expect paid_earlier(ann, id) == [false, true, false, false]
+    expect paid_earlier_labels(ann, id) == [false, true, false, false]
     expect not ann.open_tab("/collections/{id}").has_text(css("body"), "37.50")
 
     tab.click("Mark as settled")

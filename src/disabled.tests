@@ -1,6 +1,6 @@
 // What a disabled account means for the collections that it's in.
 import calls { Seen }
-import test_tabs { BrowserTab, css }
+import test_tabs { css }
 import server/scenarios { TestClient, becomes_true, checkpoint, kill, start, wait }
 import ./account { signed_in }
 import ./choosing
@@ -9,6 +9,7 @@ import ./main { play }
 import ./office { Office, Shortlist }
 import ./payments
 import ./people { disable }
+import ./screens { both_screens }
 
 test "no gift is chosen until someone whose account is disabled has been removed" with scenarios {
   play(() => {
@@ -98,11 +99,6 @@ test "a disabled organizer's collection stays as it is" with scenarios {
 // ## A disabled organizer
 
 const hold_off = "Ann's account is disabled, so please hold off paying"
-
-// The home screen, and then the collection.
-fn both_screens(person: TestClient, id: Str) -> List<BrowserTab> {
-  ["/", "/collections/{id}"].map(path => person.open_tab(path))
-}
 
 test "while the organizer is disabled, everyone is told to hold off paying"
     with scenarios, test_tabs {

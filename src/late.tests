@@ -5,13 +5,13 @@ import test_tabs { BrowserTab, css }
 import server/scenarios { TestClient, wait }
 import ./choosing
 import ./collections
-import ./correcting { correct }
 import ./gifts
 import ./group
 import ./limits
 import ./main { play }
 import ./office { Office, choice_id, set_limit }
 import ./payments
+import ./screens { correct }
 
 // Each decision that changes what someone owes, or whether they've paid it.
 type Decision =

@@ -1,17 +1,12 @@
 // The notice that an unmarked share carries once the price or the gift has changed.
-import test_tabs { BrowserTab }
+import test_tabs
 import server/scenarios { kill, start }
 import ../share/money { Money }
 import ./collections
 import ./main { play }
 import ./office { change_price, Shortlist }
 import ./payments
-
-fn has_notice(tab: BrowserTab) -> Bool {
-  tab.is_visible(
-    "The price or the gift has changed. If you've already paid or had money back, check what you've paid so far before you mark."
-  )
-}
+import ./screens { has_notice }
 
 test "after a new price, an unmarked share carries a notice, on any device"
     with scenarios, test_tabs {

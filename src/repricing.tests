@@ -8,7 +8,7 @@ import ./gifts
 import ./main { play }
 import ./office { change_price, paid_so_far, Shortlist }
 import ./payments
-import ./settling { paid_earlier, told }
+import ./screens { paid_earlier_labels, told }
 
 fn emails(since: Checkpoint) -> List<Int> {
   wait(20s)
@@ -24,8 +24,8 @@ test "a higher price asks for the difference, and unmarking puts back the earlie
     expect told(bo, id) == ["$40.00", "$37.50", "Pay Ann $2.50 more", "Pay Ann $2.50 more"]
     expect told(cy, id) == ["$10.00", "$10.00", "Nothing more to pay", "Nothing more to pay"]
     expect di.open_tab("/collections/{id}").is_visible("0 of 3 paid")
-    expect paid_earlier(ann, id) == [false, true, true, false]
-      and not paid_earlier(di, id).has(true)
+    expect paid_earlier_labels(ann, id) == [false, true, true, false]
+      and not paid_earlier_labels(di, id).has(true)
 
     for _ in 0..2 { office.pay(bo, id) }
     expect paid_so_far([bo], id) == [40]

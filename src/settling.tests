@@ -1,7 +1,7 @@
 // What people have paid so far, and how they settle up when plans change.
 import calls { Seen }
 import test_tabs { css }
-import server/scenarios { TestClient, stored_rows, wait }
+import server/scenarios { stored_rows, wait }
 import ./choosing
 import ./collections
 import ./gifts { Gift, Idea }
@@ -10,6 +10,7 @@ import ./main { play }
 import ./office { Shortlist, paid_so_far }
 import ./payments
 import ./people { disable }
+import ./screens { paid_earlier_labels, told }
 
 test "a marked share is what you've paid so far, until you unmark it" with scenarios {
   play(() => {
@@ -92,16 +93,6 @@ test "when a gift is called off, a record keeps its owner in and the collection 
     for label in ["Delete this collection", "Delete it"] { editor.click(label) }
     expect editor.address() == "/" and stored_rows("paid_earlier").is_empty()
   })
-}
-
-// The share, the record and what to do about them, and then what the home screen says.
-pub fn told(person: TestClient, id: Str) -> List<Text> {
-  tab = person.open_tab("/collections/{id}")
-  shown = tab.texts(css(".amount, .paid-so-far strong, .private h2"))
-  tab.visit("/")
-  at_home = tab.texts(css(".shelf-waiting .badge"))
-  tab.close()
-  shown + at_home
 }
 
 test "when a gift sells out, what was paid for it counts toward the next"
@@ -191,26 +182,20 @@ test "a record isn't erased after a question that didn't mention the money"
     wait(2s)
     tab.click("Remove")
     expect tab.has_text(css("body"), "Their money has to be returned by hand.")
-    expect paid_earlier(ann, id) == [false, true, true, false]
+    expect paid_earlier_labels(ann, id) == [false, true, true, false]
   })
-}
-
-// Who has that label, as this person sees the list.
-pub fn paid_earlier(person: TestClient, id: Str) -> List<Bool> {
-  rows = person.open_tab("/collections/{id}").texts(css(".people li"))
-  rows.map(row => row.contains("Paid earlier"))
 }
 
 test "only the organizer sees who has a record and no mark, with or without a gift"
     with scenarios, test_tabs {
   play(() => {
     Shortlist { id, ann, bo, di, mug, .. } = office.with_two_paid()
-    expect paid_earlier(ann, id) == [false, false, false, false]
+    expect paid_earlier_labels(ann, id) == [false, false, false, false]
     office.undo(ann, id)
-    expect paid_earlier(ann, id) == [false, true, true, false]
+    expect paid_earlier_labels(ann, id) == [false, true, true, false]
     ann.send(Server.choosing.choose(id, Seen.of(mug)))
     office.pay(bo, id)
-    expect paid_earlier(ann, id) == [false, false, true, false]
+    expect paid_earlier_labels(ann, id) == [false, false, true, false]
     for person in [bo, di] {
       expect person.send(Server.group.roster(id)).people.all(it => it.paid_earlier is none)
     }
