@@ -91,7 +91,7 @@ test "no reply tells a share of a gift that isn't the chosen one" with scenarios
     )
 
     choose_and_undo(ann, [ann, cy], id, mug)
-    ann.send(Server.choosing.choose(id, Seen.of(mug)))
+    office.choose(ann, id, "Mug")
     office.change_price(ann, id, 27)
   })
 }
@@ -111,7 +111,7 @@ test "no reply tells the organizer a share, even as it's paid" with scenarios {
 
     teapot = office.add_gift(ann, id, "Teapot", 80)
     choose_and_undo(ann, [ann, bo], id, teapot)
-    ann.send(Server.choosing.choose(id, Seen.of(teapot)))
+    office.choose(ann, id, "Teapot")
     expect ann.send(Server.reminders.send(id)) == ["Bo", "Cy"]
     for person in [bo, ann] { office.pay(person, id) }
     look([ann], id)
@@ -140,13 +140,10 @@ test "no reply tells a share to another contributor or a latecomer" with scenari
 
     hamper = office.add_gift(ann, id, "Hamper", 130)
     choose_and_undo(ann, [bo, di, ed], id, hamper)
-    ann.send(Server.choosing.choose(id, Seen.of(hamper)))
+    office.choose(ann, id, "Hamper")
     expect di.send(Server.group.leave(id)) fails e and e.kind is :invalid
     flo.send(Server.group.leave(id))
-    for person in [flo, gus] {
-      _ = person.send(Server.group.join(office.invite_code(ann, id)))
-    }
-
+    for person in [flo, gus] { office.join(person, ann, id) }
     for person in [bo, ed] { office.pay(person, id) }
     for person in [flo, gus] { expect office.pay(person, id) fails e and e.kind is :invalid }
     expect di.send(Server.payments.progress(id)).own_share?.amount == 45
@@ -171,7 +168,7 @@ test "no reply tells what someone else has paid, through a new price and an undo
 
     teapot = office.add_gift(ann, id, "Teapot", 85)
     choose_and_undo(ann, [ann], id, teapot)
-    ann.send(Server.choosing.choose(id, Seen.of(teapot)))
+    office.choose(ann, id, "Teapot")
     for person in [ann, bo, cy] { office.pay(person, id) }
     look([ann, di], id)
     office.change_price(ann, id, 91)
@@ -201,7 +198,7 @@ test "no reply tells the amount of someone else's correction" with scenarios {
     )
 
     look([ann, cy], id)
-    ann.send(Server.choosing.choose(id, Seen.of(teapot)))
+    office.choose(ann, id, "Teapot")
     expect ann.send(Server.reminders.send(id)) == ["Bo", "Cy"]
     look([ann, cy], id)
     office.undo(ann, id)
@@ -222,17 +219,15 @@ fn look(people: [TestClient], id: Str) {
 // Sends the mutations whose arguments `two_worlds` can't make up, and leaves nothing chosen.
 fn choose_and_undo(organizer: TestClient, payers: [TestClient], id: Str, gift: Gift) {
   office.edit_gift(organizer, id, gift.id, gift.idea)
-  organizer.send(Server.choosing.choose(id, Seen.of(gift)))
-  choice_id = office.choice_id(organizer, id)
+  office.choose(organizer, id, gift.idea.name)
   office.change_price(organizer, id, gift.idea.price)
   for payer in payers {
     office.sign(payer, id, "All the best")
-    for is_paid in [true, false] {
-      payer.send(Server.payments.set_paid(id, Seen.of(choice_id), is_paid))
-    }
+    office.pay(payer, id)
+    office.unmark(payer, id)
   }
 
-  organizer.send(Server.choosing.undo(id, choice_id))
+  office.undo(organizer, id)
 }
 
 fn change_limits(team: Office, bo: Limit, cy: Limit) -> Reply {
@@ -267,11 +262,12 @@ fn set_up_users(name: Str) -> Customer {
 fn use_a_collection(user: TestClient, name: Str) -> TestClient {
   id = user.send(Server.collections.start(Details { recipient: "friend of {name}" }, :usd))
   colleague = office.newcomer(user, id, "colleague-{name}")
-  decide_as_the_page_does(user, colleague, id)
+  colleague_id = office.person_id(user, id, "colleague-{name}")
+  decide_as_the_page_does(user, colleague, colleague_id, id)
   colleague.send(Server.group.leave(id))
-  _ = colleague.send(Server.group.join(office.invite_code(user, id)))
-  user.send(Server.group.remove(id, user.send(Server.group.roster(id)).people[1].id))
-  _ = colleague.send(Server.group.join(office.invite_code(user, id)))
+  office.join(colleague, user, id)
+  user.send(Server.group.remove(id, colleague_id))
+  office.join(colleague, user, id)
   office.set_limit(colleague, id, 2)
   office.set_how_to_pay(user, id, "envelope of {name}")
   gift = office.add_gift(user, id, "gift from {name}", 5)
@@ -281,13 +277,11 @@ fn use_a_collection(user: TestClient, name: Str) -> TestClient {
   user.send(Server.gifts.remove(id, Seen.of(office.add_gift(user, id, "spare of {name}", 9))))
   office.sign(colleague, id, "love from {name}")
   office.set_limit(user, id, if name == access_test.names[0] { 12_345.67 } else { 76_543.21 })
-  user.send(Server.choosing.choose(id, Seen.of(Gift { ..gift, idea: linked })))
+  office.choose(user, id, linked.name)
   office.change_price(user, id, 6)
   user.send(Server.payments.correct_record(id, 3))
-  choice_id = office.choice_id(user, id)
-  for is_paid in [true, false] {
-    user.send(Server.payments.set_paid(id, Seen.of(choice_id), is_paid))
-  }
+  office.pay(user, id)
+  office.unmark(user, id)
 
   // The record that this leaves is the only thing of theirs that `payments.progress` shows.
   office.change_price(user, id, if name == access_test.names[0] { 1_234.56 } else { 6_543.21 })
@@ -297,10 +291,9 @@ fn use_a_collection(user: TestClient, name: Str) -> TestClient {
 }
 
 // These say which decision they follow, so each works only once. The ones above can be replayed.
-fn decide_as_the_page_does(user: TestClient, colleague: TestClient, id: Str) {
-  colleague_id = user.send(Server.group.roster(id)).people[1].id
+fn decide_as_the_page_does(user: TestClient, colleague: TestClient, colleague_id: Str, id: Str) {
   colleague.send(Server.group.leave(id, follows: last_decision(colleague, id)))
-  _ = colleague.send(Server.group.join(office.invite_code(user, id)))
+  office.join(colleague, user, id)
   first_limit = Edit<Limit?>.of(none, 1)
   _ = colleague.send(Server.limits.set(id, first_limit, follows: last_decision(colleague, id)))
   pin = Seen.of(office.add_gift(user, id, "pin", 1))
@@ -312,7 +305,7 @@ fn decide_as_the_page_does(user: TestClient, colleague: TestClient, id: Str) {
   user.send(Server.payments.erase_record(id, follows: last_decision(user, id)))
   user.send(Server.choosing.undo(id, office.choice_id(user, id), follows: last_decision(user, id)))
   user.send(Server.group.remove(id, colleague_id, follows: last_decision(user, id)))
-  _ = colleague.send(Server.group.join(office.invite_code(user, id)))
+  office.join(colleague, user, id)
 }
 
 fn last_decision(person: TestClient, id: Str) -> Text {

@@ -195,7 +195,7 @@ fn set_up(first_limits: [FewCents]) -> Scene {
 
   for id in ids {
     for at, client in reverse clients {
-      _ = client.send(Server.group.join(office.invite_code(organizer, id)))
+      office.join(client, organizer, id)
       office.set_limit(client, id, if id == ids[1] { Money.units(first_limits[at]) } else { 500 })
     }
   }
@@ -223,8 +223,7 @@ fn Scene.send(edit self, step: Step) {
   choice_id = organizer.send(Server.collections.overview(@id)).choice?.id else "none"
   match step {
     :set_limit(person, cents) => office.set_limit(@clients[Int(person)], @id, Money.units(cents))
-    :choose(present) =>
-      organizer.send(Server.choosing.choose(@id, Seen.of(@presents(organizer)[Int(present)].gift)))
+    :choose(present) => office.choose(organizer, @id, present.name)
     :change_price(cents) =>
       organizer.send(Server.choosing.change_price(@id, Seen.of(choice_id), Money.units(cents)))
     :undo => organizer.send(Server.choosing.undo(@id, choice_id))
@@ -235,9 +234,8 @@ fn Scene.send(edit self, step: Step) {
     :erase_record(person) => @clients[Int(person)].send(Server.payments.erase_record(@id))
     :leave_and_return(person) => @clients[Int(person)].send(Server.group.leave(@id))
     :remove_and_return(person) => {
-      roster = organizer.send(Server.group.roster(@id))
-      listed = roster.people.first_where(it => it.name == person.name) else panic("not listed")
-      organizer.send(Server.group.remove(@id, listed.id, will_refund: true))
+      person_id = office.person_id(organizer, @id, person.name)
+      organizer.send(Server.group.remove(@id, person_id, will_refund: true))
     }
     :set_disabled(person, is_disabled) => @set_disabled(person, is_disabled)
     :remind(person) => @reminded = @clients[Int(person)].send(Server.reminders.send(@id))
@@ -250,7 +248,7 @@ fn Scene.send(edit self, step: Step) {
 
   if step is :leave_and_return(person) | :remove_and_return(person) {
     @set_disabled(person, false)
-    _ = @clients[Int(person)].send(Server.group.join(office.invite_code(organizer, @id)))
+    office.join(@clients[Int(person)], organizer, @id)
   }
 }
 

@@ -62,8 +62,8 @@ test "a choice locks all that the shares depend on, until it's undone" with scen
   play(() => {
     Office { id, ann, bo, .. } = office.with_choice()
     late = office.newcomer(ann, id, "Di")
-    teapot = Seen.of(ann.send(Server.gifts.list(id))[0].gift)
-    bo_id = ann.send(Server.group.roster(id)).people[1].id
+    teapot = Seen.of(office.gift(ann, id, "Teapot"))
+    bo_id = office.person_id(ann, id, "Bo")
     expect set_limit(bo, id, 5) fails e and e.message.contains("limits are locked")
     expect set_limit(late, id, 5) fails e and e.message.contains("limits are locked")
     expect bo.send(Server.group.leave(id)) fails e and e.message.contains("has to stay")
@@ -139,7 +139,7 @@ test "the question that the organizer agrees to counts everyone who gets no shar
       :leaves | :leaves_and_returns => bo.send(Server.group.leave(id))
     }
 
-    if change is :leaves_and_returns { _ = bo.send(Server.group.join(office.invite_code(ann, id))) }
+    if change is :leaves_and_returns { office.join(bo, ann, id) }
     var question = ""
     while tab.is_visible("Choose it") {
       wait(2s)
@@ -156,12 +156,12 @@ test "the question that the organizer agrees to counts everyone who gets no shar
 test "a contributor is told if their lower limit came too late" with scenarios, test_tabs {
   play(() => {
     Office { id, ann, cy, .. } = office.with_limits()
-    teapot = add_gift(ann, id, "Teapot", 85)
+    _ = add_gift(ann, id, "Teapot", 85)
     tab = cy.open_tab("/collections/{id}")
     tab.type("Your limit", "5")
     tab.set_network(:late_request(2s))
     tab.click("Save limit")
-    ann.send(Server.choosing.choose(id, Seen.of(teapot)))
+    office.choose(ann, id, "Teapot")
     expect becomes_true(10s, () => tab.has_text(css("body"), "so limits are locked"))
     expect becomes_true(10s, () => tab.texts(css(".amount")) == ["$35.00"])
   })

@@ -3,7 +3,6 @@ import tasks
 import test_tabs { css }
 import server/scenarios { TestClient, kill, stored_rows, wait }
 import ./account { joined }
-import ./choosing
 import ./group
 import ./main { play }
 import ./office { Office, Shortlist }
@@ -112,7 +111,7 @@ fn start_one(person: TestClient) -> Text {
 test "one account organizes at most 50 collections at a time" with scenarios, test_tabs {
   play(() => {
     (ann, bo) = (joined("Ann"), joined("Bo"))
-    _ = ann.send(Server.group.join(office.invite_code(bo, start_one(bo))))
+    office.join(ann, bo, start_one(bo))
     ids = List.filled_by(50, _ => start_one(ann))
     refusal = "You can organize up to 50 collections at a time. Delete an old one first."
     expect start_one(ann) fails e and e.message == refusal
@@ -123,7 +122,7 @@ test "one account organizes at most 50 collections at a time" with scenarios, te
     tab.click("Start collecting")
     expect tab.is_visible(refusal)
 
-    _ = ann.send(Server.group.join(office.invite_code(bo, start_one(bo))))
+    office.join(ann, bo, start_one(bo))
     ann.send(Server.collections.delete(ids[0]))
     _ = start_one(ann)
     expect start_one(ann) fails e and e.message == refusal
@@ -151,10 +150,10 @@ fn row_counts() -> List<Int> {
 test "a collection with a chosen gift is deleted only once every share is marked"
     with scenarios, test_tabs {
   play(() => {
-    Shortlist { id, ann, bo, cy, di, teapot, .. } = office.with_shortlist()
+    Shortlist { id, ann, bo, cy, di, .. } = office.with_shortlist()
     code = office.invite_code(ann, id)
     office.sign(di, id, "All the best")
-    ann.send(Server.choosing.choose(id, Seen.of(teapot)))
+    office.choose(ann, id, "Teapot")
     tab = ann.open_tab("/collections/{id}/edit")
     for person in [ann, bo, cy] {
       expect tab.is_visible("You can once every share is marked as paid.")
@@ -166,7 +165,7 @@ test "a collection with a chosen gift is deleted only once every share is marked
     expect bo.send(Server.collections.delete(id)) fails e and e.kind is :forbidden
     tab.click("Delete this collection")
     expect tab.has_text(css("dialog"), "Its card goes too")
-    bo.send(Server.payments.set_paid(id, Seen.of(office.choice_id(bo, id)), false))
+    office.unmark(bo, id)
     wait(2s)
     tab.click("Delete it")
     expect tab.has_text(css("body"), "Every share has to be marked as paid first.")
@@ -184,9 +183,9 @@ test "a collection with a chosen gift is deleted only once every share is marked
 
 test "an unmarked share of zero stops a deletion like any other" with scenarios {
   play(() => {
-    Shortlist { id, ann, bo, cy, teapot, .. } = office.with_shortlist()
+    Shortlist { id, ann, bo, cy, .. } = office.with_shortlist()
     office.set_limit(cy, id, 0)
-    ann.send(Server.choosing.choose(id, Seen.of(teapot)))
+    office.choose(ann, id, "Teapot")
     for person in [ann, bo] { office.pay(person, id) }
     expect ann.send(Server.collections.delete(id)) fails e and e.kind is :forbidden
   })

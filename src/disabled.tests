@@ -22,7 +22,7 @@ test "no gift is chosen until someone whose account is disabled has been removed
     wait(1m)
     expect since.outgoing_calls("MAIL").is_empty()
 
-    ann.send(Server.group.remove(id, ann.send(Server.group.roster(id)).people[2].id))
+    ann.send(Server.group.remove(id, office.person_id(ann, id, "Cy")))
     ann.send(choosing)
     expect office.shares([ann, bo], id) == [45, 40]
     wait(1m)
@@ -71,9 +71,9 @@ test "only the organizer is shown whose account is disabled" with scenarios, tes
 test "disabling someone with no limit, or after the choice, changes no share"
     with scenarios, test_tabs {
   play(() => {
-    Shortlist { id, ann, bo, teapot, .. } = office.with_shortlist()
+    Shortlist { id, ann, bo, .. } = office.with_shortlist()
     disable("Di")
-    ann.send(Server.choosing.choose(id, Seen.of(teapot)))
+    office.choose(ann, id, "Teapot")
     tab = ann.open_tab("/collections/{id}")
     disable("Cy")
     wait(2s)

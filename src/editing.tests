@@ -149,7 +149,7 @@ test "a held-up edit doesn't overrule a save that was made in some other way"
     if detour is :signs_and_rejoins {
       office.sign(bo, id, thing.late)
       bo.send(Server.group.leave(id))
-      _ = bo.send(Server.group.join(office.invite_code(ann, id)))
+      office.join(bo, ann, id)
     } else {
       office.choose(ann, id, "Teapot")
       if detour is :new_price_and_back { office.change_price(ann, id, 91) }

@@ -2,7 +2,6 @@ import test_tabs { css }
 import server/scenarios { TestClient, becomes_true }
 import ../share/money { Money }
 import ./account { joined }
-import ./choosing
 import ./collections { Details }
 import ./group
 import ./limits
@@ -71,13 +70,13 @@ test "a new limit that leaves the same gifts affordable changes nothing for othe
 
 test "a choice gives exact shares of that gift, and the others keep their ranges" with scenarios {
   play(() => {
-    Shortlist { id, ann, bo, cy, di, mug, teapot } = office.with_shortlist()
-    ann.send(Server.choosing.choose(id, Seen.of(mug)))
+    Shortlist { id, ann, bo, cy, di, .. } = office.with_shortlist()
+    office.choose(ann, id, "Mug")
     expect office.shares([ann, bo, cy, di], id) == [10, 10, 10]
     expect quotes(bo, id) == [between(10, 30), between(28.33, 40), :out_of_reach]
 
-    ann.send(Server.choosing.undo(id, office.choice_id(ann, id)))
-    ann.send(Server.choosing.choose(id, Seen.of(teapot)))
+    office.undo(ann, id)
+    office.choose(ann, id, "Teapot")
     expect office.shares([ann, bo, cy, di], id) == [37.50, 37.50, 10]
   })
 }

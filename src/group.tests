@@ -1,7 +1,6 @@
 import test_tabs { css, open_tab }
 import server/scenarios { TestClient, anonymous, becomes_true }
 import ./account { join_by_form, joined, signed_in }
-import ./choosing
 import ./gifts
 import ./main { play }
 import ./office { invite_code, Office }
@@ -38,7 +37,7 @@ test "someone who is removed can't come back by the old link" with scenarios {
   play(() => {
     Office { id, ann, bo, cy } = office.gathered()
     old_code = invite_code(ann, id)
-    removing = Server.group.remove(id, ann.send(Server.group.roster(id)).people[2].id)
+    removing = Server.group.remove(id, office.person_id(ann, id, "Cy"))
     expect bo.send(removing) fails e and e.kind is :forbidden
     ann.send(removing)
     expect names(ann, id) == ["Ann", "Bo"]
@@ -51,7 +50,7 @@ test "anyone but the organizer can leave" with scenarios {
     Office { id, ann, bo, .. } = office.gathered()
     bo.send(Server.group.leave(id))
     expect ann.send(Server.group.leave(id)) fails e and e.kind is :forbidden
-    own_id = ann.send(Server.group.roster(id)).people[0].id
+    own_id = office.person_id(ann, id, "Ann")
     expect ann.send(Server.group.remove(id, own_id)) fails e and e.kind is :invalid
     expect names(ann, id) == ["Ann", "Cy"]
   })
@@ -112,10 +111,10 @@ test "200 people can share the dearest gift, and one more is turned away" with s
     for number in 4..=200 { people.push(office.newcomer(ann, id, "person{number}")) }
 
     for person in people { office.set_limit(person, id, 100_000) }
-    boat = office.add_gift(ann, id, "Boat", 100_000)
+    _ = office.add_gift(ann, id, "Boat", 100_000)
     expect bo.send(Server.gifts.list(id))[0].quote
       == :affordable(access.ShareRange { low: 500, high: 100_000 })
-    ann.send(Server.choosing.choose(id, calls.Seen.of(boat)))
+    office.choose(ann, id, "Boat")
     expect office.shares([bo], id) == [500]
     expect office.newcomer(ann, id, "extra") fails e and e.message.contains("is full")
   })

@@ -1,15 +1,12 @@
 // A page keeps sending a request through an outage. Meanwhile its user may do the same thing on
 // their phone, and then take it back. Everything then looks as it did when the page asked.
-import calls { Seen }
 import test_tabs { BrowserTab, css }
 import server/scenarios { TestClient, wait }
-import ./choosing
 import ./collections
-import ./gifts
 import ./group
 import ./limits
 import ./main { play }
-import ./office { Office, choice_id, set_limit }
+import ./office { Office, set_limit }
 import ./payments
 import ./screens { correct }
 
@@ -31,7 +28,7 @@ fn set_up(decision: Decision) -> Office {
   if decision is :first_limit { return office.gathered() }
   team = office.with_choice()
   if decision is :unmark | :erase_record { office.pay(team.bo, team.id) }
-  if decision is :raise_limit | :leave | :remove | :choose { undo(team) }
+  if decision is :raise_limit | :leave | :remove | :choose { office.undo(team.ann, team.id) }
   team
 }
 
@@ -73,29 +70,29 @@ fn make_and_take_back(team: Office, decision: Decision) {
     :first_limit => {
       set_limit(bo, id, 50)
       bo.send(Server.group.leave(id))
-      rejoin(team)
+      office.join(bo, ann, id)
     }
     :leave => {
       bo.send(Server.group.leave(id))
-      rejoin(team)
+      office.join(bo, ann, id)
       set_limit(bo, id, 10)
     }
     :remove => {
-      ann.send(Server.group.remove(id, ann.send(Server.group.roster(id)).people[1].id))
-      rejoin(team)
+      ann.send(Server.group.remove(id, office.person_id(ann, id, "Bo")))
+      office.join(bo, ann, id)
       set_limit(bo, id, 10)
     }
     :choose => {
-      choose(team)
-      undo(team)
+      office.choose(ann, id, "Teapot")
+      office.undo(ann, id)
     }
     :change_price => {
       office.change_price(ann, id, 91)
       office.change_price(ann, id, 85)
     }
     :undo => {
-      undo(team)
-      choose(team)
+      office.undo(ann, id)
+      office.choose(ann, id, "Teapot")
     }
     :correct_record => {
       bo.send(Server.payments.correct_record(id, 5))
@@ -105,25 +102,15 @@ fn make_and_take_back(team: Office, decision: Decision) {
       bo.send(Server.payments.erase_record(id))
       office.pay(bo, id)
     }
-    :mark | :unmark => {
-      for is_paid in [decision is :mark, decision is :unmark] {
-        bo.send(Server.payments.set_paid(id, Seen.of(choice_id(bo, id)), is_paid))
-      }
+    :mark => {
+      office.pay(bo, id)
+      office.unmark(bo, id)
+    }
+    :unmark => {
+      office.unmark(bo, id)
+      office.pay(bo, id)
     }
   }
-}
-
-fn rejoin(team: Office) {
-  _ = team.bo.send(Server.group.join(office.invite_code(team.ann, team.id)))
-}
-
-fn choose(team: Office) {
-  teapot = team.ann.send(Server.gifts.list(team.id))[0].gift
-  team.ann.send(Server.choosing.choose(team.id, Seen.of(teapot)))
-}
-
-fn undo(team: Office) {
-  team.ann.send(Server.choosing.undo(team.id, choice_id(team.ann, team.id)))
 }
 
 fn all_that_is_owed(person: TestClient, id: Str) -> List<Text> {
@@ -166,7 +153,7 @@ test "a deletion that was held up doesn't erase a choice that was made and paid 
     laptop = team.ann.open_tab("/collections/{team.id}/edit")
     laptop.set_network(:offline)
     for label in ["Delete this collection", "Delete it"] { laptop.click(label) }
-    choose(team)
+    office.choose(team.ann, team.id, "Teapot")
     for person in [team.ann, team.bo, team.cy] { office.pay(person, team.id) }
 
     laptop.set_network(:ok)

@@ -81,7 +81,7 @@ test "a stranger can't name a limit, and someone who leaves takes theirs along" 
 
     set_limit(bo, id, 10)
     bo.send(Server.group.leave(id))
-    _ = bo.send(Server.group.join(office.invite_code(ann, id)))
+    office.join(bo, ann, id)
     expect bo.send(Server.limits.mine(id)) is none
   })
 }

@@ -1,10 +1,7 @@
-import calls { Seen }
 import server/scenarios {
   Checkpoint, OutgoingCall, checkpoint, kill, last_as_reply, now, set_peer, start, wait,
 }
-import ./choosing
 import ./collections
-import ./gifts
 import ./main { play }
 import ./office { Office }
 
@@ -13,7 +10,8 @@ test "those with a share are told of a choice and its undoing, with no amounts" 
     Office { id, ann, .. } = office.with_limits()
     _ = office.newcomer(ann, id, "Di")
     since = checkpoint()
-    ann.send(Server.choosing.choose(id, Seen.of(office.add_gift(ann, id, "Teapot", 85))))
+    _ = office.add_gift(ann, id, "Teapot", 85)
+    office.choose(ann, id, "Teapot")
     wait(20s)
     expect ["Ann", "Bo", "Cy", "Di"].map(
       name => since.outgoing_calls("MAIL {name}@example.com").size
@@ -26,7 +24,7 @@ test "those with a share are told of a choice and its undoing, with no amounts" 
       "https://app.example/collections/{id}",
     ]
 
-    ann.send(Server.choosing.undo(id, office.choice_id(ann, id)))
+    office.undo(ann, id)
     wait(20s)
     undone = last_as_reply(since.outgoing_calls("MAIL Bo@example.com"))
     expect undone.header("subject") == "Please hold off paying"
@@ -38,13 +36,11 @@ test "those with a share are told of a choice and its undoing, with no amounts" 
   })
 }
 
-// Undoes the choice if there is one, and otherwise chooses the first gift.
+// Undoes the choice if there is one, and otherwise chooses the teapot.
 fn change_mind(team: Office) {
   Office { id, ann, .. } = team
-  match ann.send(Server.collections.overview(id)).choice {
-    some(choice) => ann.send(Server.choosing.undo(id, choice.id))
-    none => ann.send(Server.choosing.choose(id, Seen.of(ann.send(Server.gifts.list(id))[0].gift)))
-  }
+  is_chosen = ann.send(Server.collections.overview(id)).choice is not none
+  if is_chosen { office.undo(ann, id) } else { office.choose(ann, id, "Teapot") }
 }
 
 test "an organizer who keeps choosing and undoing doesn't flood anyone's inbox" with scenarios {

@@ -27,8 +27,12 @@ pub fn invite_code(organizer: TestClient, id: Str) -> Text {
 
 pub fn newcomer(organizer: TestClient, id: Str, name: Str) -> TestClient {
   person = joined(name)
-  _ = person.send(Server.group.join(invite_code(organizer, id)))
+  join(person, organizer, id)
   person
+}
+
+pub fn join(person: TestClient, organizer: TestClient, id: Str) {
+  _ = person.send(Server.group.join(invite_code(organizer, id)))
 }
 
 pub fn set_limit(person: TestClient, id: Str, limit: Limit) {
@@ -53,8 +57,8 @@ pub fn with_limits() -> Office {
 // Ann has chosen a teapot for 85, of which she pays 40, Bo pays 10 and Cy pays 35.
 pub fn with_choice() -> Office {
   team = with_limits()
-  teapot = add_gift(team.ann, team.id, "Teapot", 85)
-  team.ann.send(Server.choosing.choose(team.id, Seen.of(teapot)))
+  _ = add_gift(team.ann, team.id, "Teapot", 85)
+  choose(team.ann, team.id, "Teapot")
   team
 }
 
@@ -98,10 +102,14 @@ pub fn unmark(person: TestClient, id: Str) {
   person.send(Server.payments.set_paid(id, Seen.of(choice_id(person, id)), false))
 }
 
-// Chooses the gift as it's listed now.
+// The gift as it's listed now.
+pub fn gift(person: TestClient, id: Str, name: Str) -> Gift {
+  listed = person.send(Server.gifts.list(id)).first_where(it => it.gift.idea.name == name)
+  listed?.gift else panic("not listed")
+}
+
 pub fn choose(organizer: TestClient, id: Str, name: Str) {
-  listed = organizer.send(Server.gifts.list(id)).first_where(it => it.gift.idea.name == name)
-  organizer.send(Server.choosing.choose(id, Seen.of(listed?.gift else panic("not listed"))))
+  organizer.send(Server.choosing.choose(id, Seen.of(gift(organizer, id, name))))
 }
 
 // The shortlist after Ann has chosen the teapot, so the shares are 37.50, 37.50 and 10.

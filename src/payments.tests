@@ -43,8 +43,9 @@ test "a payment for one choice doesn't count for the next" with scenarios {
   play(() => {
     Office { id, ann, bo, .. } = office.with_choice()
     first = choice_id(ann, id)
-    ann.send(Server.choosing.undo(id, first))
-    ann.send(Server.choosing.choose(id, Seen.of(office.add_gift(ann, id, "Book", 12))))
+    office.undo(ann, id)
+    _ = office.add_gift(ann, id, "Book", 12)
+    office.choose(ann, id, "Book")
     expect bo.send(Server.payments.set_paid(id, Seen.of(first), true)) fails e
       and e.message.contains("undone since you saw it")
   })
@@ -55,16 +56,17 @@ test "someone who went off to pay one share doesn't mark another when they come 
   is_hidden = each(true, false)
   play(() => {
     Office { id, ann, cy, .. } = office.with_limits()
-    (book, teapot) = (office.add_gift(ann, id, "Book", 12), office.add_gift(ann, id, "Teapot", 85))
-    ann.send(Server.choosing.choose(id, Seen.of(book)))
+    _ = office.add_gift(ann, id, "Book", 12)
+    _ = office.add_gift(ann, id, "Teapot", 85)
+    office.choose(ann, id, "Book")
     tab = cy.open_tab("/collections/{id}")
     expect tab.texts(css(".amount")) == ["$4.00"]
 
     if is_hidden { tab.hide() }
     wait(1m)
-    ann.send(Server.choosing.undo(id, choice_id(ann, id)))
+    office.undo(ann, id)
     wait(1m)
-    ann.send(Server.choosing.choose(id, Seen.of(teapot)))
+    office.choose(ann, id, "Teapot")
     if is_hidden { tab.show() }
     wait(1s)
     tab.click("Mark as paid")
@@ -82,7 +84,8 @@ test "someone who watched the first choice being made marks their share at one p
   play(() => {
     Office { id, ann, cy, .. } = office.with_limits()
     tab = cy.open_tab("/collections/{id}")
-    ann.send(Server.choosing.choose(id, Seen.of(office.add_gift(ann, id, "Book", 12))))
+    _ = office.add_gift(ann, id, "Book", 12)
+    office.choose(ann, id, "Book")
     wait(2s)
     tab.click("Mark as paid")
     expect tab.is_visible("1 of 3 paid")
@@ -146,7 +149,8 @@ test "a share of zero looks like any other to the organizer" with scenarios, tes
   play(() => {
     Office { id, ann, bo, .. } = office.with_limits()
     office.set_limit(bo, id, 0)
-    ann.send(Server.choosing.choose(id, Seen.of(office.add_gift(ann, id, "Book", 12))))
+    _ = office.add_gift(ann, id, "Book", 12)
+    office.choose(ann, id, "Book")
     (organizer, tab) = (ann.open_tab("/collections/{id}"), bo.open_tab("/collections/{id}"))
     expect tab.texts(css(".amount")) == ["$0.00"]
     expect organizer.texts(css(".people .badge")) == ["Not yet", "Not yet", "Not yet"]
@@ -167,9 +171,9 @@ test "the organizer can say how to pay after choosing" with scenarios, test_tabs
 test "an unpaid share above zero says whom to pay, unless it's the organizer's"
     with scenarios, test_tabs {
   play(() => {
-    Shortlist { id, ann, bo, cy, di, teapot, .. } = office.with_shortlist()
+    Shortlist { id, ann, bo, cy, di, .. } = office.with_shortlist()
     office.set_limit(cy, id, 0)
-    ann.send(Server.choosing.choose(id, Seen.of(teapot)))
+    office.choose(ann, id, "Teapot")
     tabs = [ann, bo, cy, di].map(person => person.open_tab("/collections/{id}"))
     expect tabs.map(tab => tab.is_visible("Pay Ann")) == [false, true, false, false]
     tabs[1].click("Mark as paid")

@@ -1,4 +1,3 @@
-import calls { Seen }
 import tasks
 import test_tabs { BrowserTab, css }
 import server/scenarios {
@@ -7,9 +6,7 @@ import server/scenarios {
 }
 import ../share/money { Limit, Price }
 import ./account { joined, signed_in }
-import ./choosing
 import ./collections { Details }
-import ./gifts { Gift }
 import ./group
 import ./main { play }
 import ./office { Office }
@@ -25,7 +22,6 @@ data Team {
   cy: TestClient,
   di: TestClient,
   ed: TestClient,
-  teapot: Gift,
 }
 
 fn undecided() -> Team {
@@ -34,10 +30,10 @@ fn undecided() -> Team {
   office.set_limit(ann, id, 50)
   office.set_limit(bo, id, 40)
   office.set_limit(cy, id, 10)
-  Team { teapot: office.add_gift(ann, id, "Teapot", 85), id, ann, bo, cy, di, ed }
+  _ = office.add_gift(ann, id, "Teapot", 85)
+  Team { id, ann, bo, cy, di, ed }
 }
 
-fn Team.choose(self) { @ann.send(Server.choosing.choose(@id, Seen.of(@teapot))) }
 fn Team.remind(self) -> List<Text> { @ann.send(Server.reminders.send(@id)) }
 
 fn subjects(since: Checkpoint, name: Str) -> List<Text> {
@@ -78,7 +74,7 @@ test "only the organizer reminds those who haven't named a limit" with scenarios
 test "once a gift is chosen, a reminder goes to unmarked shares, and changes none" with scenarios {
   play(() => {
     team = undecided()
-    team.choose()
+    office.choose(team.ann, team.id, "Teapot")
     office.pay(team.cy, team.id)
     tables = ["limits", "payments", "paid_earlier", "contributors"]
     (before, since) = (tables.map(name => stored_rows(name)), checkpoint())
@@ -108,13 +104,13 @@ test "a collection sends one reminder in 24 hours, across a choice and a restart
   play(() => {
     team = undecided()
     other = team.ann.send(Server.collections.start(Details { recipient: "Omar" }, :usd))
-    _ = team.bo.send(Server.group.join(office.invite_code(team.ann, other)))
+    office.join(team.bo, team.ann, other)
     expect team.remind() == ["Di", "Ed"]
     monday = checkpoint()
     expect team.remind() fails e
       and e.message == "You can send one reminder in 24 hours. The next can go in 24 hours."
     wait(20s)
-    team.choose()
+    office.choose(team.ann, team.id, "Teapot")
     kill()
     start([])
 
@@ -147,7 +143,7 @@ test "of reminders that are sent at the same time, one goes" with scenarios {
 test "finding nobody to remind doesn't count as a reminder" with scenarios {
   play(() => {
     (team, since) = (undecided(), checkpoint())
-    team.choose()
+    office.choose(team.ann, team.id, "Teapot")
     for person in [team.bo, team.cy] { office.pay(person, team.id) }
     expect team.remind() == [] and received(since) == [0, 0, 0, 0, 0]
     office.unmark(team.bo, team.id)
@@ -166,7 +162,7 @@ test "who is reminded doesn't show whose share is zero, covered or due a refund"
   play(() => {
     (team, since) = (undecided(), checkpoint())
     office.set_limit(team.cy, team.id, limit)
-    team.choose()
+    office.choose(team.ann, team.id, "Teapot")
     if limit > 0 { office.pay(team.cy, team.id) }
     office.change_price(team.ann, team.id, price)
     expect team.remind() == ["Bo", "Cy"] and received(since) == [0, 1, 1, 0, 0]
@@ -204,7 +200,7 @@ test "a held-up reminder to name a limit is dropped if that no longer applies" w
       :gift_is_chosen => {
         // Di then has a share to mark, but that isn't what she was to be asked.
         office.set_limit(team.di, team.id, 5)
-        team.choose()
+        office.choose(team.ann, team.id, "Teapot")
       }
       :deleted => team.ann.send(Server.collections.delete(team.id))
     })
@@ -223,12 +219,12 @@ test "a held-up reminder to mark a share is dropped if that no longer applies" w
   development = each(Development.all)
   play(() => {
     team = undecided()
-    team.choose()
+    office.choose(team.ann, team.id, "Teapot")
     counts = hold_up(team, () => {
       if development is :marks { office.pay(team.bo, team.id) }
       if development is :new_price { office.change_price(team.ann, team.id, 91) }
       if development is :undone | :chosen_again { office.undo(team.ann, team.id) }
-      if development is :chosen_again { team.choose() }
+      if development is :chosen_again { office.choose(team.ann, team.id, "Teapot") }
       if development is :organizer_is_disabled { disable("Ann") }
     })
 
@@ -256,7 +252,7 @@ test "a reminder doesn't replace news that's held up" with scenarios {
   play(() => {
     team = undecided()
     set_peer("smtp", :down)
-    team.choose()
+    office.choose(team.ann, team.id, "Teapot")
     expect team.remind() == ["Bo", "Cy"]
     wait(20s)
     since = checkpoint()
@@ -270,7 +266,7 @@ test "a reminder and the six emails of news don't use up each other's allowance"
   reminds_after = each(0, 7)
   play(() => {
     (team, since) = (undecided(), checkpoint())
-    team.choose()
+    office.choose(team.ann, team.id, "Teapot")
     for changes in 0..=7 {
       wait(20s)
       if changes == reminds_after { expect team.remind() == ["Bo", "Cy"] }
@@ -303,7 +299,7 @@ test "only the organizer has the button, and reads who was reminded, even after 
 test "a page that was drawn before a reminder can still mark a share" with scenarios, test_tabs {
   play(() => {
     team = undecided()
-    team.choose()
+    office.choose(team.ann, team.id, "Teapot")
     office.pay(team.cy, team.id)
     earlier_tabs = [team.open(team.bo), team.open(team.ann, browser: "phone")]
     for earlier in earlier_tabs { earlier.set_network(:offline) }
@@ -330,7 +326,7 @@ test "of two tabs, one sends the reminder, and the other says when the next can 
     expect received(since) == [0, 0, 0, 1, 1]
     expect not tabs.any(tab => tab.has_text(css("body"), "The next can go"))
 
-    team.choose()
+    office.choose(team.ann, team.id, "Teapot")
     move_clock(24h)
     tab = team.open(team.ann)
     tab.click("Send a reminder")
@@ -341,7 +337,7 @@ test "of two tabs, one sends the reminder, and the other says when the next can 
 test "the organizer reads that nobody needs reminding" with scenarios, test_tabs {
   play(() => {
     team = undecided()
-    team.choose()
+    office.choose(team.ann, team.id, "Teapot")
     for person in [team.bo, team.cy] { office.pay(person, team.id) }
     tab = team.open(team.ann)
     tab.click("Send a reminder")
@@ -355,7 +351,7 @@ test "the organizer reads that nobody needs reminding" with scenarios, test_tabs
 test "someone with more to pay at a new price gets both emails" with scenarios, test_tabs {
   play(() => {
     team = undecided()
-    team.choose()
+    office.choose(team.ann, team.id, "Teapot")
     for person in [team.bo, team.cy] { office.pay(person, team.id) }
     wait(20s)
     since = checkpoint()
@@ -381,7 +377,7 @@ test "five are named in the order that they joined, and a disabled account is sk
     // Their accounts are made in the opposite order.
     names: List<Text> = ["Flo", "Gus", "Hal", "Ivy", "Jo", "Kim", "Lee"]
     for person in names.reversed().map(name => joined(name)).reversed() {
-      _ = person.send(Server.group.join(office.invite_code(team.ann, team.id)))
+      office.join(person, team.ann, team.id)
     }
 
     (tab, since) = (team.open(team.ann), checkpoint())

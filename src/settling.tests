@@ -1,10 +1,7 @@
 // What people have paid so far, and how they settle up when plans change.
-import calls { Seen }
 import test_tabs { css }
 import server/scenarios { stored_rows, wait }
-import ./choosing
 import ./collections
-import ./gifts { Gift, Idea }
 import ./group
 import ./main { play }
 import ./office { Shortlist, paid_so_far }
@@ -102,7 +99,8 @@ test "when a gift sells out, what was paid for it counts toward the next"
     office.undo(ann, id)
     office.set_limit(bo, id, 20)
     office.set_limit(di, id, 30)
-    ann.send(Server.choosing.choose(id, Seen.of(office.add_gift(ann, id, "Vase", 100))))
+    _ = office.add_gift(ann, id, "Vase", 100)
+    office.choose(ann, id, "Vase")
     expect told(ann, id) == ["$40.00", "Your share is $40.00"]
     expect told(bo, id)
       == ["$20.00", "$37.50", "Get $17.50 back from Ann", "Get $17.50 back from Ann"]
@@ -114,14 +112,14 @@ test "when a gift sells out, what was paid for it counts toward the next"
 test "whoever might ask the organizer for a refund is warned of what that shows"
     with scenarios, test_tabs {
   play(() => {
-    Shortlist { id, ann, bo, cy, mug, .. } = office.with_two_paid()
+    Shortlist { id, ann, bo, cy, .. } = office.with_two_paid()
     office.pay(ann, id)
     office.undo(ann, id)
     warning = "Asking Ann for a refund shows them its amount."
     expect [ann, bo].map(it => it.open_tab("/collections/{id}").is_visible(warning))
       == [false, true]
 
-    ann.send(Server.choosing.choose(id, Seen.of(mug)))
+    office.choose(ann, id, "Mug")
     for path in ["/", "/collections/{id}"] {
       expect [ann, bo, cy].map(it => it.open_tab(path).is_visible(warning)) == [false, true, false]
     }
@@ -132,16 +130,16 @@ test "whoever might ask the organizer for a refund is warned of what that shows"
 
 test "a record of zero is a record like any other" with scenarios, test_tabs {
   play(() => {
-    Shortlist { id, ann, cy, teapot, .. } = office.with_shortlist()
+    Shortlist { id, ann, cy, .. } = office.with_shortlist()
     office.set_limit(cy, id, 0)
-    ann.send(Server.choosing.choose(id, Seen.of(teapot)))
+    office.choose(ann, id, "Teapot")
     office.pay(cy, id)
     office.undo(ann, id)
     expect cy.send(Server.group.leave(id)) fails e and e.message.contains("I have it all back")
     expect ann.send(Server.collections.delete(id)) fails e and e.kind is :forbidden
 
     office.set_limit(cy, id, 5)
-    ann.send(Server.choosing.choose(id, Seen.of(teapot)))
+    office.choose(ann, id, "Teapot")
     expect told(cy, id) == ["$5.00", "$0.00", "Pay Ann $5.00 more", "Pay Ann $5.00 more"]
   })
 }
@@ -149,7 +147,7 @@ test "a record of zero is a record like any other" with scenarios, test_tabs {
 test "with a record and no mark, the button says settled, whatever the difference is"
     with scenarios, test_tabs {
   play(() => {
-    Shortlist { id, ann, bo, cy, teapot, .. } = office.with_two_paid()
+    Shortlist { id, ann, bo, cy, .. } = office.with_two_paid()
     office.change_price(ann, id, 91)
     tabs = [ann, bo, cy].map(person => person.open_tab("/collections/{id}"))
     expect tabs.flat_map(tab => tab.texts(css(".private button.primary")))
@@ -159,11 +157,7 @@ test "with a record and no mark, the button says settled, whatever the differenc
     office.undo(ann, id)
     office.set_limit(cy, id, 0)
     office.set_limit(bo, id, 50)
-    ann.send(Server.choosing.choose(id, Seen.of(Gift {
-      ..teapot,
-      idea: Idea { ..teapot.idea, price: 91 },
-    })))
-
+    office.choose(ann, id, "Teapot")
     tab = cy.open_tab("/collections/{id}")
     expect tab.texts(css(".private button.primary")) == ["Mark as settled"]
     for label in ["I have it all back", "Erase it"] { tab.click(label) }
@@ -189,11 +183,11 @@ test "a record isn't erased after a question that didn't mention the money"
 test "only the organizer sees who has a record and no mark, with or without a gift"
     with scenarios, test_tabs {
   play(() => {
-    Shortlist { id, ann, bo, di, mug, .. } = office.with_two_paid()
+    Shortlist { id, ann, bo, di, .. } = office.with_two_paid()
     expect paid_earlier_labels(ann, id) == [false, false, false, false]
     office.undo(ann, id)
     expect paid_earlier_labels(ann, id) == [false, true, true, false]
-    ann.send(Server.choosing.choose(id, Seen.of(mug)))
+    office.choose(ann, id, "Mug")
     office.pay(bo, id)
     expect paid_earlier_labels(ann, id) == [false, false, true, false]
     for person in [bo, di] {
@@ -204,8 +198,7 @@ test "only the organizer sees who has a record and no mark, with or without a gi
 
 // Ann and Bo have marked their shares, and Cy was disabled before he did.
 fn with_one_disabled() -> Shortlist {
-  team = office.with_shortlist()
-  team.ann.send(Server.choosing.choose(team.id, Seen.of(team.teapot)))
+  team = office.with_teapot()
   for person in [team.ann, team.bo] { office.pay(person, team.id) }
   disable("Cy")
   team
@@ -213,13 +206,13 @@ fn with_one_disabled() -> Shortlist {
 
 test "when someone never pays, the others settle up without them" with scenarios, test_tabs {
   play(() => {
-    Shortlist { id, ann, bo, teapot, .. } = with_one_disabled()
+    Shortlist { id, ann, bo, .. } = with_one_disabled()
     expect office.change_price(ann, id, 80) fails e
       and e.message.starts_with("Cy's account is disabled")
       and e.message.ends_with("Undo the choice, and remove them first.")
     office.undo(ann, id)
     ann.send(Server.group.remove(id, office.person_id(ann, id, "Cy")))
-    ann.send(Server.choosing.choose(id, Seen.of(teapot)))
+    office.choose(ann, id, "Teapot")
     expect told(ann, id) == ["$45.00", "$37.50", "Put in $7.50 more", "Put in $7.50 more"]
     expect told(bo, id) == ["$40.00", "$37.50", "Pay Ann $2.50 more", "Pay Ann $2.50 more"]
     for person in [ann, bo] {
@@ -236,9 +229,9 @@ test "when someone never pays, the others settle up without them" with scenarios
 
 test "a disabled account's record can't be removed while a gift is chosen" with scenarios {
   play(() => {
-    Shortlist { id, ann, teapot, .. } = office.with_two_paid()
+    Shortlist { id, ann, .. } = office.with_two_paid()
     office.undo(ann, id)
-    ann.send(Server.choosing.choose(id, Seen.of(teapot)))
+    office.choose(ann, id, "Teapot")
     disable("Cy")
     expect ann.send(
       Server.group.remove(id, office.person_id(ann, id, "Cy"), will_refund: true)
