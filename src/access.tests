@@ -56,14 +56,14 @@ test "only staff can tell what a member's email address is" with scenarios {
 test "no reply gives away a limit, a total or a shortfall" with scenarios {
   set_time_limit(5m)
   two_worlds.run(play, worlds => {
-    Office { id, ann, bo, cy } = office.with_limits()
+    Office { id, ann, bo, cy, .. } = office.with_limits()
     teapot = office.add_gift(ann, id, "Teapot", 85)
     car = office.add_gift(ann, id, "Car", 9_000)
     _ = worlds.secretly_either(
       owner: bo,
       outsiders: [ann, cy, invited("mal").0, signed_in("admin"), anonymous()],
-      () => bo.post_call(Server.limits.set(id, Edit<Limit?>.of(10, 4_000))),
-      () => bo.post_call(Server.limits.set(id, Edit<Limit?>.of(10, 5_000))),
+      () => bo.post_call(Server.limits.set(id, Edit<Limit?>.of(40, 4_000))),
+      () => bo.post_call(Server.limits.set(id, Edit<Limit?>.of(40, 5_000))),
     )
 
     expect ann.send(Server.choosing.choose(id, Seen.of(car))) fails e and e.kind is :invalid
@@ -76,21 +76,20 @@ test "no reply gives away a limit, a total or a shortfall" with scenarios {
 // doesn't.
 const other_prices: [Str] = ["POST /_calls/choosing/change_price"]
 
-// The teapot would cost Ann 40 or 28.34, and Cy 35 or 28.33. The mug costs each 10 either way.
+// The teapot would cost Ann 37.50 or 28.34, and Bo 37.50 or 28.33. The mug costs each 10 either
+// way.
 test "no reply tells a share of a gift that isn't the chosen one" with scenarios {
   set_time_limit(5m)
   two_worlds.run(play, except: other_prices, worlds => {
-    Office { id, ann, bo, cy } = office.with_limits()
-    _ = office.add_gift(ann, id, "Teapot", 85)
-    mug = office.add_gift(ann, id, "Mug", 30)
+    Office { id, ann, bo, cy, .. } = office.with_shortlist()
     _ = worlds.secretly_either(
-      owner: bo,
-      outsiders: [ann, cy],
-      () => bo.post_call(Server.limits.set(id, Edit<Limit?>.of(10, 10))),
-      () => bo.post_call(Server.limits.set(id, Edit<Limit?>.of(10, 30))),
+      owner: cy,
+      outsiders: [ann, bo],
+      () => cy.post_call(Server.limits.set(id, Edit<Limit?>.of(10, 10))),
+      () => cy.post_call(Server.limits.set(id, Edit<Limit?>.of(10, 30))),
     )
 
-    choose_and_undo(ann, [ann, cy], id, mug)
+    choose_and_undo(ann, [ann, bo], id, office.gift(ann, id, "Mug"))
     office.choose(ann, id, "Mug")
     office.change_price(ann, id, 27)
   })
@@ -126,8 +125,8 @@ test "no reply tells a share to another contributor or a latecomer" with scenari
   set_time_limit(5m)
   two_worlds.run(play, worlds => {
     team = office.with_limits()
-    Office { id, ann, bo, .. } = team
-    (di, ed) = (office.newcomer(ann, id, "Di"), office.newcomer(ann, id, "Ed"))
+    Office { id, ann, bo, di, .. } = team
+    ed = office.newcomer(ann, id, "Ed")
     (flo, gus) = (office.newcomer(ann, id, "Flo"), invited("gus").0)
     office.set_limit(di, id, 60)
     office.set_limit(ed, id, 5)
@@ -156,8 +155,7 @@ test "no reply tells what someone else has paid, through a new price and an undo
   set_time_limit(5m)
   two_worlds.run(play, worlds => {
     team = office.with_limits()
-    Office { id, ann, bo, cy } = team
-    di = office.newcomer(ann, id, "Di")
+    Office { id, ann, bo, cy, di } = team
     office.set_limit(ann, id, 20)
     _ = worlds.secretly_either(
       owner: bo,
@@ -187,7 +185,7 @@ test "no reply tells what someone else has paid, through a new price and an undo
 test "no reply tells the amount of someone else's correction" with scenarios {
   set_time_limit(5m)
   two_worlds.run(play, worlds => {
-    Office { id, ann, bo, cy } = office.with_limits()
+    Office { id, ann, bo, cy, .. } = office.with_limits()
     teapot = office.add_gift(ann, id, "Teapot", 85)
     choose_and_undo(ann, [ann, cy], id, teapot)
     _ = worlds.secretly_either(
@@ -232,7 +230,7 @@ fn choose_and_undo(organizer: TestClient, payers: [TestClient], id: Str, gift: G
 
 fn change_limits(team: Office, bo: Limit, cy: Limit) -> Reply {
   office.set_limit(team.cy, team.id, cy)
-  team.bo.post_call(Server.limits.set(team.id, Edit<Limit?>.of(10, bo)))
+  team.bo.post_call(Server.limits.set(team.id, Edit<Limit?>.of(40, bo)))
 }
 
 // List what a lower role may use after `except`, so that a route that's added later is refused too.

@@ -6,7 +6,7 @@ import ./office { Office }
 
 test "people sign the card, and can take their message back" with scenarios, test_tabs {
   play(() => {
-    Office { id, ann, bo, .. } = office.with_choice()
+    Office { id, ann, bo, .. } = office.with_teapot()
     office.sign(ann, id, "Many happy returns")
     tab = bo.open_tab("/collections/{id}")
     tab.click("Open the card")

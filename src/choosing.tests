@@ -8,49 +8,49 @@ import ./gifts { Idea }
 import ./group
 import ./limits
 import ./main { play }
-import ./office { add_gift, choice_id, Office, set_limit }
+import ./office { choice_id, Office, set_limit }
 
 test "a lowered limit stops the choice only if it leaves the group short" with scenarios {
   play(() => {
-    Office { id, ann, cy, .. } = office.with_limits()
-    choosing = Server.choosing.choose(id, Seen.of(add_gift(ann, id, "Teapot", 85)))
-    set_limit(cy, id, 24.99)
+    Office { id, ann, bo, .. } = office.with_shortlist()
+    choosing = Server.choosing.choose(id, Seen.of(office.gift(ann, id, "Teapot")))
+    set_limit(bo, id, 24.99)
     expect ann.send(choosing) fails e and e.message.contains("no longer cover “Teapot”")
     expect ann.send(Server.collections.overview(id)).choice is none
 
-    set_limit(cy, id, 25)
+    set_limit(bo, id, 25)
     ann.send(choosing)
-    expect office.shares([cy], id) == [25]
+    expect office.shares([bo], id) == [25]
   })
 }
 
 test "if a choice races a lowered limit, exactly one of them is saved" with scenarios {
   play(() => {
-    Office { id, ann, cy, .. } = office.with_limits()
-    choosing = Server.choosing.choose(id, Seen.of(add_gift(ann, id, "Teapot", 85)))
-    lowering = Server.limits.set(id, Edit<Limit?>.of(35, 5))
+    Office { id, ann, bo, .. } = office.with_shortlist()
+    choosing = Server.choosing.choose(id, Seen.of(office.gift(ann, id, "Teapot")))
+    lowering = Server.limits.set(id, Edit<Limit?>.of(40, 5))
     simulate(only: [], () => {
       replies = tasks.map_index(2, i => if i == 0 {
         ann.post_call(choosing)
       } else {
-        cy.post_call(lowering)
+        bo.post_call(lowering)
       })
 
       is_chosen = ann.send(Server.collections.overview(id)).choice is not none
       expect replies.map(reply => reply.status() == 200) == [is_chosen, not is_chosen]
-      expect (cy.send(Server.limits.mine(id)) == 35) == is_chosen
+      expect (bo.send(Server.limits.mine(id)) == 40) == is_chosen
     })
   })
 }
 
 test "only the organizer chooses, and only at the price that they saw" with scenarios {
   play(() => {
-    Office { id, ann, bo, .. } = office.with_limits()
-    teapot = add_gift(ann, id, "Teapot", 30)
-    choosing = Server.choosing.choose(id, Seen.of(teapot))
+    Office { id, ann, bo, .. } = office.with_shortlist()
+    mug = office.gift(ann, id, "Mug")
+    choosing = Server.choosing.choose(id, Seen.of(mug))
     expect bo.send(choosing) fails e and e.kind is :forbidden
-    _ = ann.send(Server.gifts.update(id, teapot.id, office.edit_at("", teapot.idea, Idea {
-      ..teapot.idea,
+    _ = ann.send(Server.gifts.update(id, mug.id, office.edit_at("", mug.idea, Idea {
+      ..mug.idea,
       price: 90,
     })))
 
@@ -60,8 +60,8 @@ test "only the organizer chooses, and only at the price that they saw" with scen
 
 test "a choice locks all that the shares depend on, until it's undone" with scenarios {
   play(() => {
-    Office { id, ann, bo, .. } = office.with_choice()
-    late = office.newcomer(ann, id, "Di")
+    Office { id, ann, bo, .. } = office.with_teapot()
+    late = office.newcomer(ann, id, "Ed")
     teapot = Seen.of(office.gift(ann, id, "Teapot"))
     bo_id = office.person_id(ann, id, "Bo")
     expect set_limit(bo, id, 5) fails e and e.message.contains("limits are locked")
@@ -77,7 +77,7 @@ test "a choice locks all that the shares depend on, until it's undone" with scen
     undoing = Server.choosing.undo(id, choice_id(ann, id))
     expect bo.send(undoing) fails e and e.kind is :forbidden
     ann.send(undoing)
-    set_limit(bo, id, 5)
+    set_limit(bo, id, 30)
     ann.send(Server.choosing.choose(id, teapot))
     expect ann.send(undoing) fails e and e.message.contains("undone since you saw it")
   })
@@ -86,11 +86,10 @@ test "a choice locks all that the shares depend on, until it's undone" with scen
 test "an organizer is told if a limit was lowered while they were deciding"
     with scenarios, test_tabs {
   play(() => {
-    Office { id, ann, cy, .. } = office.with_limits()
-    _ = add_gift(ann, id, "Teapot", 85)
+    Office { id, ann, bo, .. } = office.with_shortlist()
     tab = ann.open_tab("/collections/{id}")
     tab.click("Choose Teapot")
-    set_limit(cy, id, 5)
+    set_limit(bo, id, 5)
     wait(2s)
     tab.click("Choose it")
     expect tab.has_text(
@@ -104,12 +103,12 @@ test "an organizer is told if a limit was lowered while they were deciding"
 test "an organizer is warned of someone who joined while they were deciding"
     with scenarios, test_tabs {
   play(() => {
-    Office { id, ann, .. } = office.with_limits()
-    _ = add_gift(ann, id, "Teapot", 85)
+    Office { id, ann, di, .. } = office.with_shortlist()
+    set_limit(di, id, 5)
     tab = ann.open_tab("/collections/{id}")
     tab.click("Choose Teapot")
     expect tab.has_text(css("dialog"), "asks everyone for their share")
-    _ = office.newcomer(ann, id, "Di")
+    _ = office.newcomer(ann, id, "Ed")
     wait(2s)
     tab.click("Choose it")
     expect ann.send(Server.collections.overview(id)).choice is none
@@ -127,11 +126,10 @@ test "the question that the organizer agrees to counts everyone who gets no shar
     with scenarios, test_tabs {
   (was_waiting, change) = (each(false, true), each(Meanwhile.all))
   play(() => {
-    Office { id, ann, bo, .. } = office.with_limits()
-    _ = add_gift(ann, id, "Book", 12)
-    if was_waiting { _ = office.newcomer(ann, id, "Di") }
+    Office { id, ann, bo, di, .. } = office.with_shortlist()
+    if not was_waiting { set_limit(di, id, 5) }
     tab = ann.open_tab("/collections/{id}")
-    tab.click("Choose Book")
+    tab.click("Choose Mug")
     match change {
       :nothing => {}
       :joins => _ = office.newcomer(ann, id, "Ed")
@@ -148,43 +146,41 @@ test "the question that the organizer agrees to counts everyone who gets no shar
     }
 
     left_out = tab.count(css(".people .badge", text: "No share"))
-    expect tab.texts(css(".chosen h2")) == ["Book"]
+    expect tab.texts(css(".chosen h2")) == ["Mug"]
     expect question.contains(["asks everyone", "One person hasn't", "2 people haven't"][left_out])
   })
 }
 
 test "a contributor is told if their lower limit came too late" with scenarios, test_tabs {
   play(() => {
-    Office { id, ann, cy, .. } = office.with_limits()
-    _ = add_gift(ann, id, "Teapot", 85)
+    Office { id, ann, cy, .. } = office.with_shortlist()
     tab = cy.open_tab("/collections/{id}")
     tab.type("Your limit", "5")
     tab.set_network(:late_request(2s))
     tab.click("Save limit")
     office.choose(ann, id, "Teapot")
     expect becomes_true(10s, () => tab.has_text(css("body"), "so limits are locked"))
-    expect becomes_true(10s, () => tab.texts(css(".amount")) == ["$35.00"])
+    expect becomes_true(10s, () => tab.texts(css(".amount")) == ["$10.00"])
   })
 }
 
 test "the organizer is warned of who hasn't answered, chooses, and undoes it"
     with scenarios, test_tabs {
   play(() => {
-    Office { id, ann, .. } = office.with_limits()
-    di = office.newcomer(ann, id, "Di").open_tab("/collections/{id}")
-    _ = add_gift(ann, id, "Teapot", 85)
+    Office { id, ann, di, .. } = office.with_shortlist()
+    dis_tab = di.open_tab("/collections/{id}")
     tab = ann.open_tab("/collections/{id}")
     tab.click("Choose Teapot")
     expect tab.has_text(css("dialog"), "One person hasn't answered")
     tab.click("Choose it")
     expect tab.texts(css(".chosen h2, .chosen .price")) == ["Teapot", "$85.00"]
     expect tab.texts(css(".people .badge")) == ["Not yet", "Not yet", "Not yet", "No share"]
-    expect becomes_true(5s, () => di.has_text(css("main"), "you have nothing to pay"))
+    expect becomes_true(5s, () => dis_tab.has_text(css("main"), "you have nothing to pay"))
     expect tab.is_visible("Remove Di") and not tab.is_visible("Remove Bo")
-    expect di.is_visible("Leave this collection")
+    expect dis_tab.is_visible("Leave this collection")
 
     tab.click("Undo this choice")
     tab.click("Undo it")
-    expect becomes_true(5s, () => di.is_visible("Save limit"))
+    expect becomes_true(5s, () => dis_tab.is_visible("Save limit"))
   })
 }

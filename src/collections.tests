@@ -5,7 +5,7 @@ import server/scenarios { TestClient, kill, stored_rows, wait }
 import ./account { joined }
 import ./group
 import ./main { play }
-import ./office { Office, Shortlist }
+import ./office { Office }
 
 test "an organizer's collections are listed, newest first" with scenarios, test_tabs {
   play(() => {
@@ -87,10 +87,10 @@ test "an organizer starts, edits and deletes a collection on the page" with scen
 
 test "the home screen says what each collection needs from you" with scenarios, test_tabs {
   play(() => {
-    Office { id, ann, bo, cy } = office.with_choice()
+    Office { id, ann, bo, cy, .. } = office.with_teapot()
     other = cy.send(Server.collections.start(Details { recipient: "Omar" }, :eur))
     tab = cy.open_tab("/")
-    expect tab.texts(css(".shelf-waiting .badge")) == ["Name your limit", "Your share is $35.00"]
+    expect tab.texts(css(".shelf-waiting .badge")) == ["Name your limit", "Your share is $10.00"]
 
     office.set_limit(cy, other, 5)
     office.pay(cy, id)
@@ -150,7 +150,7 @@ fn row_counts() -> List<Int> {
 test "a collection with a chosen gift is deleted only once every share is marked"
     with scenarios, test_tabs {
   play(() => {
-    Shortlist { id, ann, bo, cy, di, .. } = office.with_shortlist()
+    Office { id, ann, bo, cy, di } = office.with_shortlist()
     code = office.invite_code(ann, id)
     office.sign(di, id, "All the best")
     office.choose(ann, id, "Teapot")
@@ -183,7 +183,7 @@ test "a collection with a chosen gift is deleted only once every share is marked
 
 test "an unmarked share of zero stops a deletion like any other" with scenarios {
   play(() => {
-    Shortlist { id, ann, bo, cy, .. } = office.with_shortlist()
+    Office { id, ann, bo, cy, .. } = office.with_shortlist()
     office.set_limit(cy, id, 0)
     office.choose(ann, id, "Teapot")
     for person in [ann, bo] { office.pay(person, id) }
@@ -193,7 +193,7 @@ test "an unmarked share of zero stops a deletion like any other" with scenarios 
 
 test "if a deletion races an unmarking, exactly one of them is saved" with scenarios {
   play(() => {
-    Office { id, ann, bo, cy } = office.with_choice()
+    Office { id, ann, bo, cy, .. } = office.with_teapot()
     for person in [ann, bo, cy] { office.pay(person, id) }
     deleting = Server.collections.delete(id)
     unmarking = Server.payments.set_paid(id, Seen.of(office.choice_id(bo, id)), false)

@@ -6,14 +6,14 @@ import ./account { joined }
 import ./collections
 import ./group
 import ./main { play }
-import ./office { change_price, paid_so_far, Shortlist }
+import ./office { change_price, paid_so_far, Office }
 import ./payments
 import ./screens { correct, paid_earlier_labels, told }
 
 test "someone who paid before the price changed is asked for just the rest"
     with scenarios, test_tabs {
   play(() => {
-    Shortlist { id, ann, bo, .. } = office.with_teapot()
+    Office { id, ann, bo, .. } = office.with_teapot()
     change_price(ann, id, 91)
     tab = bo.open_tab("/collections/{id}")
     correct(tab, "37.50")
@@ -31,7 +31,7 @@ test "someone who paid before the price changed is asked for just the rest"
 test "a refund that wasn't marked isn't offered again, and a correction clears a mark"
     with scenarios, test_tabs {
   play(() => {
-    Shortlist { id, ann, bo, .. } = office.with_teapot()
+    Office { id, ann, bo, .. } = office.with_teapot()
     office.pay(bo, id)
     change_price(ann, id, 70)
     change_price(ann, id, 72)
@@ -49,7 +49,7 @@ test "a correction after an undo, even to zero, keeps its owner in and the colle
     with scenarios, test_tabs {
   amount = each("37.50", "0.00", "100000")
   play(() => {
-    Shortlist { id, ann, bo, .. } = office.with_teapot()
+    Office { id, ann, bo, .. } = office.with_teapot()
     office.undo(ann, id)
     tab = bo.open_tab("/collections/{id}")
     correct(tab, amount)
@@ -67,7 +67,7 @@ test "a correction after an undo, even to zero, keeps its owner in and the colle
 test "an amount that's out of range, or has part of a cent, is refused" with scenarios, test_tabs {
   amount = each("-1", "1.005", "100000.01")
   play(() => {
-    Shortlist { id, bo, .. } = office.with_teapot()
+    Office { id, bo, .. } = office.with_teapot()
     body = `{"id":"` + id + `","paid":` + amount + `}`
     expect bo.post("/_calls/payments/correct_record", body).status() == 400
     tab = bo.open_tab("/collections/{id}")
@@ -80,7 +80,7 @@ test "an amount that's out of range, or has part of a cent, is refused" with sce
 test "only someone with a limit can correct, and only once there has been a choice"
     with scenarios, test_tabs {
   play(() => {
-    Shortlist { id, ann, bo, di, .. } = office.with_shortlist()
+    Office { id, ann, bo, di, .. } = office.with_shortlist()
     correcting = Server.payments.correct_record(id, 5)
     expect bo.send(correcting) fails e and e.message.contains("nothing to correct")
     expect not bo.open_tab("/collections/{id}").is_visible("Correct what I've paid")
@@ -99,7 +99,7 @@ test "a new price or an undo doesn't stop a correction that's being typed or sen
     with scenarios, test_tabs {
   (is_undo, is_sent) = (each(false, true), each(false, true))
   play(() => {
-    Shortlist { id, ann, bo, .. } = office.with_teapot()
+    Office { id, ann, bo, .. } = office.with_teapot()
     tab = bo.open_tab("/collections/{id}")
     tab.click("Correct what I've paid")
     tab.type("Paid so far ($)", "37.50")
@@ -150,7 +150,7 @@ test "whoever checks their record and does as they're told has handed over just 
 ) with scenarios, test_tabs {
   set_time_limit(5m)
   play(() => {
-    Shortlist { id, ann, bo, .. } = office.with_teapot()
+    Office { id, ann, bo, .. } = office.with_teapot()
     tab = bo.open_tab("/collections/{id}")
     var handed_over: Money = 0
     for turn in turns {

@@ -6,16 +6,17 @@ import ./account { signed_in }
 import ./choosing
 import ./group
 import ./main { play }
-import ./office { Office, Shortlist }
+import ./office { Office }
 import ./payments
 import ./people { disable }
 import ./screens { both_screens }
 
 test "no gift is chosen until someone whose account is disabled has been removed" with scenarios {
   play(() => {
-    Shortlist { id, ann, bo, teapot, .. } = office.with_shortlist()
+    Office { id, ann, bo, .. } = office.with_shortlist()
     disable("Cy")
-    (choosing, since) = (Server.choosing.choose(id, Seen.of(teapot)), checkpoint())
+    choosing = Server.choosing.choose(id, Seen.of(office.gift(ann, id, "Teapot")))
+    since = checkpoint()
     expect ann.send(choosing) fails e
       and e.message
         == "Cy's account is disabled, so their share would go unpaid. Remove them first."
@@ -33,10 +34,10 @@ test "no gift is chosen until someone whose account is disabled has been removed
 test "the refusal names everyone with a limit who is disabled, until they're enabled"
     with scenarios {
   play(() => {
-    Shortlist { id, ann, cy, teapot, .. } = office.with_shortlist()
+    Office { id, ann, cy, .. } = office.with_shortlist()
     office.set_limit(cy, id, 0)
     for name in ["Bo", "Cy", "Di"] { disable(name) }
-    choosing = Server.choosing.choose(id, Seen.of(teapot))
+    choosing = Server.choosing.choose(id, Seen.of(office.gift(ann, id, "Teapot")))
     expect ann.send(choosing) fails e
       and e.message.ends_with("disabled: Bo, Cy. Remove them first.")
     disable("Bo", is_disabled: false)
@@ -49,7 +50,7 @@ test "the refusal names everyone with a limit who is disabled, until they're ena
 
 test "only the organizer is shown whose account is disabled" with scenarios, test_tabs {
   play(() => {
-    Shortlist { id, ann, bo, .. } = office.with_shortlist()
+    Office { id, ann, bo, .. } = office.with_shortlist()
     before = bo.post_call(Server.group.roster(id)).body
     disable("Cy")
     kill()
@@ -71,7 +72,7 @@ test "only the organizer is shown whose account is disabled" with scenarios, tes
 test "disabling someone with no limit, or after the choice, changes no share"
     with scenarios, test_tabs {
   play(() => {
-    Shortlist { id, ann, bo, .. } = office.with_shortlist()
+    Office { id, ann, bo, .. } = office.with_shortlist()
     disable("Di")
     office.choose(ann, id, "Teapot")
     tab = ann.open_tab("/collections/{id}")
@@ -87,11 +88,11 @@ test "disabling someone with no limit, or after the choice, changes no share"
 
 test "a disabled organizer's collection stays as it is" with scenarios {
   play(() => {
-    Office { id, bo, cy, .. } = office.with_choice()
+    Office { id, bo, cy, .. } = office.with_teapot()
     office.pay(bo, id)
     disable("Ann")
     office.pay(cy, id)
-    expect office.shares([bo, cy], id) == [10, 35]
+    expect office.shares([bo, cy], id) == [37.50, 10]
     expect bo.send(Server.payments.progress(id)).paid_count == 2
   })
 }
@@ -104,7 +105,7 @@ test "while the organizer is disabled, everyone is told to hold off paying"
     with scenarios, test_tabs {
   bo_marked = each(false, true)
   play(() => {
-    Shortlist { id, ann, bo, cy, di, .. } = office.with_teapot()
+    Office { id, ann, bo, cy, di } = office.with_teapot()
     office.set_how_to_pay(ann, id, "The blue envelope")
     office.pay(cy, id)
     if bo_marked { office.pay(bo, id) }
@@ -153,8 +154,8 @@ type Situation =
   | paid_before_an_undo
 
 // Returns the person who is in that situation.
-fn arrange(team: Shortlist, situation: Situation) -> TestClient {
-  Shortlist { id, ann, bo, cy, di, .. } = team
+fn arrange(team: Office, situation: Situation) -> TestClient {
+  Office { id, ann, bo, cy, di } = team
   office.set_how_to_pay(ann, id, "The blue envelope")
   if situation is :owes_nothing { office.set_limit(bo, id, 0) }
   if situation is not :no_limit | :awaits_choice { office.choose(ann, id, "Mug") }

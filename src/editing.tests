@@ -7,7 +7,7 @@ import ./collections
 import ./gifts { Idea }
 import ./group
 import ./main { play }
-import ./office { Shortlist }
+import ./office { Office }
 
 // What can be edited. `usual` is what its field starts with, and `other` and `late` are edits.
 table Thing | field: Str                  | usual: Str | other: Str      | late: Str {
@@ -16,11 +16,11 @@ table Thing | field: Str                  | usual: Str | other: Str      | late:
   message   | "Your message"              | ""         | "Good riddance" | "Bye"
 }
 
-fn editor(team: Shortlist, thing: Thing) -> TestClient {
+fn editor(team: Office, thing: Thing) -> TestClient {
   if thing is :message { team.bo } else { team.ann }
 }
 
-fn open(team: Shortlist, thing: Thing, device: Str) -> BrowserTab {
+fn open(team: Office, thing: Thing, device: Str) -> BrowserTab {
   path = match thing {
     :details => "/collections/{team.id}/edit"
     :gift => "/collections/{team.id}"
@@ -43,7 +43,7 @@ fn press_save(tab: BrowserTab, thing: Thing) {
   tab.click(css(if thing is :gift { "dialog .primary" } else { "form .primary" }))
 }
 
-fn save_on_phone(team: Shortlist, thing: Thing, text: Str) {
+fn save_on_phone(team: Office, thing: Thing, text: Str) {
   phone = open(team, thing, "phone")
   phone.type(field(thing), text)
   press_save(phone, thing)
@@ -52,8 +52,8 @@ fn save_on_phone(team: Shortlist, thing: Thing, text: Str) {
 }
 
 // As Cy is given it.
-fn saved(team: Shortlist, thing: Thing) -> Text {
-  Shortlist { id, cy, .. } = team
+fn saved(team: Office, thing: Thing) -> Text {
+  Office { id, cy, .. } = team
   match thing {
     :details => cy.send(Server.collections.overview(id)).details.how_to_pay
     :gift => "{cy.send(Server.gifts.list(id))[1].gift.idea.price}"
@@ -88,14 +88,15 @@ type Meanwhile = nothing | saved_unchanged | changed | changed_back | other_thin
 // How far the laptop has got by then. It's offline once Save has been pressed.
 type Stage = pressed_save | typed
 
-fn carry_out(team: Shortlist, thing: Thing, meanwhile: Meanwhile) {
+fn carry_out(team: Office, thing: Thing, meanwhile: Meanwhile) {
   if meanwhile is :changed | :changed_back { save_on_phone(team, thing, thing.other) }
   if meanwhile is :saved_unchanged | :changed_back { save_on_phone(team, thing, thing.usual) }
   if meanwhile is :other_things {
     for other in Thing.all.filter(it => it != thing) { save_on_phone(team, other, other.other) }
     office.set_limit(editor(team, thing), team.id, 45)
     office.sign(team.ann, team.id, " ")
-    office.edit_gift(team.ann, team.id, team.mug.id, Idea { name: "Big mug", price: 31 })
+    mug = office.gift(team.ann, team.id, "Mug")
+    office.edit_gift(team.ann, team.id, mug.id, Idea { name: "Big mug", price: 31 })
   }
 }
 
@@ -140,7 +141,7 @@ test "a held-up edit doesn't overrule a save that was made in some other way"
   detour = each(Detour.all)
   play(() => {
     team = office.with_shortlist()
-    Shortlist { id, ann, bo, .. } = team
+    Office { id, ann, bo, .. } = team
     thing: Thing = if detour is :signs_and_rejoins { :message } else { :gift }
     laptop = open(team, thing, "laptop")
     laptop.set_network(:offline)
@@ -195,7 +196,8 @@ test "a form that was open, but not begun, isn't stopped by a save, or by its ow
 
 test "a gift's revision goes with the gift, or with its collection" with scenarios {
   play(() => {
-    Shortlist { id, ann, mug, teapot, .. } = office.with_shortlist()
+    Office { id, ann, .. } = office.with_shortlist()
+    (mug, teapot) = (office.gift(ann, id, "Mug"), office.gift(ann, id, "Teapot"))
     for gift in [mug, teapot] { office.edit_gift(ann, id, gift.id, gift.idea) }
     ann.send(Server.gifts.remove(id, Seen.of(mug)))
     expect stored_rows("gift_revisions").size == 1

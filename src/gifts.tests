@@ -6,7 +6,7 @@ import ./collections { Details }
 import ./group
 import ./limits
 import ./main { play }
-import ./office { add_gift, Office, set_limit, Shortlist }
+import ./office { add_gift, Office, set_limit }
 import ./payments
 
 fn quotes(person: TestClient, id: Str) -> List<Quote> {
@@ -17,21 +17,21 @@ fn between(low: Money, high: Money) -> Quote { :affordable(access.ShareRange { l
 
 test "each person is quoted their own range for each gift, cheapest first" with scenarios {
   play(() => {
-    Office { id, ann, bo, cy } = office.with_limits()
-    di = office.newcomer(ann, id, "Di")
-    _ = add_gift(ann, id, "Hamper", 95.01)
+    Office { id, ann, bo, cy, di } = office.with_limits()
+    _ = add_gift(ann, id, "Hamper", 100.01)
     _ = add_gift(ann, id, "Teapot", 70.01)
-    _ = add_gift(ann, id, "Blanket", 95)
-    expect quotes(ann, id) == [between(23.33, 50), between(31.66, 50), :out_of_reach]
-    expect quotes(bo, id) == [between(10, 10), between(10, 10), :out_of_reach]
-    expect quotes(cy, id) == [between(23.33, 35), between(31.66, 35), :out_of_reach]
+    _ = add_gift(ann, id, "Blanket", 100)
+    expect quotes(ann, id) == [between(23.33, 50), between(33.33, 50), :out_of_reach]
+    expect quotes(bo, id) == [between(23.33, 40), between(33.33, 40), :out_of_reach]
+    expect quotes(cy, id) == [between(10, 10), between(10, 10), :out_of_reach]
     expect quotes(di, id) == [:affordable(none), :affordable(none), :out_of_reach]
   })
 }
 
 test "the page shows a range, or one amount if its ends are equal" with scenarios, test_tabs {
   play(() => {
-    Shortlist { id, ann, bo, cy, di, .. } = office.with_shortlist()
+    Office { id, ann, bo, cy, di } = office.with_shortlist()
+    _ = add_gift(ann, id, "Lamp", 100.01)
     for dollars in [10, 0] {
       set_limit(cy, id, Money.units(dollars * 100))
       tabs = [ann, bo, cy, di].map(person => person.open_tab("/collections/{id}"))
@@ -61,7 +61,8 @@ fn all_replies(person: TestClient, id: Str) -> List<Text> {
 
 test "a new limit that leaves the same gifts affordable changes nothing for others" with scenarios {
   play(() => {
-    Shortlist { id, ann, bo, cy, di, .. } = office.with_shortlist()
+    Office { id, ann, bo, cy, di } = office.with_shortlist()
+    _ = add_gift(ann, id, "Lamp", 100.01)
     before = [ann, bo, di].map(person => all_replies(person, id))
     set_limit(cy, id, 0)
     expect [ann, bo, di].map(person => all_replies(person, id)) == before
@@ -70,7 +71,8 @@ test "a new limit that leaves the same gifts affordable changes nothing for othe
 
 test "a choice gives exact shares of that gift, and the others keep their ranges" with scenarios {
   play(() => {
-    Shortlist { id, ann, bo, cy, di, .. } = office.with_shortlist()
+    Office { id, ann, bo, cy, di } = office.with_shortlist()
+    _ = add_gift(ann, id, "Lamp", 100.01)
     office.choose(ann, id, "Mug")
     expect office.shares([ann, bo, cy, di], id) == [10, 10, 10]
     expect quotes(bo, id) == [between(10, 30), between(28.33, 40), :out_of_reach]
@@ -83,11 +85,11 @@ test "a choice gives exact shares of that gift, and the others keep their ranges
 
 test "a limit counts only in its own collection, while its owner is there" with scenarios {
   play(() => {
-    Office { id, ann, cy, .. } = office.with_limits()
-    other = cy.send(Server.collections.start(Details { recipient: "Omar" }, :usd))
-    set_limit(cy, other, 500)
+    Office { id, ann, bo, .. } = office.with_limits()
+    other = bo.send(Server.collections.start(Details { recipient: "Omar" }, :usd))
+    set_limit(bo, other, 500)
     _ = add_gift(ann, id, "Teapot", 70)
-    cy.send(Server.group.leave(id))
+    bo.send(Server.group.leave(id))
     expect quotes(ann, id) == [:out_of_reach]
   })
 }
@@ -109,20 +111,20 @@ test "only the organizer changes the gifts, and there's room for twelve" with sc
 test "the page shows what's affordable, and follows other people's limits"
     with scenarios, test_tabs {
   play(() => {
-    Office { id, ann, cy, .. } = office.with_limits()
-    _ = add_gift(ann, id, "Hamper", 120)
+    Office { id, ann, bo, .. } = office.with_limits()
+    _ = add_gift(ann, id, "Hamper", 125)
     _ = add_gift(ann, id, "Teapot", 70)
     _ = add_gift(ann, id, "Book", 24)
-    tab = cy.open_tab("/collections/{id}")
+    tab = bo.open_tab("/collections/{id}")
     expect tab.texts(css(".gift h3")) == ["Book", "Teapot", "Hamper"]
-    expect tab.texts(css(".gift .price")) == ["$24.00", "$70.00", "$120.00"]
+    expect tab.texts(css(".gift .price")) == ["$24.00", "$70.00", "$125.00"]
     expect tab.texts(css(".gift .status")) == ["Affordable", "Affordable", "Out of reach"]
-    expect tab.texts(css(".own-share strong")) == ["$8.00 to $24.00", "$23.33 to $35.00"]
+    expect tab.texts(css(".own-share strong")) == ["$8.00 to $24.00", "$23.33 to $40.00"]
     expect tab.is_visible("The group can afford 2 of 3 so far.") and not tab.is_visible("Add idea")
 
     set_limit(ann, id, 75)
     expect becomes_true(5s, () => tab.is_visible("The group can afford 3 of 3 so far."))
-    expect tab.texts(css(".own-share strong")) == ["$8.00 to $24.00", "$23.33 to $35.00", "$35.00"]
+    expect tab.texts(css(".own-share strong")) == ["$8.00 to $24.00", "$23.33 to $40.00", "$40.00"]
   })
 }
 
@@ -175,7 +177,7 @@ test "each person has one heart, which they can move or take back" with scenario
 test "someone with a high limit can't read off the others' as they answer"
     with scenarios, test_tabs {
   play(() => {
-    Office { id, ann, bo, cy } = office.gathered()
+    Office { id, ann, bo, cy, .. } = office.gathered()
     _ = add_gift(ann, id, "Bike", 500)
     set_limit(ann, id, 1_000)
     tab = ann.open_tab("/collections/{id}")

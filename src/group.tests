@@ -14,7 +14,7 @@ test "a link lets people join once, and only the organizer is shown it" with sce
   play(() => {
     Office { id, ann, bo, .. } = office.gathered()
     expect bo.send(Server.group.join(invite_code(ann, id))) == id
-    expect names(bo, id) == ["Ann", "Bo", "Cy"]
+    expect names(bo, id) == ["Ann", "Bo", "Cy", "Di"]
     expect bo.send(Server.group.roster(id)).invite_code is none
     expect bo.send(Server.group.reset_link(id)) fails e and e.kind is :forbidden
   })
@@ -35,12 +35,12 @@ test "a collection's id is no use to a stranger, even an admin" with scenarios {
 
 test "someone who is removed can't come back by the old link" with scenarios {
   play(() => {
-    Office { id, ann, bo, cy } = office.gathered()
+    Office { id, ann, bo, cy, .. } = office.gathered()
     old_code = invite_code(ann, id)
     removing = Server.group.remove(id, office.person_id(ann, id, "Cy"))
     expect bo.send(removing) fails e and e.kind is :forbidden
     ann.send(removing)
-    expect names(ann, id) == ["Ann", "Bo"]
+    expect names(ann, id) == ["Ann", "Bo", "Di"]
     expect cy.send(Server.group.join(old_code)) fails e and e.message.contains("no longer works")
   })
 }
@@ -52,7 +52,7 @@ test "anyone but the organizer can leave" with scenarios {
     expect ann.send(Server.group.leave(id)) fails e and e.kind is :forbidden
     own_id = office.person_id(ann, id, "Ann")
     expect ann.send(Server.group.remove(id, own_id)) fails e and e.kind is :invalid
-    expect names(ann, id) == ["Ann", "Cy"]
+    expect names(ann, id) == ["Ann", "Cy", "Di"]
   })
 }
 
@@ -63,17 +63,17 @@ test "a newcomer follows the link, makes an account, joins and leaves" with scen
     organizer.click("Copy link")
     expect organizer.copied() is some(link) and link.starts_with("http") and link.ends_with(path)
 
-    di = open_tab(path, browser: "phone")
-    join_by_form(di, "Di")
-    expect di.is_visible("Ann is collecting for Priya")
-    di.click("Count me in")
-    expect di.texts(css(".people .name")) == ["Ann", "Bo", "Cy", "Di (you)"]
-    expect not di.is_visible("Copy link") and not di.is_visible("Remove Bo")
-    expect becomes_true(5s, () => organizer.is_visible("Remove Di"))
+    ed = open_tab(path, browser: "phone")
+    join_by_form(ed, "Ed")
+    expect ed.is_visible("Ann is collecting for Priya")
+    ed.click("Count me in")
+    expect ed.texts(css(".people .name")) == ["Ann", "Bo", "Cy", "Di", "Ed (you)"]
+    expect not ed.is_visible("Copy link") and not ed.is_visible("Remove Bo")
+    expect becomes_true(5s, () => organizer.is_visible("Remove Ed"))
 
-    di.click("Leave this collection")
-    di.click("Leave")
-    expect di.address() == "/" and names(ann, id) == ["Ann", "Bo", "Cy"]
+    ed.click("Leave this collection")
+    ed.click("Leave")
+    expect ed.address() == "/" and names(ann, id) == ["Ann", "Bo", "Cy", "Di"]
   })
 }
 
@@ -94,7 +94,7 @@ test "the organizer replaces the link and removes someone on the page" with scen
     (tab, old_code) = (ann.open_tab("/collections/{id}"), invite_code(ann, id))
     tab.click("New link")
     tab.click("Replace it")
-    expect joined("Di").open_tab("/join/{old_code}").has_text(css("h1"), "no longer works")
+    expect joined("Ed").open_tab("/join/{old_code}").has_text(css("h1"), "no longer works")
 
     removed = bo.open_tab("/collections/{id}")
     tab.click("Remove Bo")
@@ -106,9 +106,9 @@ test "the organizer replaces the link and removes someone on the page" with scen
 test "200 people can share the dearest gift, and one more is turned away" with scenarios {
   set_time_limit(5m)
   play(() => {
-    Office { id, ann, bo, cy } = office.gathered()
-    var people: List<TestClient> = [ann, bo, cy]
-    for number in 4..=200 { people.push(office.newcomer(ann, id, "person{number}")) }
+    Office { id, ann, bo, cy, di } = office.gathered()
+    var people: List<TestClient> = [ann, bo, cy, di]
+    for number in 5..=200 { people.push(office.newcomer(ann, id, "person{number}")) }
 
     for person in people { office.set_limit(person, id, 100_000) }
     _ = office.add_gift(ann, id, "Boat", 100_000)

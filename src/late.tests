@@ -26,7 +26,7 @@ type Decision =
 
 fn set_up(decision: Decision) -> Office {
   if decision is :first_limit { return office.gathered() }
-  team = office.with_choice()
+  team = office.with_teapot()
   if decision is :unmark | :erase_record { office.pay(team.bo, team.id) }
   if decision is :raise_limit | :leave | :remove | :choose { office.undo(team.ann, team.id) }
   team
@@ -65,7 +65,7 @@ fn make_and_take_back(team: Office, decision: Decision) {
   match decision {
     :raise_limit => {
       set_limit(bo, id, 50)
-      set_limit(bo, id, 10)
+      set_limit(bo, id, 40)
     }
     :first_limit => {
       set_limit(bo, id, 50)
@@ -75,12 +75,12 @@ fn make_and_take_back(team: Office, decision: Decision) {
     :leave => {
       bo.send(Server.group.leave(id))
       office.join(bo, ann, id)
-      set_limit(bo, id, 10)
+      set_limit(bo, id, 40)
     }
     :remove => {
       ann.send(Server.group.remove(id, office.person_id(ann, id, "Bo")))
       office.join(bo, ann, id)
-      set_limit(bo, id, 10)
+      set_limit(bo, id, 40)
     }
     :choose => {
       office.choose(ann, id, "Teapot")
@@ -190,7 +190,7 @@ test "a new price that was held up doesn't overrule saving the same one" with sc
 
     laptop.set_network(:ok)
     wait(20s)
-    expect office.shares([team.ann], team.id) == [40]
+    expect office.shares([team.ann], team.id) == [37.50]
     expect laptop.has_text(css("body"), "this one wasn't saved")
   })
 }
@@ -198,7 +198,7 @@ test "a new price that was held up doesn't overrule saving the same one" with sc
 test "a mark that was held up doesn't bring back a record that was erased meanwhile"
     with scenarios, test_tabs {
   play(() => {
-    Office { id, ann, bo, .. } = office.with_choice()
+    Office { id, ann, bo, .. } = office.with_teapot()
     office.pay(bo, id)
     office.change_price(ann, id, 91)
     laptop = bo.open_tab("/collections/{id}")

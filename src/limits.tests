@@ -17,8 +17,9 @@ test "a contributor names a limit, and others see only that they've answered"
     }
 
     organizer = ann.open_tab("/collections/{id}")
-    expect organizer.is_visible("1 of 3 answered")
-    expect organizer.texts(css(".people .badge")) == ["Thinking", "Answered", "Thinking"]
+    expect organizer.is_visible("1 of 4 answered")
+    expect organizer.texts(css(".people .badge"))
+      == ["Thinking", "Answered", "Thinking", "Thinking"]
     expect organizer.value("Your limit") == ""
   })
 }
@@ -66,10 +67,10 @@ test "a limit that's raised and lowered on a phone stays low when the laptop rec
     laptop.click("Save limit")
     set_limit(bo, id, 50)
     wait(10s)
-    set_limit(bo, id, 10)
+    set_limit(bo, id, 40)
     laptop.set_network(:ok)
     wait(20s)
-    expect bo.send(Server.limits.mine(id)) == 10
+    expect bo.send(Server.limits.mine(id)) == 40
   })
 }
 
@@ -104,8 +105,8 @@ test "everyone is warned before they answer, however many already have" with sce
 test "the sixth person's limit can't be read off another's screen, and they're still warned"
     with scenarios, test_tabs {
   play(() => {
-    Office { id, ann, bo, .. } = office.with_limits()
-    for name in ["Di", "Ed"] { set_limit(office.newcomer(ann, id, name), id, 20) }
+    Office { id, ann, bo, di, .. } = office.with_limits()
+    for person in [di, office.newcomer(ann, id, "Ed")] { set_limit(person, id, 20) }
     _ = office.add_gift(ann, id, "Bike", 400)
     set_limit(bo, id, 400)
     watcher = bo.open_tab("/collections/{id}")

@@ -7,10 +7,8 @@ import ./office { Office }
 
 test "those with a share are told of a choice and its undoing, with no amounts" with scenarios {
   play(() => {
-    Office { id, ann, .. } = office.with_limits()
-    _ = office.newcomer(ann, id, "Di")
+    Office { id, ann, .. } = office.with_shortlist()
     since = checkpoint()
-    _ = office.add_gift(ann, id, "Teapot", 85)
     office.choose(ann, id, "Teapot")
     wait(20s)
     expect ["Ann", "Bo", "Cy", "Di"].map(
@@ -45,7 +43,7 @@ fn change_mind(team: Office) {
 
 test "an organizer who keeps choosing and undoing doesn't flood anyone's inbox" with scenarios {
   play(() => {
-    (since, team) = (checkpoint(), office.with_choice())
+    (since, team) = (checkpoint(), office.with_teapot())
     for _ in 0..40 {
       wait(1s)
       change_mind(team)
@@ -59,7 +57,7 @@ test "an organizer who keeps choosing and undoing doesn't flood anyone's inbox" 
 test "however the organizer wavers, the emails are few, and the last one is true" with scenarios {
   (changes, pause, relay_is_down) = (each(1, 6, 15), each(0s, 2s, 5m), each(false, true))
   play(() => {
-    (since, team) = (checkpoint(), office.with_choice())
+    (since, team) = (checkpoint(), office.with_teapot())
     if relay_is_down { set_peer("smtp", :down, optional: true) }
     for _ in 0..changes {
       wait(pause)
@@ -107,7 +105,7 @@ fn Relay.last_taken(self, emails: [OutgoingCall]) -> Text? {
 test "an email that the relay is slow to take doesn't arrive after later news" with scenarios {
   ends_chosen = each(true, false)
   play(() => {
-    team = office.with_choice()
+    team = office.with_teapot()
     if not ends_chosen { change_mind(team) }
     wait(20s)
     since = checkpoint()
@@ -153,7 +151,7 @@ test "however slow the relay is, the last news that it takes for each person is 
     with scenarios {
   (changes, (delays, is_killed), pause) = (each(waverings), each(troubles), each(1s, 4s))
   play(() => {
-    (since, team) = (checkpoint(), office.with_choice())
+    (since, team) = (checkpoint(), office.with_teapot())
     var relay = Relay {}
     for at, change in changes {
       wait(pause)
@@ -181,15 +179,14 @@ test "however slow the relay is, the last news that it takes for each person is 
 test "one person's slow email holds up nobody else's, and a deleted collection sends no more"
     with scenarios {
   play(() => {
-    team = office.with_choice()
-    di = office.newcomer(team.ann, team.id, "Di")
+    team = office.with_teapot()
     wait(20s)
     since = checkpoint()
     set_peer("smtp", :slow(1m))
     change_mind(team)
     wait(4s)
     set_peer("smtp", :ok)
-    office.set_limit(di, team.id, 5)
+    office.set_limit(team.di, team.id, 5)
     change_mind(team)
     wait(1s)
     expect last_as_reply(since.outgoing_calls("MAIL Di@example.com")).header("subject")

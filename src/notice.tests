@@ -4,14 +4,14 @@ import server/scenarios { kill, start }
 import ../share/money { Money }
 import ./collections
 import ./main { play }
-import ./office { change_price, Shortlist }
+import ./office { change_price, Office }
 import ./payments
 import ./screens { has_notice }
 
 test "after a new price, an unmarked share carries a notice, on any device"
     with scenarios, test_tabs {
   play(() => {
-    Shortlist { id, ann, bo, cy, .. } = office.with_teapot()
+    Office { id, ann, bo, cy, .. } = office.with_teapot()
     change_price(ann, id, 85)
     tab = bo.open_tab("/collections/{id}")
     expect not has_notice(tab)
@@ -28,7 +28,7 @@ test "after a new price, an unmarked share carries a notice, on any device"
 
 test "so does a second choice, even of the same gift at the same price" with scenarios, test_tabs {
   play(() => {
-    Shortlist { id, ann, bo, cy, .. } = office.with_teapot()
+    Office { id, ann, bo, cy, .. } = office.with_teapot()
     office.undo(ann, id)
     office.choose(ann, id, "Teapot")
     for person in [bo, cy] { expect has_notice(person.open_tab("/collections/{id}")) }
@@ -54,7 +54,7 @@ test "a share carries the notice just when it's unmarked and isn't the first tha
 ) with scenarios, test_tabs {
   set_time_limit(5m)
   play(() => {
-    Shortlist { id, ann, bo, di, .. } = office.with_teapot()
+    Office { id, ann, bo, di, .. } = office.with_teapot()
     var price: Money? = 85, times_asked = 1, is_marked = false
     for step in steps {
       was = copy price

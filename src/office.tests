@@ -1,4 +1,5 @@
-// The colleagues that most scenes begin with.
+// The colleagues that scenes begin with, and the requests that they send. screens.tests has what
+// they do on the page.
 import calls { Edit, Seen }
 import server/scenarios { TestClient }
 import ../share/money { Limit, Money, Price }
@@ -12,14 +13,51 @@ import ./limits
 import ./payments
 import ./revisions { Revised }
 
-// Ann organizes the collection `id`, for Priya.
-pub data Office { id: Text, ann: TestClient, bo: TestClient, cy: TestClient }
+// Ann organizes the collection `id`, for Priya, in dollars. They joined in this order.
+pub data Office { id: Text, ann: TestClient, bo: TestClient, cy: TestClient, di: TestClient }
+
+// ## Where a scene can begin
+// Each of these goes on from the one above it.
 
 pub fn gathered() -> Office {
   ann = joined("Ann")
   id = ann.send(Server.collections.start(Details { recipient: "Priya" }, :usd))
-  Office { id, bo: newcomer(ann, id, "Bo"), cy: newcomer(ann, id, "Cy"), ann }
+  (bo, cy, di) = (newcomer(ann, id, "Bo"), newcomer(ann, id, "Cy"), newcomer(ann, id, "Di"))
+  Office { id, ann, bo, cy, di }
 }
+
+// Ann's limit is 50, Bo's is 40 and Cy's is 10, which comes to 100. Di hasn't answered.
+pub fn with_limits() -> Office {
+  team = gathered()
+  set_limit(team.ann, team.id, 50)
+  set_limit(team.bo, team.id, 40)
+  set_limit(team.cy, team.id, 10)
+  team
+}
+
+// The gifts are a mug for 30 and a teapot for 85.
+pub fn with_shortlist() -> Office {
+  team = with_limits()
+  _ = add_gift(team.ann, team.id, "Mug", 30)
+  _ = add_gift(team.ann, team.id, "Teapot", 85)
+  team
+}
+
+// Ann has chosen the teapot, so the shares are 37.50, 37.50 and 10.
+pub fn with_teapot() -> Office {
+  team = with_shortlist()
+  choose(team.ann, team.id, "Teapot")
+  team
+}
+
+// Bo and Cy have marked their shares.
+pub fn with_two_paid() -> Office {
+  team = with_teapot()
+  for person in [team.bo, team.cy] { pay(person, team.id) }
+  team
+}
+
+// ## Requests
 
 pub fn invite_code(organizer: TestClient, id: Str) -> Text {
   organizer.send(Server.group.roster(id)).invite_code else panic("that isn't the organizer")
@@ -43,46 +81,6 @@ pub fn set_limit(person: TestClient, id: Str, limit: Limit) {
 pub fn add_gift(organizer: TestClient, id: Str, name: Str, price: Price) -> Gift {
   idea = Idea { name, price }
   Gift { id: organizer.send(Server.gifts.add(id, idea)), idea }
-}
-
-// Ann's limit is 50, Bo's is 10 and Cy's is 35, which comes to 95.
-pub fn with_limits() -> Office {
-  team = gathered()
-  set_limit(team.ann, team.id, 50)
-  set_limit(team.bo, team.id, 10)
-  set_limit(team.cy, team.id, 35)
-  team
-}
-
-// Ann has chosen a teapot for 85, of which she pays 40, Bo pays 10 and Cy pays 35.
-pub fn with_choice() -> Office {
-  team = with_limits()
-  _ = add_gift(team.ann, team.id, "Teapot", 85)
-  choose(team.ann, team.id, "Teapot")
-  team
-}
-
-// Ann's limit is 50, Bo's is 40 and Cy's is 10, and Di hasn't answered. The gifts are a mug for 30,
-// a teapot for 85 and a lamp for 100.01.
-pub data Shortlist {
-  id: Text,
-  ann: TestClient,
-  bo: TestClient,
-  cy: TestClient,
-  di: TestClient,
-  mug: Gift,
-  teapot: Gift,
-}
-
-pub fn with_shortlist() -> Shortlist {
-  Office { id, ann, bo, cy } = gathered()
-  di = newcomer(ann, id, "Di")
-  set_limit(ann, id, 50)
-  set_limit(bo, id, 40)
-  set_limit(cy, id, 10)
-  (mug, teapot) = (add_gift(ann, id, "Mug", 30), add_gift(ann, id, "Teapot", 85))
-  _ = add_gift(ann, id, "Lamp", 100.01)
-  Shortlist { id, ann, bo, cy, di, mug, teapot }
 }
 
 // Leaves out anyone who has no share.
@@ -110,20 +108,6 @@ pub fn gift(person: TestClient, id: Str, name: Str) -> Gift {
 
 pub fn choose(organizer: TestClient, id: Str, name: Str) {
   organizer.send(Server.choosing.choose(id, Seen.of(gift(organizer, id, name))))
-}
-
-// The shortlist after Ann has chosen the teapot, so the shares are 37.50, 37.50 and 10.
-pub fn with_teapot() -> Shortlist {
-  team = with_shortlist()
-  choose(team.ann, team.id, "Teapot")
-  team
-}
-
-// The same, after Bo and Cy have marked their shares.
-pub fn with_two_paid() -> Shortlist {
-  team = with_teapot()
-  for person in [team.bo, team.cy] { pay(person, team.id) }
-  team
 }
 
 pub fn paid_so_far(people: [TestClient], id: Str) -> List<Money?> {

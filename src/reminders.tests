@@ -13,28 +13,14 @@ import ./office { Office }
 import ./people { disable }
 import ./reminders
 
-// They joined in this order. Ann's limit is 50, Bo's is 40 and Cy's is 10, and Di and Ed haven't
-// answered. The teapot is listed at 85, and nothing is chosen.
-data Team {
-  id: Text,
-  ann: TestClient,
-  bo: TestClient,
-  cy: TestClient,
-  di: TestClient,
-  ed: TestClient,
+// The shortlist, with one more who hasn't answered: Ed, who joined after Di.
+fn with_ed() -> Office {
+  team = office.with_shortlist()
+  _ = office.newcomer(team.ann, team.id, "Ed")
+  team
 }
 
-fn undecided() -> Team {
-  Office { id, ann, bo, cy } = office.gathered()
-  (di, ed) = (office.newcomer(ann, id, "Di"), office.newcomer(ann, id, "Ed"))
-  office.set_limit(ann, id, 50)
-  office.set_limit(bo, id, 40)
-  office.set_limit(cy, id, 10)
-  _ = office.add_gift(ann, id, "Teapot", 85)
-  Team { id, ann, bo, cy, di, ed }
-}
-
-fn Team.remind(self) -> List<Text> { @ann.send(Server.reminders.send(@id)) }
+fn remind(team: Office) -> List<Text> { team.ann.send(Server.reminders.send(team.id)) }
 
 fn subjects(since: Checkpoint, name: Str) -> List<Text> {
   since.outgoing_calls("MAIL {name}@example.com").map(email => email.header("subject")).sorted()
@@ -50,14 +36,14 @@ fn received(since: Checkpoint) -> List<Int> {
 
 test "only the organizer reminds those who haven't named a limit" with scenarios {
   play(() => {
-    (team, stranger) = (undecided(), joined("Mal"))
+    (team, stranger) = (with_ed(), joined("Mal"))
     (reminding, since) = (Server.reminders.send(team.id), checkpoint())
     expect team.bo.send(reminding) fails e and e.kind is :forbidden
     for person in [stranger, signed_in("admin")] {
       expect person.send(reminding) fails e and e.kind is :not_found
     }
 
-    expect team.remind() == ["Di", "Ed"]
+    expect remind(team) == ["Di", "Ed"]
     expect received(since) == [0, 0, 0, 1, 1] and since.outgoing_calls("MAIL").size == 2
     for name in ["Di", "Ed"] {
       email = last_as_reply(since.outgoing_calls("MAIL {name}@example.com"))
@@ -73,12 +59,12 @@ test "only the organizer reminds those who haven't named a limit" with scenarios
 
 test "once a gift is chosen, a reminder goes to unmarked shares, and changes none" with scenarios {
   play(() => {
-    team = undecided()
+    team = with_ed()
     office.choose(team.ann, team.id, "Teapot")
     office.pay(team.cy, team.id)
     tables = ["limits", "payments", "paid_earlier", "contributors"]
     (before, since) = (tables.map(name => stored_rows(name)), checkpoint())
-    expect team.remind() == ["Bo"]
+    expect remind(team) == ["Bo"]
     expect received(since) == [0, 1, 0, 0, 0]
     expect tables.map(name => stored_rows(name)) == before
     expect office.shares([team.ann, team.bo, team.cy], team.id) == [37.50, 37.50, 10]
@@ -102,12 +88,12 @@ fn go_to(first: Checkpoint, later: Duration) {
 
 test "a collection sends one reminder in 24 hours, across a choice and a restart" with scenarios {
   play(() => {
-    team = undecided()
+    team = with_ed()
     other = team.ann.send(Server.collections.start(Details { recipient: "Omar" }, :usd))
     office.join(team.bo, team.ann, other)
-    expect team.remind() == ["Di", "Ed"]
+    expect remind(team) == ["Di", "Ed"]
     monday = checkpoint()
-    expect team.remind() fails e
+    expect remind(team) fails e
       and e.message == "You can send one reminder in 24 hours. The next can go in 24 hours."
     wait(20s)
     office.choose(team.ann, team.id, "Teapot")
@@ -115,24 +101,24 @@ test "a collection sends one reminder in 24 hours, across a choice and a restart
     start([])
 
     go_to(monday, 21h + 55m)
-    expect team.remind() fails e and e.message.ends_with("can go in 2 hours and 5 minutes.")
+    expect remind(team) fails e and e.message.ends_with("can go in 2 hours and 5 minutes.")
     go_to(monday, 23h + 59m)
-    expect team.remind() fails e and e.message.ends_with("can go in 1 minute.")
+    expect remind(team) fails e and e.message.ends_with("can go in 1 minute.")
     expect team.ann.send(Server.reminders.send(other)) == ["Bo"]
     go_to(monday, 24h - 1s)
-    expect team.remind() fails e and e.message.ends_with("can go in 1 minute.")
+    expect remind(team) fails e and e.message.ends_with("can go in 1 minute.")
     go_to(monday, 24h)
-    expect team.remind() == ["Bo", "Cy"]
-    expect team.remind() fails e and e.message.ends_with("can go in 24 hours.")
+    expect remind(team) == ["Bo", "Cy"]
+    expect remind(team) fails e and e.message.ends_with("can go in 24 hours.")
   })
 }
 
 test "of reminders that are sent at the same time, one goes" with scenarios {
   play(() => {
-    team = undecided()
+    team = with_ed()
     since = checkpoint()
     simulate(only: [], () => {
-      replies = tasks.map_index(3, _ => team.remind() catch e { [e.message] })
+      replies = tasks.map_index(3, _ => remind(team) catch e { [e.message] })
       expect replies.count(it => it == ["Di", "Ed"]) == 1
       expect replies.count(it => it[0].starts_with("You can send one reminder")) == 2
       expect received(since) == [0, 0, 0, 1, 1]
@@ -142,15 +128,15 @@ test "of reminders that are sent at the same time, one goes" with scenarios {
 
 test "finding nobody to remind doesn't count as a reminder" with scenarios {
   play(() => {
-    (team, since) = (undecided(), checkpoint())
+    (team, since) = (with_ed(), checkpoint())
     office.choose(team.ann, team.id, "Teapot")
     for person in [team.bo, team.cy] { office.pay(person, team.id) }
-    expect team.remind() == [] and received(since) == [0, 0, 0, 0, 0]
+    expect remind(team) == [] and received(since) == [0, 0, 0, 0, 0]
     office.unmark(team.bo, team.id)
-    expect team.remind() == ["Bo"] and received(since) == [0, 1, 0, 0, 0]
+    expect remind(team) == ["Bo"] and received(since) == [0, 1, 0, 0, 0]
 
     office.pay(team.bo, team.id)
-    expect team.remind() fails e and e.kind is :invalid
+    expect remind(team) fails e and e.kind is :invalid
   })
 }
 
@@ -160,22 +146,22 @@ test "who is reminded doesn't show whose share is zero, covered or due a refund"
   cases: List<(Limit, Price)> = [(10, 91), (10, 27), (0, 80)]
   (limit, price) = each(cases)
   play(() => {
-    (team, since) = (undecided(), checkpoint())
+    (team, since) = (with_ed(), checkpoint())
     office.set_limit(team.cy, team.id, limit)
     office.choose(team.ann, team.id, "Teapot")
     if limit > 0 { office.pay(team.cy, team.id) }
     office.change_price(team.ann, team.id, price)
-    expect team.remind() == ["Bo", "Cy"] and received(since) == [0, 1, 1, 0, 0]
+    expect remind(team) == ["Bo", "Cy"] and received(since) == [0, 1, 1, 0, 0]
   })
 }
 
 // ## Reminders that are held up
 
 // Mail is down from before the reminder until after a restart.
-fn hold_up(team: Team, meanwhile: fn()) -> List<Int> {
+fn hold_up(team: Office, meanwhile: fn()) -> List<Int> {
   wait(20s)
   set_peer("smtp", :down)
-  expect team.remind().size == 2
+  expect remind(team).size == 2
   wait(20s)
   meanwhile()
   kill()
@@ -191,7 +177,7 @@ type Answer = nothing_yet | names_limit | leaves | is_disabled | gift_is_chosen 
 test "a held-up reminder to name a limit is dropped if that no longer applies" with scenarios {
   answer = each(Answer.all)
   play(() => {
-    team = undecided()
+    team = with_ed()
     counts = hold_up(team, () => match answer {
       :nothing_yet => {}
       :names_limit => office.set_limit(team.di, team.id, 5)
@@ -218,7 +204,7 @@ type Development = marks | new_price | undone | chosen_again | organizer_is_disa
 test "a held-up reminder to mark a share is dropped if that no longer applies" with scenarios {
   development = each(Development.all)
   play(() => {
-    team = undecided()
+    team = with_ed()
     office.choose(team.ann, team.id, "Teapot")
     counts = hold_up(team, () => {
       if development is :marks { office.pay(team.bo, team.id) }
@@ -238,10 +224,10 @@ test "a held-up reminder to mark a share is dropped if that no longer applies" w
 
 test "after an outage of over a day, nobody gets two reminders at once" with scenarios {
   play(() => {
-    team = undecided()
+    team = with_ed()
     counts = hold_up(team, () => {
       move_clock(25h)
-      expect team.remind() == ["Di", "Ed"]
+      expect remind(team) == ["Di", "Ed"]
     })
 
     expect counts == [0, 0, 0, 1, 1]
@@ -250,10 +236,10 @@ test "after an outage of over a day, nobody gets two reminders at once" with sce
 
 test "a reminder doesn't replace news that's held up" with scenarios {
   play(() => {
-    team = undecided()
+    team = with_ed()
     set_peer("smtp", :down)
     office.choose(team.ann, team.id, "Teapot")
-    expect team.remind() == ["Bo", "Cy"]
+    expect remind(team) == ["Bo", "Cy"]
     wait(20s)
     since = checkpoint()
     set_peer("smtp", :ok)
@@ -265,11 +251,11 @@ test "a reminder doesn't replace news that's held up" with scenarios {
 test "a reminder and the six emails of news don't use up each other's allowance" with scenarios {
   reminds_after = each(0, 7)
   play(() => {
-    (team, since) = (undecided(), checkpoint())
+    (team, since) = (with_ed(), checkpoint())
     office.choose(team.ann, team.id, "Teapot")
     for changes in 0..=7 {
       wait(20s)
-      if changes == reminds_after { expect team.remind() == ["Bo", "Cy"] }
+      if changes == reminds_after { expect remind(team) == ["Bo", "Cy"] }
       office.change_price(team.ann, team.id, if changes % 2 == 0 { 86 } else { 85 })
     }
 
@@ -279,16 +265,16 @@ test "a reminder and the six emails of news don't use up each other's allowance"
 
 // ## The button
 
-fn Team.open(self, person: TestClient, browser: Str = "") -> BrowserTab {
-  person.open_tab("/collections/{@id}", browser: browser)
+fn open(team: Office, person: TestClient, browser: Str = "") -> BrowserTab {
+  person.open_tab("/collections/{team.id}", browser: browser)
 }
 
 test "only the organizer has the button, and reads who was reminded, even after a lost reply"
     with scenarios, test_tabs {
   play(() => {
-    team = undecided()
-    expect not team.open(team.bo).is_visible("Send a reminder")
-    (tab, since) = (team.open(team.ann), checkpoint())
+    team = with_ed()
+    expect not open(team, team.bo).is_visible("Send a reminder")
+    (tab, since) = (open(team, team.ann), checkpoint())
     tab.set_network(each(:ok, :lost_reply(1)))
     tab.click("Send a reminder")
     expect becomes_true(45s, () => tab.is_visible("Reminded Di and Ed"))
@@ -298,12 +284,12 @@ test "only the organizer has the button, and reads who was reminded, even after 
 
 test "a page that was drawn before a reminder can still mark a share" with scenarios, test_tabs {
   play(() => {
-    team = undecided()
+    team = with_ed()
     office.choose(team.ann, team.id, "Teapot")
     office.pay(team.cy, team.id)
-    earlier_tabs = [team.open(team.bo), team.open(team.ann, browser: "phone")]
+    earlier_tabs = [open(team, team.bo), open(team, team.ann, browser: "phone")]
     for earlier in earlier_tabs { earlier.set_network(:offline) }
-    tab = team.open(team.ann)
+    tab = open(team, team.ann)
     tab.click("Send a reminder")
     expect tab.is_visible("Reminded Bo") and tab.is_visible("1 of 3 paid")
 
@@ -316,8 +302,8 @@ test "a page that was drawn before a reminder can still mark a share" with scena
 test "of two tabs, one sends the reminder, and the other says when the next can go"
     with scenarios, test_tabs {
   play(() => {
-    team = undecided()
-    (tabs, since) = ([team.open(team.ann), team.open(team.ann, browser: "phone")], checkpoint())
+    team = with_ed()
+    (tabs, since) = ([open(team, team.ann), open(team, team.ann, browser: "phone")], checkpoint())
     for tab in tabs { tab.set_network(:late_request(2s)) }
     for tab in tabs { tab.click("Send a reminder") }
     wait(3s)
@@ -328,7 +314,7 @@ test "of two tabs, one sends the reminder, and the other says when the next can 
 
     office.choose(team.ann, team.id, "Teapot")
     move_clock(24h)
-    tab = team.open(team.ann)
+    tab = open(team, team.ann)
     tab.click("Send a reminder")
     expect tab.is_visible("Reminded Bo and Cy")
   })
@@ -336,10 +322,10 @@ test "of two tabs, one sends the reminder, and the other says when the next can 
 
 test "the organizer reads that nobody needs reminding" with scenarios, test_tabs {
   play(() => {
-    team = undecided()
+    team = with_ed()
     office.choose(team.ann, team.id, "Teapot")
     for person in [team.bo, team.cy] { office.pay(person, team.id) }
-    tab = team.open(team.ann)
+    tab = open(team, team.ann)
     tab.click("Send a reminder")
     expect tab.is_visible("Nobody needs reminding")
     office.unmark(team.bo, team.id)
@@ -350,17 +336,17 @@ test "the organizer reads that nobody needs reminding" with scenarios, test_tabs
 
 test "someone with more to pay at a new price gets both emails" with scenarios, test_tabs {
   play(() => {
-    team = undecided()
+    team = with_ed()
     office.choose(team.ann, team.id, "Teapot")
     for person in [team.bo, team.cy] { office.pay(person, team.id) }
     wait(20s)
     since = checkpoint()
     office.change_price(team.ann, team.id, 91)
     office.pay(team.cy, team.id)
-    expect team.open(team.bo).texts(css(".private h2, .private button.primary"))
+    expect open(team, team.bo).texts(css(".private h2, .private button.primary"))
       == ["Pay Ann $2.50 more", "Mark as settled"]
 
-    tab = team.open(team.ann)
+    tab = open(team, team.ann)
     tab.click("Send a reminder")
     expect tab.is_visible("Reminded Bo") and received(since) == [0, 1, 0, 0, 0]
     expect subjects(since, "Bo")
@@ -371,7 +357,7 @@ test "someone with more to pay at a new price gets both emails" with scenarios, 
 test "five are named in the order that they joined, and a disabled account is skipped"
     with scenarios, test_tabs {
   play(() => {
-    team = undecided()
+    team = with_ed()
     disable("Ed")
 
     // Their accounts are made in the opposite order.
@@ -380,7 +366,7 @@ test "five are named in the order that they joined, and a disabled account is sk
       office.join(person, team.ann, team.id)
     }
 
-    (tab, since) = (team.open(team.ann), checkpoint())
+    (tab, since) = (open(team, team.ann), checkpoint())
     tab.click("Send a reminder")
     expect tab.is_visible("Reminded Di, Flo, Gus, Hal, Ivy and 3 more")
     expect received(since) == [0, 0, 0, 1, 0] and since.outgoing_calls("MAIL").size == 8

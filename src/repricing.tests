@@ -6,7 +6,7 @@ import server/scenarios { Checkpoint, checkpoint, kill, last_as_reply, start, wa
 import ./choosing
 import ./gifts
 import ./main { play }
-import ./office { change_price, paid_so_far, Shortlist }
+import ./office { change_price, paid_so_far, Office }
 import ./payments
 import ./screens { paid_earlier_labels, told }
 
@@ -18,7 +18,7 @@ fn emails(since: Checkpoint) -> List<Int> {
 test "a higher price asks for the difference, and unmarking puts back the earlier record"
     with scenarios, test_tabs {
   play(() => {
-    Shortlist { id, ann, bo, cy, di, .. } = office.with_two_paid()
+    Office { id, ann, bo, cy, di } = office.with_two_paid()
     change_price(ann, id, 91)
     expect told(ann, id) == ["$41.00", "Your share is $41.00"]
     expect told(bo, id) == ["$40.00", "$37.50", "Pay Ann $2.50 more", "Pay Ann $2.50 more"]
@@ -38,7 +38,7 @@ test "a higher price asks for the difference, and unmarking puts back the earlie
 
 test "everyone else with a limit gets the same email, with no amounts" with scenarios {
   play(() => {
-    Shortlist { id, ann, .. } = office.with_two_paid()
+    Office { id, ann, .. } = office.with_two_paid()
     wait(20s)
     since = checkpoint()
     change_price(ann, id, 91)
@@ -65,7 +65,10 @@ test "everyone else with a limit gets the same email, with no amounts" with scen
 
 test "each lower price is settled against what's been paid so far" with scenarios, test_tabs {
   play(() => {
-    Shortlist { id, ann, bo, cy, .. } = office.with_two_paid()
+    Office { id, ann, bo, cy, .. } = office.with_shortlist()
+    _ = office.add_gift(ann, id, "Lamp", 100.01)
+    office.choose(ann, id, "Teapot")
+    for person in [bo, cy] { office.pay(person, id) }
     change_price(ann, id, 70.01)
     expect office.shares([ann, bo, cy], id) == [30.01, 30, 10]
     expect told(bo, id)
@@ -87,7 +90,8 @@ test "each lower price is settled against what's been paid so far" with scenario
 
 test "of two gifts that look alike, only the chosen one gets the new price" with scenarios {
   play(() => {
-    Shortlist { id, ann, teapot, .. } = office.with_shortlist()
+    Office { id, ann, .. } = office.with_shortlist()
+    teapot = office.gift(ann, id, "Teapot")
     twin = office.add_gift(ann, id, "Teapot", 85)
     ann.send(Server.choosing.choose(id, Seen.of(twin)))
     change_price(ann, id, 91)
@@ -97,7 +101,7 @@ test "of two gifts that look alike, only the chosen one gets the new price" with
 
 test "a price that's refused, or the same, clears no mark and sends no email" with scenarios {
   play(() => {
-    Shortlist { id, ann, bo, .. } = office.with_two_paid()
+    Office { id, ann, bo, .. } = office.with_two_paid()
     wait(20s)
     (since, choice_id) = (checkpoint(), office.choice_id(ann, id))
     expect change_price(ann, id, 100.01) fails e and e.message.contains("don't cover that price")
@@ -111,7 +115,7 @@ test "a price that's refused, or the same, clears no mark and sends no email" wi
 test "a request that was meant for an earlier price is refused, even if that price is back"
     with scenarios, test_tabs {
   play(() => {
-    Shortlist { id, ann, bo, cy, .. } = office.with_two_paid()
+    Office { id, ann, bo, cy, .. } = office.with_two_paid()
     stale = office.choice_id(ann, id)
     change_price(ann, id, 100)
     expect office.shares([ann, bo, cy], id) == [50, 40, 10]
@@ -131,7 +135,7 @@ test "a request that was meant for an earlier price is refused, even if that pri
 
 test "a mark that races a new price records the share that was shown, or nothing" with scenarios {
   play(() => {
-    Shortlist { id, ann, bo, cy, .. } = office.with_two_paid()
+    Office { id, ann, bo, cy, .. } = office.with_two_paid()
     office.unmark(bo, id)
     shown = Seen.of(office.choice_id(ann, id))
     racers = [
@@ -150,7 +154,7 @@ test "a mark that races a new price records the share that was shown, or nothing
 
 test "a crash or a failing disk never parts a new price from the records" with scenarios {
   play(() => {
-    Shortlist { id, ann, bo, cy, .. } = office.with_two_paid()
+    Office { id, ann, bo, cy, .. } = office.with_two_paid()
     changing = Server.choosing.change_price(id, Seen.of(office.choice_id(ann, id)), 91)
     reply = simulate(() => ann.post_call(changing))
     progress = bo.send(Server.payments.progress(id))
@@ -164,7 +168,7 @@ test "a crash or a failing disk never parts a new price from the records" with s
 test "the organizer changes the price on the page, and nobody else is offered that"
     with scenarios, test_tabs {
   play(() => {
-    Shortlist { id, ann, bo, .. } = office.with_two_paid()
+    Office { id, ann, bo, .. } = office.with_two_paid()
     office.pay(ann, id)
     (tab, other) = (ann.open_tab("/collections/{id}"), bo.open_tab("/collections/{id}"))
     expect not other.is_visible("Change price")
@@ -192,7 +196,7 @@ test "the organizer changes the price on the page, and nobody else is offered th
 test "someone who went off to pay at one price doesn't mark another when they come back"
     with scenarios, test_tabs {
   play(() => {
-    Shortlist { id, ann, bo, .. } = office.with_two_paid()
+    Office { id, ann, bo, .. } = office.with_two_paid()
     office.unmark(bo, id)
     tab = bo.open_tab("/collections/{id}")
     change_price(ann, id, 91)
@@ -205,7 +209,7 @@ test "someone who went off to pay at one price doesn't mark another when they co
 
 test "a price of zero is refused by the server too" with scenarios {
   play(() => {
-    Shortlist { id, ann, .. } = office.with_two_paid()
+    Office { id, ann, .. } = office.with_two_paid()
     body = `{"id":"` + id + `","choice_id":"` + office.choice_id(ann, id) + `","price":0}`
     reply = ann.post("/_calls/choosing/change_price", body)
     expect reply.status() == 400 and reply.contains("Enter a price from 0.01")
@@ -217,7 +221,7 @@ test "a question that was opened at an earlier price doesn't count for a later o
     with scenarios, test_tabs {
   is_undo = each(false, true)
   play(() => {
-    Shortlist { id, ann, .. } = office.with_two_paid()
+    Office { id, ann, .. } = office.with_two_paid()
     tab = ann.open_tab("/collections/{id}")
     tab.click(if is_undo { "Undo this choice" } else { "Change price" })
     if not is_undo { tab.type("New price ($)", "91") }

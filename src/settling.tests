@@ -4,14 +4,14 @@ import server/scenarios { stored_rows, wait }
 import ./collections
 import ./group
 import ./main { play }
-import ./office { Shortlist, paid_so_far }
+import ./office { Office, paid_so_far }
 import ./payments
 import ./people { disable }
 import ./screens { paid_earlier_labels, told }
 
 test "a marked share is what you've paid so far, until you unmark it" with scenarios {
   play(() => {
-    Shortlist { id, ann, bo, cy, di, .. } = office.with_two_paid()
+    Office { id, ann, bo, cy, di } = office.with_two_paid()
     expect paid_so_far([ann, bo, cy, di], id) == [none, 37.50, 10, none]
     office.unmark(bo, id)
     expect paid_so_far([ann, bo, cy, di], id) == [none, none, 10, none]
@@ -21,7 +21,7 @@ test "a marked share is what you've paid so far, until you unmark it" with scena
 test "saying that you have it all back erases your record and your mark, after a question"
     with scenarios, test_tabs {
   play(() => {
-    Shortlist { id, bo, cy, .. } = office.with_two_paid()
+    Office { id, bo, cy, .. } = office.with_two_paid()
     tab = bo.open_tab("/collections/{id}")
     tab.click("I have it all back")
     expect tab.has_text(css("dialog"), "Do you have all $37.50 back?")
@@ -39,7 +39,7 @@ test "saying that you have it all back erases your record and your mark, after a
 test "an undo clears the marks and keeps the records, and any limit can then be set"
     with scenarios, test_tabs {
   play(() => {
-    Shortlist { id, ann, bo, cy, di, .. } = office.with_two_paid()
+    Office { id, ann, bo, cy, di } = office.with_two_paid()
     organizer = ann.open_tab("/collections/{id}")
     for label in ["Undo this choice", "Undo it"] { organizer.click(label) }
     expect organizer.count(css(".paid-so-far")) == 0
@@ -57,7 +57,7 @@ test "an undo clears the marks and keeps the records, and any limit can then be 
 test "when a gift is called off, a record keeps its owner in and the collection open"
     with scenarios, test_tabs {
   play(() => {
-    Shortlist { id, ann, bo, .. } = office.with_two_paid()
+    Office { id, ann, bo, .. } = office.with_two_paid()
     office.undo(ann, id)
     editor = ann.open_tab("/collections/{id}/edit")
     expect editor.is_disabled("Delete this collection")
@@ -95,7 +95,7 @@ test "when a gift is called off, a record keeps its owner in and the collection 
 test "when a gift sells out, what was paid for it counts toward the next"
     with scenarios, test_tabs {
   play(() => {
-    Shortlist { id, ann, bo, cy, di, .. } = office.with_two_paid()
+    Office { id, ann, bo, cy, di } = office.with_two_paid()
     office.undo(ann, id)
     office.set_limit(bo, id, 20)
     office.set_limit(di, id, 30)
@@ -112,7 +112,7 @@ test "when a gift sells out, what was paid for it counts toward the next"
 test "whoever might ask the organizer for a refund is warned of what that shows"
     with scenarios, test_tabs {
   play(() => {
-    Shortlist { id, ann, bo, cy, .. } = office.with_two_paid()
+    Office { id, ann, bo, cy, .. } = office.with_two_paid()
     office.pay(ann, id)
     office.undo(ann, id)
     warning = "Asking Ann for a refund shows them its amount."
@@ -130,7 +130,7 @@ test "whoever might ask the organizer for a refund is warned of what that shows"
 
 test "a record of zero is a record like any other" with scenarios, test_tabs {
   play(() => {
-    Shortlist { id, ann, cy, .. } = office.with_shortlist()
+    Office { id, ann, cy, .. } = office.with_shortlist()
     office.set_limit(cy, id, 0)
     office.choose(ann, id, "Teapot")
     office.pay(cy, id)
@@ -147,7 +147,7 @@ test "a record of zero is a record like any other" with scenarios, test_tabs {
 test "with a record and no mark, the button says settled, whatever the difference is"
     with scenarios, test_tabs {
   play(() => {
-    Shortlist { id, ann, bo, cy, .. } = office.with_two_paid()
+    Office { id, ann, bo, cy, .. } = office.with_two_paid()
     office.change_price(ann, id, 91)
     tabs = [ann, bo, cy].map(person => person.open_tab("/collections/{id}"))
     expect tabs.flat_map(tab => tab.texts(css(".private button.primary")))
@@ -168,7 +168,7 @@ test "with a record and no mark, the button says settled, whatever the differenc
 test "a record isn't erased after a question that didn't mention the money"
     with scenarios, test_tabs {
   play(() => {
-    Shortlist { id, ann, .. } = office.with_two_paid()
+    Office { id, ann, .. } = office.with_two_paid()
     office.undo(ann, id)
     tab = ann.open_tab("/collections/{id}")
     tab.click("Remove Cy")
@@ -183,7 +183,7 @@ test "a record isn't erased after a question that didn't mention the money"
 test "only the organizer sees who has a record and no mark, with or without a gift"
     with scenarios, test_tabs {
   play(() => {
-    Shortlist { id, ann, bo, di, .. } = office.with_two_paid()
+    Office { id, ann, bo, di, .. } = office.with_two_paid()
     expect paid_earlier_labels(ann, id) == [false, false, false, false]
     office.undo(ann, id)
     expect paid_earlier_labels(ann, id) == [false, true, true, false]
@@ -197,7 +197,7 @@ test "only the organizer sees who has a record and no mark, with or without a gi
 }
 
 // Ann and Bo have marked their shares, and Cy was disabled before he did.
-fn with_one_disabled() -> Shortlist {
+fn with_one_disabled() -> Office {
   team = office.with_teapot()
   for person in [team.ann, team.bo] { office.pay(person, team.id) }
   disable("Cy")
@@ -206,7 +206,7 @@ fn with_one_disabled() -> Shortlist {
 
 test "when someone never pays, the others settle up without them" with scenarios, test_tabs {
   play(() => {
-    Shortlist { id, ann, bo, .. } = with_one_disabled()
+    Office { id, ann, bo, .. } = with_one_disabled()
     expect office.change_price(ann, id, 80) fails e
       and e.message.starts_with("Cy's account is disabled")
       and e.message.ends_with("Undo the choice, and remove them first.")
@@ -229,7 +229,7 @@ test "when someone never pays, the others settle up without them" with scenarios
 
 test "a disabled account's record can't be removed while a gift is chosen" with scenarios {
   play(() => {
-    Shortlist { id, ann, .. } = office.with_two_paid()
+    Office { id, ann, .. } = office.with_two_paid()
     office.undo(ann, id)
     office.choose(ann, id, "Teapot")
     disable("Cy")
