@@ -5,6 +5,7 @@ import server/scenarios { TestClient, becomes_true, checkpoint, kill, start, wai
 import ./account { signed_in }
 import ./choosing
 import ./group
+import ./inbox
 import ./main { play }
 import ./office { Office }
 import ./payments
@@ -21,13 +22,13 @@ test "no gift is chosen until someone whose account is disabled has been removed
       and e.message
         == "Cy's account is disabled, so their share would go unpaid. Remove them first."
     wait(1m)
-    expect since.outgoing_calls("MAIL").is_empty()
+    expect inbox.recipients(since) == []
 
     ann.send(Server.group.remove(id, office.person_id(ann, id, "Cy")))
     ann.send(choosing)
     expect office.shares([ann, bo], id) == [45, 40]
     wait(1m)
-    expect since.outgoing_calls("MAIL").size == 1
+    expect inbox.recipients(since) == ["Bo"]
   })
 }
 

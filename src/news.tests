@@ -1,7 +1,6 @@
-import server/scenarios {
-  Checkpoint, OutgoingCall, checkpoint, kill, last_as_reply, now, set_peer, start, wait,
-}
+import server/scenarios { checkpoint, kill, now, set_peer, start, wait }
 import ./collections
+import ./inbox { Email }
 import ./main { play }
 import ./office { Office }
 
@@ -10,23 +9,20 @@ test "those with a share are told of a choice and its undoing, with no amounts" 
     Office { id, ann, .. } = office.with_shortlist()
     since = checkpoint()
     office.choose(ann, id, "Teapot")
-    wait(20s)
-    expect ["Ann", "Bo", "Cy", "Di"].map(
-      name => since.outgoing_calls("MAIL {name}@example.com").size
-    ) == [0, 1, 1, 0]
-    chosen = last_as_reply(since.outgoing_calls("MAIL Bo@example.com"))
-    expect chosen.header("subject") == "A gift has been chosen"
-    expect chosen.body.lines() == [
+    expect inbox.recipients(since) == ["Bo", "Cy"]
+    chosen = inbox.emails(since, "Bo")[0]
+    expect chosen.subject == "A gift has been chosen"
+    expect chosen.lines == [
       "Ann chose “Teapot” for Priya. Your share is here:",
       "",
       "https://app.example/collections/{id}",
     ]
 
     office.undo(ann, id)
-    wait(20s)
-    undone = last_as_reply(since.outgoing_calls("MAIL Bo@example.com"))
-    expect undone.header("subject") == "Please hold off paying"
-    expect undone.body.lines() == [
+    expect inbox.recipients(since) == ["Bo", "Bo", "Cy", "Cy"]
+    undone = inbox.emails(since, "Bo")[1]
+    expect undone.subject == "Please hold off paying"
+    expect undone.lines == [
       "Ann is choosing again for Priya, so there's nothing to pay yet.",
       "",
       "https://app.example/collections/{id}",
@@ -43,21 +39,23 @@ fn change_mind(team: Office) {
 
 test "an organizer who keeps choosing and undoing doesn't flood anyone's inbox" with scenarios {
   play(() => {
-    (since, team) = (checkpoint(), office.with_teapot())
+    (team, since) = (office.with_shortlist(), checkpoint())
+    office.choose(team.ann, team.id, "Teapot")
     for _ in 0..40 {
       wait(1s)
       change_mind(team)
     }
 
     wait(20s)
-    expect news_for_bo(since).size == 6
+    expect inbox.emails(since, "Bo").size == 6
   })
 }
 
 test "however the organizer wavers, the emails are few, and the last one is true" with scenarios {
   (changes, pause, relay_is_down) = (each(1, 6, 15), each(0s, 2s, 5m), each(false, true))
   play(() => {
-    (since, team) = (checkpoint(), office.with_teapot())
+    (team, since) = (office.with_shortlist(), checkpoint())
+    office.choose(team.ann, team.id, "Teapot")
     if relay_is_down { set_peer("smtp", :down, optional: true) }
     for _ in 0..changes {
       wait(pause)
@@ -68,19 +66,15 @@ test "however the organizer wavers, the emails are few, and the last one is true
     wait(75m)
 
     // There may be six at once, and one more for each hour that passes.
-    news = news_for_bo(since)
+    news = inbox.emails(since, "Bo")
     for sent_before, email in news {
       expect sent_before < 6 + (email.at - news[0].at + 1m.ms()) / 1h.ms()
     }
 
     is_chosen = changes % 2 == 0
-    expect last_as_reply(news).header("subject")
+    expect news.last()?.subject
       == if is_chosen { "A gift has been chosen" } else { "Please hold off paying" }
   })
-}
-
-fn news_for_bo(since: Checkpoint) -> List<OutgoingCall> {
-  since.outgoing_calls("MAIL Bo@example.com").filter(it => it.body.contains("Priya"))
 }
 
 // ## A slow relay
@@ -94,12 +88,12 @@ fn Relay.set_delay(edit self, delay: Duration) {
   @delays.push((now(), delay))
 }
 
-fn Relay.last_taken(self, emails: [OutgoingCall]) -> Text? {
+fn Relay.last_taken(self, emails: [Email]) -> Text? {
   in_order = emails.sorted_by(email => {
     email.at + (@delays.last_where(it => it.0 <= email.at)?.1 else 0s).ms()
   })
 
-  in_order.last().map(email => email.header("subject"))
+  in_order.last()?.subject
 }
 
 test "an email that the relay is slow to take doesn't arrive after later news" with scenarios {
@@ -116,8 +110,8 @@ test "an email that the relay is slow to take doesn't arrive after later news" w
     relay.set_delay(0s)
     change_mind(team)
     wait(20s)
-    expect news_for_bo(since).size == 2
-    expect relay.last_taken(news_for_bo(since))
+    expect inbox.emails(since, "Bo").size == 2
+    expect relay.last_taken(inbox.emails(since, "Bo"))
       == if ends_chosen { "A gift has been chosen" } else { "Please hold off paying" }
   })
 }
@@ -151,7 +145,8 @@ test "however slow the relay is, the last news that it takes for each person is 
     with scenarios {
   (changes, (delays, is_killed), pause) = (each(waverings), each(troubles), each(1s, 4s))
   play(() => {
-    (since, team) = (checkpoint(), office.with_teapot())
+    (team, since) = (office.with_shortlist(), checkpoint())
+    office.choose(team.ann, team.id, "Teapot")
     var relay = Relay {}
     for at, change in changes {
       wait(pause)
@@ -170,8 +165,7 @@ test "however slow the relay is, the last news that it takes for each person is 
 
     wait(3h)
     for name in ["Bo", "Cy"] {
-      news = since.outgoing_calls("MAIL {name}@example.com").filter(it => it.contains("Priya"))
-      expect relay.last_taken(news) == changes.last()?.subject
+      expect relay.last_taken(inbox.emails(since, name)) == changes.last()?.subject
     }
   })
 }
@@ -189,12 +183,11 @@ test "one person's slow email holds up nobody else's, and a deleted collection s
     office.set_limit(team.di, team.id, 5)
     change_mind(team)
     wait(1s)
-    expect last_as_reply(since.outgoing_calls("MAIL Di@example.com")).header("subject")
-      == "A gift has been chosen"
+    expect inbox.subjects(since, "Di") == ["A gift has been chosen"]
 
     change_mind(team)
     team.ann.send(Server.collections.delete(team.id))
     wait(1h)
-    expect news_for_bo(since).map(email => email.header("subject")) == ["Please hold off paying"]
+    expect inbox.subjects(since, "Bo") == ["Please hold off paying"]
   })
 }

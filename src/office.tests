@@ -1,5 +1,5 @@
-// The colleagues that scenes begin with, and the requests that they send. screens.tests has what
-// they do on the page.
+// The colleagues that scenes begin with, and the requests that they send. screens.tests reads their
+// pages, and inbox.tests their mail.
 import calls { Edit, Seen }
 import server/scenarios { TestClient }
 import ../share/money { Limit, Money, Price }

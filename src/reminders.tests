@@ -1,13 +1,14 @@
 import tasks
 import test_tabs { BrowserTab, css }
 import server/scenarios {
-  Checkpoint, TestClient, becomes_true, checkpoint, kill, last_as_reply, move_clock, set_peer,
-  start, stored_rows, wait,
+  Checkpoint, TestClient, becomes_true, checkpoint, kill, move_clock, set_peer, start, stored_rows,
+  wait,
 }
 import ../share/money { Limit, Price }
 import ./account { joined, signed_in }
 import ./collections { Details }
 import ./group
+import ./inbox
 import ./main { play }
 import ./office { Office }
 import ./people { disable }
@@ -22,17 +23,7 @@ fn with_ed() -> Office {
 
 fn remind(team: Office) -> List<Text> { team.ann.send(Server.reminders.send(team.id)) }
 
-fn subjects(since: Checkpoint, name: Str) -> List<Text> {
-  since.outgoing_calls("MAIL {name}@example.com").map(email => email.header("subject")).sorted()
-}
-
-// How many reminders Ann, Bo, Cy, Di and Ed have each had.
-fn received(since: Checkpoint) -> List<Int> {
-  wait(20s)
-  ["Ann", "Bo", "Cy", "Di", "Ed"].map(name => {
-    Int(subjects(since, name).count(it => it.starts_with("A reminder")))
-  })
-}
+fn reminded(since: Checkpoint) -> List<Text> { inbox.recipients(since, subject: "A reminder") }
 
 test "only the organizer reminds those who haven't named a limit" with scenarios {
   play(() => {
@@ -44,11 +35,11 @@ test "only the organizer reminds those who haven't named a limit" with scenarios
     }
 
     expect remind(team) == ["Di", "Ed"]
-    expect received(since) == [0, 0, 0, 1, 1] and since.outgoing_calls("MAIL").size == 2
+    expect reminded(since) == ["Di", "Ed"] and inbox.recipients(since).size == 2
     for name in ["Di", "Ed"] {
-      email = last_as_reply(since.outgoing_calls("MAIL {name}@example.com"))
-      expect email.header("subject") == "A reminder to name your limit"
-      expect email.body.lines() == [
+      email = inbox.emails(since, name)[0]
+      expect email.subject == "A reminder to name your limit"
+      expect email.lines == [
         "Ann is organizing a gift for Priya. Please name your limit, which is the most you'd like to pay. Zero is fine:",
         "",
         "https://app.example/collections/{team.id}",
@@ -65,15 +56,13 @@ test "once a gift is chosen, a reminder goes to unmarked shares, and changes non
     tables = ["limits", "payments", "paid_earlier", "contributors"]
     (before, since) = (tables.map(name => stored_rows(name)), checkpoint())
     expect remind(team) == ["Bo"]
-    expect received(since) == [0, 1, 0, 0, 0]
+    expect reminded(since) == ["Bo"]
     expect tables.map(name => stored_rows(name)) == before
     expect office.shares([team.ann, team.bo, team.cy], team.id) == [37.50, 37.50, 10]
 
-    email = last_as_reply(
-      since.outgoing_calls("MAIL Bo@example.com").filter(it => it.contains("A reminder"))
-    )
-    expect email.header("subject") == "A reminder to check your share"
-    expect email.body.lines() == [
+    email = inbox.emails(since, "Bo").filter(it => it.subject.starts_with("A reminder"))[0]
+    expect email.subject == "A reminder to check your share"
+    expect email.lines == [
       "Ann is collecting for Priya's gift. Please check your share, and mark it:",
       "",
       "https://app.example/collections/{team.id}",
@@ -121,7 +110,7 @@ test "of reminders that are sent at the same time, one goes" with scenarios {
       replies = tasks.map_index(3, _ => remind(team) catch e { [e.message] })
       expect replies.count(it => it == ["Di", "Ed"]) == 1
       expect replies.count(it => it[0].starts_with("You can send one reminder")) == 2
-      expect received(since) == [0, 0, 0, 1, 1]
+      expect reminded(since) == ["Di", "Ed"]
     })
   })
 }
@@ -131,9 +120,9 @@ test "finding nobody to remind doesn't count as a reminder" with scenarios {
     (team, since) = (with_ed(), checkpoint())
     office.choose(team.ann, team.id, "Teapot")
     for person in [team.bo, team.cy] { office.pay(person, team.id) }
-    expect remind(team) == [] and received(since) == [0, 0, 0, 0, 0]
+    expect remind(team) == [] and reminded(since) == []
     office.unmark(team.bo, team.id)
-    expect remind(team) == ["Bo"] and received(since) == [0, 1, 0, 0, 0]
+    expect remind(team) == ["Bo"] and reminded(since) == ["Bo"]
 
     office.pay(team.bo, team.id)
     expect remind(team) fails e and e.kind is :invalid
@@ -151,14 +140,14 @@ test "who is reminded doesn't show whose share is zero, covered or due a refund"
     office.choose(team.ann, team.id, "Teapot")
     if limit > 0 { office.pay(team.cy, team.id) }
     office.change_price(team.ann, team.id, price)
-    expect remind(team) == ["Bo", "Cy"] and received(since) == [0, 1, 1, 0, 0]
+    expect remind(team) == ["Bo", "Cy"] and reminded(since) == ["Bo", "Cy"]
   })
 }
 
 // ## Reminders that are held up
 
-// Mail is down from before the reminder until after a restart.
-fn hold_up(team: Office, meanwhile: fn()) -> List<Int> {
+// Mail is down from before the reminder until after a restart. Returns who then gets one.
+fn hold_up(team: Office, meanwhile: fn()) -> List<Text> {
   wait(20s)
   set_peer("smtp", :down)
   expect remind(team).size == 2
@@ -169,7 +158,7 @@ fn hold_up(team: Office, meanwhile: fn()) -> List<Int> {
   since = checkpoint()
   set_peer("smtp", :ok)
   wait(15m)
-  received(since)
+  reminded(since)
 }
 
 type Answer = nothing_yet | names_limit | leaves | is_disabled | gift_is_chosen | deleted
@@ -178,7 +167,7 @@ test "a held-up reminder to name a limit is dropped if that no longer applies" w
   answer = each(Answer.all)
   play(() => {
     team = with_ed()
-    counts = hold_up(team, () => match answer {
+    names = hold_up(team, () => match answer {
       :nothing_yet => {}
       :names_limit => office.set_limit(team.di, team.id, 5)
       :leaves => team.di.send(Server.group.leave(team.id))
@@ -191,10 +180,10 @@ test "a held-up reminder to name a limit is dropped if that no longer applies" w
       :deleted => team.ann.send(Server.collections.delete(team.id))
     })
 
-    expect counts == match answer {
-      :nothing_yet => [0, 0, 0, 1, 1]
-      :names_limit | :leaves | :is_disabled => [0, 0, 0, 0, 1]
-      :gift_is_chosen | :deleted => [0, 0, 0, 0, 0]
+    expect names == match answer {
+      :nothing_yet => ["Di", "Ed"]
+      :names_limit | :leaves | :is_disabled => ["Ed"]
+      :gift_is_chosen | :deleted => []
     }
   })
 }
@@ -206,7 +195,7 @@ test "a held-up reminder to mark a share is dropped if that no longer applies" w
   play(() => {
     team = with_ed()
     office.choose(team.ann, team.id, "Teapot")
-    counts = hold_up(team, () => {
+    names = hold_up(team, () => {
       if development is :marks { office.pay(team.bo, team.id) }
       if development is :new_price { office.change_price(team.ann, team.id, 91) }
       if development is :undone | :chosen_again { office.undo(team.ann, team.id) }
@@ -214,10 +203,10 @@ test "a held-up reminder to mark a share is dropped if that no longer applies" w
       if development is :organizer_is_disabled { disable("Ann") }
     })
 
-    expect counts == match development {
-      :marks => [0, 0, 1, 0, 0]
-      :undone | :organizer_is_disabled => [0, 0, 0, 0, 0]
-      :new_price | :chosen_again => [0, 1, 1, 0, 0]
+    expect names == match development {
+      :marks => ["Cy"]
+      :undone | :organizer_is_disabled => []
+      :new_price | :chosen_again => ["Bo", "Cy"]
     }
   })
 }
@@ -225,12 +214,12 @@ test "a held-up reminder to mark a share is dropped if that no longer applies" w
 test "after an outage of over a day, nobody gets two reminders at once" with scenarios {
   play(() => {
     team = with_ed()
-    counts = hold_up(team, () => {
+    names = hold_up(team, () => {
       move_clock(25h)
       expect remind(team) == ["Di", "Ed"]
     })
 
-    expect counts == [0, 0, 0, 1, 1]
+    expect names == ["Di", "Ed"]
   })
 }
 
@@ -244,7 +233,8 @@ test "a reminder doesn't replace news that's held up" with scenarios {
     since = checkpoint()
     set_peer("smtp", :ok)
     wait(15m)
-    expect subjects(since, "Bo") == ["A gift has been chosen", "A reminder to check your share"]
+    expect inbox.subjects(since, "Bo").sorted()
+      == ["A gift has been chosen", "A reminder to check your share"]
   })
 }
 
@@ -259,7 +249,7 @@ test "a reminder and the six emails of news don't use up each other's allowance"
       office.change_price(team.ann, team.id, if changes % 2 == 0 { 86 } else { 85 })
     }
 
-    expect received(since) == [0, 1, 1, 0, 0] and subjects(since, "Bo").size == 7
+    expect reminded(since) == ["Bo", "Cy"] and inbox.emails(since, "Bo").size == 7
   })
 }
 
@@ -278,7 +268,7 @@ test "only the organizer has the button, and reads who was reminded, even after 
     tab.set_network(each(:ok, :lost_reply(1)))
     tab.click("Send a reminder")
     expect becomes_true(45s, () => tab.is_visible("Reminded Di and Ed"))
-    expect received(since) == [0, 0, 0, 1, 1]
+    expect reminded(since) == ["Di", "Ed"]
   })
 }
 
@@ -309,7 +299,7 @@ test "of two tabs, one sends the reminder, and the other says when the next can 
     wait(3s)
     expect tabs.count(tab => tab.is_visible("Reminded Di and Ed")) == 1
     expect tabs.count(tab => tab.has_text(css("body"), "The next can go in 24 hours.")) == 1
-    expect received(since) == [0, 0, 0, 1, 1]
+    expect reminded(since) == ["Di", "Ed"]
     expect not tabs.any(tab => tab.has_text(css("body"), "The next can go"))
 
     office.choose(team.ann, team.id, "Teapot")
@@ -348,8 +338,8 @@ test "someone with more to pay at a new price gets both emails" with scenarios, 
 
     tab = open(team, team.ann)
     tab.click("Send a reminder")
-    expect tab.is_visible("Reminded Bo") and received(since) == [0, 1, 0, 0, 0]
-    expect subjects(since, "Bo")
+    expect tab.is_visible("Reminded Bo") and reminded(since) == ["Bo"]
+    expect inbox.subjects(since, "Bo").sorted()
       == ["A reminder to check your share", "The gift's price has changed"]
   })
 }
@@ -360,7 +350,7 @@ test "five are named in the order that they joined, and a disabled account is sk
     team = with_ed()
     disable("Ed")
 
-    // Their accounts are made in the opposite order.
+    // Their acnames are made in the opposite order.
     names: List<Text> = ["Flo", "Gus", "Hal", "Ivy", "Jo", "Kim", "Lee"]
     for person in names.reversed().map(name => joined(name)).reversed() {
       office.join(person, team.ann, team.id)
@@ -369,7 +359,7 @@ test "five are named in the order that they joined, and a disabled account is sk
     (tab, since) = (open(team, team.ann), checkpoint())
     tab.click("Send a reminder")
     expect tab.is_visible("Reminded Di, Flo, Gus, Hal, Ivy and 3 more")
-    expect received(since) == [0, 0, 0, 1, 0] and since.outgoing_calls("MAIL").size == 8
-    expect names.all(name => subjects(since, name).size == 1)
+    everyone: List<Text> = ["Di"] + names
+    expect reminded(since) == everyone and inbox.recipients(since) == everyone
   })
 }

@@ -2,18 +2,14 @@
 import calls { Seen }
 import tasks
 import test_tabs { css }
-import server/scenarios { Checkpoint, checkpoint, kill, last_as_reply, start, wait }
+import server/scenarios { checkpoint, kill, start, wait }
 import ./choosing
 import ./gifts
+import ./inbox
 import ./main { play }
 import ./office { change_price, paid_so_far, Office }
 import ./payments
 import ./screens { paid_earlier_labels, told }
-
-fn emails(since: Checkpoint) -> List<Int> {
-  wait(20s)
-  ["Ann", "Bo", "Cy", "Di"].map(name => Int(since.outgoing_calls("MAIL {name}@example.com").size))
-}
 
 test "a higher price asks for the difference, and unmarking puts back the earlier record"
     with scenarios, test_tabs {
@@ -42,11 +38,11 @@ test "everyone else with a limit gets the same email, with no amounts" with scen
     wait(20s)
     since = checkpoint()
     change_price(ann, id, 91)
-    expect emails(since) == [0, 1, 1, 0]
+    expect inbox.recipients(since) == ["Bo", "Cy"]
     for name in ["Bo", "Cy"] {
-      email = last_as_reply(since.outgoing_calls("MAIL {name}@example.com"))
-      expect email.header("subject") == "The gift's price has changed"
-      expect email.body.lines() == [
+      email = inbox.emails(since, name)[0]
+      expect email.subject == "The gift's price has changed"
+      expect email.lines == [
         "Ann changed the price of “Teapot” for Priya. Please check your share, and mark it again:",
         "",
         "https://app.example/collections/{id}",
@@ -59,7 +55,7 @@ test "everyone else with a limit gets the same email, with no amounts" with scen
       wait(2s)
     }
 
-    expect emails(since) == [0, 5, 5, 0]
+    expect inbox.recipients(since) == List<Text>.filled(5, "Bo") + List<Text>.filled(5, "Cy")
   })
 }
 
@@ -108,7 +104,7 @@ test "a price that's refused, or the same, clears no mark and sends no email" wi
     expect change_price(bo, id, each(80, 85)) fails e and e.kind is :forbidden
     change_price(ann, id, 85)
     expect ann.send(Server.payments.progress(id)).paid_count == 2
-    expect office.choice_id(ann, id) == choice_id and emails(since) == [0, 0, 0, 0]
+    expect office.choice_id(ann, id) == choice_id and inbox.recipients(since) == []
   })
 }
 
