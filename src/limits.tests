@@ -87,7 +87,7 @@ test "a stranger can't name a limit, and someone who leaves takes theirs along" 
   })
 }
 
-test "everyone is warned before they answer, however many already have" with scenarios, test_tabs {
+test "everyone is warned before they answer" with scenarios, test_tabs {
   play(() => {
     Office { id, ann, bo, .. } = office.gathered()
     tab = bo.open_tab("/collections/{id}")
@@ -102,7 +102,7 @@ test "everyone is warned before they answer, however many already have" with sce
   })
 }
 
-test "the sixth person's limit can't be read off another's screen, and they're still warned"
+test "a newcomer's limit can't be read off another's range, and they're warned"
     with scenarios, test_tabs {
   play(() => {
     Office { id, ann, bo, di, .. } = office.with_limits()
