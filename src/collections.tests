@@ -85,6 +85,31 @@ test "an organizer starts, edits and deletes a collection on the page" with scen
   })
 }
 
+// A field that limits its length, on the screen at `path` within a collection.
+table TextField | path: Str | label: Str       | button: Str     | most: Int | refusal: Str {
+  recipient     | "/edit"   | "Who is it for?" | "Save"          | 60        | "Say who it's for, in up to 60 characters."
+  gift_name     | ""        | "Gift"           | "Add idea"      | 80        | "Name the gift, in up to 80 characters."
+  message       | "/card"   | "Your message"   | "Sign the card" | 500       | "Keep this to 500 characters."
+}
+
+test "the longest recipient, gift's name and message are saved, and one more character is refused"
+    with scenarios, test_tabs {
+  field = each(TextField.all)
+  play(() => {
+    Office { id, ann, bo, .. } = office.with_shortlist()
+    (tab, longest) = (ann.open_tab("/collections/{id}{field.path}"), "é".repeat(field.most))
+    if field is :gift_name { tab.type("Price ($)", "5") }
+    shown = bo.open_tab("/collections/{id}{if field is :message { "/card" } else { "" }}")
+    for (typed, is_saved) in [(longest + "é", false), (longest, true)] {
+      tab.type(field.label, typed)
+      tab.click(field.button)
+      expect tab.is_visible(field.refusal) == not is_saved
+      shown.reload()
+      expect shown.has_text(css("main"), longest) == is_saved
+    }
+  })
+}
+
 test "the home screen says what each collection needs from you" with scenarios, test_tabs {
   play(() => {
     Office { id, ann, bo, cy, .. } = office.with_teapot()

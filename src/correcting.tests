@@ -8,7 +8,9 @@ import ./group
 import ./main { play }
 import ./office { change_price, paid_so_far, Office }
 import ./payments
-import ./screens { correct, paid_earlier_labels, told }
+import ./screens {
+  both_screens, correct, has_notice, has_refund_warning, paid_earlier_labels, told,
+}
 
 test "someone who paid before the price changed is asked for just the rest"
     with scenarios, test_tabs {
@@ -42,6 +44,22 @@ test "a refund that wasn't marked isn't offered again, and a correction clears a
     expect tab.is_visible("1 of 3 paid")
     correct(tab, "45")
     expect tab.is_visible("0 of 3 paid") and tab.is_visible("Get $14.00 back from Ann")
+  })
+}
+
+test "an organizer who has paid for it all is told to take the rest back, with no warning"
+    with scenarios, test_tabs {
+  play(() => {
+    Office { id, ann, .. } = office.with_teapot()
+    correct(ann.open_tab("/collections/{id}"), "85")
+    tabs = both_screens(ann, id)
+    for tab in tabs {
+      expect tab.is_visible("Take $47.50 back")
+      expect not has_refund_warning(tab) and not has_notice(tab)
+    }
+
+    expect tabs[1].texts(css(".private button.primary")) == ["Mark as settled"]
+    expect paid_earlier_labels(ann, id) == [true, false, false, false]
   })
 }
 

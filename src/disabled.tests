@@ -10,7 +10,7 @@ import ./main { play }
 import ./office { Office }
 import ./payments
 import ./people { disable }
-import ./screens { both_screens }
+import ./screens { both_screens, has_notice, has_refund_warning }
 
 test "no gift is chosen until someone whose account is disabled has been removed" with scenarios {
   play(() => {
@@ -137,6 +137,23 @@ test "while the organizer is disabled, everyone is told to hold off paying"
     wait(3s)
     for tab in tabs[..2] { tab.reload() }
     expect (tabs[..2] + cys_tabs + tabs[4..]).map(tab => tab.screen()) == before
+  })
+}
+
+test "a refund from a disabled organizer still shows, and is still waiting for you"
+    with scenarios, test_tabs {
+  play(() => {
+    Office { id, ann, bo, .. } = office.with_teapot()
+    office.pay(bo, id)
+    office.change_price(ann, id, 70)
+    disable("Ann")
+    tabs = both_screens(bo, id)
+    for tab in tabs {
+      expect tab.is_visible("Get $7.50 back from Ann") and tab.is_visible(hold_off)
+      expect has_refund_warning(tab) and has_notice(tab)
+    }
+
+    expect tabs[0].texts(css("h2, h3")) == ["Waiting for you", "A gift for Priya"]
   })
 }
 

@@ -174,6 +174,28 @@ test "each person has one heart, which they can move or take back" with scenario
   })
 }
 
+fn hearts(person: TestClient, id: Str) -> List<Text> {
+  person.open_tab("/collections/{id}").texts(css(".gift h3, .heart"))
+}
+
+test "hearts outlast a choice, and go with their owner or their gift" with scenarios, test_tabs {
+  play(() => {
+    Office { id, ann, bo, cy, di } = office.with_shortlist()
+    (mug, teapot) = (office.gift(ann, id, "Mug"), office.gift(ann, id, "Teapot"))
+    for person in [bo, cy] { person.send(Server.gifts.set_favorite(id, teapot.id)) }
+    di.send(Server.gifts.set_favorite(id, mug.id))
+    office.choose(ann, id, "Teapot")
+    office.change_price(ann, id, 91)
+    office.undo(ann, id)
+    expect hearts(ann, id) == ["Mug", "1", "Teapot", "2"]
+
+    cy.send(Server.group.leave(id))
+    ann.send(Server.gifts.remove(id, Seen.of(mug)))
+    _ = add_gift(ann, id, "Mug", 30)
+    expect hearts(ann, id) == ["Mug", "0", "Teapot", "1"]
+  })
+}
+
 test "someone with a high limit can't read off the others' as they answer"
     with scenarios, test_tabs {
   play(() => {

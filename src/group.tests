@@ -77,6 +77,16 @@ test "a newcomer follows the link, makes an account, joins and leaves" with scen
   })
 }
 
+test "someone who follows the link again is offered the collection" with scenarios, test_tabs {
+  play(() => {
+    Office { id, ann, bo, .. } = office.gathered()
+    tab = bo.open_tab("/join/{invite_code(ann, id)}")
+    expect not tab.is_visible("Count me in")
+    tab.click("Open the collection")
+    expect tab.address() == "/collections/{id}"
+  })
+}
+
 // A browser may refuse to copy it, as on plain http.
 test "the organizer can reach the link itself with a keyboard" with scenarios, test_tabs {
   play(() => {

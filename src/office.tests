@@ -2,7 +2,7 @@
 // pages, and inbox.tests their mail.
 import calls { Edit, Seen }
 import server/scenarios { TestClient }
-import ../share/money { Limit, Money, Price }
+import ../share/money { Currency, Limit, Money, Price }
 import ./account { joined }
 import ./card { Note }
 import ./choosing
@@ -13,22 +13,22 @@ import ./limits
 import ./payments
 import ./revisions { Revised }
 
-// Ann organizes the collection `id`, for Priya, in dollars. They joined in this order.
+// Ann organizes the collection `id`, for Priya. They joined in this order.
 pub data Office { id: Text, ann: TestClient, bo: TestClient, cy: TestClient, di: TestClient }
 
 // ## Where a scene can begin
 // Each of these goes on from the one above it.
 
-pub fn gathered() -> Office {
+pub fn gathered(currency: Currency = :usd) -> Office {
   ann = joined("Ann")
-  id = ann.send(Server.collections.start(Details { recipient: "Priya" }, :usd))
+  id = ann.send(Server.collections.start(Details { recipient: "Priya" }, currency))
   (bo, cy, di) = (newcomer(ann, id, "Bo"), newcomer(ann, id, "Cy"), newcomer(ann, id, "Di"))
   Office { id, ann, bo, cy, di }
 }
 
 // Ann's limit is 50, Bo's is 40 and Cy's is 10, which comes to 100. Di hasn't answered.
-pub fn with_limits() -> Office {
-  team = gathered()
+pub fn with_limits(currency: Currency = :usd) -> Office {
+  team = gathered(currency: currency)
   set_limit(team.ann, team.id, 50)
   set_limit(team.bo, team.id, 40)
   set_limit(team.cy, team.id, 10)
@@ -36,8 +36,8 @@ pub fn with_limits() -> Office {
 }
 
 // The gifts are a mug for 30 and a teapot for 85.
-pub fn with_shortlist() -> Office {
-  team = with_limits()
+pub fn with_shortlist(currency: Currency = :usd) -> Office {
+  team = with_limits(currency: currency)
   _ = add_gift(team.ann, team.id, "Mug", 30)
   _ = add_gift(team.ann, team.id, "Teapot", 85)
   team

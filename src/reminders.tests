@@ -238,6 +238,27 @@ test "a reminder doesn't replace news that's held up" with scenarios {
   })
 }
 
+test "once the organizer is disabled, only a held-up reminder about a share is dropped"
+    with scenarios {
+  is_chosen = each(true, false)
+  play(() => {
+    team = office.with_shortlist()
+    set_peer("smtp", :down)
+    if is_chosen { office.choose(team.ann, team.id, "Teapot") }
+    _ = remind(team)
+    disable("Ann")
+    wait(20s)
+    since = checkpoint()
+    set_peer("smtp", :ok)
+    wait(15m)
+    if is_chosen {
+      expect inbox.subjects(since, "Bo") == ["A gift has been chosen"]
+    } else {
+      expect inbox.subjects(since, "Di") == ["A reminder to name your limit"]
+    }
+  })
+}
+
 test "a reminder and the six emails of news don't use up each other's allowance" with scenarios {
   reminds_after = each(0, 7)
   play(() => {

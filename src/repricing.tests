@@ -1,7 +1,7 @@
 // Changing the price of the chosen gift.
 import calls { Seen }
 import tasks
-import test_tabs { css }
+import test_tabs { BrowserTab, css }
 import server/scenarios { checkpoint, kill, start, wait }
 import ./choosing
 import ./gifts
@@ -29,6 +29,20 @@ test "a higher price asks for the difference, and unmarking puts back the earlie
     start([])
     for _ in 0..2 { office.unmark(bo, id) }
     expect paid_so_far([bo], id) == [37.50]
+  })
+}
+
+test "the share, the difference and a correction are in the collection's currency"
+    with scenarios, test_tabs {
+  play(() => {
+    Office { id, ann, bo, .. } = office.with_shortlist(currency: :gbp)
+    office.choose(ann, id, "Teapot")
+    office.pay(bo, id)
+    change_price(ann, id, 91)
+    expect told(bo, id) == ["£40.00", "£37.50", "Pay Ann £2.50 more", "Pay Ann £2.50 more"]
+    tab = bo.open_tab("/collections/{id}")
+    tab.click("Correct what I've paid")
+    expect tab.is_visible("Paid so far (£)")
   })
 }
 
@@ -232,4 +246,24 @@ test "a question that was opened at an earlier price doesn't count for a later o
       if is_undo { "since you saw it" } else { "since you opened it" },
     )
   })
+}
+
+test "a price that was changed elsewhere stops the next save, and the page's own doesn't"
+    with scenarios, test_tabs {
+  is_own = each(false, true)
+  play(() => {
+    Office { id, ann, .. } = office.with_teapot()
+    tab = ann.open_tab("/collections/{id}")
+    if is_own { change_price_on(tab, "100") } else { change_price(ann, id, 100) }
+    wait(2s)
+    change_price_on(tab, "91")
+    expect tab.texts(css(".chosen .price")) == [if is_own { "$91.00" } else { "$100.00" }]
+    expect tab.has_text(css("body"), "since you opened it") == not is_own
+  })
+}
+
+fn change_price_on(tab: BrowserTab, price: Str) {
+  tab.click("Change price")
+  tab.type("New price ($)", price)
+  tab.click("Save price")
 }

@@ -29,6 +29,10 @@ pub fn has_notice(tab: BrowserTab) -> Bool {
   )
 }
 
+pub fn has_refund_warning(tab: BrowserTab) -> Bool {
+  tab.is_visible("Asking Ann for a refund shows them its amount.")
+}
+
 pub fn correct(tab: BrowserTab, amount: Str) {
   tab.click("Correct what I've paid")
   tab.type("Paid so far ($)", amount)

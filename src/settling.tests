@@ -7,7 +7,7 @@ import ./main { play }
 import ./office { Office, paid_so_far }
 import ./payments
 import ./people { disable }
-import ./screens { paid_earlier_labels, told }
+import ./screens { has_refund_warning, paid_earlier_labels, told }
 
 test "a marked share is what you've paid so far, until you unmark it" with scenarios {
   play(() => {
@@ -115,13 +115,12 @@ test "whoever might ask the organizer for a refund is warned of what that shows"
     Office { id, ann, bo, cy, .. } = office.with_two_paid()
     office.pay(ann, id)
     office.undo(ann, id)
-    warning = "Asking Ann for a refund shows them its amount."
-    expect [ann, bo].map(it => it.open_tab("/collections/{id}").is_visible(warning))
+    expect [ann, bo].map(it => has_refund_warning(it.open_tab("/collections/{id}")))
       == [false, true]
 
     office.choose(ann, id, "Mug")
     for path in ["/", "/collections/{id}"] {
-      expect [ann, bo, cy].map(it => it.open_tab(path).is_visible(warning)) == [false, true, false]
+      expect [ann, bo, cy].map(it => has_refund_warning(it.open_tab(path))) == [false, true, false]
     }
 
     expect told(ann, id) == ["$10.00", "$37.50", "Take $27.50 back", "Take $27.50 back"]
@@ -135,6 +134,7 @@ test "a record of zero is a record like any other" with scenarios, test_tabs {
     office.choose(ann, id, "Teapot")
     office.pay(cy, id)
     office.undo(ann, id)
+    expect not has_refund_warning(cy.open_tab("/collections/{id}"))
     expect cy.send(Server.group.leave(id)) fails e and e.message.contains("I have it all back")
     expect ann.send(Server.collections.delete(id)) fails e and e.kind is :forbidden
 
