@@ -3,7 +3,7 @@ import calls { Seen }
 import server/backend { Tx, User }
 import server/members { Members }
 import ../share/money { Price }
-import ./access
+import ./access { Viewer }
 import ./account
 import ./amounts
 import ./decisions
@@ -70,8 +70,7 @@ fn check_none_disabled(names: [Text], advice: Str) {
   })
 }
 
-// Everyone marks again, even if their share is the same. Otherwise the organizer could tell who had
-// stopped at their limit.
+// Saves the chosen gift's price, which may be the one that it already has.
 export mutation change_price(
   user: User,
   edit db: State,
@@ -87,7 +86,7 @@ export mutation change_price(
 
   // A new price is refused if the limits fall short or one is a disabled account's.
   claim succeeds
-    == (may_revise(old db, user, id, choice_id.value, follows) and (is_same or can_be_split))
+    == (may_change_choice(old db, user, id, choice_id.value, follows) and (is_same or can_be_split))
   claim if fails { identical(db, old db) }
 
   // Otherwise it's the chosen gift's, on the list too. Every mark is cleared, and no record
@@ -108,32 +107,35 @@ export mutation change_price(
   }
 
   viewer = access.viewer(db, user, id, :change_price)
-  var collection = viewer.collection
   was = current_choice(viewer.collection, choice_id.value)
-  if price == was.idea.price {
-    // Keeping the price still outranks a change to it, or an edit of the gift, that was held up.
-    decisions.record(edit db, edit tx, viewer, follows)
-    db.gift_revisions.put((id, collection.gifts[position_on_list(collection, was)].id), tx.new_id())
-    return
-  }
+  is_new = price != was.idea.price
+  if is_new { check_new_price(db, tx.members, id, price) }
 
-  check_none_disabled(
-    disabled_payers(db, tx.members, id),
-    "Undo the choice, and remove them first.",
-  )
+  // Even the same price outranks another, or an edit of the gift, that was held up.
+  decisions.record(edit db, edit tx, viewer, follows)
+  at = position_on_list(viewer.collection, was)
+  db.gift_revisions.put((id, viewer.collection.gifts[at].id), tx.new_id())
+  if is_new { reprice(edit db, edit tx, viewer, at, Idea { ..was.idea, price }) }
+}
+
+fn check_new_price(db: State, accounts: Members, id: Str, price: Price) {
+  check_none_disabled(disabled_payers(db, accounts, id), "Undo the choice, and remove them first.")
   if not access.can_afford(db.limits, id, price) {
     fail calls.invalid("The group's limits don't cover that price, so it wasn't changed.")
   }
+}
 
-  decisions.record(edit db, edit tx, viewer, follows)
+// Chooses the gift at that position afresh, as `idea`. Everyone marks again, even if their share is
+// the same. Otherwise the organizer could tell who had stopped at their limit.
+fn reprice(edit db: State, edit tx: Tx, viewer: Viewer, at: Size, idea: Idea) {
+  id = viewer.collection_id
   access.clear_marks(edit db, id)
   prove every seat: Seat {
     seat.0 != id or amounts.paid_earlier(db, seat) == amounts.paid_so_far(old db, seat)
   }
 
-  (at, idea) = (position_on_list(collection, was), Idea { ..was.idea, price })
+  var collection = viewer.collection
   collection.gifts[at].idea = idea
-  db.gift_revisions.put((id, collection.gifts[at].id), tx.new_id())
   collection.choice = Choice {
     id: tx.new_id(),
     idea,
@@ -145,6 +147,8 @@ export mutation change_price(
   news.announce(db, edit tx, id)
 }
 
+// A choice that was saved before prices could change has no `gift_id`. The list is locked while a
+// gift is chosen, so its gift still has the same idea, and of two like that the first is taken.
 fn position_on_list(collection: Collection, choice: Choice) -> Size {
   collection.gifts.find_where(gift => {
     if choice.gift_id is some(gift_id) { gift.id == gift_id } else { gift.idea == choice.idea }
@@ -160,7 +164,7 @@ export mutation undo(
   follows: Text? = none,
 ) {
   // No mark stands in the organizer's way. Every one is cleared, and no record changes.
-  claim succeeds == may_revise(old db, user, id, choice_id, follows)
+  claim succeeds == may_change_choice(old db, user, id, choice_id, follows)
   claim if succeeds { db.collections.row(id)?.choice is none } else { identical(db, old db) }
   claim if succeeds { has_no_marks(db, id) and keeps_records(old db, db, id) }
 
@@ -181,7 +185,7 @@ export mutation undo(
 }
 
 // Whether this is the organizer, on a page that shows the choice as it stands.
-spec fn may_revise(db: State, user: User, id: Str, choice_id: Str, follows: Text?) -> Bool {
+spec fn may_change_choice(db: State, user: User, id: Str, choice_id: Str, follows: Text?) -> Bool {
   access.belongs(db, user, id)
     and db.collections.row(id) is some(saved)
     and saved.organizer_id == user.id
