@@ -9,6 +9,7 @@ import ./amounts
 import ./decisions
 import ./gifts { Gift }
 import ./news
+import ./revisions
 import ./state { Choice, Collection, Idea, Seat, State }
 
 // The organizer's screen may be out of date, so this goes by the limits as they are now.
@@ -114,8 +115,10 @@ export mutation change_price(
   // Even the same price outranks another, or an edit of the gift, that was held up.
   decisions.record(edit db, edit tx, viewer, follows)
   at = position_on_list(viewer.collection, was)
-  db.gift_revisions.put((id, viewer.collection.gifts[at].id), tx.new_id())
-  if is_new { reprice(edit db, edit tx, viewer, at, Idea { ..was.idea, price }) }
+  revisions.renew_gift(edit db, edit tx, id, viewer.collection.gifts[at].id)
+  if is_new {
+    reprice(edit db, edit tx, viewer, at, Idea { ..was.idea, price })
+  }
 }
 
 fn check_new_price(db: State, accounts: Members, id: Str, price: Price) {

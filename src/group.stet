@@ -7,6 +7,7 @@ import ./access { Viewer }
 import ./account
 import ./amounts
 import ./decisions
+import ./revisions
 import ./state { Collection, Contributor, database, Seat, State }
 
 // Each screen lists everyone, and splits each price among them.
@@ -94,11 +95,10 @@ export mutation join(user: User, edit db: State, edit tx: Tx, code: Text) -> Tex
   }
 
   // They may have been here before, and no request from that time should count.
-  fresh = tx.new_id()
   db.contributors.insert((id, user.id), Contributor {
     joined: tx.now,
-    last_decision: fresh,
-    message_revision: fresh,
+    last_decision: tx.new_id(),
+    message_revision: revisions.for_joiner(edit tx),
   })
 
   id

@@ -42,7 +42,8 @@ pub data Gift { key id: Text, idea: Idea }
 pub data Choice { id: Text, idea: Idea, gift_id: Text? = none, is_repriced: Bool = false }
 
 // Whoever has `invite_code` may join. `reminded_at` is when its last reminder was asked for.
-// `had_earlier_choice` is true from its first undo on. revisions.stet explains the revisions.
+// `had_earlier_choice` is true from its first undo on. revisions.stet explains
+// `details_revision`.
 pub data Collection {
   organizer_id: Text,
   currency: Currency,
@@ -72,6 +73,7 @@ pub type Seat = (Text, Text)
 
 // `favorite` is a gift's id, and counts for nothing once that gift is removed.
 // `last_decision` is an id that decisions.stet replaces whenever they decide something about money.
+// revisions.stet explains `message_revision`.
 pub data Contributor {
   joined: Moment,
   favorite: Text? = none,
@@ -106,7 +108,7 @@ pub type State {
   // clearing the marks.
   pub paid_earlier: Records = store.Table(),
 
-  // By collection and gift, for each gift that has been saved since it was added.
+  // By collection and gift. revisions.stet says why these have a table.
   pub gift_revisions: store.Table<(Text, Text), Text> = store.Table(),
 }
 
