@@ -82,7 +82,7 @@ Your *record* is what you've paid so far, going by the shares that you've marked
 - The screens and the emails' wording, and what happens in a race, on a stale screen, after a lost reply and after a crash. That the paid bar fills its track was only checked in pictures.
 
 ## Reading it
-Start with NOTES.md and share/split.stet. src/state.stet has the data and its rules, and src/access.stet says who may do what. src/amounts.stet and src/privacy.stet are only for proofs, and never run. The other files in src/ export what the screens in site/src/ call.
+Start with NOTES.md and share/split.stet. src/state.stet has the data and its rules, src/access.stet says who may do what, and src/ledger.stet opens the limits and records. src/amounts.stet and src/privacy.stet are only for proofs, and never run. The other files in src/ export what the screens in site/src/ call.
 
 The page uses Stet's look, icons, avatars, dialogs, menus and toasts. It leaves out extra/data_table, since gifts and people are short lists with no columns to sort or filter, and widgets/tabs, since the card is a screen of its own, to link to and print.
 

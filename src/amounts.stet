@@ -1,5 +1,5 @@
 // What the claims mean by a limit, a total and a share, in cents. These are worked out from the
-// saved rows with no help from access.stet, so that a slip there can't change its claims too. None
+// saved rows with no help from ledger.stet, so that a slip there can't change its claims too. None
 // of this runs.
 import server/members { Members }
 import server/private_rows

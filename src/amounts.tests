@@ -4,11 +4,11 @@ import calls { Seen }
 import server/scenarios { TestClient, kill, move_clock, start }
 import ../share/money { Money }
 import ./account { joined, signed_in }
-import ./access { Quote, ShareRange }
 import ./choosing
 import ./collections { Details }
 import ./gifts { ListedGift }
 import ./group
+import ./ledger { Quote, ShareRange }
 import ./limits
 import ./main { play }
 import ./office

@@ -8,6 +8,7 @@ import ./account
 import ./amounts
 import ./decisions
 import ./gifts { Gift }
+import ./ledger
 import ./news
 import ./revisions
 import ./state { Choice, Collection, Idea, Seat, State }
@@ -40,7 +41,7 @@ export mutation choose(
   gift = saved.gifts[gifts.position_of(saved, seen.value.id)]
   seen.check_unchanged(gift)
   check_none_disabled(disabled_payers(db, tx.members, id), "Remove them first.")
-  if not access.can_afford(db.limits, id, gift.idea.price) {
+  if not ledger.can_afford(db.limits, id, gift.idea.price) {
     fail calls.invalid(
       "The group's limits no longer cover “{gift.idea.name}”, so it wasn't chosen."
     )
@@ -58,7 +59,7 @@ spec fn all_can_pay(db: State, accounts: Members, id: Str) -> Bool {
 
 // Their names. A limit of zero counts too, or the organizer could tell it from any other.
 pub fn disabled_payers(db: State, accounts: Members, id: Str) -> List<Text> {
-  access.seats_with_limits(db.limits, id)
+  ledger.seats_with_limits(db.limits, id)
     .filter(seat => account.is_disabled(accounts, seat.1))
     .map(seat => account.name_of(db, seat.1))
 }
@@ -123,7 +124,7 @@ export mutation change_price(
 
 fn check_new_price(db: State, accounts: Members, id: Str, price: Price) {
   check_none_disabled(disabled_payers(db, accounts, id), "Undo the choice, and remove them first.")
-  if not access.can_afford(db.limits, id, price) {
+  if not ledger.can_afford(db.limits, id, price) {
     fail calls.invalid("The group's limits don't cover that price, so it wasn't changed.")
   }
 }
@@ -132,7 +133,7 @@ fn check_new_price(db: State, accounts: Members, id: Str, price: Price) {
 // the same. Otherwise the organizer could tell who had stopped at their limit.
 fn reprice(edit db: State, edit tx: Tx, viewer: Viewer, at: Size, idea: Idea) {
   id = viewer.collection_id
-  access.clear_marks(edit db, id)
+  ledger.clear_marks(edit db, id)
   prove every seat: Seat {
     seat.0 != id or amounts.paid_earlier(db, seat) == amounts.paid_so_far(old db, seat)
   }
@@ -178,7 +179,7 @@ export mutation undo(
   saved = viewer.collection
   _ = current_choice(saved, choice_id)
   decisions.record(edit db, edit tx, viewer, follows)
-  access.clear_marks(edit db, id)
+  ledger.clear_marks(edit db, id)
   prove every seat: Seat {
     seat.0 != id or amounts.paid_earlier(db, seat) == amounts.paid_so_far(old db, seat)
   }

@@ -7,6 +7,7 @@ import ../share/money { Currency, Money }
 import ./access { Action, Viewer }
 import ./account
 import ./amounts
+import ./ledger
 import ./payments { Difference }
 import ./revisions { Revised }
 import ./state { Collection, Contributor, database, Seat, State }
@@ -242,7 +243,7 @@ export mutation delete(user: User, edit db: State, edit tx: Tx, id: Text, follow
 fn has_unmarked(db: State, id: Str) -> Bool {
   claim result == amounts.has_unmarked(db, id)
 
-  access.seats_with_limits(db.limits, id).any(seat => not db.payments.has(seat))
+  ledger.seats_with_limits(db.limits, id).any(seat => not db.payments.has(seat))
 }
 
 fn has_paid_earlier(db: State, id: Str) -> Bool {

@@ -1,7 +1,8 @@
 // The gifts that the organizer has in mind, and what each could cost the person who is looking.
 import calls { Edit, Seen }
 import server/backend { Tx, User }
-import ./access { Quote }
+import ./access
+import ./ledger { Quote }
 import ./revisions { Revised }
 import ./state { Collection, Contributor, State }
 
@@ -31,7 +32,7 @@ export query list(user: User, db: State, id: Text) -> List<ListedGift> {
   cheapest_first(viewer.collection.gifts).map(gift => ListedGift {
     gift,
     revision: db.gift_revision(id, gift.id),
-    quote: access.quote(db, viewer, gift.idea.price),
+    quote: ledger.quote(db, viewer, gift.idea.price),
     hearts: count_hearts(contributors, gift),
     is_favorite: viewer.contributor.favorite == gift.id,
   })

@@ -13,7 +13,7 @@ fn quotes(person: TestClient, id: Str) -> List<Quote> {
   person.send(Server.gifts.list(id)).map(listed => listed.quote)
 }
 
-fn between(low: Money, high: Money) -> Quote { :affordable(access.ShareRange { low, high }) }
+fn between(low: Money, high: Money) -> Quote { :affordable(ledger.ShareRange { low, high }) }
 
 test "each person is quoted their own range for each gift, cheapest first" with scenarios {
   play(() => {

@@ -2,6 +2,7 @@ import test_tabs { css, open_tab }
 import server/scenarios { TestClient, anonymous, becomes_true }
 import ./account { join_by_form, joined, signed_in }
 import ./gifts
+import ./ledger
 import ./main { play }
 import ./office { invite_code, Office }
 import ./collections
@@ -123,7 +124,7 @@ test "200 people can share the dearest gift, and one more is turned away" with s
     for person in people { office.set_limit(person, id, 100_000) }
     _ = office.add_gift(ann, id, "Boat", 100_000)
     expect bo.send(Server.gifts.list(id))[0].quote
-      == :affordable(access.ShareRange { low: 500, high: 100_000 })
+      == :affordable(ledger.ShareRange { low: 500, high: 100_000 })
     office.choose(ann, id, "Boat")
     expect office.shares([bo], id) == [500]
     expect office.newcomer(ann, id, "extra") fails e and e.message.contains("is full")

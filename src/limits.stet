@@ -6,6 +6,7 @@ import ../share/money { Limit }
 import ./access
 import ./amounts
 import ./decisions
+import ./ledger
 import ./state { Seat, State }
 
 export query mine(user: User, db: State, id: Text) -> Limit? {
@@ -20,7 +21,7 @@ export query mine(user: User, db: State, id: Text) -> Limit? {
     limit.units == amounts.limit(db.limits, (id, user.id))
   }
 
-  access.own_limit(db, access.viewer(db, user, id, :see))
+  ledger.own_limit(db, access.viewer(db, user, id, :see))
 }
 
 export mutation set(
@@ -63,7 +64,7 @@ export mutation set(
   }
 
   viewer = access.viewer(db, user, id, :set_limit)
-  limit = change.over(access.own_limit(db, viewer))
+  limit = change.over(ledger.own_limit(db, viewer))
     else fail calls.invalid("Enter an amount. Zero is fine.")
   decisions.record(edit db, edit tx, viewer, follows)
   db.limits.put(viewer.seat(), Private(user.id, limit))

@@ -12,10 +12,10 @@ import server/earlier_pages
 import server/http
 import server/private_rows
 import server/saved_state
-import ./access
 import ./choosing
 import ./collections
 import ./gifts
+import ./ledger
 import ./limits
 import ./payments
 import ./people
@@ -25,12 +25,12 @@ import ./state { database }
 
 // Nothing else can look inside a saved limit or record.
 claim never uses private_rows.read_as except [
-  access.own_limit,
-  access.share_of_choice,
-  access.can_afford,
-  access.paid_so_far,
-  access.has_same_record,
-  access.clear_marks,
+  ledger.own_limit,
+  ledger.share_of_choice,
+  ledger.can_afford,
+  ledger.paid_so_far,
+  ledger.has_same_record,
+  ledger.clear_marks,
 ]
 
 // Nor can anything put one in an index, or make up amounts to compare it with.
@@ -39,25 +39,25 @@ claim never uses private_rows.Private.read_for_index
 claim never uses private_rows.Private.new except [
   limits.set,
   payments.correct_record,
-  access.clear_marks,
+  ledger.clear_marks,
 ]
 
 // Only the rules and these exports can call those, so the code that sends email can't. Before you
 // list another export, cover it in privacy.stet.
-claim never uses access.own_limit except [limits.mine, limits.set, access.quote]
-claim never uses access.share_of_choice except [payments.progress, collections.mine]
-claim never uses access.paid_so_far except [payments.progress, collections.mine]
-claim never uses access.has_same_record except [state.State.rules]
-claim never uses access.clear_marks except [choosing.change_price, choosing.undo]
+claim never uses ledger.own_limit except [limits.mine, limits.set, ledger.quote]
+claim never uses ledger.share_of_choice except [payments.progress, collections.mine]
+claim never uses ledger.paid_so_far except [payments.progress, collections.mine]
+claim never uses ledger.has_same_record except [state.State.rules]
+claim never uses ledger.clear_marks except [choosing.change_price, choosing.undo]
 
-claim never uses access.can_afford except [
+claim never uses ledger.can_afford except [
   choosing.choose,
   choosing.change_price,
   state.State.rules,
-  access.quote,
+  ledger.quote,
 ]
 
-claim never uses access.quote except [gifts.list]
+claim never uses ledger.quote except [gifts.list]
 
 fn main() {
   system.private_file_modes()  // so that this machine's other users can't read what it saves

@@ -7,6 +7,7 @@ import ./access { Viewer }
 import ./amounts
 import ./choosing
 import ./decisions
+import ./ledger
 import ./state { Seat, State }
 
 // What it takes to get from what someone has paid so far to their share.
@@ -74,7 +75,7 @@ export query progress(user: User, db: State, id: Text) -> Progress {
 }
 
 pub fn progress_for(db: State, viewer: Viewer) -> Progress {
-  paid_so_far = access.paid_so_far(db, viewer)
+  paid_so_far = ledger.paid_so_far(db, viewer)
   Progress {
     own_share: own_share(db, viewer, paid_so_far),
     paid_so_far,
@@ -87,11 +88,11 @@ pub fn progress_for(db: State, viewer: Viewer) -> Progress {
 fn own_share(db: State, viewer: Viewer, paid_so_far: Money?) -> Share? {
   // Nobody is asked for anything unless they've named a limit, or for more than they named.
   claim if result is some(share) {
-    access.own_limit(db, viewer) is some(limit) and 0 <= share.amount <= limit
+    ledger.own_limit(db, viewer) is some(limit) and 0 <= share.amount <= limit
   }
 
   choice = try viewer.collection.choice
-  amount = try access.share_of_choice(db, viewer)
+  amount = try ledger.share_of_choice(db, viewer)
   is_paid = db.payments.has(viewer.seat())
   difference = if is_paid { none } else { paid_so_far.map(paid => difference_from(paid, amount)) }
   Share { choice_id: choice.id, amount, is_paid, difference, has_notice: has_notice(db, viewer) }

@@ -1,7 +1,7 @@
 // What each rule in `State.rules` means. Each function says whether a change follows its rule, and
 // `actor` is the user who made the change. A row is none before it's added and after it's removed.
 import server/members { Members }
-import ./access
+import ./ledger
 import ./state { Idea, Seat, State }
 
 pub fn only_organizer_edits(before: State, after: State, actor: Str) -> Bool {
@@ -42,14 +42,14 @@ pub fn limits_are_own(before: State, after: State, actor: Str) -> Bool {
 pub fn choices_are_affordable(before: State, after: State) -> Bool {
   after.collections.all_changes(before.collections, (id, was, now) => {
     choice = now?.choice else return true
-    was?.choice == choice or access.can_afford(after.limits, id, choice.idea.price)
+    was?.choice == choice or ledger.can_afford(after.limits, id, choice.idea.price)
   })
 }
 
 pub fn choices_have_payers(before: State, after: State, accounts: Members) -> Bool {
   after.collections.all_changes(before.collections, (id, was, now) => {
     if now?.choice is none or now?.choice == was?.choice { return true }
-    access.seats_with_limits(after.limits, id).all(seat => accounts.get(seat.1)?.disabled != true)
+    ledger.seats_with_limits(after.limits, id).all(seat => accounts.get(seat.1)?.disabled != true)
   })
 }
 
@@ -104,7 +104,7 @@ fn record_is_respected(before: State, after: State, seat: Seat, accounts: Member
     was_chosen
   }
 
-  may_go or access.has_same_record(before, after, seat)
+  may_go or ledger.has_same_record(before, after, seat)
 }
 
 pub fn deletions_are_paid_up(before: State, after: State) -> Bool {

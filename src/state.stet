@@ -88,7 +88,7 @@ pub ContributorIndexes is store.Indexes<Seat, Contributor> {
   fn add_keys(edit self, seat: Seat, _contributor: Contributor) { @user.add(seat.1) }
 }
 
-// Any code can tell that someone has a limit, but only access.stet can tell what it is.
+// Any code can tell that someone has a limit, but only ledger.stet can tell what it is.
 pub type Limits = store.Table<Seat, Private<Limit>>
 
 pub type Marks = store.Table<Seat, Moment>
