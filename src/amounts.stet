@@ -58,13 +58,14 @@ pub spec fn marked_share(db: State, seat: Seat) -> Cents? {
   if db.payments.row(seat) is none { none } else { share_of_choice(db, seat) }
 }
 
-// Their record: the share that they've marked, or else what they had paid before.
+// Their record: the share that they've marked, or else the amount that's saved for them.
 pub spec fn paid_so_far(db: State, seat: Seat) -> Int? {
   if marked_share(db, seat) is some(marked) { return Int(marked) }
-  paid_earlier(db, seat)
+  saved_record(db, seat)
 }
 
-pub spec fn paid_earlier(db: State, seat: Seat) -> Int? {
+// What a correction or a cleared mark left as their record. A new mark hides it.
+pub spec fn saved_record(db: State, seat: Seat) -> Int? {
   stored = try db.paid_earlier.row(seat)
   stored.read(private_rows.read_as(stored.owner))?.units
 }
@@ -82,8 +83,8 @@ pub spec fn has_disabled_organizer(db: State, accounts: Members, id: Str) -> Boo
   db.collections.row(id) is some(saved) and accounts.get(saved.organizer_id)?.disabled == true
 }
 
-// Whether anyone in this collection has a record from before its marks were last cleared.
-pub spec fn has_paid_earlier(db: State, id: Str) -> Bool {
+// Whether anyone in this collection has a saved record, even one that a mark hides.
+pub spec fn has_saved_records(db: State, id: Str) -> Bool {
   any seat: Seat { seat.0 == id and db.paid_earlier.row(seat) is not none }
 }
 

@@ -135,7 +135,7 @@ fn reprice(edit db: State, edit tx: Tx, viewer: Viewer, at: Size, idea: Idea) {
   id = viewer.collection_id
   ledger.clear_marks(edit db, id)
   prove every seat: Seat {
-    seat.0 != id or amounts.paid_earlier(db, seat) == amounts.paid_so_far(old db, seat)
+    seat.0 != id or amounts.saved_record(db, seat) == amounts.paid_so_far(old db, seat)
   }
 
   var collection = viewer.collection
@@ -181,7 +181,7 @@ export mutation undo(
   decisions.record(edit db, edit tx, viewer, follows)
   ledger.clear_marks(edit db, id)
   prove every seat: Seat {
-    seat.0 != id or amounts.paid_earlier(db, seat) == amounts.paid_so_far(old db, seat)
+    seat.0 != id or amounts.saved_record(db, seat) == amounts.paid_so_far(old db, seat)
   }
 
   db.collections.put(id, Collection { ..saved, choice: none, had_earlier_choice: true })

@@ -203,7 +203,7 @@ export mutation delete(user: User, edit db: State, edit tx: Tx, id: Text, follow
     and (old db.collections).row(id)?.organizer_id == user.id
     and (follows is none or follows == (old db.contributors).row((id, user.id))?.last_decision)
   spec is_owed = if (old db.collections).row(id)?.choice is none {
-    amounts.has_paid_earlier(old db, id)
+    amounts.has_saved_records(old db, id)
   } else {
     amounts.has_unmarked(old db, id)
   }
@@ -225,7 +225,7 @@ export mutation delete(user: User, edit db: State, edit tx: Tx, id: Text, follow
     fail calls.forbidden("Every share has to be marked as paid first.")
   }
 
-  if viewer.collection.choice is none and has_paid_earlier(db, id) {
+  if viewer.collection.choice is none and has_saved_records(db, id) {
     fail calls.forbidden(
       "Give back what people paid earlier, and ask each to say “I have it all back” first. Remove any whose account is disabled."
     )
@@ -246,8 +246,8 @@ fn has_unmarked(db: State, id: Str) -> Bool {
   ledger.seats_with_limits(db.limits, id).any(seat => not db.payments.has(seat))
 }
 
-fn has_paid_earlier(db: State, id: Str) -> Bool {
-  claim result == amounts.has_paid_earlier(db, id)
+fn has_saved_records(db: State, id: Str) -> Bool {
+  claim result == amounts.has_saved_records(db, id)
 
   not db.paid_earlier.all().under(id).keys().is_empty()
 }

@@ -13,8 +13,9 @@ import ./state { Collection, Contributor, database, Seat, State }
 // Each screen lists everyone, and splits each price among them.
 const max_contributors = 200
 
-// `paid_earlier` means a record and no mark. It, `has_paid` and `is_disabled` are none for those
-// who may not know them.
+// `has_paid` means that they have a mark. `paid_earlier` is the label "Paid earlier", for a record
+// and no mark, so it's false for some who have a row in the table of that name. Those two and
+// `is_disabled` are none for anyone who may not know them.
 pub data Person {
   key id: Text,
   name: Text,

@@ -111,7 +111,7 @@ pub fn clear_marks(edit db: State, id: Str) {
   claim identical(db, State { ..old db, payments: db.payments, paid_earlier: db.paid_earlier })
   claim every seat: Seat { seat.0 != id or db.payments.row(seat) is none }
   claim every seat: Seat {
-    seat.0 != id or amounts.paid_earlier(db, seat) == amounts.paid_so_far(old db, seat)
+    seat.0 != id or amounts.saved_record(db, seat) == amounts.paid_so_far(old db, seat)
   }
 
   if db.collections.get(id)?.choice is some(choice) {
@@ -164,7 +164,7 @@ proof fn saved_shares_are_records(before: State, after: State, id: Str, price: P
     before.paid_earlier, after.paid_earlier, before.payments, before.limits, id, price,
   )
   claim every seat: Seat {
-    seat.0 != id or amounts.paid_earlier(after, seat) == amounts.paid_so_far(before, seat)
+    seat.0 != id or amounts.saved_record(after, seat) == amounts.paid_so_far(before, seat)
   }
 }
 

@@ -13,7 +13,8 @@ import ./state { Seat, State }
 // What it takes to get from what someone has paid so far to their share.
 pub type Difference = to_pay(Money) | to_get_back(Money) | even
 
-// It has a difference only while its owner has a record and no mark.
+// `is_paid` means that it's marked. It has a difference only while its owner has a record and no
+// mark.
 pub data Share {
   choice_id: Text,
   amount: Money,
@@ -40,6 +41,7 @@ spec fn Share.net(self) -> Int {
 }
 
 // This counts people and not money, since a sum would jump by each person's share as they paid.
+// `paid_so_far` is the viewer's record, and `paid_count` is the number of marks.
 pub data Progress {
   own_share: Share?,
   paid_so_far: Money?,
@@ -126,7 +128,7 @@ export mutation set_paid(
   claim if succeeds { (db.payments.row((id, user.id)) is not none) == is_paid }
   claim if succeeds { db.collections.row(id)?.choice?.id == choice_id.value }
 
-  // A mark makes the share their record. What they paid earlier is kept, for unmarking to put back.
+  // A mark makes the share their record. Their saved record is kept, for unmarking to put back.
   claim if succeeds and is_paid and amounts.share_of_choice(db, (id, user.id)) is some(share) {
     amounts.paid_so_far(db, (id, user.id)) == share
   }

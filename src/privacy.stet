@@ -438,7 +438,7 @@ fn deletions_agree(
   claim are_alike(a, b, observer_id)
 
   prove amounts.has_unmarked(a, id) == amounts.has_unmarked(b, id)
-  prove amounts.has_paid_earlier(a, id) == amounts.has_paid_earlier(b, id)
+  prove amounts.has_saved_records(a, id) == amounts.has_saved_records(b, id)
   agree_after(edit a, edit b, start, (db, tx) => {
     collections.delete(user, edit db, edit tx, id, follows: follows)
   })

@@ -77,7 +77,7 @@ pub fn changes_are_remembered(before: State, after: State) -> Bool {
 }
 
 // The marks also go with the choice that they were for.
-pub fn payments_are_own(before: State, after: State, actor: Str) -> Bool {
+pub fn marks_are_own(before: State, after: State, actor: Str) -> Bool {
   after.payments.all_changes(before.payments, (seat, _, now) => {
     if seat.1 == actor { return true }
     collection = after.collections.get(seat.0) else return now is none
@@ -139,7 +139,7 @@ pub fn edits_are_revised(before: State, after: State) -> Bool {
   })
 }
 
-pub fn payments_have_shares(before: State, after: State) -> Bool {
+pub fn marks_have_shares(before: State, after: State) -> Bool {
   State { collections, limits, payments, .. } = after
   is_for_a_share = payments.all_changes(before.payments, (seat, _, now) => {
     now is none or (limits.has(seat) and collections.get(seat.0)?.choice is not none)

@@ -1,4 +1,11 @@
 // What the server saves. rules.stet says how it may change, and access.stet says who may see it.
+//
+// The code has four words for money:
+// - A limit is the most that someone would like to pay.
+// - A share is their part of the chosen gift's price. It's worked out, and not saved.
+// - A mark says that they've paid their share. It has no amount.
+// - A record is what they've paid so far: their share while that's marked, and otherwise their
+//   saved record, if they have one.
 import time
 import server/members
 import server/private_rows { Private }
@@ -101,11 +108,12 @@ pub type State {
   pub contributors: store.Table<Seat, Contributor, store.InMemory, ContributorIndexes> =
     store.Table(),
   pub limits: Limits = store.Table(),
-  pub payments: Marks = store.Table(),  // when each share was marked as paid
 
-  // Someone's record of what they've paid so far is their share while that's marked, and otherwise
-  // it's here. So marking and unmarking leave this alone, and it's filled in by a correction or by
-  // clearing the marks.
+  // The marks, with when each was made. Despite its name, this has no amounts.
+  pub payments: Marks = store.Table(),
+
+  // The saved records. One comes from clearing a mark or, despite this name, from a correction at
+  // any time. Marking and unmarking leave it alone, so someone can have both.
   pub paid_earlier: Records = store.Table(),
 
   // By collection and gift. revisions.stet says why these have a table.
@@ -208,11 +216,11 @@ pub State is saved_state.Stored {
     )
     proved require remembers_changes
 
-    own_payment = tx.keeps_rule(
+    own_mark = tx.keeps_rule(
       "only you can mark or unmark your share as paid",
-      rules.payments_are_own(before, after, actor),
+      rules.marks_are_own(before, after, actor),
     )
-    proved require own_payment
+    proved require own_mark
 
     own_record = tx.keeps_rule(
       "only you change what you've paid so far",
@@ -220,11 +228,11 @@ pub State is saved_state.Stored {
     )
     proved require own_record
 
-    paid_for_choice = tx.keeps_rule(
+    marked_for_choice = tx.keeps_rule(
       "a payment is for a share of a gift that's still chosen",
-      rules.payments_have_shares(before, after),
+      rules.marks_have_shares(before, after),
     )
-    proved require paid_for_choice
+    proved require marked_for_choice
 
     paid_up = tx.keeps_rule(
       "a collection isn't deleted while a share is unmarked",
