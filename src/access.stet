@@ -63,6 +63,10 @@ pub spec fn belongs(db: State, user: User, id: Str) -> Bool {
   db.collections.row(id) is not none and db.contributors.row((id, user.id)) is not none
 }
 
+pub spec fn organizes(db: State, user: User, id: Str) -> Bool {
+  belongs(db, user, id) and db.collections.row(id)?.organizer_id == user.id
+}
+
 // Fails unless the user belongs to the collection and may do `action` in it. A stranger gets the
 // same answer whether or not it exists.
 pub fn viewer(db: State, user: User, id: Str, action: Action) -> Viewer {

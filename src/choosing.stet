@@ -23,12 +23,11 @@ export mutation choose(
   follows: Text? = none,
 ) {
   spec is_covered = seen.value.idea.price.units <= amounts.total(old db.limits, id)
-  spec may_choose = access.belongs(old db, user, id)
+  spec may_choose = access.organizes(old db, user, id)
     and (old db.collections).row(id) is some(was)
-    and was.organizer_id == user.id
     and was.choice is none
     and was.gifts.first_where(it => it.id == seen.value.id) == seen.value
-    and (follows is none or follows == (old db.contributors).row((id, user.id))?.last_decision)
+    and decisions.is_up_to_date(old db, user, id, follows)
 
   // A gift is refused if the limits fall short or one is a disabled account's, and otherwise the
   // organizer gets the one they saw.
@@ -188,13 +187,11 @@ export mutation undo(
   news.announce(db, edit tx, id)
 }
 
-// Whether this is the organizer, on a page that shows the choice as it stands.
+// Whether this is the organizer, on an up-to-date page that shows the current choice.
 spec fn may_change_choice(db: State, user: User, id: Str, choice_id: Str, follows: Text?) -> Bool {
-  access.belongs(db, user, id)
-    and db.collections.row(id) is some(saved)
-    and saved.organizer_id == user.id
-    and saved.choice?.id == choice_id
-    and (follows is none or follows == db.contributors.row((id, user.id))?.last_decision)
+  access.organizes(db, user, id)
+    and db.collections.row(id)?.choice?.id == choice_id
+    and decisions.is_up_to_date(db, user, id, follows)
 }
 
 spec fn has_no_marks(db: State, id: Str) -> Bool {

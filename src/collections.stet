@@ -199,9 +199,8 @@ export mutation update(
 }
 
 export mutation delete(user: User, edit db: State, edit tx: Tx, id: Text, follows: Text? = none) {
-  spec may_delete = access.belongs(old db, user, id)
-    and (old db.collections).row(id)?.organizer_id == user.id
-    and (follows is none or follows == (old db.contributors).row((id, user.id))?.last_decision)
+  spec may_delete =
+    access.organizes(old db, user, id) and decisions.is_up_to_date(old db, user, id, follows)
   spec is_owed = if (old db.collections).row(id)?.choice is none {
     amounts.has_saved_records(old db, id)
   } else {

@@ -3,9 +3,15 @@
 // A page goes on sending a request through an outage, and its user may change their mind on another
 // device meanwhile. Comparing values would miss that if they ended up where they began.
 import calls
-import server/backend { Tx }
+import server/backend { Tx, User }
 import ./access { Viewer }
 import ./state { Contributor, State }
+
+// What the claims mean by a page that's up to date. `record` has its own test of this, so that a
+// slip there can't change the claims too.
+pub spec fn is_up_to_date(db: State, user: User, id: Str, follows: Text?) -> Bool {
+  follows is none or follows == db.contributors.row((id, user.id))?.last_decision
+}
 
 // `follows` is the person's last decision as their page knew it. Without it, as from a tab that an
 // older release served, this one counts as their latest.

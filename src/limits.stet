@@ -43,8 +43,7 @@ export mutation set(
 
   // Until a gift is chosen, a contributor whose page is up to date can name any limit.
   spec is_open = access.belongs(old db, user, id) and (old db.collections).row(id)?.choice is none
-  spec is_current =
-    follows is none or follows == (old db.contributors).row((id, user.id))?.last_decision
+  spec is_current = decisions.is_up_to_date(old db, user, id, follows)
   spec has_limit = (old db.limits).row((id, user.id))?.owner == user.id
   claim every was: Limit? {
     every sent: Limit {

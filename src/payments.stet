@@ -160,8 +160,7 @@ export mutation correct_record(
   spec has_had_choice = (old db.collections).row(id) is some(saved)
     and (saved.choice is not none or saved.had_earlier_choice)
   spec has_limit = (old db.limits).row((id, user.id)) is not none
-  spec is_current =
-    follows is none or follows == (old db.contributors).row((id, user.id))?.last_decision
+  spec is_current = decisions.is_up_to_date(old db, user, id, follows)
 
   // Once there has been a choice, anyone with a limit and an up-to-date page can do this. The
   // amount is then their record, and they have no mark.
@@ -203,8 +202,7 @@ export mutation erase_record(
   id: Text,
   follows: Text? = none,
 ) {
-  spec is_current =
-    follows is none or follows == (old db.contributors).row((id, user.id))?.last_decision
+  spec is_current = decisions.is_up_to_date(old db, user, id, follows)
 
   // Anyone whose page is up to date can do this at any time, and has no record or mark afterwards.
   claim succeeds == (access.belongs(old db, user, id) and is_current)

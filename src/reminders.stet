@@ -31,13 +31,11 @@ const time_between = 24h
 // Returns the names of those who were reminded, in the order that they joined. It isn't a decision
 // about money, so it puts no page out of date.
 export mutation send(user: User, edit db: State, edit tx: Tx, id: Text) -> List<Text> {
-  spec is_organizer =
-    access.belongs(old db, user, id) and (old db.collections).row(id)?.organizer_id == user.id
   spec is_too_soon =
     (old db.collections).row(id)?.reminded_at is some(last) and (old tx.now) - last < 24h
 
   // The organizer can send one unless the last was under 24 hours ago, and nobody else ever can.
-  claim succeeds == (is_organizer and not is_too_soon)
+  claim succeeds == (access.organizes(old db, user, id) and not is_too_soon)
 
   // They're told the names of just those whom the group is waiting for.
   claim if succeeds {
