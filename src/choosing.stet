@@ -130,7 +130,9 @@ fn check_new_price(db: State, accounts: Members, id: Str, price: Price) {
 
 // Chooses the gift at that position afresh, as `idea`. Everyone marks again, even if their share is
 // the same. Otherwise the organizer could tell who had stopped at their limit.
-fn reprice(edit db: State, edit tx: Tx, viewer: Viewer, at: Size, idea: Idea) {
+//
+// This is inline so that the proof of privacy can see what it changes.
+inline fn reprice(edit db: State, edit tx: Tx, viewer: Viewer, at: Size, idea: Idea) {
   id = viewer.collection_id
   ledger.clear_marks(edit db, id)
   prove every seat: Seat {

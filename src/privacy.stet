@@ -309,12 +309,21 @@ inline fn agree_after<T, E>(
   start: Tx,
   mutation: fn(edit State, edit Tx) -> T fails E,
 ) -> ProofOnly<Bool> {
+  (in_a, in_b) = outcomes_after(edit a, edit b, start, mutation)
+  proof_only(identical(in_a, in_b))
+}
+
+// A proof calls this in place of `agree_after` if it needs steps about the two outcomes.
+inline fn outcomes_after<T, E>(
+  edit a: State,
+  edit b: State,
+  start: Tx,
+  mutation: fn(edit State, edit Tx) -> T fails E,
+) -> (Outcome<T, E>, Outcome<T, E>) {
   var tx_a = copy start, tx_b = copy start
 
   // allow(lost-edit): neither change is saved.
-  (in_a, in_b) =
-    (outcome(() => mutation(edit a, edit tx_a)), outcome(() => mutation(edit b, edit tx_b)))
-  proof_only(identical(in_a, in_b))
+  (outcome(() => mutation(edit a, edit tx_a)), outcome(() => mutation(edit b, edit tx_b)))
 }
 
 // This is too long a search as part of the proof above.
@@ -375,17 +384,10 @@ fn price_changes_agree(
   proof same_people_answered(a, b, observer_id, id)
   prove choosing.disabled_payers(a, start.members, id)
     == choosing.disabled_payers(b, start.members, id)
-  var tx_a = copy start, tx_b = copy start
+  (in_a, in_b) = outcomes_after(edit a, edit b, start, (db, tx) => {
+    choosing.change_price(user, edit db, edit tx, id, choice_id, price, follows: follows)
+  })
 
-  // allow(lost-edit): neither change is saved.
-  (in_a, in_b) = (
-    outcome(
-      () => choosing.change_price(user, edit a, edit tx_a, id, choice_id, price, follows: follows)
-    ),
-    outcome(
-      () => choosing.change_price(user, edit b, edit tx_b, id, choice_id, price, follows: follows)
-    ),
-  )
   prove (in_a is :replied(_)) == (in_b is :replied(_))
   prove identical(a.contributors, b.contributors)
   prove identical(a.payments, b.payments)
@@ -409,13 +411,10 @@ fn undoings_agree(
   claim result
   claim are_alike(a, b, observer_id)
 
-  var tx_a = copy start, tx_b = copy start
+  (in_a, in_b) = outcomes_after(edit a, edit b, start, (db, tx) => {
+    choosing.undo(user, edit db, edit tx, id, choice_id, follows: follows)
+  })
 
-  // allow(lost-edit): neither change is saved.
-  (in_a, in_b) = (
-    outcome(() => choosing.undo(user, edit a, edit tx_a, id, choice_id, follows: follows)),
-    outcome(() => choosing.undo(user, edit b, edit tx_b, id, choice_id, follows: follows)),
-  )
   prove (in_a is :replied(_)) == (in_b is :replied(_))
   prove identical(a.contributors, b.contributors)
   prove identical(a.payments, b.payments)
@@ -460,13 +459,10 @@ fn reminders_agree(
   prove reminders.as_joined(a, id) == reminders.as_joined(b, id)
   prove reminders.seats_to_remind(a, start.members, id)
     == reminders.seats_to_remind(b, start.members, id)
-  var tx_a = copy start, tx_b = copy start
+  (in_a, in_b) = outcomes_after(edit a, edit b, start, (db, tx) => {
+    reminders.send(user, edit db, edit tx, id)
+  })
 
-  // allow(lost-edit): neither change is saved.
-  (in_a, in_b) = (
-    outcome(() => reminders.send(user, edit a, edit tx_a, id)),
-    outcome(() => reminders.send(user, edit b, edit tx_b, id)),
-  )
   prove (in_a is :replied(_)) == (in_b is :replied(_))
   prove if in_a is :replied(first) and in_b is :replied(second) { first == second }
   prove if in_a is :refused(first) and in_b is :refused(second) { identical(first, second) }
