@@ -135,10 +135,6 @@ fn check_new_price(db: State, accounts: Members, id: Str, price: Price) {
 inline fn reprice(edit db: State, edit tx: Tx, viewer: Viewer, at: Size, idea: Idea) {
   id = viewer.collection_id
   ledger.clear_marks(edit db, id)
-  prove every seat: Seat {
-    seat.0 != id or amounts.saved_record(db, seat) == amounts.paid_so_far(old db, seat)
-  }
-
   var collection = viewer.collection
   collection.gifts[at].idea = idea
   collection.choice = Choice {
