@@ -1,17 +1,17 @@
-// What a collection shows once its gift has been chosen.
+// The gift that has been chosen, how many have paid, and the organizer's changes to it.
 import calls { Seen }
 import icons { Icon }
 import widgets/dialog
-import ../../share/money { Limit, Money }
+import ../../share/money { Price }
 import ../../src/choosing
 import ../../src/collections { Choice, Overview }
-import ../../src/payments { Progress, Share }
+import ../../src/payments { Progress }
 import ./gift_list { GiftName }
 import ./layout { Field }
-import ./paid_so_far { CorrectButton, PaidSoFar }
 import ./wording
 
 pub view ChosenGift(overview: Overview, choice: Choice, progress: Progress) {
+  // This is here, and not in the dialog, so that it notices a change from before that was opened.
   live decision = calls.deciding_on(choice.id)
   var is_changing_price = false
 
@@ -53,137 +53,44 @@ pub view ChosenGift(overview: Overview, choice: Choice, progress: Progress) {
       </div>
     </div>
     if @is_changing_price {
-      <dialog.Dialog aria-label="Change the price" on.close={@is_changing_price = false}>
-        <form
-          on.submit={
-            await Server.choosing.change_price(
-              overview.id,
-              @decision.seen,
-              form,
-              follows: overview.last_decision,
-            )
-            @is_changing_price = false
-          }
-        >
-          <h2>"Change the price"</h2>
-          <p>
-            "It's {wording.amount(choice.idea.price, overview.currency)} now. A new price clears every mark, and anyone who has paid is shown the difference. The others get an email."
-          </p>
-          <Field
-            label="New price ({overview.currency.symbol})"
-            name="price"
-            inputmode="decimal"
-            required
-            autocomplete="off"
-          />
-          <footer>
-            <button type="button" on.click={@is_changing_price = false}>"Cancel"</button>
-            <button class="primary">"Save price"</button>
-          </footer>
-        </form>
-      </dialog.Dialog>
-    }
-  </section>
-}
-
-pub view SharePanel(
-  overview: Overview,
-  share: Share,
-  choice_id: Seen<Text>,
-  limit: Limit,
-  paid_so_far: Money?,
-  is_organizer: Bool,
-  is_on_hold: Bool,
-  on.correct,
-) {
-  live done = if share.amount == 0 { "done" } else { "paid" }
-
-  <section class="card stack private">
-    <p class="eyebrow"><Icon name={icons.lock}/>"Your share, shown only to you"</p>
-    <p class="amount">{wording.amount(share.amount, overview.currency)}</p>
-    <p>
-      if share.amount == 0 {
-        "You have nothing to pay. Once you mark it as done, you look like anyone else who has paid."
-      } else if share.amount == limit {
-        "That's the limit that you named."
-      } else {
-        "That's {wording.amount(limit - share.amount, overview.currency)} under your limit."
-      }
-    </p>
-    if share.has_notice { <p class="alert warning">{wording.change_notice}</p> }
-    if paid_so_far is some(paid) { <PaidSoFar overview={overview} paid={paid}/> }
-    if share.is_paid {
-      <div class="row">
-        <span class="badge success"><Icon name={icons.check}/>"Marked as {@done}. Thank you!"</span>
-        <button
-          class="link"
-          on.click={
-            await Server.payments.set_paid(
-              overview.id,
-              choice_id,
-              false,
-              follows: overview.last_decision,
-            )
-          }
-        >
-          "Unmark"
-        </button>
-      </div>
-    } else {
-      <Instructions
+      <PriceDialog
         overview={overview}
-        share={share}
-        is_organizer={is_organizer}
-        is_on_hold={is_on_hold}
+        price={choice.idea.price}
+        choice_id={@decision.seen}
+        on.close={@is_changing_price = false}
       />
-      <p>
-        <button
-          class="primary"
-          on.click={
-            await Server.payments.set_paid(
-              overview.id,
-              choice_id,
-              true,
-              follows: overview.last_decision,
-            )
-          }
-        >
-          if share.difference is none { "Mark as {@done}" } else { "Mark as settled" }
-        </button>
-      </p>
     }
-    <CorrectButton on.click={on.correct()}/>
   </section>
 }
 
-// What to do about an unmarked share. Nothing else in a collection says whom to pay, or how.
-view Instructions(overview: Overview, share: Share, is_organizer: Bool, is_on_hold: Bool) {
-  live payee = if is_organizer { none } else { some(overview.organizer) }
-  live has_to_pay = if share.difference is some(rest) {
-    rest is :to_pay(_)
-  } else {
-    share.amount > 0
-  }
-
-  if @has_to_pay and is_on_hold { return }
-  if share.difference is some(rest) {
-    <h2>{wording.settling(rest, overview.currency, @payee)}</h2>
-    <p>
-      if rest is :even {
-        "Everyone marks again after a change."
-      } else {
-        "Then mark your share again."
+view PriceDialog(overview: Overview, price: Price, choice_id: Seen<Text>, on.close) {
+  <dialog.Dialog aria-label="Change the price" on.close={on.close()}>
+    <form
+      on.submit={
+        await Server.choosing.change_price(
+          overview.id,
+          choice_id,
+          form,
+          follows: overview.last_decision,
+        )
+        on.close()
       }
-    </p>
-    if rest is :to_get_back(_) and @payee is some(name) {
-      <small class="muted">{wording.refund_warning(name)}</small>
-    }
-  } else if @has_to_pay and @payee is some(name) {
-    <h2>"Pay {name}"</h2>
-  }
-  if @has_to_pay and not overview.details.how_to_pay.is_blank() {
-    <div class="note">
-      <b>"How to pay"</b><p>{overview.details.how_to_pay}</p>
-    </div>
-  }
+    >
+      <h2>"Change the price"</h2>
+      <p>
+        "It's {wording.amount(price, overview.currency)} now. A new price clears every mark, and anyone who has paid is shown the difference. The others get an email."
+      </p>
+      <Field
+        label="New price ({overview.currency.symbol})"
+        name="price"
+        inputmode="decimal"
+        required
+        autocomplete="off"
+      />
+      <footer>
+        <button type="button" on.click={on.close()}>"Cancel"</button>
+        <button class="primary">"Save price"</button>
+      </footer>
+    </form>
+  </dialog.Dialog>
 }

@@ -6,12 +6,13 @@ import ../../src/gifts
 import ../../src/group
 import ../../src/limits
 import ../../src/payments
-import ./chosen_gift { ChosenGift, SharePanel }
+import ./chosen_gift { ChosenGift }
 import ./gift_list { GiftList }
 import ./group_panel { GroupPanel, InvitePanel }
 import ./layout { Shell }
 import ./limit_panel { LimitPanel }
 import ./paid_so_far { CorrectionDialog, RecordPanel }
+import ./share_panel { SharePanel }
 import ./wording
 
 view CollectionScreen(id: Text) at "/collections/{id}" in Shell {
