@@ -12,6 +12,7 @@ import ./group_panel { GroupPanel, InvitePanel }
 import ./layout { Shell }
 import ./limit_panel { LimitPanel }
 import ./paid_so_far { CorrectionDialog, RecordPanel }
+import ./payee { Payee }
 import ./share_panel { SharePanel }
 import ./wording
 
@@ -22,7 +23,11 @@ view CollectionScreen(id: Text) at "/collections/{id}" in Shell {
   live listed_gifts = await Server.gifts.list(id)
   live progress = await Server.payments.progress(id)
   live answer_count = @roster.people.count(person => person.has_limit)
-  live is_organizer = @roster.people.any(person => person.is_you and person.is_organizer)
+  live payee = Payee {
+    name: @overview.organizer,
+    is_you: @roster.people.any(person => person.is_you and person.is_organizer),
+    is_on_hold: @roster.is_on_hold,
+  }
 
   // Someone may go off to pay, and come back to another choice. This is here, and not in the panel,
   // so that it outlasts the time when nothing is chosen.
@@ -41,15 +46,13 @@ view CollectionScreen(id: Text) at "/collections/{id}" in Shell {
       if not @overview.details.note.is_blank() { <p class="note">{@overview.details.note}</p> }
       if @overview.choice is some(choice) {
         <ChosenGift overview={@overview} choice={choice} progress={@progress}/>
-        if @progress.own_share is some(share) and @limit is some(limit) {
+        if @progress.own_share is not none and @limit is some(limit) {
           <SharePanel
             overview={@overview}
-            share={share}
-            choice_id={@paying.seen}
+            progress={@progress}
             limit={limit}
-            paid_so_far={@progress.paid_so_far}
-            is_organizer={@is_organizer}
-            is_on_hold={@roster.is_on_hold}
+            payee={@payee}
+            choice_id={@paying.seen}
             on.correct={@is_correcting = true}
           />
         } else {
@@ -62,7 +65,7 @@ view CollectionScreen(id: Text) at "/collections/{id}" in Shell {
           <RecordPanel
             overview={@overview}
             paid_so_far={@progress.paid_so_far}
-            is_organizer={@is_organizer}
+            payee={@payee}
             on.correct={@is_correcting = true}
           />
         }

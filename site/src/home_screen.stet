@@ -2,6 +2,7 @@
 import icons { Icon }
 import ../../src/collections { Standing, Summary }
 import ./layout { Shell }
+import ./payee { Payee, RefundWarning }
 import ./wording
 
 table Shelf | title: Str {
@@ -46,6 +47,12 @@ view HomeScreen() at "/" in Shell {
 }
 
 view CollectionTile(summary: Summary) {
+  live payee = Payee {
+    name: summary.organizer,
+    is_you: summary.is_organizer,
+    is_on_hold: summary.is_on_hold,
+  }
+
   <li>
     <a class="card tile" href="/collections/{summary.id}">
       <span class="emblem" aria-hidden="true">{summary.details.occasion.emoji}</span>
@@ -59,13 +66,10 @@ view CollectionTile(summary: Summary) {
             "Your share is {wording.amount(share, summary.currency)}"
           </span>
           :settles(difference) => {
-            payee = if summary.is_organizer { none } else { some(summary.organizer) }
             <span class="badge primary">
-              {wording.settling(difference, summary.currency, payee)}
+              {wording.settling(difference, summary.currency, @payee)}
             </span>
-            if difference is :to_get_back(_) and payee is some(name) {
-              <small class="muted">{wording.refund_warning(name)}</small>
-            }
+            <RefundWarning payee={@payee} difference={difference}/>
           }
           :holds_off => <span class="badge">"On hold"</span>
           :awaits_choice => <span class="badge">"Choosing a gift"</span>

@@ -5,18 +5,17 @@ import ../../share/money { Money }
 import ../../src/collections { Overview }
 import ../../src/payments
 import ./layout { Field }
+import ./payee { Payee, RefundWarning }
 import ./wording
 
 // While no gift is chosen.
-pub view RecordPanel(overview: Overview, paid_so_far: Money?, is_organizer: Bool, on.correct) {
+pub view RecordPanel(overview: Overview, paid_so_far: Money?, payee: Payee, on.correct) {
   <section class="card stack private">
     <p class="eyebrow"><Icon name={icons.lock}/>"Paid so far, shown only to you"</p>
     if paid_so_far is some(paid) {
       <PaidSoFar overview={overview} paid={paid}/>
       <p>"That counts toward the next gift that's chosen."</p>
-      if paid > 0 and not is_organizer {
-        <small class="muted">{wording.refund_warning(overview.organizer)}</small>
-      }
+      <RefundWarning payee={payee} difference={:to_get_back(paid)}/>
     } else {
       <p>"You haven't recorded anything. If you paid for an earlier choice, say how much."</p>
     }

@@ -1,27 +1,27 @@
 // Your own share of the chosen gift, and what to do about it.
 import calls { Seen }
 import icons { Icon }
-import ../../share/money { Limit, Money }
+import ../../share/money { Limit }
 import ../../src/collections { Overview }
-import ../../src/payments { Share }
+import ../../src/payments { Progress, Share }
 import ./paid_so_far { CorrectButton, PaidSoFar }
+import ./payee { Payee, RefundWarning }
 import ./wording
 
 pub view SharePanel(
   overview: Overview,
-  share: Share,
-  choice_id: Seen<Text>,
+  progress: Progress,
   limit: Limit,
-  paid_so_far: Money?,
-  is_organizer: Bool,
-  is_on_hold: Bool,
+  payee: Payee,
+  choice_id: Seen<Text>,
   on.correct,
 ) {
-  live done = if share.amount == 0 { "done" } else { "paid" }
-
   fn set_paid(is_paid: Bool) {
     await Server.payments.set_paid(overview.id, choice_id, is_paid, follows: overview.last_decision)
   }
+
+  share = progress.own_share else return
+  done = if share.amount == 0 { "done" } else { "paid" }
 
   <section class="card stack private">
     <p class="eyebrow"><Icon name={icons.lock}/>"Your share, shown only to you"</p>
@@ -36,22 +36,17 @@ pub view SharePanel(
       }
     </p>
     if share.has_notice { <p class="alert warning">{wording.change_notice}</p> }
-    if paid_so_far is some(paid) { <PaidSoFar overview={overview} paid={paid}/> }
+    if progress.paid_so_far is some(paid) { <PaidSoFar overview={overview} paid={paid}/> }
     if share.is_paid {
       <div class="row">
-        <span class="badge success"><Icon name={icons.check}/>"Marked as {@done}. Thank you!"</span>
+        <span class="badge success"><Icon name={icons.check}/>"Marked as {done}. Thank you!"</span>
         <button class="link" on.click={await set_paid(false)}>"Unmark"</button>
       </div>
     } else {
-      <Instructions
-        overview={overview}
-        share={share}
-        is_organizer={is_organizer}
-        is_on_hold={is_on_hold}
-      />
+      <Instructions overview={overview} share={share} payee={payee}/>
       <p>
         <button class="primary" on.click={await set_paid(true)}>
-          if share.difference is none { "Mark as {@done}" } else { "Mark as settled" }
+          if share.difference is none { "Mark as {done}" } else { "Mark as settled" }
         </button>
       </p>
     }
@@ -60,17 +55,16 @@ pub view SharePanel(
 }
 
 // What to do about an unmarked share. Nothing else in a collection says whom to pay, or how.
-view Instructions(overview: Overview, share: Share, is_organizer: Bool, is_on_hold: Bool) {
-  live payee = if is_organizer { none } else { some(overview.organizer) }
+view Instructions(overview: Overview, share: Share, payee: Payee) {
   live has_to_pay = if share.difference is some(rest) {
     rest is :to_pay(_)
   } else {
     share.amount > 0
   }
 
-  if @has_to_pay and is_on_hold { return }
+  if @has_to_pay and payee.is_on_hold { return }
   if share.difference is some(rest) {
-    <h2>{wording.settling(rest, overview.currency, @payee)}</h2>
+    <h2>{wording.settling(rest, overview.currency, payee)}</h2>
     <p>
       if rest is :even {
         "Everyone marks again after a change."
@@ -78,11 +72,9 @@ view Instructions(overview: Overview, share: Share, is_organizer: Bool, is_on_ho
         "Then mark your share again."
       }
     </p>
-    if rest is :to_get_back(_) and @payee is some(name) {
-      <small class="muted">{wording.refund_warning(name)}</small>
-    }
-  } else if @has_to_pay and @payee is some(name) {
-    <h2>"Pay {name}"</h2>
+    <RefundWarning payee={payee} difference={rest}/>
+  } else if @has_to_pay and not payee.is_you {
+    <h2>"Pay {payee.name}"</h2>
   }
   if @has_to_pay and not overview.details.how_to_pay.is_blank() {
     <div class="note">

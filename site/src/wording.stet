@@ -3,6 +3,7 @@ import locale
 import ../../share/money { Currency, Money }
 import ../../src/collections { Details }
 import ../../src/payments { Difference }
+import ./payee { Payee }
 
 pub fn occasion(details: Details) -> Text {
   day = details.day else return details.occasion.label
@@ -18,13 +19,12 @@ pub fn range(low: Money, high: Money, currency: Currency) -> Text {
   "{amount(low, currency)} to {amount(high, currency)}"
 }
 
-// `payee` is the organizer's name, or none if they're the reader.
-pub fn settling(difference: Difference, currency: Currency, payee: Text?) -> Text {
-  match (difference, payee) {
-    (:to_pay(more), some(name)) => "Pay {name} {amount(more, currency)} more"
-    (:to_pay(more), none) => "Put in {amount(more, currency)} more"
-    (:to_get_back(refund), some(name)) => "Get {amount(refund, currency)} back from {name}"
-    (:to_get_back(refund), none) => "Take {amount(refund, currency)} back"
+pub fn settling(difference: Difference, currency: Currency, payee: Payee) -> Text {
+  match (difference, payee.is_you) {
+    (:to_pay(more), false) => "Pay {payee.name} {amount(more, currency)} more"
+    (:to_pay(more), true) => "Put in {amount(more, currency)} more"
+    (:to_get_back(refund), false) => "Get {amount(refund, currency)} back from {payee.name}"
+    (:to_get_back(refund), true) => "Take {amount(refund, currency)} back"
     (:even, _) => "Nothing more to pay"
   }
 }
@@ -33,10 +33,6 @@ pub const change_notice = "The price or the gift has changed. If you've already 
 
 pub fn hold_off(organizer: Str) -> Text {
   "{organizer}'s account is disabled, so please hold off paying"
-}
-
-pub fn refund_warning(organizer: Str) -> Text {
-  "Asking {organizer} for a refund shows them its amount."
 }
 
 const most_names = 5
