@@ -13,7 +13,7 @@ Your *record* is what you've paid so far, going by the shares that you've marked
 9. Only the organizer changes a collection, its gifts or its choice. Its currency never changes.
 10. Nobody starts a collection while they organize 50 or more. Joining doesn't count.
 11. Only the organizer sends a reminder, and never within 24 hours of asking for the collection's last, even across a restart or a change of gift. It changes no limit, share, mark or record.
-12. Nobody is told to pay a disabled organizer. The collection and the home screen say "Ann's account is disabled, so please hold off paying", and the home screen has "On hold" in place of an amount to pay. Shares, records, refunds and buttons still show. A held-up reminder about a share is dropped, but a held-up email about the choice is sent.
+12. Nobody is told to pay a disabled organizer. Until she's enabled, the collection and the home screen say "Ann's account is disabled, so please hold off paying", and the home screen has "On hold" in place of an amount to pay. Shares, records, refunds and buttons still show. A held-up reminder about a share is dropped, but a held-up email about the choice is sent.
 13. An edit of the details, a gift or a card message never overrules a later save. It's refused if that thing has been saved since the edit was begun, even unchanged or changed back, and the refusal keeps what was typed, to save again. Saving the chosen gift's price counts as saving that gift, and leaving counts as saving your message.
 
 ## Other rules
@@ -43,11 +43,11 @@ Your *record* is what you've paid so far, going by the shares that you've marked
 - With a record and no mark, the collection and the home screen say "Pay Ann $2.50 more", "Get $7.50 back from Ann" or "Nothing more to pay", and the button reads "Mark as settled". The organizer reads "Put in $2.50 more" or "Take $7.50 back". Anyone else with money to get back is warned that asking shows its amount.
 - After a new price, or any choice but the first, every unmarked share carries a notice on both screens, even if its amount is the same. It says to check your record before you mark.
 - A choice that was undone before there were corrections doesn't count as one, for a correction or for the notice.
-- A request to set a limit, choose, save the price, undo, mark or unmark, correct or erase a record, leave, remove someone or delete the collection is refused if its sender has done any of those there since their page was drawn. A mark, an unmarking, an undo or a price is also refused if its page showed an earlier price or choice, even if that price is back.
+- A request to set a limit, choose, save the price, undo, mark or unmark, correct or erase a record, leave, remove someone or delete the collection is refused if its sender has done any of those there since their page was drawn. A mark, an unmarking, an undo or a price is also refused if its page showed an earlier price or choice, even if that price is back. A tab from an older release that doesn't name its sender's last decision counts as up to date.
 
 ### Email
 - No email has an amount, or a subject that says who the gift is for. Nothing is sent to someone who has left or is disabled, even once they're back.
 - A choice, a new price or an undo emails everyone else who has a limit. A collection sends one person six of these at once, and then one an hour, with the latest news. A restart starts that count again.
 - Each of those waits until the relay has answered for that person's last, so that the latest news is taken last. If any are waiting when the server starts, it sends none for 15 seconds.
-- A reminder emails everyone with no limit while no gift is chosen, and everyone with an unmarked share while one is, apart from the organizer. It names the organizer and links to the collection. One that's held up is dropped if what it asks no longer applies, or the next takes its place. Reminders and the other emails don't replace each other, or share an allowance.
+- A reminder emails everyone with no limit while no gift is chosen, and everyone with an unmarked share while one is, apart from the organizer and disabled accounts. It names the organizer and links to the collection. One that's held up is dropped if what it asks no longer applies, or the next takes its place. Reminders and the other emails don't replace each other, or share an allowance.
 - The organizer is told who was reminded, in the order that they joined, with up to five names and a count of the rest. "Nobody needs reminding" doesn't count as a reminder. A try that's too early is refused even then, and says how long is left, rounded up to a minute.
