@@ -1,4 +1,4 @@
-// The only code that opens a saved limit or record. main.stet lists who may call each function.
+// The only code that opens a saved limit or record. main.stet lists who may ask it to.
 import server/private_rows { Private }
 import ../share/money { Limit, Money, Price }
 import ../share/split { Cents }
